@@ -1,0 +1,58 @@
+// A plan laid out on the calendar. From here on a day is a number: 0 is the first day of
+// recruiting, and the last is the start date.
+import time { Date }
+import ./plan { Plan, Stage, Wait, Waiting, max_stages, max_waiting }
+
+pub const max_days = 120
+pub const max_applicants = 20_000
+
+// No stage ever sees more than this, so it also stands for a day's capacity when there's no limit.
+pub const max_people = max_applicants + (max_stages + 1) * max_waiting
+
+// One stage's row of the calendar. `slots` has how many people it can see on each day.
+pub data Lane { slots: List<Size>, wait: Wait, waiting: Waiting }
+
+pub type Course {
+  pub readonly lanes: List<Lane>,
+  pub readonly start_day: Size,
+  pub readonly hired: Waiting,
+}
+  claim 1 <= @lanes.size <= max_stages
+  claim every lane in @lanes { lane.slots.size == @start_day + 1 }
+
+pub fn date_on(first_date: Date, day: Int) -> Date {
+  first_date.plus_days(day) else panic("every day of a course is on or before its start date")
+}
+
+// Work begins in the morning, so no stage sees anyone on the start date itself.
+fn slots_on(plan: Plan, stage: Stage, date: Date) -> Size {
+  if date >= plan.start_date or not plan.is_open(stage, date) { return 0 }
+  stage.capacity else max_people
+}
+
+pub fn Course.of(plan: Plan, first_date: Date) -> Course {
+  require first_date <= plan.start_date
+
+  start_day = time.days_between(first_date, plan.start_date)
+  lanes = plan.stages.map(stage => Lane {
+    slots: List.filled_by(start_day + 1, day => slots_on(plan, stage, date_on(first_date, day))),
+    wait: stage.wait,
+    waiting: stage.waiting,
+  })
+
+  Course { lanes, start_day, hired: plan.hired }
+}
+
+// The last day on which someone can be seen at `stage` and still be ready by the start date, if
+// they never have to stand in line. It's -1 if there's no such day. One past the last stage is the
+// job itself.
+pub fn Course.deadline(self, stage: Size) -> Int {
+  require stage <= @lanes.size
+  decreases @lanes.size - stage
+
+  lane = @lanes.get(stage) else return @start_day
+  var day = max(@deadline(stage + 1) - lane.wait, -1)
+  while day >= 0 and lane.slots[day] == 0 { day -= 1 }
+
+  day
+}

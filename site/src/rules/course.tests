@@ -1,0 +1,29 @@
+import ./examples
+import ./plan { workweek }
+import ./samples { daily_stage, january, week_plan }
+
+fn deadlines(plan: Plan) -> List<Int> {
+  course = Course.of(plan, plan.recruit_from)
+  List.filled_by(plan.stages.size, stage => course.deadline(stage))
+}
+
+test "a stage has no slots on its closed days, on a day off or on the start date" {
+  stage = Stage { ..daily_stage(1), capacity: 6, weekdays: workweek }
+  plan = Plan { ..week_plan([stage]), days_off: [january(6)] }
+  expect Course.of(plan, january(4)).lanes[0].slots == [6, 6, 0, 6, 6, 0, 0, 0]
+}
+
+test "the warehouse's deadlines go back from its last orientation" {
+  // That's Thursday the 21st. A check takes four days, and the Sunday before is closed, so the last
+  // check is on Friday the 15th. The interview and the call are each a day earlier.
+  expect deadlines(examples.warehouse(january(4))) == [9, 10, 11, 17]
+}
+
+test "a wait may end on the start date, but not after it" {
+  expect deadlines(week_plan([Stage { ..daily_stage(1), wait: 7 }])) == [0]
+  expect deadlines(week_plan([Stage { ..daily_stage(1), wait: 8 }])) == [-1]
+}
+
+test "stages with no wait can all happen on the day before the start" {
+  expect deadlines(week_plan([daily_stage(1), daily_stage(2)])) == [6, 6]
+}

@@ -1,0 +1,65 @@
+// What the recruiter enters. This is all that's saved or shared, and the rest is worked out from
+// it.
+import json { Json }
+import time { Date }
+
+pub const max_stages = 8
+pub const max_waiting = 999
+
+pub type Workers = Int where 1 <= it <= 500, "Enter a whole number from 1 to 500."
+pub type Confidence = Int where 50 <= it <= 99, "Enter a whole number from 50 to 99."
+pub type PassRate = Int where 1 <= it <= 100, "Enter a whole number from 1 to 100."
+pub type NoShowRate = Int where 0 <= it <= 99, "Enter a whole number from 0 to 99."
+pub type Wait = Int where 0 <= it <= 60, "Enter a whole number from 0 to 60."
+pub type Capacity = Int where 1 <= it <= 999, "Enter 1 to 999, or leave it blank for no limit."
+pub type Waiting = Int where 0 <= it <= max_waiting, "Enter a whole number from 0 to 999."
+
+pub table Weekday | label: Str {
+  monday          | "Monday"
+  tuesday         | "Tuesday"
+  wednesday       | "Wednesday"
+  thursday        | "Thursday"
+  friday          | "Friday"
+  saturday        | "Saturday"
+  sunday          | "Sunday"
+}
+
+pub Weekday is Json
+
+pub const workweek: List<Weekday> = [:monday, :tuesday, :wednesday, :thursday, :friday]
+
+pub fn weekday_of(date: Date) -> Weekday { Weekday.all[date.weekday() - 1] }
+
+pub data Stage {
+  key id: Int,
+  name: Text,
+  pass_rate: PassRate,
+  // The calendar days from being seen here to being ready for whatever is next.
+  wait: Wait,
+  // How many people can be seen in a day, or none if there's no limit.
+  capacity: Capacity? = none,
+  weekdays: List<Weekday> = workweek,
+  // The people who are already in line here when recruiting begins.
+  waiting: Waiting = 0,
+} where not @weekdays.is_empty()
+
+pub Stage is Json
+
+pub data Plan {
+  workers: Workers,
+  recruit_from: Date,
+  start_date: Date,
+  confidence: Confidence,
+  no_show_rate: NoShowRate,
+  stages: List<Stage>,
+  // The people who have already passed every stage. They may still not show up.
+  hired: Waiting = 0,
+  // No stage runs on these dates.
+  days_off: List<Date> = [],
+} where 1 <= @stages.size <= max_stages
+
+pub Plan is Json
+
+pub fn Plan.is_open(self, stage: Stage, date: Date) -> Bool {
+  stage.weekdays.has(weekday_of(date)) and not @days_off.has(date)
+}
