@@ -1,0 +1,66 @@
+import ./deck { even_decks }
+import ./plan { Plan, Stage }
+import ./samples { Sketch, daily_stage, january, week_plan }
+
+fn workers_from(plan: Plan, applied: [Int]) -> Int {
+  workers(Course.of(plan, plan.recruit_from), even_decks(plan), 0, applied)
+}
+
+test "a line forms at a full stage, and is kept over a closed day" {
+  lane = Lane { slots: [4, 4, 0, 4, 4], wait: 0, waiting: 1 }
+  expect see(lane, [2, 9, 9, 9, 9]) == [3, 7, 7, 10, 10]
+}
+
+test "those who pass arrive after the wait" {
+  lane = Lane { slots: [9, 9, 9, 9], wait: 2, waiting: 0 }
+  expect hand_on(lane, Deck.even(50), 0, [4, 10, 12, 20]) == [0, 0, 2, 5]
+}
+
+test "an applicant whose wait ends after the start date isn't counted" {
+  plan = week_plan([Stage { ..daily_stage(1), wait: 3 }])
+  expect workers_from(plan, [0, 0, 0, 0, 5, 5, 5, 5]) == 5
+  expect workers_from(plan, [0, 0, 0, 0, 0, 5, 5, 5]) == 0
+}
+
+test "people who are already hired may not show up either" {
+  plan = Plan { ..week_plan([daily_stage(1)]), hired: 10, no_show_rate: 25 }
+  expect workers_from(plan, [10, 10, 10, 10, 10, 10, 10, 10]) == 15
+}
+
+// The plain way: each person is the day on which they reach the next stage, and takes the first
+// slot that's free from then on.
+fn workers_one_by_one(plan: Plan, applied_on: [Int]) -> Int {
+  decks = even_decks(plan)
+  start_day = plan.start_date.day - 4
+  var people: List<Int> = applied_on
+  for at, stage in plan.stages {
+    var booked = List.filled(start_day, 0), passed = List<Int>()
+    for place, ready_on in (List.filled(stage.waiting, 0) + people).sorted() {
+      var day = ready_on
+      while day < start_day
+          and (not plan.is_open(stage, january(4 + day)) or booked[day] == stage.capacity) {
+        day += 1
+      }
+
+      if day >= start_day { break }
+      booked[day] += 1
+      if decks[at].passes(0, place + 1) > decks[at].passes(0, place) {
+        passed.push(day + stage.wait)
+      }
+    }
+
+    people = passed
+  }
+
+  decks[plan.stages.size].passes(0, plan.hired + people.count(day => day <= start_day))
+}
+
+test "the running totals agree with following each person" (
+  sketch: Sketch,
+  days: List<samples.Day>,
+) {
+  plan = sketch.plan()
+  applied_on = days.flat_map(day => [Int(day), day, day])
+  applied = List.filled_by(plan.start_date.day - 3, day => Int(applied_on.count(it => it <= day)))
+  expect workers_from(plan, applied) == workers_one_by_one(plan, applied_on)
+}
