@@ -1,0 +1,73 @@
+import ./deck { shuffled_decks }
+import ./examples
+import ./intake { nobody }
+import ./plan { Stage }
+import ./samples { Sketch, daily_stage, january, week_plan }
+
+fn solve(plan: Plan) -> Intake? { Forecast.of(plan, january(4), shuffled_decks(plan)).solve() }
+
+fn chance(plan: Plan, intake: Intake) -> F64 {
+  F64(Forecast.of(plan, january(4), shuffled_decks(plan)).filled(intake)) / F64(rehearsals)
+}
+
+// The chance of each number of passes among `people`, by the binomial formula.
+fn binomial(people: Int, rate: F64) -> List<F64> {
+  List.filled_by(people + 1, passes => {
+    (n, k) = (F64(people), F64(passes))
+    ways = (n + 1.0).ln_gamma() - (k + 1.0).ln_gamma() - (n - k + 1.0).ln_gamma()
+    (ways + k * rate.ln() + (n - k) * (1.0 - rate).ln()).exp()
+  })
+}
+
+test "when everyone passes, the order is just shared out over the days" {
+  expect solve(week_plan([Stage { ..daily_stage(1), wait: 4 }])) == Intake { pace: 3, total: 10 }
+}
+
+test "a capacity that's just enough is enough, and one less isn't" {
+  stage = Stage { ..daily_stage(1), wait: 3 }
+  expect solve(week_plan([Stage { ..stage, capacity: 2 }])) == Intake { pace: 2, total: 10 }
+  expect solve(Plan { ..week_plan([Stage { ..stage, capacity: 2 }]), workers: 11 }) is none
+}
+
+test "people who are already in the funnel take the place of applicants" {
+  stages: List<Stage> = [daily_stage(1), Stage { ..daily_stage(2), waiting: 4 }]
+  expect solve(Plan { ..week_plan(stages), hired: 3 }) == Intake { pace: 1, total: 3 }
+  expect solve(Plan { ..week_plan(stages), hired: 6 }) == nobody
+}
+
+test "with no limits, the chance is within two points of the binomial formula's" {
+  (workers, applicants) = each((1, 9), (40, 150), (40, 175), (40, 200), (500, 2150), (500, 2260))
+  warehouse = examples.warehouse(january(4))
+  stages = warehouse.stages.map(stage => Stage { ..stage, capacity: none })
+  exact = binomial(applicants, 0.55 * 0.65 * 0.85 * 0.90 * 0.85)[workers..].sum()
+  intake = Intake { pace: applicants, total: applicants }
+  expect chance(Plan { ..warehouse, stages, workers }, intake).is_near(exact, 0.02)
+}
+
+test "with a line, the chance is within two points of adding up every case" {
+  // Twelve people apply on each of two days, and the second stage sees six a day.
+  stages: List<Stage> = [
+    Stage { ..daily_stage(1), pass_rate: 50 },
+    Stage { ..daily_stage(2), pass_rate: 80, capacity: 6, wait: 6 },
+  ]
+
+  var exact = 0.0
+  for monday, monday_chance in binomial(12, 0.5) {
+    for tuesday, tuesday_chance in binomial(12, 0.5) {
+      seen = min(monday + tuesday, min(monday, 6) + 6)
+      if seen >= 9 {
+        exact += monday_chance * tuesday_chance * binomial(seen, 0.8)[9..].sum()
+      }
+    }
+  }
+
+  expect chance(Plan { ..week_plan(stages), workers: 9 }, steady(12)).is_near(exact, 0.02)
+}
+
+test "the pace is never more than the first stage can see" (sketch: Sketch) {
+  set_time_limit(120s)
+  plan = sketch.plan()
+  if solve(plan) is some(intake) and plan.stages[0].capacity is some(capacity) {
+    expect intake.pace <= capacity
+  }
+}
