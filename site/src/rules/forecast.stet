@@ -39,6 +39,11 @@ pub fn Forecast.filled(self, intake: Intake) -> Int {
   @turnouts(intake).count(workers => workers >= @order)
 }
 
+// The places on the order that stay empty, added up over all the rehearsals.
+pub fn Forecast.shortfall(self, intake: Intake) -> Int {
+  @turnouts(intake).sum(workers => max(@order - workers, 0))
+}
+
 pub fn Forecast.is_enough(self, intake: Intake) -> Bool { percent(@filled(intake)) >= @confidence }
 
 pub fn Forecast.is_reachable(self) -> Bool { @is_enough(flood) }

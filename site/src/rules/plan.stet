@@ -4,6 +4,7 @@ import json { Json }
 import time { Date }
 
 pub const max_stages = 8
+pub const max_capacity = 999
 pub const max_waiting = 999
 
 pub type Workers = Int where 1 <= it <= 500, "Enter a whole number from 1 to 500."
@@ -11,7 +12,10 @@ pub type Confidence = Int where 50 <= it <= 99, "Enter a whole number from 50 to
 pub type PassRate = Int where 1 <= it <= 100, "Enter a whole number from 1 to 100."
 pub type NoShowRate = Int where 0 <= it <= 99, "Enter a whole number from 0 to 99."
 pub type Wait = Int where 0 <= it <= 60, "Enter a whole number from 0 to 60."
-pub type Capacity = Int where 1 <= it <= 999, "Enter 1 to 999, or leave it blank for no limit."
+
+pub type Capacity = Int
+  where 1 <= it <= max_capacity, "Enter 1 to 999, or leave it blank for no limit."
+
 pub type Waiting = Int where 0 <= it <= max_waiting, "Enter a whole number from 0 to 999."
 
 pub table Weekday | label: Str {
@@ -62,4 +66,16 @@ pub Plan is Json
 
 pub fn Plan.is_open(self, stage: Stage, date: Date) -> Bool {
   stage.weekdays.has(weekday_of(date)) and not @days_off.has(date)
+}
+
+pub fn Plan.positions(self) -> List<Size> { List.filled_by(@stages.size, at => at) }
+
+pub fn Plan.with_capacity(self, at: Size, capacity: Capacity?) -> Plan {
+  var changed = self
+  changed.stages[at].capacity = capacity
+  changed
+}
+
+pub fn Plan.without_limits(self) -> Plan {
+  Plan { ..self, stages: @stages.map(stage => Stage { ..stage, capacity: none }) }
 }

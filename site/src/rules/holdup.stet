@@ -1,0 +1,59 @@
+// Finds the stage to name when more applicants can't help.
+import time { Date }
+import ./course { Course }
+import ./deck { Deck }
+import ./forecast { Forecast }
+import ./intake { flood }
+import ./plan { Plan }
+
+// Each case holds the position of a stage.
+pub type Holdup =
+  // Nobody who applies can finish in time. This stage keeps the first of them longest.
+  | too_slow(stage: Size, days: Int)
+  // This stage can't see enough people before its deadline.
+  | full(stage: Size)
+  // The order would take more applicants than the page plans for. This stage passes the fewest.
+  | too_strict(stage: Size)
+
+pub fn find_holdup(plan: Plan, first_date: Date, decks: [Deck]) -> Holdup {
+  course = Course.of(plan, first_date)
+  if course.deadline(0) < 0 { return slowest_stage(plan, first_date) }
+
+  if Forecast.of(plan.without_limits(), first_date, decks).is_reachable()
+      and fullest_stage(plan, first_date, decks) is some(stage) {
+    return :full(stage)
+  }
+
+  :too_strict(
+    plan.positions().min_by(at => plan.stages[at].pass_rate) else panic("a plan has a stage")
+  )
+}
+
+// Follows someone who applies on the first day, and counts both a stage's wait and the days until
+// it's open.
+fn slowest_stage(plan: Plan, first_date: Date) -> Holdup {
+  var day = 0, slowest: Size = 0, longest = 0
+  for at, stage in plan.stages {
+    arrived = day
+    while first_date.plus_days(day) is some(date) and not plan.is_open(stage, date) { day += 1 }
+    day += stage.wait
+    if day - arrived > longest { (slowest, longest) = (at, day - arrived) }
+  }
+
+  :too_slow(slowest, longest)
+}
+
+// The stage whose limit costs the most workers. Two tight stages can hide each other, so that
+// lifting either one gains nothing. Then it's the one that lets the fewest through by itself.
+pub fn fullest_stage(plan: Plan, first_date: Date, decks: [Deck]) -> Size? {
+  limited = plan.positions().filter(at => plan.stages[at].capacity is not none)
+  limited.min_by(at => {
+    lifted = Forecast.of(plan.with_capacity(at, none), first_date, decks)
+    alone = Forecast.of(
+      plan.without_limits().with_capacity(at, plan.stages[at].capacity),
+      first_date,
+      decks,
+    )
+    (lifted.shortfall(flood), alone.turnouts(flood).sum())
+  })
+}
