@@ -31,13 +31,22 @@ pub fn Deck.shuffled(pass_rate: PassRate, seed: Int) -> Deck {
   rng.shuffle(edit cuts)
 
   all_passes = cards * pass_rate / 100
-  var passes_before: List<Int> = [0], passes = 0
+  var passes_before = List.filled(cards + 1, 0), passes = 0, state = u32.wrap(rng.next())
   for card in 0..cards {
-    if rng.below(cards - card) < all_passes - passes { passes += 1 }
-    passes_before.push(passes)
+    if next_fraction(edit state) * F64(cards - card) < F64(all_passes - passes) { passes += 1 }
+    passes_before[card + 1] = passes
   }
 
   Deck { passes_before, cuts }
+}
+
+// A number from 0 up to 1, by Mulberry32. A plan takes millions, and in a browser this is several
+// times faster than the 64-bit generator in `random`.
+fn next_fraction(edit state: u32) -> F64 {
+  state = state +% 0x6d2b79f5
+  var mixed = (state ^ (state >> 15)) *% (state | 1)
+  mixed = mixed ^ (mixed +% ((mixed ^ (mixed >> 7)) *% (mixed | 61)))
+  F64(mixed ^ (mixed >> 14)) / 4_294_967_296.0
 }
 
 // A deck with no luck in it, which always passes the nearest whole number to its rate.

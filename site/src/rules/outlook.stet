@@ -1,0 +1,84 @@
+// Everything that the page says about a plan, worked out in one call.
+import time { Date }
+import ./course { date_on, max_applicants, max_days }
+import ./deck { rehearsals, shuffled_decks }
+import ./forecast { Forecast, percent }
+import ./holdup { Holdup, find_holdup }
+import ./intake { Applicants, Intake, flood, nobody, steady }
+import ./plan { Plan }
+import ./remedies { Remedy, find_remedies }
+import ./search { least }
+
+pub type Reading = ready(Outlook) | start_too_soon | start_too_far
+
+pub data Outlook {
+  // The plan that this is about, which the page may since have changed.
+  plan: Plan,
+  first_date: Date,
+  // The last day on which a new application can help, if there is one.
+  last_date: Date?,
+  answer: Answer,
+  // The chance, in percent, with no end of applicants.
+  best_chance: Int,
+  holdup: Holdup?,
+  // What the calendar shows, until the recruiter tries a pace of their own.
+  suggested: Intake,
+}
+
+pub type Answer = within_reach(Needs) | out_of_reach(List<Remedy>)
+
+// `by` is the day on which the last applicant is needed, or none if nobody is.
+pub data Needs { intake: Intake, by: Date?, chance: Int }
+
+pub fn look_ahead(plan: Plan, today: Date) -> Reading {
+  first_date = max(plan.recruit_from, today)
+  days = time.days_between(first_date, plan.start_date)
+  if days < 1 { return :start_too_soon }
+  if days > max_days { return :start_too_far }
+  :ready(Outlook.of(plan, first_date))
+}
+
+fn Outlook.of(plan: Plan, first_date: Date) -> Outlook {
+  decks = shuffled_decks(plan)
+  forecast = Forecast.of(plan, first_date, decks)
+  solved = forecast.solve()
+  best_chance = percent(forecast.filled(flood))
+
+  Outlook {
+    plan,
+    first_date,
+    last_date: last_day_to_help(forecast).map(day => date_on(first_date, day)),
+    answer: match solved {
+      some(intake) => :within_reach(Needs.of(forecast, first_date, intake))
+      none => :out_of_reach(find_remedies(plan, first_date, decks))
+    },
+    best_chance,
+    holdup: if best_chance < 99 { find_holdup(plan, first_date, decks) } else { none },
+    suggested: solved else steady(pace_that_fills_the_funnel(forecast)),
+  }
+}
+
+fn Needs.of(forecast: Forecast, first_date: Date, intake: Intake) -> Needs {
+  last_needed = intake.applied(forecast.course).find(intake.total)
+  Needs {
+    intake,
+    by: if intake.total == 0 { none } else { last_needed.map(day => date_on(first_date, day)) },
+    chance: percent(forecast.filled(intake)),
+  }
+}
+
+// This is the first stage's deadline, unless the people who are already in line take every place.
+fn last_day_to_help(forecast: Forecast) -> Int? {
+  if forecast.turnouts(flood) == forecast.turnouts(nobody) { return none }
+  forecast.course.deadline(0)
+}
+
+// Past this pace the chance stays the same, and all further applicants add under a tenth of a
+// worker.
+fn pace_that_fills_the_funnel(forecast: Forecast) -> Applicants {
+  (best_chance, least_shortfall) = (percent(forecast.filled(flood)), forecast.shortfall(flood))
+  least(max_applicants, pace => {
+    forecast.shortfall(steady(pace)) < least_shortfall + rehearsals / 10
+      and percent(forecast.filled(steady(pace))) == best_chance
+  }) else panic("the fastest pace is the flood itself")
+}

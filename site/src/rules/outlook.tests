@@ -1,0 +1,41 @@
+import ./plan { Stage }
+import ./samples { daily_stage, january, week_plan }
+
+fn outlook_on(today: Date, plan: Plan) -> Outlook {
+  :ready(outlook) = look_ahead(plan, today) else panic("the dates are in range")
+  outlook
+}
+
+test "the answer says when the last applicant is needed, which may be before the last day" {
+  outlook = outlook_on(january(1), week_plan([daily_stage(1)]))
+  expect outlook.answer
+    == :within_reach(Needs { intake: Intake { pace: 2, total: 10 }, by: january(8), chance: 100 })
+  expect outlook.last_date == january(10) and outlook.holdup is none
+}
+
+test "days that have gone by aren't planned for" {
+  outlook = outlook_on(january(9), week_plan([daily_stage(1)]))
+  expect outlook.first_date == january(9) and outlook.suggested == Intake { pace: 5, total: 10 }
+}
+
+test "the start date has to be from 1 to 120 days after recruiting begins" {
+  plan = week_plan([daily_stage(1)])
+  expect look_ahead(plan, january(10)) is :ready(_)
+  expect look_ahead(plan, january(11)) == :start_too_soon
+  expect look_ahead(Plan { ..plan, start_date: date_on(january(4), 120) }, january(4)) is :ready(_)
+  expect look_ahead(Plan { ..plan, start_date: date_on(january(4), 121) }, january(4))
+    == :start_too_far
+}
+
+test "an order that's out of reach is shown at the pace that keeps its full stage busy" {
+  stages: List<Stage> = [daily_stage(1), Stage { ..daily_stage(2), capacity: 3 }]
+  outlook = outlook_on(january(4), Plan { ..week_plan(stages), workers: 30 })
+  expect outlook.answer is :out_of_reach(_) and outlook.best_chance == 0
+  expect outlook.holdup == :full(1) and outlook.suggested.pace == 3
+}
+
+test "no day can help once the people in line have taken every place" {
+  waiting = each(13, 14)
+  plan = week_plan([daily_stage(1), Stage { ..daily_stage(2), capacity: 2, waiting }])
+  expect (outlook_on(january(4), plan).last_date is none) == (waiting == 14)
+}
