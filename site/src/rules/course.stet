@@ -32,6 +32,20 @@ fn slots_on(plan: Plan, stage: Stage, date: Date) -> Size {
 
 pub fn Course.of(plan: Plan, first_date: Date) -> Course {
   require first_date <= plan.start_date
+  claim result.start_day == plan.start_date.day_number() - first_date.day_number()
+  claim result.lanes.size == plan.stages.size and result.hired == plan.hired
+  claim every at, stage in plan.stages {
+    result.lanes[at].wait == stage.wait and result.lanes[at].waiting == stage.waiting
+  }
+
+  // A stage has its capacity on the days that it's open before the start date, and no slots
+  // otherwise.
+  claim every at, stage in plan.stages {
+    every day, slots in result.lanes[at].slots {
+      is_working = day < result.start_day and plan.is_open(stage, date_on(first_date, day))
+      slots == if is_working { stage.capacity else max_people } else { 0 }
+    }
+  }
 
   start_day = time.days_between(first_date, plan.start_date)
   lanes = plan.stages.map(stage => Lane {
@@ -43,11 +57,23 @@ pub fn Course.of(plan: Plan, first_date: Date) -> Course {
   Course { lanes, start_day, hired: plan.hired }
 }
 
-// The last day on which someone can be seen at `stage` and still be ready by the start date, if
-// they never have to stand in line. It's -1 if there's no such day. One past the last stage is the
-// job itself.
+// Whether someone who reaches `stage` on `day`, passes everything and never stands in line is ready
+// by the start date. One past the last stage is the job itself.
+pub spec fn Course.can_finish(self, stage: Int, day: Int) -> Bool {
+  require 0 <= stage <= @lanes.size and day >= 0
+  decreases (@lanes.size - stage, max(@start_day + 1 - day, 0))
+
+  if day > @start_day { return false }
+  if stage == @lanes.size { return true }
+  lane = @lanes[stage]
+  (lane.slots[day] > 0 and @can_finish(stage + 1, day + lane.wait)) or @can_finish(stage, day + 1)
+}
+
+// The last day on which someone can reach `stage` and still finish, or -1 if there's no such day.
 pub fn Course.deadline(self, stage: Size) -> Int {
   require stage <= @lanes.size
+  claim -1 <= result <= @start_day
+  claim every day: Size { @can_finish(stage, day) == (day <= result) }
   decreases @lanes.size - stage
 
   lane = @lanes.get(stage) else return @start_day

@@ -33,6 +33,8 @@ pub fn Deck.shuffled(pass_rate: PassRate, seed: Int) -> Deck {
   all_passes = cards * pass_rate / 100
   var passes_before = List.filled(cards + 1, 0), passes = 0, state = u32.wrap(rng.next())
   for card in 0..cards {
+    invariant is_running_count(passes_before[..card + 1]) and passes == passes_before[card]
+
     if next_fraction(edit state) * F64(cards - card) < F64(all_passes - passes) { passes += 1 }
     passes_before[card + 1] = passes
   }
@@ -79,3 +81,8 @@ pub fn shuffled_decks(plan: Plan) -> List<Deck> {
 }
 
 pub fn even_decks(plan: Plan) -> List<Deck> { pass_rates(plan).map(rate => Deck.even(rate)) }
+
+pub proof fn more_people_never_pass_fewer(deck: Deck, rehearsal: Rehearsal, fewer: Int, more: Int) {
+  require 0 <= fewer <= more <= max_people
+  claim deck.passes(rehearsal, fewer) <= deck.passes(rehearsal, more)
+}

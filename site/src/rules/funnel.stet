@@ -4,9 +4,19 @@
 // Every list here is a running total, with an entry for each day of the course.
 import ./course { Course, Lane }
 import ./deck { Deck, Rehearsal }
+import ./model { Run }
 
 // How many people the stage has seen, given how many have reached it.
 pub fn see(lane: Lane, arrived: [Int]) -> List<Int> {
+  require arrived.size == lane.slots.size
+  claim result.size == arrived.size
+  claim every day, total in result {
+    total == min(
+      lane.waiting + arrived[day],
+      (if day == 0 { 0 } else { result[day - 1] }) + lane.slots[day],
+    )
+  }
+
   var seen = List.filled(arrived.size, 0), total = 0
   for day, reached in arrived {
     total = min(lane.waiting + reached, total + lane.slots[day])
@@ -25,9 +35,18 @@ pub fn hand_on(lane: Lane, deck: Deck, rehearsal: Rehearsal, seen: [Int]) -> Lis
 
 // How many people show up for work on the start date.
 pub fn workers(course: Course, decks: [Deck], rehearsal: Rehearsal, applied: [Int]) -> Int {
+  spec run = Run { course, decks, rehearsal, applied }
+  proved require run.is_whole()
+  claim result == run.workers()
+
   var arrived: List<Int> = applied
   for stage, lane in course.lanes {
-    arrived = hand_on(lane, decks[stage], rehearsal, see(lane, arrived))
+    invariant arrived.size == applied.size
+    invariant every day, total in arrived { total == run.arrived(stage, day) }
+
+    seen = see(lane, arrived)
+    prove every day in 0..seen.size { seen[day] == run.seen(stage, day) }
+    arrived = hand_on(lane, decks[stage], rehearsal, seen)
   }
 
   decks[course.lanes.size].passes(rehearsal, course.hired + arrived[course.start_day])

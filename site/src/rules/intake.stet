@@ -1,5 +1,6 @@
 // A schedule of applicants: the same number each day, until there are enough.
 import ./course { Course, max_applicants }
+import ./model { is_schedule }
 
 pub type Applicants = Int where 0 <= it <= max_applicants
 
@@ -13,9 +14,21 @@ pub const flood = Intake { pace: max_applicants, total: max_applicants }
 // The same pace on every day that can help.
 pub fn steady(pace: Applicants) -> Intake { Intake { pace, total: max_applicants } }
 
-// The running total of applicants on each day. They're only asked for on days when the first stage
-// is open, and never after its deadline.
+// Applicants are only asked for on days when the first stage is open and they could still finish.
+spec fn is_recruiting_day(course: Course, day: Int) -> Bool {
+  require 0 <= day <= course.start_day
+
+  course.lanes[0].slots[day] > 0 and course.can_finish(0, day)
+}
+
+// The running total of applicants on each day.
 pub fn Intake.applied(self, course: Course) -> List<Int> {
+  claim is_schedule(course, result)
+  claim every day, total in result {
+    before = if day == 0 { 0 } else { result[day - 1] }
+    total == if is_recruiting_day(course, day) { min(before + @pace, @total) } else { before }
+  }
+
   last_day = course.deadline(0)
   var applied = List<Int>(), total = 0
   for day, slots in course.lanes[0].slots {
@@ -24,4 +37,11 @@ pub fn Intake.applied(self, course: Course) -> List<Int> {
   }
 
   applied
+}
+
+pub proof fn a_larger_intake_is_never_behind(course: Course, smaller: Intake, larger: Intake) {
+  require smaller.pace <= larger.pace and smaller.total <= larger.total
+  claim every day in 0..=course.start_day {
+    smaller.applied(course)[day] <= larger.applied(course)[day]
+  }
 }

@@ -39,6 +39,14 @@ pub fn look_ahead(plan: Plan, today: Date) -> Reading {
 }
 
 fn Outlook.of(plan: Plan, first_date: Date) -> Outlook {
+  require first_date <= plan.start_date
+  claim if result.answer is :within_reach(needs) { needs.chance >= plan.confidence }
+
+  // An order is only called out of reach if no number of applicants would do, and then a stage is
+  // named.
+  claim (result.answer is :out_of_reach(_)) == (result.best_chance < plan.confidence)
+  claim if result.answer is :out_of_reach(_) { result.holdup is not none }
+
   decks = shuffled_decks(plan)
   forecast = Forecast.of(plan, first_date, decks)
   solved = forecast.solve()

@@ -71,7 +71,7 @@ pub fn Plan.is_open(self, stage: Stage, date: Date) -> Bool {
 pub fn Plan.positions(self) -> List<Size> { List.filled_by(@stages.size, at => at) }
 
 pub fn Plan.with_capacity(self, at: Size, capacity: Capacity?) -> Plan {
-  var changed = self
+  var changed = copy self
   changed.stages[at].capacity = capacity
   changed
 }

@@ -1,0 +1,180 @@
+// The funnel as two formulas, and what follows from them. None of this runs. funnel.stet is proved
+// to work out the same numbers.
+import ./course { Course, max_applicants }
+import ./deck { Deck, Rehearsal, more_people_never_pass_fewer }
+import ./plan { max_waiting }
+
+// One rehearsal of a course. `applied` is the running total of applicants on each day.
+pub spec data Run { course: Course, decks: [Deck], rehearsal: Rehearsal, applied: [Int] }
+
+pub spec fn is_running_total(totals: [Int]) -> Bool {
+  every later, total in totals {
+    total >= 0 and every earlier in 0..later { totals[earlier] <= total }
+  }
+}
+
+pub spec fn is_schedule(course: Course, applied: [Int]) -> Bool {
+  applied.size == course.start_day + 1
+    and is_running_total(applied)
+    and every total in applied { total <= max_applicants }
+}
+
+pub spec fn Run.is_whole(self) -> Bool {
+  @decks.size == @course.lanes.size + 1 and is_schedule(@course, @applied)
+}
+
+// How many have reached a stage by the end of a day. One past the last stage is the job itself.
+pub spec fn Run.arrived(self, stage: Int, day: Int) -> Int {
+  require @is_whole() and 0 <= stage <= @course.lanes.size and 0 <= day <= @course.start_day
+  claim 0 <= result <= max_applicants + stage * max_waiting
+  decreases (2 * stage, day + 1)
+
+  if stage == 0 { return @applied[day] }
+  seen_on = day - @course.lanes[stage - 1].wait
+  if seen_on < 0 {
+    0
+  } else {
+    @decks[stage - 1].passes(@rehearsal, @seen(stage - 1, seen_on))
+  }
+}
+
+// How many a stage has seen by the end of a day.
+pub spec fn Run.seen(self, stage: Int, day: Int) -> Int {
+  require @is_whole() and 0 <= stage < @course.lanes.size and -1 <= day <= @course.start_day
+  claim 0 <= result <= max_applicants + (stage + 1) * max_waiting
+  decreases (2 * stage + 1, day + 1)
+
+  if day < 0 { return 0 }
+  lane = @course.lanes[stage]
+  min(lane.waiting + @arrived(stage, day), @seen(stage, day - 1) + lane.slots[day])
+}
+
+pub spec fn Run.workers(self) -> Int {
+  require @is_whole()
+
+  job = @course.lanes.size
+  @decks[job].passes(@rehearsal, @course.hired + @arrived(job, @course.start_day))
+}
+
+// Each day, a stage sees a number of people from none up to its slots.
+pub proof fn capacity_is_respected(run: Run, stage: Int, day: Int) {
+  require run.is_whole() and 0 <= stage < run.course.lanes.size and 0 <= day <= run.course.start_day
+  claim 0 <= run.seen(stage, day) - run.seen(stage, day - 1) <= run.course.lanes[stage].slots[day]
+  decreases stage
+
+  if stage > 0 and day > run.course.lanes[stage - 1].wait {
+    seen_on = day - run.course.lanes[stage - 1].wait
+    capacity_is_respected(run, stage - 1, seen_on)
+    more_people_never_pass_fewer(
+      run.decks[stage - 1],
+      run.rehearsal,
+      run.seen(stage - 1, seen_on - 1),
+      run.seen(stage - 1, seen_on),
+    )
+  }
+}
+
+// Whether `more` has had at least as many applicants on every day from which one can finish.
+pub spec fn keeps_up(course: Course, fewer: [Int], more: [Int]) -> Bool {
+  require is_schedule(course, fewer) and is_schedule(course, more)
+
+  every day in 0..=course.start_day {
+    if course.can_finish(0, day) { fewer[day] <= more[day] }
+  }
+}
+
+proof fn arrivals_keep_up(run: Run, more: [Int], stage: Int, day: Int) {
+  require run.is_whole()
+    and is_schedule(run.course, more)
+    and keeps_up(run.course, run.applied, more)
+  require 0 <= stage <= run.course.lanes.size and day >= 0 and run.course.can_finish(stage, day)
+  claim run.arrived(stage, day) <= Run { ..run, applied: more }.arrived(stage, day)
+  decreases (2 * stage, day + 1)
+
+  if stage > 0 and day >= run.course.lanes[stage - 1].wait {
+    seen_on = day - run.course.lanes[stage - 1].wait
+    seen_keep_up(run, more, stage - 1, seen_on)
+    more_people_never_pass_fewer(
+      run.decks[stage - 1],
+      run.rehearsal,
+      run.seen(stage - 1, seen_on),
+      Run { ..run, applied: more }.seen(stage - 1, seen_on),
+    )
+  }
+}
+
+proof fn seen_keep_up(run: Run, more: [Int], stage: Int, day: Int) {
+  require run.is_whole()
+    and is_schedule(run.course, more)
+    and keeps_up(run.course, run.applied, more)
+  require 0 <= stage < run.course.lanes.size and day >= 0
+  require run.course.can_finish(stage + 1, day + run.course.lanes[stage].wait)
+  claim run.seen(stage, day) <= Run { ..run, applied: more }.seen(stage, day)
+  decreases (2 * stage + 1, day + 1)
+
+  if day > 0 { seen_keep_up(run, more, stage, day - 1) }
+  if run.course.lanes[stage].slots[day] > 0 {
+    arrivals_keep_up(run, more, stage, day)
+  } else {
+    capacity_is_respected(Run { ..run, applied: more }, stage, day)
+  }
+}
+
+pub proof fn more_applicants_never_hurt(run: Run, more: [Int]) {
+  require run.is_whole()
+    and is_schedule(run.course, more)
+    and keeps_up(run.course, run.applied, more)
+  claim run.workers() <= Run { ..run, applied: more }.workers()
+
+  (job, start_day) = (run.course.lanes.size, run.course.start_day)
+  arrivals_keep_up(run, more, job, start_day)
+  more_people_never_pass_fewer(
+    run.decks[job],
+    run.rehearsal,
+    run.course.hired + run.arrived(job, start_day),
+    run.course.hired + Run { ..run, applied: more }.arrived(job, start_day),
+  )
+}
+
+// However many apply on days from which they can't finish, the same number of workers start.
+pub proof fn late_applicants_never_count(run: Run, other: [Int]) {
+  require run.is_whole() and is_schedule(run.course, other)
+  require every day in 0..=run.course.start_day {
+    if run.course.can_finish(0, day) { run.applied[day] == other[day] }
+  }
+
+  claim run.workers() == Run { ..run, applied: other }.workers()
+
+  more_applicants_never_hurt(run, other)
+  more_applicants_never_hurt(Run { ..run, applied: other }, run.applied)
+}
+
+// Each worker was already hired, was already in line, or applied in time to finish.
+pub proof fn workers_were_all_in_time(run: Run, in_time: Int) {
+  require run.is_whole() and in_time >= 0
+  require every day in 0..=run.course.start_day {
+    if run.course.can_finish(0, day) { run.applied[day] <= in_time }
+  }
+
+  claim run.workers() <= run.course.hired + run.course.lanes.sum(lane => lane.waiting) + in_time
+
+  early = run.applied.map(total => min(total, in_time))
+  late_applicants_never_count(run, early)
+  nobody_is_made_up(
+    Run { ..run, applied: early },
+    in_time,
+    run.course.lanes.size,
+    run.course.start_day,
+  )
+}
+
+proof fn nobody_is_made_up(run: Run, applicants: Int, stage: Int, day: Int) {
+  require run.is_whole() and applicants >= 0 and every total in run.applied { total <= applicants }
+  require 0 <= stage <= run.course.lanes.size and 0 <= day <= run.course.start_day
+  claim run.arrived(stage, day) <= applicants + run.course.lanes[..stage].sum(lane => lane.waiting)
+  decreases stage
+
+  if stage > 0 and day >= run.course.lanes[stage - 1].wait {
+    nobody_is_made_up(run, applicants, stage - 1, day - run.course.lanes[stage - 1].wait)
+  }
+}
