@@ -15,8 +15,8 @@ test "a stage has no slots on its closed days, on a day off or on the start date
 
 test "the warehouse's deadlines go back from its last orientation" {
   // That's Thursday the 21st. A check takes four days, and the Sunday before is closed, so the last
-  // check is on Friday the 15th. The interview and the call are each a day earlier.
-  expect deadlines(examples.warehouse(january(4))) == [9, 10, 11, 17]
+  // check is on Friday the 15th. The interview and the call are each two days earlier.
+  expect deadlines(examples.warehouse(january(4))) == [7, 9, 11, 17]
 }
 
 test "a wait may end on the start date, but not after it" {

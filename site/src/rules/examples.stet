@@ -18,15 +18,15 @@ pub fn warehouse(today: Date) -> Plan {
     confidence: 90,
     no_show_rate: 15,
     stages: [
-      Stage { id: 1, name: "Phone screen", pass_rate: 55, wait: 1, capacity: 40 },
-      Stage { id: 2, name: "Interview", pass_rate: 65, wait: 1, capacity: 16 },
+      Stage { id: 1, name: "Phone screen", pass_rate: 55, wait: 2, capacity: 40 },
+      Stage { id: 2, name: "Interview", pass_rate: 65, wait: 2, capacity: 20 },
       Stage { id: 3, name: "Background check", pass_rate: 85, wait: 4 },
       Stage {
         id: 4,
         name: "Orientation",
         pass_rate: 90,
         wait: 1,
-        capacity: 20,
+        capacity: 30,
         weekdays: [:tuesday, :thursday],
       },
     ],

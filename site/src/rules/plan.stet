@@ -79,3 +79,9 @@ pub fn Plan.with_capacity(self, at: Size, capacity: Capacity?) -> Plan {
 pub fn Plan.without_limits(self) -> Plan {
   Plan { ..self, stages: @stages.map(stage => Stage { ..stage, capacity: none }) }
 }
+
+// A stage whose name was left blank goes by its position.
+pub fn Plan.stage_name(self, at: Size) -> Text {
+  name = @stages[at].name.trim()
+  if name.is_empty() { "Stage {at + 1}" } else { name }
+}

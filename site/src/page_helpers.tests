@@ -1,0 +1,54 @@
+// Steps that the page tests share. Their clock begins on Monday, March 1, 2027.
+import json
+import test_tabs { BrowserTab, css, open_tab, wait }
+import time { Date }
+import ./rules/plan { Plan, Stage }
+
+pub fn march(day: Int) -> Date { Date.of(2027, 3, day) else panic("March has 31 days") }
+
+// Everyone passes, so that each figure can be worked out by hand. Someone who's called on Wednesday
+// the 3rd has the interview on Friday, and is the last who can be ready for Monday the 8th.
+pub fn sure_plan() -> Plan {
+  Plan {
+    workers: 11,
+    recruit_from: march(1),
+    start_date: march(8),
+    confidence: 90,
+    no_show_rate: 0,
+    stages: [
+      Stage { id: 1, name: "Call", pass_rate: 100, wait: 2 },
+      Stage { id: 2, name: "Interview", pass_rate: 100, wait: 1, capacity: 5 },
+    ],
+  }
+}
+
+// The answer comes from a worker.
+pub fn settle() { wait(1s) }
+
+pub fn open_example() -> BrowserTab {
+  tab = open_tab("/")
+  settle()
+  tab
+}
+
+pub fn open_plan(plan: Plan) -> BrowserTab {
+  tab = open_tab("/")
+  tab.store(:local, "plan", json.encode(plan))
+  settle()
+  tab
+}
+
+pub fn enter(tab: BrowserTab, field: Str, text: Str) {
+  tab.type(field, text)
+  tab.press("enter")
+  settle()
+}
+
+pub fn click(tab: BrowserTab, target: Str) {
+  tab.click(target)
+  settle()
+}
+
+pub fn headline(tab: BrowserTab) -> Text { tab.texts(css(".verdict h2")).join("") }
+
+pub fn figures(tab: BrowserTab) -> List<Text> { tab.texts(css(".verdict dd")) }

@@ -1,0 +1,43 @@
+// The plan that's being edited, and what has been worked out from it.
+import locale
+import storage
+import time { Date }
+import worker
+import ./rules/examples
+import ./rules/outlook { Reading, look_ahead }
+import ./rules/plan { Plan }
+
+fn local_today() -> Date { locale.local_date(Clock.now()) else time.date(Clock.now()) }
+
+pub var today = local_today()
+
+live saved = storage.slot("plan", examples.warehouse(@today))
+pub live plan = @saved.value
+
+// This is about the plan as it was a moment ago, until the worker has caught up.
+pub var reading: Reading? = none
+pub var is_working = true
+
+pub fn change(make_change: fn(edit Plan)) {
+  var changed = copy @plan
+  make_change(edit changed)
+  @saved.set(changed)
+}
+
+// A long course takes a second or two to rehearse, which would freeze the fields.
+task rehearse {
+  restart on @plan, @today
+
+  @is_working = true
+  (latest, date) = (@plan, @today)
+  @reading = await worker.run(() => look_ahead(latest, date)) else look_ahead(latest, date)
+  @is_working = false
+}
+
+// A page that's left open overnight mustn't go on counting yesterday's slots.
+task follow_the_date {
+  loop {
+    await sleep(1m)
+    @today = local_today()
+  }
+}

@@ -1,0 +1,89 @@
+// The fields that describe the order.
+import time { Date }
+import ../state
+
+pub view OrderPanel() {
+  <section class="panel" id="order">
+    <h2>"The order"</h2>
+    <div class="fields">
+      <label>
+        "Workers promised"
+        <input
+          type="number"
+          min="1"
+          max="500"
+          value={state.plan.workers}
+          on.change={state.change(plan => plan.workers = value)}
+        />
+      </label>
+      <label>
+        "Confidence, %"
+        <input
+          type="number"
+          min="50"
+          max="99"
+          value={state.plan.confidence}
+          on.change={state.change(plan => plan.confidence = value)}
+        />
+      </label>
+      <DateField
+        label="Recruit from"
+        date={state.plan.recruit_from}
+        on.pick={state.change(plan => plan.recruit_from = value)}
+      />
+      <DateField
+        label="Start date"
+        date={state.plan.start_date}
+        on.pick={state.change(plan => plan.start_date = value)}
+      />
+      <label>
+        "First-day no-shows, %"
+        <input
+          type="number"
+          min="0"
+          max="99"
+          value={state.plan.no_show_rate}
+          on.change={state.change(plan => plan.no_show_rate = value)}
+        />
+      </label>
+      <label>
+        "Already hired"
+        <input
+          type="number"
+          min="0"
+          max="999"
+          value={state.plan.hired}
+          on.change={state.change(plan => plan.hired = value)}
+        />
+      </label>
+    </div>
+    if state.plan.recruit_from < state.today {
+      <p class="muted">
+        <small>
+          "Recruiting has begun, so this plans from today. Keep the numbers who are in line and already hired up to date."
+        </small>
+      </p>
+    }
+  </section>
+}
+
+// A year that's being typed goes through 2, 20 and 202. Those stay in the field, and aren't picked.
+view DateField(label: Str, date: Date, on.pick: Date) {
+  var typed: Date? = date
+
+  task follow_the_plan {
+    restart on date
+
+    @typed = date
+  }
+
+  <label>
+    {label}
+    <input
+      type="date"
+      value={edit @typed}
+      on.change={if @typed is some(picked) and picked.year >= 1000 { on.pick(picked) }}
+      on.blur={@typed = date}
+    />
+  </label>
+}

@@ -1,0 +1,27 @@
+.verdict {
+  display: grid;
+  gap: 1rem;
+  padding: 1.25rem 1.5rem;
+  border-radius: 0.75rem;
+  background: #0d4742;
+  color: #fff;
+  transition: background-color 0.3s;
+}
+
+.out-of-reach { background: #6e231d }
+
+h2 { margin: 0; font-size: clamp(1.6rem, 3vw, 2.5rem); line-height: 1.15 }
+.lead { margin: 0 0 0.15rem; color: #ffffffcc; font-size: 1.05rem }
+
+dl { display: flex; flex-wrap: wrap; gap: 0.75rem 2.5rem; margin: 0 }
+dt { color: #ffffffcc; font-size: 0.8rem; font-weight: 400 }
+dd { margin: 0; font-size: 1.35rem; font-weight: 600; font-variant-numeric: tabular-nums }
+
+@media (max-width: 40rem) {
+  .verdict { padding: 1rem }
+  dl { display: grid; grid-template-columns: 1fr 1fr; align-items: end; gap: 0.75rem }
+}
+
+@media print {
+  .verdict { print-color-adjust: exact }
+}

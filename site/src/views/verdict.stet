@@ -1,0 +1,57 @@
+// The answer, in a headline and four figures.
+import ../rules/course { max_applicants, max_days }
+import ../rules/outlook { Needs, Outlook }
+import ./words
+
+pub view Verdict(outlook: Outlook) {
+  order = "{words.workers(outlook.plan.workers)} on {words.long_date(outlook.plan.start_date)}"
+
+  <section class="verdict" class.out-of-reach={outlook.answer is :out_of_reach(_)}>
+    <div role="status">
+      <p class="lead">"To start {order}"</p>
+      <h2>{headline(outlook)}</h2>
+    </div>
+    <dl>
+      if outlook.answer is :within_reach(needs) {
+        <div><dt>"Applicants a day"</dt><dd>{needs.intake.pace.with_commas()}</dd></div>
+        <div><dt>"Chance of filling the order"</dt><dd>{words.chance(needs.chance)}</dd></div>
+      } else {
+        <div><dt>"Confidence you asked for"</dt><dd>"{outlook.plan.confidence}%"</dd></div>
+      }
+      <div><dt>"Best chance, at any pace"</dt><dd>{words.chance(outlook.best_chance)}</dd></div>
+      <div>
+        <dt>"Last day an application helps"</dt>
+        <dd>
+          if outlook.last_date is some(date) { {words.short_date(date)} } else { "None" }
+        </dd>
+      </div>
+    </dl>
+  </section>
+}
+
+fn headline(outlook: Outlook) -> Text {
+  match outlook.answer {
+    :within_reach(Needs { intake, by: some(date), .. }) =>
+      "You need {words.applicants(intake.total)} by {words.long_date(date)}"
+    :within_reach(_) => "The people you already have are enough"
+    :out_of_reach(_) if outlook.holdup is some(:too_strict(_)) =>
+      "You’d need over {words.applicants(max_applicants)}"
+    :out_of_reach(_) => "No number of applicants is enough"
+  }
+}
+
+pub view StartTooSoon() {
+  <section class="verdict out-of-reach" role="status">
+    <h2>"There are no days left to recruit"</h2>
+    <p class="lead">"Choose a start date that’s after today, and after recruiting begins."</p>
+  </section>
+}
+
+pub view StartTooFar() {
+  <section class="verdict out-of-reach" role="status">
+    <h2>"That start date is too far off"</h2>
+    <p class="lead">
+      "This plans up to {max_days} days of recruiting. Start sooner, or recruit from a later date."
+    </p>
+  </section>
+}
