@@ -1,6 +1,8 @@
 import site
+import widgets/tooltips
 import ./state
 import ./views/order { OrderPanel }
+import ./views/stages { StagesPanel }
 import ./views/verdict { StartTooFar, StartTooSoon, Verdict }
 
 const config = site.Config { base: "./" }
@@ -12,9 +14,10 @@ view Page() {
       <h1>"Applicants Needed by Monday"</h1>
     </header>
     <main class="workspace">
-      <div class="inputs"><OrderPanel/></div>
+      <div class="inputs"><OrderPanel/><StagesPanel/></div>
       <div class="results" aria-busy={state.is_working}><Results/></div>
     </main>
+    <tooltips.Tooltips/>
   </div>
 }
 

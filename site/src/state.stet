@@ -5,7 +5,7 @@ import time { Date }
 import worker
 import ./rules/examples
 import ./rules/outlook { Reading, look_ahead }
-import ./rules/plan { Plan }
+import ./rules/plan { Plan, Stage }
 
 fn local_today() -> Date { locale.local_date(Clock.now()) else time.date(Clock.now()) }
 
@@ -22,6 +22,12 @@ pub fn change(make_change: fn(edit Plan)) {
   var changed = copy @plan
   make_change(edit changed)
   @saved.set(changed)
+}
+
+pub fn change_stage(id: Int, make_change: fn(edit Stage)) {
+  change(plan => if edit plan.stages.first_where(stage => stage.id == id) is some(stage) {
+    make_change(edit stage)
+  })
 }
 
 // A long course takes a second or two to rehearse, which would freeze the fields.

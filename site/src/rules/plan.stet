@@ -60,9 +60,13 @@ pub data Plan {
   hired: Waiting = 0,
   // No stage runs on these dates.
   days_off: List<Date> = [],
-} where 1 <= @stages.size <= max_stages
+} where 1 <= @stages.size <= max_stages and have_distinct_ids(@stages)
 
 pub Plan is Json
+
+fn have_distinct_ids(stages: [Stage]) -> Bool {
+  stages.all(stage => stages.count(other => other.id == stage.id) == 1)
+}
 
 pub fn Plan.is_open(self, stage: Stage, date: Date) -> Bool {
   stage.weekdays.has(weekday_of(date)) and not @days_off.has(date)
@@ -84,4 +88,23 @@ pub fn Plan.without_limits(self) -> Plan {
 pub fn Plan.stage_name(self, at: Size) -> Text {
   name = @stages[at].name.trim()
   if name.is_empty() { "Stage {at + 1}" } else { name }
+}
+
+pub fn Plan.add_stage(edit self) {
+  if @stages.size == max_stages { return }
+  var id = 1
+  while @stages.any(stage => stage.id == id) { id += 1 }
+
+  @stages.push(Stage { id, name: "", pass_rate: 90, wait: 1 })
+}
+
+// The only stage can't be removed.
+pub fn Plan.remove_stage(edit self, id: Int) {
+  if @stages.size > 1 { @stages = @stages.filter(stage => stage.id != id) }
+}
+
+// A stage's only open day can't be closed.
+pub fn Stage.toggle_weekday(edit self, toggled: Weekday) {
+  weekdays = Weekday.all.filter(weekday => @weekdays.has(weekday) != (weekday == toggled))
+  if not weekdays.is_empty() { @weekdays = weekdays }
 }

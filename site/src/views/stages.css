@@ -1,0 +1,37 @@
+.stage { display: grid; flex: 1; gap: 0.4rem; min-width: 0 }
+
+.title { display: flex; align-items: center; gap: 0.25rem; margin-inline-start: 1.5rem }
+
+.title input {
+  flex: 1;
+  min-width: 0;
+  padding-inline: 0.35rem;
+  background: none;
+  box-shadow: none;
+  font-weight: 600;
+
+  &:not(:hover, :focus) { border-color: transparent }
+}
+
+.fields { --across: 4 }
+.fields label { white-space: nowrap }
+.fields input { padding-inline: 0.5rem 0.1rem }
+
+.weekdays { display: grid; grid-template-columns: repeat(7, 1fr); gap: 0.2rem }
+
+.weekdays button {
+  padding: 0.25rem 0;
+  border: 1px dashed var(--border);
+  border-radius: 0.35rem;
+  color: var(--muted-foreground);
+  font-size: 0.75rem;
+  text-align: center;
+
+  &[aria-pressed="true"] {
+    border-color: transparent;
+    background: color-mix(in srgb, var(--people) 15%, transparent);
+    color: var(--people);
+    font-weight: 600;
+    opacity: 1;
+  }
+}

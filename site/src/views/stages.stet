@@ -1,0 +1,126 @@
+// The fields that describe each hiring stage.
+import icons { Icon }
+import extra/sortable { Sortable }
+import ../rules/plan { Stage, Weekday, max_stages }
+import ../state
+
+pub view StagesPanel() {
+  <section class="panel">
+    <h2>"The stages"</h2>
+    <Sortable
+      class="stages"
+      items={state.plan.stages}
+      id={stage => stage.id}
+      name={stage => stage.name}
+      label="Stages"
+      by_handle_only
+      on.move={state.change(plan => {
+        var stages = copy plan.stages
+        value.apply(edit stages, stage => stage.id)
+        plan.stages = stages
+      })}
+    >
+      view row(stage) { <StageFields stage={stage}/> }
+    </Sortable>
+    <button
+      disabled={state.plan.stages.size == max_stages}
+      on.click={state.change(plan => plan.add_stage())}
+    >
+      <Icon name={icons.plus}/>"Add a stage"
+    </button>
+  </section>
+}
+
+view StageFields(stage: Stage) {
+  at = state.plan.stages.find_where(other => other.id == stage.id) else return
+  name = state.plan.stage_name(at)
+
+  <div class="stage">
+    <div class="title">
+      <input
+        aria-label="Name of stage {at + 1}"
+        placeholder="Stage {at + 1}"
+        maxlength="40"
+        value={stage.name}
+        on.change={state.change_stage(stage.id, it => it.name = copy value)}
+      />
+      <button
+        class="ghost icon small"
+        aria-label="Remove {name}"
+        disabled={state.plan.stages.size == 1}
+        on.click={state.change(plan => plan.remove_stage(stage.id))}
+      >
+        <Icon name={icons.x}/>
+      </button>
+    </div>
+    <Numbers stage={stage} name={name}/>
+    <OpenDays stage={stage} name={name}/>
+  </div>
+}
+
+view Numbers(stage: Stage, name: Str) {
+  <div class="fields">
+    <label data-tip="The share of the people it sees who go on, after rejections and dropouts">
+      "Pass, %"
+      <input
+        type="number"
+        min="1"
+        max="100"
+        aria-label="{name}: pass, %"
+        value={stage.pass_rate}
+        on.change={state.change_stage(stage.id, it => it.pass_rate = value)}
+      />
+    </label>
+    <label data-tip="How many people it can see in a day. Leave it blank for no limit">
+      "Per day"
+      <input
+        type="number"
+        min="1"
+        max="999"
+        placeholder="Any"
+        aria-label="{name}: per day"
+        value={stage.capacity}
+        on.change={state.change_stage(stage.id, it => it.capacity = value)}
+      />
+    </label>
+    <label data-tip="Calendar days from being seen here to being ready for what’s next">
+      "Wait, days"
+      <input
+        type="number"
+        min="0"
+        max="60"
+        aria-label="{name}: wait, days"
+        value={stage.wait}
+        on.change={state.change_stage(stage.id, it => it.wait = value)}
+      />
+    </label>
+    <label data-tip="People who are already waiting for this stage">
+      "In line"
+      <input
+        type="number"
+        min="0"
+        max="999"
+        aria-label="{name}: in line"
+        value={stage.waiting}
+        on.change={state.change_stage(stage.id, it => it.waiting = value)}
+      />
+    </label>
+  </div>
+}
+
+view OpenDays(stage: Stage, name: Str) {
+  <div class="weekdays" role="group" aria-label="Days that {name} is open">
+    for weekday in Weekday.all {
+      is_open = stage.weekdays.has(weekday)
+      <button
+        class="plain"
+        aria-label="{name}: {weekday.label}"
+        aria-pressed={is_open}
+        disabled={is_open and stage.weekdays.size == 1}
+        on.click={state.change_stage(stage.id, it => it.toggle_weekday(weekday))}
+      >
+        {weekday.label.first_bytes(2)}
+      </button>
+    }
+  </div>
+}

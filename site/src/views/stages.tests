@@ -1,0 +1,69 @@
+import test_tabs { BrowserTab, css }
+import ../page_helpers { click, enter, figures, headline, open_plan, settle, sure_plan }
+
+with test_tabs
+
+fn names(tab: BrowserTab) -> List<Text> {
+  List.filled_by(tab.count(css(".stage")), at => tab.value("Name of stage {at + 1}"))
+}
+
+test "a shorter wait leaves more days to apply" {
+  tab = open_plan(sure_plan())
+  enter(tab, "Call: wait, days", "0")
+  expect figures(tab) == ["3", ">99%", ">99%", "Fri, Mar 5"]
+}
+
+test "a blank capacity is no limit, and a capacity of 0 is turned down" {
+  tab = open_plan(sure_plan())
+  enter(tab, "Interview: per day", "3")
+  expect headline(tab) == "No number of applicants is enough"
+  enter(tab, "Interview: per day", "0")
+  expect headline(tab) == "No number of applicants is enough"
+  enter(tab, "Interview: per day", "")
+  expect headline(tab) == "You need 11 applicants by Wednesday, Mar 3"
+}
+
+test "people in line need no application" {
+  tab = open_plan(sure_plan())
+  enter(tab, "Interview: in line", "5")
+  expect headline(tab) == "You need 6 applicants by Wednesday, Mar 3"
+}
+
+test "a pass rate changes the stage that it was typed in" {
+  tab = open_plan(sure_plan())
+  enter(tab, "Interview: pass, %", "20")
+  expect headline(tab) == "No number of applicants is enough"
+  enter(tab, "Interview: pass, %", "100")
+  enter(tab, "Call: pass, %", "20")
+  expect headline(tab).starts_with("You need")
+}
+
+test "opening a stage on Saturday moves the last day, and its only day can't be closed" {
+  tab = open_plan(sure_plan())
+  click(tab, "Interview: Saturday")
+  expect figures(tab)[3] == "Thu, Mar 4"
+  for day in ["Monday", "Tuesday", "Wednesday", "Thursday", "Friday"] {
+    click(tab, "Interview: {day}")
+  }
+
+  expect tab.is_disabled("Interview: Saturday")
+}
+
+test "there can be from one to eight stages" {
+  tab = open_plan(sure_plan())
+  click(tab, "Remove Call")
+  expect names(tab) == ["Interview"] and tab.is_disabled("Remove Interview")
+  for _ in 0..7 { tab.click("Add a stage") }
+  expect tab.is_disabled("Add a stage") and tab.value("Stage 8: pass, %") == "90"
+}
+
+test "a stage can be renamed and moved" {
+  tab = open_plan(sure_plan())
+  enter(tab, "Name of stage 1", "Video call")
+  tab.press_in("Move Video call", "space")
+  tab.press("down")
+  tab.press("space")
+  settle()
+  expect names(tab) == ["Interview", "Video call"]
+  expect tab.value("Video call: wait, days") == "2"
+}
