@@ -1,0 +1,76 @@
+// The whole numbers on the calendar: one run of the funnel, day by day.
+import ./course { Course, Lane }
+import ./deck { Deck }
+import ./funnel { hand_on, see }
+import ./intake { Intake }
+import ./model { Run, capacity_is_respected }
+
+// `line` is how many are still waiting when the day ends.
+pub data StageDay { seen: Int, slots: Int, line: Int }
+
+// The totals stop at the stage's deadline, since nobody whom it sees later can count.
+pub data StageRow { days: List<StageDay>, deadline: Int, seen: Int, passed: Int }
+
+pub data Schedule {
+  applied: List<Int>,
+  stages: List<StageRow>,
+  // Everyone who has passed every stage by the start date, and those of them who show up.
+  ready: Int,
+  workers: Int,
+}
+
+pub fn Schedule.of(course: Course, decks: [Deck], intake: Intake) -> Schedule {
+  require decks.size == course.lanes.size + 1
+  spec run = Run { course, decks, rehearsal: 0, applied: intake.applied(course) }
+  claim result.workers == run.workers()
+  claim result.stages.size == course.lanes.size
+  claim every at, row in result.stages { row.keeps_to(course.lanes[at]) }
+
+  applied = intake.applied(course)
+  var arrived = applied, stages = List<StageRow>()
+  for at, lane in course.lanes {
+    invariant arrived.size == applied.size and stages.size == at
+    invariant every day, total in arrived { total == run.arrived(at, day) }
+    invariant every earlier, row in stages { row.keeps_to(course.lanes[earlier]) }
+
+    seen = see(lane, arrived)
+    prove every day in 0..seen.size { seen[day] == run.seen(at, day) }
+    prove every day in 0..seen.size { on_day(seen, day) >= 0 } by {
+      capacity_is_respected(run, at, day)
+    }
+
+    stages.push(StageRow.of(lane, decks[at], course.deadline(at), arrived, seen))
+    arrived = hand_on(lane, decks[at], 0, seen)
+  }
+
+  ready = course.hired + arrived[course.start_day]
+  Schedule {
+    applied: List.filled_by(applied.size, day => on_day(applied, day)),
+    stages,
+    ready,
+    workers: decks[course.lanes.size].passes(0, ready),
+  }
+}
+
+spec fn StageRow.keeps_to(self, lane: Lane) -> Bool {
+  @days.size == lane.slots.size
+    and every day, it in @days { 0 <= it.seen <= lane.slots[day] and it.line >= 0 }
+}
+
+fn StageRow.of(lane: Lane, deck: Deck, deadline: Int, arrived: [Int], seen: [Int]) -> StageRow {
+  seen_in_time = if deadline < 0 { 0 } else { seen[deadline] }
+  StageRow {
+    days: List.filled_by(seen.size, day => StageDay {
+      seen: on_day(seen, day),
+      slots: lane.slots[day],
+      line: lane.waiting + arrived[day] - seen[day],
+    }),
+    deadline,
+    seen: seen_in_time,
+    passed: deck.passes(0, seen_in_time),
+  }
+}
+
+fn on_day(totals: [Int], day: Int) -> Int {
+  totals[day] - if day == 0 { 0 } else { totals[day - 1] }
+}
