@@ -5,7 +5,6 @@
 :root {
   --radius: 0.5rem;
   --font-size: 15px;
-  --font-heading: "Iowan Old Style", Charter, "Bitstream Charter", Georgia, serif;
 
   --desk: light-dark(#f6f3ec, #141413);
   --paper: light-dark(#ffffff, #1e1e1c);

@@ -2,8 +2,9 @@ import site
 import widgets/tooltips
 import ./state
 import ./views/order { OrderPanel }
+import ./views/results { Results }
 import ./views/stages { StagesPanel }
-import ./views/verdict { StartTooFar, StartTooSoon, Verdict }
+import ./views/verdict { StartTooFar, StartTooSoon }
 
 const config = site.Config { base: "./" }
 
@@ -15,17 +16,17 @@ view Page() {
     </header>
     <main class="workspace">
       <div class="inputs"><OrderPanel/><StagesPanel/></div>
-      <div class="results" aria-busy={state.is_working}><Results/></div>
+      <div class="results" aria-busy={state.is_working}><Answer/></div>
     </main>
     <tooltips.Tooltips/>
   </div>
 }
 
-view Results() {
+view Answer() {
   match state.reading {
     none => <p class="empty">"Rehearsing the order…"</p>
     some(:start_too_soon) => <StartTooSoon/>
     some(:start_too_far) => <StartTooFar/>
-    some(:ready(outlook)) => <Verdict outlook={outlook}/>
+    some(:ready(outlook)) => <Results outlook={outlook}/>
   }
 }

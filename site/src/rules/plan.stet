@@ -108,3 +108,7 @@ pub fn Stage.toggle_weekday(edit self, toggled: Weekday) {
   weekdays = Weekday.all.filter(weekday => @weekdays.has(weekday) != (weekday == toggled))
   if not weekdays.is_empty() { @weekdays = weekdays }
 }
+
+pub fn Plan.toggle_day_off(edit self, date: Date) {
+  if @days_off.has(date) { @days_off.retain(other => other != date) } else { @days_off.push(date) }
+}

@@ -52,6 +52,11 @@ pub fn Schedule.of(course: Course, decks: [Deck], intake: Intake) -> Schedule {
   }
 }
 
+// The largest number anywhere on the calendar.
+pub fn Schedule.busiest_day(self) -> Int {
+  (@applied + @stages.flat_map(row => row.days.map(day => day.seen))).max() else 0
+}
+
 spec fn StageRow.keeps_to(self, lane: Lane) -> Bool {
   @days.size == lane.slots.size
     and every day, it in @days { 0 <= it.seen <= lane.slots[day] and it.line >= 0 }

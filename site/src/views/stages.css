@@ -1,3 +1,15 @@
+/* Each row is only ruled off, and its handle sits beside the name, to leave the fields the full width. */
+.stages > :global(li) {
+  position: relative;
+  padding: 0.4rem 0;
+  border: 0;
+  border-top: 1px solid var(--border);
+  border-radius: 0;
+  background: var(--paper);
+}
+
+.stages > :global(li) > :global(button) { position: absolute; top: 0.5rem; left: -0.4rem }
+
 .stage { display: grid; flex: 1; gap: 0.4rem; min-width: 0 }
 
 .title { display: flex; align-items: center; gap: 0.25rem; margin-inline-start: 1.5rem }

@@ -1,0 +1,172 @@
+// The funnel across the calendar: a row for each stage, and a column for each day.
+import locale
+import time { Date }
+import ../rules/outlook { Outlook }
+import ../rules/plan { Stage }
+import ../rules/preview { Preview }
+import ../rules/schedule { StageDay, StageRow }
+import ../state
+import ./ribbons { Ribbons }
+import ./words
+
+pub view Calendar(outlook: Outlook, preview: Preview) {
+  var traced_day: Int? = none
+  live traced = if @traced_day is some(day) and (preview.schedule.applied.get(day) else 0) > 0 {
+    day
+  } else {
+    none
+  }
+
+  <div class="scroller" role="region" aria-label="The funnel across the calendar" tabindex="0">
+    <div
+      class="calendar"
+      style.--days={preview.dates.size}
+      style.--digits={"{preview.schedule.busiest_day()}".size}
+    >
+      <RowLabels outlook={outlook} preview={preview}/>
+      <div class="days">
+        <Dates outlook={outlook} dates={preview.dates}/>
+        <div class="rows">
+          <Ribbons preview={preview} traced_day={@traced}/>
+          <Applications outlook={outlook} preview={preview} on.trace={@traced_day = value}/>
+          for at, row in preview.schedule.stages key at {
+            <StageCells
+              name={outlook.plan.stage_name(at)}
+              stage={outlook.plan.stages[at]}
+              row={row}
+              dates={preview.dates}
+            />
+          }
+          <Arrival preview={preview} order={outlook.plan.workers}/>
+        </div>
+      </div>
+    </div>
+  </div>
+  <Legend/>
+  <p class="caption muted">
+    if @traced is some(day) {
+      "{words.short_date(preview.dates[day])}: of {words.applicants(preview.schedule.applied[day])}, about {preview.ready_from(day)} will be ready by the start date."
+    } else {
+      "This is a run with average luck. Point at a day’s applicants to follow them, or click a date to take it off."
+    }
+  </p>
+}
+
+view RowLabels(outlook: Outlook, preview: Preview) {
+  <div class="labels">
+    <div>
+      <b>"Applicants"</b><small>"{preview.schedule.applied.sum().with_commas()} in all"</small>
+    </div>
+    for at, row in preview.schedule.stages key at {
+      <div>
+        <b>{outlook.plan.stage_name(at)}</b>
+        <small>"{row.passed.with_commas()} of {row.seen.with_commas()} pass"</small>
+      </div>
+    }
+    <div>
+      <b>"First day"</b>
+      <small>
+        "{preview.schedule.workers.with_commas()} of {preview.schedule.ready.with_commas()} show up"
+      </small>
+    </div>
+  </div>
+}
+
+view Dates(outlook: Outlook, dates: [Date]) {
+  <div class="dates">
+    for day, date in dates key day {
+      is_start = date == outlook.plan.start_date
+      <div class="date" class.last-day={date == outlook.last_date} class.start={is_start}>
+        <span class="month">
+          if day == 0 and dates[1].day != 1 or date.day == 1 { {locale.date(date, :short_month)} }
+        </span>
+        <button
+          class="plain"
+          aria-label="Take {words.long_date(date)} off"
+          aria-pressed={not is_start and outlook.plan.days_off.has(date)}
+          disabled={is_start}
+          on.click={state.change(plan => plan.toggle_day_off(date))}
+        >
+          <small>{locale.date(date, :short_weekday)}</small>
+          "{date.day}"
+        </button>
+      </div>
+    }
+  </div>
+}
+
+view Applications(outlook: Outlook, preview: Preview, on.trace: Int?) {
+  open_days = preview.dates.count(date => outlook.last_date is some(last) and date <= last)
+
+  <div class="cells applications" style.--days-in-time={open_days}>
+    for day, count in preview.schedule.applied key day {
+      date = preview.dates[day]
+      <div class="cell" class.last-day={date == outlook.last_date}>
+        if count > 0 {
+          <span
+            class="count"
+            tabindex="0"
+            on.pointerenter={on.trace(day)}
+            on.pointerleave={on.trace(none)}
+            on.focus={on.trace(day)}
+            on.blur={on.trace(none)}
+          >
+            "{count}"
+          </span>
+        }
+        if date == outlook.last_date {
+          <span class="flag" class.flipped={day * 3 > preview.dates.size * 2}>
+            "Last day to apply"
+          </span>
+        }
+      </div>
+    }
+  </div>
+}
+
+view StageCells(name: Str, stage: Stage, row: StageRow, dates: [Date]) {
+  <div class="cells stage-row" style.--days-in-time={row.deadline + 1}>
+    for day, it in row.days key day {
+      is_late = day > row.deadline
+      <div class="cell" class.late={is_late} class.closed={it.slots == 0 and not is_late}>
+        if it.seen > 0 {
+          <span
+            class="count"
+            class.full={it.seen == it.slots}
+            data-tip="{name}, {words.short_date(dates[day])}: {describe(it, stage, is_late)}"
+          >
+            "{it.seen}"
+          </span>
+          if it.line > 0 and not is_late { <span class="line">"+{it.line}"</span> }
+        } else if it.slots > 0 and not is_late {
+          <span class="idle"></span>
+        }
+      </div>
+    }
+  </div>
+}
+
+fn describe(day: StageDay, stage: Stage, is_late: Bool) -> Text {
+  var text = "{day.seen} seen"
+  if stage.capacity is some(capacity) { text.add(" of {capacity} it can take") }
+  if day.line > 0 { text.add(", {day.line} left in line") }
+  if is_late { text.add(", too late to count") }
+  text
+}
+
+view Arrival(preview: Preview, order: Int) {
+  <div class="cells arrival">
+    <span class="workers" class.short={preview.schedule.workers < order}>
+      "{words.workers(preview.schedule.workers)} for {order.with_noun("place", "places")}"
+    </span>
+  </div>
+}
+
+view Legend() {
+  <ul class="legend">
+    <li><i class="swatch seen"></i>"Seen that day"</li>
+    <li><i class="swatch full"></i>"Full, +left in line"</li>
+    <li><i class="swatch closed"></i>"Closed"</li>
+    <li><i class="swatch late"></i>"Too late to count"</li>
+  </ul>
+}

@@ -1,0 +1,76 @@
+import test_tabs { BrowserTab, css }
+import ../page_helpers { click, figures, open_example, open_plan, sure_plan }
+import ../rules/plan { Plan }
+
+with test_tabs
+
+// The numbers in a row of the calendar, with a dot for each day that has none.
+fn row(tab: BrowserTab, at: Int) -> Text {
+  days = tab.count(css(".date"))
+  List
+    .filled_by(days, day => {
+      tab.texts(css(".cells:nth-of-type({at + 1}) .cell:nth-child({day + 1}) .count")).first()
+        else "."
+    })
+    .join(" ")
+}
+
+test "each row has the numbers for its days" {
+  tab = open_plan(sure_plan())
+  expect row(tab, 0) == "4 4 3 . . . . ."
+  expect row(tab, 1) == "4 4 3 . . . . ."
+  expect row(tab, 2) == ". . 4 4 3 . . ."
+  expect tab.is_visible("11 workers for 11 places")
+}
+
+test "the warehouse's funnel narrows by its pass rates, and lines form on its full days" {
+  tab = open_example()
+
+  // 204 × 55% is 112, × 65% is 73, × 85% is 62, × 90% is 56, and × 85% is 48.
+  expect tab.texts(css(".labels small")) == [
+    "204 in all", "112 of 204 pass", "73 of 112 pass", "62 of 73 pass", "56 of 62 pass",
+    "48 of 56 show up",
+  ]
+
+  // Thursday's and Friday's calls both come due on Monday, when only 20 of the 38 can be seen.
+  expect row(tab, 2).starts_with(". . 19 18 19 . . 20 18 18 .")
+  expect tab.texts(css(".count.full")) == ["20", "30"]
+  expect tab.texts(css(".line")) == ["+18", "+22"]
+}
+
+test "the last day to apply is marked on its own date" {
+  tab = open_plan(sure_plan())
+  expect tab.attribute(css(".date.last-day button"), "aria-label") == "Take Wednesday, Mar 3 off"
+  expect tab.texts(css(".applications .cell:nth-child(3) .flag")) == ["Last day to apply"]
+}
+
+test "taking a day off moves the last day, and a second click puts it back" {
+  tab = open_plan(Plan { ..sure_plan(), workers: 10 })
+  click(tab, "Take Friday, Mar 5 off")
+  expect row(tab, 2) == ". . 5 5 . . . ." and figures(tab)[3] == "Tue, Mar 2"
+  click(tab, "Take Friday, Mar 5 off")
+  expect figures(tab)[3] == "Wed, Mar 3"
+}
+
+test "people who are seen too late are shown, but aren't counted" {
+  var plan = sure_plan()
+  plan.stages[1].wait = 5
+  plan.stages[1].waiting = 18
+  tab = open_plan(plan)
+  expect row(tab, 2) == "5 5 5 3 . . . ."
+  expect tab.texts(css(".late .count")) == ["3"]
+  expect tab.is_visible("15 workers for 11 places")
+  expect tab.count(css(".flag")) == 0
+}
+
+test "pointing at a day's applicants follows them to the start date" {
+  tab = open_plan(sure_plan())
+  expect tab.count(css("path.traced")) == 0
+  tab.hover(css(".applications .cell:nth-child(3) .count"))
+  expect tab.is_visible("Wed, Mar 3: of 3 applicants, about 3 will be ready by the start date.")
+  expect tab.count(css("path.traced")) == 3
+
+  // The ribbon to the interview goes from the middle of Wednesday to the middle of Friday.
+  expect tab.attribute(css(".rows path:nth-of-type(6)"), "d")
+    == "M250.0,150 v5 C250.0,205 450.0,195 450.0,245 v5"
+}
