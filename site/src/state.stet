@@ -30,6 +30,12 @@ pub fn change_stage(id: Int, make_change: fn(edit Stage)) {
   })
 }
 
+// A remedy is a whole plan, so one that's still on the screen from an earlier plan would undo
+// whatever has been changed since.
+pub fn apply(worked_out_for: Plan, remedied: Plan) {
+  if worked_out_for == @plan { change(plan => plan = copy remedied) }
+}
+
 // A long course takes a second or two to rehearse, which would freeze the fields.
 task rehearse {
   restart on @plan, @today

@@ -82,3 +82,22 @@ pub fn Course.deadline(self, stage: Size) -> Int {
 
   day
 }
+
+// The most people that a stage can see, from the first day that anyone can reach it to its
+// deadline.
+pub fn Course.places_in_time(self, stage: Size) -> Int {
+  var first_day = 0
+  for at in 1..=stage {
+    before = @lanes[at - 1]
+    while first_day < @start_day and before.slots[first_day] == 0 { first_day += 1 }
+
+    first_day = if @lanes[at].waiting > 0 { 0 } else { first_day + before.wait }
+  }
+
+  last_day = @deadline(stage)
+  if first_day > last_day {
+    0
+  } else {
+    @lanes[stage].slots[first_day..last_day + 1].sum(slots => Int(slots))
+  }
+}

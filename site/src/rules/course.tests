@@ -27,3 +27,11 @@ test "a wait may end on the start date, but not after it" {
 test "stages with no wait can all happen on the day before the start" {
   expect deadlines(week_plan([daily_stage(1), daily_stage(2)])) == [6, 6]
 }
+
+test "a stage's places begin when someone can reach it, which is at once if it has a line" {
+  // The first interviews are on Wednesday, and the last on the Wednesday after, at 20 a day.
+  var plan = examples.warehouse(january(4))
+  expect Course.of(plan, january(4)).places_in_time(1) == 120
+  plan.stages[1].waiting = 50
+  expect Course.of(plan, january(4)).places_in_time(1) == 160
+}

@@ -10,10 +10,16 @@ import ./plan { Plan }
 pub type Holdup =
   // Nobody who applies can finish in time. This stage keeps the first of them longest.
   | too_slow(stage: Size, days: Int)
-  // This stage can't see enough people before its deadline.
-  | full(stage: Size)
+  // This stage has too few places between the day that people can reach it and its deadline.
+  | full(stage: Size, places: Int)
   // The order would take more applicants than the page plans for. This stage passes the fewest.
   | too_strict(stage: Size)
+
+pub fn Holdup.stage(self) -> Size {
+  match self {
+    :too_slow(stage, _) | :full(stage, _) | :too_strict(stage) => stage
+  }
+}
 
 pub fn find_holdup(plan: Plan, first_date: Date, decks: [Deck]) -> Holdup {
   course = Course.of(plan, first_date)
@@ -21,7 +27,7 @@ pub fn find_holdup(plan: Plan, first_date: Date, decks: [Deck]) -> Holdup {
 
   if Forecast.of(plan.without_limits(), first_date, decks).is_reachable()
       and fullest_stage(plan, first_date, decks) is some(stage) {
-    return :full(stage)
+    return :full(stage, course.places_in_time(stage))
   }
 
   :too_strict(

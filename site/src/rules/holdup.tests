@@ -10,18 +10,18 @@ fn holdup_of(stages: List<Stage>, workers: Workers = 40) -> Holdup {
 test "the full stage isn't always the one with the smallest capacity" {
   // The first sees 70 and passes about 21, which is well under the 42 that the second could see.
   first = Stage { ..daily_stage(1), capacity: 10, pass_rate: 30 }
-  expect holdup_of([first, Stage { ..daily_stage(2), capacity: 6 }]) == :full(0)
+  expect holdup_of([first, Stage { ..daily_stage(2), capacity: 6 }]) == :full(0, 70)
 }
 
 test "a big stage that's seldom open can be the full one" {
   weekly = Stage { ..daily_stage(2), capacity: 30, weekdays: [:friday] }
-  expect holdup_of([Stage { ..daily_stage(1), capacity: 9 }, weekly]) == :full(1)
+  expect holdup_of([Stage { ..daily_stage(1), capacity: 9 }, weekly]) == :full(1, 30)
 }
 
 test "when two tight stages hide each other, a roomy one isn't blamed" {
   roomy = Stage { ..daily_stage(1), capacity: 50 }
   tight = Stage { ..daily_stage(2), capacity: 2 }
-  expect holdup_of([roomy, tight, Stage { ..tight, id: 3 }]) == :full(1)
+  expect holdup_of([roomy, tight, Stage { ..tight, id: 3 }]) == :full(1, 14)
 }
 
 test "when time is too short, a stage's closed days count along with its wait" {

@@ -31,7 +31,7 @@ test "an order that's out of reach is shown at the pace that keeps its full stag
   stages: List<Stage> = [daily_stage(1), Stage { ..daily_stage(2), capacity: 3 }]
   outlook = outlook_on(january(4), Plan { ..week_plan(stages), workers: 30 })
   expect outlook.answer is :out_of_reach(_) and outlook.best_chance == 0
-  expect outlook.holdup == :full(1) and outlook.suggested.pace == 3
+  expect outlook.holdup == :full(1, 21) and outlook.suggested.pace == 3
 }
 
 test "no day can help once the people in line have taken every place" {

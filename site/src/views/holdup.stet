@@ -1,0 +1,56 @@
+// Names the stage that more applicants can't get past, and offers changes that would work.
+import icons { Icon }
+import locale
+import ../rules/holdup { Holdup }
+import ../rules/outlook { Outlook }
+import ../rules/plan { Plan }
+import ../rules/remedies { Remedy }
+import ../state
+import ./words
+
+pub view HoldupNotice(outlook: Outlook, holdup: Holdup) {
+  <section class="panel holdup">
+    <h2>
+      <Icon name={icons.traffic_cone}/>
+      "{outlook.plan.stage_name(holdup.stage())} is holding things up"
+    </h2>
+    <p>{explain(outlook, holdup)}</p>
+    if outlook.answer is :out_of_reach(remedies) and not remedies.is_empty() {
+      <div class="remedies">
+        <span>"To reach {outlook.plan.confidence}%:"</span>
+        for remedy in remedies {
+          <button on.click={state.apply(outlook.plan, remedy.plan)}>
+            {describe(outlook.plan, remedy)}
+          </button>
+        }
+      </div>
+    }
+  </section>
+}
+
+fn explain(outlook: Outlook, holdup: Holdup) -> Text {
+  match holdup {
+    :too_slow(_, days) => "Even someone who applies on the first day can’t finish by the start date. They’d spend {words.days(days)} at this stage, which is the longest."
+    :full(_, places) => "It can see only {places.with_noun("person", "people")} in time for the start date. More applicants would just stand in line, so the chance stops at {words.chance(outlook.best_chance)}."
+    :too_strict(at) => "It passes only {outlook.plan.stages[at].pass_rate}%, the fewest of any stage. Too few people would get through, even with no limits on capacity."
+  }
+}
+
+fn describe(plan: Plan, remedy: Remedy) -> Text {
+  match remedy.kind {
+    :more_capacity => "Raise {locale.list(raised_stages(plan, remedy.plan))} a day"
+    :later_start => "Start on {words.short_date(remedy.plan.start_date)}"
+    :smaller_order => "Promise {words.workers(remedy.plan.workers)}"
+  }
+}
+
+fn raised_stages(before: Plan, after: Plan) -> List<Text> {
+  before.positions().filter_map(at => {
+    capacity = try after.stages[at].capacity
+    if before.stages[at].capacity == capacity {
+      none
+    } else {
+      "{before.stage_name(at)} to {capacity}"
+    }
+  })
+}

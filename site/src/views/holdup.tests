@@ -1,0 +1,52 @@
+import test_tabs { css }
+import ../page_helpers { click, enter, headline, open_plan, sure_plan }
+import ../rules/plan { Plan }
+
+with test_tabs
+
+fn big_order() -> Plan { Plan { ..sure_plan(), workers: 19 } }
+
+test "an order that's out of reach names the full stage, and how to fix it" {
+  tab = open_plan(big_order())
+  expect tab.is_visible("Interview is holding things up")
+  expect tab.has_text(css(".holdup"), "It can see only 15 people in time")
+
+  // Interviews on Monday the 8th would make 20 places, and they have a day's wait.
+  expect tab.texts(css(".remedies button"))
+    == ["Raise Interview to 7 a day", "Start on Tue, Mar 9", "Promise 15 workers"]
+}
+
+test "each remedy does what it says, and brings the order within reach" {
+  (remedy, field, value) = each(
+    ("Raise Interview to 7 a day", "Interview: per day", "7"),
+    ("Start on Tue, Mar 9", "Start date", "2027-03-09"),
+    ("Promise 15 workers", "Workers promised", "15"),
+  )
+  tab = open_plan(big_order())
+  click(tab, remedy)
+  expect tab.value(field) == value and headline(tab).starts_with("You need")
+  expect tab.count(css(".remedies")) == 0
+}
+
+test "a remedy for an earlier plan doesn't undo what was just typed" {
+  tab = open_plan(big_order())
+  tab.type("Already hired", "1")
+  click(tab, "Promise 15 workers")
+  expect tab.value("Already hired") == "1"
+}
+
+test "when nobody can finish in time, the slowest stage is named" {
+  tab = open_plan(sure_plan())
+  enter(tab, "Call: wait, days", "9")
+  expect tab.is_visible("Call is holding things up")
+  expect tab.has_text(css(".holdup"), "They’d spend 9 days at this stage")
+  expect tab.texts(css(".remedies button")) == ["Start on Mon, Mar 15"]
+}
+
+test "when almost nobody passes, the strictest stage is named" {
+  var plan = Plan { ..sure_plan(), workers: 500 }
+  plan.stages[0].pass_rate = 1
+  tab = open_plan(plan)
+  expect headline(tab) == "You’d need over 20,000 applicants"
+  expect tab.is_visible("Call is holding things up")
+}
