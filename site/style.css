@@ -58,7 +58,10 @@ body { background: var(--desk) }
 
   h2 { margin: 0; font-size: 1.15rem }
   p { margin: 0 }
+  > header { display: flex; flex-wrap: wrap; align-items: center; justify-content: space-between; gap: 0.5rem 1.5rem }
 }
+
+.charts { display: grid; grid-template-columns: repeat(auto-fit, minmax(min(20rem, 100%), 1fr)); gap: 1rem }
 
 .fields {
   display: grid;

@@ -4,6 +4,7 @@ import storage
 import time { Date }
 import worker
 import ./rules/examples
+import ./rules/intake { Applicants }
 import ./rules/outlook { Reading, look_ahead }
 import ./rules/plan { Plan, Stage }
 
@@ -17,6 +18,11 @@ pub live plan = @saved.value
 // This is about the plan as it was a moment ago, until the worker has caught up.
 pub var reading: Reading? = none
 pub var is_working = true
+
+// A daily number of applicants to show in place of the one that was solved for.
+pub var tried_pace: Applicants? = none
+
+pub fn try_pace(pace: Applicants?) { @tried_pace = pace }
 
 pub fn change(make_change: fn(edit Plan)) {
   var changed = copy @plan

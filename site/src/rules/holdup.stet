@@ -25,7 +25,10 @@ pub fn find_holdup(plan: Plan, first_date: Date, decks: [Deck]) -> Holdup {
   course = Course.of(plan, first_date)
   if course.deadline(0) < 0 { return slowest_stage(plan, first_date) }
 
-  if Forecast.of(plan.without_limits(), first_date, decks).is_reachable()
+  as_planned = Forecast.of(plan, first_date, decks)
+  unlimited = Forecast.of(plan.without_limits(), first_date, decks)
+  if unlimited.is_reachable()
+      and unlimited.filled(flood) > as_planned.filled(flood)
       and fullest_stage(plan, first_date, decks) is some(stage) {
     return :full(stage, course.places_in_time(stage))
   }

@@ -2,7 +2,7 @@
 import ./course { Course, max_applicants }
 import ./model { is_schedule }
 
-pub type Applicants = Int where 0 <= it <= max_applicants
+pub type Applicants = Int where 0 <= it <= max_applicants, "Enter a whole number from 0 to 20,000."
 
 pub data Intake { pace: Applicants, total: Applicants }
 

@@ -23,7 +23,11 @@ pub data Outlook {
   holdup: Holdup?,
   // What the calendar shows, until the recruiter tries a pace of their own.
   suggested: Intake,
+  // The chance at each of a range of paces, from the slowest up.
+  curve: List<PaceChance>,
 }
+
+pub data PaceChance { pace: Applicants, chance: Int }
 
 pub type Answer = within_reach(Needs) | out_of_reach(List<Remedy>)
 
@@ -51,6 +55,7 @@ fn Outlook.of(plan: Plan, first_date: Date) -> Outlook {
   forecast = Forecast.of(plan, first_date, decks)
   solved = forecast.solve()
   best_chance = percent(forecast.filled(flood))
+  suggested = solved else steady(pace_that_fills_the_funnel(forecast))
 
   Outlook {
     plan,
@@ -61,8 +66,10 @@ fn Outlook.of(plan: Plan, first_date: Date) -> Outlook {
       none => :out_of_reach(find_remedies(plan, first_date, decks))
     },
     best_chance,
-    holdup: if best_chance < 99 { find_holdup(plan, first_date, decks) } else { none },
-    suggested: solved else steady(pace_that_fills_the_funnel(forecast)),
+    holdup: if best_chance < 100 { find_holdup(plan, first_date, decks) } else { none },
+    suggested,
+    curve: paces_around(suggested.pace)
+      .map(pace => PaceChance { pace, chance: percent(forecast.filled(steady(pace))) }),
   }
 }
 
@@ -89,4 +96,20 @@ fn pace_that_fills_the_funnel(forecast: Forecast) -> Applicants {
     forecast.shortfall(steady(pace)) < least_shortfall + rehearsals / 10
       and percent(forecast.filled(steady(pace))) == best_chance
   }) else panic("the fastest pace is the flood itself")
+}
+
+// About forty paces, from none to a round number near twice this one.
+fn paces_around(pace: Applicants) -> List<Applicants> {
+  top = min((2 * pace + 1).ceil_div(10) * 10, max_applicants)
+  var paces: List<Applicants> = [pace, top]
+  for other in 0..top by top.ceil_div(40) { paces.push(other) }
+
+  Set.of(paces).keys().sorted()
+}
+
+pub fn Outlook.top_pace(self) -> Applicants { @curve[@curve.size - 1].pace }
+
+pub fn Outlook.curve_through(self, tried: PaceChance?) -> List<PaceChance> {
+  point = tried else return @curve
+  (@curve.filter(other => other.pace != point.pace) + [point]).sorted_by(it => it.pace)
 }

@@ -6,10 +6,14 @@ import ./intake { Intake }
 import ./legs { Leg, find_legs }
 import ./plan { Plan }
 import ./schedule { Schedule }
+import ./spread { Spread }
 
 pub data Preview {
   intake: Intake,
+  // How many rehearsals filled the order, and that as a percent.
+  filled: Int,
   chance: Int,
+  spread: Spread,
   dates: List<Date>,
   schedule: Schedule,
   legs: List<Leg>,
@@ -19,10 +23,13 @@ pub fn Preview.of(plan: Plan, first_date: Date, intake: Intake) -> Preview {
   (shuffled, even) = (shuffled_decks(plan), even_decks(plan))
   forecast = Forecast.of(plan, first_date, shuffled)
   schedule = Schedule.of(forecast.course, even, intake)
+  filled = forecast.filled(intake)
 
   Preview {
     intake,
-    chance: percent(forecast.filled(intake)),
+    filled,
+    chance: percent(filled),
+    spread: Spread.of(forecast.turnouts(intake), plan.workers),
     dates: first_date.through(plan.start_date),
     legs: find_legs(forecast.course, even, schedule),
     schedule,

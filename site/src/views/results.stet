@@ -1,19 +1,33 @@
 // All that's shown about a plan whose dates make sense.
-import ../rules/outlook { Outlook }
+import ../rules/intake { steady }
+import ../rules/outlook { Outlook, PaceChance }
 import ../rules/preview { Preview }
+import ../state
 import ./calendar { Calendar }
+import ./charts { ChanceChart, TurnoutChart }
 import ./holdup { HoldupNotice }
+import ./pace { PaceControl, PaceResult }
 import ./verdict { Verdict }
 
 pub view Results(outlook: Outlook) {
-  live preview = Preview.of(outlook.plan, outlook.first_date, outlook.suggested)
+  live intake = state.tried_pace.map(pace => steady(pace)) else outlook.suggested
+  live preview = Preview.of(outlook.plan, outlook.first_date, @intake)
+  live tried = state.tried_pace.map(pace => PaceChance { pace, chance: @preview.chance })
 
   <Verdict outlook={outlook}/>
-  if outlook.holdup is some(holdup) and outlook.answer is :out_of_reach(_) {
+  if outlook.answer is :out_of_reach(_) and outlook.holdup is some(holdup) {
     <HoldupNotice outlook={outlook} holdup={holdup}/>
   }
   <section class="panel">
-    <h2>"Day by day"</h2>
+    <header>
+      <h2>"Day by day"</h2>
+      <PaceControl outlook={outlook} preview={@preview}/>
+    </header>
+    <PaceResult outlook={outlook} preview={@preview}/>
     <Calendar outlook={outlook} preview={@preview}/>
   </section>
+  <div class="charts">
+    <ChanceChart outlook={outlook} tried={@tried}/>
+    <TurnoutChart preview={@preview} order={outlook.plan.workers}/>
+  </div>
 }

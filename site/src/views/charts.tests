@@ -1,0 +1,42 @@
+import test_tabs { css }
+import ../page_helpers { enter, open_plan, sure_plan }
+import ../rules/plan { Plan }
+
+with test_tabs
+
+test "the curve jumps at the first pace that fills the order, and is marked at the one shown" {
+  tab = open_plan(sure_plan())
+  expect tab.attribute(css("polyline"), "points")
+    == "0,100 10,100 20,100 30,100 40,0 50,0 60,0 70,0 80,0 90,0 100,0"
+  expect tab.attribute(css(".marker"), "style") == "left: 40%; bottom: 100%;"
+
+  enter(tab, "Try applicants a day", "2")
+  expect tab.attribute(css(".marker"), "style") == "left: 20%; bottom: 0%;"
+
+  // A pace that's off the chart widens it.
+  enter(tab, "Try applicants a day", "50")
+  expect tab.texts(css(".chance .x-tick")) == ["0", "25", "50"]
+}
+
+test "with no luck involved, every rehearsal has the same turnout" {
+  tab = open_plan(sure_plan())
+  enter(tab, "Try applicants a day", "3")
+  expect tab.texts(css(".turnout-summary"))
+    == ["0 of 2,000 rehearsals filled the order. Most had 9 workers."]
+  expect tab.texts(css(".turnout .x-tick")) == ["9", "10", "11"]
+  expect tab.attribute(css(".column:nth-child(1)"), "data-tip") == "9 workers in 2,000 rehearsals"
+}
+
+test "two hires who each toss a coin give bars of about 1 to 2 to 1" {
+  tab = open_plan(Plan { ..sure_plan(), workers: 1, hired: 2, no_show_rate: 50, confidence: 60 })
+  counts = List.filled_by(3, at => {
+    tip = tab.attribute(css(".column:nth-child({at + 1})"), "data-tip") else ""
+    tip.words().list()[3].replace(",", "").to_int() else panic("the tip has a count")
+  })
+
+  expect (counts[0] - 500).abs() < 50 and (counts[1] - 1000).abs() < 50 and counts.sum() == 2000
+  expect tab.count(css(".bar.short")) == 1
+  expect tab.texts(css(".turnout-summary")) == [
+    "{(2000 - counts[0]).with_commas()} of 2,000 rehearsals filled the order. Most had 0 to 2 workers.",
+  ]
+}

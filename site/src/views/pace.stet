@@ -1,0 +1,44 @@
+// Lets the recruiter try a daily number of their own.
+import ../rules/outlook { Outlook }
+import ../rules/preview { Preview }
+import ../state
+import ./words
+
+pub view PaceControl(outlook: Outlook, preview: Preview) {
+  pace = preview.intake.pace
+
+  <div class="pace">
+    <label>
+      "Try applicants a day"
+      <input type="number" min="0" max="20000" value={pace} on.change={state.try_pace(value)}/>
+    </label>
+    <input
+      type="range"
+      aria-label="Pace"
+      min="0"
+      max={outlook.top_pace()}
+      value={pace}
+      on.input={state.try_pace(value)}
+    />
+    <button class="small" disabled={state.tried_pace is none} on.click={state.try_pace(none)}>
+      "Reset"
+    </button>
+  </div>
+}
+
+pub view PaceResult(outlook: Outlook, preview: Preview) {
+  total = preview.schedule.applied.sum()
+
+  <p class="pace-result" role="status">
+    "With {words.applicants(total)}, the chance is "
+    <b>{words.chance(preview.chance)}</b>
+    "."
+    if preview.chance == outlook.best_chance and outlook.holdup is some(holdup) {
+      <strong>
+        " More can’t raise it: {outlook.plan.stage_name(holdup.stage())} is holding things up."
+      </strong>
+    } else if preview.chance < outlook.plan.confidence {
+      " That’s short of the {outlook.plan.confidence}% you asked for."
+    }
+  </p>
+}
