@@ -1,18 +1,36 @@
 import site
+import widgets/shortcuts
 import widgets/tooltips
 import ./state
 import ./views/order { OrderPanel }
 import ./views/results { Results }
 import ./views/stages { StagesPanel }
+import ./views/toolbar { Toolbar }
 import ./views/verdict { StartTooFar, StartTooSoon }
 
 const config = site.Config { base: "./" }
 
+type Command = undo | redo
+
+const commands: List<shortcuts.Command<Command>> = [
+  shortcuts.Command { id: :undo, label: "Undo", keys: "mod+z" },
+  shortcuts.Command { id: :redo, label: "Redo", keys: "mod+shift+z" },
+]
+
 view Page() {
-  <div>
+  var listener = shortcuts.Listener()
+
+  <div
+    on.keydown={match @listener.press(event, commands) {
+      some(:undo) => state.undo_change()
+      some(:redo) => state.redo_change()
+      none => {}
+    }}
+  >
     <header class="masthead">
       <img src="icon.svg" alt="" width="28" height="28"/>
       <h1>"Applicants Needed by Monday"</h1>
+      <Toolbar/>
     </header>
     <main class="workspace">
       <div class="inputs"><OrderPanel/><StagesPanel/></div>

@@ -3,6 +3,7 @@ import locale
 import storage
 import time { Date }
 import worker
+import extra/undo
 import ./rules/examples
 import ./rules/intake { Applicants }
 import ./rules/outlook { Reading, look_ahead }
@@ -12,7 +13,12 @@ fn local_today() -> Date { locale.local_date(Clock.now()) else time.date(Clock.n
 
 pub var today = local_today()
 
-live saved = storage.slot("plan", examples.warehouse(@today))
+var history = undo.History<Plan>.new()
+pub live can_undo = @history.can_undo()
+pub live can_redo = @history.can_redo()
+
+// Undo would erase another tab's work, so a change from there ends the history.
+live saved = storage.slot("plan", examples.warehouse(@today), on.outside_change: @history.clear())
 pub live plan = @saved.value
 
 // This is about the plan as it was a moment ago, until the worker has caught up.
@@ -26,8 +32,24 @@ pub fn try_pace(pace: Applicants?) { @tried_pace = pace }
 
 pub fn change(make_change: fn(edit Plan)) {
   var changed = copy @plan
-  make_change(edit changed)
+  @history.change(edit changed, make_change)
   @saved.set(changed)
+}
+
+pub fn undo_change() {
+  var earlier = copy @plan
+  if @history.undo(edit earlier) { @saved.set(earlier) }
+}
+
+pub fn redo_change() {
+  var later = copy @plan
+  if @history.redo(edit later) { @saved.set(later) }
+}
+
+// A pace that suited one order means nothing for another.
+pub fn open(other: Plan) {
+  change(plan => plan = copy other)
+  @tried_pace = none
 }
 
 pub fn change_stage(id: Int, make_change: fn(edit Stage)) {

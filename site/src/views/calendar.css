@@ -76,7 +76,7 @@
   grid-template: minmax(0, 1fr) / minmax(0, 1fr);
   place-items: center;
 
-  > * { position: relative; grid-area: 1 / 1 }
+  > * { position: relative; z-index: 2; grid-area: 1 / 1 }
   &.closed { background: var(--closed) }
   &.last-day { box-shadow: inset -2px 0 var(--deadline) }
 }
@@ -117,6 +117,7 @@
 
 .workers {
   position: relative;
+  z-index: 2;
   padding: 0.2rem 0.7rem;
   border-radius: 0.4rem;
   background: var(--foreground);

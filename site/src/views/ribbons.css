@@ -1,4 +1,4 @@
-svg { position: absolute; inset: 0; width: 100%; height: 100%; pointer-events: none }
+svg { position: absolute; inset: 0; z-index: 1; width: 100%; height: 100%; pointer-events: none }
 
 /* The drawing is stretched to fit the calendar, so a width is measured against a day's column. */
 path {
