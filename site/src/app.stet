@@ -1,5 +1,7 @@
 import site
+import widgets/dialog
 import widgets/shortcuts
+import widgets/toasts
 import widgets/tooltips
 import ./state
 import ./views/order { OrderPanel }
@@ -36,6 +38,8 @@ view Page() {
       <div class="inputs"><OrderPanel/><StagesPanel/></div>
       <div class="results" aria-busy={state.is_working}><Answer/></div>
     </main>
+    <dialog.ConfirmDialog/>
+    <toasts.ToastList/>
     <tooltips.Tooltips/>
   </div>
 }

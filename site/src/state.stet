@@ -20,6 +20,7 @@ pub live can_redo = @history.can_redo()
 // Undo would erase another tab's work, so a change from there ends the history.
 live saved = storage.slot("plan", examples.warehouse(@today), on.outside_change: @history.clear())
 pub live plan = @saved.value
+pub live has_own_plan = @saved.found is not none
 
 // This is about the plan as it was a moment ago, until the worker has caught up.
 pub var reading: Reading? = none

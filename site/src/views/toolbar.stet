@@ -2,6 +2,7 @@
 import icons { Icon }
 import widgets/menus
 import ../rules/examples { Example }
+import ../sharing
 import ../state
 
 pub view Toolbar() {
@@ -32,5 +33,6 @@ pub view Toolbar() {
         </menus.MenuItem>
       }
     </menus.Menu>
+    <button on.click={sharing.copy_link()}><Icon name={icons.link}/>"Copy link"</button>
   </div>
 }
