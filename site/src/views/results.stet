@@ -3,10 +3,9 @@ import ../rules/intake { steady }
 import ../rules/outlook { Outlook, PaceChance }
 import ../rules/preview { Preview }
 import ../state
-import ./calendar { Calendar }
 import ./charts { ChanceChart, TurnoutChart }
+import ./days { DaysPanel }
 import ./holdup { HoldupNotice }
-import ./pace { PaceControl, PaceResult }
 import ./verdict { Verdict }
 
 pub view Results(outlook: Outlook) {
@@ -18,14 +17,7 @@ pub view Results(outlook: Outlook) {
   if outlook.answer is :out_of_reach(_) and outlook.holdup is some(holdup) {
     <HoldupNotice outlook={outlook} holdup={holdup}/>
   }
-  <section class="panel">
-    <header>
-      <h2>"Day by day"</h2>
-      <PaceControl outlook={outlook} preview={@preview}/>
-    </header>
-    <PaceResult outlook={outlook} preview={@preview}/>
-    <Calendar outlook={outlook} preview={@preview}/>
-  </section>
+  <DaysPanel outlook={outlook} preview={@preview}/>
   <div class="charts">
     <ChanceChart outlook={outlook} tried={@tried}/>
     <TurnoutChart preview={@preview} order={outlook.plan.workers}/>

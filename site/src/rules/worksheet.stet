@@ -1,0 +1,57 @@
+// The calendar as rows, for the table and the spreadsheet.
+import csv
+import fields
+import time { Date }
+import ./outlook { Outlook }
+import ./preview { Preview }
+
+// `seen` has a number for each stage.
+pub data DayRow { date: Date, applicants: Int, so_far: Int, seen: List<Int>, note: Text }
+pub DayRow is fields.Fields
+
+// Days on which nothing happens are left out.
+pub fn day_rows(outlook: Outlook, preview: Preview) -> List<DayRow> {
+  schedule = preview.schedule
+  rows = List.filled_by(preview.dates.size, day => DayRow {
+    date: preview.dates[day],
+    applicants: schedule.applied[day],
+    so_far: schedule.applied[..day + 1].sum(),
+    seen: schedule.stages.map(row => row.days[day].seen),
+    note: note_for(outlook, preview, day),
+  })
+
+  rows.filter(row => row.applicants > 0 or row.seen.sum() > 0 or not row.note.is_empty())
+}
+
+fn note_for(outlook: Outlook, preview: Preview, day: Int) -> Text {
+  var notes = List<Text>()
+  if preview.dates[day] == outlook.last_date { notes.push("Last day to apply") }
+  for at, row in preview.schedule.stages {
+    (name, it) = (outlook.plan.stage_name(at), row.days[day])
+    if it.seen == 0 { continue }
+    if day > row.deadline {
+      notes.push("{name} is too late to count")
+    } else if it.line > 0 {
+      notes.push("{it.line} left in line for {name}")
+    }
+  }
+
+  if preview.dates[day] == outlook.plan.start_date { notes.push("{preview.schedule.workers} of {preview.schedule.ready} show up") }
+  notes.join("; ")
+}
+
+pub fn spreadsheet(outlook: Outlook, preview: Preview) -> Text {
+  var sheet = csv.Writer.for_people(',')
+  var headings: List<Text> = ["Date", "Applicants", "So far"]
+  headings.extend(outlook.plan.positions().map(at => outlook.plan.stage_name(at)))
+  sheet.write_row(headings + ["Notes"])
+  for row in day_rows(outlook, preview) {
+    for cell in ["{row.date}", "{row.applicants}", "{row.so_far}"] { sheet.write_cell(cell) }
+    for seen in row.seen { sheet.write_cell("{seen}") }
+    sheet.write_cell(row.note)
+    sheet.end_row()
+  }
+
+  // Excel needs this mark to read the file as UTF-8.
+  "\u{feff}{sheet.take_text()}"
+}

@@ -1,0 +1,6 @@
+.day-by-day { display: grid; grid-template-columns: minmax(0, 1fr); gap: 0.6rem; margin: 0; padding: 0 }
+.day-by-day > button { justify-self: start }
+
+@media screen {
+  .day-table { max-height: 32rem }
+}

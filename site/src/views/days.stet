@@ -1,0 +1,91 @@
+// The daily numbers, as a calendar or as a table.
+import browser
+import icons { Icon }
+import extra/data_table
+import widgets/tabs
+import ../rules/outlook { Outlook }
+import ../rules/plan { Plan }
+import ../rules/preview { Preview }
+import ../rules/worksheet { DayRow, day_rows, spreadsheet }
+import ./calendar { Calendar }
+import ./pace { PaceControl, PaceResult }
+import ./words
+
+table Layout | label: Str {
+  calendar   | "Calendar"
+  list       | "Table"
+}
+
+pub view DaysPanel(outlook: Outlook, preview: Preview) {
+  var layout = Layout.calendar
+
+  <section class="panel">
+    <header>
+      <h2 class="sr-only">"Day by day"</h2>
+      <tabs.Tabs
+        id="days"
+        aria-label="Day by day"
+        items={Layout.all}
+        selected={@layout}
+        on.select={@layout = value}
+      >
+        view label(it) { {it.label} }
+      </tabs.Tabs>
+      <PaceControl outlook={outlook} preview={preview}/>
+    </header>
+    <PaceResult outlook={outlook} preview={preview}/>
+    <tabs.Panel id="days" class="day-by-day">
+      match @layout {
+        :calendar => <Calendar outlook={outlook} preview={preview}/>
+        :list => <DayTable outlook={outlook} preview={preview}/>
+      }
+    </tabs.Panel>
+  </section>
+}
+
+view DayTable(outlook: Outlook, preview: Preview) {
+  live columns = columns_for(outlook.plan)
+  live table =
+    data_table.table(day_rows(outlook, preview), row => "{row.date}", @columns, is_paged: false)
+
+  <data_table.Table table={@table} label="Daily numbers" cards={false} class="pin-first day-table">
+    view cell(row, field) { {cell_text(row, field)} }
+  </data_table.Table>
+  <button
+    on.click={Files.download(
+      File([spreadsheet(outlook, preview)], "applicants-for-{outlook.plan.start_date}.csv")
+    )}
+  >
+    <Icon name={icons.download}/>"Download as a spreadsheet"
+  </button>
+}
+
+// A stage's column is known by its position.
+fn columns_for(plan: Plan) -> List<data_table.Column> {
+  var columns: List<data_table.Column> = [
+    data_table.column("date", "Date", sortable: false),
+    data_table.column("applicants", "Applicants", sortable: false),
+    data_table.column("so_far", "So far", sortable: false),
+  ]
+
+  for at in plan.positions() {
+    columns.push(data_table.column("{at}", plan.stage_name(at), numeric: true, has_data: false))
+  }
+
+  columns.push(data_table.column("note", "Notes", sortable: false, cell_class: "wrap"))
+  columns
+}
+
+fn cell_text(row: DayRow, field: Str) -> Text {
+  match field {
+    "date" => words.short_date(row.date)
+    "applicants" => count_or_dash(row.applicants)
+    "so_far" => row.so_far.with_commas()
+    "note" => row.note
+    else => count_or_dash(row.seen.get(field.to_int() else -1) else 0)
+  }
+}
+
+fn count_or_dash(count: Int) -> Text {
+  if count == 0 { "–" } else { count.with_commas() }
+}

@@ -1,0 +1,41 @@
+import test_tabs { css }
+import ../page_helpers { click, enter, open_plan, sure_plan }
+
+with test_tabs
+
+test "the table has a row for each day on which something happens" {
+  tab = open_plan(sure_plan())
+  tab.type("Pace", "6")
+  click(tab, "Table")
+  expect tab.texts(css("thead th"))
+    == ["Date", "Applicants", "So far", "Call", "Interview", "Notes"]
+  expect tab.texts(css("tbody td")).chunks(6).map(cells => cells.join("|")) == [
+    "Mon, Mar 1|6|6|6|–|",
+    "Tue, Mar 2|6|12|6|–|",
+    "Wed, Mar 3|6|18|6|5|Last day to apply; 1 left in line for Interview",
+    "Thu, Mar 4|–|18|–|5|2 left in line for Interview",
+    "Fri, Mar 5|–|18|–|5|3 left in line for Interview",
+    "Mon, Mar 8|–|18|–|–|15 of 15 show up",
+  ]
+
+  click(tab, "Remove Call")
+  expect tab.texts(css("thead th")) == ["Date", "Applicants", "So far", "Interview", "Notes"]
+}
+
+test "the spreadsheet has the same rows, and a stage's name can't run as a formula" {
+  tab = open_plan(sure_plan())
+  enter(tab, "Name of stage 1", "=1+1")
+  click(tab, "Table")
+  click(tab, "Download as a spreadsheet")
+  file = tab.downloads()[0]
+  expect file.name == "applicants-for-2027-03-08.csv"
+  expect file.text().replace("\u{feff}", "").replace("\"", "").lines() == [
+    "Date,Applicants,So far,'=1+1,Interview,Notes",
+    "2027-03-01,4,4,4,0,",
+    "2027-03-02,4,8,4,0,",
+    "2027-03-03,3,11,3,4,Last day to apply",
+    "2027-03-04,0,11,0,4,",
+    "2027-03-05,0,11,0,3,",
+    "2027-03-08,0,11,0,0,11 of 11 show up",
+  ]
+}
