@@ -73,8 +73,22 @@ body { background: var(--desk) }
   input { width: 100%; min-width: 0; font-size: 0.95rem; font-variant-numeric: tabular-nums }
 }
 
+.method {
+  display: block;
+  padding-block: 0.25rem;
+
+  ul { display: grid; gap: 0.4rem; max-width: 48rem; margin-block: 0 0.75rem; padding-left: 1.1rem }
+}
+
 @media (max-width: 62rem) {
+  #order { scroll-margin-top: 4.5rem }
   .masthead { padding-inline: 0.75rem }
   .workspace { grid-template-columns: minmax(0, 1fr); padding-inline: 0.75rem }
   .inputs { position: static; order: 1; max-height: none; overflow: visible }
+}
+
+@media print {
+  body { background: none }
+  .toolbar, .inputs { display: none }
+  .workspace { grid-template-columns: minmax(0, 1fr) }
 }

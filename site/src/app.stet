@@ -8,7 +8,7 @@ import ./views/order { OrderPanel }
 import ./views/results { Results }
 import ./views/stages { StagesPanel }
 import ./views/toolbar { Toolbar }
-import ./views/verdict { StartTooFar, StartTooSoon }
+import ./views/verdict { StartTooFar, StartTooSoon, VerdictBar }
 
 const config = site.Config { base: "./" }
 
@@ -35,8 +35,12 @@ view Page() {
       <Toolbar/>
     </header>
     <main class="workspace">
-      <div class="inputs"><OrderPanel/><StagesPanel/></div>
-      <div class="results" aria-busy={state.is_working}><Answer/></div>
+      <div class="inputs">
+        if state.reading is some(:ready(outlook)) { <VerdictBar outlook={outlook}/> }
+        <OrderPanel/>
+        <StagesPanel/>
+      </div>
+      <div class="results" id="answer" aria-busy={state.is_working}><Answer/></div>
     </main>
     <dialog.ConfirmDialog/>
     <toasts.ToastList/>

@@ -77,3 +77,22 @@ test "a page that's left open overnight has a day less to recruit" {
   wait(16h)
   expect figures(tab)[0] == "5"
 }
+
+test "the page fits a phone, where the answer stays in sight of the fields" {
+  tab = open_example()
+  tab.resize(360, 740)
+  expect not tab.overflows_horizontally(css("html"))
+  tab.click("Enter your own order")
+  enter(tab, "Orientation: per day", "5")
+  expect tab.texts(css("button.bar")) == ["No number of applicants is enough"]
+  expect 0.0 <= tab.bounding_box(css("button.bar")).y < 100.0
+  expect not tab.overflows_horizontally(css("html"))
+}
+
+test "random clicks and typing never break the page" {
+  set_time_limit(5m)
+  tab = open_plan(sure_plan())
+  tab.run_random_steps(60)
+  settle()
+  expect not headline(tab).is_empty()
+}

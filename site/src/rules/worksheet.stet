@@ -36,7 +36,10 @@ fn note_for(outlook: Outlook, preview: Preview, day: Int) -> Text {
     }
   }
 
-  if preview.dates[day] == outlook.plan.start_date { notes.push("{preview.schedule.workers} of {preview.schedule.ready} show up") }
+  if preview.dates[day] == outlook.plan.start_date {
+    notes.push("{preview.schedule.workers} of {preview.schedule.ready} show up")
+  }
+
   notes.join("; ")
 }
 

@@ -2,12 +2,14 @@
 
 .calendar {
   --row-height: 4.75rem;
+  --labels-width: 8.25rem;
   --dates-height: 3.5rem;
-  --day-width: max(1.9rem, var(--digits) * 0.55rem + 0.6rem);
+  --day-width: max(1.05rem, var(--digits) * 0.38rem + 0.28rem);
 
   display: grid;
-  grid-template-columns: 8.25rem 1fr;
-  min-width: calc(8.25rem + var(--days) * var(--day-width));
+  grid-template-columns: var(--labels-width) 1fr;
+  min-width: calc(var(--labels-width) + max(20rem, var(--days) * var(--day-width)));
+  max-width: calc(var(--labels-width) + var(--days) * 8rem);
   font-variant-numeric: tabular-nums;
 }
 
@@ -28,21 +30,26 @@
   small { color: var(--muted-foreground); font-size: 0.78rem }
 }
 
+/* The numbers shrink with their columns, so that six weeks fit on a laptop's screen. */
+.days { container-type: inline-size }
+
+.dates, .rows { font-size: clamp(0.62rem, 100cqw / var(--days) / max(2.4, var(--digits) * 0.8), 0.85rem) }
 .dates, .cells { display: grid; grid-template-columns: repeat(var(--days), minmax(0, 1fr)) }
 
 .date {
   display: grid;
-  grid-template-rows: 1.1rem 1fr;
+  grid-template: 1.1rem 1fr / minmax(0, 1fr);
   height: var(--dates-height);
 
-  .month { color: var(--muted-foreground); font-size: 0.72rem; font-weight: 600; text-align: center }
+  .month { color: var(--muted-foreground); font-size: 0.72rem; font-weight: 600; justify-self: safe center; white-space: nowrap }
 
   button {
     display: grid;
     place-content: center;
     padding: 0;
     border-radius: 0.4rem 0.4rem 0 0;
-    font-size: 0.88rem;
+    min-width: 0;
+    font-size: 1.05em;
     font-weight: 600;
     line-height: 1.15;
     text-align: center;
@@ -57,7 +64,7 @@
   &.start button { background: var(--foreground); color: var(--paper) }
 }
 
-.rows { position: relative; container-type: inline-size }
+.rows { position: relative }
 .cells { height: var(--row-height); border-top: 1px solid var(--border) }
 
 .applications, .stage-row {
@@ -86,7 +93,6 @@
   border-radius: 0.3rem;
   background: var(--people);
   color: var(--paper);
-  font-size: 0.82rem;
   font-weight: 600;
   line-height: 1.45rem;
   text-align: center;
@@ -96,7 +102,7 @@
 .count.full { background: var(--full-fill); box-shadow: inset 0 0 0 1px var(--full); color: var(--foreground) }
 .late .count { background: var(--muted); box-shadow: inset 0 0 0 1px var(--border); color: var(--muted-foreground); font-weight: 400 }
 .idle { width: 4px; height: 4px; border-radius: 50%; background: var(--border) }
-.line { top: -1.2rem; padding-inline: 0.2rem; border-radius: 0.3rem; background: var(--paper); color: var(--full); font-size: 0.68rem; font-weight: 700; line-height: 1.2 }
+.line { top: -1.2rem; padding-inline: 0.1em; border-radius: 0.3rem; background: var(--paper); color: var(--full); font-size: 0.85em; font-weight: 700; line-height: 1.2 }
 
 .flag {
   left: 100%;
@@ -119,6 +125,7 @@
   position: relative;
   z-index: 2;
   padding: 0.2rem 0.7rem;
+  font-size: 1rem;
   border-radius: 0.4rem;
   background: var(--foreground);
   color: var(--paper);
@@ -153,7 +160,7 @@
 .caption { font-size: 0.8rem }
 
 @media (max-width: 40rem) {
-  .calendar { grid-template-columns: 6.5rem 1fr; min-width: calc(6.5rem + var(--days) * var(--day-width)) }
+  .calendar { --labels-width: 6.5rem; --day-width: max(1.65rem, var(--digits) * 0.45rem + 0.4rem) }
 }
 
 @media print {

@@ -87,7 +87,9 @@ view Dates(outlook: Outlook, dates: [Date]) {
           disabled={is_start}
           on.click={state.change(plan => plan.toggle_day_off(date))}
         >
-          <small>{locale.date(date, :short_weekday)}</small>
+          <small>
+            {locale.date(date, :short_weekday).first_chars(if dates.size > 24 { 1 } else { 3 })}
+          </small>
           "{date.day}"
         </button>
       </div>
@@ -115,7 +117,7 @@ view Applications(outlook: Outlook, preview: Preview, on.trace: Int?) {
           </span>
         }
         if date == outlook.last_date {
-          <span class="flag" class.flipped={day * 3 > preview.dates.size * 2}>
+          <span class="flag" class.flipped={(day + 1) * 3 > preview.dates.size}>
             "Last day to apply"
           </span>
         }

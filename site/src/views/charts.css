@@ -5,7 +5,7 @@ p.axis { color: var(--muted-foreground); font-size: 0.78rem; text-align: center 
 .plot {
   position: relative;
   height: 10rem;
-  margin: 0.9rem 0.75rem 1.3rem;
+  margin: 1.3rem 0.75rem 1.3rem;
   border-bottom: 1px solid var(--muted-foreground);
   font-size: 0.75rem;
   font-variant-numeric: tabular-nums;
@@ -23,6 +23,8 @@ polygon { fill: var(--people); fill-opacity: 0.12 }
 polyline { fill: none; stroke: var(--people); stroke-width: 2.5px; stroke-linejoin: round; vector-effect: non-scaling-stroke }
 
 .goal { inset-inline: 0; height: 0; border-top: 1px dashed var(--foreground); font-weight: 600 }
+
+.ceiling { right: 0; max-width: 100%; overflow: hidden; padding-bottom: 0.15rem; color: var(--full); font-weight: 600; text-overflow: ellipsis }
 
 .marker {
   width: 0.85rem;

@@ -36,6 +36,11 @@ pub view ChanceChart(outlook: Outlook, tried: PaceChance?) {
       <span class="goal" style.bottom="{outlook.plan.confidence}%">
         "Your {outlook.plan.confidence}%"
       </span>
+      if outlook.holdup is some(:full(stage, _)) {
+        <span class="ceiling" style.bottom="{outlook.best_chance}%">
+          "{outlook.plan.stage_name(stage)} stops it at {words.chance(outlook.best_chance)}"
+        </span>
+      }
       if marked is some(it) {
         <span
           class="marker"

@@ -1,5 +1,5 @@
 import test_tabs { css }
-import ../page_helpers { enter, open_plan, sure_plan }
+import ../page_helpers { enter, open_example, open_plan, sure_plan }
 import ../rules/plan { Plan }
 
 with test_tabs
@@ -16,6 +16,11 @@ test "the curve jumps at the first pace that fills the order, and is marked at t
   // A pace that's off the chart widens it.
   enter(tab, "Try applicants a day", "50")
   expect tab.texts(css(".chance .x-tick")) == ["0", "25", "50"]
+}
+
+test "the curve says which stage stops it, if one does" {
+  expect open_example().texts(css(".ceiling")) == ["Interview stops it at 98%"]
+  expect open_plan(sure_plan()).count(css(".ceiling")) == 0
 }
 
 test "with no luck involved, every rehearsal has the same turnout" {

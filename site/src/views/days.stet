@@ -3,6 +3,7 @@ import browser
 import icons { Icon }
 import extra/data_table
 import widgets/tabs
+import ../rules/course { max_days }
 import ../rules/outlook { Outlook }
 import ../rules/plan { Plan }
 import ../rules/preview { Preview }
@@ -10,6 +11,9 @@ import ../rules/worksheet { DayRow, day_rows, spreadsheet }
 import ./calendar { Calendar }
 import ./pace { PaceControl, PaceResult }
 import ./words
+
+// One page that holds every day lets the columns fit their contents, which an unpaged list doesn't.
+const every_day = data_table.Query { page_size: max_days + 1 }
 
 table Layout | label: Str {
   calendar   | "Calendar"
@@ -46,7 +50,7 @@ pub view DaysPanel(outlook: Outlook, preview: Preview) {
 view DayTable(outlook: Outlook, preview: Preview) {
   live columns = columns_for(outlook.plan)
   live table =
-    data_table.table(day_rows(outlook, preview), row => "{row.date}", @columns, is_paged: false)
+    data_table.table(day_rows(outlook, preview), row => "{row.date}", @columns, query: every_day)
 
   <data_table.Table table={@table} label="Daily numbers" cards={false} class="pin-first day-table">
     view cell(row, field) { {cell_text(row, field)} }

@@ -9,4 +9,14 @@ h2 :global(svg) { flex: none; color: var(--full) }
 
 .remedies { display: flex; flex-wrap: wrap; align-items: center; gap: 0.5rem }
 .remedies span { font-weight: 600 }
-.remedies button { height: auto; white-space: normal; text-align: start }
+
+.remedies button {
+  height: auto;
+  border: 1px solid var(--full);
+  background: var(--paper);
+  font-weight: 600;
+  text-align: start;
+  white-space: normal;
+
+  &:hover { background: var(--full-fill) }
+}

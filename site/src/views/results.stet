@@ -6,6 +6,7 @@ import ../state
 import ./charts { ChanceChart, TurnoutChart }
 import ./days { DaysPanel }
 import ./holdup { HoldupNotice }
+import ./method { Method }
 import ./verdict { Verdict }
 
 pub view Results(outlook: Outlook) {
@@ -22,4 +23,5 @@ pub view Results(outlook: Outlook) {
     <ChanceChart outlook={outlook} tried={@tried}/>
     <TurnoutChart preview={@preview} order={outlook.plan.workers}/>
   </div>
+  <Method/>
 }

@@ -8,6 +8,27 @@
   transition: background-color 0.3s;
 }
 
+.bar, .jump { display: none }
+
+@media screen and (max-width: 62rem) {
+  .jump { display: inline-flex; justify-self: start }
+
+  .bar {
+    position: sticky;
+    top: 0.5rem;
+    z-index: 5;
+    display: flex;
+    align-items: center;
+    justify-content: space-between;
+    gap: 0.5rem;
+    padding: 0.6rem 0.9rem;
+    border-radius: 0.75rem;
+    background: #0d4742;
+    color: #fff;
+    font-weight: 600;
+  }
+}
+
 .out-of-reach { background: #6e231d }
 
 h2 { margin: 0; font-size: clamp(1.6rem, 3vw, 2.5rem); line-height: 1.15 }

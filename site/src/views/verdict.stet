@@ -1,4 +1,5 @@
 // The answer, in a headline and four figures.
+import icons { Icon }
 import ../rules/course { max_applicants, max_days }
 import ../rules/outlook { Needs, Outlook }
 import ./words
@@ -20,13 +21,25 @@ pub view Verdict(outlook: Outlook) {
       }
       <div><dt>"Best chance, at any pace"</dt><dd>{words.chance(outlook.best_chance)}</dd></div>
       <div>
-        <dt>"Last day an application helps"</dt>
+        <dt>"Last day to apply"</dt>
         <dd>
-          if outlook.last_date is some(date) { {words.short_date(date)} } else { "None" }
+          if outlook.last_date is some(date) { {words.short_date(date)} } else { "No day can help" }
         </dd>
       </div>
     </dl>
+    <button class="small jump" on.click={Window.scroll_to("order")}>"Enter your own order"</button>
   </section>
+}
+
+// On a phone the fields are far below the answer, so this keeps it in sight while they're changed.
+pub view VerdictBar(outlook: Outlook) {
+  <button
+    class="plain bar"
+    class.out-of-reach={outlook.answer is :out_of_reach(_)}
+    on.click={Window.scroll_to("answer")}
+  >
+    {headline(outlook)}<Icon name={icons.arrow_up}/>
+  </button>
 }
 
 fn headline(outlook: Outlook) -> Text {
