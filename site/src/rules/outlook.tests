@@ -1,5 +1,6 @@
 import ./plan { Stage }
-import ./samples { daily_stage, january, week_plan }
+import ./preview { Preview }
+import ./samples { Sketch, daily_stage, january, week_plan }
 
 fn outlook_on(today: Date, plan: Plan) -> Outlook {
   :ready(outlook) = look_ahead(plan, today) else panic("the dates are in range")
@@ -38,4 +39,34 @@ test "no day can help once the people in line have taken every place" {
   waiting = each(13, 14)
   plan = week_plan([daily_stage(1), Stage { ..daily_stage(2), capacity: 2, waiting }])
   expect (outlook_on(january(4), plan).last_date is none) == (waiting == 14)
+}
+
+test "whatever the plan, its answer or each remedy holds up when it's tried" (sketch: Sketch) {
+  set_time_limit(5m)
+  plan = sketch.plan()
+  :ready(outlook) = look_ahead(plan, january(4)) else return
+  preview = Preview.of(plan, january(4), outlook.suggested)
+  match outlook.answer {
+    :within_reach(needs) => {
+      expect preview.chance == needs.chance and preview.schedule.applied.sum() == needs.intake.total
+      if needs.by is some(by) { expect outlook.last_date is some(last) and by <= last }
+    }
+    :out_of_reach(remedies) => for remedy in remedies {
+      expect outlook_on(january(4), remedy.plan).answer is :within_reach(_)
+    }
+  }
+}
+
+test "the largest plan that the fields allow can be worked out" {
+  set_time_limit(2m)
+  stages = List.filled_by(8, id => Stage { ..daily_stage(id), waiting: 999 })
+  plan = Plan {
+    ..week_plan(stages),
+    workers: 500,
+    hired: 999,
+    start_date: date_on(january(4), 120),
+  }
+
+  expect outlook_on(january(4), plan).suggested == nobody
+  expect Preview.of(plan, january(4), flood).schedule.workers == 20_000 + 9 * 999
 }
