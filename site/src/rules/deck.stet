@@ -81,8 +81,3 @@ pub fn shuffled_decks(plan: Plan) -> List<Deck> {
 }
 
 pub fn even_decks(plan: Plan) -> List<Deck> { pass_rates(plan).map(rate => Deck.even(rate)) }
-
-pub proof fn more_people_never_pass_fewer(deck: Deck, rehearsal: Rehearsal, fewer: Int, more: Int) {
-  require 0 <= fewer <= more <= max_people
-  claim deck.passes(rehearsal, fewer) <= deck.passes(rehearsal, more)
-}

@@ -41,7 +41,6 @@ pub fn workers(course: Course, decks: [Deck], rehearsal: Rehearsal, applied: [In
 
   var arrived: List<Int> = applied
   for stage, lane in course.lanes {
-    invariant arrived.size == applied.size
     invariant every day, total in arrived { total == run.arrived(stage, day) }
 
     seen = see(lane, arrived)

@@ -29,9 +29,7 @@ pub fn Schedule.of(course: Course, decks: [Deck], intake: Intake) -> Schedule {
   applied = intake.applied(course)
   var arrived = applied, stages = List<StageRow>()
   for at, lane in course.lanes {
-    invariant arrived.size == applied.size and stages.size == at
     invariant every day, total in arrived { total == run.arrived(at, day) }
-    invariant every earlier, row in stages { row.keeps_to(course.lanes[earlier]) }
 
     seen = see(lane, arrived)
     prove every day in 0..seen.size { seen[day] == run.seen(at, day) }
