@@ -6,7 +6,7 @@ import ./forecast { Forecast }
 import ./intake { flood }
 import ./plan { Plan }
 
-// Each case holds the position of a stage.
+// A stage is given by its position.
 pub type Holdup =
   // Nobody who applies can finish in time. This stage keeps the first of them longest.
   | too_slow(stage: Size, days: Int)
@@ -14,10 +14,13 @@ pub type Holdup =
   | full(stage: Size, places: Int)
   // The order would take more applicants than the page plans for. This stage passes the fewest.
   | too_strict(stage: Size)
+  // The same, but the first day loses a larger share than any stage does.
+  | too_few_show_up
 
-pub fn Holdup.stage(self) -> Size {
+pub fn Holdup.name(self, plan: Plan) -> Text {
   match self {
-    :too_slow(stage, _) | :full(stage, _) | :too_strict(stage) => stage
+    :too_slow(stage, _) | :full(stage, _) | :too_strict(stage) => plan.stage_name(stage)
+    :too_few_show_up => "The first day"
   }
 }
 
@@ -33,9 +36,10 @@ pub fn find_holdup(plan: Plan, first_date: Date, decks: [Deck]) -> Holdup {
     return :full(stage, course.places_in_time(stage))
   }
 
-  :too_strict(
+  strictest =
     plan.positions().min_by(at => plan.stages[at].pass_rate) else panic("a plan has a stage")
-  )
+  if 100 - plan.no_show_rate < plan.stages[strictest].pass_rate { return :too_few_show_up }
+  :too_strict(strictest)
 }
 
 // Follows someone who applies on the first day, and counts both a stage's wait and the days until

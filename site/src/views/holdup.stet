@@ -12,7 +12,7 @@ pub view HoldupNotice(outlook: Outlook, holdup: Holdup) {
   <section class="panel holdup">
     <h2>
       <Icon name={icons.traffic_cone}/>
-      "{outlook.plan.stage_name(holdup.stage())} is holding things up"
+      "{holdup.name(outlook.plan)} is holding things up"
     </h2>
     <p>{explain(outlook, holdup)}</p>
     if outlook.answer is :out_of_reach(remedies) and not remedies.is_empty() {
@@ -33,6 +33,7 @@ fn explain(outlook: Outlook, holdup: Holdup) -> Text {
     :too_slow(_, days) => "Even someone who applies on the first day can’t finish by the start date. They’d spend {words.days(days)} at this stage, which is the longest."
     :full(_, places) => "It can see only {places.with_noun("person", "people")} in time for the start date. More applicants would just stand in line, so the chance stops at {words.chance(outlook.best_chance)}."
     :too_strict(at) => "It passes only {outlook.plan.stages[at].pass_rate}%, the fewest of any stage. Too few people would get through, even with no limits on capacity."
+    :too_few_show_up => "Only {100 - outlook.plan.no_show_rate}% of hires show up, which loses more than any stage does."
   }
 }
 

@@ -50,3 +50,9 @@ test "when almost nobody passes, the strictest stage is named" {
   expect headline(tab) == "You’d need over 20,000 applicants"
   expect tab.is_visible("Call is holding things up")
 }
+
+test "a stage that passes everyone isn't blamed for the no-shows" {
+  tab = open_plan(Plan { ..sure_plan(), workers: 500, no_show_rate: 99 })
+  expect headline(tab) == "You’d need over 20,000 applicants"
+  expect tab.is_visible("The first day is holding things up")
+}

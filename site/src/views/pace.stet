@@ -34,9 +34,7 @@ pub view PaceResult(outlook: Outlook, preview: Preview) {
     <b>{words.chance(preview.chance)}</b>
     "."
     if preview.chance == outlook.best_chance and outlook.holdup is some(holdup) {
-      <strong>
-        " More can’t raise it: {outlook.plan.stage_name(holdup.stage())} is holding things up."
-      </strong>
+      <strong>" More can’t raise it: {holdup.name(outlook.plan)} is holding things up."</strong>
     } else if preview.chance < outlook.plan.confidence {
       " That’s short of the {outlook.plan.confidence}% you asked for."
     }
