@@ -38,20 +38,23 @@ pub fn find_legs(course: Course, decks: [Deck], schedule: Schedule) -> List<Leg>
     line = passed
   }
 
-  last_deadline = course.deadline(course.lanes.size - 1)
-  for group in line {
-    if group.day is some(from_day) and from_day <= last_deadline and group.people > 0 {
-      legs.push(Leg {
-        to_stage: course.lanes.size,
-        from_day,
-        to_day: course.start_day,
-        people: group.people,
-        applied_on: group.applied_on,
-      })
-    }
-  }
+  legs + legs_to_the_job(course, line)
+}
 
-  legs
+fn legs_to_the_job(course: Course, hires: [Group]) -> List<Leg> {
+  job = course.lanes.size
+  deadline = course.deadline(job - 1)
+  hires.filter_map(group => {
+    from_day = try group.day
+    if from_day > deadline or group.people == 0 { return none }
+    Leg {
+      to_stage: job,
+      from_day,
+      to_day: course.start_day,
+      people: group.people,
+      applied_on: group.applied_on,
+    }
+  })
 }
 
 // Splits a line among the days on which its people are seen, first come first served.

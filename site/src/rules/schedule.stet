@@ -19,6 +19,7 @@ pub data Schedule {
   workers: Int,
 }
 
+// This is the first rehearsal. With even decks, which the page uses here, they're all the same.
 pub fn Schedule.of(course: Course, decks: [Deck], intake: Intake) -> Schedule {
   require decks.size == course.lanes.size + 1
   spec run = Run { course, decks, rehearsal: 0, applied: intake.applied(course) }

@@ -4,7 +4,7 @@ import time { Date }
 import ../rules/outlook { Outlook }
 import ../rules/plan { Stage }
 import ../rules/preview { Preview }
-import ../rules/schedule { StageDay, StageRow }
+import ../rules/schedule { Schedule, StageDay, StageRow }
 import ../state
 import ./ribbons { Ribbons }
 import ./words
@@ -21,7 +21,7 @@ pub view Calendar(outlook: Outlook, preview: Preview) {
     <div
       class="calendar"
       style.--days={preview.dates.size}
-      style.--digits={"{preview.schedule.busiest_day()}".size}
+      style.--digits={widest_number(preview.schedule)}
     >
       <RowLabels outlook={outlook} preview={preview}/>
       <div class="days">
@@ -52,6 +52,14 @@ pub view Calendar(outlook: Outlook, preview: Preview) {
   </p>
 }
 
+// How many digits a column has to hold. A line's type is smaller, which makes room for its plus
+// sign only if it has one or two digits.
+fn widest_number(schedule: Schedule) -> Int {
+  lines = schedule.stages.flat_map(row => row.days[..row.deadline + 1].map(day => day.line))
+  longest_line = lines.max() else 0
+  max("{schedule.busiest_day()}".size, if longest_line < 100 { 0 } else { "+{longest_line}".size })
+}
+
 view RowLabels(outlook: Outlook, preview: Preview) {
   <div class="labels">
     <div>
@@ -78,7 +86,7 @@ view Dates(outlook: Outlook, dates: [Date]) {
       is_start = date == outlook.plan.start_date
       <div class="date" class.last-day={date == outlook.last_date} class.start={is_start}>
         <span class="month">
-          if day == 0 and dates[1].day != 1 or date.day == 1 { {locale.date(date, :short_month)} }
+          if date.day == 1 or (day == 0 and dates[1].day != 1) { {locale.date(date, :short_month)} }
         </span>
         <button
           class="plain"
