@@ -74,3 +74,17 @@ test "pointing at a day's applicants follows them to the start date" {
   expect tab.attribute(css(".rows path:nth-of-type(6)"), "d")
     == "M250.0,150 v5 C250.0,205 450.0,195 450.0,245 v5"
 }
+
+test "applicants who are still in line at the deadline aren't said to be ready" {
+  // Fifteen can be interviewed, and twelve of those applied on Monday and Tuesday.
+  tab = open_plan(sure_plan())
+  tab.type("Pace", "6")
+  tab.hover(css(".applications .cell:nth-child(3) .count"))
+  expect tab.is_visible("Wed, Mar 3: of 6 applicants, about 3 will be ready by the start date.")
+}
+
+test "each row is hatched from the day after its deadline" {
+  tab = open_plan(sure_plan())
+  styles = [1, 2, 3].map(at => tab.attribute(css(".cells:nth-of-type({at})"), "style") else "")
+  expect styles == ["--days-in-time: 3;", "--days-in-time: 3;", "--days-in-time: 5;"]
+}

@@ -45,3 +45,11 @@ test "two hires who each toss a coin give bars of about 1 to 2 to 1" {
     "{(2000 - counts[0]).with_commas()} of 2,000 rehearsals filled the order. Most had 0 to 2 workers.",
   ]
 }
+
+test "the confidence and the order are ruled across their charts" {
+  tab = open_plan(sure_plan())
+  expect tab.attribute(css(".goal"), "style") == "bottom: 90%;"
+
+  // The two bars are for 10 workers and 11, and the order falls between them.
+  expect tab.attribute(css(".turnout .order"), "style") == "left: 50%;"
+}
