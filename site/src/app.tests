@@ -10,7 +10,7 @@ test "the page opens on the warehouse's order, solved" {
   tab = open_example()
   expect tab.is_visible("To start 40 workers on Monday, Mar 22")
   expect headline(tab) == "You need 204 applicants by Monday, Mar 8"
-  expect figures(tab) == ["34", "90%", "98%", "Mon, Mar 8"]
+  expect figures(tab) == ["34", "90%", "97%", "Mon, Mar 8"]
 }
 
 test "the answer follows the order" {

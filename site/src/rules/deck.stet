@@ -1,62 +1,157 @@
 // Luck, as a deck of cards for each stage. Just the stage's pass rate of its cards say "pass", and
 // each person that it sees draws the next one. Every rehearsal cuts the deck at a different place.
 //
+// Rehearsals that drew the same run of cards would share their luck, but 40 million cards would
+// take too long to shuffle. So a deck is made of a few thousand hands, which are dealt over and
+// over in a new order.
+//
 // A rehearsal's cards are the same however many people apply. So two plans are always compared on
 // the same luck, and the same plan always gets the same answer.
 import random
-import ./course { max_people }
+import ./course { max_applicants, max_people }
 import ./plan { PassRate, Plan }
 
 pub const rehearsals = 2000
-const cards_between_cuts = 200
-const cards = rehearsals * cards_between_cuts + 30_000
+const hand_size = 200
+const cards = rehearsals * hand_size
+const deals_between_cuts = max_applicants / hand_size
+const deals_after_a_cut = max_people / hand_size + 1
 
 pub type Rehearsal = Int where 0 <= it < rehearsals
 
-// `passes_before[n]` is how many of the first n cards say "pass".
-pub type Deck { passes_before: List<Int>, cuts: List<Int> }
+// `passes_before[n]` is how many of the hand's first n cards say "pass".
+type Hand { passes_before: List<u8> }
+  claim @passes_before.size == hand_size + 1 and @passes_before[0] == 0
   claim is_running_count(@passes_before)
-  claim @cuts.size == rehearsals
-  claim every cut in @cuts { 0 <= cut < @passes_before.size - max_people }
 
-spec fn is_running_count(counts: [Int]) -> Bool {
+spec fn is_running_count(counts: [u8]) -> Bool {
   every later in 0..counts.size {
     every earlier in 0..later { 0 <= counts[later] - counts[earlier] <= later - earlier }
   }
 }
 
-pub fn Deck.shuffled(pass_rate: PassRate, seed: Int) -> Deck {
-  var rng = random.new(seed)
-  var cuts = List.filled_by(rehearsals, rehearsal => rehearsal * cards_between_cuts)
-  rng.shuffle(edit cuts)
+fn Hand.passes(self) -> Int { @passes_before[hand_size] }
 
-  all_passes = cards * pass_rate / 100
-  var passes_before = List.filled(cards + 1, 0), passes = 0, state = u32.wrap(rng.next())
-  for card in 0..cards {
-    invariant is_running_count(passes_before[..card + 1]) and passes == passes_before[card]
-
-    if next_fraction(edit state) * F64(cards - card) < F64(all_passes - passes) { passes += 1 }
-    passes_before[card + 1] = passes
+pub type Deck {
+  pub readonly pass_rate: PassRate,
+  hands: List<Hand>,
+  // The hand at each deal, and how many passed in all the deals before it.
+  deals: List<u16>,
+  passes_before_deal: List<i32>,
+  // The deal at which each rehearsal begins.
+  cuts: List<i32>,
+}
+  claim has_rate(@hands, @pass_rate)
+  claim every hand in @deals { hand < @hands.size }
+  claim @passes_before_deal.size == @deals.size + 1
+  claim every deal, hand in @deals {
+    @passes_before_deal[deal + 1] == @passes_before_deal[deal] + @hands[hand].passes()
   }
+  claim are_cuts(@cuts, @deals)
 
-  Deck { passes_before, cuts }
+spec fn has_rate(hands: [Hand], pass_rate: PassRate) -> Bool {
+  hands.sum(hand => hand.passes()) * 100 == hands.size * hand_size * pass_rate
 }
 
-// A number from 0 up to 1, by Mulberry32. A plan takes millions, and in a browser this is several
-// times faster than the 64-bit generator in `random`.
-fn next_fraction(edit state: u32) -> F64 {
-  state = state +% 0x6d2b79f5
-  var mixed = (state ^ (state >> 15)) *% (state | 1)
-  mixed = mixed ^ (mixed +% ((mixed ^ (mixed >> 7)) *% (mixed | 61)))
-  F64(mixed ^ (mixed >> 14)) / 4_294_967_296.0
+spec fn are_cuts(cuts: [i32], deals: [u16]) -> Bool {
+  cuts.size == rehearsals and every cut in cuts { 0 <= cut <= deals.size - deals_after_a_cut }
+}
+
+pub fn Deck.shuffled(pass_rate: PassRate, seed: Int) -> Deck {
+  claim result.pass_rate == pass_rate
+
+  var rng = random.new(seed)
+  hands = shuffle_hands(pass_rate, u32.wrap(rng.next()))
+  deals = shuffle_deals(u32.wrap(rng.next()))
+  cuts = List.filled_by(rehearsals, rehearsal => i32(rehearsal * deals_between_cuts))
+  Deck.of(pass_rate, hands, deals, cuts)
 }
 
 // A deck with no luck in it, which always passes the nearest whole number to its rate.
 pub fn Deck.even(pass_rate: PassRate) -> Deck {
-  Deck {
-    passes_before: List.filled_by(max_people + 1, people => (people * pass_rate + 50) / 100),
-    cuts: List.filled(rehearsals, 0),
+  claim result.pass_rate == pass_rate
+
+  passes_before = List.filled_by(hand_size + 1, people => u8((people * pass_rate + 50) / 100))
+  (deals, cuts) = (List.filled(deals_after_a_cut, u16(0)), List.filled(rehearsals, i32(0)))
+  Deck.of(pass_rate, [Hand { passes_before }], deals, cuts)
+}
+
+fn Deck.of(
+  pass_rate: PassRate,
+  take hands: List<Hand>,
+  take deals: List<u16>,
+  take cuts: List<i32>,
+) -> Deck {
+  proved require has_rate(hands, pass_rate) and are_cuts(cuts, deals)
+  proved require every hand in deals { hand < hands.size }
+  claim result.pass_rate == pass_rate
+
+  var passes_before_deal = List.filled(deals.size + 1, i32(0))
+  for deal, hand in deals {
+    passes_before_deal[deal + 1] = passes_before_deal[deal] + i32(hands[hand].passes())
   }
+
+  Deck { pass_rate, hands, deals, passes_before_deal, cuts }
+}
+
+fn shuffle_hands(pass_rate: PassRate, seed: u32) -> List<Hand> {
+  claim result.size == rehearsals and has_rate(result, pass_rate)
+
+  var hands = List<Hand>(), passes_left = cards / 100 * pass_rate
+  for hand in 0..rehearsals {
+    invariant hands.size == hand and 0 <= passes_left <= cards - hand * hand_size
+    invariant hands.sum(it => it.passes()) + passes_left == cards / 100 * pass_rate
+
+    var passes_before = List.filled(hand_size + 1, u8(0)), passes = u8(0)
+    for card in 0..hand_size {
+      invariant passes_before.size == hand_size + 1 and passes_before[0] == 0
+      invariant is_running_count(passes_before[..card + 1]) and passes == passes_before[card]
+      invariant 0 <= passes_left - passes <= cards - hand * hand_size - card
+
+      cards_left = cards - hand * hand_size - card
+      if draw(seed, cards_left, cards_left) < passes_left - passes { passes += 1 }
+      passes_before[card + 1] = passes
+    }
+
+    hands.push(Hand { passes_before })
+    passes_left -= passes
+  }
+
+  hands
+}
+
+// In each round, every hand goes to just one rehearsal. So the rehearsals' luck evens out, and they
+// come closer to the true odds than if each drew its own.
+fn shuffle_deals(seed: u32) -> List<u16> {
+  claim result.size == rehearsals * deals_between_cuts + deals_after_a_cut
+  claim every hand in result { hand < rehearsals }
+
+  var order = List.filled_by(rehearsals, hand => u16(hand))
+  var deals = List.filled(rehearsals * deals_between_cuts + deals_after_a_cut, u16(0))
+  for round in 0..deals_between_cuts {
+    for rehearsal in 0..rehearsals {
+      deal = rehearsal * deals_between_cuts + round
+      order.swap(rehearsal, rehearsal + draw(seed, deal, rehearsals - rehearsal))
+      deals[deal] = order[rehearsal]
+    }
+  }
+
+  // A rehearsal that uses up its own deals goes on to the next one's, and the last to the first's.
+  for deal in 0..deals_after_a_cut { deals[rehearsals * deals_between_cuts + deal] = deals[deal] }
+
+  deals
+}
+
+// A seed's nth random number, from 0 up to `limit`, by Mulberry32. A plan takes millions, and in a
+// browser this is several times faster than the 64-bit generator in `random`.
+fn draw(seed: u32, n: Int, limit: Int) -> Int {
+  require 1 <= limit <= cards
+  claim 0 <= result < limit
+
+  state = seed +% u32.wrap(n) *% 0x6d2b79f5
+  var mixed = (state ^ (state >> 15)) *% (state | 1)
+  mixed = mixed ^ (mixed +% ((mixed ^ (mixed >> 7)) *% (mixed | 61)))
+  Int(mixed ^ (mixed >> 14)) * limit / 4_294_967_296
 }
 
 // How many pass, of the first `people` to draw.
@@ -65,7 +160,28 @@ pub fn Deck.passes(self, rehearsal: Rehearsal, people: Int) -> Int {
   claim 0 <= result <= people
 
   cut = @cuts[rehearsal]
-  @passes_before[cut + people] - @passes_before[cut]
+  deal = cut + people / hand_size
+  proof deals_add_up(self, cut, deal)
+  in_earlier_deals = Int(@passes_before_deal[deal]) - @passes_before_deal[cut]
+  in_earlier_deals + @hands[@deals[deal]].passes_before[people % hand_size]
+}
+
+pub proof fn more_people_never_pass_fewer(deck: Deck, rehearsal: Rehearsal, fewer: Int, more: Int) {
+  require 0 <= fewer <= more <= max_people
+  claim deck.passes(rehearsal, fewer) <= deck.passes(rehearsal, more)
+
+  cut = deck.cuts[rehearsal]
+  if fewer / hand_size < more / hand_size {
+    deals_add_up(deck, cut + fewer / hand_size + 1, cut + more / hand_size)
+  }
+}
+
+proof fn deals_add_up(deck: Deck, from: Int, to: Int) {
+  require 0 <= from <= to <= deck.deals.size
+  claim 0 <= deck.passes_before_deal[to] - deck.passes_before_deal[from] <= (to - from) * hand_size
+  decreases to
+
+  if from < to { deals_add_up(deck, from, to - 1) }
 }
 
 // Showing up on the first day takes a card too, so there's one more deck than there are stages.

@@ -2,15 +2,20 @@ fn passes_in_each_rehearsal(deck: Deck, people: Int) -> List<F64> {
   List.filled_by(rehearsals, rehearsal => F64(deck.passes(rehearsal, people)))
 }
 
-// The rehearsals share one deck, so the largest crowds overlap and their spread is less exact.
 test "passes have the mean and the spread of independent people" {
-  people = each(10, 300, 5000)
+  people = each(10, 300, 5000, 20_000, max_people)
   passes = passes_in_each_rehearsal(Deck.shuffled(30, 1), people)
   mean = passes.sum() / F64(rehearsals)
   spread = (passes.sum(it => (it - mean) * (it - mean)) / F64(rehearsals)).sqrt()
   true_spread = (F64(people) * 0.3 * 0.7).sqrt()
   expect mean.is_near(F64(people) * 0.3, true_spread * 0.07)
-  expect spread.is_near(true_spread, true_spread * (if people < 1000 { 0.05 } else { 0.12 }))
+  expect spread.is_near(true_spread, true_spread * 0.05)
+}
+
+test "whole hands pass exactly the deck's rate, over all the rehearsals" {
+  people = each(200, 400, 20_000)
+  expect passes_in_each_rehearsal(Deck.shuffled(7, 2), people).sum()
+    == F64(rehearsals * people * 7 / 100)
 }
 
 test "everyone passes at 100%" {
@@ -20,4 +25,5 @@ test "everyone passes at 100%" {
 test "an even deck rounds to the nearest person" {
   deck = Deck.even(55)
   expect [0, 1, 2, 10, 100].map(people => deck.passes(0, people)) == [0, 1, 1, 6, 55]
+  expect [199, 200, 201, 20_010].map(people => deck.passes(0, people)) == [109, 110, 111, 11_006]
 }

@@ -1,7 +1,8 @@
+import random
 import ./deck { shuffled_decks }
 import ./examples
 import ./intake { nobody }
-import ./plan { Stage }
+import ./plan { PassRate, Stage }
 import ./samples { Sketch, daily_stage, january, week_plan }
 
 fn solve(plan: Plan) -> Intake? { Forecast.of(plan, january(4), shuffled_decks(plan)).solve() }
@@ -42,6 +43,52 @@ test "with no limits, the chance is within two points of the binomial formula's"
   exact = binomial(applicants, 0.55 * 0.65 * 0.85 * 0.90 * 0.85)[workers..].sum()
   intake = Intake { pace: applicants, total: applicants }
   expect chance(Plan { ..warehouse, stages, workers }, intake).is_near(exact, 0.02)
+}
+
+// With no limits and no waits, each applicant becomes a worker or doesn't, apart from all the rest.
+fn open_plan(pass_rates: [PassRate], workers: Workers, confidence: Confidence) -> Plan {
+  stages = List.filled_by(pass_rates.size, at => {
+    Stage { ..daily_stage(at), pass_rate: pass_rates[at] }
+  })
+
+  Plan { ..week_plan(stages), workers, confidence, no_show_rate: 10 }
+}
+
+// How many points the chance that's shown for a plan's answer is from the binomial formula's.
+fn error_in_answer(plan: Plan) -> F64 {
+  intake = solve(plan) else panic("the order is within reach")
+  var rate = 0.9
+  for stage in plan.stages { rate *= F64(stage.pass_rate) / 100.0 }
+
+  (chance(plan, intake) - binomial(intake.total, rate)[plan.workers..].sum()).abs() * 100.0
+}
+
+// These were once 3.5 and 7 points out, when rehearsals shared most of a large crowd's cards.
+test "the chance of a large order's answer is within two points of the binomial formula's" {
+  (first_rate, workers) = each((8, 150), (3, 400))
+  expect error_in_answer(open_plan([first_rate, 90], workers, 80)) < 2.0
+}
+
+test "so is the chance at each size up to the limit on applicants" {
+  set_time_limit(2m)
+  funnels: List<List<PassRate>> = [[3], [4, 75], [75, 4], [30, 30, 33], [90, 80, 70, 60, 50, 20]]
+  (pass_rates, workers) = (funnels[each(0..5)], each(25, 100, 250, 480))
+  expect error_in_answer(open_plan(pass_rates, workers, each(50, 80, 95))) < 2.0
+}
+
+// Even 2,000 rehearsals that shared nothing would be two points out now and then.
+test "of a hundred orders that nobody chose, 95 are within two points, and all within three" {
+  set_time_limit(2m)
+  var rng = random.new(1)
+  errors = List.filled_by(100, _ => {
+    var pass_rates: List<PassRate> = [
+      rng.between(5, 100), rng.between(80, 100), rng.between(70, 100),
+    ]
+    rng.shuffle(edit pass_rates)
+    error_in_answer(open_plan(pass_rates, rng.between(1, 450), rng.between(50, 99)))
+  })
+
+  expect errors.count(error => error < 2.0) >= 95 and errors.all(error => error < 3.0)
 }
 
 test "with a line, the chance is within two points of adding up every case" {

@@ -1,7 +1,7 @@
 // The funnel as two formulas, and what follows from them. None of this runs. funnel.stet is proved
 // to work out the same numbers.
 import ./course { Course, max_applicants }
-import ./deck { Deck, Rehearsal }
+import ./deck { Deck, Rehearsal, more_people_never_pass_fewer }
 import ./plan { max_waiting }
 
 // One rehearsal of a course. `applied` is the running total of applicants on each day.
@@ -65,6 +65,12 @@ pub proof fn capacity_is_respected(run: Run, stage: Int, day: Int) {
   if stage > 0 and day > run.course.lanes[stage - 1].wait {
     seen_on = day - run.course.lanes[stage - 1].wait
     capacity_is_respected(run, stage - 1, seen_on)
+    more_people_never_pass_fewer(
+      run.decks[stage - 1],
+      run.rehearsal,
+      run.seen(stage - 1, seen_on - 1),
+      run.seen(stage - 1, seen_on),
+    )
   }
 }
 
@@ -88,6 +94,12 @@ proof fn arrivals_keep_up(run: Run, more: [Int], stage: Int, day: Int) {
   if stage > 0 and day >= run.course.lanes[stage - 1].wait {
     seen_on = day - run.course.lanes[stage - 1].wait
     seen_keep_up(run, more, stage - 1, seen_on)
+    more_people_never_pass_fewer(
+      run.decks[stage - 1],
+      run.rehearsal,
+      run.seen(stage - 1, seen_on),
+      Run { ..run, applied: more }.seen(stage - 1, seen_on),
+    )
   }
 }
 
@@ -116,6 +128,12 @@ pub proof fn more_applicants_never_hurt(run: Run, more: [Int]) {
 
   (job, start_day) = (run.course.lanes.size, run.course.start_day)
   arrivals_keep_up(run, more, job, start_day)
+  more_people_never_pass_fewer(
+    run.decks[job],
+    run.rehearsal,
+    run.course.hired + run.arrived(job, start_day),
+    run.course.hired + Run { ..run, applied: more }.arrived(job, start_day),
+  )
 }
 
 // However many apply on days from which they can't finish, the same number of workers start.

@@ -19,7 +19,7 @@ test "the curve jumps at the first pace that fills the order, and is marked at t
 }
 
 test "the curve says which stage stops it, if one does" {
-  expect open_example().texts(css(".ceiling")) == ["Interview stops it at 98%"]
+  expect open_example().texts(css(".ceiling")) == ["Interview stops it at 97%"]
   expect open_plan(sure_plan()).count(css(".ceiling")) == 0
 }
 

@@ -21,7 +21,7 @@ test "once more applicants can't raise the chance, the stage is named" {
   expect tab.texts(css(".pace-result")) == ["With 204 applicants, the chance is 90%."]
   enter(tab, "Try applicants a day", "100")
   expect tab.texts(css(".pace-result")) == [
-    "With 600 applicants, the chance is 98%. More can’t raise it: Interview is holding things up.",
+    "With 600 applicants, the chance is 97%. More can’t raise it: Interview is holding things up.",
   ]
 
   // The phone screen still sees only its 40 a day.
