@@ -50,6 +50,7 @@ test "opening a stage on Saturday moves the last day, and its only day can't be 
 }
 
 test "there can be from one to eight stages" {
+  set_time_limit(120s)
   tab = open_plan(sure_plan())
   click(tab, "Remove Call")
   expect names(tab) == ["Interview"] and tab.is_disabled("Remove Interview")

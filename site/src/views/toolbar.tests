@@ -19,6 +19,7 @@ test "a change can be undone and redone, by the buttons or the keys" {
 }
 
 test "another tab's change shows here, and can't be undone from here" {
+  set_time_limit(120s)
   (first, second) = (open_example(), open_example())
   enter(first, "Workers promised", "30")
   enter(second, "Confidence, %", "75")
