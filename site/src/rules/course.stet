@@ -1,13 +1,14 @@
 // A plan laid out on the calendar. From here on a day is a number: 0 is the first day of
 // recruiting, and the last is the start date.
 import time { Date }
-import ./plan { Plan, Stage, Wait, Waiting, max_stages, max_waiting }
+import ./plan { Plan, Stage, Wait, Waiting, max_capacity, max_stages, max_waiting }
 
 pub const max_days = 120
 pub const max_applicants = 20_000
 
-// No stage ever sees more than this, so it also stands for a day's capacity when there's no limit.
-pub const max_people = max_applicants + (max_stages + 1) * max_waiting
+// This stands for a crowd that never runs out, and for a day's capacity when there's no limit. It's
+// more than could ever get past a stage that has one.
+pub const endless = max_days * max_capacity + (max_stages + 1) * max_waiting + 1
 
 // One stage's row of the calendar. `slots` has how many people it can see on each day.
 pub data Lane { slots: List<Size>, wait: Wait, waiting: Waiting }
@@ -27,7 +28,7 @@ pub fn date_on(first_date: Date, day: Int) -> Date {
 // Work begins in the morning, so no stage sees anyone on the start date itself.
 fn slots_on(plan: Plan, stage: Stage, date: Date) -> Size {
   if date >= plan.start_date or not plan.is_open(stage, date) { return 0 }
-  stage.capacity else max_people
+  stage.capacity else endless
 }
 
 pub fn Course.of(plan: Plan, first_date: Date) -> Course {
@@ -43,7 +44,7 @@ pub fn Course.of(plan: Plan, first_date: Date) -> Course {
   claim every at, stage in plan.stages {
     every day, slots in result.lanes[at].slots {
       is_working = day < result.start_day and plan.is_open(stage, date_on(first_date, day))
-      slots == if is_working { stage.capacity else max_people } else { 0 }
+      slots == if is_working { stage.capacity else endless } else { 0 }
     }
   }
 

@@ -8,14 +8,14 @@
 // A rehearsal's cards are the same however many people apply. So two plans are always compared on
 // the same luck, and the same plan always gets the same answer.
 import random
-import ./course { max_applicants, max_people }
+import ./course { endless, max_applicants }
 import ./plan { PassRate, Plan }
 
 pub const rehearsals = 2000
 const hand_size = 200
 const cards = rehearsals * hand_size
 const deals_between_cuts = max_applicants / hand_size
-const deals_after_a_cut = max_people / hand_size + 1
+const deals_after_a_cut = endless / hand_size + 1
 
 pub type Rehearsal = Int where 0 <= it < rehearsals
 
@@ -154,11 +154,12 @@ fn draw(seed: u32, n: Int, limit: Int) -> Int {
   Int(mixed ^ (mixed >> 14)) * limit / 4_294_967_296
 }
 
-// How many pass, of the first `people` to draw.
+// How many pass, of the first `people` to draw. Even at 1%, an endless crowd stays endless.
 pub fn Deck.passes(self, rehearsal: Rehearsal, people: Int) -> Int {
-  require 0 <= people <= max_people
+  require people >= 0
   claim 0 <= result <= people
 
+  if people >= endless { return people }
   cut = @cuts[rehearsal]
   deal = cut + people / hand_size
   proof deals_add_up(self, cut, deal)
@@ -167,11 +168,11 @@ pub fn Deck.passes(self, rehearsal: Rehearsal, people: Int) -> Int {
 }
 
 pub proof fn more_people_never_pass_fewer(deck: Deck, rehearsal: Rehearsal, fewer: Int, more: Int) {
-  require 0 <= fewer <= more <= max_people
+  require 0 <= fewer <= more
   claim deck.passes(rehearsal, fewer) <= deck.passes(rehearsal, more)
 
   cut = deck.cuts[rehearsal]
-  if fewer / hand_size < more / hand_size {
+  if more < endless and fewer / hand_size < more / hand_size {
     deals_add_up(deck, cut + fewer / hand_size + 1, cut + more / hand_size)
   }
 }

@@ -3,7 +3,7 @@ fn passes_in_each_rehearsal(deck: Deck, people: Int) -> List<F64> {
 }
 
 test "passes have the mean and the spread of independent people" {
-  people = each(10, 300, 5000, 20_000, max_people)
+  people = each(10, 300, 5000, 20_000, 30_000, endless - 1)
   passes = passes_in_each_rehearsal(Deck.shuffled(30, 1), people)
   mean = passes.sum() / F64(rehearsals)
   spread = (passes.sum(it => (it - mean) * (it - mean)) / F64(rehearsals)).sqrt()

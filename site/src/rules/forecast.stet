@@ -1,11 +1,11 @@
 // The chance of filling an order, and the applicants that it takes. A chance is kept as the number
 // of rehearsals that filled the order.
 import time { Date }
-import ./course { Course, max_applicants }
+import ./course { Course, endless, max_applicants }
 import ./deck { Deck, Rehearsal, rehearsals }
 import ./funnel
 import ./intake { Intake, a_larger_intake_is_never_behind, flood, steady }
-import ./model { Run, more_applicants_never_hurt }
+import ./model { Run, is_schedule, keeps_up, more_applicants_never_hurt }
 import ./plan { Confidence, Plan, Workers }
 import ./search { least }
 
@@ -31,26 +31,40 @@ pub fn Forecast.of(plan: Plan, first_date: Date, decks: [Deck]) -> Forecast {
 // It's rounded down, so that a plan that misses its confidence never seems to meet it.
 pub fn percent(filled: Int) -> Int { filled * 100 / rehearsals }
 
-spec fn Forecast.run(self, intake: Intake, rehearsal: Rehearsal) -> Run {
-  Run { course: @course, decks: @decks, rehearsal, applied: intake.applied(@course) }
+pub spec fn Forecast.run(self, applied: [Int], rehearsal: Rehearsal) -> Run {
+  Run { course: @course, decks: @decks, rehearsal, applied }
 }
 
 // How many workers show up in each rehearsal.
-pub fn Forecast.turnouts(self, intake: Intake) -> List<Int> {
+pub fn Forecast.rehearse(self, applied: [Int]) -> List<Int> {
+  proved require is_schedule(@course, applied)
   claim result.size == rehearsals
-  claim every rehearsal, workers in result { workers == @run(intake, rehearsal).workers() }
+  claim every rehearsal, workers in result { workers == @run(applied, rehearsal).workers() }
 
-  applied = intake.applied(@course)
   List.filled_by(rehearsals, rehearsal => funnel.workers(@course, @decks, rehearsal, applied))
 }
 
-pub fn Forecast.filled(self, intake: Intake) -> Int {
-  @turnouts(intake).count(workers => workers >= @order)
+pub fn Forecast.turnouts(self, intake: Intake) -> List<Int> { @rehearse(intake.applied(@course)) }
+
+pub fn Forecast.endless_applicants(self) -> List<Int> {
+  List.filled(@course.start_day + 1, endless)
 }
 
+pub fn Forecast.endless_turnouts(self) -> List<Int> { @rehearse(@endless_applicants()) }
+
+pub fn Forecast.count_filled(self, turnouts: [Int]) -> Int {
+  turnouts.count(workers => workers >= @order)
+}
+
+pub fn Forecast.filled(self, intake: Intake) -> Int { @count_filled(@turnouts(intake)) }
+
+// The chance with no end of applicants, in percent. It can be higher than the flood's, if the first
+// stages pass so few that a later one is never full.
+pub fn Forecast.ceiling(self) -> Int { percent(@count_filled(@endless_turnouts())) }
+
 // The places on the order that stay empty, added up over all the rehearsals.
-pub fn Forecast.shortfall(self, intake: Intake) -> Int {
-  @turnouts(intake).sum(workers => max(@order - workers, 0))
+pub fn Forecast.shortfall(self, turnouts: [Int]) -> Int {
+  turnouts.sum(workers => max(@order - workers, 0))
 }
 
 pub fn Forecast.is_enough(self, intake: Intake) -> Bool { percent(@filled(intake)) >= @confidence }
@@ -103,15 +117,36 @@ pub proof fn more_never_lowers_the_chance(forecast: Forecast, smaller: Intake, l
   claim forecast.filled(smaller) <= forecast.filled(larger)
 
   a_larger_intake_is_never_behind(forecast.course, smaller, larger)
+  keeping_up_fills_as_often(
+    forecast,
+    smaller.applied(forecast.course),
+    larger.applied(forecast.course),
+  )
+}
+
+// This is for any applicants on any days, even far more than the page plans for.
+pub proof fn no_applicants_beat_the_ceiling(forecast: Forecast, applied: [Int]) {
+  require is_schedule(forecast.course, applied)
+  claim percent(forecast.count_filled(forecast.rehearse(applied))) <= forecast.ceiling()
+
+  keeping_up_fills_as_often(forecast, applied, forecast.endless_applicants())
+}
+
+proof fn keeping_up_fills_as_often(forecast: Forecast, fewer: [Int], more: [Int]) {
+  require is_schedule(forecast.course, fewer) and is_schedule(forecast.course, more)
+  require keeps_up(forecast.course, fewer, more)
+  claim forecast.count_filled(forecast.rehearse(fewer))
+    <= forecast.count_filled(forecast.rehearse(more))
+
   prove every rehearsal in 0..rehearsals {
-    forecast.turnouts(smaller)[rehearsal] <= forecast.turnouts(larger)[rehearsal]
+    forecast.rehearse(fewer)[rehearsal] <= forecast.rehearse(more)[rehearsal]
   } by {
-    more_applicants_never_hurt(forecast.run(smaller, rehearsal), larger.applied(forecast.course))
+    more_applicants_never_hurt(forecast.run(fewer, rehearsal), more)
   }
 
   larger_numbers_reach_a_mark_more_often(
-    forecast.turnouts(smaller),
-    forecast.turnouts(larger),
+    forecast.rehearse(fewer),
+    forecast.rehearse(more),
     forecast.order,
   )
 }

@@ -1,4 +1,5 @@
 import random
+import ./course { date_on, max_days }
 import ./deck { shuffled_decks }
 import ./examples
 import ./intake { nobody }
@@ -109,6 +110,25 @@ test "with a line, the chance is within two points of adding up every case" {
   }
 
   expect chance(Plan { ..week_plan(stages), workers: 9 }, steady(12)).is_near(exact, 0.02)
+}
+
+fn ceiling(plan: Plan) -> F64 {
+  F64(Forecast.of(plan, january(4), shuffled_decks(plan)).ceiling()) / 100.0
+}
+
+test "with no end of applicants, a limited stage is full however few pass before it" {
+  // The third stage can see 70 in the week, but only 2 of every 20,000 applicants reach it.
+  var plan = open_plan([1, 1, 50], 30, 80)
+  plan.stages[2].capacity = 10
+  expect chance(plan, flood) == 0.0
+  expect ceiling(plan).is_near(binomial(70, 0.45)[30..].sum(), 0.02)
+  expect ceiling(plan.without_limits()) == 1.0
+}
+
+test "the most that a limited stage can see isn't mistaken for an endless crowd" {
+  var plan = Plan { ..open_plan([1, 40], 450, 80), start_date: date_on(january(4), max_days) }
+  (plan.stages[0].capacity, plan.stages[0].waiting) = (999, 999)
+  expect ceiling(plan).is_near(binomial(999 * max_days, 0.0036)[450..].sum(), 0.03)
 }
 
 test "the pace is never more than the first stage can see" (sketch: Sketch) {

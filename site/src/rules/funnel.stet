@@ -2,7 +2,7 @@
 // for, and the rest keep their places until its next open day.
 //
 // Every list here is a running total, with an entry for each day of the course.
-import ./course { Course, Lane, max_people }
+import ./course { Course, Lane }
 import ./deck { Deck, Rehearsal }
 import ./model { Run }
 
@@ -28,7 +28,7 @@ pub fn see(lane: Lane, arrived: [Int]) -> List<Int> {
 
 // How many have passed the stage and waited out its delay, given how many it has seen.
 pub fn hand_on(lane: Lane, deck: Deck, rehearsal: Rehearsal, seen: [Int]) -> List<Int> {
-  proved require every total in seen { 0 <= total <= max_people }
+  proved require every total in seen { total >= 0 }
   claim result.size == seen.size
   claim every day, total in result {
     total == if day < lane.wait { 0 } else { deck.passes(rehearsal, seen[day - lane.wait]) }
@@ -37,6 +37,11 @@ pub fn hand_on(lane: Lane, deck: Deck, rehearsal: Rehearsal, seen: [Int]) -> Lis
   // Looking in the deck is the slow part, and on many days nobody new is seen.
   var ready = List.filled(seen.size, 0), drawn = 0, passed = 0
   for day in lane.wait..seen.size {
+    invariant drawn >= 0 and passed == deck.passes(rehearsal, drawn) and ready.size == seen.size
+    invariant every at, total in ready {
+      total == if lane.wait <= at < day { deck.passes(rehearsal, seen[at - lane.wait]) } else { 0 }
+    }
+
     if seen[day - lane.wait] != drawn {
       drawn = seen[day - lane.wait]
       passed = deck.passes(rehearsal, drawn)

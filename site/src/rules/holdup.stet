@@ -67,6 +67,6 @@ pub fn fullest_stage(plan: Plan, first_date: Date, decks: [Deck]) -> Size? {
       first_date,
       decks,
     )
-    (lifted.shortfall(flood), alone.turnouts(flood).sum())
+    (lifted.shortfall(lifted.turnouts(flood)), alone.turnouts(flood).sum())
   })
 }

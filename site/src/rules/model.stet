@@ -1,6 +1,6 @@
 // The funnel as two formulas, and what follows from them. None of this runs. funnel.stet is proved
 // to work out the same numbers.
-import ./course { Course, max_applicants }
+import ./course { Course, endless }
 import ./deck { Deck, Rehearsal, more_people_never_pass_fewer }
 import ./plan { max_waiting }
 
@@ -16,7 +16,7 @@ pub spec fn is_running_total(totals: [Int]) -> Bool {
 pub spec fn is_schedule(course: Course, applied: [Int]) -> Bool {
   applied.size == course.start_day + 1
     and is_running_total(applied)
-    and every total in applied { total <= max_applicants }
+    and every total in applied { total <= endless }
 }
 
 pub spec fn Run.is_whole(self) -> Bool {
@@ -26,7 +26,7 @@ pub spec fn Run.is_whole(self) -> Bool {
 // How many have reached a stage by the end of a day. One past the last stage is the job itself.
 pub spec fn Run.arrived(self, stage: Int, day: Int) -> Int {
   require @is_whole() and 0 <= stage <= @course.lanes.size and 0 <= day <= @course.start_day
-  claim 0 <= result <= max_applicants + stage * max_waiting
+  claim 0 <= result <= endless + stage * max_waiting
   decreases (2 * stage, day + 1)
 
   if stage == 0 { return @applied[day] }
@@ -41,7 +41,7 @@ pub spec fn Run.arrived(self, stage: Int, day: Int) -> Int {
 // How many a stage has seen by the end of a day.
 pub spec fn Run.seen(self, stage: Int, day: Int) -> Int {
   require @is_whole() and 0 <= stage < @course.lanes.size and -1 <= day <= @course.start_day
-  claim 0 <= result <= max_applicants + (stage + 1) * max_waiting
+  claim 0 <= result <= endless + (stage + 1) * max_waiting
   decreases (2 * stage + 1, day + 1)
 
   if day < 0 { return 0 }

@@ -91,10 +91,11 @@ fn last_day_to_help(forecast: Forecast) -> Int? {
 // Past this pace the chance stays the same, and all further applicants add under a tenth of a
 // worker.
 fn pace_that_fills_the_funnel(forecast: Forecast) -> Applicants {
-  (best_chance, least_shortfall) = (percent(forecast.filled(flood)), forecast.shortfall(flood))
+  best = forecast.turnouts(flood)
   least(max_applicants, pace => {
-    forecast.shortfall(steady(pace)) < least_shortfall + rehearsals / 10
-      and percent(forecast.filled(steady(pace))) == best_chance
+    turnouts = forecast.turnouts(steady(pace))
+    forecast.shortfall(turnouts) < forecast.shortfall(best) + rehearsals / 10
+      and percent(forecast.count_filled(turnouts)) == percent(forecast.count_filled(best))
   }) else panic("the fastest pace is the flood itself")
 }
 
