@@ -1,9 +1,7 @@
 // Finds the stage to name when more applicants can't help.
 import time { Date }
-import ./course { Course }
 import ./deck { Deck }
 import ./forecast { Forecast }
-import ./intake { flood }
 import ./plan { Plan }
 
 // A stage is given by its position.
@@ -12,7 +10,8 @@ pub type Holdup =
   | too_slow(stage: Size, days: Int)
   // This stage has too few places between the day that people can reach it and its deadline.
   | full(stage: Size, places: Int)
-  // The order would take more applicants than the page plans for. This stage passes the fewest.
+  // Enough applicants would do, but that's more than the page plans for. This stage passes the
+  // fewest.
   | too_strict(stage: Size)
   // The same, but the first day loses a larger share than any stage does.
   | too_few_show_up
@@ -24,16 +23,16 @@ pub fn Holdup.name(self, plan: Plan) -> Text {
   }
 }
 
-pub fn find_holdup(plan: Plan, first_date: Date, decks: [Deck]) -> Holdup {
-  course = Course.of(plan, first_date)
-  if course.deadline(0) < 0 { return slowest_stage(plan, first_date) }
+// There's none if the order is within reach, and enough applicants would make it all but certain.
+pub fn find_holdup(plan: Plan, first_date: Date, decks: [Deck]) -> Holdup? {
+  forecast = Forecast.of(plan, first_date, decks)
+  (is_reachable, ceiling) = (forecast.is_reachable(), forecast.ceiling())
+  if is_reachable and ceiling == 100 { return none }
+  if forecast.course.deadline(0) < 0 { return slowest_stage(plan, first_date) }
 
-  as_planned = Forecast.of(plan, first_date, decks)
-  unlimited = Forecast.of(plan.without_limits(), first_date, decks)
-  if unlimited.is_reachable()
-      and unlimited.filled(flood) > as_planned.filled(flood)
-      and fullest_stage(plan, first_date, decks) is some(stage) {
-    return :full(stage, course.places_in_time(stage))
+  is_only_short_of_applicants = not is_reachable and ceiling >= plan.confidence
+  if not is_only_short_of_applicants and fullest_stage(plan, first_date, decks) is some(stage) {
+    return :full(stage, forecast.course.places_in_time(stage))
   }
 
   strictest =
@@ -56,8 +55,9 @@ fn slowest_stage(plan: Plan, first_date: Date) -> Holdup {
   :too_slow(slowest, longest)
 }
 
-// The stage whose limit costs the most workers. Two tight stages can hide each other, so that
-// lifting either one gains nothing. Then it's the one that lets the fewest through by itself.
+// The stage whose limit costs the most workers, with no end of applicants. Two tight stages can
+// hide each other, so that lifting either one gains nothing. Then it's the one that lets the fewest
+// through by itself.
 pub fn fullest_stage(plan: Plan, first_date: Date, decks: [Deck]) -> Size? {
   limited = plan.positions().filter(at => plan.stages[at].capacity is not none)
   limited.min_by(at => {
@@ -67,6 +67,6 @@ pub fn fullest_stage(plan: Plan, first_date: Date, decks: [Deck]) -> Size? {
       first_date,
       decks,
     )
-    (lifted.shortfall(lifted.turnouts(flood)), alone.turnouts(flood).sum())
+    (lifted.shortfall(lifted.endless_turnouts()), alone.endless_turnouts().sum())
   })
 }

@@ -1,8 +1,9 @@
 import ./deck { shuffled_decks }
-import ./plan { Stage, Workers }
+import ./intake { flood }
+import ./plan { Stage, Workers, workweek }
 import ./samples { daily_stage, january, week_plan }
 
-fn holdup_of(stages: List<Stage>, workers: Workers = 40) -> Holdup {
+fn holdup_of(stages: List<Stage>, workers: Workers = 40) -> Holdup? {
   order = Plan { ..week_plan(stages), workers }
   find_holdup(order, january(4), shuffled_decks(order))
 }
@@ -30,7 +31,48 @@ test "when time is too short, a stage's closed days count along with its wait" {
   expect holdup_of([Stage { ..daily_stage(1), wait: 3 }, weekly]) == :too_slow(1, 6)
 }
 
-test "when no capacity would do, the stage that passes the fewest is named" {
-  first = Stage { ..daily_stage(1), pass_rate: 3, capacity: 5 }
+test "when it only takes more applicants, the stage that passes the fewest is named" {
+  first = Stage { ..daily_stage(1), pass_rate: 3 }
   expect holdup_of([first, Stage { ..daily_stage(2), pass_rate: 2 }]) == :too_strict(1)
+}
+
+test "a stage with too few places is named, even if lifting its limit wouldn't be enough" {
+  first = Stage { ..daily_stage(1), pass_rate: 3, capacity: 5 }
+  expect holdup_of([first, Stage { ..daily_stage(2), pass_rate: 2 }]) == :full(0, 35)
+}
+
+test "a stage that sees 26 people in three weeks is what stops an order for 300" {
+  stages = List.filled_by(3, at => {
+    Stage { ..daily_stage(at), pass_rate: [10, 20, 50][at], wait: 1, weekdays: workweek }
+  })
+
+  plan = Plan { ..week_plan(stages), workers: 300, no_show_rate: 15, start_date: january(25) }
+  expect find_holdup(plan.with_capacity(1, 2), january(4), shuffled_decks(plan)) == :full(1, 26)
+  expect find_holdup(plan, january(4), shuffled_decks(plan)) == :too_strict(0)
+}
+
+test "the tighter stage is named, though 20,000 applicants would fill neither" {
+  first = Stage { ..daily_stage(1), pass_rate: 1 }
+  (roomy, tight) =
+    (Stage { ..daily_stage(2), capacity: 60 }, Stage { ..daily_stage(3), capacity: 40 })
+  expect holdup_of([first, roomy, tight], workers: 500) == :full(2, 280)
+}
+
+test "a stage isn't called full when more applicants would still get the order through it" {
+  // The second stage's 196 places would do if they were all taken. About 200 of 20,000 applicants
+  // reach it, and they'd do if it had no limit. It's the two together that fall short.
+  stages: List<Stage> = [
+    Stage { ..daily_stage(1), pass_rate: 1 },
+    Stage { ..daily_stage(2), pass_rate: 50, capacity: 28 },
+  ]
+
+  plan = Plan { ..week_plan(stages), workers: 98, confidence: 50 }
+  expect Forecast.of(plan.without_limits(), january(4), shuffled_decks(plan)).is_reachable()
+  expect find_holdup(plan, january(4), shuffled_decks(plan)) == :too_strict(0)
+}
+
+test "nothing is named if only the page's limit on applicants keeps the chance from 100%" {
+  plan = Plan { ..week_plan([Stage { ..daily_stage(1), pass_rate: 1 }]), workers: 178 }
+  expect 1800 < Forecast.of(plan, january(4), shuffled_decks(plan)).filled(flood) < 2000
+  expect holdup_of(plan.stages, workers: 178) is none
 }

@@ -18,8 +18,9 @@ pub data Outlook {
   // The last day on which a new application can help, if there is one.
   last_date: Date?,
   answer: Answer,
-  // The chance, in percent, with no end of applicants.
+  // The chance, in percent, with the most applicants that the page plans for, and with no end of them.
   best_chance: Int,
+  ceiling: Int,
   holdup: Holdup?,
   // What the calendar shows, until the recruiter tries a pace of their own.
   suggested: Intake,
@@ -66,7 +67,8 @@ fn Outlook.of(plan: Plan, first_date: Date) -> Outlook {
       none => :out_of_reach(find_remedies(plan, first_date, decks))
     },
     best_chance,
-    holdup: if best_chance < 100 { find_holdup(plan, first_date, decks) } else { none },
+    ceiling: forecast.ceiling(),
+    holdup: find_holdup(plan, first_date, decks),
     suggested,
     curve: paces_around(suggested.pace)
       .map(pace => PaceChance { pace, chance: percent(forecast.filled(steady(pace))) }),

@@ -37,8 +37,8 @@ pub view ChanceChart(outlook: Outlook, tried: PaceChance?) {
         "Your {outlook.plan.confidence}%"
       </span>
       if outlook.holdup is some(:full(stage, _)) {
-        <span class="ceiling" style.bottom="{outlook.best_chance}%">
-          "{outlook.plan.stage_name(stage)} stops it at {words.chance(outlook.best_chance)}"
+        <span class="ceiling" style.bottom="{outlook.ceiling}%">
+          "{outlook.plan.stage_name(stage)} stops it at {words.chance(outlook.ceiling)}"
         </span>
       }
       if marked is some(it) {

@@ -1,6 +1,7 @@
 // Names the stage that more applicants can't get past, and offers changes that would work.
 import icons { Icon }
 import locale
+import ../rules/course { max_applicants }
 import ../rules/holdup { Holdup }
 import ../rules/outlook { Outlook }
 import ../rules/plan { Plan }
@@ -31,8 +32,8 @@ pub view HoldupNotice(outlook: Outlook, holdup: Holdup) {
 fn explain(outlook: Outlook, holdup: Holdup) -> Text {
   match holdup {
     :too_slow(_, days) => "Even someone who applies on the first day can’t finish by the start date. They’d spend {words.days(days)} at this stage, which is the longest."
-    :full(_, places) => "It can see only {places.with_noun("person", "people")} in time for the start date. More applicants would just stand in line, so the chance stops at {words.chance(outlook.best_chance)}."
-    :too_strict(at) => "It passes only {outlook.plan.stages[at].pass_rate}%, the fewest of any stage. Too few people would get through, even with no limits on capacity."
+    :full(_, places) => "It can see only {places.with_noun("person", "people")} in time for the start date. More applicants would just stand in line, so the chance stops at {words.chance(outlook.ceiling)}."
+    :too_strict(at) => "It passes only {outlook.plan.stages[at].pass_rate}%, the fewest of any stage. Enough applicants would fill the order, but this page plans for only {max_applicants.with_commas()}."
     :too_few_show_up => "Only {100 - outlook.plan.no_show_rate}% of hires show up, which loses more than any stage does."
   }
 }

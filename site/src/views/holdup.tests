@@ -1,5 +1,5 @@
 import test_tabs { css }
-import ../page_helpers { click, enter, headline, open_plan, sure_plan }
+import ../page_helpers { click, enter, figures, headline, open_plan, sure_plan }
 import ../rules/plan { Plan }
 
 with test_tabs
@@ -43,16 +43,49 @@ test "when nobody can finish in time, the slowest stage is named" {
   expect tab.texts(css(".remedies button")) == ["Start on Mon, Mar 15"]
 }
 
-test "when almost nobody passes, the strictest stage is named" {
+// The Call passes 200 of 20,000 applicants.
+fn strict_order() -> Plan {
   var plan = Plan { ..sure_plan(), workers: 500 }
   plan.stages[0].pass_rate = 1
-  tab = open_plan(plan)
+  plan
+}
+
+test "when almost nobody passes, the strictest stage is named" {
+  tab = open_plan(strict_order().without_limits())
   expect headline(tab) == "You’d need over 20,000 applicants"
   expect tab.is_visible("Call is holding things up")
+  expect tab.texts(css(".holdup p")) == [
+    "It passes only 1%, the fewest of any stage. Enough applicants would fill the order, but this page plans for only 20,000.",
+  ]
+
+  // More applicants could raise the chance, so nothing may say that they can't.
+  expect tab.texts(css(".verdict dt"))[1] == "Chance with 20,000 applicants"
+  enter(tab, "Try applicants a day", "20000")
+  expect tab.texts(css(".pace-result"))
+    == ["With 20,000 applicants, the chance is <1%. That’s short of the 90% you asked for."]
 }
 
 test "a stage that passes everyone isn't blamed for the no-shows" {
-  tab = open_plan(Plan { ..sure_plan(), workers: 500, no_show_rate: 99 })
+  tab = open_plan(Plan { ..sure_plan(), workers: 500, no_show_rate: 99 }.without_limits())
   expect headline(tab) == "You’d need over 20,000 applicants"
   expect tab.is_visible("The first day is holding things up")
+}
+
+test "the page doesn't ask for over 20,000 applicants when no number would get past a stage" {
+  tab = open_plan(each(strict_order(), Plan { ..sure_plan(), workers: 500, no_show_rate: 99 }))
+  expect headline(tab) == "No number of applicants is enough"
+  expect tab.is_visible("Interview is holding things up")
+  expect tab.has_text(css(".holdup"), "It can see only 15 people in time")
+  expect tab.texts(css(".verdict dt"))[1] == "Best chance, at any pace"
+}
+
+test "a full stage stops the chance where endless applicants would, and not where 20,000 do" {
+  // The Interview's 501 places each give a worker half the time, so 251 is an even chance. The
+  // rehearsals put it a point higher.
+  var plan = Plan { ..strict_order(), workers: 251 }
+  (plan.stages[1].capacity, plan.stages[1].pass_rate) = (167, 50)
+  tab = open_plan(plan)
+  expect headline(tab) == "No number of applicants is enough" and figures(tab)[1] == "<1%"
+  expect tab.texts(css(".ceiling")) == ["Interview stops it at 51%"]
+  expect tab.has_text(css(".holdup"), "so the chance stops at 51%.")
 }

@@ -33,7 +33,7 @@ pub view PaceResult(outlook: Outlook, preview: Preview) {
     "With {words.applicants(total)}, the chance is "
     <b>{words.chance(preview.chance)}</b>
     "."
-    if preview.chance == outlook.best_chance and outlook.holdup is some(holdup) {
+    if preview.chance == outlook.ceiling and outlook.holdup is some(holdup) {
       <strong>" More can’t raise it: {holdup.name(outlook.plan)} is holding things up."</strong>
     } else if preview.chance < outlook.plan.confidence {
       " That’s short of the {outlook.plan.confidence}% you asked for."

@@ -19,7 +19,7 @@ pub view Verdict(outlook: Outlook) {
       } else {
         <div><dt>"Confidence you asked for"</dt><dd>"{outlook.plan.confidence}%"</dd></div>
       }
-      <div><dt>"Best chance, at any pace"</dt><dd>{words.chance(outlook.best_chance)}</dd></div>
+      <div><dt>{best_chance_label(outlook)}</dt><dd>{words.chance(outlook.best_chance)}</dd></div>
       <div>
         <dt>"Last day to apply"</dt>
         <dd>
@@ -51,6 +51,11 @@ fn headline(outlook: Outlook) -> Text {
       "You’d need over {words.applicants(max_applicants)}"
     :out_of_reach(_) => "No number of applicants is enough"
   }
+}
+
+fn best_chance_label(outlook: Outlook) -> Text {
+  if outlook.best_chance == outlook.ceiling { return "Best chance, at any pace" }
+  "Chance with {words.applicants(max_applicants)}"
 }
 
 pub view StartTooSoon() {
