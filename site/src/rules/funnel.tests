@@ -1,4 +1,5 @@
 import ./deck { even_decks }
+import ./plain { workers_one_by_one }
 import ./plan { Plan, Stage }
 import ./samples { Sketch, daily_stage, january, week_plan }
 
@@ -25,34 +26,6 @@ test "an applicant whose wait ends after the start date isn't counted" {
 test "people who are already hired may not show up either" {
   plan = Plan { ..week_plan([daily_stage(1)]), hired: 10, no_show_rate: 25 }
   expect workers_from(plan, [10, 10, 10, 10, 10, 10, 10, 10]) == 15
-}
-
-// The plain way: each person is the day on which they reach the next stage, and takes the first
-// slot that's free from then on.
-fn workers_one_by_one(plan: Plan, applied_on: [Int]) -> Int {
-  decks = even_decks(plan)
-  start_day = plan.start_date.day - 4
-  var people: List<Int> = applied_on
-  for at, stage in plan.stages {
-    var booked = List.filled(start_day, 0), passed = List<Int>()
-    for place, ready_on in (List.filled(stage.waiting, 0) + people).sorted() {
-      var day = ready_on
-      while day < start_day
-          and (not plan.is_open(stage, january(4 + day)) or booked[day] == stage.capacity) {
-        day += 1
-      }
-
-      if day >= start_day { break }
-      booked[day] += 1
-      if decks[at].passes(0, place + 1) > decks[at].passes(0, place) {
-        passed.push(day + stage.wait)
-      }
-    }
-
-    people = passed
-  }
-
-  decks[plan.stages.size].passes(0, plan.hired + people.count(day => day <= start_day))
 }
 
 test "the running totals agree with following each person" (

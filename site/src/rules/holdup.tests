@@ -1,7 +1,10 @@
-import ./deck { shuffled_decks }
+import time
+import ./course { date_on }
+import ./deck { even_decks, shuffled_decks }
 import ./intake { flood }
+import ./plain { most_workers_on_average, workers_one_by_one }
 import ./plan { Stage, Workers, workweek }
-import ./samples { daily_stage, january, week_plan }
+import ./samples { Day, Sketch, daily_stage, january, large_plan, week_plan }
 
 fn holdup_of(stages: List<Stage>, workers: Workers = 40) -> Holdup? {
   order = Plan { ..week_plan(stages), workers }
@@ -75,4 +78,90 @@ test "nothing is named if only the page's limit on applicants keeps the chance f
   plan = Plan { ..week_plan([Stage { ..daily_stage(1), pass_rate: 1 }]), workers: 178 }
   expect 1800 < Forecast.of(plan, january(4), shuffled_decks(plan)).filled(flood) < 2000
   expect holdup_of(plan.stages, workers: 178) is none
+}
+
+// No sketch has room for this many at a stage with a limit.
+fn most_workers(plan: Plan) -> Int { workers_one_by_one(plan, List.filled(300, 0)) }
+
+fn limited_stages(plan: Plan) -> List<Size> {
+  plan.positions().filter(at => plan.stages[at].capacity is not none)
+}
+
+fn with_only_limit(plan: Plan, at: Size) -> Plan {
+  plan.without_limits().with_capacity(at, plan.stages[at].capacity)
+}
+
+// How long each stage keeps someone who applies on the first day and finds no line.
+fn days_at_each_stage(plan: Plan) -> List<Int> {
+  var date = january(4)
+  plan.stages.map(stage => {
+    reached = date
+    while not plan.is_open(stage, date) { date = date_on(date, 1) }
+    date = date_on(date, stage.wait)
+    time.days_between(reached, date)
+  })
+}
+
+test "with no luck involved, the holdup is the one found by following each person" (
+  sketch: Sketch,
+  size: Day,
+) {
+  set_time_limit(2m)
+  plan = Plan { ..sketch.sure_plan(), workers: 1 + 10 * size }
+  holdup = find_holdup(plan, january(4), even_decks(plan))
+  expect (holdup is none) == (most_workers(plan) >= plan.workers)
+
+  unlimited = plan.without_limits()
+  can_finish = most_workers(unlimited) > workers_one_by_one(unlimited, [])
+  match holdup else return {
+    :too_slow(stage, days) => {
+      stays = days_at_each_stage(plan)
+      expect not can_finish and days == stays[stage] and days == stays.max()
+    }
+    :full(stage, places) => {
+      costliest = limited_stages(plan).min_by(at => {
+        lifted = min(most_workers(plan.with_capacity(at, none)), plan.workers)
+        (-lifted, most_workers(with_only_limit(plan, at)))
+      })
+
+      expect can_finish and stage == costliest
+      if plan.stages.all(it => it.waiting == 0) {
+        expect places == most_workers(with_only_limit(plan, stage)) - plan.hired
+      }
+    }
+    :too_strict(_) | :too_few_show_up => panic("300 applicants would do, if any number would")
+  }
+}
+
+// Luck moves a turnout by at most about its square root.
+fn luck(workers: F64) -> F64 { workers.sqrt() + 1.0 }
+
+test "on plans of a real size, the stage and the reason agree with average luck" {
+  set_time_limit(2m)
+  plan = large_plan(each(0..200))
+  (order, most) = (F64(plan.workers), most_workers_on_average(plan))
+  match find_holdup(plan, january(4), shuffled_decks(plan)) {
+    none => expect most >= order
+    some(:too_slow(stage, days)) => {
+      stays = days_at_each_stage(plan)
+      expect stays.sum() >= time.days_between(january(4), plan.start_date)
+      expect days == stays[stage] and days == stays.max()
+    }
+    some(:full(stage, _)) => {
+      expect most - 4.0 * luck(most) < order and limited_stages(plan).has(stage)
+      lifted = plan.positions().map(at => {
+        min(most_workers_on_average(plan.with_capacity(at, none)), order)
+      })
+
+      expect lifted.all(other => other < lifted[stage] + luck(other))
+    }
+    some(:too_strict(stage)) => {
+      expect most > order - 1.0
+      expect plan.stages.all(other => other.pass_rate >= plan.stages[stage].pass_rate)
+    }
+    some(:too_few_show_up) => {
+      expect most > order - 1.0
+      expect plan.stages.all(other => other.pass_rate > 100 - plan.no_show_rate)
+    }
+  }
 }

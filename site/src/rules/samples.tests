@@ -1,6 +1,7 @@
-// Small plans for the tests to share.
+// Plans for the tests to share.
+import random
 import time { Date }
-import ./plan { NoShowRate, Plan, Stage, Weekday }
+import ./plan { NoShowRate, Plan, Stage, Weekday, workweek }
 
 // In January 2027, the Mondays are the 4th, 11th, 18th and 25th.
 pub fn january(day: Int) -> Date { Date.of(2027, 1, day) else panic("January has 31 days") }
@@ -65,5 +66,33 @@ pub fn Sketch.plan(self) -> Plan {
     no_show_rate: 20,
     hired: @hired,
     days_off: [january(4 + @day_off)],
+  }
+}
+
+// The same plan with no luck in it, so that a test can know the exact answer.
+pub fn Sketch.sure_plan(self) -> Plan {
+  plan = @plan()
+  Plan { ..plan, no_show_rate: 0, stages: plan.stages.map(stage => Stage { ..stage, pass_rate: 100 }) }
+}
+
+// A plan of a real size, whose stages often pass so few that 20,000 applicants aren't enough.
+pub fn large_plan(seed: Int) -> Plan {
+  var rng = random.new(seed)
+  stages = List.filled_by(rng.between(1, 5), id => Stage {
+    ..daily_stage(id),
+    pass_rate: if rng.chance(0.35) { rng.between(1, 12) } else { rng.between(30, 100) },
+    wait: rng.below(5),
+    capacity: if rng.chance(0.55) { none } else { rng.between(1, [9, 60, 999][rng.below(3)]) },
+    weekdays: if rng.chance(0.8) { workweek } else { [Weekday.all[rng.below(7)]] },
+    waiting: if rng.chance(0.8) { 0 } else { rng.below(200) },
+  })
+
+  Plan {
+    ..week_plan(stages),
+    workers: rng.between(1, 500),
+    start_date: january(rng.between(12, 31)),
+    confidence: rng.between(50, 99),
+    no_show_rate: if rng.chance(0.8) { rng.below(30) } else { rng.between(90, 99) },
+    hired: rng.below(20),
   }
 }
