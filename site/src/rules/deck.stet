@@ -192,9 +192,21 @@ fn pass_rates(plan: Plan) -> List<PassRate> {
   rates
 }
 
+pub spec fn have_the_rates_of(decks: [Deck], plan: Plan) -> Bool {
+  decks.size == plan.stages.size + 1
+    and decks[plan.stages.size].pass_rate == 100 - plan.no_show_rate
+    and every at, stage in plan.stages { decks[at].pass_rate == stage.pass_rate }
+}
+
 pub fn shuffled_decks(plan: Plan) -> List<Deck> {
+  claim have_the_rates_of(result, plan)
+
   rates = pass_rates(plan)
   List.filled_by(rates.size, at => Deck.shuffled(rates[at], at))
 }
 
-pub fn even_decks(plan: Plan) -> List<Deck> { pass_rates(plan).map(rate => Deck.even(rate)) }
+pub fn even_decks(plan: Plan) -> List<Deck> {
+  claim have_the_rates_of(result, plan)
+
+  pass_rates(plan).map(rate => Deck.even(rate))
+}

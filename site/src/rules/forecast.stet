@@ -2,9 +2,12 @@
 // of rehearsals that filled the order.
 import time { Date }
 import ./course { Course, endless, max_applicants }
-import ./deck { Deck, Rehearsal, rehearsals }
+import ./deck { Deck, Rehearsal, have_the_rates_of, rehearsals }
 import ./funnel
-import ./intake { Intake, a_larger_intake_is_never_behind, flood, steady }
+import ./intake {
+  Applicants, Intake, a_larger_intake_is_never_behind, a_pace_above_capacity_adds_nothing, flood,
+  steady,
+}
 import ./model { Run, is_schedule, keeps_up, more_applicants_never_hurt }
 import ./plan { Confidence, Plan, Workers }
 import ./search { least }
@@ -19,6 +22,7 @@ pub type Forecast {
 
 pub fn Forecast.of(plan: Plan, first_date: Date, decks: [Deck]) -> Forecast {
   require decks.size == plan.stages.size + 1
+  claim if have_the_rates_of(decks, plan) { result.is_for(plan, first_date) }
 
   Forecast {
     course: Course.of(plan, first_date),
@@ -28,8 +32,22 @@ pub fn Forecast.of(plan: Plan, first_date: Date, decks: [Deck]) -> Forecast {
   }
 }
 
+pub spec fn Forecast.is_for(self, plan: Plan, first_date: Date) -> Bool {
+  first_date <= plan.start_date
+    and @course == Course.of(plan, first_date)
+    and have_the_rates_of(@decks, plan)
+    and @order == plan.workers
+    and @confidence == plan.confidence
+}
+
 // It's rounded down, so that a plan that misses its confidence never seems to meet it.
-pub fn percent(filled: Int) -> Int { filled * 100 / rehearsals }
+pub fn percent(filled: Int) -> Int {
+  claim if filled >= 0 {
+    result * rehearsals <= filled * 100 < (result + 1) * rehearsals
+  }
+
+  filled * 100 / rehearsals
+}
 
 pub spec fn Forecast.run(self, applied: [Int], rehearsal: Rehearsal) -> Run {
   Run { course: @course, decks: @decks, rehearsal, applied }
@@ -56,7 +74,11 @@ pub fn Forecast.count_filled(self, turnouts: [Int]) -> Int {
   turnouts.count(workers => workers >= @order)
 }
 
-pub fn Forecast.filled(self, intake: Intake) -> Int { @count_filled(@turnouts(intake)) }
+pub fn Forecast.filled(self, intake: Intake) -> Int {
+  claim result == @turnouts(intake).count(workers => workers >= @order)
+
+  @count_filled(@turnouts(intake))
+}
 
 // The chance with no end of applicants, in percent. It can be higher than the flood's, if the first
 // stages pass so few that a later one is never full.
@@ -67,21 +89,28 @@ pub fn Forecast.shortfall(self, turnouts: [Int]) -> Int {
   turnouts.sum(workers => max(@order - workers, 0))
 }
 
-pub fn Forecast.is_enough(self, intake: Intake) -> Bool { percent(@filled(intake)) >= @confidence }
+pub fn Forecast.is_enough(self, intake: Intake) -> Bool {
+  claim result == (@filled(intake) * 100 >= @confidence * rehearsals)
+
+  percent(@filled(intake)) >= @confidence
+}
 
 pub fn Forecast.is_reachable(self) -> Bool { @is_enough(flood) }
+
+// Whether an intake is enough, when no slower pace is, nor fewer applicants at the same pace.
+pub spec fn Forecast.is_least(self, intake: Intake) -> Bool {
+  @is_enough(intake) and every other: Intake {
+    is_less = other.pace < intake.pace or (other.pace == intake.pace and other.total < intake.total)
+    if is_less { not @is_enough(other) }
+  }
+}
 
 // The slowest daily pace that reaches the confidence, and the fewest applicants at that pace.
 pub fn Forecast.solve(self) -> Intake? {
   claim (result is none) == not @is_reachable()
   claim (result is none) == every intake: Intake { not @is_enough(intake) }
   claim if result is some(found) { @filled(found) * 100 >= @confidence * rehearsals }
-  claim if result is some(found) {
-    every other: Intake {
-      is_less = other.pace < found.pace or (other.pace == found.pace and other.total < found.total)
-      if is_less { not @is_enough(other) }
-    }
-  }
+  claim if result is some(found) { @is_least(found) }
 
   pace = least(max_applicants, pace => @is_enough(steady(pace))) else {
     prove every other: Intake { not @is_enough(other) } by {
@@ -122,6 +151,34 @@ pub proof fn more_never_lowers_the_chance(forecast: Forecast, smaller: Intake, l
     smaller.applied(forecast.course),
     larger.applied(forecast.course),
   )
+}
+
+pub proof fn the_least_pace_is_within_capacity(
+  forecast: Forecast,
+  intake: Intake,
+  capacity: Applicants,
+) {
+  require forecast.is_least(intake)
+  require every slots in forecast.course.lanes[0].slots { slots <= capacity }
+  claim intake.pace <= capacity
+
+  slower = Intake { ..intake, pace: capacity }
+  prove every rehearsal in 0..rehearsals {
+    forecast.turnouts(intake)[rehearsal] <= forecast.turnouts(slower)[rehearsal]
+  } by {
+    a_pace_above_capacity_adds_nothing(
+      forecast.run(intake.applied(forecast.course), rehearsal),
+      intake,
+      capacity,
+    )
+  }
+
+  larger_numbers_reach_a_mark_more_often(
+    forecast.turnouts(intake),
+    forecast.turnouts(slower),
+    forecast.order,
+  )
+  prove forecast.is_enough(slower)
 }
 
 // This is for any applicants on any days, even far more than the page plans for.

@@ -1,6 +1,6 @@
 // A schedule of applicants: the same number each day, until there are enough.
 import ./course { Course, max_applicants }
-import ./model { is_schedule }
+import ./model { Run, feeding_one_stage_is_enough, is_schedule }
 
 pub type Applicants = Int where 0 <= it <= max_applicants, "Enter a whole number from 0 to 20,000."
 
@@ -15,7 +15,7 @@ pub const flood = Intake { pace: max_applicants, total: max_applicants }
 pub fn steady(pace: Applicants) -> Intake { Intake { pace, total: max_applicants } }
 
 // Applicants are only asked for on days when the first stage is open and they could still finish.
-spec fn is_recruiting_day(course: Course, day: Int) -> Bool {
+pub spec fn is_recruiting_day(course: Course, day: Int) -> Bool {
   require 0 <= day <= course.start_day
 
   course.lanes[0].slots[day] > 0 and course.can_finish(0, day)
@@ -23,7 +23,7 @@ spec fn is_recruiting_day(course: Course, day: Int) -> Bool {
 
 // The running total of applicants on each day.
 pub fn Intake.applied(self, course: Course) -> List<Int> {
-  claim is_schedule(course, result)
+  claim is_schedule(course, result) and every total in result { total <= @total }
   claim every day, total in result {
     before = if day == 0 { 0 } else { result[day - 1] }
     total == if is_recruiting_day(course, day) { min(before + @pace, @total) } else { before }
@@ -44,4 +44,21 @@ pub proof fn a_larger_intake_is_never_behind(course: Course, smaller: Intake, la
   claim every day in 0..=course.start_day {
     smaller.applied(course)[day] <= larger.applied(course)[day]
   }
+}
+
+// Applicants who come faster than the first stage can see them would do as well to come later.
+pub proof fn a_pace_above_capacity_adds_nothing(run: Run, intake: Intake, capacity: Applicants) {
+  require run.is_whole() and run.applied == intake.applied(run.course)
+  require every slots in run.course.lanes[0].slots { slots <= capacity }
+
+  spec slower = Intake { ..intake, pace: capacity }.applied(run.course)
+  claim run.workers() <= run.given(slower).workers()
+
+  prove every day in 0..=run.course.start_day {
+    if run.course.can_finish(0, day) {
+      run.seen(0, day) <= run.course.lanes[0].waiting + slower[day]
+    }
+  }
+
+  feeding_one_stage_is_enough(run, slower, 0)
 }

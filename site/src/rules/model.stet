@@ -23,6 +23,9 @@ pub spec fn Run.is_whole(self) -> Bool {
   @decks.size == @course.lanes.size + 1 and is_schedule(@course, @applied)
 }
 
+// The same rehearsal with other applicants.
+pub spec fn Run.given(self, applied: [Int]) -> Run { Run { ..self, applied } }
+
 // How many have reached a stage by the end of a day. One past the last stage is the job itself.
 pub spec fn Run.arrived(self, stage: Int, day: Int) -> Int {
   require @is_whole() and 0 <= stage <= @course.lanes.size and 0 <= day <= @course.start_day
@@ -83,57 +86,74 @@ pub spec fn keeps_up(course: Course, fewer: [Int], more: [Int]) -> Bool {
   }
 }
 
-proof fn arrivals_keep_up(run: Run, more: [Int], stage: Int, day: Int) {
-  require run.is_whole()
-    and is_schedule(run.course, more)
-    and keeps_up(run.course, run.applied, more)
-  require 0 <= stage <= run.course.lanes.size and day >= 0 and run.course.can_finish(stage, day)
-  claim run.arrived(stage, day) <= Run { ..run, applied: more }.arrived(stage, day)
+// Whether `more` brings a stage all the people that it sees in `run`, on every day that counts.
+pub spec fn Run.is_fed_by(self, more: [Int], stage: Int) -> Bool {
+  require @is_whole() and is_schedule(@course, more) and 0 <= stage < @course.lanes.size
+
+  every day in 0..=@course.start_day {
+    if @course.can_finish(stage, day) {
+      @seen(stage, day) <= @course.lanes[stage].waiting + @given(more).arrived(stage, day)
+    }
+  }
+}
+
+proof fn arrivals_keep_up(run: Run, more: [Int], fed: Int, stage: Int, day: Int) {
+  require run.is_whole() and is_schedule(run.course, more)
+  require 0 <= fed < stage <= run.course.lanes.size and run.is_fed_by(more, fed)
+  require day >= 0 and run.course.can_finish(stage, day)
+  claim run.arrived(stage, day) <= run.given(more).arrived(stage, day)
   decreases (2 * stage, day + 1)
 
-  if stage > 0 and day >= run.course.lanes[stage - 1].wait {
+  if day >= run.course.lanes[stage - 1].wait {
     seen_on = day - run.course.lanes[stage - 1].wait
-    seen_keep_up(run, more, stage - 1, seen_on)
+    seen_keep_up(run, more, fed, stage - 1, seen_on)
     more_people_never_pass_fewer(
       run.decks[stage - 1],
       run.rehearsal,
       run.seen(stage - 1, seen_on),
-      Run { ..run, applied: more }.seen(stage - 1, seen_on),
+      run.given(more).seen(stage - 1, seen_on),
     )
   }
 }
 
-proof fn seen_keep_up(run: Run, more: [Int], stage: Int, day: Int) {
-  require run.is_whole()
-    and is_schedule(run.course, more)
-    and keeps_up(run.course, run.applied, more)
-  require 0 <= stage < run.course.lanes.size and day >= 0
-  require run.course.can_finish(stage + 1, day + run.course.lanes[stage].wait)
-  claim run.seen(stage, day) <= Run { ..run, applied: more }.seen(stage, day)
+proof fn seen_keep_up(run: Run, more: [Int], fed: Int, stage: Int, day: Int) {
+  require run.is_whole() and is_schedule(run.course, more)
+  require 0 <= fed <= stage < run.course.lanes.size and run.is_fed_by(more, fed)
+  require day >= 0 and run.course.can_finish(stage + 1, day + run.course.lanes[stage].wait)
+  claim run.seen(stage, day) <= run.given(more).seen(stage, day)
   decreases (2 * stage + 1, day + 1)
 
-  if day > 0 { seen_keep_up(run, more, stage, day - 1) }
-  if run.course.lanes[stage].slots[day] > 0 {
-    arrivals_keep_up(run, more, stage, day)
-  } else {
-    capacity_is_respected(Run { ..run, applied: more }, stage, day)
+  if day > 0 { seen_keep_up(run, more, fed, stage, day - 1) }
+  if run.course.lanes[stage].slots[day] == 0 {
+    capacity_is_respected(run.given(more), stage, day)
+  } else if stage > fed {
+    arrivals_keep_up(run, more, fed, stage, day)
   }
+}
+
+// People whom a stage has no time to see add no workers.
+pub proof fn feeding_one_stage_is_enough(run: Run, more: [Int], stage: Int) {
+  require run.is_whole() and is_schedule(run.course, more)
+  require 0 <= stage < run.course.lanes.size and run.is_fed_by(more, stage)
+  claim run.workers() <= run.given(more).workers()
+
+  (job, start_day) = (run.course.lanes.size, run.course.start_day)
+  arrivals_keep_up(run, more, stage, job, start_day)
+  more_people_never_pass_fewer(
+    run.decks[job],
+    run.rehearsal,
+    run.course.hired + run.arrived(job, start_day),
+    run.course.hired + run.given(more).arrived(job, start_day),
+  )
 }
 
 pub proof fn more_applicants_never_hurt(run: Run, more: [Int]) {
   require run.is_whole()
     and is_schedule(run.course, more)
     and keeps_up(run.course, run.applied, more)
-  claim run.workers() <= Run { ..run, applied: more }.workers()
+  claim run.workers() <= run.given(more).workers()
 
-  (job, start_day) = (run.course.lanes.size, run.course.start_day)
-  arrivals_keep_up(run, more, job, start_day)
-  more_people_never_pass_fewer(
-    run.decks[job],
-    run.rehearsal,
-    run.course.hired + run.arrived(job, start_day),
-    run.course.hired + Run { ..run, applied: more }.arrived(job, start_day),
-  )
+  feeding_one_stage_is_enough(run, more, 0)
 }
 
 // However many apply on days from which they can't finish, the same number of workers start.
@@ -143,11 +163,11 @@ pub proof fn late_applicants_never_count(run: Run, other: [Int]) {
     if run.course.can_finish(0, day) { run.applied[day] == other[day] }
   }
 
-  claim run.workers() == Run { ..run, applied: other }.workers()
+  claim run.workers() == run.given(other).workers()
 
   // Each schedule keeps up with the other, so neither can have more workers.
   more_applicants_never_hurt(run, other)
-  more_applicants_never_hurt(Run { ..run, applied: other }, run.applied)
+  more_applicants_never_hurt(run.given(other), run.applied)
 }
 
 // Each worker was already hired, was already in line, or applied in time to finish.
@@ -161,12 +181,7 @@ pub proof fn workers_were_all_in_time(run: Run, in_time: Int) {
 
   early = run.applied.map(total => min(total, in_time))
   late_applicants_never_count(run, early)
-  nobody_is_made_up(
-    Run { ..run, applied: early },
-    in_time,
-    run.course.lanes.size,
-    run.course.start_day,
-  )
+  nobody_is_made_up(run.given(early), in_time, run.course.lanes.size, run.course.start_day)
 }
 
 proof fn nobody_is_made_up(run: Run, applicants: Int, stage: Int, day: Int) {

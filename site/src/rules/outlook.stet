@@ -18,7 +18,8 @@ pub data Outlook {
   // The last day on which a new application can help, if there is one.
   last_date: Date?,
   answer: Answer,
-  // The chance, in percent, with the most applicants that the page plans for, and with no end of them.
+  // The chance, in percent, with the most applicants that the page plans for, and with no end of
+  // them.
   best_chance: Int,
   ceiling: Int,
   holdup: Holdup?,

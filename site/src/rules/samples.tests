@@ -72,7 +72,11 @@ pub fn Sketch.plan(self) -> Plan {
 // The same plan with no luck in it, so that a test can know the exact answer.
 pub fn Sketch.sure_plan(self) -> Plan {
   plan = @plan()
-  Plan { ..plan, no_show_rate: 0, stages: plan.stages.map(stage => Stage { ..stage, pass_rate: 100 }) }
+  Plan {
+    ..plan,
+    no_show_rate: 0,
+    stages: plan.stages.map(stage => Stage { ..stage, pass_rate: 100 }),
+  }
 }
 
 // A plan of a real size, whose stages often pass so few that 20,000 applicants aren't enough.
