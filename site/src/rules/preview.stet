@@ -1,5 +1,6 @@
 // What one intake would lead to: its chance, and a typical run for the calendar.
 import time { Date }
+import ./course { date_on }
 import ./deck { even_decks, shuffled_decks }
 import ./forecast { Forecast, percent }
 import ./intake { Intake }
@@ -20,16 +21,44 @@ pub data Preview {
 }
 
 pub fn Preview.of(plan: Plan, first_date: Date, intake: Intake) -> Preview {
+  require first_date <= plan.start_date
+  spec odds = Forecast.of(plan, first_date, shuffled_decks(plan))
+  spec typical = Forecast.of(plan, first_date, even_decks(plan))
+  claim result.intake == intake
+  claim odds.is_for(plan, first_date) and result.filled == odds.filled(intake)
+  claim result.chance == percent(result.filled)
+  claim typical.is_for(plan, first_date)
+    and result.schedule.shows(typical.run(intake.applied(typical.course), 0))
+
+  // The calendar has a column for each date up to the start, and keeps to the plan on each one.
+  claim result.dates.size == time.days_between(first_date, plan.start_date) + 1
+  claim every day, date in result.dates { date == date_on(first_date, day) }
+  claim result.schedule.applied.sum() <= intake.total
+  claim every day, date in result.dates {
+    is_in_time = plan.is_open(plan.stages[0], date) and odds.course.can_finish(0, day)
+    0 <= result.schedule.applied[day] <= if is_in_time { intake.pace } else { 0 }
+  }
+
+  claim every at, stage in plan.stages {
+    every day, date in result.dates {
+      seen = result.schedule.stages[at].days[day].seen
+      seen >= 0
+        and (if stage.capacity is some(capacity) { seen <= capacity })
+        and if date == plan.start_date or not plan.is_open(stage, date) { seen == 0 }
+    }
+  }
+
   (shuffled, even) = (shuffled_decks(plan), even_decks(plan))
   forecast = Forecast.of(plan, first_date, shuffled)
   schedule = Schedule.of(forecast.course, even, intake)
-  filled = forecast.filled(intake)
+  turnouts = forecast.turnouts(intake)
+  filled = forecast.count_filled(turnouts)
 
   Preview {
     intake,
     filled,
     chance: percent(filled),
-    spread: Spread.of(forecast.turnouts(intake), plan.workers),
+    spread: Spread.of(turnouts, plan.workers),
     dates: first_date.through(plan.start_date),
     legs: find_legs(forecast.course, even, schedule),
     schedule,

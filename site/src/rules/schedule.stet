@@ -2,7 +2,7 @@
 import ./course { Course, Lane }
 import ./deck { Deck }
 import ./funnel { hand_on, see }
-import ./intake { Intake }
+import ./intake { Intake, is_recruiting_day }
 import ./model { Run, capacity_is_respected }
 
 // `line` is how many are still waiting when the day ends.
@@ -23,14 +23,22 @@ pub data Schedule {
 pub fn Schedule.of(course: Course, decks: [Deck], intake: Intake) -> Schedule {
   require decks.size == course.lanes.size + 1
   spec run = Run { course, decks, rehearsal: 0, applied: intake.applied(course) }
-  claim result.workers == run.workers()
+  claim result.shows(run)
   claim result.stages.size == course.lanes.size
   claim every at, row in result.stages { row.keeps_to(course.lanes[at]) }
+
+  // No day asks for more than the pace, or for anyone who couldn't be seen or couldn't finish.
+  claim every day, count in result.applied {
+    0 <= count <= if is_recruiting_day(course, day) { intake.pace } else { 0 }
+  }
+
+  claim result.applied.sum() == run.applied[course.start_day]
 
   applied = intake.applied(course)
   var arrived = applied, stages = List<StageRow>()
   for at, lane in course.lanes {
     invariant every day, total in arrived { total == run.arrived(at, day) }
+    invariant stages.size == at and every earlier, row in stages { row.shows(run, earlier) }
 
     seen = see(lane, arrived)
     prove every day in 0..seen.size { seen[day] == run.seen(at, day) }
@@ -44,7 +52,7 @@ pub fn Schedule.of(course: Course, decks: [Deck], intake: Intake) -> Schedule {
 
   ready = course.hired + arrived[course.start_day]
   Schedule {
-    applied: List.filled_by(applied.size, day => on_day(applied, day)),
+    applied: each_day(applied),
     stages,
     ready,
     workers: decks[course.lanes.size].passes(0, ready),
@@ -54,6 +62,36 @@ pub fn Schedule.of(course: Course, decks: [Deck], intake: Intake) -> Schedule {
 // The largest number anywhere on the calendar.
 pub fn Schedule.busiest_day(self) -> Int {
   (@applied + @stages.flat_map(row => row.days.map(day => day.seen))).max() else 0
+}
+
+// Whether every number on the calendar is the model's.
+pub spec fn Schedule.shows(self, run: Run) -> Bool {
+  require run.is_whole()
+
+  job = run.course.lanes.size
+  @applied.size == run.applied.size
+    and (every day, count in @applied {
+      count == run.applied[day] - if day == 0 { 0 } else { run.applied[day - 1] }
+    })
+    and @stages.size == job
+    and (every stage, row in @stages { row.shows(run, stage) })
+    and @ready == run.course.hired + run.arrived(job, run.course.start_day)
+    and @workers == run.workers()
+}
+
+spec fn StageRow.shows(self, run: Run, stage: Size) -> Bool {
+  require run.is_whole() and stage < run.course.lanes.size
+
+  lane = run.course.lanes[stage]
+  @days.size == lane.slots.size
+    and (every day, it in @days {
+      it.seen == run.seen(stage, day) - run.seen(stage, day - 1)
+        and it.slots == lane.slots[day]
+        and it.line == lane.waiting + run.arrived(stage, day) - run.seen(stage, day)
+    })
+    and @deadline == run.course.deadline(stage)
+    and @seen == run.seen(stage, @deadline)
+    and @passed == run.decks[stage].passes(run.rehearsal, @seen)
 }
 
 spec fn StageRow.keeps_to(self, lane: Lane) -> Bool {
@@ -73,6 +111,20 @@ fn StageRow.of(lane: Lane, deck: Deck, deadline: Int, arrived: [Int], seen: [Int
     seen: seen_in_time,
     passed: deck.passes(0, seen_in_time),
   }
+}
+
+fn each_day(totals: [Int]) -> List<Int> {
+  claim result.size == totals.size and every day, count in result { count == on_day(totals, day) }
+  claim result.sum() == (totals.last() else 0)
+
+  var counts = List<Int>()
+  for day in 0..totals.size {
+    invariant counts.sum() == if day == 0 { 0 } else { totals[day - 1] }
+
+    counts.push(on_day(totals, day))
+  }
+
+  counts
 }
 
 fn on_day(totals: [Int], day: Int) -> Int {
