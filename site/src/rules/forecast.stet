@@ -14,7 +14,7 @@ import ./search { least }
 
 pub type Forecast {
   pub readonly course: Course,
-  decks: [Deck],
+  pub readonly decks: [Deck],
   pub readonly order: Workers,
   confidence: Confidence,
 }

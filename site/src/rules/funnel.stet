@@ -6,6 +6,10 @@ import ./course { Course, Lane }
 import ./deck { Deck, Rehearsal }
 import ./model { Run }
 
+pub fn on_day(totals: [Int], day: Int) -> Int {
+  totals[day] - if day == 0 { 0 } else { totals[day - 1] }
+}
+
 // How many people the stage has seen, given how many have reached it.
 pub fn see(lane: Lane, arrived: [Int]) -> List<Int> {
   require arrived.size == lane.slots.size

@@ -77,6 +77,28 @@ pub proof fn capacity_is_respected(run: Run, stage: Int, day: Int) {
   }
 }
 
+pub proof fn totals_only_grow(run: Run, stage: Int, earlier: Int, later: Int) {
+  require run.is_whole() and 0 <= stage <= run.course.lanes.size
+  require 0 <= earlier <= later <= run.course.start_day
+  claim run.arrived(stage, earlier) <= run.arrived(stage, later)
+  claim if stage < run.course.lanes.size { run.seen(stage, earlier) <= run.seen(stage, later) }
+  decreases later
+
+  if earlier == later { return }
+  totals_only_grow(run, stage, earlier, later - 1)
+  if stage < run.course.lanes.size { capacity_is_respected(run, stage, later) }
+  if stage > 0 and later > run.course.lanes[stage - 1].wait {
+    seen_on = later - run.course.lanes[stage - 1].wait
+    capacity_is_respected(run, stage - 1, seen_on)
+    more_people_never_pass_fewer(
+      run.decks[stage - 1],
+      run.rehearsal,
+      run.seen(stage - 1, seen_on - 1),
+      run.seen(stage - 1, seen_on),
+    )
+  }
+}
+
 // Whether `more` has had at least as many applicants on every day from which one can finish.
 pub spec fn keeps_up(course: Course, fewer: [Int], more: [Int]) -> Bool {
   require is_schedule(course, fewer) and is_schedule(course, more)
@@ -184,7 +206,7 @@ pub proof fn workers_were_all_in_time(run: Run, in_time: Int) {
   nobody_is_made_up(run.given(early), in_time, run.course.lanes.size, run.course.start_day)
 }
 
-proof fn nobody_is_made_up(run: Run, applicants: Int, stage: Int, day: Int) {
+pub proof fn nobody_is_made_up(run: Run, applicants: Int, stage: Int, day: Int) {
   require run.is_whole() and applicants >= 0 and every total in run.applied { total <= applicants }
   require 0 <= stage <= run.course.lanes.size and 0 <= day <= run.course.start_day
   claim run.arrived(stage, day) <= applicants + run.course.lanes[..stage].sum(lane => lane.waiting)

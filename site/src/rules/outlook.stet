@@ -4,7 +4,8 @@ import ./course { date_on, max_applicants, max_days }
 import ./deck { rehearsals, shuffled_decks }
 import ./forecast { Forecast, percent }
 import ./holdup { Holdup, find_holdup }
-import ./intake { Applicants, Intake, flood, nobody, steady }
+import ./intake { Applicants, Intake, flood, steady }
+import ./last_day { last_day_to_apply }
 import ./plan { Plan }
 import ./remedies { Remedy, find_remedies }
 import ./search { least }
@@ -62,7 +63,7 @@ fn Outlook.of(plan: Plan, first_date: Date) -> Outlook {
   Outlook {
     plan,
     first_date,
-    last_date: last_day_to_help(forecast).map(day => date_on(first_date, day)),
+    last_date: last_day_to_apply(forecast).map(day => date_on(first_date, day)),
     answer: match solved {
       some(intake) => :within_reach(Needs.of(forecast, first_date, intake))
       none => :out_of_reach(find_remedies(plan, first_date, decks))
@@ -83,12 +84,6 @@ fn Needs.of(forecast: Forecast, first_date: Date, intake: Intake) -> Needs {
     by: if intake.total == 0 { none } else { last_needed.map(day => date_on(first_date, day)) },
     chance: percent(forecast.filled(intake)),
   }
-}
-
-// This is the first stage's deadline, unless the people who are already in line take every place.
-fn last_day_to_help(forecast: Forecast) -> Int? {
-  if forecast.turnouts(flood) == forecast.turnouts(nobody) { return none }
-  forecast.course.deadline(0)
 }
 
 // Past this pace the chance stays the same, and all further applicants add under a tenth of a

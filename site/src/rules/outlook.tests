@@ -1,3 +1,4 @@
+import ./intake { nobody }
 import ./plan { Stage }
 import ./preview { Preview }
 import ./samples { Sketch, daily_stage, january, week_plan }

@@ -1,7 +1,7 @@
 // The whole numbers on the calendar: one run of the funnel, day by day.
 import ./course { Course, Lane }
 import ./deck { Deck }
-import ./funnel { hand_on, see }
+import ./funnel { hand_on, on_day, see }
 import ./intake { Intake, is_recruiting_day }
 import ./model { Run, capacity_is_respected }
 
@@ -125,8 +125,4 @@ fn each_day(totals: [Int]) -> List<Int> {
   }
 
   counts
-}
-
-fn on_day(totals: [Int], day: Int) -> Int {
-  totals[day] - if day == 0 { 0 } else { totals[day - 1] }
 }
