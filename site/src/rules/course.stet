@@ -84,21 +84,39 @@ pub fn Course.deadline(self, stage: Size) -> Int {
   day
 }
 
+// Whether anyone can have reached `stage` by `day`, either by applying or from a line.
+pub spec fn Course.can_reach(self, stage: Int, day: Int) -> Bool {
+  require 0 <= stage < @lanes.size and day <= @start_day
+  decreases (stage, max(day + 1, 0))
+
+  if day < 0 { return false }
+  if stage == 0 or @lanes[stage].waiting > 0 { return true }
+  seen_on = day - @lanes[stage - 1].wait
+  (seen_on >= 0 and @lanes[stage - 1].slots[seen_on] > 0 and @can_reach(stage - 1, seen_on))
+    or @can_reach(stage, day - 1)
+}
+
+// The first day on which anyone can reach `stage`, or the day after the start date if nobody can.
+pub fn Course.first_day(self, stage: Size) -> Int {
+  require stage < @lanes.size
+  claim 0 <= result <= @start_day + 1
+  claim every day in 0..=@start_day { @can_reach(stage, day) == (day >= result) }
+  decreases stage
+
+  if stage == 0 or @lanes[stage].waiting > 0 { return 0 }
+  before = @lanes[stage - 1]
+  var day = @first_day(stage - 1)
+  while day <= @start_day and before.slots[day] == 0 { day += 1 }
+
+  min(day + before.wait, @start_day + 1)
+}
+
 // The most people that a stage can see, from the first day that anyone can reach it to its
 // deadline.
 pub fn Course.places_in_time(self, stage: Size) -> Int {
-  var first_day = 0
-  for at in 1..=stage {
-    before = @lanes[at - 1]
-    while first_day < @start_day and before.slots[first_day] == 0 { first_day += 1 }
+  require stage < @lanes.size
 
-    first_day = if @lanes[at].waiting > 0 { 0 } else { first_day + before.wait }
-  }
-
-  last_day = @deadline(stage)
-  if first_day > last_day {
-    0
-  } else {
-    @lanes[stage].slots[first_day..last_day + 1].sum(slots => Int(slots))
-  }
+  (first_day, last_day) = (@first_day(stage), @deadline(stage))
+  if first_day > last_day { return 0 }
+  @lanes[stage].slots[first_day..last_day + 1].sum(slots => Int(slots))
 }

@@ -1,0 +1,104 @@
+// What follows from a stage's places, however many apply. None of this runs.
+import ./course { Course, endless }
+import ./model { Run, capacity_is_respected, totals_only_grow }
+
+// The people who don't need a place at `stage`, since they're already past it.
+pub spec fn people_past(course: Course, stage: Size) -> Int {
+  require stage < course.lanes.size
+
+  course.hired + course.lanes[stage + 1..].sum(lane => lane.waiting)
+}
+
+// This is the number that the page gives when it says that a stage is full.
+pub proof fn a_stage_sees_only_its_places(run: Run, stage: Size) {
+  require run.is_whole() and stage < run.course.lanes.size
+  claim run.seen(stage, run.course.deadline(stage)) <= run.course.places_in_time(stage)
+
+  seen_within_slots(run, stage, run.course.deadline(stage))
+}
+
+pub proof fn each_worker_had_a_place(run: Run, stage: Size) {
+  require run.is_whole() and stage < run.course.lanes.size
+  claim run.workers() <= run.course.places_in_time(stage) + people_past(run.course, stage)
+
+  a_stage_sees_only_its_places(run, stage)
+  last = run.course.lanes.size - 1
+  seen_on = run.course.start_day - run.course.lanes[last].wait
+  if seen_on >= 0 { later_stages_see_no_more(run, stage, last, seen_on) }
+}
+
+proof fn seen_within_slots(run: Run, stage: Size, day: Int) {
+  require run.is_whole() and stage < run.course.lanes.size and -1 <= day <= run.course.start_day
+
+  spec first_day = run.course.first_day(stage)
+  claim run.seen(stage, day)
+    <= if day < first_day {
+      0
+    } else {
+      run.course.lanes[stage].slots[first_day..day + 1].sum(slots => Int(slots))
+    }
+
+  decreases day + 1
+
+  if day < 0 { return }
+  if day < first_day {
+    nobody_arrives_early(run, stage, day)
+  } else {
+    seen_within_slots(run, stage, day - 1)
+  }
+}
+
+proof fn nobody_arrives_early(run: Run, stage: Int, day: Int) {
+  require run.is_whole() and 0 <= stage < run.course.lanes.size and 0 <= day <= run.course.start_day
+  require not run.course.can_reach(stage, day)
+  claim run.arrived(stage, day) == 0 and run.seen(stage, day) == 0
+  decreases (stage, day)
+
+  seen_on = day - run.course.lanes[stage - 1].wait
+  if day > 0 { nobody_arrives_early(run, stage, day - 1) }
+  if seen_on >= 0 {
+    capacity_is_respected(run, stage - 1, seen_on)
+    if run.course.lanes[stage - 1].slots[seen_on] > 0 {
+      nobody_arrives_early(run, stage - 1, seen_on)
+    }
+  }
+}
+
+proof fn later_stages_see_no_more(run: Run, stage: Size, later: Size, day: Int) {
+  require run.is_whole() and stage <= later < run.course.lanes.size
+  require day >= 0 and run.course.can_finish(later + 1, day + run.course.lanes[later].wait)
+  claim run.seen(later, day)
+    <= run.seen(stage, run.course.deadline(stage))
+      + run.course.lanes[stage + 1..later + 1].sum(lane => lane.waiting)
+  decreases (later, day)
+
+  if run.course.lanes[later].slots[day] == 0 {
+    if day > 0 { later_stages_see_no_more(run, stage, later, day - 1) }
+  } else if later == stage {
+    prove run.course.can_finish(stage, day)
+    totals_only_grow(run, stage, day, run.course.deadline(stage))
+  } else if day >= run.course.lanes[later - 1].wait {
+    later_stages_see_no_more(run, stage, later - 1, day - run.course.lanes[later - 1].wait)
+  }
+}
+
+// If no stage has a limit, and someone can finish, then enough applicants fill any order.
+pub proof fn only_limits_stop_an_endless_crowd(run: Run, stage: Int, day: Int) {
+  require run.is_whole() and 0 <= stage <= run.course.lanes.size
+  require every lane in run.course.lanes {
+    every slots in lane.slots { slots == 0 or slots == endless }
+  }
+
+  require day >= 0 and run.course.can_finish(stage, day) and run.arrived(stage, day) >= endless
+  claim run.workers() >= endless
+  decreases (run.course.lanes.size - stage, run.course.start_day - day)
+
+  if stage == run.course.lanes.size {
+    totals_only_grow(run, stage, day, run.course.start_day)
+  } else if run.course.can_finish(stage, day + 1) {
+    totals_only_grow(run, stage, day, day + 1)
+    only_limits_stop_an_endless_crowd(run, stage, day + 1)
+  } else {
+    only_limits_stop_an_endless_crowd(run, stage + 1, day + run.course.lanes[stage].wait)
+  }
+}
