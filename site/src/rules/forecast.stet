@@ -189,7 +189,7 @@ pub proof fn no_applicants_beat_the_ceiling(forecast: Forecast, applied: [Int]) 
   keeping_up_fills_as_often(forecast, applied, forecast.endless_applicants())
 }
 
-proof fn keeping_up_fills_as_often(forecast: Forecast, fewer: [Int], more: [Int]) {
+pub proof fn keeping_up_fills_as_often(forecast: Forecast, fewer: [Int], more: [Int]) {
   require is_schedule(forecast.course, fewer) and is_schedule(forecast.course, more)
   require keeps_up(forecast.course, fewer, more)
   claim forecast.count_filled(forecast.rehearse(fewer))

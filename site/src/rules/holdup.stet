@@ -2,6 +2,7 @@
 import time { Date }
 import ./deck { Deck }
 import ./forecast { Forecast }
+import ./places { people_past, the_ceiling_is_set_by_time_and_places }
 import ./plan { Plan }
 
 // A stage is given by its position.
@@ -16,6 +17,30 @@ pub type Holdup =
   // The same, but the first day loses a larger share than any stage does.
   | too_few_show_up
 
+pub fn Holdup.asks_for_more_applicants(self) -> Bool { self is :too_strict(_) | :too_few_show_up }
+
+// What the page says when it gives each reason.
+pub spec fn Holdup.is_true_of(self, plan: Plan, forecast: Forecast) -> Bool {
+  require forecast.course.lanes.size == plan.stages.size
+
+  can_finish = forecast.course.can_finish(0, 0)
+  more_would_do = not forecast.is_reachable() and forecast.ceiling() >= plan.confidence
+  show_rate = 100 - plan.no_show_rate
+  match self {
+    :too_slow(stage, _) => stage < plan.stages.size and not can_finish and not more_would_do
+    :full(stage, places) => stage < plan.stages.size
+      and plan.stages[stage].capacity is not none
+      and places == forecast.course.places_in_time(stage)
+      and can_finish
+      and not more_would_do
+    :too_strict(stage) => stage < plan.stages.size
+      and more_would_do
+      and plan.stages[stage].pass_rate <= show_rate
+      and every other in plan.stages { plan.stages[stage].pass_rate <= other.pass_rate }
+    :too_few_show_up => more_would_do and every stage in plan.stages { show_rate < stage.pass_rate }
+  }
+}
+
 pub fn Holdup.name(self, plan: Plan) -> Text {
   match self {
     :too_slow(stage, _) | :full(stage, _) | :too_strict(stage) => plan.stage_name(stage)
@@ -25,7 +50,22 @@ pub fn Holdup.name(self, plan: Plan) -> Text {
 
 // There's none if the order is within reach, and enough applicants would make it all but certain.
 pub fn find_holdup(plan: Plan, first_date: Date, decks: [Deck]) -> Holdup? {
+  require first_date <= plan.start_date and decks.size == plan.stages.size + 1
+  spec odds = Forecast.of(plan, first_date, decks)
+  claim (result is none) == (odds.is_reachable() and odds.ceiling() == 100)
+  claim if result is some(holdup) { holdup.is_true_of(plan, odds) }
+
+  // Nobody is sent looking for more applicants when a stage has too few places for the order.
+  claim if result is some(holdup) and holdup.asks_for_more_applicants() {
+    every stage in 0..plan.stages.size {
+      if odds.course.places_in_time(stage) returns places {
+        places + people_past(odds.course, stage) >= plan.workers
+      }
+    }
+  }
+
   forecast = Forecast.of(plan, first_date, decks)
+  proof the_ceiling_is_set_by_time_and_places(forecast)
   (is_reachable, ceiling) = (forecast.is_reachable(), forecast.ceiling())
   if is_reachable and ceiling == 100 { return none }
   if forecast.course.deadline(0) < 0 { return slowest_stage(plan, first_date) }
@@ -44,6 +84,8 @@ pub fn find_holdup(plan: Plan, first_date: Date, decks: [Deck]) -> Holdup? {
 // Follows someone who applies on the first day, and counts both a stage's wait and the days until
 // it's open.
 fn slowest_stage(plan: Plan, first_date: Date) -> Holdup {
+  claim result is :too_slow(stage, _) and stage < plan.stages.size
+
   var day = 0, slowest: Size = 0, longest = 0
   for at, stage in plan.stages {
     arrived = day
@@ -59,6 +101,11 @@ fn slowest_stage(plan: Plan, first_date: Date) -> Holdup {
 // hide each other, so that lifting either one gains nothing. Then it's the one that lets the fewest
 // through by itself.
 pub fn fullest_stage(plan: Plan, first_date: Date, decks: [Deck]) -> Size? {
+  claim (result is none) == every stage in plan.stages { stage.capacity is none }
+  claim if result is some(at) {
+    at < plan.stages.size and plan.stages[at].capacity is not none
+  }
+
   limited = plan.positions().filter(at => plan.stages[at].capacity is not none)
   limited.min_by(at => {
     lifted = Forecast.of(plan.with_capacity(at, none), first_date, decks)

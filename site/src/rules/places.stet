@@ -1,5 +1,8 @@
 // What follows from a stage's places, however many apply. None of this runs.
 import ./course { Course, endless }
+import ./deck { rehearsals }
+import ./forecast { Forecast, keeping_up_fills_as_often, percent }
+import ./intake { flood }
 import ./model { Run, capacity_is_respected, totals_only_grow }
 
 // The people who don't need a place at `stage`, since they're already past it.
@@ -25,6 +28,40 @@ pub proof fn each_worker_had_a_place(run: Run, stage: Size) {
   last = run.course.lanes.size - 1
   seen_on = run.course.start_day - run.course.lanes[last].wait
   if seen_on >= 0 { later_stages_see_no_more(run, stage, last, seen_on) }
+}
+
+pub spec fn has_no_limits(course: Course) -> Bool {
+  every lane in course.lanes {
+    every slots in lane.slots { slots == 0 or slots == endless }
+  }
+}
+
+pub proof fn the_ceiling_is_set_by_time_and_places(forecast: Forecast) {
+  spec course = forecast.course
+  claim if not course.can_finish(0, 0) { forecast.ceiling() <= percent(forecast.filled(flood)) }
+  claim if course.can_finish(0, 0) and has_no_limits(course) { forecast.ceiling() == 100 }
+  claim every stage in 0..course.lanes.size {
+    if course.places_in_time(stage) + people_past(course, stage) < forecast.order {
+      forecast.ceiling() == 0
+    }
+  }
+
+  (applied, turnouts) = (forecast.endless_applicants(), forecast.endless_turnouts())
+  if course.deadline(0) < 0 {
+    keeping_up_fills_as_often(forecast, applied, flood.applied(course))
+  } else if has_no_limits(course) {
+    prove every rehearsal in 0..rehearsals { turnouts[rehearsal] >= forecast.order } by {
+      only_limits_stop_an_endless_crowd(forecast.run(applied, rehearsal), 0, 0)
+    }
+  }
+
+  prove every stage in 0..course.lanes.size {
+    every rehearsal in 0..rehearsals {
+      turnouts[rehearsal] <= course.places_in_time(stage) + people_past(course, stage)
+    }
+  } by {
+    each_worker_had_a_place(forecast.run(applied, rehearsal), stage)
+  }
 }
 
 proof fn seen_within_slots(run: Run, stage: Size, day: Int) {
@@ -82,12 +119,9 @@ proof fn later_stages_see_no_more(run: Run, stage: Size, later: Size, day: Int) 
   }
 }
 
-// If no stage has a limit, and someone can finish, then enough applicants fill any order.
-pub proof fn only_limits_stop_an_endless_crowd(run: Run, stage: Int, day: Int) {
+proof fn only_limits_stop_an_endless_crowd(run: Run, stage: Int, day: Int) {
   require run.is_whole() and 0 <= stage <= run.course.lanes.size
-  require every lane in run.course.lanes {
-    every slots in lane.slots { slots == 0 or slots == endless }
-  }
+  require has_no_limits(run.course)
 
   require day >= 0 and run.course.can_finish(stage, day) and run.arrived(stage, day) >= endless
   claim run.workers() >= endless

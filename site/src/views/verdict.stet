@@ -47,7 +47,7 @@ fn headline(outlook: Outlook) -> Text {
     :within_reach(Needs { intake, by: some(date), .. }) =>
       "You need {words.applicants(intake.total)} by {words.long_date(date)}"
     :within_reach(_) => "The people you already have are enough"
-    :out_of_reach(_) if outlook.holdup is some(:too_strict(_) | :too_few_show_up) =>
+    :out_of_reach(_) if outlook.holdup is some(holdup) and holdup.asks_for_more_applicants() =>
       "You’d need over {words.applicants(max_applicants)}"
     :out_of_reach(_) => "No number of applicants is enough"
   }
