@@ -13,6 +13,10 @@ pub const endless = max_days * max_capacity + (max_stages + 1) * max_waiting + 1
 // One stage's row of the calendar. `slots` has how many people it can see on each day.
 pub data Lane { slots: List<Size>, wait: Wait, waiting: Waiting }
 
+pub spec fn Lane.sees_at_most(self, people: Int) -> Bool {
+  every slots in @slots { slots <= people }
+}
+
 pub type Course {
   pub readonly lanes: List<Lane>,
   pub readonly start_day: Size,

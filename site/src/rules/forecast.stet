@@ -159,7 +159,7 @@ pub proof fn the_least_pace_is_within_capacity(
   capacity: Applicants,
 ) {
   require forecast.is_least(intake)
-  require every slots in forecast.course.lanes[0].slots { slots <= capacity }
+  require forecast.course.lanes[0].sees_at_most(capacity)
   claim intake.pace <= capacity
 
   slower = Intake { ..intake, pace: capacity }
@@ -179,6 +179,35 @@ pub proof fn the_least_pace_is_within_capacity(
     forecast.order,
   )
   prove forecast.is_enough(slower)
+}
+
+pub proof fn a_full_first_stage_matches_the_flood(forecast: Forecast, pace: Applicants) {
+  require forecast.course.lanes[0].sees_at_most(pace)
+  claim forecast.turnouts(steady(pace)) == forecast.turnouts(flood)
+
+  (at_pace, at_once) = (steady(pace).applied(forecast.course), flood.applied(forecast.course))
+  a_larger_intake_is_never_behind(forecast.course, steady(pace), flood)
+  prove every rehearsal in 0..rehearsals {
+    forecast.turnouts(steady(pace))[rehearsal] == forecast.turnouts(flood)[rehearsal]
+  } by {
+    a_pace_above_capacity_adds_nothing(forecast.run(at_once, rehearsal), flood, pace)
+    more_applicants_never_hurt(forecast.run(at_pace, rehearsal), at_once)
+  }
+}
+
+// The total isn't more than the pace can bring in by the last day.
+pub proof fn the_least_total_all_apply(forecast: Forecast, intake: Intake) {
+  require forecast.is_least(intake)
+
+  spec applied = intake.applied(forecast.course)
+  claim applied[forecast.course.start_day] == intake.total
+
+  if applied[forecast.course.start_day] < intake.total {
+    fewer = Intake { ..intake, total: intake.total - 1 }
+    prove every day in 0..applied.size { fewer.applied(forecast.course)[day] == applied[day] }
+    keeping_up_fills_as_often(forecast, applied, fewer.applied(forecast.course))
+    prove forecast.is_enough(fewer)
+  }
 }
 
 // This is for any applicants on any days, even far more than the page plans for.

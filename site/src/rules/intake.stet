@@ -49,7 +49,7 @@ pub proof fn a_larger_intake_is_never_behind(course: Course, smaller: Intake, la
 // Applicants who come faster than the first stage can see them would do as well to come later.
 pub proof fn a_pace_above_capacity_adds_nothing(run: Run, intake: Intake, capacity: Applicants) {
   require run.is_whole() and run.applied == intake.applied(run.course)
-  require every slots in run.course.lanes[0].slots { slots <= capacity }
+  require run.course.lanes[0].sees_at_most(capacity)
 
   spec slower = Intake { ..intake, pace: capacity }.applied(run.course)
   claim run.workers() <= run.given(slower).workers()

@@ -2,10 +2,14 @@
 import time { Date }
 import ./course { date_on, max_applicants, max_days }
 import ./deck { rehearsals, shuffled_decks }
-import ./forecast { Forecast, percent }
+import ./forecast {
+  Forecast, a_full_first_stage_matches_the_flood, no_applicants_beat_the_ceiling, percent,
+  the_least_pace_is_within_capacity, the_least_total_all_apply,
+}
+import ./funnel { on_day }
 import ./holdup { Holdup, find_holdup }
-import ./intake { Applicants, Intake, flood, steady }
-import ./last_day { last_day_to_apply }
+import ./intake { Applicants, Intake, flood, nobody, steady }
+import ./last_day { is_closed, last_day_to_apply }
 import ./plan { Plan }
 import ./remedies { Remedy, find_remedies }
 import ./search { least }
@@ -38,6 +42,12 @@ pub type Answer = within_reach(Needs) | out_of_reach(List<Remedy>)
 pub data Needs { intake: Intake, by: Date?, chance: Int }
 
 pub fn look_ahead(plan: Plan, today: Date) -> Reading {
+  // No day that has gone by is planned for, and no day that's left is wasted.
+  spec begins = if today > plan.recruit_from { today } else { plan.recruit_from }
+  claim (result is :start_too_soon) == (plan.start_date <= begins)
+  claim (result is :start_too_far) == (time.days_between(begins, plan.start_date) > max_days)
+  claim if result is :ready(outlook) { outlook == Outlook.of(plan, begins) }
+
   first_date = max(plan.recruit_from, today)
   days = time.days_between(first_date, plan.start_date)
   if days < 1 { return :start_too_soon }
@@ -47,18 +57,67 @@ pub fn look_ahead(plan: Plan, today: Date) -> Reading {
 
 fn Outlook.of(plan: Plan, first_date: Date) -> Outlook {
   require first_date <= plan.start_date
-  claim if result.answer is :within_reach(needs) { needs.chance >= plan.confidence }
+  spec odds = Forecast.of(plan, first_date, shuffled_decks(plan))
+  claim result.plan == plan and result.first_date == first_date
 
-  // An order is only called out of reach if no number of applicants would do, and then a stage is
-  // named.
+  // Every chance is for the plan's own order, calendar and pass rates.
+  claim odds.is_for(plan, first_date) and result.best_chance == percent(odds.filled(flood))
+  claim result.ceiling == odds.ceiling() and result.best_chance <= result.ceiling
+  claim every point in result.curve { point.chance == percent(odds.filled(steady(point.pace))) }
+
+  claim if result.answer is :within_reach(needs) {
+    needs.chance >= plan.confidence
+      and odds.is_least(needs.intake)
+      and needs.describes(odds, first_date)
+      and result.suggested == needs.intake
+  }
+
+  // The page never suggests more applicants a day than the first stage can see.
+  claim if plan.stages[0].capacity is some(capacity) { result.suggested.pace <= capacity }
+
+  // An order is only called out of reach if no intake would do, and then a stage is named.
+  claim (result.answer is :out_of_reach(_)) == every intake: Intake { not odds.is_enough(intake) }
   claim (result.answer is :out_of_reach(_)) == (result.best_chance < plan.confidence)
-  claim if result.answer is :out_of_reach(_) { result.holdup is not none }
+  claim (result.holdup is none) == (result.answer is :within_reach(_) and result.ceiling == 100)
+  claim if result.holdup is some(holdup) { holdup.is_true_of(plan, odds) }
+
+  // Someone who applies on the last day can finish, and nobody who applies later can.
+  claim (result.last_date is none) == is_closed(odds)
+  claim if result.last_date is some(last) {
+    day = time.days_between(first_date, last)
+    day >= 0 and odds.course.can_finish(0, day) and not odds.course.can_finish(0, day + 1)
+  }
+
+  claim if result.last_date is some(last) {
+    first_date <= last < plan.start_date and plan.is_open(plan.stages[0], last)
+  }
+
+  // The page never asks for applicants after the day that it marks as the last, or with none
+  // marked.
+  claim if result.answer is :within_reach(needs) and needs.by is some(by) {
+    result.last_date is some(last) and by <= last
+  }
 
   decks = shuffled_decks(plan)
   forecast = Forecast.of(plan, first_date, decks)
   solved = forecast.solve()
   best_chance = percent(forecast.filled(flood))
   suggested = solved else steady(pace_that_fills_the_funnel(forecast))
+  proof no_applicants_beat_the_ceiling(forecast, flood.applied(forecast.course))
+  prove if solved is some(intake) and plan.stages[0].capacity is some(capacity) {
+    intake.pace <= capacity
+  } by {
+    if solved is some(intake) and plan.stages[0].capacity is some(capacity) {
+      the_least_pace_is_within_capacity(forecast, intake, capacity)
+    }
+  }
+
+  prove if solved is some(intake) and intake.total > 0 {
+    forecast.turnouts(intake) != forecast.turnouts(nobody)
+  }
+
+  prove forecast.course.deadline(0) < 0
+    or forecast.course.can_finish(0, forecast.course.deadline(0))
 
   Outlook {
     plan,
@@ -77,7 +136,26 @@ fn Outlook.of(plan: Plan, first_date: Date) -> Outlook {
   }
 }
 
+// The chance is the intake's, and `by` is the day on which its last applicant comes.
+spec fn Needs.describes(self, forecast: Forecast, first_date: Date) -> Bool {
+  applied = @intake.applied(forecast.course)
+  @chance == percent(forecast.filled(@intake)) and match @by {
+    none => @intake.total == 0
+    some(by) => {
+      day = time.days_between(first_date, by)
+      0 <= day < applied.size
+        and applied[day] == @intake.total
+        and on_day(applied, day) > 0
+        and forecast.course.can_finish(0, day)
+    }
+  }
+}
+
 fn Needs.of(forecast: Forecast, first_date: Date, intake: Intake) -> Needs {
+  proved require forecast.is_least(intake)
+  claim result.intake == intake and result.describes(forecast, first_date)
+
+  proof the_least_total_all_apply(forecast, intake)
   last_needed = intake.applied(forecast.course).find(intake.total)
   Needs {
     intake,
@@ -89,12 +167,24 @@ fn Needs.of(forecast: Forecast, first_date: Date, intake: Intake) -> Needs {
 // Past this pace the chance stays the same, and all further applicants add under a tenth of a
 // worker.
 fn pace_that_fills_the_funnel(forecast: Forecast) -> Applicants {
+  claim every capacity: Applicants {
+    if forecast.course.lanes[0].sees_at_most(capacity) { result <= capacity }
+  }
+
   best = forecast.turnouts(flood)
-  least(max_applicants, pace => {
+  found = least(max_applicants, pace => {
     turnouts = forecast.turnouts(steady(pace))
     forecast.shortfall(turnouts) < forecast.shortfall(best) + rehearsals / 10
       and percent(forecast.count_filled(turnouts)) == percent(forecast.count_filled(best))
   }) else panic("the fastest pace is the flood itself")
+
+  prove if found > 0 and forecast.course.lanes[0].sees_at_most(found - 1) {
+    forecast.turnouts(steady(found - 1)) == best
+  } by {
+    a_full_first_stage_matches_the_flood(forecast, found - 1)
+  }
+
+  found
 }
 
 // About forty paces, from none to a round number near twice this one.

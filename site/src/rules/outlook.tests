@@ -1,4 +1,3 @@
-import ./intake { nobody }
 import ./plan { Stage }
 import ./preview { Preview }
 import ./samples { Sketch, daily_stage, january, week_plan }
