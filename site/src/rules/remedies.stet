@@ -1,10 +1,10 @@
 // Changes that would bring an order within reach. Each is rehearsed before it's offered.
 import time { Date }
-import ./course { max_days }
+import ./course { endless, max_days }
 import ./deck { Deck }
 import ./forecast { Forecast }
 import ./holdup { fullest_stage }
-import ./plan { Plan, max_capacity, weekday_of, workweek }
+import ./plan { Plan, Stage, max_capacity, weekday_of, workweek }
 import ./search { least }
 
 pub type RemedyKind = more_capacity | later_start | smaller_order
@@ -12,7 +12,30 @@ pub type RemedyKind = more_capacity | later_start | smaller_order
 // `plan` is the whole plan, with the change made.
 pub data Remedy { key kind: RemedyKind, plan: Plan }
 
+// A click replaces the whole plan, so nothing else in it may differ.
+pub spec fn Remedy.changes_only_what_it_says(self, before: Plan) -> Bool {
+  match @kind {
+    :more_capacity => only_raises_capacities(before, @plan)
+    :later_start => @plan == Plan { ..before, start_date: @plan.start_date }
+      and @plan.start_date > before.start_date
+    :smaller_order =>
+      @plan == Plan { ..before, workers: @plan.workers } and @plan.workers <= before.workers
+  }
+}
+
+spec fn only_raises_capacities(before: Plan, after: Plan) -> Bool {
+  after == Plan { ..before, stages: after.stages }
+    and after.stages.size == before.stages.size
+    and every at, stage in after.stages {
+      stage == Stage { ..before.stages[at], capacity: stage.capacity }
+        and (stage.capacity else endless) >= (before.stages[at].capacity else endless)
+    }
+}
+
 pub fn find_remedies(plan: Plan, first_date: Date, decks: [Deck]) -> List<Remedy> {
+  claim every remedy in result { remedy.changes_only_what_it_says(plan) }
+  claim every remedy in result { Forecast.of(remedy.plan, first_date, decks).is_reachable() }
+
   RemedyKind.all.filter_map(kind => {
     changed = try match kind {
       :more_capacity => with_more_capacity(plan, first_date, decks)
@@ -31,16 +54,22 @@ fn works(plan: Plan, first_date: Date, decks: [Deck]) -> Bool {
 // Lifts the tightest limits until the order is within reach, and then brings each of them back down
 // as far as it will go.
 fn with_more_capacity(plan: Plan, first_date: Date, decks: [Deck]) -> Plan? {
+  claim if result is some(changed) { only_raises_capacities(plan, changed) }
+
   if not works(plan.without_limits(), first_date, decks) { return none }
 
   var changed = plan, lifted = List<Size>()
   while not works(changed, first_date, decks) {
+    invariant only_raises_capacities(plan, changed)
+
     stage = try fullest_stage(changed, first_date, decks)
     changed = changed.with_capacity(stage, none)
     lifted.push(stage)
   }
 
   for stage in lifted.reversed() {
+    invariant only_raises_capacities(plan, changed)
+
     now = try plan.stages[stage].capacity
     extra = try least(
       max_capacity - now,
