@@ -1,5 +1,5 @@
 import ./examples
-import ./plan { workweek }
+import ./plan { Weekday, workweek }
 import ./samples { daily_stage, january, week_plan }
 
 fn deadlines(plan: Plan) -> List<Int> {
@@ -11,6 +11,16 @@ test "a stage has no slots on its closed days, on a day off or on the start date
   stage = Stage { ..daily_stage(1), capacity: 6, weekdays: workweek }
   plan = Plan { ..week_plan([stage]), days_off: [january(6)] }
   expect Course.of(plan, january(4)).lanes[0].slots == [6, 6, 0, 6, 6, 0, 0, 0]
+}
+
+test "a stage is open on just its own weekday, across a leap day" {
+  // February 28, 2028 is a Monday.
+  monday = Date.of(2028, 2, 28) else panic("that's a date")
+  at = each(0..7)
+  stage = Stage { ..daily_stage(1), capacity: 1, weekdays: [Weekday.all[at]] }
+  plan = Plan { ..week_plan([stage]), start_date: Date.of(2028, 3, 6) else panic("so is that") }
+  expect Course.of(plan, monday).lanes[0].slots
+    == List.filled_by(8, day => Size(if day == at { 1 } else { 0 }))
 }
 
 test "the warehouse's deadlines go back from its last orientation" {

@@ -1,6 +1,8 @@
+import ./examples { Example }
+import ./plain { chance_by_tossing_coins }
 import ./plan { Stage }
 import ./preview { Preview }
-import ./samples { Sketch, daily_stage, january, week_plan }
+import ./samples { Sketch, daily_stage, january, large_plan, week_plan }
 
 fn outlook_on(today: Date, plan: Plan) -> Outlook {
   :ready(outlook) = look_ahead(plan, today) else panic("the dates are in range")
@@ -41,9 +43,7 @@ test "no day can help once the people in line have taken every place" {
   expect (outlook_on(january(4), plan).last_date is none) == (waiting == 14)
 }
 
-test "whatever the plan, its answer or each remedy holds up when it's tried" (sketch: Sketch) {
-  set_time_limit(5m)
-  plan = sketch.plan()
+fn expect_its_advice_holds_up(plan: Plan) {
   :ready(outlook) = look_ahead(plan, january(4)) else return
   preview = Preview.of(plan, january(4), outlook.suggested)
   match outlook.answer {
@@ -55,6 +55,32 @@ test "whatever the plan, its answer or each remedy holds up when it's tried" (sk
       expect outlook_on(january(4), remedy.plan).answer is :within_reach(_)
     }
   }
+}
+
+test "whatever the plan, its answer or each remedy holds up when it's tried" (sketch: Sketch) {
+  set_time_limit(5m)
+  expect_its_advice_holds_up(sketch.plan())
+}
+
+test "so it does for plans of a real size" {
+  set_time_limit(2m)
+  expect_its_advice_holds_up(large_plan(each(0..30)))
+}
+
+// Thousands apply, and lines form at the second stage.
+fn crowded_plan() -> Plan {
+  var plan = Example.drivers.plan(january(4))
+  (plan.stages[0].pass_rate, plan.stages[1].capacity, plan.stages[2].waiting) = (9, 16, 30)
+  Plan { ..plan, confidence: 70, days_off: [january(18)] }
+}
+
+test "the calendar's applicants have the chance that's shown, if each tosses a coin" {
+  set_time_limit(2m)
+  plans = Example.all.map(example => example.plan(january(4))) + [crowded_plan()]
+  plan = plans[each(0..5)]
+  preview = Preview.of(plan, january(4), outlook_on(january(4), plan).suggested)
+  expect chance_by_tossing_coins(plan, preview.schedule.applied)
+    .is_near(F64(preview.filled) / F64(rehearsals), 0.02)
 }
 
 test "the largest plan that the fields allow can be worked out" {

@@ -1,5 +1,7 @@
 // Slow and obvious versions of the funnel, to compare the real one with. Their plans begin on
 // January 4.
+import random
+import time
 import ./deck { even_decks }
 import ./plan { Plan }
 import ./samples { january }
@@ -53,4 +55,44 @@ pub fn most_workers_on_average(plan: Plan) -> F64 {
   }
 
   (F64(plan.hired) + arriving.sum()) * F64(100 - plan.no_show_rate) / 100.0
+}
+
+// The share of many runs that fill the order, when each person tosses a coin of their own.
+// `applying` has each day's new applicants.
+pub fn chance_by_tossing_coins(plan: Plan, applying: [Int]) -> F64 {
+  runs = 4000
+  start_day = time.days_between(january(4), plan.start_date)
+  open_days = plan.stages.map(stage => {
+    january(4).through(plan.start_date).map(date => plan.is_open(stage, date))
+  })
+
+  var rng = random.new(7), filled = 0
+  for _ in 0..runs {
+    var arriving: List<Int> = applying
+    for at, stage in plan.stages {
+      var line: Int = stage.waiting, passing = List.filled(start_day + 1, 0)
+      for day in 0..start_day {
+        line += arriving[day]
+        if not open_days[at][day] or day + stage.wait > start_day { continue }
+        seen = min(line, stage.capacity else line)
+        line -= seen
+        passing[day + stage.wait] += heads(edit rng, seen, stage.pass_rate)
+      }
+
+      arriving = passing
+    }
+
+    if heads(edit rng, plan.hired + arriving.sum(), 100 - plan.no_show_rate) >= plan.workers {
+      filled += 1
+    }
+  }
+
+  F64(filled) / F64(runs)
+}
+
+fn heads(edit rng: random.Rng, tosses: Int, percent: Int) -> Int {
+  var count = 0
+  for _ in 0..tosses { if rng.below(100) < percent { count += 1 } }
+
+  count
 }
