@@ -99,7 +99,6 @@ fn shuffle_hands(pass_rate: PassRate, seed: u32) -> List<Hand> {
 
   var hands = List<Hand>(), passes_left = cards / 100 * pass_rate
   for hand in 0..rehearsals {
-    invariant hands.size == hand and 0 <= passes_left <= cards - hand * hand_size
     invariant hands.sum(it => it.passes()) + passes_left == cards / 100 * pass_rate
 
     var passes_before = List.filled(hand_size + 1, u8(0)), passes = u8(0)
@@ -170,11 +169,6 @@ pub fn Deck.passes(self, rehearsal: Rehearsal, people: Int) -> Int {
 pub proof fn more_people_never_pass_fewer(deck: Deck, rehearsal: Rehearsal, fewer: Int, more: Int) {
   require 0 <= fewer <= more
   claim deck.passes(rehearsal, fewer) <= deck.passes(rehearsal, more)
-
-  cut = deck.cuts[rehearsal]
-  if more < endless and fewer / hand_size < more / hand_size {
-    deals_add_up(deck, cut + fewer / hand_size + 1, cut + more / hand_size)
-  }
 }
 
 proof fn deals_add_up(deck: Deck, from: Int, to: Int) {

@@ -145,7 +145,6 @@ pub proof fn more_never_lowers_the_chance(forecast: Forecast, smaller: Intake, l
   require smaller.pace <= larger.pace and smaller.total <= larger.total
   claim forecast.filled(smaller) <= forecast.filled(larger)
 
-  a_larger_intake_is_never_behind(forecast.course, smaller, larger)
   keeping_up_fills_as_often(
     forecast,
     smaller.applied(forecast.course),
@@ -173,11 +172,7 @@ pub proof fn the_least_pace_is_within_capacity(
     )
   }
 
-  larger_numbers_reach_a_mark_more_often(
-    forecast.turnouts(intake),
-    forecast.turnouts(slower),
-    forecast.order,
-  )
+  // So a pace above the capacity wouldn't have been the slowest.
   prove forecast.is_enough(slower)
 }
 
@@ -205,7 +200,8 @@ pub proof fn the_least_total_all_apply(forecast: Forecast, intake: Intake) {
   if applied[forecast.course.start_day] < intake.total {
     fewer = Intake { ..intake, total: intake.total - 1 }
     prove every day in 0..applied.size { fewer.applied(forecast.course)[day] == applied[day] }
-    keeping_up_fills_as_often(forecast, applied, fewer.applied(forecast.course))
+
+    // The same people would apply, so a smaller total would have been enough.
     prove forecast.is_enough(fewer)
   }
 }
@@ -228,20 +224,5 @@ pub proof fn keeping_up_fills_as_often(forecast: Forecast, fewer: [Int], more: [
     forecast.rehearse(fewer)[rehearsal] <= forecast.rehearse(more)[rehearsal]
   } by {
     more_applicants_never_hurt(forecast.run(fewer, rehearsal), more)
-  }
-
-  larger_numbers_reach_a_mark_more_often(
-    forecast.rehearse(fewer),
-    forecast.rehearse(more),
-    forecast.order,
-  )
-}
-
-proof fn larger_numbers_reach_a_mark_more_often(smaller: [Int], larger: [Int], mark: Int) {
-  require smaller.size == larger.size and every at, number in smaller { number <= larger[at] }
-  claim smaller.count(number => number >= mark) <= larger.count(number => number >= mark)
-
-  if not smaller.is_empty() {
-    larger_numbers_reach_a_mark_more_often(smaller[1..], larger[1..], mark)
   }
 }

@@ -42,6 +42,8 @@ pub fn hand_on(lane: Lane, deck: Deck, rehearsal: Rehearsal, seen: [Int]) -> Lis
   var ready = List.filled(seen.size, 0), drawn = 0, passed = 0
   for day in lane.wait..seen.size {
     invariant drawn >= 0 and passed == deck.passes(rehearsal, drawn) and ready.size == seen.size
+
+    // The days so far are filled in, and the rest still have nobody.
     invariant every at, total in ready {
       total == if lane.wait <= at < day { deck.passes(rehearsal, seen[at - lane.wait]) } else { 0 }
     }

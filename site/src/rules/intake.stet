@@ -54,6 +54,7 @@ pub proof fn a_pace_above_capacity_adds_nothing(run: Run, intake: Intake, capaci
   spec slower = Intake { ..intake, pace: capacity }.applied(run.course)
   claim run.workers() <= run.given(slower).workers()
 
+  // At the slower pace, everyone whom the first stage saw is still there in time to be seen.
   prove every day in 0..=run.course.start_day {
     if run.course.can_finish(0, day) {
       run.seen(0, day) <= run.course.lanes[0].waiting + slower[day]

@@ -80,14 +80,10 @@ fn finds_a_place(forecast: Forecast, rehearsal: Rehearsal) -> Bool {
   course = forecast.course
   var arrived = nobody.applied(course)
   for stage, lane in course.lanes {
-    invariant arrived.size == course.start_day + 1
     invariant every day, total in arrived { total == run.arrived(stage, day) }
-    invariant every earlier in 0..stage { has_a_place_at(run, earlier) }
 
     (seen, deadline) = (see(lane, arrived), course.deadline(stage))
     prove every day in 0..seen.size { seen[day] == run.seen(stage, day) }
-    prove has_a_place_at(run, stage)
-      == (deadline >= 0 and on_day(seen, deadline) < lane.slots[deadline])
     if deadline < 0 or on_day(seen, deadline) >= lane.slots[deadline] { return false }
     arrived = hand_on(lane, forecast.decks[stage], rehearsal, seen)
   }

@@ -89,7 +89,6 @@ pub proof fn totals_only_grow(run: Run, stage: Int, earlier: Int, later: Int) {
   if stage < run.course.lanes.size { capacity_is_respected(run, stage, later) }
   if stage > 0 and later > run.course.lanes[stage - 1].wait {
     seen_on = later - run.course.lanes[stage - 1].wait
-    capacity_is_respected(run, stage - 1, seen_on)
     more_people_never_pass_fewer(
       run.decks[stage - 1],
       run.rehearsal,

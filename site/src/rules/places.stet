@@ -130,7 +130,6 @@ proof fn only_limits_stop_an_endless_crowd(run: Run, stage: Int, day: Int) {
   if stage == run.course.lanes.size {
     totals_only_grow(run, stage, day, run.course.start_day)
   } else if run.course.can_finish(stage, day + 1) {
-    totals_only_grow(run, stage, day, day + 1)
     only_limits_stop_an_endless_crowd(run, stage, day + 1)
   } else {
     only_limits_stop_an_endless_crowd(run, stage + 1, day + run.course.lanes[stage].wait)

@@ -92,7 +92,9 @@ pub fn chance_by_tossing_coins(plan: Plan, applying: [Int]) -> F64 {
 
 fn heads(edit rng: random.Rng, tosses: Int, percent: Int) -> Int {
   var count = 0
-  for _ in 0..tosses { if rng.below(100) < percent { count += 1 } }
+  for _ in 0..tosses {
+    if rng.below(100) < percent { count += 1 }
+  }
 
   count
 }

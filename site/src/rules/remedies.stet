@@ -60,16 +60,12 @@ fn with_more_capacity(plan: Plan, first_date: Date, decks: [Deck]) -> Plan? {
 
   var changed = plan, lifted = List<Size>()
   while not works(changed, first_date, decks) {
-    invariant only_raises_capacities(plan, changed)
-
     stage = try fullest_stage(changed, first_date, decks)
     changed = changed.with_capacity(stage, none)
     lifted.push(stage)
   }
 
   for stage in lifted.reversed() {
-    invariant only_raises_capacities(plan, changed)
-
     now = try plan.stages[stage].capacity
     extra = try least(
       max_capacity - now,

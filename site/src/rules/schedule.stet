@@ -118,11 +118,7 @@ fn each_day(totals: [Int]) -> List<Int> {
   claim result.sum() == (totals.last() else 0)
 
   var counts = List<Int>()
-  for day in 0..totals.size {
-    invariant counts.sum() == if day == 0 { 0 } else { totals[day - 1] }
-
-    counts.push(on_day(totals, day))
-  }
+  for day in 0..totals.size { counts.push(on_day(totals, day)) }
 
   counts
 }

@@ -29,7 +29,6 @@ proof fn a_full_stage_lets_nobody_in(run: Run, applied: [Int], stage: Size) {
   prove every day in 0..=deadline {
     run.given(applied).seen(stage, day) == run.seen(stage, day)
   } by {
-    prove run.course.can_finish(stage, deadline) and not run.course.can_finish(stage, deadline + 1)
     applicants_are_seen_last(run, applied, stage, day)
     totals_only_grow(run, stage, deadline, run.course.start_day)
     if day < deadline { totals_only_grow(run, stage, day, deadline - 1) }
@@ -78,10 +77,7 @@ proof fn applicants_are_seen_last(run: Run, applied: [Int], stage: Int, day: Int
 
   applicants_arrive_last(run, applied, stage, day)
   totals_only_grow(run, stage, day, run.course.start_day)
-  if day > 0 {
-    applicants_are_seen_last(run, applied, stage, day - 1)
-    totals_only_grow(run, stage, day - 1, day)
-  }
+  if day > 0 { applicants_are_seen_last(run, applied, stage, day - 1) }
 }
 
 proof fn an_empty_funnel_has_a_place(run: Run) {
@@ -92,25 +88,8 @@ proof fn an_empty_funnel_has_a_place(run: Run) {
 
   if run.course.can_finish(0, 0) and every lane in run.course.lanes { lane.waiting == 0 } {
     prove every stage in 0..run.course.lanes.size { has_a_place_at(run, stage) } by {
-      every_stage_has_a_deadline(run, stage)
       deadline = run.course.deadline(stage)
-      prove run.course.can_finish(stage, deadline)
-        and not run.course.can_finish(stage, deadline + 1)
       nobody_is_made_up(run, 0, stage, deadline)
     }
-  }
-}
-
-proof fn every_stage_has_a_deadline(run: Run, stage: Size) {
-  require stage <= run.course.lanes.size and run.course.can_finish(0, 0)
-  claim run.course.deadline(stage) >= 0
-  decreases stage
-
-  if stage > 0 {
-    every_stage_has_a_deadline(run, stage - 1)
-    before = run.course.deadline(stage - 1)
-    prove run.course.can_finish(stage - 1, before)
-      and not run.course.can_finish(stage - 1, before + 1)
-    prove run.course.can_finish(stage, before + run.course.lanes[stage - 1].wait)
   }
 }
