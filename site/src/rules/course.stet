@@ -26,6 +26,8 @@ pub type Course {
   claim every lane in @lanes { lane.slots.size == @start_day + 1 }
 
 pub fn date_on(first_date: Date, day: Int) -> Date {
+  claim time.days_between(first_date, result) == day
+
   first_date.plus_days(day) else panic("every day of a course is on or before its start date")
 }
 

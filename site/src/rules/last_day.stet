@@ -17,7 +17,7 @@ pub fn last_day_to_apply(forecast: Forecast) -> Int? {
     day >= 0 and course.can_finish(0, day) and not course.can_finish(0, day + 1)
   }
 
-  claim (result is none) == is_closed(forecast)
+  claim (result is none) == has_no_place_left(forecast)
 
   // Recruiting is never called off while applicants could add a worker, in even one rehearsal.
   claim if result is none {
@@ -54,7 +54,7 @@ spec fn without_applicants(forecast: Forecast, rehearsal: Rehearsal) -> Run {
   forecast.run(nobody.applied(forecast.course), rehearsal)
 }
 
-pub spec fn is_closed(forecast: Forecast) -> Bool {
+pub spec fn has_no_place_left(forecast: Forecast) -> Bool {
   every rehearsal in 0..rehearsals { not has_a_place(without_applicants(forecast, rehearsal)) }
 }
 

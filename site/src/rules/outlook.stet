@@ -9,7 +9,7 @@ import ./forecast {
 import ./funnel { on_day }
 import ./holdup { Holdup, find_holdup }
 import ./intake { Applicants, Intake, flood, nobody, steady }
-import ./last_day { is_closed, last_day_to_apply }
+import ./last_day { has_no_place_left, last_day_to_apply }
 import ./plan { Plan }
 import ./remedies { Remedy, find_remedies }
 import ./search { least }
@@ -80,9 +80,15 @@ fn Outlook.of(plan: Plan, first_date: Date) -> Outlook {
   claim (result.answer is :out_of_reach(_)) == (result.best_chance < plan.confidence)
   claim (result.holdup is none) == (result.answer is :within_reach(_) and result.ceiling == 100)
   claim if result.holdup is some(holdup) { holdup.is_true_of(plan, odds) }
+  claim if result.answer is :out_of_reach(remedies) {
+    every remedy in remedies {
+      remedy.changes_only_what_it_says(plan)
+        and Forecast.of(remedy.plan, first_date, odds.decks).is_reachable()
+    }
+  }
 
   // Someone who applies on the last day can finish, and nobody who applies later can.
-  claim (result.last_date is none) == is_closed(odds)
+  claim (result.last_date is none) == has_no_place_left(odds)
   claim if result.last_date is some(last) {
     day = time.days_between(first_date, last)
     day >= 0 and odds.course.can_finish(0, day) and not odds.course.can_finish(0, day + 1)
@@ -112,6 +118,7 @@ fn Outlook.of(plan: Plan, first_date: Date) -> Outlook {
     }
   }
 
+  // If any applicants are needed then they make a difference, so there's a last day.
   prove if solved is some(intake) and intake.total > 0 {
     forecast.turnouts(intake) != forecast.turnouts(nobody)
   }

@@ -5,7 +5,7 @@ spec fn has_no_applicants(run: Run) -> Bool {
 }
 
 proof fn nobody_gets_in(forecast: Forecast, applied: [Int]) {
-  require is_closed(forecast) and is_schedule(forecast.course, applied)
+  require has_no_place_left(forecast) and is_schedule(forecast.course, applied)
   claim forecast.rehearse(applied) == forecast.turnouts(nobody)
 
   prove every rehearsal in 0..rehearsals {
