@@ -13,28 +13,32 @@ import ./plan { PassRate, Plan }
 
 pub const rehearsals = 2000
 const hand_size = 200
+const counts_in_a_hand = hand_size + 1
 const cards = rehearsals * hand_size
 const deals_between_cuts = max_applicants / hand_size
 const deals_after_a_cut = endless / hand_size + 1
 
 pub type Rehearsal = Int where 0 <= it < rehearsals
 
-// `passes_before[n]` is how many of the hand's first n cards say "pass".
-type Hand { passes_before: List<u8> }
-  claim @passes_before.size == hand_size + 1 and @passes_before[0] == 0
-  claim is_running_count(@passes_before)
+// For each hand, how many of its cards say "pass", and how many of its first 0, 1, 2 … do. Those
+// counts are bytes in one list, since a rehearsal spends most of its time fetching them.
+type Hands { passes: List<u8>, counts: List<u8> }
+  claim @counts.size == @passes.size * counts_in_a_hand and are_running_counts(@counts)
+  claim every hand, passes in @passes { passes == @counts[hand * counts_in_a_hand + hand_size] }
 
-spec fn is_running_count(counts: [u8]) -> Bool {
-  every later in 0..counts.size {
-    every earlier in 0..later { 0 <= counts[later] - counts[earlier] <= later - earlier }
+spec fn are_running_counts(counts: [u8]) -> Bool {
+  every at, count in counts {
+    if at % counts_in_a_hand == 0 { count == 0 } else { 0 <= count - counts[at - 1] <= 1 }
   }
 }
 
-fn Hand.passes(self) -> Int { @passes_before[hand_size] }
+fn Hands.passes_among(self, hand: Int, first_cards: Int) -> Int {
+  @counts[hand * counts_in_a_hand + first_cards]
+}
 
 pub type Deck {
   pub readonly pass_rate: PassRate,
-  hands: List<Hand>,
+  hands: Hands,
   // The hand at each deal, and how many passed in all the deals before it.
   deals: List<u16>,
   passes_before_deal: List<i32>,
@@ -42,15 +46,15 @@ pub type Deck {
   cuts: List<i32>,
 }
   claim has_rate(@hands, @pass_rate)
-  claim every hand in @deals { hand < @hands.size }
+  claim every hand in @deals { hand < @hands.passes.size }
   claim @passes_before_deal.size == @deals.size + 1
   claim every deal, hand in @deals {
-    @passes_before_deal[deal + 1] == @passes_before_deal[deal] + @hands[hand].passes()
+    @passes_before_deal[deal + 1] == @passes_before_deal[deal] + @hands.passes[hand]
   }
   claim are_cuts(@cuts, @deals)
 
-spec fn has_rate(hands: [Hand], pass_rate: PassRate) -> Bool {
-  hands.sum(hand => hand.passes()) * 100 == hands.size * hand_size * pass_rate
+spec fn has_rate(hands: Hands, pass_rate: PassRate) -> Bool {
+  hands.passes.sum(it => Int(it)) * 100 == hands.passes.size * hand_size * pass_rate
 }
 
 spec fn are_cuts(cuts: [i32], deals: [u16]) -> Bool {
@@ -71,52 +75,58 @@ pub fn Deck.shuffled(pass_rate: PassRate, seed: Int) -> Deck {
 pub fn Deck.even(pass_rate: PassRate) -> Deck {
   claim result.pass_rate == pass_rate
 
-  passes_before = List.filled_by(hand_size + 1, people => u8((people * pass_rate + 50) / 100))
+  counts = List.filled_by(counts_in_a_hand, people => u8((people * pass_rate + 50) / 100))
   (deals, cuts) = (List.filled(deals_after_a_cut, u16(0)), List.filled(rehearsals, i32(0)))
-  Deck.of(pass_rate, [Hand { passes_before }], deals, cuts)
+  Deck.of(pass_rate, Hands { passes: [counts[hand_size]], counts }, deals, cuts)
 }
 
 fn Deck.of(
   pass_rate: PassRate,
-  take hands: List<Hand>,
+  take hands: Hands,
   take deals: List<u16>,
   take cuts: List<i32>,
 ) -> Deck {
   proved require has_rate(hands, pass_rate) and are_cuts(cuts, deals)
-  proved require every hand in deals { hand < hands.size }
+  proved require every hand in deals { hand < hands.passes.size }
   claim result.pass_rate == pass_rate
 
   var passes_before_deal = List.filled(deals.size + 1, i32(0))
   for deal, hand in deals {
-    passes_before_deal[deal + 1] = passes_before_deal[deal] + i32(hands[hand].passes())
+    passes_before_deal[deal + 1] = passes_before_deal[deal] + hands.passes[hand]
   }
 
   Deck { pass_rate, hands, deals, passes_before_deal, cuts }
 }
 
-fn shuffle_hands(pass_rate: PassRate, seed: u32) -> List<Hand> {
-  claim result.size == rehearsals and has_rate(result, pass_rate)
+fn shuffle_hands(pass_rate: PassRate, seed: u32) -> Hands {
+  claim result.passes.size == rehearsals and has_rate(result, pass_rate)
 
-  var hands = List<Hand>(), passes_left = cards / 100 * pass_rate
+  var counts = List.filled(rehearsals * counts_in_a_hand, u8(0))
+  var passes = List<u8>(), passes_left = cards / 100 * pass_rate
   for hand in 0..rehearsals {
-    invariant hands.sum(it => it.passes()) + passes_left == cards / 100 * pass_rate
+    invariant passes.size == hand and 0 <= passes_left <= cards - hand * hand_size
+    invariant passes.sum(it => Int(it)) + passes_left == cards / 100 * pass_rate
+    invariant are_running_counts(counts[..hand * counts_in_a_hand])
+    invariant every earlier, it in passes { it == counts[earlier * counts_in_a_hand + hand_size] }
 
-    var passes_before = List.filled(hand_size + 1, u8(0)), passes = u8(0)
+    var count = u8(0)
+    counts[hand * counts_in_a_hand] = 0
     for card in 0..hand_size {
-      invariant passes_before.size == hand_size + 1 and passes_before[0] == 0
-      invariant is_running_count(passes_before[..card + 1]) and passes == passes_before[card]
-      invariant 0 <= passes_left - passes <= cards - hand * hand_size - card
+      invariant are_running_counts(counts[..hand * counts_in_a_hand + card + 1])
+      invariant count == counts[hand * counts_in_a_hand + card] and count <= card
+      invariant every earlier, it in passes { it == counts[earlier * counts_in_a_hand + hand_size] }
+      invariant 0 <= passes_left - count <= cards - hand * hand_size - card
 
       cards_left = cards - hand * hand_size - card
-      if draw(seed, cards_left, cards_left) < passes_left - passes { passes += 1 }
-      passes_before[card + 1] = passes
+      if draw(seed, cards_left, cards_left) < passes_left - count { count += 1 }
+      counts[hand * counts_in_a_hand + card + 1] = count
     }
 
-    hands.push(Hand { passes_before })
-    passes_left -= passes
+    passes.push(count)
+    passes_left -= count
   }
 
-  hands
+  Hands { passes, counts }
 }
 
 // In each round, every hand goes to just one rehearsal. So the rehearsals' luck evens out, and they
@@ -162,13 +172,32 @@ pub fn Deck.passes(self, rehearsal: Rehearsal, people: Int) -> Int {
   cut = @cuts[rehearsal]
   deal = cut + people / hand_size
   proof deals_add_up(self, cut, deal)
+  proof cards_add_up(@hands, @deals[deal], 0, people % hand_size)
   in_earlier_deals = Int(@passes_before_deal[deal]) - @passes_before_deal[cut]
-  in_earlier_deals + @hands[@deals[deal]].passes_before[people % hand_size]
+  in_earlier_deals + @hands.passes_among(@deals[deal], people % hand_size)
 }
 
 pub proof fn more_people_never_pass_fewer(deck: Deck, rehearsal: Rehearsal, fewer: Int, more: Int) {
   require 0 <= fewer <= more
   claim deck.passes(rehearsal, fewer) <= deck.passes(rehearsal, more)
+
+  if more >= endless { return }
+  cut = deck.cuts[rehearsal]
+  (earlier, later) = (cut + fewer / hand_size, cut + more / hand_size)
+  if earlier == later {
+    cards_add_up(deck.hands, deck.deals[earlier], fewer % hand_size, more % hand_size)
+  } else {
+    cards_add_up(deck.hands, deck.deals[earlier], fewer % hand_size, hand_size)
+    deals_add_up(deck, earlier + 1, later)
+  }
+}
+
+proof fn cards_add_up(hands: Hands, hand: Int, from: Int, to: Int) {
+  require 0 <= hand < hands.passes.size and 0 <= from <= to <= hand_size
+  claim 0 <= hands.passes_among(hand, to) - hands.passes_among(hand, from) <= to - from
+  decreases to
+
+  if from < to { cards_add_up(hands, hand, from, to - 1) }
 }
 
 proof fn deals_add_up(deck: Deck, from: Int, to: Int) {
@@ -176,7 +205,10 @@ proof fn deals_add_up(deck: Deck, from: Int, to: Int) {
   claim 0 <= deck.passes_before_deal[to] - deck.passes_before_deal[from] <= (to - from) * hand_size
   decreases to
 
-  if from < to { deals_add_up(deck, from, to - 1) }
+  if from < to {
+    deals_add_up(deck, from, to - 1)
+    cards_add_up(deck.hands, deck.deals[to - 1], 0, hand_size)
+  }
 }
 
 // Showing up on the first day takes a card too, so there's one more deck than there are stages.

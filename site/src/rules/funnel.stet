@@ -10,9 +10,11 @@ pub fn on_day(totals: [Int], day: Int) -> Int {
   totals[day] - if day == 0 { 0 } else { totals[day - 1] }
 }
 
-// How many people the stage has seen, given how many have reached it.
-pub fn see(lane: Lane, arrived: [Int]) -> List<Int> {
-  require arrived.size == lane.slots.size
+// How many people the stage has seen, given how many have reached it. This and hand_on run millions
+// of times for a plan, so each writes over the list that it's given.
+pub fn see(lane: Lane, take totals: List<Int>) -> List<Int> {
+  require totals.size == lane.slots.size
+  spec arrived = old totals
   claim result.size == arrived.size
   claim every day, total in result {
     total == min(
@@ -21,42 +23,39 @@ pub fn see(lane: Lane, arrived: [Int]) -> List<Int> {
     )
   }
 
-  var seen = List.filled(arrived.size, 0), total = 0
-  for day, reached in arrived {
-    total = min(lane.waiting + reached, total + lane.slots[day])
-    seen[day] = total
+  var total = 0
+  for day, slots in lane.slots {
+    total = min(lane.waiting + totals[day], total + slots)
+    totals[day] = total
   }
 
-  seen
+  totals
 }
 
 // How many have passed the stage and waited out its delay, given how many it has seen.
-pub fn hand_on(lane: Lane, deck: Deck, rehearsal: Rehearsal, seen: [Int]) -> List<Int> {
-  proved require every total in seen { total >= 0 }
+pub fn hand_on(lane: Lane, deck: Deck, rehearsal: Rehearsal, take totals: List<Int>) -> List<Int> {
+  proved require every total in totals { total >= 0 }
+  spec seen = old totals
   claim result.size == seen.size
   claim every day, total in result {
     total == if day < lane.wait { 0 } else { deck.passes(rehearsal, seen[day - lane.wait]) }
   }
 
   // Looking in the deck is the slow part, and on many days nobody new is seen.
-  var ready = List.filled(seen.size, 0), drawn = 0, passed = 0
-  for day in lane.wait..seen.size {
-    invariant drawn >= 0 and passed == deck.passes(rehearsal, drawn) and ready.size == seen.size
-
-    // The days so far are filled in, and the rest still have nobody.
-    invariant every at, total in ready {
-      total == if lane.wait <= at < day { deck.passes(rehearsal, seen[at - lane.wait]) } else { 0 }
+  var drawn = 0, passed = 0
+  for day in reverse 0..totals.size {
+    invariant drawn >= 0 and passed == deck.passes(rehearsal, drawn) and totals.size == seen.size
+    invariant every at in 0..day { totals[at] == seen[at] }
+    invariant every at in day..totals.size {
+      totals[at] == if at < lane.wait { 0 } else { deck.passes(rehearsal, seen[at - lane.wait]) }
     }
 
-    if seen[day - lane.wait] != drawn {
-      drawn = seen[day - lane.wait]
-      passed = deck.passes(rehearsal, drawn)
-    }
-
-    ready[day] = passed
+    people = if day < lane.wait { 0 } else { totals[day - lane.wait] }
+    if people != drawn { (drawn, passed) = (people, deck.passes(rehearsal, people)) }
+    totals[day] = passed
   }
 
-  ready
+  totals
 }
 
 // How many people show up for work on the start date.
