@@ -104,17 +104,14 @@ fn shuffle_hands(pass_rate: PassRate, seed: u32) -> Hands {
   var counts = List.filled(rehearsals * counts_in_a_hand, u8(0))
   var passes = List<u8>(), passes_left = cards / 100 * pass_rate
   for hand in 0..rehearsals {
-    invariant passes.size == hand and 0 <= passes_left <= cards - hand * hand_size
     invariant passes.sum(it => Int(it)) + passes_left == cards / 100 * pass_rate
     invariant are_running_counts(counts[..hand * counts_in_a_hand])
-    invariant every earlier, it in passes { it == counts[earlier * counts_in_a_hand + hand_size] }
 
     var count = u8(0)
     counts[hand * counts_in_a_hand] = 0
     for card in 0..hand_size {
       invariant are_running_counts(counts[..hand * counts_in_a_hand + card + 1])
       invariant count == counts[hand * counts_in_a_hand + card] and count <= card
-      invariant every earlier, it in passes { it == counts[earlier * counts_in_a_hand + hand_size] }
       invariant 0 <= passes_left - count <= cards - hand * hand_size - card
 
       cards_left = cards - hand * hand_size - card
@@ -188,7 +185,6 @@ pub proof fn more_people_never_pass_fewer(deck: Deck, rehearsal: Rehearsal, fewe
     cards_add_up(deck.hands, deck.deals[earlier], fewer % hand_size, more % hand_size)
   } else {
     cards_add_up(deck.hands, deck.deals[earlier], fewer % hand_size, hand_size)
-    deals_add_up(deck, earlier + 1, later)
   }
 }
 

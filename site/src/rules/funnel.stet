@@ -45,7 +45,11 @@ pub fn hand_on(lane: Lane, deck: Deck, rehearsal: Rehearsal, take totals: List<I
   var drawn = 0, passed = 0
   for day in reverse 0..totals.size {
     invariant drawn >= 0 and passed == deck.passes(rehearsal, drawn) and totals.size == seen.size
+
+    // Going backward leaves the earlier days as they were, until they have been read.
     invariant every at in 0..day { totals[at] == seen[at] }
+
+    // The later days have their answers.
     invariant every at in day..totals.size {
       totals[at] == if at < lane.wait { 0 } else { deck.passes(rehearsal, seen[at - lane.wait]) }
     }
