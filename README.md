@@ -35,44 +35,74 @@ The brief leaves these open, so they're this page's choices.
   what the pass rate allows for.
 - **A wait** comes after its stage, in calendar days. It may end on the start date, but no stage is
   held on that day.
-- **The last day to apply** is for someone who finds no line. There's none if the people who are
-  already in line take every place.
+- **The last day to apply** is for someone who finds no line. There's none if nobody can finish in
+  time, or if the people who are already in line take every place in every rehearsal.
+- **An order that's out of reach** is also rehearsed with no end of applicants. If that reaches the
+  confidence, the page says that it would take over 20,000, and names the strictest stage, or the
+  first day if no-shows lose more. If not, no number is enough. It then names the stage whose limit
+  costs the most workers, or the slowest stage if nobody can finish in time.
 - **The calendar** is a run with average luck, so it usually ends with workers to spare.
 - **Limits** are 500 workers, 8 stages, 120 days and 20,000 applicants. The example takes about a
-  fifth of a second to work out, and the largest plans take two or three seconds.
+  third of a second to work out, and the largest plans take a few seconds.
 
 ## The rules, and how they're checked
 
-These are proved for every plan and every run of luck, of calls that return. The claims are in
-site/src/rules.
+### Proved
+
+These hold for every plan and every run of luck. The claims are in site/src/rules, and reach as far
+as the two functions that the page gets its numbers from, `look_ahead` and `Preview.of`.
 
 | Rule | Where |
 |-|-|
 | Applicants who can't finish by the start date never change how many workers start. There are never more workers than those who applied in time, were in line or were already hired. | model.stet, funnel.stet |
-| A stage's deadline is exactly the last day from which someone who finds no line can finish. No applicants are asked for after the first stage's. | course.stet, intake.stet |
-| Each day, a stage sees a whole number of people from none up to its capacity, and nobody on a day that it's closed. That holds in each rehearsal, and in the calendar's numbers. | course.stet, model.stet, schedule.stet |
-| A faster pace or a larger total never lowers the chance. | forecast.stet |
-| The answer fills the order in at least the chosen share of rehearsals. No slower pace does, and nor do fewer applicants at the same pace. | forecast.stet |
-| An order is called out of reach just when no pace would do, with up to 20,000 applicants. Something is then always named as the holdup. | forecast.stet, outlook.stet |
+| Planning begins today or on the first day of recruiting, whichever is later. Each chance is worked out from the plan's own order, calendar, pass rates and no-shows, and is rounded down. | outlook.stet, preview.stet, forecast.stet |
+| The answer fills the order in at least the chosen share of rehearsals. No slower pace does, and nor do fewer applicants at the same pace. The chance that's shown is that answer's, and its date is the day that its last applicant comes. | outlook.stet, forecast.stet |
+| The applicants a day that the page suggests are never more than the first stage can see. A pace that you try yourself can be, and then they wait in line. | outlook.stet, intake.stet |
+| Each number on the calendar is the one from a single run of the funnel. On each date, a stage sees a whole number of people from none up to its capacity, and nobody if it's closed. That holds in each rehearsal too. No applicants are asked for on a closed day, or when it's too late. | preview.stet, schedule.stet, model.stet |
+| Someone who applies on the last day and finds no line can finish, and nobody who applies later can. The answer never needs applicants after that day. | outlook.stet, course.stet |
+| If there's no last day, no applicants would add a worker in any rehearsal. There always is one if someone can finish and nobody is in line. | last_day.stet |
+| A faster pace or a larger total never lowers the chance, and no applicants on any days beat the chance with no end of them. | forecast.stet |
+| An order is called out of reach just when no pace would do, with up to 20,000 applicants. Something is then always named as the holdup. | outlook.stet |
+| Its reason is "over 20,000 applicants" just when endless applicants would reach the confidence, and what's named then passes the fewest. That's never the reason if a stage's places, with the people already past it, are fewer than the order. | holdup.stet, places.stet |
+| A stage that's called full has a limit, and never sees more people in time than the number that's given. A stage is called too slow only when nobody who applies can finish. | holdup.stet, places.stet |
+| A fix changes only what its button says. | remedies.stet |
 
-These are only tested.
+The proofs stop at these points.
+
+- They're about calls that return. They don't rule out a panic, or say how long a call takes.
+- They're about the rehearsals. Each deck of luck is proved to hold exactly its pass rate, but not
+  to be well shuffled or evenly dealt.
+- "No end of applicants" is a crowd of 128,872, which stays whole until it meets a stage that has a
+  limit. No such stage can see that many in 120 days.
+- The claims and the code share `Plan.is_open`, which says whether a stage is open on a date.
+- No claim covers a view, or how state.stet passes the plan and today's date to the rules.
+
+### Checked on every call
+
+Each fix is rehearsed before it's offered, and is dropped unless it brings the order within reach.
+That the check is never skipped is proved.
+
+### Only tested
 
 - **That the rehearsals are close to the true odds.** Tests compare them with the binomial formula,
-  and with a sum over every case of a small funnel that has a line. They also compare the funnel with
-  a plain model that follows one person at a time.
-- **That the right stage is named.** It's the one whose limit costs the most workers. If nobody can
-  finish in time it's the slowest. If 20,000 applicants are too few it's the strictest, or else the
-  first day's no-shows.
-- **That the fixes work.** Each is also rehearsed every time, before it's offered.
-- **Which dates are closed,** and that the answer's pace is within the first stage's capacity.
-- **All that's drawn or written:** the headline and its dates, the calendar, the ribbons, the charts,
-  the table and the spreadsheet. So are saving, links and Undo.
+  up to nearly 20,000 applicants. Of 100 random orders, at least 95 have to be within two points,
+  and all within three. Plans with lines are compared with a sum over every case of a small funnel,
+  and with a simulation in which each person tosses a coin.
+- **Which stage is the fullest or the slowest,** and that its places or days aren't overstated.
+  Generated plans are compared with a model that follows one person at a time, and 200 plans of a
+  real size with a model of average luck.
+- **That a fix is found** when there is one, and that it's the smallest of its kind.
+- **Which dates are closed,** and that the calendar's run has average luck.
+- **All that's drawn or written:** the headline's words, the calendar, the ribbons, the charts, the
+  table and the spreadsheet. So are saving, links and Undo.
 
 ## The code
 
 site/src/rules has no vars or views. `plan` is what's entered, `course` lays it on the calendar,
-`deck` is the luck, and `funnel` moves people through. `forecast` solves, and `outlook` gathers the
-answer, which state.stet works out in a worker. site/src/views draws it.
+`deck` is the luck, and `funnel` moves people through. `forecast` solves, `last_day` and `holdup`
+say when and why applicants stop helping, and `outlook` gathers the answer, which state.stet works
+out in a worker. site/src/views draws it. `model`, `places` and proofs/ are only for the proofs, and
+plain.tests has the slow models that tests compare with.
 
 The page uses Stet's look, icons, data_table, sortable, undo, tabs, menus, dialog, toasts, tooltips
 and shortcuts. It leaves out these:
