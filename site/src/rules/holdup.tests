@@ -28,6 +28,16 @@ test "when two tight stages hide each other, a roomy one isn't blamed" {
   expect holdup_of([roomy, tight, Stage { ..tight, id: 3 }]) == :full(1, 14)
 }
 
+test "nor is it blamed because bad luck there now and then leaves a place empty" {
+  // The first stage passes about 77, and each of the others has 35 places. With an order for 30,
+  // it's those places and the no-shows that keep the chance from 100%.
+  roomy = Stage { ..daily_stage(1), capacity: 20, pass_rate: 55 }
+  tight = Stage { ..daily_stage(2), capacity: 5 }
+  stages: List<Stage> = [roomy, tight, Stage { ..tight, id: 3 }]
+  plan = Plan { ..week_plan(stages), workers: each(50, 30), no_show_rate: 10, confidence: 80 }
+  expect find_holdup(plan, january(4), shuffled_decks(plan)) == :full(1, 35)
+}
+
 test "when time is too short, a stage's closed days count along with its wait" {
   // The first applicant reaches the second stage on Thursday, and it doesn't open until Tuesday.
   weekly = Stage { ..daily_stage(2), wait: 1, weekdays: [:tuesday] }
