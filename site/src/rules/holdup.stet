@@ -48,12 +48,27 @@ pub fn Holdup.name(self, plan: Plan) -> Text {
   }
 }
 
+// Whether a stage's limit would keep the order out of reach even if no other stage had one.
+spec fn is_a_wall(plan: Plan, first_date: Date, decks: [Deck], stage: Size) -> Bool {
+  Forecast.of(plan.with_only_limit(stage), first_date, decks).ceiling() < plan.confidence
+}
+
+// If there's a stage without whose raising nothing could work, then this is such a stage.
+pub spec fn is_worth_raising(plan: Plan, first_date: Date, decks: [Deck], stage: Size) -> Bool {
+  stage < plan.stages.size and every other, it in plan.stages {
+    if it.capacity is not none and is_a_wall(plan, first_date, decks, other) {
+      is_a_wall(plan, first_date, decks, stage)
+    }
+  }
+}
+
 // There's none if the order is within reach, and enough applicants would make it all but certain.
 pub fn find_holdup(plan: Plan, first_date: Date, decks: [Deck]) -> Holdup? {
   require first_date <= plan.start_date and decks.size == plan.stages.size + 1
   spec odds = Forecast.of(plan, first_date, decks)
   claim (result is none) == (odds.is_reachable() and odds.ceiling() == 100)
   claim if result is some(holdup) { holdup.is_true_of(plan, odds) }
+  claim if result is some(:full(stage, _)) { is_worth_raising(plan, first_date, decks, stage) }
 
   // Nobody is sent looking for more applicants when a stage has too few places for the order.
   claim if result is some(holdup) and holdup.asks_for_more_applicants() {
@@ -103,17 +118,13 @@ fn slowest_stage(plan: Plan, first_date: Date) -> Holdup {
 pub fn fullest_stage(plan: Plan, first_date: Date, decks: [Deck]) -> Size? {
   claim (result is none) == every stage in plan.stages { stage.capacity is none }
   claim if result is some(at) {
-    at < plan.stages.size and plan.stages[at].capacity is not none
+    is_worth_raising(plan, first_date, decks, at) and plan.stages[at].capacity is not none
   }
 
   limited = plan.positions().filter(at => plan.stages[at].capacity is not none)
   limited.min_by(at => {
     lifted = Forecast.of(plan.with_capacity(at, none), first_date, decks)
-    alone = Forecast.of(
-      plan.without_limits().with_capacity(at, plan.stages[at].capacity),
-      first_date,
-      decks,
-    )
+    alone = Forecast.of(plan.with_only_limit(at), first_date, decks)
     (lifted.shortfall(lifted.endless_turnouts()), alone.endless_turnouts().sum())
   })
 }

@@ -1,3 +1,4 @@
+import random
 import time
 import ./course { date_on }
 import ./deck { even_decks, shuffled_decks }
@@ -97,10 +98,6 @@ fn limited_stages(plan: Plan) -> List<Size> {
   plan.positions().filter(at => plan.stages[at].capacity is not none)
 }
 
-fn with_only_limit(plan: Plan, at: Size) -> Plan {
-  plan.without_limits().with_capacity(at, plan.stages[at].capacity)
-}
-
 // How long each stage keeps someone who applies on the first day and finds no line.
 fn days_at_each_stage(plan: Plan) -> List<Int> {
   var date = january(4)
@@ -131,12 +128,12 @@ test "with no luck involved, the holdup is the one found by following each perso
     :full(stage, places) => {
       costliest = limited_stages(plan).min_by(at => {
         lifted = min(most_workers(plan.with_capacity(at, none)), plan.workers)
-        (-lifted, most_workers(with_only_limit(plan, at)))
+        (-lifted, most_workers(plan.with_only_limit(at)))
       })
 
       expect can_finish and stage == costliest
       if plan.stages.all(it => it.waiting == 0) {
-        expect places == most_workers(with_only_limit(plan, stage)) - plan.hired
+        expect places == most_workers(plan.with_only_limit(stage)) - plan.hired
       }
     }
     :too_strict(_) | :too_few_show_up => panic("300 applicants would do, if any number would")
@@ -174,4 +171,26 @@ test "on plans of a real size, the stage and the reason agree with average luck"
       expect plan.stages.all(other => other.pass_rate > 100 - plan.no_show_rate)
     }
   }
+}
+
+// One team often runs several stages, which then have the same capacity.
+fn plan_with_equal_limits(seed: Int) -> Plan {
+  var rng = random.new(seed)
+  tight = rng.between(3, 8)
+  stages = List.filled_by(rng.between(3, 5), id => if rng.chance(0.6) {
+    Stage { ..daily_stage(id), capacity: tight }
+  } else {
+    Stage { ..daily_stage(id), capacity: tight * 4, pass_rate: rng.between(40, 100) }
+  })
+
+  Plan { ..week_plan(stages), workers: rng.between(3 * tight, 9 * tight), no_show_rate: 10 }
+}
+
+test "a stage with room to spare is never named while another has too little" {
+  set_time_limit(2m)
+  plan = plan_with_equal_limits(each(0..100))
+  some(:full(stage, _)) = find_holdup(plan, january(4), shuffled_decks(plan)) else return
+  alone = plan.positions().map(at => most_workers_on_average(plan.with_only_limit(at)))
+  order = F64(plan.workers)
+  expect alone[stage] < order + 2.0 * luck(order) or alone.all(most => most > order + luck(order))
 }

@@ -7,7 +7,7 @@ import ./forecast {
   the_least_pace_is_within_capacity, the_least_total_all_apply,
 }
 import ./funnel { on_day }
-import ./holdup { Holdup, find_holdup }
+import ./holdup { Holdup, find_holdup, is_worth_raising }
 import ./intake { Applicants, Intake, flood, nobody, steady }
 import ./last_day { has_no_place_left, last_day_to_apply }
 import ./plan { Plan }
@@ -80,6 +80,10 @@ fn Outlook.of(plan: Plan, first_date: Date) -> Outlook {
   claim (result.answer is :out_of_reach(_)) == (result.best_chance < plan.confidence)
   claim (result.holdup is none) == (result.answer is :within_reach(_) and result.ceiling == 100)
   claim if result.holdup is some(holdup) { holdup.is_true_of(plan, odds) }
+  claim if result.holdup is some(:full(stage, _)) {
+    is_worth_raising(plan, first_date, odds.decks, stage)
+  }
+
   claim if result.answer is :out_of_reach(remedies) {
     every remedy in remedies {
       remedy.changes_only_what_it_says(plan)

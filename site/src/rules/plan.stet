@@ -84,6 +84,10 @@ pub fn Plan.without_limits(self) -> Plan {
   Plan { ..self, stages: @stages.map(stage => Stage { ..stage, capacity: none }) }
 }
 
+pub fn Plan.with_only_limit(self, at: Size) -> Plan {
+  @without_limits().with_capacity(at, @stages[at].capacity)
+}
+
 // A stage whose name was left blank goes by its position.
 pub fn Plan.stage_name(self, at: Size) -> Text {
   name = @stages[at].name.trim()
