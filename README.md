@@ -40,7 +40,9 @@ The brief leaves these open, so they're this page's choices.
 - **An order that's out of reach** is also rehearsed with no end of applicants. If that reaches the
   confidence, the page says that it would take over 20,000, and names the strictest stage, or the
   first day if no-shows lose more. If not, no number is enough. It then names the stage whose limit
-  costs the most workers, or the slowest stage if nobody can finish in time.
+  costs the most workers, or the slowest stage if nobody can finish in time. A limit's cost is what
+  lifting it would gain, plus what it would lose as the only limit. One that keeps the order out of
+  reach by itself always comes first.
 - **The calendar** is a run with average luck, so it usually ends with workers to spare.
 - **Limits** are 500 workers, 8 stages, 120 days and 20,000 applicants. The example takes about a
   third of a second to work out, and the largest plans take a few seconds.
@@ -65,6 +67,7 @@ as the two functions that the page gets its numbers from, `look_ahead` and `Prev
 | An order is called out of reach just when no pace would do, with up to 20,000 applicants. Something is then always named as the holdup. | outlook.stet |
 | Its reason is "over 20,000 applicants" just when endless applicants would reach the confidence, and what's named then passes the fewest. That's never the reason if a stage's places, with the people already past it, are fewer than the order. | holdup.stet, places.stet |
 | A stage that's called full has a limit, and never sees more people in time than the number that's given. A stage is called too slow only when nobody who applies can finish. | holdup.stet, places.stet |
+| If any stage's limit keeps the order out of reach by itself, so does the limit of the stage that's called full. | outlook.stet, holdup.stet |
 | A fix changes only what its button says. | remedies.stet |
 
 The proofs stop at these points.

@@ -1,7 +1,7 @@
 // Finds the stage to name when more applicants can't help.
 import time { Date }
 import ./deck { Deck }
-import ./forecast { Forecast }
+import ./forecast { Forecast, percent }
 import ./places { people_past, the_ceiling_is_set_by_time_and_places }
 import ./plan { Plan }
 
@@ -113,8 +113,8 @@ fn slowest_stage(plan: Plan, first_date: Date) -> Holdup {
 }
 
 // The stage whose limit costs the most workers, with no end of applicants. Two tight stages can
-// hide each other, so that lifting either one gains nothing. Then it's the one that lets the fewest
-// through by itself.
+// hide each other, so that lifting either one gains nothing. So a limit's cost is what lifting it
+// gains, plus what it would lose as the only limit. A wall comes before any stage that isn't one.
 pub fn fullest_stage(plan: Plan, first_date: Date, decks: [Deck]) -> Size? {
   claim (result is none) == every stage in plan.stages { stage.capacity is none }
   claim if result is some(at) {
@@ -125,6 +125,11 @@ pub fn fullest_stage(plan: Plan, first_date: Date, decks: [Deck]) -> Size? {
   limited.min_by(at => {
     lifted = Forecast.of(plan.with_capacity(at, none), first_date, decks)
     alone = Forecast.of(plan.with_only_limit(at), first_date, decks)
-    (lifted.shortfall(lifted.endless_turnouts()), alone.endless_turnouts().sum())
+    turnouts_alone = alone.endless_turnouts()
+    (
+      percent(alone.count_filled(turnouts_alone)) >= plan.confidence,
+      lifted.shortfall(lifted.endless_turnouts()) - alone.shortfall(turnouts_alone),
+      turnouts_alone.sum(),
+    )
   })
 }

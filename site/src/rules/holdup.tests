@@ -128,7 +128,8 @@ test "with no luck involved, the holdup is the one found by following each perso
     :full(stage, places) => {
       costliest = limited_stages(plan).min_by(at => {
         lifted = min(most_workers(plan.with_capacity(at, none)), plan.workers)
-        (-lifted, most_workers(plan.with_only_limit(at)))
+        alone = most_workers(plan.with_only_limit(at))
+        (alone >= plan.workers, min(alone, plan.workers) - lifted, alone)
       })
 
       expect can_finish and stage == costliest
