@@ -39,6 +39,17 @@ test "nor is it blamed because bad luck there now and then leaves a place empty"
   expect find_holdup(plan, january(4), shuffled_decks(plan)) == :full(1, 35)
 }
 
+test "one person in line doesn't give a stage places on days when nobody else can reach it" {
+  // Applicants reach the second stage on Saturday, which leaves two days at 5 a day.
+  waiting = each(0, 1)
+  stages: List<Stage> = [
+    Stage { ..daily_stage(1), wait: 5 },
+    Stage { ..daily_stage(2), capacity: 5, waiting },
+  ]
+
+  expect holdup_of(stages, workers: 20) == :full(1, 10 + waiting)
+}
+
 test "when time is too short, a stage's closed days count along with its wait" {
   // The first applicant reaches the second stage on Thursday, and it doesn't open until Tuesday.
   weekly = Stage { ..daily_stage(2), wait: 1, weekdays: [:tuesday] }
