@@ -109,6 +109,15 @@ fn limited_stages(plan: Plan) -> List<Size> {
   plan.positions().filter(at => plan.stages[at].capacity is not none)
 }
 
+// The workers who'd pass through a stage if it had the only limit, leaving out those already past
+// it.
+fn most_through(plan: Plan, stage: Size) -> Int {
+  var alone = Plan { ..plan.with_only_limit(stage), hired: 0 }
+  for later in stage + 1..plan.stages.size { alone.stages[later].waiting = 0 }
+
+  most_workers(alone)
+}
+
 // How long each stage keeps someone who applies on the first day and finds no line.
 fn days_at_each_stage(plan: Plan) -> List<Int> {
   var date = january(4)
@@ -144,9 +153,7 @@ test "with no luck involved, the holdup is the one found by following each perso
       })
 
       expect can_finish and stage == costliest
-      if plan.stages.all(it => it.waiting == 0) {
-        expect places == most_workers(plan.with_only_limit(stage)) - plan.hired
-      }
+      expect places == most_through(plan, stage)
     }
     :too_strict(_) | :too_few_show_up => panic("300 applicants would do, if any number would")
   }
