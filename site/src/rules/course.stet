@@ -90,39 +90,41 @@ pub fn Course.deadline(self, stage: Size) -> Int {
   day
 }
 
-// Whether anyone can have reached `stage` by `day`, either by applying or from a line.
-pub spec fn Course.can_reach(self, stage: Int, day: Int) -> Bool {
-  require 0 <= stage < @lanes.size and day <= @start_day
-  decreases (stage, max(day + 1, 0))
-
-  if day < 0 { return false }
-  if stage == 0 or @lanes[stage].waiting > 0 { return true }
-  seen_on = day - @lanes[stage - 1].wait
-  (seen_on >= 0 and @lanes[stage - 1].slots[seen_on] > 0 and @can_reach(stage - 1, seen_on))
-    or @can_reach(stage, day - 1)
-}
-
-// The first day on which anyone can reach `stage`, or the day after the start date if nobody can.
-pub fn Course.first_day(self, stage: Size) -> Int {
-  require stage < @lanes.size
-  claim 0 <= result <= @start_day + 1
-  claim every day in 0..=@start_day { @can_reach(stage, day) == (day >= result) }
-  decreases stage
-
-  if stage == 0 or @lanes[stage].waiting > 0 { return 0 }
-  before = @lanes[stage - 1]
-  var day = @first_day(stage - 1)
-  while day <= @start_day and before.slots[day] == 0 { day += 1 }
-
-  min(day + before.wait, @start_day + 1)
-}
-
-// The most people that a stage can see, from the first day that anyone can reach it to its
-// deadline.
+// The most people that a stage can see by its deadline, if the stages before it had no limit and
+// passed everyone.
 pub fn Course.places_in_time(self, stage: Size) -> Int {
   require stage < @lanes.size
 
-  (first_day, last_day) = (@first_day(stage), @deadline(stage))
-  if first_day > last_day { return 0 }
-  @lanes[stage].slots[first_day..last_day + 1].sum(slots => Int(slots))
+  @places_by(stage, @deadline(stage))
+}
+
+pub fn Course.places_by(self, stage: Size, day: Int) -> Int {
+  require stage < @lanes.size and day <= @start_day
+  decreases max(day + 1, 0)
+
+  if day < 0 { return 0 }
+  min(@most_to_reach(stage, day), @places_by(stage, day - 1) + @lanes[stage].slots[day])
+}
+
+// The most people who can have reached a stage by `day`. Until applicants can get there, it's only
+// those who were in line for it or for an earlier one.
+pub fn Course.most_to_reach(self, stage: Size, day: Int) -> Int {
+  require stage < @lanes.size and day <= @start_day
+  decreases (stage, 0)
+
+  if stage == 0 { return @lanes[0].waiting + endless }
+  @lanes[stage].waiting + @most_to_leave(stage - 1, day - @lanes[stage - 1].wait)
+}
+
+// With no limit, a stage clears its whole line on each day that it's open.
+pub fn Course.most_to_leave(self, stage: Size, day: Int) -> Int {
+  require stage < @lanes.size and day <= @start_day
+  decreases (stage, max(day + 2, 1))
+
+  if day < 0 { return 0 }
+  if @lanes[stage].slots[day] > 0 {
+    @most_to_reach(stage, day)
+  } else {
+    @most_to_leave(stage, day - 1)
+  }
 }

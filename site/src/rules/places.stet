@@ -66,38 +66,32 @@ pub proof fn the_ceiling_is_set_by_time_and_places(forecast: Forecast) {
 
 proof fn seen_within_slots(run: Run, stage: Size, day: Int) {
   require run.is_whole() and stage < run.course.lanes.size and -1 <= day <= run.course.start_day
-
-  spec first_day = run.course.first_day(stage)
-  claim run.seen(stage, day)
-    <= if day < first_day {
-      0
-    } else {
-      run.course.lanes[stage].slots[first_day..day + 1].sum(slots => Int(slots))
-    }
-
+  claim run.seen(stage, day) <= run.course.places_by(stage, day)
   decreases day + 1
 
   if day < 0 { return }
-  if day < first_day {
-    nobody_arrives_early(run, stage, day)
-  } else {
-    seen_within_slots(run, stage, day - 1)
-  }
+  seen_within_slots(run, stage, day - 1)
+  nobody_arrives_early(run, stage, day)
 }
 
-proof fn nobody_arrives_early(run: Run, stage: Int, day: Int) {
-  require run.is_whole() and 0 <= stage < run.course.lanes.size and 0 <= day <= run.course.start_day
-  require not run.course.can_reach(stage, day)
-  claim run.arrived(stage, day) == 0 and run.seen(stage, day) == 0
-  decreases (stage, day)
+proof fn nobody_arrives_early(run: Run, stage: Size, day: Int) {
+  require run.is_whole() and stage < run.course.lanes.size and 0 <= day <= run.course.start_day
+  claim run.course.lanes[stage].waiting + run.arrived(stage, day) <= run.course.most_to_reach(stage, day)
+  decreases (stage, 0)
 
-  seen_on = day - run.course.lanes[stage - 1].wait
-  if day > 0 { nobody_arrives_early(run, stage, day - 1) }
-  if seen_on >= 0 {
-    capacity_is_respected(run, stage - 1, seen_on)
-    if run.course.lanes[stage - 1].slots[seen_on] > 0 {
-      nobody_arrives_early(run, stage - 1, seen_on)
-    }
+  if stage > 0 { nobody_leaves_early(run, stage - 1, max(day - run.course.lanes[stage - 1].wait, -1)) }
+}
+
+proof fn nobody_leaves_early(run: Run, stage: Size, day: Int) {
+  require run.is_whole() and stage < run.course.lanes.size and -1 <= day <= run.course.start_day
+  claim run.seen(stage, day) <= run.course.most_to_leave(stage, day)
+  decreases (stage, day + 2)
+
+  if day < 0 { return }
+  if run.course.lanes[stage].slots[day] > 0 {
+    nobody_arrives_early(run, stage, day)
+  } else {
+    nobody_leaves_early(run, stage, day - 1)
   }
 }
 
