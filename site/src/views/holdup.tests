@@ -28,6 +28,22 @@ test "each remedy does what it says, and brings the order within reach" {
   expect tab.count(css(".remedies")) == 0
 }
 
+test "a stage that would have to see over 999 a day is offered no limit" {
+  // It takes about 4,000 calls in three days to find 35 people, and 12 interviews a day to see
+  // them.
+  var plan = Plan { ..sure_plan(), workers: 35 }
+  (plan.stages[0].pass_rate, plan.stages[0].capacity) = (1, 500)
+  (interviews, remedy) = each(
+    (20, "Lift the limit on Call"),
+    (5, "Raise Interview to 12 a day, and lift the limit on Call"),
+  )
+  plan.stages[1].capacity = interviews
+  tab = open_plan(plan)
+  expect tab.texts(css(".remedies button"))[0] == remedy
+  click(tab, remedy)
+  expect tab.value("Call: per day") == "" and headline(tab).starts_with("You need")
+}
+
 test "a remedy for an earlier plan doesn't undo what was just typed" {
   tab = open_plan(big_order())
   tab.type("Already hired", "1")
