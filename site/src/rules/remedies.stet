@@ -36,6 +36,11 @@ pub fn find_remedies(plan: Plan, first_date: Date, decks: [Deck]) -> List<Remedy
   claim every remedy in result { remedy.changes_only_what_it_says(plan) }
   claim every remedy in result { Forecast.of(remedy.plan, first_date, decks).is_reachable() }
 
+  // If it's only the limits that are in the way, the page says how to raise them.
+  claim if works(plan.without_limits(), first_date, decks) {
+    any remedy in result { remedy.kind == :more_capacity }
+  }
+
   RemedyKind.all.filter_map(kind => {
     changed = try match kind {
       :more_capacity => with_more_capacity(plan, first_date, decks)
@@ -55,6 +60,8 @@ fn works(plan: Plan, first_date: Date, decks: [Deck]) -> Bool {
 // as far as it will go.
 fn with_more_capacity(plan: Plan, first_date: Date, decks: [Deck]) -> Plan? {
   claim if result is some(changed) { only_raises_capacities(plan, changed) }
+  claim (result is none) == not works(plan.without_limits(), first_date, decks)
+  claim if result is some(changed) { works(changed, first_date, decks) }
 
   if not works(plan.without_limits(), first_date, decks) { return none }
 

@@ -1,6 +1,7 @@
+import ./course { date_on }
 import ./deck { shuffled_decks }
 import ./plan { Stage }
-import ./samples { daily_stage, january, week_plan }
+import ./samples { daily_stage, january, large_plan, week_plan }
 
 fn remedies_for(plan: Plan) -> List<Remedy> {
   find_remedies(plan, january(4), shuffled_decks(plan))
@@ -27,4 +28,42 @@ test "when nobody can finish, only a later start helps, and it isn't at the week
   remedies = remedies_for(week_plan([Stage { ..daily_stage(1), wait: 12 }]))
   expect remedies.map(remedy => (remedy.kind, remedy.plan.start_date))
     == [(:later_start, january(18))]
+}
+
+// The furthest that each kind of remedy can go. Day 120 is a Tuesday.
+fn largest_change(plan: Plan, kind: RemedyKind) -> Plan {
+  match kind {
+    :more_capacity => plan.without_limits()
+    :later_start => Plan { ..plan, start_date: date_on(january(4), max_days) }
+    :smaller_order => Plan { ..plan, workers: 1 }
+  }
+}
+
+// Each way of going one step less far than a remedy does.
+fn smaller_changes(plan: Plan, remedy: Remedy) -> List<Plan> {
+  changed = remedy.plan
+  match remedy.kind {
+    :more_capacity => plan.positions()
+      .filter(at => changed.stages[at].capacity != plan.stages[at].capacity)
+      .map(at => changed.with_capacity(at, (changed.stages[at].capacity else max_capacity + 1) - 1))
+    :later_start => {
+      days_back = if weekday_of(changed.start_date) == :monday { 3 } else { 1 }
+      [Plan { ..changed, start_date: date_on(changed.start_date, -days_back) }]
+    }
+    :smaller_order => [Plan { ..changed, workers: changed.workers + 1 }]
+  }
+}
+
+test "on plans of a real size, each kind is offered if it can work, and goes no further than it must" {
+  set_time_limit(3m)
+  plan = large_plan(each(0..60))
+  decks = shuffled_decks(plan)
+  if works(plan, january(4), decks) { return }
+
+  remedies = find_remedies(plan, january(4), decks)
+  expect remedies.map(remedy => remedy.kind)
+    == RemedyKind.all.filter(kind => works(largest_change(plan, kind), january(4), decks))
+  for remedy in remedies {
+    expect smaller_changes(plan, remedy).all(smaller => not works(smaller, january(4), decks))
+  }
 }
