@@ -68,7 +68,8 @@ as the two functions that the page gets its numbers from, `look_ahead` and `Prev
 | Its reason is "over 20,000 applicants" just when endless applicants would reach the confidence, and what's named then passes the fewest. That's never the reason if a stage's places, with the people already past it, are fewer than the order. | holdup.stet, places.stet |
 | A stage that's called full has a limit, and never sees more people in time than the number that's given. A stage is called too slow only when nobody who applies can finish. | holdup.stet, places.stet |
 | If any stage's limit keeps the order out of reach by itself, so does the limit of the stage that's called full. | outlook.stet, holdup.stet |
-| A fix changes only what its button says. | remedies.stet |
+| A fix changes one kind of thing and nothing else: it raises or lifts limits, puts off the start, or cuts the order. | outlook.stet, remedies.stet |
+| If the order would be within reach with no limits, a fix to the capacities is offered. | outlook.stet, remedies.stet |
 
 The proofs stop at these points.
 
@@ -94,7 +95,8 @@ That the check is never skipped is proved.
 - **Which stage is the fullest or the slowest,** and that its places or days aren't overstated.
   Generated plans are compared with a model that follows one person at a time, and 200 plans of a
   real size with a model of average luck.
-- **That a fix is found** when there is one, and that it's the smallest of its kind.
+- **That a later start or a smaller order is found** when there is one, that no fix would work if it
+  went one step less far, and that its button says all that it changes.
 - **Which dates are closed,** and that the calendar's run has average luck.
 - **All that's drawn or written:** the headline's words, the calendar, the ribbons, the charts, the
   table and the spreadsheet. So are saving, links and Undo.

@@ -91,6 +91,11 @@ fn Outlook.of(plan: Plan, first_date: Date) -> Outlook {
     }
   }
 
+  claim if result.answer is :out_of_reach(remedies)
+      and Forecast.of(plan.without_limits(), first_date, odds.decks).is_reachable() {
+    any remedy in remedies { remedy.kind == :more_capacity }
+  }
+
   // Someone who applies on the last day can finish, and nobody who applies later can.
   claim (result.last_date is none) == has_no_place_left(odds)
   claim if result.last_date is some(last) {

@@ -76,10 +76,13 @@ proof fn seen_within_slots(run: Run, stage: Size, day: Int) {
 
 proof fn nobody_arrives_early(run: Run, stage: Size, day: Int) {
   require run.is_whole() and stage < run.course.lanes.size and 0 <= day <= run.course.start_day
-  claim run.course.lanes[stage].waiting + run.arrived(stage, day) <= run.course.most_to_reach(stage, day)
+  claim run.course.lanes[stage].waiting + run.arrived(stage, day)
+    <= run.course.most_to_reach(stage, day)
   decreases (stage, 0)
 
-  if stage > 0 { nobody_leaves_early(run, stage - 1, max(day - run.course.lanes[stage - 1].wait, -1)) }
+  if stage > 0 {
+    nobody_leaves_early(run, stage - 1, max(day - run.course.lanes[stage - 1].wait, -1))
+  }
 }
 
 proof fn nobody_leaves_early(run: Run, stage: Size, day: Int) {

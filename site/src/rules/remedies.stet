@@ -57,7 +57,7 @@ fn works(plan: Plan, first_date: Date, decks: [Deck]) -> Bool {
 }
 
 // Lifts the tightest limits until the order is within reach, and then brings each of them back down
-// as far as it will go.
+// as far as it will go. One stays lifted if even the largest capacity is too small.
 fn with_more_capacity(plan: Plan, first_date: Date, decks: [Deck]) -> Plan? {
   claim if result is some(changed) { only_raises_capacities(plan, changed) }
   claim (result is none) == not works(plan.without_limits(), first_date, decks)
@@ -67,17 +67,17 @@ fn with_more_capacity(plan: Plan, first_date: Date, decks: [Deck]) -> Plan? {
 
   var changed = plan, lifted = List<Size>()
   while not works(changed, first_date, decks) {
-    stage = try fullest_stage(changed, first_date, decks)
+    stage = fullest_stage(changed, first_date, decks) else panic("it works with no limits")
     changed = changed.with_capacity(stage, none)
     lifted.push(stage)
   }
 
   for stage in lifted.reversed() {
-    now = try plan.stages[stage].capacity
-    extra = try least(
+    now = plan.stages[stage].capacity else panic("only a limit is lifted")
+    extra = least(
       max_capacity - now,
       extra => works(changed.with_capacity(stage, now + extra), first_date, decks),
-    )
+    ) else continue
     changed = changed.with_capacity(stage, now + extra)
   }
 

@@ -40,19 +40,23 @@ fn explain(outlook: Outlook, holdup: Holdup) -> Text {
 
 fn describe(plan: Plan, remedy: Remedy) -> Text {
   match remedy.kind {
-    :more_capacity => "Raise {locale.list(raised_stages(plan, remedy.plan))} a day"
+    :more_capacity => describe_capacities(plan, remedy.plan)
     :later_start => "Start on {words.short_date(remedy.plan.start_date)}"
     :smaller_order => "Promise {words.workers(remedy.plan.workers)}"
   }
 }
 
-fn raised_stages(before: Plan, after: Plan) -> List<Text> {
-  before.positions().filter_map(at => {
-    capacity = try after.stages[at].capacity
-    if before.stages[at].capacity == capacity {
-      none
-    } else {
-      "{before.stage_name(at)} to {capacity}"
+fn describe_capacities(before: Plan, after: Plan) -> Text {
+  var raised = List<Text>(), lifted = List<Text>()
+  for at, stage in after.stages {
+    if stage.capacity == before.stages[at].capacity { continue }
+    match stage.capacity {
+      some(capacity) => raised.push("{after.stage_name(at)} to {capacity}")
+      none => lifted.push(after.stage_name(at))
     }
-  })
+  }
+
+  if raised.is_empty() { return "Lift the limit on {locale.list(lifted)}" }
+  raise = "Raise {locale.list(raised)} a day"
+  if lifted.is_empty() { raise } else { "{raise}, and lift the limit on {locale.list(lifted)}" }
 }
