@@ -89,6 +89,14 @@ test "the page fits a phone, where the answer stays in sight of the fields" {
   expect not tab.overflows_horizontally(css("html"))
 }
 
+test "a remedy that raises several stages fits a phone" {
+  tab = open_example()
+  tab.resize(360, 740)
+  enter(tab, "Workers promised", "100")
+  expect tab.texts(css(".remedies button"))[0].contains(", and Orientation to ")
+  expect not tab.overflows_horizontally(css("html"))
+}
+
 test "random clicks and typing never break the page" {
   set_time_limit(5m)
   tab = open_plan(sure_plan())
