@@ -2,7 +2,7 @@ import test_tabs { css, wait }
 import ./page_helpers {
   enter, figures, headline, march, open_example, open_plan, settle, sure_plan,
 }
-import ./rules/plan { Plan }
+import ./rules/plan { Plan, Stage, max_stages }
 
 with test_tabs
 
@@ -95,6 +95,21 @@ test "a remedy that raises several stages fits a phone" {
   enter(tab, "Workers promised", "100")
   expect tab.texts(css(".remedies button"))[0].contains(", and Orientation to ")
   expect not tab.overflows_horizontally(css("html"))
+}
+
+test "the most stages, with the longest names, fit a phone and a laptop" {
+  set_time_limit(3m)
+  name = each("Background and right-to-work check, no. ", "W".repeat(40))
+  stages = List.filled_by(max_stages, id => Stage { id, name, pass_rate: 99, wait: 0, capacity: 1 })
+  tab = open_plan(Plan { ..sure_plan(), stages })
+  expect tab.count(css(".remedies button")) == 3
+  for layout in ["Calendar", "Table"] {
+    tab.click(layout)
+    for width in [360, 1024] {
+      tab.resize(width, 740)
+      expect not tab.overflows_horizontally(css("html"))
+    }
+  }
 }
 
 test "random clicks and typing never break the page" {
