@@ -11,12 +11,14 @@ h2 :global(svg) { flex: none; color: var(--full) }
 .remedies span { font-weight: 600 }
 
 .remedies button {
+  max-width: 100%;
   height: auto;
   border: 1px solid var(--full);
   background: var(--paper);
   font-weight: 600;
   text-align: start;
   white-space: normal;
+  overflow-wrap: anywhere;
 
   &:hover { background: var(--full-fill) }
 }
