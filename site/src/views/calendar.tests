@@ -1,6 +1,6 @@
 import test_tabs { BrowserTab, css }
 import ../page_helpers { click, figures, open_example, open_plan, sure_plan }
-import ../rules/plan { Plan }
+import ../rules/plan { Plan, Stage }
 
 with test_tabs
 
@@ -36,6 +36,14 @@ test "the warehouse's funnel narrows by its pass rates, and lines form on its fu
   expect row(tab, 2).starts_with(". . 19 18 19 . . 20 18 18 .")
   expect tab.texts(css(".count.full")) == ["20", "30"]
   expect tab.texts(css(".line")) == ["+18", "+22"]
+}
+
+test "a small funnel narrows too, though each stage by itself would round up" {
+  // Five people take six chances of 90%, and 5 × 0.9^6 is 2.7.
+  stages = List.filled_by(5, id => Stage { id, name: "", pass_rate: 90, wait: 0, capacity: 1 })
+  tab = open_plan(Plan { ..sure_plan(), workers: 5, no_show_rate: 10, stages })
+  expect tab.texts(css(".labels small"))[0] == "5 in all"
+  expect tab.texts(css(".workers")) == ["3 workers for 5 places"]
 }
 
 test "the last day to apply is marked on its own date" {
