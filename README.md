@@ -43,7 +43,9 @@ The brief leaves these open, so they're this page's choices.
   costs the most workers, or the slowest stage if nobody can finish in time. A limit's cost is what
   lifting it would gain, plus what it would lose as the only limit. One that keeps the order out of
   reach by itself always comes first.
-- **The calendar** is a run with average luck, so it usually ends with workers to spare.
+- **The calendar** is a run with average luck, so it usually ends with workers to spare. Each stage
+  passes its rate, rounded to the nearest person. If that would end outside the middle third of the
+  rehearsals, as it can for a small order, the stages lean toward rounding down or up.
 - **Limits** are 500 workers, 8 stages, 120 days and 20,000 applicants. The example takes about a
   third of a second to work out, and the largest plans take a few seconds.
 

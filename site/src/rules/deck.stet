@@ -71,11 +71,16 @@ pub fn Deck.shuffled(pass_rate: PassRate, seed: Int) -> Deck {
   Deck.of(pass_rate, hands, deals, cuts)
 }
 
-// A deck with no luck in it, which always passes the nearest whole number to its rate.
-pub fn Deck.even(pass_rate: PassRate) -> Deck {
+// The hundredths of a person that are added before rounding down.
+pub type Rounding = Int where 0 <= it <= 99
+
+pub const to_nearest: Rounding = 50
+
+// A deck with no luck in it, which always passes its rate, rounded to a whole number.
+pub fn Deck.even(pass_rate: PassRate, rounding: Rounding = to_nearest) -> Deck {
   claim result.pass_rate == pass_rate
 
-  counts = List.filled_by(counts_in_a_hand, people => u8((people * pass_rate + 50) / 100))
+  counts = List.filled_by(counts_in_a_hand, people => u8((people * pass_rate + rounding) / 100))
   (deals, cuts) = (List.filled(deals_after_a_cut, u16(0)), List.filled(rehearsals, i32(0)))
   Deck.of(pass_rate, Hands { passes: [counts[hand_size]], counts }, deals, cuts)
 }
@@ -227,8 +232,8 @@ pub fn shuffled_decks(plan: Plan) -> List<Deck> {
   List.filled_by(rates.size, at => Deck.shuffled(rates[at], at))
 }
 
-pub fn even_decks(plan: Plan) -> List<Deck> {
+pub fn even_decks(plan: Plan, rounding: Rounding = to_nearest) -> List<Deck> {
   claim have_the_rates_of(result, plan)
 
-  pass_rates(plan).map(rate => Deck.even(rate))
+  pass_rates(plan).map(rate => Deck.even(rate, rounding))
 }

@@ -1,12 +1,13 @@
 // What one intake would lead to: its chance, and a typical run for the calendar.
 import time { Date }
-import ./course { date_on }
-import ./deck { even_decks, shuffled_decks }
+import ./course { Course, date_on }
+import ./deck { Rounding, even_decks, shuffled_decks, to_nearest }
 import ./forecast { Forecast, percent }
 import ./intake { Intake }
 import ./legs { Leg, find_legs }
 import ./plan { Plan }
 import ./schedule { Schedule }
+import ./search { least }
 import ./spread { Spread }
 
 pub data Preview {
@@ -23,7 +24,8 @@ pub data Preview {
 pub fn Preview.of(plan: Plan, first_date: Date, intake: Intake) -> Preview {
   require first_date <= plan.start_date
   spec odds = Forecast.of(plan, first_date, shuffled_decks(plan))
-  spec typical = Forecast.of(plan, first_date, even_decks(plan))
+  spec rounding = typical_rounding(plan, odds.course, intake, odds.turnouts(intake))
+  spec typical = Forecast.of(plan, first_date, even_decks(plan, rounding))
   claim result.intake == intake
   claim odds.is_for(plan, first_date) and result.filled == odds.filled(intake)
   claim result.chance == percent(result.filled)
@@ -48,11 +50,12 @@ pub fn Preview.of(plan: Plan, first_date: Date, intake: Intake) -> Preview {
     }
   }
 
-  (shuffled, even) = (shuffled_decks(plan), even_decks(plan))
+  shuffled = shuffled_decks(plan)
   forecast = Forecast.of(plan, first_date, shuffled)
-  schedule = Schedule.of(forecast.course, even, intake)
   turnouts = forecast.turnouts(intake)
   filled = forecast.count_filled(turnouts)
+  even = even_decks(plan, typical_rounding(plan, forecast.course, intake, turnouts))
+  schedule = Schedule.of(forecast.course, even, intake)
 
   Preview {
     intake,
@@ -63,6 +66,26 @@ pub fn Preview.of(plan: Plan, first_date: Date, intake: Intake) -> Preview {
     legs: find_legs(forecast.course, even, schedule),
     schedule,
   }
+}
+
+// Rounding to the nearest adds up from stage to stage, so that five people could pass any number of
+// stages at 90%. This leans just far enough to end among the middle third of the rehearsals.
+fn typical_rounding(plan: Plan, course: Course, intake: Intake, turnouts: [Int]) -> Rounding {
+  sorted = turnouts.sorted()
+  (low, high) = (sorted[sorted.size / 3], sorted[sorted.size - 1 - sorted.size / 3])
+  workers = even_turnout(plan, course, intake, to_nearest)
+  if workers > high {
+    less = least(to_nearest, less => even_turnout(plan, course, intake, to_nearest - less) <= high)
+    to_nearest - (less else to_nearest)
+  } else if workers < low {
+    least(99, rounding => even_turnout(plan, course, intake, rounding) >= low) else 99
+  } else {
+    to_nearest
+  }
+}
+
+fn even_turnout(plan: Plan, course: Course, intake: Intake, rounding: Rounding) -> Int {
+  Schedule.of(course, even_decks(plan, rounding), intake).workers
 }
 
 // How many of one day's applicants have passed every stage by the start date.
