@@ -46,3 +46,11 @@ test "each example shows what its title says, and Undo brings one's own plan bac
   click(tab, "Undo")
   expect tab.value("Name of stage 1") == "Call"
 }
+
+test "a look at an example doesn't cost the plan that was saved" {
+  tab = open_plan(sure_plan())
+  tab.click("Examples")
+  click(tab, "Festival: 60 stewards by Saturday")
+  tab.reload()
+  expect tab.value("Name of stage 1") == "Call"
+}
