@@ -21,6 +21,7 @@ apply. If the order is out of reach, it names the stage in the way and offers fi
 - Point at a day's applicants to follow them, and click a date to take it off.
 - Partway through, enter who's in line and who's already hired. It plans from today.
 - The table downloads as a spreadsheet. The plan is saved in the browser, and Copy link shares it.
+  There's one saved plan, so a link or an example asks before it replaces yours.
 
 ## How it counts
 

@@ -1,7 +1,6 @@
 // Copies a link to the plan, and opens one that someone has sent.
 import browser
 import router
-import widgets/dialog
 import widgets/toasts
 import ./rules/link
 import ./state
@@ -23,24 +22,11 @@ task open_shared_plan {
 
   if not link.is_for_a_plan(router.fragment()) { return }
   match link.from_fragment(router.fragment()) {
-    some(shared) => if not state.has_own_plan
-        or shared == state.plan
-        or await may_replace_own_plan() {
-      state.open(shared)
-    }
+    some(shared) => await state.open(shared, "Open the shared plan?")
     none =>
       toasts.show("That link’s plan couldn’t be read. It may have been cut short.", kind: :error)
   }
 
   // Otherwise a reload would open it again, over any changes.
   router.replace("#")
-}
-
-fn may_replace_own_plan() -> Bool {
-  await dialog.confirm(
-    "Open the shared plan?",
-    detail: "It will replace the one that’s saved in this browser.",
-    accept: "Open it",
-    decline: "Keep mine",
-  )
 }

@@ -2,9 +2,10 @@
 import locale
 import storage
 import time { Date }
+import widgets/dialog
 import worker
 import extra/undo
-import ./rules/examples
+import ./rules/examples { Example }
 import ./rules/intake { Applicants }
 import ./rules/outlook { Reading, look_ahead }
 import ./rules/plan { Plan, Stage }
@@ -20,7 +21,7 @@ pub live can_redo = @history.can_redo()
 // Undo would erase another tab's work, so a change from there ends the history.
 live saved = storage.slot("plan", examples.warehouse(@today), on.outside_change: @history.clear())
 pub live plan = @saved.value
-pub live has_own_plan = @saved.found is not none
+live has_own_plan = Example.all.all(example => example.plan(@today) != @plan)
 
 // This is about the plan as it was a moment ago, until the worker has caught up.
 pub var reading: Reading? = none
@@ -47,10 +48,28 @@ pub fn redo_change() {
   if @history.redo(edit later) { @saved.set(later) }
 }
 
-// A pace that suited one order means nothing for another.
-pub fn open(other: Plan) {
+// Undo doesn't outlast the page, so this asks before it replaces anything but an example.
+pub fn open(other: Plan, question: Str) {
+  if @has_own_plan and other != @plan and not await may_replace_own_plan(question) { return }
   change(plan => plan = copy other)
+
+  // A pace that suited one order means nothing for another.
   @tried_pace = none
+}
+
+fn may_replace_own_plan(question: Str) -> Bool {
+  await dialog.confirm(
+    question,
+    detail: "It will replace the plan that’s saved in this browser.",
+    accept: "Open it",
+    decline: "Keep mine",
+  )
+}
+
+pub action open_example(example: Example) {
+  skip if running
+
+  await open(example.plan(@today), "Open this example?")
 }
 
 pub fn change_stage(id: Int, make_change: fn(edit Stage)) {

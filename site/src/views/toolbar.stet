@@ -28,9 +28,7 @@ pub view Toolbar() {
     <menus.Menu class="ghost">
       view label() { "Examples" <Icon name={icons.chevron_down}/> }
       for example in Example.all {
-        <menus.MenuItem on.click={state.open(example.plan(state.today))}>
-          {example.title}
-        </menus.MenuItem>
+        <menus.MenuItem on.click={state.open_example(example)}>{example.title}</menus.MenuItem>
       }
     </menus.Menu>
     <button on.click={sharing.copy_link()}><Icon name={icons.link}/>"Copy link"</button>

@@ -39,6 +39,7 @@ test "each example shows what its title says, and Undo brings one's own plan bac
   tab.type("Pace", "2")
   tab.click("Examples")
   click(tab, title)
+  click(tab, "Open it")
   expect tab.is_visible("To start {order}") and headline(tab).starts_with(verdict)
   expect tab.is_visible("Interview is holding things up") == (verdict == "No number")
   expect tab.is_disabled("Reset")
