@@ -1,5 +1,5 @@
-import test_tabs { css }
-import ../page_helpers { enter, open_example, open_plan, sure_plan }
+import test_tabs { css, role }
+import ../page_helpers { enter, open_example, open_plan, settle, sure_plan }
 import ../rules/plan { Plan }
 
 with test_tabs
@@ -52,4 +52,11 @@ test "the confidence and the order are ruled across their charts" {
 
   // The two bars are for 10 workers and 11, and the order falls between them.
   expect tab.attribute(css(".turnout .order"), "style") == "left: 50%;"
+}
+
+test "the keyboard gets each bar's count, as the pointer does" {
+  tab = open_plan(sure_plan())
+  tab.press_in("How this is worked out", "shift+tab")
+  settle()
+  expect tab.texts(role(:tooltip)) == ["11 workers in 2,000 rehearsals"]
 }

@@ -1,4 +1,4 @@
-import test_tabs { BrowserTab, css }
+import test_tabs { BrowserTab, css, role }
 import ../page_helpers { click, enter, figures, headline, open_plan, settle, sure_plan }
 
 with test_tabs
@@ -67,4 +67,12 @@ test "a stage can be renamed and moved" {
   settle()
   expect names(tab) == ["Interview", "Video call"]
   expect tab.value("Video call: wait, days") == "2"
+}
+
+test "the keyboard gets a field's explanation, as the pointer does" {
+  tab = open_plan(sure_plan())
+  tab.press_in("Call: per day", "tab")
+  settle()
+  expect tab.texts(role(:tooltip))
+    == ["Calendar days from being seen here to being ready for what’s next"]
 }
