@@ -112,6 +112,13 @@ test "the most stages, with the longest names, fit a phone and a laptop" {
   }
 }
 
+test "whatever has a tooltip can take the focus" {
+  // The calendar's cells are left out, since the Table tab has their numbers.
+  tab = open_example()
+  expect tab.count(css("[data-tip]:not(.stage-row .count)")) > 20
+  expect tab.count(css("[data-tip]:not(.stage-row .count, button, input, [tabindex='0'])")) == 0
+}
+
 test "random clicks and typing never break the page" {
   set_time_limit(5m)
   tab = open_plan(sure_plan())
