@@ -40,7 +40,7 @@ polyline { fill: none; stroke: var(--people); stroke-width: 2.5px; stroke-linejo
 .column .x-tick { left: 50% }
 .bar { width: calc(100% - 2px); max-width: 4rem; border-radius: 3px 3px 0 0; background: var(--people) }
 .bar.short { background: var(--deadline) }
-.column:hover .bar { filter: brightness(1.2) }
+.column:is(:hover, :focus-visible) .bar { filter: brightness(1.2) }
 
 .order {
   inset-block: 0;

@@ -66,14 +66,12 @@ pub view TurnoutChart(preview: Preview, order: Int) {
     </p>
     <div
       class="plot turnout"
-      role="img"
+      role="group"
       aria-label="How many rehearsals had each number of workers"
     >
       for at, bar in spread.bars key at {
-        <div
-          class="column"
-          data-tip="{workers_between(bar.fewest, bar.most)} in {bar.rehearsals.with_noun("rehearsal", "rehearsals")}"
-        >
+        count = "{workers_between(bar.fewest, bar.most)} in {bar.rehearsals.with_noun("rehearsal", "rehearsals")}"
+        <div class="column" role="img" tabindex="0" aria-label={count} data-tip={count}>
           <div
             class="bar"
             class.short={bar.fewest < order}

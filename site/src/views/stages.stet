@@ -60,18 +60,19 @@ view StageFields(stage: Stage) {
 
 view Numbers(stage: Stage, name: Str) {
   <div class="fields">
-    <label data-tip="The share of the people it sees who go on, after rejections and dropouts">
+    <label>
       "Pass, %"
       <input
         type="number"
         min="1"
         max="100"
         aria-label="{name}: pass, %"
+        data-tip="The share of the people it sees who go on, after rejections and dropouts"
         value={stage.pass_rate}
         on.change={state.change_stage(stage.id, it => it.pass_rate = value)}
       />
     </label>
-    <label data-tip="How many people it can see in a day. Leave it blank for no limit">
+    <label>
       "Per day"
       <input
         type="number"
@@ -79,28 +80,31 @@ view Numbers(stage: Stage, name: Str) {
         max="999"
         placeholder="Any"
         aria-label="{name}: per day"
+        data-tip="How many people it can see in a day. Leave it blank for no limit"
         value={stage.capacity}
         on.change={state.change_stage(stage.id, it => it.capacity = value)}
       />
     </label>
-    <label data-tip="Calendar days from being seen here to being ready for what’s next">
+    <label>
       "Wait, days"
       <input
         type="number"
         min="0"
         max="60"
         aria-label="{name}: wait, days"
+        data-tip="Calendar days from being seen here to being ready for what’s next"
         value={stage.wait}
         on.change={state.change_stage(stage.id, it => it.wait = value)}
       />
     </label>
-    <label data-tip="People who are already waiting for this stage">
+    <label>
       "In line"
       <input
         type="number"
         min="0"
         max="999"
         aria-label="{name}: in line"
+        data-tip="People who are already waiting for this stage"
         value={stage.waiting}
         on.change={state.change_stage(stage.id, it => it.waiting = value)}
       />
