@@ -76,3 +76,9 @@ test "the keyboard gets a field's explanation, as the pointer does" {
   expect tab.texts(role(:tooltip))
     == ["Calendar days from being seen here to being ready for what’s next"]
 }
+
+test "a new stage's handle says which stage it moves" {
+  tab = open_plan(sure_plan())
+  click(tab, "Add a stage")
+  expect tab.name_of(css(".stages > li:nth-child(3) > button")) == "Move Stage 3"
+}
