@@ -11,7 +11,7 @@ pub view StagesPanel() {
       class="stages"
       items={state.plan.stages}
       id={stage => stage.id}
-      name={stage => stage.name}
+      name={stage => position_of(stage).map(at => state.plan.stage_name(at)) else stage.name}
       label="Stages"
       by_handle_only
       on.move={state.change(plan => {
@@ -31,8 +31,13 @@ pub view StagesPanel() {
   </section>
 }
 
+// There's none for a stage that has just been removed.
+fn position_of(stage: Stage) -> Size? {
+  state.plan.stages.find_where(other => other.id == stage.id)
+}
+
 view StageFields(stage: Stage) {
-  at = state.plan.stages.find_where(other => other.id == stage.id) else return
+  at = position_of(stage) else return
   name = state.plan.stage_name(at)
 
   <div class="stage">
