@@ -1,6 +1,6 @@
 import test_tabs { css, role }
-import ../page_helpers { enter, open_example, open_plan, settle, sure_plan }
-import ../rules/plan { Plan }
+import ../page_helpers { enter, headline, open_example, open_plan, settle, sure_plan }
+import ../rules/plan { Plan, Workers }
 
 with test_tabs
 
@@ -21,6 +21,21 @@ test "the curve jumps at the first pace that fills the order, and is marked at t
 test "the curve says which stage stops it, if one does" {
   expect open_example().texts(css(".ceiling")) == ["Interview stops it at 97%"]
   expect open_plan(sure_plan()).count(css(".ceiling")) == 0
+}
+
+const limit_note = "It levels off because this page stops at 20,000 applicants. More would help."
+
+// The Call passes about 200 of 20,000 applicants.
+fn strict_plan(workers: Workers) -> Plan {
+  var plan = Plan { ..sure_plan(), workers }.without_limits()
+  plan.stages[0].pass_rate = 1
+  plan
+}
+
+test "a curve that only the page's limit levels off doesn't say that more wouldn't help" {
+  tab = open_plan(strict_plan(205))
+  expect headline(tab) == "You’d need over 20,000 applicants"
+  expect tab.has_text(css(".charts"), limit_note)
 }
 
 test "with no luck involved, every rehearsal has the same turnout" {
