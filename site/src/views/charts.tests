@@ -1,6 +1,6 @@
 import test_tabs { css, role }
 import ../page_helpers { enter, headline, open_example, open_plan, settle, sure_plan }
-import ../rules/plan { Plan, Workers }
+import ../rules/plan { Capacity, Plan, Workers }
 
 with test_tabs
 
@@ -36,6 +36,17 @@ test "a curve that only the page's limit levels off doesn't say that more wouldn
   tab = open_plan(strict_plan(205))
   expect headline(tab) == "You’d need over 20,000 applicants"
   expect tab.has_text(css(".charts"), limit_note)
+}
+
+test "it says so just when more applicants would do better, whether or not the order is in reach" {
+  set_time_limit(2m)
+  cases: List<(Workers, Capacity?, Bool)> = [
+    (178, none, true), (251, 167, true), (500, none, true), (100, none, false), (205, 5, false),
+  ]
+
+  (workers, interviews, would_help) = cases[each(0..5)]
+  tab = open_plan(strict_plan(workers).with_capacity(1, interviews))
+  expect tab.has_text(css(".charts"), limit_note) == would_help
 }
 
 test "with no luck involved, every rehearsal has the same turnout" {
