@@ -1,4 +1,5 @@
 // Two charts of the odds: the chance at each pace, and how many workers show up.
+import ../rules/course { max_applicants }
 import ../rules/deck { rehearsals }
 import ../rules/outlook { Outlook, PaceChance }
 import ../rules/preview { Preview }
@@ -17,7 +18,12 @@ pub view ChanceChart(outlook: Outlook, tried: PaceChance?) {
 
   <section class="panel">
     <h2>"Would more applicants help?"</h2>
-    <p class="muted">"The chance of filling the order, if a pace is kept up to the last day."</p>
+    <p class="muted">
+      "The chance of filling the order, if a pace is kept up to the last day."
+      if outlook.best_chance < outlook.ceiling {
+        " It levels off because this page stops at {words.applicants(max_applicants)}. More would help."
+      }
+    </p>
     <div
       class="plot chance"
       role="img"
