@@ -2,9 +2,9 @@
 import locale
 import storage
 import time { Date }
-import widgets/dialog
 import worker
 import extra/undo
+import widgets/dialog
 import ./rules/examples { Example }
 import ./rules/intake { Applicants }
 import ./rules/outlook { Reading, look_ahead }

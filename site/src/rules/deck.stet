@@ -79,10 +79,30 @@ pub const to_nearest: Rounding = 50
 // A deck with no luck in it, which always passes its rate, rounded to a whole number.
 pub fn Deck.even(pass_rate: PassRate, rounding: Rounding = to_nearest) -> Deck {
   claim result.pass_rate == pass_rate
+  claim every people in 0..endless {
+    result.passes(0, people) == (people * pass_rate + rounding) / 100
+  }
 
   counts = List.filled_by(counts_in_a_hand, people => u8((people * pass_rate + rounding) / 100))
   (deals, cuts) = (List.filled(deals_after_a_cut, u16(0)), List.filled(rehearsals, i32(0)))
-  Deck.of(pass_rate, Hands { passes: [counts[hand_size]], counts }, deals, cuts)
+  deck = Deck.of(pass_rate, Hands { passes: [counts[hand_size]], counts }, deals, cuts)
+  prove every people in 0..endless {
+    deck.passes(0, people) == (people * pass_rate + rounding) / 100
+  } by {
+    even_deals_add_up(deck, people / hand_size)
+    prove people * pass_rate
+      == people / hand_size * (2 * pass_rate) * 100 + people % hand_size * pass_rate
+  }
+
+  deck
+}
+
+proof fn even_deals_add_up(deck: Deck, deals: Int) {
+  require 0 <= deals <= deck.deals.size and deck.hands.passes.size == 1
+  claim deck.passes_before_deal[deals] - deck.passes_before_deal[0] == deals * deck.hands.passes[0]
+  decreases deals
+
+  if deals > 0 { even_deals_add_up(deck, deals - 1) }
 }
 
 fn Deck.of(
