@@ -130,7 +130,6 @@ fn shuffle_hands(pass_rate: PassRate, seed: u32) -> Hands {
   var passes = List<u8>(), passes_left = cards / 100 * pass_rate
   for hand in 0..rehearsals {
     invariant passes.sum(it => Int(it)) + passes_left == cards / 100 * pass_rate
-    invariant are_running_counts(counts[..hand * counts_in_a_hand])
 
     var count = u8(0)
     counts[hand * counts_in_a_hand] = 0

@@ -91,6 +91,8 @@ proof fn nobody_leaves_early(run: Run, stage: Size, day: Int) {
   decreases (stage, day + 2)
 
   if day < 0 { return }
+
+  // An open stage sees no more than have reached it, and a closed one no more than the day before.
   if run.course.lanes[stage].slots[day] > 0 {
     nobody_arrives_early(run, stage, day)
   } else {
