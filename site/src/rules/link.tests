@@ -1,4 +1,5 @@
-import ./samples { Sketch, daily_stage, week_plan }
+import ./plan { Stage }
+import ./samples { Sketch, daily_stage, january, week_plan }
 
 test "a plan reads back from its link" (sketch: Sketch, name: Text) {
   var plan = sketch.plan()
@@ -16,4 +17,25 @@ test "a link that's cut short, or whose plan breaks a rule, is refused" {
     (`"workers":10`, `"workers":501`),
   )
   expect from_fragment("plan={codec.base64_url(json.encode(plan).replace(good, bad))}") is none
+}
+
+// People keep links, so this one has to go on working. It has every field of a plan.
+test "a link that has already been sent still opens" {
+  sent = "plan="
+    + "eyJ3b3JrZXJzIjoxMCwicmVjcnVpdF9mcm9tIjoiMjAyNy0wMS0wNCIsInN0YXJ0X2RhdGUiOiIyMDI3LTAxLTEx"
+    + "IiwiY29uZmlkZW5jZSI6OTAsIm5vX3Nob3dfcmF0ZSI6MTUsInN0YWdlcyI6W3siaWQiOjEsIm5hbWUiOiJDYWbD"
+    + "qSIsInBhc3NfcmF0ZSI6NTUsIndhaXQiOjIsImNhcGFjaXR5Ijo0MCwid2Vla2RheXMiOlsibW9uZGF5Iiwic3Vu"
+    + "ZGF5Il0sIndhaXRpbmciOjN9XSwiaGlyZWQiOjQsImRheXNfb2ZmIjpbIjIwMjctMDEtMDYiXX0"
+  stage = Stage {
+    id: 1,
+    name: "Café",
+    pass_rate: 55,
+    wait: 2,
+    capacity: 40,
+    weekdays: [:monday, :sunday],
+    waiting: 3,
+  }
+
+  expect from_fragment(sent)
+    == Plan { ..week_plan([stage]), no_show_rate: 15, hired: 4, days_off: [january(6)] }
 }
