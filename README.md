@@ -11,6 +11,27 @@ been tried in Chromium.
     stet prove          # proves the claims
     stet release        # writes the site to site/dist
 
+## Questions for the owner
+
+The brief doesn't settle these. Each gives what the page does now, and then the alternative.
+
+1. **Where do people go who are partway through a wait?** They can only be entered as in line for
+   the next stage, or as hired, and are then taken to be ready at once. So someone whose background
+   check won't be back by the start date can be counted. Each line could have a date that it's ready.
+2. **Should the answer be the slowest pace, or the fewest applicants?** It's the slowest pace. On one
+   plan that was 104 applicants at 10 a day, when 87 at 15 a day would do. The page could give both.
+3. **Should the answer keep a margin?** It just reaches the confidence in the rehearsals, so the true
+   chance can be a point or two under it. Aiming two points higher would take more applicants.
+4. **Should the last day to apply allow for lines?** It's for someone who finds none, so a day is
+   marked even when earlier applicants would have taken every place. It could follow the pace shown.
+5. **Does today still count in the evening?** It has its full capacity until midnight. Planning could
+   begin tomorrow, after some hour.
+6. **How should a fix share out more capacity?** No one number in it can be lowered, but it can be
+   lopsided. For 100 warehouse workers it asks for 252 calls, 145 interviews and 35 orientations a
+   day, when 90, 50 and 60 would do. It could raise the tight stages in proportion.
+7. **Can the order start on a day off?** A later start skips weekends, but not the dates that were
+   taken off. It could skip those too.
+
 ## Using it
 
 Enter the order, and each stage's pass rate, daily capacity, wait and open days. The page gives the
@@ -21,7 +42,8 @@ apply. If the order is out of reach, it names the stage in the way and offers fi
 - Point at a day's applicants to follow them, and click a date to take it off.
 - Partway through, enter who's in line and who's already hired. It plans from today.
 - The table downloads as a spreadsheet. The plan is saved in the browser, and Copy link shares it.
-  There's one saved plan, so a link or an example asks before it replaces yours.
+  There's one saved plan, so a link or an example asks before it replaces yours. An entry is saved
+  when you press Enter or leave its field.
 
 ## How it counts
 
@@ -30,7 +52,7 @@ The brief leaves these open, so they're this page's choices.
 - **A chance** is the share of 2,000 rehearsals that fill the order, rounded down. It's an estimate,
   usually within two points. The rehearsals are seeded, so a plan always gets the same answer.
 - **The answer** is the slowest steady pace that reaches the confidence, and then the fewest
-  applicants at that pace. A faster pace can need a few less in all.
+  applicants at that pace. A faster pace can need fewer in all.
 - **Applicants** are counted on days when the first stage is open.
 - **A full stage** keeps a line, first come first served. Nobody gives up while waiting, apart from
   what the pass rate allows for.
@@ -78,10 +100,12 @@ The proofs stop at these points.
 
 - They're about calls that return. They don't rule out a panic, or say how long a call takes.
 - They're about the rehearsals. Each deck of luck is proved to hold exactly its pass rate, but not
-  to be well shuffled or evenly dealt.
+  to be well shuffled or evenly dealt. Only the calendar's decks, which have no luck in them, are
+  proved to pass their rate of the people who draw.
 - "No end of applicants" is a crowd of 128,872, which stays whole until it meets a stage that has a
   limit. No such stage can see that many in 120 days.
-- The claims and the code share `Plan.is_open`, which says whether a stage is open on a date.
+- The claims and the code share `Plan.is_open`, which says whether a stage is open on a date, and
+  the helpers in plan.stet that lift a plan's limits.
 - No claim covers a view, or how state.stet passes the plan and today's date to the rules.
 
 ### Checked on every call
@@ -95,14 +119,15 @@ That the check is never skipped is proved.
   up to nearly 20,000 applicants. Of 100 random orders, at least 95 have to be within two points,
   and all within three. Plans with lines are compared with a sum over every case of a small funnel,
   and with a simulation in which each person tosses a coin.
-- **Which stage is the fullest or the slowest,** and that its places or days aren't overstated.
-  Generated plans are compared with a model that follows one person at a time, and 200 plans of a
-  real size with a model of average luck.
+- **Which stage is the fullest or the slowest,** beyond the rule above, and that its places or days
+  aren't overstated. Generated plans are compared with a model that follows one person at a time,
+  and 200 plans of a real size with a model of average luck.
 - **That a later start or a smaller order is found** when there is one, that no fix would work if it
   went one step less far, and that its button says all that it changes.
-- **Which dates are closed,** and that the calendar's run has average luck.
+- **Which dates are closed,** and that the calendar's run ends with a turnout that most rehearsals
+  come near.
 - **All that's drawn or written:** the headline's words, the calendar, the ribbons, the charts, the
-  table and the spreadsheet. So are saving, links and Undo.
+  table and the spreadsheet. So are saving, links, Undo, and asking before a plan is replaced.
 
 ## The code
 
