@@ -11,27 +11,6 @@ been tried in Chromium.
     stet prove          # proves the claims
     stet release        # writes the site to site/dist
 
-## Questions for the owner
-
-The brief doesn't settle these. Each gives what the page does now, and then the alternative.
-
-1. **Where do people go who are partway through a wait?** They can only be entered as in line for
-   the next stage, or as hired, and are then taken to be ready at once. So someone whose background
-   check won't be back by the start date can be counted. Each line could have a date that it's ready.
-2. **Should the answer be the slowest pace, or the fewest applicants?** It's the slowest pace. On one
-   plan that was 104 applicants at 10 a day, when 87 at 15 a day would do. The page could give both.
-3. **Should the answer keep a margin?** It just reaches the confidence in the rehearsals, so the true
-   chance can be a point or two under it. Aiming two points higher would take more applicants.
-4. **Should the last day to apply allow for lines?** It's for someone who finds none, so a day is
-   marked even when earlier applicants would have taken every place. It could follow the pace shown.
-5. **Does today still count in the evening?** It has its full capacity until midnight. Planning could
-   begin tomorrow, after some hour.
-6. **How should a fix share out more capacity?** No one number in it can be lowered, but it can be
-   lopsided. For 100 warehouse workers it asks for 252 calls, 145 interviews and 35 orientations a
-   day, when 90, 50 and 60 would do. It could raise the tight stages in proportion.
-7. **Can the order start on a day off?** A later start skips weekends, but not the dates that were
-   taken off. It could skip those too.
-
 ## Using it
 
 Enter the order, and each stage's pass rate, daily capacity, wait and open days. The page gives the
@@ -49,17 +28,20 @@ apply. If the order is out of reach, it names the stage in the way and offers fi
 
 The brief leaves these open, so they're this page's choices.
 
+- **Today** is the recruiter's own date, and has its full capacity until midnight.
 - **A chance** is the share of 2,000 rehearsals that fill the order, rounded down. It's an estimate,
   usually within two points. The rehearsals are seeded, so a plan always gets the same answer.
 - **The answer** is the slowest steady pace that reaches the confidence, and then the fewest
-  applicants at that pace. A faster pace can need fewer in all.
+  applicants at that pace. A faster pace can need fewer in all. It keeps no margin, so the true
+  chance can be a point or two under the confidence.
 - **Applicants** are counted on days when the first stage is open.
 - **A full stage** keeps a line, first come first served. Nobody gives up while waiting, apart from
   what the pass rate allows for.
 - **A wait** comes after its stage, in calendar days. It may end on the start date, but no stage is
   held on that day.
-- **The last day to apply** is for someone who finds no line. There's none if nobody can finish in
-  time, or if the people who are already in line take every place in every rehearsal.
+- **The last day to apply** is for someone who finds no line, so it's marked even when earlier
+  applicants would have taken every place. There's none if nobody can finish in time, or if the
+  people who are already in line take every place in every rehearsal.
 - **An order that's out of reach** is also rehearsed with no end of applicants. If that reaches the
   confidence, the page says that it would take over 20,000, and names the strictest stage, or the
   first day if no-shows lose more. If not, no number is enough. It then names the stage whose limit
