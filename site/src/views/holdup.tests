@@ -1,5 +1,5 @@
 import test_tabs { css }
-import ../page_helpers { click, enter, figures, headline, open_plan, sure_plan }
+import ../page_helpers { click, enter, figures, headline, open_example, open_plan, sure_plan }
 import ../rules/plan { Plan }
 
 with test_tabs
@@ -42,6 +42,18 @@ test "a stage that would have to see over 999 a day is offered no limit" {
   expect tab.texts(css(".remedies button"))[0] == remedy
   click(tab, remedy)
   expect tab.value("Call: per day") == "" and headline(tab).starts_with("You need")
+}
+
+test "a later start skips a day that's taken off, though one that's typed is left alone" {
+  tab = open_example()
+  enter(tab, "Workers promised", "45")
+  enter(tab, "Start date", "2027-03-29")
+  click(tab, "Take Wednesday, Mar 24 off")
+  enter(tab, "Start date", "2027-03-22")
+  expect tab.texts(css(".remedies button"))[1] == "Start on Thu, Mar 25"
+
+  enter(tab, "Start date", "2027-03-24")
+  expect tab.is_visible("To start 45 workers on Wednesday, Mar 24")
 }
 
 test "a remedy for an earlier plan doesn't undo what was just typed" {
