@@ -36,6 +36,14 @@ pub fn find_remedies(plan: Plan, first_date: Date, decks: [Deck]) -> List<Remedy
   claim every remedy in result { remedy.changes_only_what_it_says(plan) }
   claim every remedy in result { Forecast.of(remedy.plan, first_date, decks).is_reachable() }
 
+  // Nobody is told to start on a day when the site is shut.
+  claim every remedy in result {
+    if remedy.kind == :later_start {
+      workweek.has(weekday_of(remedy.plan.start_date))
+        and not plan.days_off.has(remedy.plan.start_date)
+    }
+  }
+
   // If it's only the limits that are in the way, the page says how to raise them.
   claim if works(plan.without_limits(), first_date, decks) {
     any remedy in result { remedy.kind == :more_capacity }

@@ -1,7 +1,7 @@
 import ./course { date_on }
-import ./deck { shuffled_decks }
+import ./deck { even_decks, shuffled_decks }
 import ./plan { Stage }
-import ./samples { daily_stage, january, large_plan, week_plan }
+import ./samples { Day, Sketch, daily_stage, january, large_plan, week_plan }
 
 fn remedies_for(plan: Plan) -> List<Remedy> {
   find_remedies(plan, january(4), shuffled_decks(plan))
@@ -28,6 +28,27 @@ test "when nobody can finish, only a later start helps, and it isn't at the week
   remedies = remedies_for(week_plan([Stage { ..daily_stage(1), wait: 12 }]))
   expect remedies.map(remedy => (remedy.kind, remedy.plan.start_date))
     == [(:later_start, january(18))]
+}
+
+test "a later start is the first weekday that works and isn't taken off" (
+  sketch: Sketch,
+  size: Day,
+  days_off: List<Day>,
+) {
+  set_time_limit(3m)
+  var plan = Plan { ..sketch.sure_plan(), workers: 1 + 5 * size }
+  plan.days_off.extend(days_off.map(day => date_on(plan.start_date, day)))
+  decks = even_decks(plan)
+  if works(plan, january(4), decks) { return }
+
+  first = plan.start_date.through(date_on(january(4), max_days)).first_where(date => {
+    date.weekday() <= 5
+      and not plan.days_off.has(date)
+      and works(Plan { ..plan, start_date: date }, january(4), decks)
+  })
+
+  offered = find_remedies(plan, january(4), decks).first_where(it => it.kind == :later_start)
+  expect offered.map(remedy => remedy.plan.start_date) == first
 }
 
 // The furthest that each kind of remedy can go. Day 120 is a Tuesday.
