@@ -48,6 +48,8 @@ The brief leaves these open, so they're this page's choices.
   costs the most workers, or the slowest stage if nobody can finish in time. A limit's cost is what
   lifting it would gain, plus what it would lose as the only limit. One that keeps the order out of
   reach by itself always comes first.
+- **A later start** is the first weekday that works and isn't taken off. A start date that you type
+  can be any day.
 - **The calendar** is a run with average luck, so it usually ends with workers to spare. Each stage
   passes its rate, rounded to the nearest person. If that would end outside the middle third of the
   rehearsals, as it can for a small order, the stages lean toward rounding down or up.
@@ -76,6 +78,7 @@ as the two functions that the page gets its numbers from, `look_ahead` and `Prev
 | A stage that's called full has a limit, and never sees more people in time than the number that's given. A stage is called too slow only when nobody who applies can finish. | holdup.stet, places.stet |
 | If any stage's limit keeps the order out of reach by itself, so does the limit of the stage that's called full. | outlook.stet, holdup.stet |
 | A fix changes one kind of thing and nothing else: it raises or lifts limits, puts off the start, or cuts the order. | outlook.stet, remedies.stet |
+| A later start is never at a weekend, or on a date that's taken off. | remedies.stet |
 | If the order would be within reach with no limits, a fix to the capacities is offered. | outlook.stet, remedies.stet |
 
 The proofs stop at these points.

@@ -92,12 +92,13 @@ fn with_more_capacity(plan: Plan, first_date: Date, decks: [Deck]) -> Plan? {
   changed
 }
 
-// A warehouse may not take people on at the weekend, so only weekdays are offered.
+// A warehouse may not take people on at the weekend or on a day off, so those aren't offered.
 fn with_later_start(plan: Plan, first_date: Date, decks: [Deck]) -> Plan? {
   dates = List
     .filled_by(max_days + 1, day => first_date.plus_days(day))
     .filter_map(date => date)
     .filter(date => date > plan.start_date and workweek.has(weekday_of(date)))
+    .filter(date => not plan.days_off.has(date))
   if dates.is_empty() { return none }
 
   at = try least(
