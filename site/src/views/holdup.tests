@@ -44,6 +44,22 @@ test "a stage that would have to see over 999 a day is offered no limit" {
   expect tab.value("Call: per day") == "" and headline(tab).starts_with("You need")
 }
 
+test "the warehouse's limits are raised together, and no further than they must be" {
+  (workers, calls, interviews, orientations) = each((60, 54, 27, 40), (100, 88, 44, 66))
+  tab = open_example()
+  enter(tab, "Workers promised", "{workers}")
+  click(tab, tab.texts(css(".remedies button"))[0])
+  expect tab.value("Interview: per day") == "{interviews}" and headline(tab).starts_with("You need")
+  expect tab.value("Phone screen: per day").to_int() is some(limit) and limit <= calls
+  expect tab.value("Orientation: per day").to_int() is some(limit) and limit <= orientations
+}
+
+test "a limit that's high enough isn't raised along with the rest" {
+  tab = open_example()
+  enter(tab, "Workers promised", "45")
+  expect tab.texts(css(".remedies button"))[0] == "Raise Interview to 21 a day"
+}
+
 test "a later start skips a day that's taken off, though one that's typed is left alone" {
   tab = open_example()
   enter(tab, "Workers promised", "45")
