@@ -32,6 +32,31 @@ spec fn only_raises_capacities(before: Plan, after: Plan) -> Bool {
     }
 }
 
+// In working out how far a limit is raised, lifting it counts as going just past the largest.
+const no_limit = max_capacity + 1
+
+fn limit(plan: Plan, at: Size) -> Int { plan.stages[at].capacity else no_limit }
+
+// Whether each raise, as a share of the limit before, is at most the largest that `other` makes.
+spec fn raises_no_further(before: Plan, after: Plan, other: Plan) -> Bool {
+  require after.stages.size == before.stages.size and other.stages.size == before.stages.size
+
+  any largest in 0..before.stages.size {
+    every at in 0..before.stages.size {
+      limit(after, at) * limit(before, largest) <= limit(other, largest) * limit(before, at)
+    }
+  }
+}
+
+// Whether no other way of raising the limits would work with a smaller largest raise.
+pub spec fn is_gentlest(before: Plan, after: Plan, first_date: Date, decks: [Deck]) -> Bool {
+  after.stages.size == before.stages.size and every other: Plan {
+    if only_raises_capacities(before, other) and works(other, first_date, decks) {
+      raises_no_further(before, after, other)
+    }
+  }
+}
+
 pub fn find_remedies(plan: Plan, first_date: Date, decks: [Deck]) -> List<Remedy> {
   claim every remedy in result { remedy.changes_only_what_it_says(plan) }
   claim every remedy in result { Forecast.of(remedy.plan, first_date, decks).is_reachable() }
@@ -47,6 +72,10 @@ pub fn find_remedies(plan: Plan, first_date: Date, decks: [Deck]) -> List<Remedy
   // If it's only the limits that are in the way, the page says how to raise them.
   claim if works(plan.without_limits(), first_date, decks) {
     any remedy in result { remedy.kind == :more_capacity }
+  }
+
+  claim every remedy in result {
+    if remedy.kind == :more_capacity { is_gentlest(plan, remedy.plan, first_date, decks) }
   }
 
   RemedyKind.all.filter_map(kind => {

@@ -1,6 +1,7 @@
+import random
 import ./course { date_on }
 import ./deck { even_decks, shuffled_decks }
-import ./plan { Stage }
+import ./plan { Capacity, Stage }
 import ./samples { Day, Sketch, daily_stage, january, large_plan, week_plan }
 
 fn remedies_for(plan: Plan) -> List<Remedy> {
@@ -87,4 +88,50 @@ test "on plans of a real size, each kind is offered if it can work, and goes no 
   for remedy in remedies {
     expect smaller_changes(plan, remedy).all(smaller => not works(smaller, january(4), decks))
   }
+}
+
+// An order that takes a few more a day at each of three stages, any of which can make up for
+// another.
+fn tight_plan(seed: Int) -> Plan {
+  var rng = random.new(seed)
+  stages = List.filled_by(3, id => Stage {
+    ..daily_stage(id),
+    pass_rate: rng.between(60, 100),
+    wait: rng.below(2),
+    capacity: rng.between(2, 6),
+  })
+
+  Plan { ..week_plan(stages), workers: rng.between(8, 16) }
+}
+
+fn largest_raise(before: Plan, after: Plan) -> F64 {
+  shares = before.positions().map(at => {
+    F64(after.stages[at].capacity else 1000) / F64(before.stages[at].capacity else 1000)
+  })
+
+  shares.max() else panic("a plan has a stage")
+}
+
+// Every limit goes as high as it can, while its raise stays under `share`.
+fn raised_by_less_than(plan: Plan, share: F64) -> Plan {
+  var raised = copy plan
+  for edit stage in raised.stages {
+    now = stage.capacity else continue
+    while stage.capacity is some(capacity) and F64(capacity + 1) / F64(now) < share {
+      stage.capacity = Capacity.of(capacity + 1)
+    }
+  }
+
+  raised
+}
+
+test "no limits would do whose largest raise is smaller than the remedy's" {
+  set_time_limit(3m)
+  seed = each(0..60)
+  plan = each(tight_plan(seed), large_plan(seed))
+  decks = shuffled_decks(plan)
+  if works(plan, january(4), decks) { return }
+
+  raised = with_more_capacity(plan, january(4), decks) else return
+  expect not works(raised_by_less_than(plan, largest_raise(plan, raised)), january(4), decks)
 }
