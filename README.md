@@ -48,6 +48,9 @@ The brief leaves these open, so they're this page's choices.
   costs the most workers, or the slowest stage if nobody can finish in time. A limit's cost is what
   lifting it would gain, plus what it would lose as the only limit. One that keeps the order out of
   reach by itself always comes first.
+- **A capacity fix** has the smallest largest raise that works, as a share of that stage's present
+  limit, and no one number in it can be lowered. A limit that would pass 999 is lifted, which counts
+  as a raise to 1,000.
 - **A later start** is the first weekday that works and isn't taken off. A start date that you type
   can be any day.
 - **The calendar** is a run with average luck, so it usually ends with workers to spare. Each stage

@@ -115,7 +115,7 @@ fn slowest_stage(plan: Plan, first_date: Date) -> Holdup {
 // The stage whose limit costs the most workers, with no end of applicants. Two tight stages can
 // hide each other, so that lifting either one gains nothing. So a limit's cost is what lifting it
 // gains, plus what it would lose as the only limit. A wall comes before any stage that isn't one.
-pub fn fullest_stage(plan: Plan, first_date: Date, decks: [Deck]) -> Size? {
+fn fullest_stage(plan: Plan, first_date: Date, decks: [Deck]) -> Size? {
   claim (result is none) == every stage in plan.stages { stage.capacity is none }
   claim if result is some(at) {
     is_worth_raising(plan, first_date, decks, at) and plan.stages[at].capacity is not none

@@ -3,8 +3,7 @@ import time { Date }
 import ./course { endless, max_days }
 import ./deck { Deck }
 import ./forecast { Forecast }
-import ./holdup { fullest_stage }
-import ./plan { Plan, Stage, max_capacity, weekday_of, workweek }
+import ./plan { Capacity, Plan, Stage, max_capacity, weekday_of, workweek }
 import ./search { least }
 
 pub type RemedyKind = more_capacity | later_start | smaller_order
@@ -93,32 +92,41 @@ fn works(plan: Plan, first_date: Date, decks: [Deck]) -> Bool {
   Forecast.of(plan, first_date, decks).is_reachable()
 }
 
-// Lifts the tightest limits until the order is within reach, and then brings each of them back down
-// as far as it will go. One stays lifted if even the largest capacity is too small.
+// Raises every limit by the least share that works, and then brings each back down as far as it
+// will go. One stays lifted if even the largest capacity is too small.
 fn with_more_capacity(plan: Plan, first_date: Date, decks: [Deck]) -> Plan? {
   claim if result is some(changed) { only_raises_capacities(plan, changed) }
   claim (result is none) == not works(plan.without_limits(), first_date, decks)
   claim if result is some(changed) { works(changed, first_date, decks) }
+  claim if result is some(changed) { is_gentlest(plan, changed, first_date, decks) }
 
-  if not works(plan.without_limits(), first_date, decks) { return none }
+  share = try least(max_capacity * whole, share => works(raised_by(plan, share), first_date, decks))
+  var changed = raised_by(plan, share)
 
-  var changed = plan, lifted = List<Size>()
-  while not works(changed, first_date, decks) {
-    stage = fullest_stage(changed, first_date, decks) else panic("it works with no limits")
-    changed = changed.with_capacity(stage, none)
-    lifted.push(stage)
-  }
-
-  for stage in lifted.reversed() {
-    now = plan.stages[stage].capacity else panic("only a limit is lifted")
+  // Lifted limits come down first, so that no other is lowered by counting on an endless one.
+  for at in plan.positions().sorted_by(at => changed.stages[at].capacity is not none) {
+    now = plan.stages[at].capacity else continue
     extra = least(
-      max_capacity - now,
-      extra => works(changed.with_capacity(stage, now + extra), first_date, decks),
+      min(limit(changed, at), max_capacity) - now,
+      extra => works(changed.with_capacity(at, now + extra), first_date, decks),
     ) else continue
-    changed = changed.with_capacity(stage, now + extra)
+    changed = changed.with_capacity(at, now + extra)
   }
 
   changed
+}
+
+// A share is counted in millionths, which is fine enough to tell any two raises apart.
+const whole = no_limit * no_limit
+
+// Each limit is rounded down, and is lifted if it passes the largest.
+fn raised_by(plan: Plan, share: Size) -> Plan {
+  stages = plan.stages.map(stage => {
+    now = stage.capacity else no_limit
+    Stage { ..stage, capacity: Capacity.of(now + now * share / whole) }
+  })
+
+  Plan { ..plan, stages }
 }
 
 // A warehouse may not take people on at the weekend or on a day off, so those aren't offered.

@@ -1,7 +1,7 @@
 import random
 import ./course { date_on }
 import ./deck { even_decks, shuffled_decks }
-import ./plan { Capacity, Stage }
+import ./plan { Stage }
 import ./samples { Day, Sketch, daily_stage, january, large_plan, week_plan }
 
 fn remedies_for(plan: Plan) -> List<Remedy> {

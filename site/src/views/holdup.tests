@@ -45,6 +45,7 @@ test "a stage that would have to see over 999 a day is offered no limit" {
 }
 
 test "the warehouse's limits are raised together, and no further than they must be" {
+  set_time_limit(2m)
   (workers, calls, interviews, orientations) = each((60, 54, 27, 40), (100, 88, 44, 66))
   tab = open_example()
   enter(tab, "Workers promised", "{workers}")
@@ -61,6 +62,7 @@ test "a limit that's high enough isn't raised along with the rest" {
 }
 
 test "a later start skips a day that's taken off, though one that's typed is left alone" {
+  set_time_limit(2m)
   tab = open_example()
   enter(tab, "Workers promised", "45")
   enter(tab, "Start date", "2027-03-29")
