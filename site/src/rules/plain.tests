@@ -3,8 +3,10 @@
 import random
 import time
 import ./deck { even_decks }
-import ./plan { Plan }
+import ./plan { Group, Plan }
 import ./samples { january }
+
+fn day_of(group: Group) -> Int { max(time.days_between(january(4), group.wait_ends), 0) }
 
 // Each person is the day on which they reach the next stage, and takes the first
 // slot that's free from then on.
@@ -13,8 +15,13 @@ pub fn workers_one_by_one(plan: Plan, applied_on: [Int]) -> Int {
   start_day = plan.start_date.day - 4
   var people: List<Int> = applied_on
   for at, stage in plan.stages {
-    var booked = List.filled(start_day, 0), passed = List<Int>()
-    for place, ready_on in (List.filled(stage.waiting, 0) + people).sorted() {
+    var booked = List.filled(start_day, 0), passed = List<Int>(), results_due = List<Int>()
+    for group in stage.groups {
+      days = List.filled(group.people, day_of(group))
+      if group.has_passed { passed.extend(days) } else { results_due.extend(days) }
+    }
+
+    for ready_on in (List.filled(stage.waiting, 0) + people).sorted() {
       var day = ready_on
       while day < start_day
           and (not plan.is_open(stage, january(4 + day)) or booked[day] == stage.capacity) {
@@ -23,9 +30,11 @@ pub fn workers_one_by_one(plan: Plan, applied_on: [Int]) -> Int {
 
       if day >= start_day { break }
       booked[day] += 1
-      if decks[at].passes(0, place + 1) > decks[at].passes(0, place) {
-        passed.push(day + stage.wait)
-      }
+      results_due.push(day + stage.wait)
+    }
+
+    for place, day in results_due.sorted() {
+      if decks[at].passes(0, place + 1) > decks[at].passes(0, place) { passed.push(day) }
     }
 
     people = passed
@@ -41,6 +50,11 @@ pub fn most_workers_on_average(plan: Plan) -> F64 {
   arriving[0] = 1e30
   for stage in plan.stages {
     var line = F64(stage.waiting), passing = List.filled(start_day + 1, 0.0)
+    for group in stage.groups.filter(group => day_of(group) <= start_day) {
+      rate = if group.has_passed { 100 } else { stage.pass_rate }
+      passing[day_of(group)] += F64(group.people * rate) / 100.0
+    }
+
     for day in 0..start_day {
       line += arriving[day]
       if not plan.is_open(stage, january(4 + day)) { continue }
@@ -71,6 +85,11 @@ pub fn chance_by_tossing_coins(plan: Plan, applying: [Int]) -> F64 {
     var arriving: List<Int> = applying
     for at, stage in plan.stages {
       var line: Int = stage.waiting, passing = List.filled(start_day + 1, 0)
+      for group in stage.groups.filter(group => day_of(group) <= start_day) {
+        rate = if group.has_passed { 100 } else { stage.pass_rate }
+        passing[day_of(group)] += heads(edit rng, group.people, rate)
+      }
+
       for day in 0..start_day {
         line += arriving[day]
         if not open_days[at][day] or day + stage.wait > start_day { continue }

@@ -6,6 +6,7 @@ import time { Date }
 pub const max_stages = 8
 pub const max_capacity = 999
 pub const max_waiting = 999
+pub const max_groups = 10
 
 pub type Workers = Int where 1 <= it <= 500, "Enter a whole number from 1 to 500."
 pub type Confidence = Int where 50 <= it <= 99, "Enter a whole number from 50 to 99."
@@ -17,6 +18,7 @@ pub type Capacity = Int
   where 1 <= it <= max_capacity, "Enter 1 to 999, or leave it blank for no limit."
 
 pub type Waiting = Int where 0 <= it <= max_waiting, "Enter a whole number from 0 to 999."
+pub type GroupSize = Int where 1 <= it <= max_waiting, "Enter a whole number from 1 to 999."
 
 pub table Weekday | label: Str {
   monday          | "Monday"
@@ -34,6 +36,14 @@ pub const workweek: List<Weekday> = [:monday, :tuesday, :wednesday, :thursday, :
 
 pub fn weekday_of(date: Date) -> Weekday { Weekday.all[date.weekday() - 1] }
 
+// People whom a stage has already seen, and who are still in its wait. Until they've passed, their
+// result is still to come.
+pub data Group { people: GroupSize, wait_ends: Date, has_passed: Bool = false }
+
+pub Group is Json
+
+pub type Groups = List<Group> where it.size <= max_groups
+
 pub data Stage {
   key id: Int,
   name: Text,
@@ -45,6 +55,7 @@ pub data Stage {
   weekdays: List<Weekday> = workweek,
   // The people who are already in line here when recruiting begins.
   waiting: Waiting = 0,
+  groups: Groups = [],
 } where not @weekdays.is_empty()
 
 pub Stage is Json

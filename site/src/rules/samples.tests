@@ -1,7 +1,8 @@
 // Plans for the tests to share.
 import random
 import time { Date }
-import ./plan { NoShowRate, Plan, Stage, Weekday, workweek }
+import ./course { date_on }
+import ./plan { Group, NoShowRate, Plan, Stage, Weekday, workweek }
 
 // In January 2027, the Mondays are the 4th, 11th, 18th and 25th.
 pub fn january(day: Int) -> Date { Date.of(2027, 1, day) else panic("January has 31 days") }
@@ -42,6 +43,16 @@ pub data StageSketch {
   capacity: Places?,
   waiting: Few,
   closed: List<Weekday>,
+  groups: List<GroupSketch>,
+}
+
+// A wait can end before recruiting begins, or after the start date.
+type GroupDay = Int where -2 <= it <= 22
+
+pub data GroupSketch { others: Few, day: GroupDay, has_passed: Bool }
+
+pub fn GroupSketch.group(self) -> Group {
+  Group { people: 1 + @others, wait_ends: january(4 + @day), has_passed: @has_passed }
 }
 
 fn StageSketch.stage(self, id: Int) -> Stage {
@@ -53,6 +64,7 @@ fn StageSketch.stage(self, id: Int) -> Stage {
     capacity: @capacity.map(places => places),
     weekdays: if open.is_empty() { [:friday] } else { open },
     waiting: @waiting,
+    groups: @groups[..min(@groups.size, 2)].map(sketch => sketch.group()),
   }
 }
 
@@ -99,4 +111,22 @@ pub fn large_plan(seed: Int) -> Plan {
     no_show_rate: if rng.chance(0.8) { rng.below(30) } else { rng.between(90, 99) },
     hired: rng.below(20),
   }
+}
+
+pub fn without_groups(plan: Plan) -> Plan {
+  Plan { ..plan, stages: plan.stages.map(stage => Stage { ..stage, groups: [] }) }
+}
+
+// The same plan, with people partway through some of its waits.
+pub fn with_groups(plan: Plan, seed: Int) -> Plan {
+  var rng = random.new(seed), changed = copy plan
+  for edit stage in changed.stages {
+    stage.groups = List.filled_by(rng.below(4), _ => Group {
+      people: rng.between(1, plan.workers),
+      wait_ends: date_on(january(4), rng.between(-2, plan.start_date.day)),
+      has_passed: rng.chance(0.4),
+    })
+  }
+
+  changed
 }
