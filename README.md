@@ -39,9 +39,15 @@ The brief leaves these open, so they're this page's choices.
   what the pass rate allows for.
 - **A wait** comes after its stage, in calendar days. It may end on the start date, but no stage is
   held on that day.
+- **A group** is 1 to 999 people whom a stage has already seen, and who are still in its wait. It
+  takes none of that stage's places. The stage's pass rate applies unless they've passed. Those who go
+  on join the next line on the date that the wait ends, and can be seen that day. After the last stage
+  they're hired, if that's by the start date, and no-shows still apply. A date before planning begins
+  means its first day. "In line" and "Already hired" mean ready now.
 - **The last day to apply** is for someone who finds no line, so it's marked even when earlier
-  applicants would have taken every place. There's none if nobody can finish in time, or if the
-  people who are already in line take every place in every rehearsal.
+  applicants would have taken every place, or a group takes the last ones. There's none if nobody can
+  finish in time, or if the people in line and in groups take every place that an applicant could
+  reach, in every rehearsal.
 - **An order that's out of reach** is also rehearsed with no end of applicants. If that reaches the
   confidence, the page says that it would take over 20,000, and names the strictest stage, or the
   first day if no-shows lose more. If not, no number is enough. It then names the stage whose limit
@@ -56,7 +62,7 @@ The brief leaves these open, so they're this page's choices.
 - **The calendar** is a run with average luck, so it usually ends with workers to spare. Each stage
   passes its rate, rounded to the nearest person. If that would end outside the middle third of the
   rehearsals, as it can for a small order, the stages lean toward rounding down or up.
-- **Limits** are 500 workers, 8 stages, 120 days and 20,000 applicants. The example takes about a
+- **Limits** are 500 workers, 8 stages, 10 groups at a stage, 120 days and 20,000 applicants. The example takes about a
   third of a second to work out, and the largest plans take a few seconds.
 
 ## The rules, and how they're checked
@@ -90,8 +96,8 @@ The proofs stop at these points.
 - They're about the rehearsals. Each deck of luck is proved to hold exactly its pass rate, but not
   to be well shuffled or evenly dealt. Only the calendar's decks, which have no luck in them, are
   proved to pass their rate of the people who draw.
-- "No end of applicants" is a crowd of 128,872, which stays whole until it meets a stage that has a
-  limit. No such stage can see that many in 120 days.
+- "No end of applicants" is a crowd of 208,792, which stays whole until it meets a stage that has a
+  limit. That's more than such a stage can see in 120 days, with every line and group added.
 - The claims and the code share `Plan.is_open`, which says whether a stage is open on a date, and
   the helpers in plan.stet that lift a plan's limits.
 - No claim covers a view, or how state.stet passes the plan and today's date to the rules.

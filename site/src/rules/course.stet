@@ -1,17 +1,38 @@
 // A plan laid out on the calendar. From here on a day is a number: 0 is the first day of
 // recruiting, and the last is the start date.
 import time { Date }
-import ./plan { Plan, Stage, Wait, Waiting, max_capacity, max_stages, max_waiting }
+import ./plan { Plan, Stage, Wait, Waiting, max_capacity, max_groups, max_stages, max_waiting }
 
 pub const max_days = 120
 pub const max_applicants = 20_000
 
+pub const max_in_groups = max_groups * max_waiting
+
 // This stands for a crowd that never runs out, and for a day's capacity when there's no limit. It's
 // more than could ever get past a stage that has one.
-pub const endless = max_days * max_capacity + (max_stages + 1) * max_waiting + 1
+pub const endless =
+  max_days * max_capacity + max_stages * (max_waiting + max_in_groups) + max_waiting + 1
 
-// One stage's row of the calendar. `slots` has how many people it can see on each day.
-pub data Lane { slots: List<Size>, wait: Wait, waiting: Waiting }
+pub type InGroups = Int where 0 <= it <= max_in_groups
+
+// One stage's row of the calendar.
+pub data Lane {
+  // How many people it can see on each day.
+  slots: List<Size>,
+  wait: Wait,
+  waiting: Waiting,
+  // How many in its groups have ended their wait by each day: those whose result was still to come,
+  // and those who had passed.
+  undecided: List<InGroups>,
+  cleared: List<InGroups>,
+} where @undecided.size == @slots.size and @cleared.size == @slots.size
+
+// Everyone in the stage's groups whose wait has ended by `day`.
+pub fn Lane.released_by(self, day: Int) -> Int {
+  require day < @slots.size
+
+  if day < 0 { 0 } else { @undecided[day] + @cleared[day] }
+}
 
 pub spec fn Lane.sees_at_most(self, people: Int) -> Bool {
   every slots in @slots { slots <= people }
@@ -24,6 +45,13 @@ pub type Course {
 }
   claim 1 <= @lanes.size <= max_stages
   claim every lane in @lanes { lane.slots.size == @start_day + 1 }
+  claim every lane in @lanes { only_grows(lane.undecided) and only_grows(lane.cleared) }
+
+spec fn only_grows(totals: [InGroups]) -> Bool {
+  every later, total in totals {
+    every earlier in 0..later { totals[earlier] <= total }
+  }
+}
 
 pub fn date_on(first_date: Date, day: Int) -> Date {
   claim time.days_between(first_date, result) == day
@@ -35,6 +63,15 @@ pub fn date_on(first_date: Date, day: Int) -> Date {
 fn slots_on(plan: Plan, stage: Stage, date: Date) -> Size {
   if date >= plan.start_date or not plan.is_open(stage, date) { return 0 }
   stage.capacity else endless
+}
+
+// A wait that ended before the first date counts from then.
+fn released(stage: Stage, has_passed: Bool, first_date: Date, days: Size) -> List<InGroups> {
+  List.filled_by(days, day => stage.groups.sum(group => {
+    is_due =
+      group.has_passed == has_passed and time.days_between(first_date, group.wait_ends) <= day
+    if is_due { group.people } else { 0 }
+  }))
 }
 
 pub fn Course.of(plan: Plan, first_date: Date) -> Course {
@@ -59,6 +96,8 @@ pub fn Course.of(plan: Plan, first_date: Date) -> Course {
     slots: List.filled_by(start_day + 1, day => slots_on(plan, stage, date_on(first_date, day))),
     wait: stage.wait,
     waiting: stage.waiting,
+    undecided: released(stage, false, first_date, start_day + 1),
+    cleared: released(stage, true, first_date, start_day + 1),
   })
 
   Course { lanes, start_day, hired: plan.hired }
@@ -107,13 +146,14 @@ pub fn Course.places_by(self, stage: Size, day: Int) -> Int {
 }
 
 // The most people who can have reached a stage by `day`. Until applicants can get there, it's only
-// those who were in line for it or for an earlier one.
+// those who were in line for it or for an earlier one, or in an earlier one's groups.
 pub fn Course.most_to_reach(self, stage: Size, day: Int) -> Int {
   require stage < @lanes.size and day <= @start_day
   decreases (stage, 0)
 
   if stage == 0 { return @lanes[0].waiting + endless }
-  @lanes[stage].waiting + @most_to_leave(stage - 1, day - @lanes[stage - 1].wait)
+  before = @lanes[stage - 1]
+  @lanes[stage].waiting + before.released_by(day) + @most_to_leave(stage - 1, day - before.wait)
 }
 
 // With no limit, a stage clears its whole line on each day that it's open.

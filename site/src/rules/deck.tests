@@ -2,14 +2,22 @@ fn passes_in_each_rehearsal(deck: Deck, people: Int) -> List<F64> {
   List.filled_by(rehearsals, rehearsal => F64(deck.passes(rehearsal, people)))
 }
 
-test "passes have the mean and the spread of independent people" {
-  people = each(10, 300, 5000, 20_000, 30_000, endless - 1)
+fn expect_independent_people(people: Int, spread_within: F64) {
   passes = passes_in_each_rehearsal(Deck.shuffled(30, 1), people)
   mean = passes.sum() / F64(rehearsals)
   spread = (passes.sum(it => (it - mean) * (it - mean)) / F64(rehearsals)).sqrt()
   true_spread = (F64(people) * 0.3 * 0.7).sqrt()
   expect mean.is_near(F64(people) * 0.3, true_spread * 0.07)
-  expect spread.is_near(true_spread, true_spread * 0.05)
+  expect spread.is_near(true_spread, true_spread * spread_within)
+}
+
+test "passes have the mean and the spread of independent people" {
+  expect_independent_people(each(10, 300, 5000, 20_000, 30_000, 128_871), 0.05)
+}
+
+// Ten rehearsals share each of these cards, so it's like measuring the spread of only 200.
+test "so does the largest crowd that isn't endless, though less closely" {
+  expect_independent_people(endless - 1, 0.1)
 }
 
 test "whole hands pass exactly the deck's rate, over all the rehearsals" {

@@ -3,8 +3,8 @@ import ./course { date_on, max_days }
 import ./deck { shuffled_decks }
 import ./examples
 import ./intake { nobody }
-import ./plan { PassRate, Stage }
-import ./samples { Sketch, daily_stage, january, week_plan }
+import ./plan { Group, PassRate, Stage }
+import ./samples { Day, GroupSketch, Sketch, daily_stage, january, week_plan }
 
 fn solve(plan: Plan) -> Intake? { Forecast.of(plan, january(4), shuffled_decks(plan)).solve() }
 
@@ -129,6 +129,36 @@ test "the most that a limited stage can see isn't mistaken for an endless crowd"
   var plan = Plan { ..open_plan([1, 40], 450, 80), start_date: date_on(january(4), max_days) }
   (plan.stages[0].capacity, plan.stages[0].waiting) = (999, 999)
   expect ceiling(plan).is_near(binomial(999 * max_days, 0.0036)[450..].sum(), 0.03)
+}
+
+test "nor is it when the largest groups join them" {
+  groups = List.filled(10, Group { people: 999, wait_ends: january(4), has_passed: true })
+  var plan = open_plan([100, 100, 100, 100, 100, 100, 1, 25], 430, 80)
+  (plan.start_date, plan.stages[0].capacity) = (date_on(january(4), max_days), 999)
+  for at in 0..6 { plan.stages[at].groups = groups }
+
+  expect ceiling(plan).is_near(binomial(999 * max_days + 6 * 9990, 0.00225)[430..].sum(), 0.02)
+}
+
+test "a group that can't finish changes no rehearsal and no answer" (
+  sketch: Sketch,
+  at: Day,
+  added: GroupSketch,
+) {
+  set_time_limit(3m)
+  plan = sketch.plan()
+  stage = at % plan.stages.size
+
+  // It's moved to the first day on which it would be too late, unless it's later already.
+  too_late = january(5 + Course.of(plan, january(4)).deadline(stage + 1))
+  var joined = copy plan
+  group = added.group()
+  joined.stages[stage].groups.push(Group { ..group, wait_ends: max(group.wait_ends, too_late) })
+
+  decks = shuffled_decks(plan)
+  (before, after) = (Forecast.of(plan, january(4), decks), Forecast.of(joined, january(4), decks))
+  expect after.solve() == before.solve() and after.ceiling() == before.ceiling()
+  expect after.turnouts(steady(5)) == before.turnouts(steady(5))
 }
 
 test "the pace is never more than the first stage can see" (sketch: Sketch) {

@@ -32,13 +32,17 @@ pub fn see(lane: Lane, take totals: List<Int>) -> List<Int> {
   totals
 }
 
-// How many have passed the stage and waited out its delay, given how many it has seen.
+// How many have passed the stage and waited out its delay, given how many it has seen. People draw
+// their cards in the order that their waits end, so a group never changes the luck of an earlier
+// day.
 pub fn hand_on(lane: Lane, deck: Deck, rehearsal: Rehearsal, take totals: List<Int>) -> List<Int> {
+  require totals.size == lane.slots.size
   proved require every total in totals { total >= 0 }
   spec seen = old totals
   claim result.size == seen.size
   claim every day, total in result {
-    total == if day < lane.wait { 0 } else { deck.passes(rehearsal, seen[day - lane.wait]) }
+    waited = if day < lane.wait { 0 } else { seen[day - lane.wait] }
+    total == deck.passes(rehearsal, waited + lane.undecided[day]) + lane.cleared[day]
   }
 
   // Looking in the deck is the slow part, and on many days nobody new is seen.
@@ -51,12 +55,13 @@ pub fn hand_on(lane: Lane, deck: Deck, rehearsal: Rehearsal, take totals: List<I
 
     // The later days have their answers.
     invariant every at in day..totals.size {
-      totals[at] == if at < lane.wait { 0 } else { deck.passes(rehearsal, seen[at - lane.wait]) }
+      waited = if at < lane.wait { 0 } else { seen[at - lane.wait] }
+      totals[at] == deck.passes(rehearsal, waited + lane.undecided[at]) + lane.cleared[at]
     }
 
-    people = if day < lane.wait { 0 } else { totals[day - lane.wait] }
+    people = lane.undecided[day] + if day < lane.wait { 0 } else { totals[day - lane.wait] }
     if people != drawn { (drawn, passed) = (people, deck.passes(rehearsal, people)) }
-    totals[day] = passed
+    totals[day] = passed + lane.cleared[day]
   }
 
   totals

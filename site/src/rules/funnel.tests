@@ -1,3 +1,4 @@
+import ./course { InGroups }
 import ./deck { even_decks }
 import ./plain { workers_one_by_one }
 import ./plan { Plan, Stage }
@@ -7,14 +8,24 @@ fn workers_from(plan: Plan, applied: [Int]) -> Int {
   workers(Course.of(plan, plan.recruit_from), even_decks(plan), 0, applied)
 }
 
+fn lane_with(slots: List<Size>) -> Lane {
+  nobody: List<InGroups> = List.filled(slots.size, 0)
+  Lane { slots, wait: 0, waiting: 0, undecided: nobody, cleared: nobody }
+}
+
 test "a line forms at a full stage, and is kept over a closed day" {
-  lane = Lane { slots: [4, 4, 0, 4, 4], wait: 0, waiting: 1 }
+  lane = Lane { ..lane_with([4, 4, 0, 4, 4]), waiting: 1 }
   expect see(lane, [2, 9, 9, 9, 9]) == [3, 7, 7, 10, 10]
 }
 
 test "those who pass arrive after the wait" {
-  lane = Lane { slots: [9, 9, 9, 9], wait: 2, waiting: 0 }
+  lane = Lane { ..lane_with([9, 9, 9, 9]), wait: 2 }
   expect hand_on(lane, Deck.even(50), 0, [4, 10, 12, 20]) == [0, 0, 2, 5]
+}
+
+test "a group goes on when its wait ends, at the pass rate unless it has passed" {
+  lane = Lane { ..lane_with([9, 9, 9, 9]), wait: 2, undecided: [0, 6, 6, 6], cleared: [1, 1, 1, 8] }
+  expect hand_on(lane, Deck.even(50), 0, [4, 10, 12, 20]) == [1, 4, 6, 16]
 }
 
 test "an applicant whose wait ends after the start date isn't counted" {

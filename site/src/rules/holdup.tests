@@ -5,7 +5,7 @@ import ./deck { even_decks, shuffled_decks }
 import ./intake { flood }
 import ./plain { most_workers_on_average, workers_one_by_one }
 import ./plan { Stage, Workers, workweek }
-import ./samples { Day, Sketch, daily_stage, january, large_plan, week_plan }
+import ./samples { Day, Sketch, daily_stage, january, large_plans, week_plan }
 
 fn holdup_of(stages: List<Stage>, workers: Workers = 40) -> Holdup? {
   order = Plan { ..week_plan(stages), workers }
@@ -114,6 +114,7 @@ fn limited_stages(plan: Plan) -> List<Size> {
 fn most_through(plan: Plan, stage: Size) -> Int {
   var alone = Plan { ..plan.with_only_limit(stage), hired: 0 }
   for later in stage + 1..plan.stages.size { alone.stages[later].waiting = 0 }
+  for later in stage..plan.stages.size { alone.stages[later].groups = [] }
 
   most_workers(alone)
 }
@@ -164,7 +165,7 @@ fn luck(workers: F64) -> F64 { workers.sqrt() + 1.0 }
 
 test "on plans of a real size, the stage and the reason agree with average luck" {
   set_time_limit(2m)
-  plan = large_plan(each(0..200))
+  plan = large_plans(each(0..200))[each(0, 1)]
   (order, most) = (F64(plan.workers), most_workers_on_average(plan))
   match find_holdup(plan, january(4), shuffled_decks(plan)) {
     none => expect most >= order

@@ -1,12 +1,12 @@
 // The last day on which a new application can help. That's the first stage's deadline, unless the
-// people who are already in line take every place that a new applicant could use.
+// people who are already in line or in groups take every place that a new applicant could use.
+import ./course { Course }
 import ./deck { Rehearsal, more_people_never_pass_fewer, rehearsals }
 import ./forecast { Forecast }
 import ./funnel { hand_on, on_day, see }
 import ./intake { nobody }
 import ./model {
-  Run, feeding_one_stage_is_enough, is_schedule, more_applicants_never_hurt, nobody_is_made_up,
-  totals_only_grow,
+  Run, is_schedule, more_applicants_never_hurt, nobody_is_made_up, seeing_more_passes_more,
 }
 
 part proofs/last_day
@@ -27,9 +27,7 @@ pub fn last_day_to_apply(forecast: Forecast) -> Int? {
   }
 
   // Nor is it called off just because few would pass.
-  claim if course.can_finish(0, 0) and every lane in course.lanes { lane.waiting == 0 } {
-    result is not none
-  }
+  claim if course.can_finish(0, 0) and is_empty(course) { result is not none }
 
   for rehearsal in 0..rehearsals {
     invariant every earlier in 0..rehearsal {
@@ -45,7 +43,11 @@ pub fn last_day_to_apply(forecast: Forecast) -> Int? {
     nobody_gets_in(forecast, applied)
   }
 
-  proof an_empty_funnel_has_a_place(without_applicants(forecast, 0))
+  prove not (course.can_finish(0, 0) and is_empty(course)) by {
+    if course.can_finish(0, 0) and is_empty(course) {
+      an_empty_funnel_has_a_place(without_applicants(forecast, 0), 0, 0)
+    }
+  }
 
   none
 }
@@ -58,19 +60,33 @@ pub spec fn has_no_place_left(forecast: Forecast) -> Bool {
   every rehearsal in 0..rehearsals { not has_a_place(without_applicants(forecast, rehearsal)) }
 }
 
-// A new applicant is behind everyone who's already in line, and so needs a spare slot on the last
-// day that counts at each stage.
+spec fn is_empty(course: Course) -> Bool {
+  every stage, lane in course.lanes {
+    lane.waiting == 0 and lane.released_by(course.deadline(stage + 1)) == 0
+  }
+}
+
 spec fn has_a_place(run: Run) -> Bool {
   require run.is_whole()
 
-  every stage in 0..run.course.lanes.size { has_a_place_at(run, stage) }
+  gets_through(run, 0, 0)
 }
 
-spec fn has_a_place_at(run: Run, stage: Size) -> Bool {
-  require run.is_whole() and stage < run.course.lanes.size
+// Whether someone who reaches `stage` on `day` can finish by taking only slots that would be spare.
+// A group may fill the last days, and still leave earlier ones.
+spec fn gets_through(run: Run, stage: Int, day: Int) -> Bool {
+  require run.is_whole() and 0 <= stage <= run.course.lanes.size and day >= 0
+  claim if result { run.course.can_finish(stage, day) }
+  decreases (run.course.lanes.size - stage, max(run.course.start_day + 1 - day, 0))
 
-  day = run.course.deadline(stage)
-  day >= 0 and run.seen(stage, day) - run.seen(stage, day - 1) < run.course.lanes[stage].slots[day]
+  if day > run.course.start_day { return false }
+  if stage == run.course.lanes.size { return true }
+  lane = run.course.lanes[stage]
+  if run.seen(stage, day) - run.seen(stage, day - 1) < lane.slots[day] {
+    gets_through(run, stage + 1, day + lane.wait)
+  } else {
+    gets_through(run, stage, day + 1)
+  }
 }
 
 fn finds_a_place(forecast: Forecast, rehearsal: Rehearsal) -> Bool {
@@ -78,13 +94,21 @@ fn finds_a_place(forecast: Forecast, rehearsal: Rehearsal) -> Bool {
   claim result == has_a_place(run)
 
   course = forecast.course
-  var arrived = nobody.applied(course)
+  var arrived = nobody.applied(course), day = 0
   for stage, lane in course.lanes {
-    invariant every day, total in arrived { total == run.arrived(stage, day) }
+    invariant every at, total in arrived { total == run.arrived(stage, at) }
+    invariant 0 <= day <= course.start_day and gets_through(run, stage, day) == has_a_place(run)
 
-    (seen, deadline) = (see(lane, arrived), course.deadline(stage))
-    prove every day in 0..seen.size { seen[day] == run.seen(stage, day) }
-    if deadline < 0 or on_day(seen, deadline) >= lane.slots[deadline] { return false }
+    seen = see(lane, arrived)
+    prove every at in 0..seen.size { seen[at] == run.seen(stage, at) }
+    while day <= course.start_day and on_day(seen, day) >= lane.slots[day] {
+      invariant day >= 0 and gets_through(run, stage, day) == has_a_place(run)
+
+      day += 1
+    }
+
+    day += lane.wait
+    if day > course.start_day { return false }
     arrived = hand_on(lane, forecast.decks[stage], rehearsal, seen)
   }
 

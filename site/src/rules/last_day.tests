@@ -1,7 +1,7 @@
 import ./deck { even_decks, shuffled_decks }
 import ./plain { workers_one_by_one }
-import ./plan { Stage }
-import ./samples { Sketch, daily_stage, january, week_plan }
+import ./plan { Group, Stage }
+import ./samples { Sketch, daily_stage, january, week_plan, without_groups }
 
 test "there's a last day even if no rehearsal gets an applicant through" {
   stages = List.filled_by(5, id => Stage { ..daily_stage(id), pass_rate: 1, capacity: 1 })
@@ -14,11 +14,37 @@ test "there's a last day even if no rehearsal gets an applicant through" {
 test "with no luck involved, it's the last day on which one more applicant is one more worker" (
   sketch: Sketch,
 ) {
-  plan = sketch.sure_plan()
+  plan = without_groups(sketch.sure_plan())
   helps = List.filled_by(plan.start_date.day - 3, day => {
     workers_one_by_one(plan, [day]) > workers_one_by_one(plan, [])
   })
 
   expect last_day_to_apply(Forecast.of(plan, january(4), even_decks(plan)))
     == helps.find_last_where(it => it).map(day => Int(day))
+}
+
+test "with groups, there's one if any applicant would add a worker, and it's for someone who finds no line" (
+  sketch: Sketch,
+) {
+  plan = sketch.sure_plan()
+  can_help = workers_one_by_one(plan, [0]) > workers_one_by_one(plan, [])
+  unlimited = plan.without_limits()
+  finishes = List.filled_by(plan.start_date.day - 3, day => {
+    workers_one_by_one(unlimited, [day]) > workers_one_by_one(unlimited, [])
+  })
+
+  expect last_day_to_apply(Forecast.of(plan, january(4), even_decks(plan)))
+    == if can_help { finishes.find_last_where(it => it).map(day => Int(day)) } else { none }
+}
+
+test "a group that fills a stage's last days leaves a day to apply, unless it fills them all" {
+  // Applicants reach the second stage from Wednesday the 6th.
+  (wait_ends, last_day) = each((7, some(4)), (6, none))
+  groups: List<Group> = [Group { people: 50, wait_ends: january(wait_ends), has_passed: true }]
+  plan = week_plan([
+    Stage { ..daily_stage(1), wait: 2, groups },
+    Stage { ..daily_stage(2), capacity: 2 },
+  ])
+
+  expect last_day_to_apply(Forecast.of(plan, january(4), even_decks(plan))) == last_day
 }

@@ -1,6 +1,6 @@
 import ./deck { even_decks }
 import ./intake { Intake, steady }
-import ./plan { Stage }
+import ./plan { Group, Stage }
 import ./samples { Day, Sketch, daily_stage, january, week_plan }
 
 test "a day's applicants are split over the days on which they're seen" {
@@ -9,6 +9,21 @@ test "a day's applicants are split over the days on which they're seen" {
   legs = find_legs(course, decks, Schedule.of(course, decks, Intake { pace: 5, total: 5 }))
   expect legs.map(leg => (leg.to_stage, leg.from_day, leg.to_day, leg.people))
     == [(0, 0, 0, 3), (0, 0, 1, 2), (1, 0, 7, 1), (1, 0, 7, 3), (1, 1, 7, 2)]
+}
+
+test "a group joins the next line on its date, behind applicants who got there first" {
+  groups: List<Group> = [Group { people: 3, wait_ends: january(6), has_passed: true }]
+  plan = week_plan([
+    Stage { ..daily_stage(1), wait: 1, groups },
+    Stage { ..daily_stage(2), capacity: 4 },
+  ])
+
+  (course, decks) = (Course.of(plan, january(4)), even_decks(plan))
+  legs = find_legs(course, decks, Schedule.of(course, decks, Intake { pace: 6, total: 6 }))
+  expect legs
+      .filter(leg => leg.to_stage == 1)
+      .map(leg => (leg.from_day, leg.to_day, leg.people, leg.applied_on is none))
+    == [(0, 1, 4, false), (0, 2, 2, false), (2, 2, 2, true), (2, 3, 1, true)]
 }
 
 test "the legs add up to the schedule, and nobody skips a wait" (sketch: Sketch, pace: Day) {
@@ -25,8 +40,16 @@ test "the legs add up to the schedule, and nobody skips a wait" (sketch: Sketch,
 
   expect legs.filter(leg => leg.to_stage == plan.stages.size).sum(leg => leg.people)
     == schedule.ready - plan.hired
-  expect legs.all(
-    leg => leg.to_day
-      >= leg.from_day + if leg.to_stage == 0 { 0 } else { plan.stages[leg.to_stage - 1].wait }
-  )
+
+  // A group's leg begins on the day that its wait ends.
+  for leg in legs {
+    if leg.to_stage == 0 {
+      expect leg.to_day >= leg.from_day
+      continue
+    }
+
+    before = leg.to_stage - 1
+    is_a_group = leg.applied_on is none and schedule.stages[before].days[leg.from_day].released > 0
+    expect leg.to_day >= leg.from_day + if is_a_group { 0 } else { plan.stages[before].wait }
+  }
 }

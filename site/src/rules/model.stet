@@ -1,6 +1,6 @@
 // The funnel as two formulas, and what follows from them. None of this runs. funnel.stet is proved
 // to work out the same numbers.
-import ./course { Course, endless }
+import ./course { Course, endless, max_in_groups }
 import ./deck { Deck, Rehearsal, more_people_never_pass_fewer }
 import ./plan { max_waiting }
 
@@ -29,22 +29,19 @@ pub spec fn Run.given(self, applied: [Int]) -> Run { Run { ..self, applied } }
 // How many have reached a stage by the end of a day. One past the last stage is the job itself.
 pub spec fn Run.arrived(self, stage: Int, day: Int) -> Int {
   require @is_whole() and 0 <= stage <= @course.lanes.size and 0 <= day <= @course.start_day
-  claim 0 <= result <= endless + stage * max_waiting
+  claim 0 <= result <= endless + stage * (max_waiting + 2 * max_in_groups)
   decreases (2 * stage, day + 1)
 
   if stage == 0 { return @applied[day] }
-  seen_on = day - @course.lanes[stage - 1].wait
-  if seen_on < 0 {
-    0
-  } else {
-    @decks[stage - 1].passes(@rehearsal, @seen(stage - 1, seen_on))
-  }
+  before = @course.lanes[stage - 1]
+  drawing = @seen(stage - 1, max(day - before.wait, -1)) + before.undecided[day]
+  @decks[stage - 1].passes(@rehearsal, drawing) + before.cleared[day]
 }
 
 // How many a stage has seen by the end of a day.
 pub spec fn Run.seen(self, stage: Int, day: Int) -> Int {
   require @is_whole() and 0 <= stage < @course.lanes.size and -1 <= day <= @course.start_day
-  claim 0 <= result <= endless + (stage + 1) * max_waiting
+  claim 0 <= result <= endless + stage * (max_waiting + 2 * max_in_groups) + max_waiting
   decreases (2 * stage + 1, day + 1)
 
   if day < 0 { return 0 }
@@ -57,6 +54,32 @@ pub spec fn Run.workers(self) -> Int {
 
   job = @course.lanes.size
   @decks[job].passes(@rehearsal, @course.hired + @arrived(job, @course.start_day))
+}
+
+// How many have drawn a card at a stage by the end of a day, which they do as their wait ends.
+pub spec fn Run.drawn(self, stage: Int, day: Int) -> Int {
+  require @is_whole() and 0 <= stage < @course.lanes.size and 0 <= day <= @course.start_day
+
+  lane = @course.lanes[stage]
+  @seen(stage, max(day - lane.wait, -1)) + lane.undecided[day]
+}
+
+// This compares a day of one run with a day of another, or of the same one, that has the same luck.
+pub proof fn seeing_more_passes_more(run: Run, other: Run, stage: Int, day: Int, other_day: Int) {
+  require run.is_whole() and 0 <= stage < run.course.lanes.size and 0 <= day <= run.course.start_day
+  require other.is_whole() and stage < other.course.lanes.size
+  require 0 <= other_day <= other.course.start_day
+  require other.decks == run.decks and other.rehearsal == run.rehearsal
+  require run.drawn(stage, day) <= other.drawn(stage, other_day)
+  require run.course.lanes[stage].cleared[day] <= other.course.lanes[stage].cleared[other_day]
+  claim run.arrived(stage + 1, day) <= other.arrived(stage + 1, other_day)
+
+  more_people_never_pass_fewer(
+    run.decks[stage],
+    run.rehearsal,
+    run.drawn(stage, day),
+    other.drawn(stage, other_day),
+  )
 }
 
 // Each day, a stage sees a number of people from none up to its slots.

@@ -1,8 +1,8 @@
 import ./examples { Example }
 import ./plain { chance_by_tossing_coins }
-import ./plan { Stage }
+import ./plan { Group, Stage }
 import ./preview { Preview }
-import ./samples { Sketch, daily_stage, january, large_plan, week_plan }
+import ./samples { Sketch, daily_stage, january, large_plans, week_plan }
 
 fn outlook_on(today: Date, plan: Plan) -> Outlook {
   :ready(outlook) = look_ahead(plan, today) else panic("the dates are in range")
@@ -64,7 +64,7 @@ test "whatever the plan, its answer or each remedy holds up when it's tried" (sk
 
 test "so it does for plans of a real size" {
   set_time_limit(2m)
-  expect_its_advice_holds_up(large_plan(each(0..30)))
+  expect_its_advice_holds_up(large_plans(each(0..30))[each(0, 1)])
 }
 
 // Thousands apply, and lines form at the second stage.
@@ -74,10 +74,24 @@ fn crowded_plan() -> Plan {
   Plan { ..plan, confidence: 70, days_off: [january(18)] }
 }
 
+// Some of these are ahead of the applicants, some are among them, and one is too late.
+fn warehouse_with_groups() -> Plan {
+  var plan = Plan { ..Example.warehouse.plan(january(4)), workers: 60 }
+  plan.stages[0].groups = [Group { people: 30, wait_ends: january(5) }]
+  plan.stages[2].groups = [
+    Group { people: 12, wait_ends: january(7), has_passed: true },
+    Group { people: 15, wait_ends: january(19) },
+    Group { people: 40, wait_ends: january(22) },
+  ]
+
+  plan
+}
+
 test "the calendar's applicants have the chance that's shown, if each tosses a coin" {
   set_time_limit(2m)
-  plans = Example.all.map(example => example.plan(january(4))) + [crowded_plan()]
-  plan = plans[each(0..5)]
+  plans =
+    Example.all.map(example => example.plan(january(4))) + [crowded_plan(), warehouse_with_groups()]
+  plan = plans[each(0..6)]
   preview = Preview.of(plan, january(4), outlook_on(january(4), plan).suggested)
   expect chance_by_tossing_coins(plan, preview.schedule.applied)
     .is_near(F64(preview.filled) / F64(rehearsals), 0.02)
@@ -95,4 +109,13 @@ test "the largest plan that the fields allow can be worked out" {
 
   expect outlook_on(january(4), plan).suggested == nobody
   expect Preview.of(plan, january(4), flood).schedule.workers == 20_000 + 9 * 999
+}
+
+test "so can the most groups, at their largest" {
+  set_time_limit(2m)
+  groups = List.filled_by(10, at => Group { people: 999, wait_ends: january(3 * at + 1) })
+  stages = List.filled_by(8, id => Stage { ..daily_stage(id), waiting: 999, groups })
+  plan = Plan { ..week_plan(stages), hired: 999, start_date: date_on(january(4), 120) }
+  expect outlook_on(january(4), plan).suggested == nobody
+  expect Preview.of(plan, january(4), flood).schedule.workers == 20_000 + 89 * 999
 }

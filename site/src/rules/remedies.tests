@@ -2,7 +2,7 @@ import random
 import ./course { date_on }
 import ./deck { even_decks, shuffled_decks }
 import ./plan { Stage }
-import ./samples { Day, Sketch, daily_stage, january, large_plan, week_plan }
+import ./samples { Day, Sketch, daily_stage, january, large_plans, week_plan }
 
 fn remedies_for(plan: Plan) -> List<Remedy> {
   find_remedies(plan, january(4), shuffled_decks(plan))
@@ -78,7 +78,7 @@ fn smaller_changes(plan: Plan, remedy: Remedy) -> List<Plan> {
 
 test "on plans of a real size, each kind is offered if it can work, and goes no further than it must" {
   set_time_limit(3m)
-  plan = large_plan(each(0..60))
+  plan = large_plans(each(0..60))[each(0, 1)]
   decks = shuffled_decks(plan)
   if works(plan, january(4), decks) { return }
 
@@ -128,7 +128,7 @@ fn raised_by_less_than(plan: Plan, share: F64) -> Plan {
 test "no limits would do whose largest raise is smaller than the remedy's" {
   set_time_limit(3m)
   seed = each(0..60)
-  plan = each(tight_plan(seed), large_plan(seed))
+  plan = ([tight_plan(seed)] + large_plans(seed))[each(0..3)]
   decks = shuffled_decks(plan)
   if works(plan, january(4), decks) { return }
 

@@ -117,6 +117,11 @@ pub fn without_groups(plan: Plan) -> Plan {
   Plan { ..plan, stages: plan.stages.map(stage => Stage { ..stage, groups: [] }) }
 }
 
+// A plan of a real size as it is, and then with groups.
+pub fn large_plans(seed: Int) -> List<Plan> {
+  [large_plan(seed), with_groups(large_plan(seed), seed)]
+}
+
 // The same plan, with people partway through some of its waits.
 pub fn with_groups(plan: Plan, seed: Int) -> Plan {
   var rng = random.new(seed), changed = copy plan

@@ -5,11 +5,20 @@ import ./funnel { hand_on, on_day, see }
 import ./intake { Intake, is_recruiting_day }
 import ./model { Run, capacity_is_respected }
 
-// `line` is how many are still waiting when the day ends.
-pub data StageDay { seen: Int, slots: Int, line: Int }
+// `line` is how many are still waiting when the day ends, and `released` how many in the stage's
+// groups end their wait that day.
+pub data StageDay { seen: Int, slots: Int, line: Int, released: Int }
 
-// The totals stop at the stage's deadline, since nobody whom it sees later can count.
-pub data StageRow { days: List<StageDay>, deadline: Int, seen: Int, passed: Int }
+// The totals only have those who can count: the people whom the stage sees by its deadline, and
+// those in its groups whose wait ends by the next one's. `passed` is out of both.
+pub data StageRow {
+  days: List<StageDay>,
+  deadline: Int,
+  next_deadline: Int,
+  seen: Int,
+  released: Int,
+  passed: Int,
+}
 
 pub data Schedule {
   applied: List<Int>,
@@ -40,14 +49,15 @@ pub fn Schedule.of(course: Course, decks: [Deck], intake: Intake) -> Schedule {
     invariant every day, total in arrived { total == run.arrived(at, day) }
     invariant stages.size == at and every earlier, row in stages { row.shows(run, earlier) }
 
-    seen = see(lane, arrived)
+    seen = see(lane, copy arrived)
     prove every day in 0..seen.size { seen[day] == run.seen(at, day) }
     prove every day in 0..seen.size { on_day(seen, day) >= 0 } by {
       capacity_is_respected(run, at, day)
     }
 
-    stages.push(StageRow.of(lane, decks[at], course.deadline(at), arrived, seen))
-    arrived = hand_on(lane, decks[at], 0, seen)
+    passed = hand_on(lane, decks[at], 0, seen)
+    stages.push(StageRow.of(course, at, arrived, seen, passed))
+    arrived = passed
   }
 
   ready = course.hired + arrived[course.start_day]
@@ -59,7 +69,7 @@ pub fn Schedule.of(course: Course, decks: [Deck], intake: Intake) -> Schedule {
   }
 }
 
-// The largest number anywhere on the calendar.
+// The most people who apply, or whom a stage sees, on any day.
 pub fn Schedule.busiest_day(self) -> Int {
   (@applied + @stages.flat_map(row => row.days.map(day => day.seen))).max() else 0
 }
@@ -88,10 +98,13 @@ spec fn StageRow.shows(self, run: Run, stage: Size) -> Bool {
       it.seen == run.seen(stage, day) - run.seen(stage, day - 1)
         and it.slots == lane.slots[day]
         and it.line == lane.waiting + run.arrived(stage, day) - run.seen(stage, day)
+        and it.released == lane.released_by(day) - lane.released_by(day - 1)
     })
     and @deadline == run.course.deadline(stage)
+    and @next_deadline == run.course.deadline(stage + 1)
     and @seen == run.seen(stage, @deadline)
-    and @passed == run.decks[stage].passes(run.rehearsal, @seen)
+    and @released == lane.released_by(@next_deadline)
+    and @passed == if @next_deadline < 0 { 0 } else { run.arrived(stage + 1, @next_deadline) }
 }
 
 spec fn StageRow.keeps_to(self, lane: Lane) -> Bool {
@@ -99,17 +112,21 @@ spec fn StageRow.keeps_to(self, lane: Lane) -> Bool {
     and every day, it in @days { 0 <= it.seen <= lane.slots[day] and it.line >= 0 }
 }
 
-fn StageRow.of(lane: Lane, deck: Deck, deadline: Int, arrived: [Int], seen: [Int]) -> StageRow {
-  seen_in_time = if deadline < 0 { 0 } else { seen[deadline] }
+fn StageRow.of(course: Course, at: Size, arrived: [Int], seen: [Int], passed: [Int]) -> StageRow {
+  lane = course.lanes[at]
+  (deadline, next_deadline) = (course.deadline(at), course.deadline(at + 1))
   StageRow {
     days: List.filled_by(seen.size, day => StageDay {
       seen: on_day(seen, day),
       slots: lane.slots[day],
       line: lane.waiting + arrived[day] - seen[day],
+      released: lane.released_by(day) - lane.released_by(day - 1),
     }),
     deadline,
-    seen: seen_in_time,
-    passed: deck.passes(0, seen_in_time),
+    next_deadline,
+    seen: if deadline < 0 { 0 } else { seen[deadline] },
+    released: lane.released_by(next_deadline),
+    passed: if next_deadline < 0 { 0 } else { passed[next_deadline] },
   }
 }
 
