@@ -20,6 +20,9 @@ apply. If the order is out of reach, it names the stage in the way and offers fi
 - Drag the slider to see the chance at a pace of your own.
 - Point at a day's applicants to follow them, and click a date to take it off.
 - Partway through, enter who's in line and who's already hired. It plans from today.
+- For people who are still in a stage's wait, add a group to that stage, with the date that the wait
+  ends. One that couldn't finish by the start date, even with no line, is marked as too late. A new
+  group is one person who was seen today, and whose result is still to come.
 - The table downloads as a spreadsheet. The plan is saved in the browser, and Copy link shares it.
   There's one saved plan, so a link or an example asks before it replaces yours. An entry is saved
   when you press Enter or leave its field.

@@ -52,3 +52,14 @@ pub fn click(tab: BrowserTab, target: Str) {
 pub fn headline(tab: BrowserTab) -> Text { tab.texts(css(".verdict h2")).join("") }
 
 pub fn figures(tab: BrowserTab) -> List<Text> { tab.texts(css(".verdict dd")) }
+
+// The numbers in a row of the calendar, with a dot for each day that has none.
+pub fn row(tab: BrowserTab, at: Int) -> Text {
+  days = tab.count(css(".date"))
+  List
+    .filled_by(days, day => {
+      tab.texts(css(".cells:nth-of-type({at + 1}) .cell:nth-child({day + 1}) .count")).first()
+        else "."
+    })
+    .join(" ")
+}

@@ -15,11 +15,17 @@ test "a link that's cut short, or whose plan breaks a rule, is refused" {
     (`"id":2`, `"id":1`),
     (`"pass_rate":100`, `"pass_rate":0`),
     (`"workers":10`, `"workers":501`),
+    (`"groups":[]`, `"groups":[{"people":0,"wait_ends":"2027-01-05"}]`),
+    (
+      `"groups":[]`,
+      "\"groups\":[{List.filled(11, `{"people":1,"wait_ends":"2027-01-05"}`).join(",")}]",
+    ),
   )
   expect from_fragment("plan={codec.base64_url(json.encode(plan).replace(good, bad))}") is none
 }
 
-// People keep links, so this one has to go on working. It has every field of a plan.
+// People keep links, so this one has to go on working. It has every field that a plan had before
+// groups.
 test "a link that has already been sent still opens" {
   sent = "plan="
     + "eyJ3b3JrZXJzIjoxMCwicmVjcnVpdF9mcm9tIjoiMjAyNy0wMS0wNCIsInN0YXJ0X2RhdGUiOiIyMDI3LTAxLTEx"

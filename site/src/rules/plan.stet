@@ -124,6 +124,13 @@ pub fn Stage.toggle_weekday(edit self, toggled: Weekday) {
   if not weekdays.is_empty() { @weekdays = weekdays }
 }
 
+// It begins as one person who was seen today.
+pub fn Stage.add_group(edit self, today: Date) {
+  if @groups.size == max_groups { return }
+  wait_ends = today.plus_days(@wait) else panic("today is long before the year 9999")
+  @groups.push(Group { people: 1, wait_ends })
+}
+
 pub fn Plan.toggle_day_off(edit self, date: Date) {
   if @days_off.has(date) { @days_off.retain(other => other != date) } else { @days_off.push(date) }
 }

@@ -1,19 +1,8 @@
-import test_tabs { BrowserTab, css }
-import ../page_helpers { click, figures, open_example, open_plan, sure_plan }
+import test_tabs { css }
+import ../page_helpers { click, figures, open_example, open_plan, row, sure_plan }
 import ../rules/plan { Plan, Stage }
 
 with test_tabs
-
-// The numbers in a row of the calendar, with a dot for each day that has none.
-fn row(tab: BrowserTab, at: Int) -> Text {
-  days = tab.count(css(".date"))
-  List
-    .filled_by(days, day => {
-      tab.texts(css(".cells:nth-of-type({at + 1}) .cell:nth-child({day + 1}) .count")).first()
-        else "."
-    })
-    .join(" ")
-}
 
 test "each row has the numbers for its days" {
   tab = open_plan(sure_plan())

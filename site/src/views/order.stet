@@ -1,6 +1,6 @@
 // The fields that describe the order.
-import time { Date }
 import ../state
+import ./date_field { DateField }
 
 pub view OrderPanel() {
   <section class="panel" id="order">
@@ -60,30 +60,9 @@ pub view OrderPanel() {
     if state.plan.recruit_from < state.today {
       <p class="muted">
         <small>
-          "Recruiting has begun, so this plans from today. Keep the numbers who are in line and already hired up to date."
+          "Recruiting has begun, so this plans from today. Keep the numbers who are in line, in groups and already hired up to date."
         </small>
       </p>
     }
   </section>
-}
-
-// A year that's being typed goes through 2, 20 and 202. Those stay in the field, and aren't picked.
-view DateField(label: Str, date: Date, on.pick: Date) {
-  var typed: Date? = date
-
-  task follow_the_plan {
-    restart on date
-
-    @typed = date
-  }
-
-  <label>
-    {label}
-    <input
-      type="date"
-      value={edit @typed}
-      on.change={if @typed is some(picked) and picked.year >= 1000 { on.pick(picked) }}
-      on.blur={@typed = date}
-    />
-  </label>
 }

@@ -1,8 +1,9 @@
 // The fields that describe each hiring stage.
 import icons { Icon }
 import extra/sortable { Sortable }
-import ../rules/plan { Stage, Weekday, max_stages }
+import ../rules/plan { Stage, Weekday, max_groups, max_stages }
 import ../state
+import ./groups { GroupList }
 
 pub view StagesPanel() {
   <section class="panel">
@@ -50,6 +51,15 @@ view StageFields(stage: Stage) {
         on.change={state.change_stage(stage.id, it => it.name = copy value)}
       />
       <button
+        class="ghost small"
+        aria-label="Add a group to {name}"
+        data-tip="Add people whom it has already seen, and who are still in its wait"
+        disabled={stage.groups.size == max_groups}
+        on.click={state.change_stage(stage.id, it => it.add_group(state.today))}
+      >
+        <Icon name={icons.plus}/>"Group"
+      </button>
+      <button
         class="ghost icon small"
         aria-label="Remove {name}"
         disabled={state.plan.stages.size == 1}
@@ -60,6 +70,7 @@ view StageFields(stage: Stage) {
     </div>
     <Numbers stage={stage} name={name}/>
     <OpenDays stage={stage} name={name}/>
+    <GroupList stage={stage} at={at} name={name}/>
   </div>
 }
 
@@ -109,7 +120,7 @@ view Numbers(stage: Stage, name: Str) {
         min="0"
         max="999"
         aria-label="{name}: in line"
-        data-tip="People who are already waiting for this stage"
+        data-tip="People who are ready for this stage now"
         value={stage.waiting}
         on.change={state.change_stage(stage.id, it => it.waiting = value)}
       />

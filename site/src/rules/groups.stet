@@ -1,0 +1,26 @@
+// Which groups can't finish by the start date.
+import time { Date }
+import ./course { Course, date_on }
+import ./plan { Group, Plan }
+
+// Whether a group in the wait of the stage at `at` couldn't finish, even with no line. This follows
+// the dates, since it's also asked of a plan that's too long to lay out as a course.
+pub fn is_too_late(plan: Plan, at: Size, group: Group, today: Date) -> Bool {
+  require at < plan.stages.size
+  spec begins = if today > plan.recruit_from { today } else { plan.recruit_from }
+  spec released = max(time.days_between(begins, group.wait_ends), 0)
+  claim result
+    == (begins > plan.start_date or not Course.of(plan, begins).can_finish(at + 1, released))
+
+  first_date = max(plan.recruit_from, today)
+  start_day = time.days_between(first_date, plan.start_date)
+  var day = max(time.days_between(first_date, group.wait_ends), 0)
+  for later in at + 1..plan.stages.size {
+    stage = plan.stages[later]
+    while day < start_day and not plan.is_open(stage, date_on(first_date, day)) { day += 1 }
+    if day >= start_day { return true }
+    day += stage.wait
+  }
+
+  day > start_day
+}
