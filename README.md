@@ -64,7 +64,8 @@ The brief leaves these open, so they're this page's choices.
   can be any day.
 - **The calendar** is a run with average luck, so it usually ends with workers to spare. Each stage
   passes its rate, rounded to the nearest person. If that would end outside the middle third of the
-  rehearsals, as it can for a small order, the stages lean toward rounding down or up.
+  rehearsals, as it can for a small order, the stages lean toward rounding down or up. A group is
+  drawn in its stage's row on the day that its wait ends, and is in that row's totals if it's in time.
 - **Limits** are 500 workers, 8 stages, 10 groups at a stage, 120 days and 20,000 applicants. The example takes about a
   third of a second to work out, and the largest plans take a few seconds.
 

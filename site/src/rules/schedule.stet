@@ -69,9 +69,11 @@ pub fn Schedule.of(course: Course, decks: [Deck], intake: Intake) -> Schedule {
   }
 }
 
-// The most people who apply, or whom a stage sees, on any day.
+// The most people who apply, are seen or leave a stage's groups in time, on any day.
 pub fn Schedule.busiest_day(self) -> Int {
-  (@applied + @stages.flat_map(row => row.days.map(day => day.seen))).max() else 0
+  seen = @stages.flat_map(row => row.days.map(day => day.seen))
+  released = @stages.flat_map(row => row.days[..row.next_deadline + 1].map(day => day.released))
+  (@applied + seen + released).max() else 0
 }
 
 // Whether every number on the calendar is the model's.

@@ -28,6 +28,11 @@ fn note_for(outlook: Outlook, preview: Preview, day: Int) -> Text {
   if preview.dates[day] == outlook.last_date { notes.push("Last day to apply") }
   for at, row in preview.schedule.stages {
     (name, it) = (outlook.plan.stage_name(at), row.days[day])
+    if it.released > 0 {
+      lateness = if day > row.next_deadline { ", too late to count" } else { "" }
+      notes.push("The wait after {name} ends for {it.released}{lateness}")
+    }
+
     if it.seen == 0 { continue }
     if day > row.deadline {
       notes.push("{name} is too late to count")

@@ -27,7 +27,7 @@
 
   div { display: grid; align-content: center; height: var(--row-height); padding-right: 0.5rem; border-top: 1px solid var(--border) }
   b { display: -webkit-box; overflow: hidden; overflow-wrap: anywhere; -webkit-box-orient: vertical; -webkit-line-clamp: 2; font-size: 0.88rem; font-weight: 600; line-height: 1.2 }
-  small { color: var(--muted-foreground); font-size: 0.78rem }
+  small { color: var(--muted-foreground); font-size: 0.78rem; line-height: 1.3 }
 }
 
 /* The numbers shrink with their columns, so that six weeks fit on a laptop's screen. */
@@ -104,6 +104,21 @@
 .idle { width: 4px; height: 4px; border-radius: 50%; background: var(--border) }
 .line { top: -1.2rem; padding-inline: 0.1em; border-radius: 0.3rem; background: var(--paper); color: var(--full); font-size: 0.85em; font-weight: 700; line-height: 1.2 }
 
+.released {
+  top: 1.45rem;
+  width: 88%;
+  border-radius: 0.6rem;
+  background: var(--paper);
+  box-shadow: inset 0 0 0 1.5px var(--people);
+  color: var(--people);
+  font-weight: 600;
+  line-height: 1.2rem;
+  text-align: center;
+  cursor: default;
+
+  &.missed { box-shadow: inset 0 0 0 1px var(--border); color: var(--muted-foreground); font-weight: 400 }
+}
+
 .flag {
   left: 100%;
   align-self: start;
@@ -153,6 +168,7 @@
 
   &.seen { background: var(--people) }
   &.full { background: var(--full-fill); box-shadow: inset 0 0 0 1px var(--full) }
+  &.group { border-radius: 50%; box-shadow: inset 0 0 0 1.5px var(--people) }
   &.closed { background: var(--closed); box-shadow: inset 0 0 0 1px var(--border) }
   &.late { background: var(--hatching), var(--hatching); box-shadow: inset 0 0 0 1px var(--border) }
 }

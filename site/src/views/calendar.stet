@@ -42,7 +42,7 @@ pub view Calendar(outlook: Outlook, preview: Preview) {
       </div>
     </div>
   </div>
-  <Legend/>
+  <Legend has_groups={outlook.plan.stages.any(stage => not stage.groups.is_empty())}/>
   <p class="caption muted">
     if @traced is some(day) {
       "{words.short_date(preview.dates[day])}: of {words.applicants(preview.schedule.applied[day])}, about {preview.ready_from(day)} will be ready by the start date."
@@ -57,7 +57,9 @@ pub view Calendar(outlook: Outlook, preview: Preview) {
 fn widest_number(schedule: Schedule) -> Int {
   lines = schedule.stages.flat_map(row => row.days[..row.deadline + 1].map(day => day.line))
   longest_line = lines.max() else 0
-  max("{schedule.busiest_day()}".size, if longest_line < 100 { 0 } else { "+{longest_line}".size })
+  released = schedule.stages.flat_map(row => row.days.map(day => day.released))
+  largest = max(schedule.busiest_day(), released.max() else 0)
+  max("{largest}".size, if longest_line < 100 { 0 } else { "+{longest_line}".size })
 }
 
 view RowLabels(outlook: Outlook, preview: Preview) {
@@ -68,7 +70,10 @@ view RowLabels(outlook: Outlook, preview: Preview) {
     for at, row in preview.schedule.stages key at {
       <div>
         <b>{outlook.plan.stage_name(at)}</b>
-        <small>"{row.passed.with_commas()} of {row.seen.with_commas()} pass"</small>
+        <small>
+          "{row.passed.with_commas()} of {(row.seen + row.released).with_commas()} pass"
+        </small>
+        if row.released > 0 { <small>"{row.released.with_commas()} seen earlier"</small> }
       </div>
     }
     <div>
@@ -151,6 +156,15 @@ view StageCells(name: Str, stage: Stage, row: StageRow, dates: [Date]) {
         } else if it.slots > 0 and not is_late {
           <span class="idle"></span>
         }
+        if it.released > 0 {
+          <span
+            class="released"
+            class.missed={day > row.next_deadline}
+            data-tip="{name}, {words.short_date(dates[day])}: {describe_release(row, day)}"
+          >
+            "{it.released}"
+          </span>
+        }
       </div>
     }
   </div>
@@ -164,6 +178,11 @@ fn describe(day: StageDay, stage: Stage, is_late: Bool) -> Text {
   text
 }
 
+fn describe_release(row: StageRow, day: Int) -> Text {
+  text = "the wait ends for {row.days[day].released} seen earlier"
+  if day > row.next_deadline { "{text}, too late to count" } else { text }
+}
+
 view Arrival(preview: Preview, order: Int) {
   <div class="cells arrival">
     <span class="workers" class.short={preview.schedule.workers < order}>
@@ -172,10 +191,11 @@ view Arrival(preview: Preview, order: Int) {
   </div>
 }
 
-view Legend() {
+view Legend(has_groups: Bool) {
   <ul class="legend">
     <li><i class="swatch seen"></i>"Seen that day"</li>
     <li><i class="swatch full"></i>"Full, +left in line"</li>
+    if has_groups { <li><i class="swatch group"></i>"A group’s wait ends"</li> }
     <li><i class="swatch closed"></i>"Closed"</li>
     <li><i class="swatch late"></i>"Too late to count"</li>
   </ul>

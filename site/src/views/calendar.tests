@@ -1,6 +1,6 @@
 import test_tabs { css }
-import ../page_helpers { click, figures, open_example, open_plan, row, sure_plan }
-import ../rules/plan { Plan, Stage }
+import ../page_helpers { click, figures, march, open_example, open_plan, row, sure_plan }
+import ../rules/plan { Group, Plan, Stage }
 
 with test_tabs
 
@@ -58,6 +58,34 @@ test "people who are seen too late are shown, but aren't counted" {
   expect tab.texts(css(".late .count")) == ["3"]
   expect tab.is_visible("15 workers for 11 places")
   expect tab.count(css(".flag")) == 0
+}
+
+test "a group is drawn on the day that its wait ends, and only counted if that's in time" {
+  var plan = Plan { ..sure_plan(), workers: 4 }
+  plan.stages[0].pass_rate = 50
+  plan.stages[0].groups = [
+    Group { people: 2, wait_ends: march(4), has_passed: true },
+    Group { people: 6, wait_ends: march(4) },
+    Group { people: 30, wait_ends: march(6) },
+  ]
+
+  tab = open_plan(plan)
+  tab.type("Pace", "0")
+  expect tab.texts(css(".cell:nth-child(4) .released:not(.missed)")) == ["8"]
+  expect tab.texts(css(".cell:nth-child(6) .released.missed")) == ["30"]
+  expect tab.attribute(css(".missed"), "data-tip")
+    == "Call, Sat, Mar 6: the wait ends for 30 seen earlier, too late to count"
+  expect row(tab, 1) == ". . . . . . . ." and row(tab, 2) == ". . . 5 . . . ."
+  expect tab.texts(css(".labels small"))
+    == ["0 in all", "5 of 8 pass", "8 seen earlier", "5 of 5 pass", "5 of 5 show up"]
+}
+
+test "a group at the last stage has a ribbon to the first day, though nobody is seen" {
+  var plan = sure_plan()
+  plan.stages[1].groups = [Group { people: 11, wait_ends: march(2) }]
+  tab = open_plan(plan)
+  expect tab.attribute(css(".rows path"), "d") == "M150.0,250 v5 C150.0,305 750.0,295 750.0,345 v5"
+  expect tab.attribute(css(".rows path"), "style") == "--width: 80;"
 }
 
 test "pointing at a day's applicants follows them to the start date" {

@@ -1,5 +1,6 @@
 import test_tabs { css }
-import ../page_helpers { click, enter, open_plan, sure_plan }
+import ../page_helpers { click, enter, march, open_plan, sure_plan }
+import ../rules/plan { Group }
 
 with test_tabs
 
@@ -37,5 +38,30 @@ test "the spreadsheet has the same rows, and a stage's name can't run as a formu
     "2027-03-04,0,11,0,4,",
     "2027-03-05,0,11,0,3,",
     "2027-03-08,0,11,0,0,11 of 11 show up",
+  ]
+}
+
+test "the table and the spreadsheet say when each group's wait ends" {
+  var plan = sure_plan()
+  plan.stages[0].groups = [
+    Group { people: 7, wait_ends: march(2) },
+    Group { people: 9, wait_ends: march(6) },
+  ]
+  plan.stages[1].groups = [Group { people: 4, wait_ends: march(8) }]
+  tab = open_plan(plan)
+  click(tab, "Table")
+  expect tab.texts(css("tbody td")).chunks(6).map(cells => cells.join("|")) == [
+    "Tue, Mar 2|–|0|–|5|The wait after Call ends for 7; 2 left in line for Interview",
+    "Wed, Mar 3|–|0|–|2|Last day to apply",
+    "Sat, Mar 6|–|0|–|–|The wait after Call ends for 9, too late to count",
+    "Mon, Mar 8|–|0|–|–|The wait after Interview ends for 4; 11 of 11 show up",
+  ]
+
+  click(tab, "Download as a spreadsheet")
+  expect tab.downloads()[0].text().replace("\"", "").lines()[1..] == [
+    "2027-03-02,0,0,0,5,The wait after Call ends for 7; 2 left in line for Interview",
+    "2027-03-03,0,0,0,2,Last day to apply",
+    "2027-03-06,0,0,0,0,The wait after Call ends for 9, too late to count",
+    "2027-03-08,0,0,0,0,The wait after Interview ends for 4; 11 of 11 show up",
   ]
 }

@@ -22,6 +22,9 @@ pub view Method() {
         "A wait comes after its stage, and runs through weekends. It may end on the start date, but no stage is held that day."
       </li>
       <li>
+        "A group has already been seen, so it takes none of its stage’s places. Those who pass join the next line on the day that its wait ends."
+      </li>
+      <li>
         "The last day to apply is for someone who finds no line. The longer the lines, the less its applicants add."
       </li>
       <li>
