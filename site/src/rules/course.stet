@@ -47,7 +47,7 @@ pub type Course {
   claim every lane in @lanes { lane.slots.size == @start_day + 1 }
   claim every lane in @lanes { only_grows(lane.undecided) and only_grows(lane.cleared) }
 
-spec fn only_grows(totals: [InGroups]) -> Bool {
+pub spec fn only_grows(totals: [InGroups]) -> Bool {
   every later, total in totals {
     every earlier in 0..later { totals[earlier] <= total }
   }

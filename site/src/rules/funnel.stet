@@ -2,7 +2,7 @@
 // for, and the rest keep their places until its next open day.
 //
 // Every list here is a running total, with an entry for each day of the course.
-import ./course { Course, Lane }
+import ./course { Course, Lane, only_grows }
 import ./deck { Deck, Rehearsal }
 import ./model { Run }
 
@@ -37,6 +37,7 @@ pub fn see(lane: Lane, take totals: List<Int>) -> List<Int> {
 // day.
 pub fn hand_on(lane: Lane, deck: Deck, rehearsal: Rehearsal, take totals: List<Int>) -> List<Int> {
   require totals.size == lane.slots.size
+  proved require only_grows(lane.undecided) and only_grows(lane.cleared)
   proved require every total in totals { total >= 0 }
   spec seen = old totals
   claim result.size == seen.size
@@ -47,6 +48,9 @@ pub fn hand_on(lane: Lane, deck: Deck, rehearsal: Rehearsal, take totals: List<I
 
   // Looking in the deck is the slow part, and on many days nobody new is seen.
   var drawn = 0, passed = 0
+
+  // Most stages have no groups, and adding their zeros would take a sixth longer.
+  has_groups = lane.released_by(totals.size - 1) > 0
   for day in reverse 0..totals.size {
     invariant drawn >= 0 and passed == deck.passes(rehearsal, drawn) and totals.size == seen.size
 
@@ -59,9 +63,10 @@ pub fn hand_on(lane: Lane, deck: Deck, rehearsal: Rehearsal, take totals: List<I
       totals[at] == deck.passes(rehearsal, waited + lane.undecided[at]) + lane.cleared[at]
     }
 
-    people = lane.undecided[day] + if day < lane.wait { 0 } else { totals[day - lane.wait] }
+    var people = if day < lane.wait { 0 } else { totals[day - lane.wait] }
+    if has_groups { people += lane.undecided[day] }
     if people != drawn { (drawn, passed) = (people, deck.passes(rehearsal, people)) }
-    totals[day] = passed + lane.cleared[day]
+    totals[day] = if has_groups { passed + lane.cleared[day] } else { passed }
   }
 
   totals
