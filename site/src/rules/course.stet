@@ -1,7 +1,9 @@
 // A plan laid out on the calendar. From here on a day is a number: 0 is the first day of
 // recruiting, and the last is the start date.
 import time { Date }
-import ./plan { Plan, Stage, Wait, Waiting, max_capacity, max_groups, max_stages, max_waiting }
+import ./plan {
+  Group, Plan, Stage, Wait, Waiting, max_capacity, max_groups, max_stages, max_waiting,
+}
 
 pub const max_days = 120
 pub const max_applicants = 20_000
@@ -65,8 +67,25 @@ fn slots_on(plan: Plan, stage: Stage, date: Date) -> Size {
   stage.capacity else endless
 }
 
+// How many people in the groups, of those who have passed or of those who haven't, end their wait
+// on or before the date with this day number.
+pub spec fn due_by(groups: [Group], has_passed: Bool, day_number: Int) -> Int {
+  groups.sum(group => {
+    if group.has_passed == has_passed and group.wait_ends.day_number() <= day_number {
+      group.people
+    } else {
+      0
+    }
+  })
+}
+
 // A wait that ended before the first date counts from then.
 fn released(stage: Stage, has_passed: Bool, first_date: Date, days: Size) -> List<InGroups> {
+  claim result.size == days and only_grows(result)
+  claim every day, total in result {
+    total == due_by(stage.groups, has_passed, first_date.day_number() + day)
+  }
+
   List.filled_by(days, day => stage.groups.sum(group => {
     is_due =
       group.has_passed == has_passed and time.days_between(first_date, group.wait_ends) <= day
@@ -88,6 +107,15 @@ pub fn Course.of(plan: Plan, first_date: Date) -> Course {
     every day, slots in result.lanes[at].slots {
       is_working = day < result.start_day and plan.is_open(stage, date_on(first_date, day))
       slots == if is_working { stage.capacity else endless } else { 0 }
+    }
+  }
+
+  // Each group counts from its own date, and never before.
+  claim every at, stage in plan.stages {
+    every day in 0..=result.start_day {
+      result.lanes[at].undecided[day] == due_by(stage.groups, false, first_date.day_number() + day)
+        and result.lanes[at].cleared[day]
+          == due_by(stage.groups, true, first_date.day_number() + day)
     }
   }
 
@@ -127,6 +155,45 @@ pub fn Course.deadline(self, stage: Size) -> Int {
   while day >= 0 and lane.slots[day] == 0 { day -= 1 }
 
   day
+}
+
+pub proof fn a_stage_leaves_time_for_its_wait(course: Course, stage: Size) {
+  require stage < course.lanes.size
+
+  spec last = course.deadline(stage)
+  claim last < 0 or last + course.lanes[stage].wait <= course.deadline(stage + 1)
+
+  prove last < 0 or (course.can_finish(stage, last) and not course.can_finish(stage, last + 1))
+}
+
+// The people in the lines of the first so many stages, and in those of their groups that can
+// finish.
+pub spec fn Course.on_their_way(self, stages: Int) -> Int {
+  require 0 <= stages <= @lanes.size
+  claim result >= 0
+  decreases stages
+
+  if stages == 0 { return 0 }
+  lane = @lanes[stages - 1]
+  @on_their_way(stages - 1) + lane.waiting + lane.released_by(@deadline(stages))
+}
+
+// Whether this is `other` with at least its slots, and with at least its groups on each day from
+// which they can finish.
+pub spec fn Course.is_as_good_as(self, other: Course) -> Bool {
+  @lanes.size == other.lanes.size
+    and @start_day == other.start_day
+    and @hired == other.hired
+    and every stage, lane in @lanes {
+      theirs = other.lanes[stage]
+      lane.wait == theirs.wait and lane.waiting == theirs.waiting and every day in 0..=@start_day {
+        lane.slots[day] >= theirs.slots[day]
+          and if other.can_finish(stage + 1, day) {
+            lane.undecided[day] >= theirs.undecided[day]
+              and lane.cleared[day] >= theirs.cleared[day]
+          }
+      }
+    }
 }
 
 // The most people that a stage can see by its deadline, if the stages before it had no limit and

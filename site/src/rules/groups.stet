@@ -1,6 +1,6 @@
 // Which groups can't finish by the start date.
 import time { Date }
-import ./course { Course, date_on }
+import ./course { Course, a_stage_leaves_time_for_its_wait, date_on }
 import ./plan { Group, Plan }
 
 // Whether a group in the wait of the stage at `at` couldn't finish, even with no line. This follows
@@ -16,8 +16,33 @@ pub fn is_too_late(plan: Plan, at: Size, group: Group, today: Date) -> Bool {
   start_day = time.days_between(first_date, plan.start_date)
   var day = max(time.days_between(first_date, group.wait_ends), 0)
   for later in at + 1..plan.stages.size {
+    invariant day >= 0
+    invariant if start_day >= 0 {
+      course = Course.of(plan, first_date)
+      course.can_finish(at + 1, released) == course.can_finish(later, day)
+    }
+
     stage = plan.stages[later]
-    while day < start_day and not plan.is_open(stage, date_on(first_date, day)) { day += 1 }
+    while day < start_day and not plan.is_open(stage, date_on(first_date, day)) {
+      invariant day >= 0
+        and if start_day >= 0 {
+          course = Course.of(plan, first_date)
+          course.can_finish(at + 1, released) == course.can_finish(later, day)
+        }
+
+      day += 1
+    }
+
+    // The first open day is as good as any later one.
+    prove if start_day >= 0 {
+      course = Course.of(plan, first_date)
+      if course.can_finish(later, day) { day + stage.wait <= course.deadline(later + 1) }
+    } by {
+      if start_day >= 0 {
+        a_stage_leaves_time_for_its_wait(Course.of(plan, first_date), later)
+      }
+    }
+
     if day >= start_day { return true }
     day += stage.wait
   }

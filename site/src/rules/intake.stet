@@ -1,6 +1,6 @@
 // A schedule of applicants: the same number each day, until there are enough.
 import ./course { Course, max_applicants }
-import ./model { Run, feeding_one_stage_is_enough, is_schedule }
+import ./model { Run, feeding_the_first_stage_is_enough, is_schedule }
 
 pub type Applicants = Int where 0 <= it <= max_applicants, "Enter a whole number from 0 to 20,000."
 
@@ -61,5 +61,5 @@ pub proof fn a_pace_above_capacity_adds_nothing(run: Run, intake: Intake, capaci
     }
   }
 
-  feeding_one_stage_is_enough(run, slower, 0)
+  feeding_the_first_stage_is_enough(run, run.given(slower))
 }

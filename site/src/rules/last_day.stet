@@ -6,7 +6,8 @@ import ./forecast { Forecast }
 import ./funnel { hand_on, on_day, see }
 import ./intake { nobody }
 import ./model {
-  Run, is_schedule, more_applicants_never_hurt, nobody_is_made_up, seeing_more_passes_more,
+  Run, capacity_is_respected, is_schedule, more_applicants_never_hurt, nobody_is_made_up,
+  seeing_more_passes_more,
 }
 
 part proofs/last_day
@@ -34,6 +35,7 @@ pub fn last_day_to_apply(forecast: Forecast) -> Int? {
       not has_a_place(without_applicants(forecast, earlier))
     }
 
+    proof getting_through_is_finishing(without_applicants(forecast, rehearsal), 0, 0)
     if finds_a_place(forecast, rehearsal) { return forecast.course.deadline(0) }
   }
 
@@ -60,11 +62,7 @@ pub spec fn has_no_place_left(forecast: Forecast) -> Bool {
   every rehearsal in 0..rehearsals { not has_a_place(without_applicants(forecast, rehearsal)) }
 }
 
-spec fn is_empty(course: Course) -> Bool {
-  every stage, lane in course.lanes {
-    lane.waiting == 0 and lane.released_by(course.deadline(stage + 1)) == 0
-  }
-}
+spec fn is_empty(course: Course) -> Bool { course.on_their_way(course.lanes.size) == 0 }
 
 spec fn has_a_place(run: Run) -> Bool {
   require run.is_whole()
@@ -76,7 +74,6 @@ spec fn has_a_place(run: Run) -> Bool {
 // A group may fill the last days, and still leave earlier ones.
 spec fn gets_through(run: Run, stage: Int, day: Int) -> Bool {
   require run.is_whole() and 0 <= stage <= run.course.lanes.size and day >= 0
-  claim if result { run.course.can_finish(stage, day) }
   decreases (run.course.lanes.size - stage, max(run.course.start_day + 1 - day, 0))
 
   if day > run.course.start_day { return false }

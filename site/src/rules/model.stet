@@ -88,15 +88,10 @@ pub proof fn capacity_is_respected(run: Run, stage: Int, day: Int) {
   claim 0 <= run.seen(stage, day) - run.seen(stage, day - 1) <= run.course.lanes[stage].slots[day]
   decreases stage
 
-  if stage > 0 and day > run.course.lanes[stage - 1].wait {
+  if stage > 0 and day > 0 {
     seen_on = day - run.course.lanes[stage - 1].wait
-    capacity_is_respected(run, stage - 1, seen_on)
-    more_people_never_pass_fewer(
-      run.decks[stage - 1],
-      run.rehearsal,
-      run.seen(stage - 1, seen_on - 1),
-      run.seen(stage - 1, seen_on),
-    )
+    if seen_on >= 0 { capacity_is_respected(run, stage - 1, seen_on) }
+    seeing_more_passes_more(run, run, stage - 1, day - 1, day)
   }
 }
 
@@ -110,14 +105,10 @@ pub proof fn totals_only_grow(run: Run, stage: Int, earlier: Int, later: Int) {
   if earlier == later { return }
   totals_only_grow(run, stage, earlier, later - 1)
   if stage < run.course.lanes.size { capacity_is_respected(run, stage, later) }
-  if stage > 0 and later > run.course.lanes[stage - 1].wait {
+  if stage > 0 {
     seen_on = later - run.course.lanes[stage - 1].wait
-    more_people_never_pass_fewer(
-      run.decks[stage - 1],
-      run.rehearsal,
-      run.seen(stage - 1, seen_on - 1),
-      run.seen(stage - 1, seen_on),
-    )
+    if seen_on >= 0 { capacity_is_respected(run, stage - 1, seen_on) }
+    seeing_more_passes_more(run, run, stage - 1, later - 1, later)
   }
 }
 
@@ -130,64 +121,59 @@ pub spec fn keeps_up(course: Course, fewer: [Int], more: [Int]) -> Bool {
   }
 }
 
-// Whether `more` brings a stage all the people that it sees in `run`, on every day that counts.
-pub spec fn Run.is_fed_by(self, more: [Int], stage: Int) -> Bool {
-  require @is_whole() and is_schedule(@course, more) and 0 <= stage < @course.lanes.size
+// Whether `other` has the same luck on a course that's as good, and brings the first stage all the
+// people that it sees here, on every day that counts.
+pub spec fn Run.is_fed_by(self, other: Run) -> Bool {
+  require @is_whole() and other.is_whole()
 
-  every day in 0..=@course.start_day {
-    if @course.can_finish(stage, day) {
-      @seen(stage, day) <= @course.lanes[stage].waiting + @given(more).arrived(stage, day)
+  other.decks == @decks
+    and other.rehearsal == @rehearsal
+    and other.course.is_as_good_as(@course)
+    and every day in 0..=@course.start_day {
+      if @course.can_finish(0, day) {
+        @seen(0, day) <= @course.lanes[0].waiting + other.applied[day]
+      }
     }
-  }
 }
 
-proof fn arrivals_keep_up(run: Run, more: [Int], fed: Int, stage: Int, day: Int) {
-  require run.is_whole() and is_schedule(run.course, more)
-  require 0 <= fed < stage <= run.course.lanes.size and run.is_fed_by(more, fed)
-  require day >= 0 and run.course.can_finish(stage, day)
-  claim run.arrived(stage, day) <= run.given(more).arrived(stage, day)
+proof fn arrivals_keep_up(run: Run, other: Run, stage: Int, day: Int) {
+  require run.is_whole() and other.is_whole() and run.is_fed_by(other)
+  require 0 < stage <= run.course.lanes.size and day >= 0 and run.course.can_finish(stage, day)
+  claim run.arrived(stage, day) <= other.arrived(stage, day)
   decreases (2 * stage, day + 1)
 
-  if day >= run.course.lanes[stage - 1].wait {
-    seen_on = day - run.course.lanes[stage - 1].wait
-    seen_keep_up(run, more, fed, stage - 1, seen_on)
-    more_people_never_pass_fewer(
-      run.decks[stage - 1],
-      run.rehearsal,
-      run.seen(stage - 1, seen_on),
-      run.given(more).seen(stage - 1, seen_on),
-    )
-  }
+  seen_on = day - run.course.lanes[stage - 1].wait
+  if seen_on >= 0 { seen_keep_up(run, other, stage - 1, seen_on) }
+  seeing_more_passes_more(run, other, stage - 1, day, day)
 }
 
-proof fn seen_keep_up(run: Run, more: [Int], fed: Int, stage: Int, day: Int) {
-  require run.is_whole() and is_schedule(run.course, more)
-  require 0 <= fed <= stage < run.course.lanes.size and run.is_fed_by(more, fed)
+proof fn seen_keep_up(run: Run, other: Run, stage: Int, day: Int) {
+  require run.is_whole() and other.is_whole() and run.is_fed_by(other)
+  require 0 <= stage < run.course.lanes.size
   require day >= 0 and run.course.can_finish(stage + 1, day + run.course.lanes[stage].wait)
-  claim run.seen(stage, day) <= run.given(more).seen(stage, day)
+  claim run.seen(stage, day) <= other.seen(stage, day)
   decreases (2 * stage + 1, day + 1)
 
-  if day > 0 { seen_keep_up(run, more, fed, stage, day - 1) }
+  if day > 0 { seen_keep_up(run, other, stage, day - 1) }
   if run.course.lanes[stage].slots[day] == 0 {
-    capacity_is_respected(run.given(more), stage, day)
-  } else if stage > fed {
-    arrivals_keep_up(run, more, fed, stage, day)
+    capacity_is_respected(other, stage, day)
+  } else if stage > 0 {
+    arrivals_keep_up(run, other, stage, day)
   }
 }
 
-// People whom a stage has no time to see add no workers.
-pub proof fn feeding_one_stage_is_enough(run: Run, more: [Int], stage: Int) {
-  require run.is_whole() and is_schedule(run.course, more)
-  require 0 <= stage < run.course.lanes.size and run.is_fed_by(more, stage)
-  claim run.workers() <= run.given(more).workers()
+// People whom the first stage has no time to see add no workers.
+pub proof fn feeding_the_first_stage_is_enough(run: Run, other: Run) {
+  require run.is_whole() and other.is_whole() and run.is_fed_by(other)
+  claim run.workers() <= other.workers()
 
   (job, start_day) = (run.course.lanes.size, run.course.start_day)
-  arrivals_keep_up(run, more, stage, job, start_day)
+  arrivals_keep_up(run, other, job, start_day)
   more_people_never_pass_fewer(
     run.decks[job],
     run.rehearsal,
     run.course.hired + run.arrived(job, start_day),
-    run.course.hired + run.given(more).arrived(job, start_day),
+    run.course.hired + other.arrived(job, start_day),
   )
 }
 
@@ -197,7 +183,7 @@ pub proof fn more_applicants_never_hurt(run: Run, more: [Int]) {
     and keeps_up(run.course, run.applied, more)
   claim run.workers() <= run.given(more).workers()
 
-  feeding_one_stage_is_enough(run, more, 0)
+  feeding_the_first_stage_is_enough(run, run.given(more))
 }
 
 // However many apply on days from which they can't finish, the same number of workers start.
@@ -214,14 +200,15 @@ pub proof fn late_applicants_never_count(run: Run, other: [Int]) {
   more_applicants_never_hurt(run.given(other), run.applied)
 }
 
-// Each worker was already hired, was already in line, or applied in time to finish.
+// Each worker was already hired, was already in line, was in a group that could finish, or applied
+// in time to.
 pub proof fn workers_were_all_in_time(run: Run, in_time: Int) {
   require run.is_whole() and in_time >= 0
   require every day in 0..=run.course.start_day {
     if run.course.can_finish(0, day) { run.applied[day] <= in_time }
   }
 
-  claim run.workers() <= run.course.hired + run.course.lanes.sum(lane => lane.waiting) + in_time
+  claim run.workers() <= run.course.hired + run.course.on_their_way(run.course.lanes.size) + in_time
 
   early = run.applied.map(total => min(total, in_time))
   late_applicants_never_count(run, early)
@@ -230,11 +217,26 @@ pub proof fn workers_were_all_in_time(run: Run, in_time: Int) {
 
 pub proof fn nobody_is_made_up(run: Run, applicants: Int, stage: Int, day: Int) {
   require run.is_whole() and applicants >= 0 and every total in run.applied { total <= applicants }
-  require 0 <= stage <= run.course.lanes.size and 0 <= day <= run.course.start_day
-  claim run.arrived(stage, day) <= applicants + run.course.lanes[..stage].sum(lane => lane.waiting)
-  decreases stage
+  require 0 <= stage <= run.course.lanes.size and day >= 0 and run.course.can_finish(stage, day)
+  claim run.arrived(stage, day) <= applicants + run.course.on_their_way(stage)
+  decreases (2 * stage, day + 1)
 
-  if stage > 0 and day >= run.course.lanes[stage - 1].wait {
-    nobody_is_made_up(run, applicants, stage - 1, day - run.course.lanes[stage - 1].wait)
+  if stage == 0 { return }
+  seen_on = day - run.course.lanes[stage - 1].wait
+  if seen_on >= 0 { nobody_else_is_seen(run, applicants, stage - 1, seen_on) }
+}
+
+proof fn nobody_else_is_seen(run: Run, applicants: Int, stage: Int, day: Int) {
+  require run.is_whole() and applicants >= 0 and every total in run.applied { total <= applicants }
+  require 0 <= stage < run.course.lanes.size
+  require day >= 0 and run.course.can_finish(stage + 1, day + run.course.lanes[stage].wait)
+  claim run.seen(stage, day)
+    <= applicants + run.course.on_their_way(stage) + run.course.lanes[stage].waiting
+  decreases (2 * stage + 1, day + 1)
+
+  if run.course.lanes[stage].slots[day] > 0 {
+    nobody_is_made_up(run, applicants, stage, day)
+  } else if day > 0 {
+    nobody_else_is_seen(run, applicants, stage, day - 1)
   }
 }

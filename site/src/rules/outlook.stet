@@ -87,6 +87,7 @@ fn Outlook.of(plan: Plan, first_date: Date) -> Outlook {
   claim if result.answer is :out_of_reach(remedies) {
     every remedy in remedies {
       remedy.changes_only_what_it_says(plan)
+        and remedy.is_usable(plan, first_date, odds.decks)
         and Forecast.of(remedy.plan, first_date, odds.decks).is_reachable()
     }
   }

@@ -9,7 +9,14 @@ import ./model { Run, capacity_is_respected, totals_only_grow }
 pub spec fn people_past(course: Course, stage: Size) -> Int {
   require stage < course.lanes.size
 
-  course.hired + course.lanes[stage + 1..].sum(lane => lane.waiting)
+  course.hired + course.on_their_way(course.lanes.size) - people_up_to(course, stage)
+}
+
+// Those who are already on their way, and whom `stage` has yet to see.
+spec fn people_up_to(course: Course, stage: Size) -> Int {
+  require stage < course.lanes.size
+
+  course.on_their_way(stage) + course.lanes[stage].waiting
 }
 
 // This is the number that the page gives when it says that a stage is full.
@@ -105,7 +112,8 @@ proof fn later_stages_see_no_more(run: Run, stage: Size, later: Size, day: Int) 
   require day >= 0 and run.course.can_finish(later + 1, day + run.course.lanes[later].wait)
   claim run.seen(later, day)
     <= run.seen(stage, run.course.deadline(stage))
-      + run.course.lanes[stage + 1..later + 1].sum(lane => lane.waiting)
+      + people_up_to(run.course, later)
+      - people_up_to(run.course, stage)
   decreases (later, day)
 
   if run.course.lanes[later].slots[day] == 0 {
@@ -129,6 +137,7 @@ proof fn only_limits_stop_an_endless_crowd(run: Run, stage: Int, day: Int) {
   if stage == run.course.lanes.size {
     totals_only_grow(run, stage, day, run.course.start_day)
   } else if run.course.can_finish(stage, day + 1) {
+    totals_only_grow(run, stage, day, day + 1)
     only_limits_stop_an_endless_crowd(run, stage, day + 1)
   } else {
     only_limits_stop_an_endless_crowd(run, stage + 1, day + run.course.lanes[stage].wait)

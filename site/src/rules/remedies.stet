@@ -1,10 +1,13 @@
 // Changes that would bring an order within reach. Each is rehearsed before it's offered.
 import time { Date }
-import ./course { endless, max_days }
+import ./compare { higher_limits_never_hurt, only_raises_capacities }
+import ./course { max_days }
 import ./deck { Deck }
 import ./forecast { Forecast }
 import ./plan { Capacity, Plan, Stage, max_capacity, weekday_of, workweek }
 import ./search { least }
+
+part proofs/remedies
 
 pub type RemedyKind = more_capacity | later_start | smaller_order
 
@@ -22,19 +25,10 @@ pub spec fn Remedy.changes_only_what_it_says(self, before: Plan) -> Bool {
   }
 }
 
-spec fn only_raises_capacities(before: Plan, after: Plan) -> Bool {
-  after == Plan { ..before, stages: after.stages }
-    and after.stages.size == before.stages.size
-    and every at, stage in after.stages {
-      stage == Stage { ..before.stages[at], capacity: stage.capacity }
-        and (stage.capacity else endless) >= (before.stages[at].capacity else endless)
-    }
-}
-
 // In working out how far a limit is raised, lifting it counts as going just past the largest.
 const no_limit = max_capacity + 1
 
-fn limit(plan: Plan, at: Size) -> Int { plan.stages[at].capacity else no_limit }
+spec fn limit(plan: Plan, at: Size) -> Int { plan.stages[at].capacity else no_limit }
 
 // Whether each raise, as a share of the limit before, is at most the largest that `other` makes.
 spec fn raises_no_further(before: Plan, after: Plan, other: Plan) -> Bool {
@@ -48,7 +42,7 @@ spec fn raises_no_further(before: Plan, after: Plan, other: Plan) -> Bool {
 }
 
 // Whether no other way of raising the limits would work with a smaller largest raise.
-pub spec fn is_gentlest(before: Plan, after: Plan, first_date: Date, decks: [Deck]) -> Bool {
+spec fn is_gentlest(before: Plan, after: Plan, first_date: Date, decks: [Deck]) -> Bool {
   after.stages.size == before.stages.size and every other: Plan {
     if only_raises_capacities(before, other) and works(other, first_date, decks) {
       raises_no_further(before, after, other)
@@ -56,25 +50,25 @@ pub spec fn is_gentlest(before: Plan, after: Plan, first_date: Date, decks: [Dec
   }
 }
 
+// Nobody is told to raise a limit further than any has to go, or to start when the site is shut.
+pub spec fn Remedy.is_usable(self, before: Plan, first_date: Date, decks: [Deck]) -> Bool {
+  match @kind {
+    :more_capacity => is_gentlest(before, @plan, first_date, decks)
+    :later_start =>
+      workweek.has(weekday_of(@plan.start_date)) and not before.days_off.has(@plan.start_date)
+    :smaller_order => true
+  }
+}
+
 pub fn find_remedies(plan: Plan, first_date: Date, decks: [Deck]) -> List<Remedy> {
   claim every remedy in result { remedy.changes_only_what_it_says(plan) }
   claim every remedy in result { Forecast.of(remedy.plan, first_date, decks).is_reachable() }
 
-  // Nobody is told to start on a day when the site is shut.
-  claim every remedy in result {
-    if remedy.kind == :later_start {
-      workweek.has(weekday_of(remedy.plan.start_date))
-        and not plan.days_off.has(remedy.plan.start_date)
-    }
-  }
+  claim every remedy in result { remedy.is_usable(plan, first_date, decks) }
 
   // If it's only the limits that are in the way, the page says how to raise them.
   claim if works(plan.without_limits(), first_date, decks) {
     any remedy in result { remedy.kind == :more_capacity }
-  }
-
-  claim every remedy in result {
-    if remedy.kind == :more_capacity { is_gentlest(plan, remedy.plan, first_date, decks) }
   }
 
   RemedyKind.all.filter_map(kind => {
@@ -95,6 +89,7 @@ fn works(plan: Plan, first_date: Date, decks: [Deck]) -> Bool {
 // Raises every limit by the least share that works, and then brings each back down as far as it
 // will go. One stays lifted if even the largest capacity is too small.
 fn with_more_capacity(plan: Plan, first_date: Date, decks: [Deck]) -> Plan? {
+  require first_date <= plan.start_date and decks.size == plan.stages.size + 1
   claim if result is some(changed) { only_raises_capacities(plan, changed) }
   claim (result is none) == not works(plan.without_limits(), first_date, decks)
   claim if result is some(changed) { works(changed, first_date, decks) }
@@ -105,14 +100,18 @@ fn with_more_capacity(plan: Plan, first_date: Date, decks: [Deck]) -> Plan? {
 
   // Lifted limits come down first, so that no other is lowered by counting on an endless one.
   for at in plan.positions().sorted_by(at => changed.stages[at].capacity is not none) {
+    invariant only_raises_capacities(plan, changed) and works(changed, first_date, decks)
+    invariant only_raises_capacities(changed, raised_by(plan, share))
+
     now = plan.stages[at].capacity else continue
     extra = least(
-      min(limit(changed, at), max_capacity) - now,
+      (changed.stages[at].capacity else max_capacity) - now,
       extra => works(changed.with_capacity(at, now + extra), first_date, decks),
     ) else continue
     changed = changed.with_capacity(at, now + extra)
   }
 
+  proof the_least_share_is_gentlest(plan, changed, share, first_date, decks)
   changed
 }
 

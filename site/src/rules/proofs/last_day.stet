@@ -68,6 +68,17 @@ proof fn applicants_stay_behind(run: Run, applied: [Int], stage: Int, day: Int) 
   }
 }
 
+proof fn getting_through_is_finishing(run: Run, stage: Int, day: Int) {
+  require run.is_whole() and 0 <= stage <= run.course.lanes.size and day >= 0
+  claim if gets_through(run, stage, day) { run.course.can_finish(stage, day) }
+  decreases (run.course.lanes.size - stage, max(run.course.start_day + 1 - day, 0))
+
+  if day > run.course.start_day or stage == run.course.lanes.size { return }
+  capacity_is_respected(run, stage, day)
+  getting_through_is_finishing(run, stage + 1, day + run.course.lanes[stage].wait)
+  getting_through_is_finishing(run, stage, day + 1)
+}
+
 proof fn an_empty_funnel_has_a_place(run: Run, stage: Int, day: Int) {
   require has_no_applicants(run) and is_empty(run.course)
   require 0 <= stage <= run.course.lanes.size and day >= 0 and run.course.can_finish(stage, day)
@@ -76,8 +87,14 @@ proof fn an_empty_funnel_has_a_place(run: Run, stage: Int, day: Int) {
 
   if stage == run.course.lanes.size { return }
   nobody_is_made_up(run, 0, stage, day)
+  capacity_is_respected(run, stage, day)
+  prove every earlier in 0..=run.course.lanes.size { run.course.on_their_way(earlier) == 0 }
   lane = run.course.lanes[stage]
   if lane.slots[day] > 0 {
+    prove day + lane.wait <= run.course.deadline(stage + 1) by {
+      prove day <= run.course.deadline(stage)
+    }
+
     an_empty_funnel_has_a_place(run, stage + 1, day + lane.wait)
   } else {
     an_empty_funnel_has_a_place(run, stage, day + 1)
