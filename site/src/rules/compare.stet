@@ -159,7 +159,4 @@ proof fn only_groups_in_time_are_due(plan: Plan, at: Size, today: Date, day: Int
   }
 
   prove day <= Course.of(plan, first_date).deadline(at + 1)
-  prove every group in plan.stages[at].groups {
-    if group.wait_ends.day_number() <= day_number { not is_too_late(plan, at, group, today) }
-  }
 }

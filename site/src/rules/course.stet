@@ -162,8 +162,6 @@ pub proof fn a_stage_leaves_time_for_its_wait(course: Course, stage: Size) {
 
   spec last = course.deadline(stage)
   claim last < 0 or last + course.lanes[stage].wait <= course.deadline(stage + 1)
-
-  prove last < 0 or (course.can_finish(stage, last) and not course.can_finish(stage, last + 1))
 }
 
 // The people in the lines of the first so many stages, and in those of their groups that can

@@ -16,7 +16,6 @@ pub fn is_too_late(plan: Plan, at: Size, group: Group, today: Date) -> Bool {
   start_day = time.days_between(first_date, plan.start_date)
   var day = max(time.days_between(first_date, group.wait_ends), 0)
   for later in at + 1..plan.stages.size {
-    invariant day >= 0
     invariant if start_day >= 0 {
       course = Course.of(plan, first_date)
       course.can_finish(at + 1, released) == course.can_finish(later, day)

@@ -106,8 +106,6 @@ pub proof fn totals_only_grow(run: Run, stage: Int, earlier: Int, later: Int) {
   totals_only_grow(run, stage, earlier, later - 1)
   if stage < run.course.lanes.size { capacity_is_respected(run, stage, later) }
   if stage > 0 {
-    seen_on = later - run.course.lanes[stage - 1].wait
-    if seen_on >= 0 { capacity_is_respected(run, stage - 1, seen_on) }
     seeing_more_passes_more(run, run, stage - 1, later - 1, later)
   }
 }
@@ -234,6 +232,7 @@ proof fn nobody_else_is_seen(run: Run, applicants: Int, stage: Int, day: Int) {
     <= applicants + run.course.on_their_way(stage) + run.course.lanes[stage].waiting
   decreases (2 * stage + 1, day + 1)
 
+  // An open stage sees no more than have reached it, and a closed one no more than the day before.
   if run.course.lanes[stage].slots[day] > 0 {
     nobody_is_made_up(run, applicants, stage, day)
   } else if day > 0 {

@@ -100,6 +100,7 @@ fn with_more_capacity(plan: Plan, first_date: Date, decks: [Deck]) -> Plan? {
 
   // Lifted limits come down first, so that no other is lowered by counting on an endless one.
   for at in plan.positions().sorted_by(at => changed.stages[at].capacity is not none) {
+    // It goes on working, and each limit stays between the plan's and its share.
     invariant only_raises_capacities(plan, changed) and works(changed, first_date, decks)
     invariant only_raises_capacities(changed, raised_by(plan, share))
 

@@ -58,12 +58,6 @@ proof fn applicants_stay_behind(run: Run, applied: [Int], stage: Int, day: Int) 
       seeing_more_passes_more(more, run, stage, earlier, earlier)
     }
 
-    prove every earlier in 0..=min(next_day - 1, start_day) {
-      if stage + 1 < job {
-        more.seen(stage + 1, earlier) <= run.seen(stage + 1, earlier)
-      }
-    }
-
     applicants_stay_behind(run, applied, stage + 1, next_day)
   }
 }

@@ -36,10 +36,6 @@ proof fn a_millionth_makes_no_difference(before: Plan, after: Plan, other: Plan,
   require share == 0 or not only_raises_capacities(other, raised_by(before, share - 1))
   claim raises_no_further(before, after, other)
 
-  prove every at in 0..before.stages.size {
-    (limit(after, at) - limit(before, at)) * whole <= limit(before, at) * share
-  }
-
   prove any largest in 0..before.stages.size { goes_past(before, other, largest, share - 1) }
   prove every largest in 0..before.stages.size {
     every at in 0..before.stages.size {
@@ -78,7 +74,7 @@ proof fn shares_are_a_millionth_apart(
   require (other_to - other_from) * whole > other_from * (share - 1)
   claim to * other_from <= other_to * from
 
+  // Two shares that differ do so by at least one over this product.
   prove from * other_from <= whole
   prove (to - from) * whole * other_from <= from * share * other_from
-  prove (other_to - other_from) * whole * from > other_from * (share - 1) * from
 }
