@@ -14,8 +14,8 @@ been tried in Chromium.
 ## Using it
 
 Enter the order, and each stage's pass rate, daily capacity, wait and open days. The page gives the
-applicants needed at your confidence, draws the funnel across the calendar, and marks the last day to
-apply. If the order is out of reach, it names the stage in the way and offers fixes to click.
+applicants needed at your confidence, draws the funnel across the calendar, and marks the last day
+to apply. If the order is out of reach, it names the stage in the way and offers fixes to click.
 
 - Drag the slider to see the chance at a pace of your own.
 - Point at a day's applicants to follow them, and click a date to take it off.
@@ -43,14 +43,14 @@ The brief leaves these open, so they're this page's choices.
 - **A wait** comes after its stage, in calendar days. It may end on the start date, but no stage is
   held on that day.
 - **A group** is 1 to 999 people whom a stage has already seen, and who are still in its wait. It
-  takes none of that stage's places. The stage's pass rate applies unless they've passed. Those who go
-  on join the next line on the date that the wait ends, and can be seen that day. After the last stage
-  they're hired, if that's by the start date, and no-shows still apply. A date before planning begins
-  means its first day. "In line" and "Already hired" mean ready now.
+  takes none of that stage's places. The stage's pass rate applies unless they've passed. Those who
+  go on join the next line on the date that the wait ends, and can be seen that day. After the last
+  stage they're hired, if that's by the start date, and no-shows still apply. A date before planning
+  begins means its first day. "In line" and "Already hired" mean ready now.
 - **The last day to apply** is for someone who finds no line, so it's marked even when earlier
-  applicants would have taken every place, or a group takes the last ones. There's none if nobody can
-  finish in time, or if the people in line and in groups take every place that an applicant could
-  reach, in every rehearsal.
+  applicants would have taken every place, or a group takes the last ones. There's none if nobody
+  can finish in time, or if the people in line and in groups take every place that an applicant
+  could reach, in every rehearsal.
 - **An order that's out of reach** is also rehearsed with no end of applicants. If that reaches the
   confidence, the page says that it would take over 20,000, and names the strictest stage, or the
   first day if no-shows lose more. If not, no number is enough. It then names the stage whose limit
@@ -65,33 +65,38 @@ The brief leaves these open, so they're this page's choices.
 - **The calendar** is a run with average luck, so it usually ends with workers to spare. Each stage
   passes its rate, rounded to the nearest person. If that would end outside the middle third of the
   rehearsals, as it can for a small order, the stages lean toward rounding down or up. A group is
-  drawn in its stage's row on the day that its wait ends, and is in that row's totals if it's in time.
-- **Limits** are 500 workers, 8 stages, 10 groups at a stage, 120 days and 20,000 applicants. The example takes about a
-  third of a second to work out, and the largest plans take a few seconds.
+  drawn in its stage's row on the day that its wait ends, and is in that row's totals if it's in
+  time.
+- **Limits** are 500 workers, 8 stages, 10 groups at a stage, 120 days and 20,000 applicants. The
+  example takes about a third of a second to work out, and the largest plans take a few seconds.
 
 ## The rules, and how they're checked
 
 ### Proved
 
 These hold for every plan and every run of luck. The claims are in site/src/rules, and reach as far
-as the two functions that the page gets its numbers from, `look_ahead` and `Preview.of`.
+as the functions that the page gets its numbers and marks from: `look_ahead`, `Preview.of` and
+`is_too_late`.
 
 | Rule | Where |
 |-|-|
-| Applicants who can't finish by the start date never change how many workers start. There are never more workers than those who applied in time, were in line or were already hired. | model.stet, funnel.stet |
+| Applicants who can't finish by the start date never change how many workers start. There are never more workers than those who applied in time, were in line, were in a group that could finish or were already hired. | model.stet, funnel.stet |
+| A group goes on from its own date and no sooner, and takes none of its stage's places. Only those whose result is to come draw for it. | course.stet, model.stet, funnel.stet |
+| A group is called too late just when it couldn't finish with no line. Such groups never change the applicants on any day, the workers in any rehearsal or the answer. | groups.stet, compare.stet |
 | Planning begins today or on the first day of recruiting, whichever is later. Each chance is worked out from the plan's own order, calendar, pass rates and no-shows, and is rounded down. | outlook.stet, preview.stet, forecast.stet |
 | The answer fills the order in at least the chosen share of rehearsals. No slower pace does, and nor do fewer applicants at the same pace. The chance that's shown is that answer's, and its date is the day that its last applicant comes. | outlook.stet, forecast.stet |
 | The applicants a day that the page suggests are never more than the first stage can see. A pace that you try yourself can be, and then they wait in line. | outlook.stet, intake.stet |
 | Each number on the calendar is the one from a single run of the funnel. On each date, a stage sees a whole number of people from none up to its capacity, and nobody if it's closed. That holds in each rehearsal too. No applicants are asked for on a closed day, or when it's too late. | preview.stet, schedule.stet, model.stet |
 | Someone who applies on the last day and finds no line can finish, and nobody who applies later can. The answer never needs applicants after that day. | outlook.stet, course.stet |
-| If there's no last day, no applicants would add a worker in any rehearsal. There always is one if someone can finish and nobody is in line. | last_day.stet |
+| If there's no last day, no applicants would add a worker in any rehearsal. There always is one if someone can finish, and nobody is in line or in a group that could. | last_day.stet |
 | A faster pace or a larger total never lowers the chance, and no applicants on any days beat the chance with no end of them. | forecast.stet |
 | An order is called out of reach just when no pace would do, with up to 20,000 applicants. Something is then always named as the holdup. | outlook.stet |
 | Its reason is "over 20,000 applicants" just when endless applicants would reach the confidence, and what's named then passes the fewest. That's never the reason if a stage's places, with the people already past it, are fewer than the order. | holdup.stet, places.stet |
 | A stage that's called full has a limit, and never sees more people in time than the number that's given. A stage is called too slow only when nobody who applies can finish. | holdup.stet, places.stet |
 | If any stage's limit keeps the order out of reach by itself, so does the limit of the stage that's called full. | outlook.stet, holdup.stet |
 | A fix changes one kind of thing and nothing else: it raises or lifts limits, puts off the start, or cuts the order. | outlook.stet, remedies.stet |
-| A later start is never at a weekend, or on a date that's taken off. | remedies.stet |
+| A later start is never at a weekend, or on a date that's taken off. | outlook.stet, remedies.stet |
+| No other way of raising the limits would work with a smaller largest raise than the capacity fix's. | outlook.stet, remedies.stet, compare.stet |
 | If the order would be within reach with no limits, a fix to the capacities is offered. | outlook.stet, remedies.stet |
 
 The proofs stop at these points.
@@ -102,8 +107,9 @@ The proofs stop at these points.
   proved to pass their rate of the people who draw.
 - "No end of applicants" is a crowd of 208,792, which stays whole until it meets a stage that has a
   limit. That's more than such a stage can see in 120 days, with every line and group added.
-- The claims and the code share `Plan.is_open`, which says whether a stage is open on a date, and
-  the helpers in plan.stet that lift a plan's limits.
+- The claims and the code share `Plan.is_open`, which says whether a stage is open on a date,
+  `Lane.released_by`, which adds up a stage's groups, and the helpers in plan.stet that lift a
+  plan's limits.
 - No claim covers a view, or how state.stet passes the plan and today's date to the rules.
 
 ### Checked on every call
@@ -122,18 +128,22 @@ That the check is never skipped is proved.
   and 200 plans of a real size with a model of average luck.
 - **That a later start or a smaller order is found** when there is one, that no fix would work if it
   went one step less far, and that its button says all that it changes.
+- **That there's no last day** whenever no applicant would add a worker, on plans with no luck in
+  them.
 - **Which dates are closed,** and that the calendar's run ends with a turnout that most rehearsals
   come near.
 - **All that's drawn or written:** the headline's words, the calendar, the ribbons, the charts, the
-  table and the spreadsheet. So are saving, links, Undo, and asking before a plan is replaced.
+  table and the spreadsheet. So are a group's fields and mark, saving, links, Undo, asking before a
+  plan is replaced, and that today is the recruiter's own date.
 
 ## The code
 
 site/src/rules has no vars or views. `plan` is what's entered, `course` lays it on the calendar,
 `deck` is the luck, and `funnel` moves people through. `forecast` solves, `last_day` and `holdup`
 say when and why applicants stop helping, and `outlook` gathers the answer, which state.stet works
-out in a worker. site/src/views draws it. `model`, `places` and proofs/ are only for the proofs, and
-plain.tests has the slow models that tests compare with.
+out in a worker. site/src/views draws it. `groups` says which groups are too late. `model`,
+`places`, `compare` and proofs/ are only for the proofs, and plain.tests has the slow models that
+tests compare with.
 
 The page uses Stet's look, icons, data_table, sortable, undo, tabs, menus, dialog, toasts, tooltips
 and shortcuts. It leaves out these:

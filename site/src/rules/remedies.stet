@@ -25,7 +25,7 @@ pub spec fn Remedy.changes_only_what_it_says(self, before: Plan) -> Bool {
   }
 }
 
-// In working out how far a limit is raised, lifting it counts as going just past the largest.
+// Lifting a limit counts as raising it just past the largest.
 const no_limit = max_capacity + 1
 
 spec fn limit(plan: Plan, at: Size) -> Int { plan.stages[at].capacity else no_limit }
@@ -63,7 +63,6 @@ pub spec fn Remedy.is_usable(self, before: Plan, first_date: Date, decks: [Deck]
 pub fn find_remedies(plan: Plan, first_date: Date, decks: [Deck]) -> List<Remedy> {
   claim every remedy in result { remedy.changes_only_what_it_says(plan) }
   claim every remedy in result { Forecast.of(remedy.plan, first_date, decks).is_reachable() }
-
   claim every remedy in result { remedy.is_usable(plan, first_date, decks) }
 
   // If it's only the limits that are in the way, the page says how to raise them.
