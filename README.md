@@ -19,13 +19,38 @@ to apply. If the order is out of reach, it names the stage in the way and offers
 
 - Drag the slider to see the chance at a pace of your own.
 - Point at a day's applicants to follow them, and click a date to take it off.
-- Partway through, enter who's in line and who's already hired. It plans from today.
+- Partway through, fill in the Log tab with each day's applicants and results. It works out where
+  everyone is, and plans from today. Or keep no log, and enter who's in line and who's already hired.
 - For people who are still in a stage's wait, add a group to that stage, with the date that the wait
   ends. One that couldn't finish by the start date, even with no line, is marked as too late. A new
   group is one person who was seen today, and whose result is still to come.
 - The table downloads as a spreadsheet. The plan is saved in the browser, and Copy link shares it.
   There's one saved plan, so a link or an example asks before it replaces yours. An entry is saved
   when you press Enter or leave its field.
+
+## The log
+
+- **Rows.** There's one for each past date from "Recruit from", up to 120 days back, and for any
+  other date that has an entry. A row takes the day's applicants, and how many of those that each
+  stage saw passed, failed or have a result to come. A dropout has failed. Each number is 0 to 999,
+  and a blank is 0. Over 120 dates or 20,000 applicants are refused.
+- **An entry counts once its day is over.** With entries, "In line", "Already hired" and groups are
+  what you had before the first, and stages can't be added, removed or reordered.
+- **Who was seen.** Applicants join the first line. A stage sees its own line first, and then those
+  who had passed the stage before by that day, in the order that their waits end, even if a wait
+  isn't over. Someone whose result is to come can't be taken. The log is what happened, so it may
+  pass a limit or fall on a closed day.
+- **A wait** runs from the date seen, for the stage's present wait. Those who passed are then in the
+  next line, or hired. So everyone is in just one place: a line, a wait, failed or hired.
+- **If a stage saw more people than it had,** the earliest such entry is marked with both numbers,
+  and there's no answer until it's put right.
+- **The answer** is the one you'd get by typing those lines, groups and hires by hand, however many
+  there are. People who can't finish by the start date never count.
+- **A stage's share** is of its logged results, to the nearest percent, with halves rounded up. From
+  20 results, a button makes that its pass rate, at least 1. No rate changes by itself.
+- **A day that isn't logged** is the first row with a stage open and nothing typed, not even 0. It's
+  named beside the answer, unless the log is empty and you've typed people in by hand.
+- The spreadsheet lists the logged days first. The log is saved, shared and undone with the plan.
 
 ## How it counts
 
