@@ -7,6 +7,7 @@ import ./forecast { Forecast }
 import ./groups { is_too_late }
 import ./intake { Intake, flood }
 import ./model { feeding_the_first_stage_is_enough, is_schedule }
+import ./outset { Outset }
 import ./plan { Group, Plan, Stage }
 
 // Whether two courses have the same waits, and are open on the same days.
@@ -67,12 +68,11 @@ pub spec fn only_raises_capacities(before: Plan, after: Plan) -> Bool {
     }
 }
 
-pub proof fn higher_limits_never_hurt(before: Plan, after: Plan, first_date: Date, decks: [Deck]) {
+pub proof fn higher_limits_never_hurt(before: Plan, after: Plan, outset: Outset, decks: [Deck]) {
   require only_raises_capacities(before, after)
-  require first_date <= before.start_date and decks.size == before.stages.size + 1
+  require outset.fits(before) and decks.size == before.stages.size + 1
 
-  spec (lower, higher) =
-    (Forecast.of(before, first_date, decks), Forecast.of(after, first_date, decks))
+  spec (lower, higher) = (Forecast.of(before, outset, decks), Forecast.of(after, outset, decks))
   claim if lower.is_reachable() { higher.is_reachable() }
 
   the_same_people_apply(lower.course, higher.course, flood)
@@ -102,8 +102,10 @@ pub proof fn late_groups_never_count(plan: Plan, other: Plan, today: Date, decks
   require first_date <= plan.start_date and decks.size == plan.stages.size + 1
   require differ_only_in_late_groups(plan, other, today)
 
-  spec (ours, theirs) =
-    (Forecast.of(plan, first_date, decks), Forecast.of(other, first_date, decks))
+  spec (ours, theirs) = (
+    Forecast.of(plan, Outset.as_typed(plan, first_date), decks),
+    Forecast.of(other, Outset.as_typed(other, first_date), decks),
+  )
   claim every intake: Intake {
     intake.applied(ours.course) == intake.applied(theirs.course)
       and ours.turnouts(intake) == theirs.turnouts(intake)
@@ -150,7 +152,7 @@ proof fn only_groups_in_time_are_due(plan: Plan, at: Size, today: Date, day: Int
   spec first_date = if today > plan.recruit_from { today } else { plan.recruit_from }
 
   require first_date <= plan.start_date and at < plan.stages.size
-  require day >= 0 and Course.of(plan, first_date).can_finish(at + 1, day)
+  require day >= 0 and Course.of(plan, Outset.as_typed(plan, first_date)).can_finish(at + 1, day)
 
   spec day_number = first_date.day_number() + day
   claim every has_passed: Bool {
@@ -158,5 +160,5 @@ proof fn only_groups_in_time_are_due(plan: Plan, at: Size, today: Date, day: Int
       == due_by(groups_in_time(plan, at, today), has_passed, day_number)
   }
 
-  prove day <= Course.of(plan, first_date).deadline(at + 1)
+  prove day <= Course.of(plan, Outset.as_typed(plan, first_date)).deadline(at + 1)
 }

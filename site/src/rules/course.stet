@@ -1,32 +1,26 @@
 // A plan laid out on the calendar. From here on a day is a number: 0 is the first day of
 // recruiting, and the last is the start date.
 import time { Date }
-import ./plan {
-  Group, Plan, Stage, Wait, Waiting, max_capacity, max_groups, max_stages, max_waiting,
-}
+import ./outset { Crowd, Outset, max_people }
+import ./plan { Group, Plan, Stage, Wait, max_capacity, max_stages }
 
 pub const max_days = 120
 pub const max_applicants = 20_000
 
-pub const max_in_groups = max_groups * max_waiting
-
 // This stands for a crowd that never runs out, and for a day's capacity when there's no limit. It's
 // more than could ever get past a stage that has one.
-pub const endless =
-  max_days * max_capacity + max_stages * (max_waiting + max_in_groups) + max_waiting + 1
-
-pub type InGroups = Int where 0 <= it <= max_in_groups
+pub const endless = max_days * max_capacity + max_people + 1
 
 // One stage's row of the calendar.
 pub data Lane {
   // How many people it can see on each day.
   slots: List<Size>,
   wait: Wait,
-  waiting: Waiting,
+  waiting: Crowd,
   // How many in its groups have ended their wait by each day: those whose result was still to come,
   // and those who had passed.
-  undecided: List<InGroups>,
-  cleared: List<InGroups>,
+  undecided: List<Crowd>,
+  cleared: List<Crowd>,
 } where @undecided.size == @slots.size and @cleared.size == @slots.size
 
 // Everyone in the stage's groups whose wait has ended by `day`.
@@ -43,13 +37,13 @@ pub spec fn Lane.sees_at_most(self, people: Int) -> Bool {
 pub type Course {
   pub readonly lanes: List<Lane>,
   pub readonly start_day: Size,
-  pub readonly hired: Waiting,
+  pub readonly hired: Crowd,
 }
   claim 1 <= @lanes.size <= max_stages
   claim every lane in @lanes { lane.slots.size == @start_day + 1 }
   claim every lane in @lanes { only_grows(lane.undecided) and only_grows(lane.cleared) }
 
-pub spec fn only_grows(totals: [InGroups]) -> Bool {
+pub spec fn only_grows(totals: [Crowd]) -> Bool {
   every later, total in totals {
     every earlier in 0..later { totals[earlier] <= total }
   }
@@ -80,55 +74,58 @@ pub spec fn due_by(groups: [Group], has_passed: Bool, day_number: Int) -> Int {
 }
 
 // A wait that ended before the first date counts from then.
-fn released(stage: Stage, has_passed: Bool, first_date: Date, days: Size) -> List<InGroups> {
+fn released(groups: [Group], has_passed: Bool, first_date: Date, days: Size) -> List<Crowd> {
   claim result.size == days and only_grows(result)
   claim every day, total in result {
-    total == due_by(stage.groups, has_passed, first_date.day_number() + day)
+    total == due_by(groups, has_passed, first_date.day_number() + day)
   }
 
-  List.filled_by(days, day => stage.groups.sum(group => {
+  List.filled_by(days, day => groups.sum(group => {
     is_due =
       group.has_passed == has_passed and time.days_between(first_date, group.wait_ends) <= day
     if is_due { group.people } else { 0 }
   }))
 }
 
-pub fn Course.of(plan: Plan, first_date: Date) -> Course {
-  require first_date <= plan.start_date
-  claim result.start_day == plan.start_date.day_number() - first_date.day_number()
-  claim result.lanes.size == plan.stages.size and result.hired == plan.hired
+pub fn Course.of(plan: Plan, outset: Outset) -> Course {
+  require outset.fits(plan)
+  claim result.start_day == plan.start_date.day_number() - outset.date.day_number()
+  claim result.lanes.size == plan.stages.size and result.hired == outset.hired
   claim every at, stage in plan.stages {
-    result.lanes[at].wait == stage.wait and result.lanes[at].waiting == stage.waiting
+    result.lanes[at].wait == stage.wait and result.lanes[at].waiting == outset.stages[at].waiting
   }
 
   // A stage has its capacity on the days that it's open before the start date, and no slots
   // otherwise.
   claim every at, stage in plan.stages {
     every day, slots in result.lanes[at].slots {
-      is_working = day < result.start_day and plan.is_open(stage, date_on(first_date, day))
+      is_working = day < result.start_day and plan.is_open(stage, date_on(outset.date, day))
       slots == if is_working { stage.capacity else endless } else { 0 }
     }
   }
 
   // Each group counts from its own date, and never before.
-  claim every at, stage in plan.stages {
+  claim every at, stage in outset.stages {
     every day in 0..=result.start_day {
-      result.lanes[at].undecided[day] == due_by(stage.groups, false, first_date.day_number() + day)
+      result.lanes[at].undecided[day] == due_by(stage.groups, false, outset.date.day_number() + day)
         and result.lanes[at].cleared[day]
-          == due_by(stage.groups, true, first_date.day_number() + day)
+          == due_by(stage.groups, true, outset.date.day_number() + day)
     }
   }
 
-  start_day = time.days_between(first_date, plan.start_date)
-  lanes = plan.stages.map(stage => Lane {
-    slots: List.filled_by(start_day + 1, day => slots_on(plan, stage, date_on(first_date, day))),
-    wait: stage.wait,
-    waiting: stage.waiting,
-    undecided: released(stage, false, first_date, start_day + 1),
-    cleared: released(stage, true, first_date, start_day + 1),
+  start_day = time.days_between(outset.date, plan.start_date)
+  lanes = List.filled_by(plan.stages.size, at => {
+    (stage, people) = (plan.stages[at], outset.stages[at])
+    Lane {
+      slots: List.filled_by(start_day + 1, day => slots_on(plan, stage, date_on(outset.date, day))),
+      wait: stage.wait,
+      waiting: people.waiting,
+      undecided: released(people.groups, false, outset.date, start_day + 1),
+      cleared: released(people.groups, true, outset.date, start_day + 1),
+    }
   })
 
-  Course { lanes, start_day, hired: plan.hired }
+  Course { lanes, start_day, hired: outset.hired }
 }
 
 // Whether someone who reaches `stage` on `day`, passes everything and never stands in line is ready

@@ -1,16 +1,16 @@
 import ./examples
 import ./plan { Weekday, workweek }
-import ./samples { daily_stage, january, week_plan }
+import ./samples { daily_stage, january, on_monday, week_plan }
 
 fn deadlines(plan: Plan) -> List<Int> {
-  course = Course.of(plan, plan.recruit_from)
+  course = Course.of(plan, on_monday(plan))
   List.filled_by(plan.stages.size, stage => course.deadline(stage))
 }
 
 test "a stage has no slots on its closed days, on a day off or on the start date" {
   stage = Stage { ..daily_stage(1), capacity: 6, weekdays: workweek }
   plan = Plan { ..week_plan([stage]), days_off: [january(6)] }
-  expect Course.of(plan, january(4)).lanes[0].slots == [6, 6, 0, 6, 6, 0, 0, 0]
+  expect Course.of(plan, on_monday(plan)).lanes[0].slots == [6, 6, 0, 6, 6, 0, 0, 0]
 }
 
 test "a stage is open on just its own weekday, across a leap day" {
@@ -19,7 +19,7 @@ test "a stage is open on just its own weekday, across a leap day" {
   at = each(0..7)
   stage = Stage { ..daily_stage(1), capacity: 1, weekdays: [Weekday.all[at]] }
   plan = Plan { ..week_plan([stage]), start_date: Date.of(2028, 3, 6) else panic("so is that") }
-  expect Course.of(plan, monday).lanes[0].slots
+  expect Course.of(plan, Outset.as_typed(plan, monday)).lanes[0].slots
     == List.filled_by(8, day => Size(if day == at { 1 } else { 0 }))
 }
 
@@ -41,7 +41,7 @@ test "stages with no wait can all happen on the day before the start" {
 test "a stage's places begin when someone can reach it, which is at once if it has a line" {
   // The first interviews are on Wednesday, and the last on the Wednesday after, at 20 a day.
   var plan = examples.warehouse(january(4))
-  expect Course.of(plan, january(4)).places_in_time(1) == 120
+  expect Course.of(plan, on_monday(plan)).places_in_time(1) == 120
   plan.stages[1].waiting = 50
-  expect Course.of(plan, january(4)).places_in_time(1) == 160
+  expect Course.of(plan, on_monday(plan)).places_in_time(1) == 160
 }

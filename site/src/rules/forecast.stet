@@ -1,6 +1,5 @@
 // The chance of filling an order, and the applicants that it takes. A chance is kept as the number
 // of rehearsals that filled the order.
-import time { Date }
 import ./course { Course, endless, max_applicants }
 import ./deck { Deck, Rehearsal, have_the_rates_of, rehearsals }
 import ./funnel
@@ -9,6 +8,7 @@ import ./intake {
   steady,
 }
 import ./model { Run, is_schedule, keeps_up, more_applicants_never_hurt }
+import ./outset { Outset }
 import ./plan { Confidence, Plan, Workers }
 import ./search { least }
 
@@ -20,21 +20,21 @@ pub type Forecast {
 }
   claim @decks.size == @course.lanes.size + 1
 
-pub fn Forecast.of(plan: Plan, first_date: Date, decks: [Deck]) -> Forecast {
+pub fn Forecast.of(plan: Plan, outset: Outset, decks: [Deck]) -> Forecast {
   require decks.size == plan.stages.size + 1
-  claim if have_the_rates_of(decks, plan) { result.is_for(plan, first_date) }
+  claim if have_the_rates_of(decks, plan) { result.is_for(plan, outset) }
 
   Forecast {
-    course: Course.of(plan, first_date),
+    course: Course.of(plan, outset),
     decks,
     order: plan.workers,
     confidence: plan.confidence,
   }
 }
 
-pub spec fn Forecast.is_for(self, plan: Plan, first_date: Date) -> Bool {
-  first_date <= plan.start_date
-    and @course == Course.of(plan, first_date)
+pub spec fn Forecast.is_for(self, plan: Plan, outset: Outset) -> Bool {
+  outset.fits(plan)
+    and @course == Course.of(plan, outset)
     and have_the_rates_of(@decks, plan)
     and @order == plan.workers
     and @confidence == plan.confidence

@@ -4,12 +4,14 @@ import ./deck { shuffled_decks }
 import ./examples
 import ./intake { nobody }
 import ./plan { Group, PassRate, Stage }
-import ./samples { Day, GroupSketch, Sketch, daily_stage, january, week_plan }
+import ./samples { Day, GroupSketch, Sketch, daily_stage, january, on_monday, week_plan }
 
-fn solve(plan: Plan) -> Intake? { Forecast.of(plan, january(4), shuffled_decks(plan)).solve() }
+fn solve(plan: Plan) -> Intake? {
+  Forecast.of(plan, on_monday(plan), shuffled_decks(plan)).solve()
+}
 
 fn chance(plan: Plan, intake: Intake) -> F64 {
-  F64(Forecast.of(plan, january(4), shuffled_decks(plan)).filled(intake)) / F64(rehearsals)
+  F64(Forecast.of(plan, on_monday(plan), shuffled_decks(plan)).filled(intake)) / F64(rehearsals)
 }
 
 // The chance of each number of passes among `people`, by the binomial formula.
@@ -113,7 +115,7 @@ test "with a line, the chance is within two points of adding up every case" {
 }
 
 fn ceiling(plan: Plan) -> F64 {
-  F64(Forecast.of(plan, january(4), shuffled_decks(plan)).ceiling()) / 100.0
+  F64(Forecast.of(plan, on_monday(plan), shuffled_decks(plan)).ceiling()) / 100.0
 }
 
 test "with no end of applicants, a limited stage is full however few pass before it" {
@@ -150,13 +152,14 @@ test "a group that can't finish changes no rehearsal and no answer" (
   stage = at % plan.stages.size
 
   // It's moved to the first day on which it would be too late, unless it's later already.
-  too_late = january(5 + Course.of(plan, january(4)).deadline(stage + 1))
+  too_late = january(5 + Course.of(plan, on_monday(plan)).deadline(stage + 1))
   var joined = copy plan
   group = added.group()
   joined.stages[stage].groups.push(Group { ..group, wait_ends: max(group.wait_ends, too_late) })
 
   decks = shuffled_decks(plan)
-  (before, after) = (Forecast.of(plan, january(4), decks), Forecast.of(joined, january(4), decks))
+  (before, after) =
+    (Forecast.of(plan, on_monday(plan), decks), Forecast.of(joined, on_monday(joined), decks))
   expect after.solve() == before.solve() and after.ceiling() == before.ceiling()
   expect after.turnouts(steady(5)) == before.turnouts(steady(5))
 }

@@ -1,15 +1,15 @@
-import ./course { InGroups }
 import ./deck { even_decks }
+import ./outset { Crowd }
 import ./plain { workers_one_by_one }
 import ./plan { Plan, Stage }
-import ./samples { Sketch, daily_stage, january, week_plan }
+import ./samples { Sketch, daily_stage, january, on_monday, week_plan }
 
 fn workers_from(plan: Plan, applied: [Int]) -> Int {
-  workers(Course.of(plan, plan.recruit_from), even_decks(plan), 0, applied)
+  workers(Course.of(plan, on_monday(plan)), even_decks(plan), 0, applied)
 }
 
 fn lane_with(slots: List<Size>) -> Lane {
-  nobody: List<InGroups> = List.filled(slots.size, 0)
+  nobody: List<Crowd> = List.filled(slots.size, 0)
   Lane { slots, wait: 0, waiting: 0, undecided: nobody, cleared: nobody }
 }
 

@@ -1,6 +1,7 @@
 // Which groups can't finish by the start date.
 import time { Date }
 import ./course { Course, a_stage_leaves_time_for_its_wait, date_on }
+import ./outset { Outset }
 import ./plan { Group, Plan }
 
 // Whether a group in the wait of the stage at `at` couldn't finish, even with no line. This follows
@@ -10,14 +11,15 @@ pub fn is_too_late(plan: Plan, at: Size, group: Group, today: Date) -> Bool {
   spec begins = if today > plan.recruit_from { today } else { plan.recruit_from }
   spec released = max(time.days_between(begins, group.wait_ends), 0)
   claim result
-    == (begins > plan.start_date or not Course.of(plan, begins).can_finish(at + 1, released))
+    == (begins > plan.start_date
+      or not Course.of(plan, Outset.as_typed(plan, begins)).can_finish(at + 1, released))
 
   first_date = max(plan.recruit_from, today)
   start_day = time.days_between(first_date, plan.start_date)
   var day = max(time.days_between(first_date, group.wait_ends), 0)
   for later in at + 1..plan.stages.size {
     invariant if start_day >= 0 {
-      course = Course.of(plan, first_date)
+      course = Course.of(plan, Outset.as_typed(plan, first_date))
       course.can_finish(at + 1, released) == course.can_finish(later, day)
     }
 
@@ -25,7 +27,7 @@ pub fn is_too_late(plan: Plan, at: Size, group: Group, today: Date) -> Bool {
     while day < start_day and not plan.is_open(stage, date_on(first_date, day)) {
       invariant day >= 0
         and if start_day >= 0 {
-          course = Course.of(plan, first_date)
+          course = Course.of(plan, Outset.as_typed(plan, first_date))
           course.can_finish(at + 1, released) == course.can_finish(later, day)
         }
 
@@ -34,11 +36,11 @@ pub fn is_too_late(plan: Plan, at: Size, group: Group, today: Date) -> Bool {
 
     // The first open day is as good as any later one.
     prove if start_day >= 0 {
-      course = Course.of(plan, first_date)
+      course = Course.of(plan, Outset.as_typed(plan, first_date))
       if course.can_finish(later, day) { day + stage.wait <= course.deadline(later + 1) }
     } by {
       if start_day >= 0 {
-        a_stage_leaves_time_for_its_wait(Course.of(plan, first_date), later)
+        a_stage_leaves_time_for_its_wait(Course.of(plan, Outset.as_typed(plan, first_date)), later)
       }
     }
 

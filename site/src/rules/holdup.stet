@@ -1,8 +1,8 @@
 // Finds the stage to name when more applicants can't help.
-import time { Date }
 import ./deck { Deck }
 import ./forecast { Forecast, percent }
 import ./places { people_past, the_ceiling_is_set_by_time_and_places }
+import ./outset { Outset }
 import ./plan { Plan }
 
 // A stage is given by its position.
@@ -49,26 +49,26 @@ pub fn Holdup.name(self, plan: Plan) -> Text {
 }
 
 // Whether a stage's limit would keep the order out of reach even if no other stage had one.
-spec fn is_a_wall(plan: Plan, first_date: Date, decks: [Deck], stage: Size) -> Bool {
-  Forecast.of(plan.with_only_limit(stage), first_date, decks).ceiling() < plan.confidence
+spec fn is_a_wall(plan: Plan, outset: Outset, decks: [Deck], stage: Size) -> Bool {
+  Forecast.of(plan.with_only_limit(stage), outset, decks).ceiling() < plan.confidence
 }
 
 // If there's a stage without whose raising nothing could work, then this is such a stage.
-pub spec fn is_worth_raising(plan: Plan, first_date: Date, decks: [Deck], stage: Size) -> Bool {
+pub spec fn is_worth_raising(plan: Plan, outset: Outset, decks: [Deck], stage: Size) -> Bool {
   stage < plan.stages.size and every other, it in plan.stages {
-    if it.capacity is not none and is_a_wall(plan, first_date, decks, other) {
-      is_a_wall(plan, first_date, decks, stage)
+    if it.capacity is not none and is_a_wall(plan, outset, decks, other) {
+      is_a_wall(plan, outset, decks, stage)
     }
   }
 }
 
 // There's none if the order is within reach, and enough applicants would make it all but certain.
-pub fn find_holdup(plan: Plan, first_date: Date, decks: [Deck]) -> Holdup? {
-  require first_date <= plan.start_date and decks.size == plan.stages.size + 1
-  spec odds = Forecast.of(plan, first_date, decks)
+pub fn find_holdup(plan: Plan, outset: Outset, decks: [Deck]) -> Holdup? {
+  require outset.fits(plan) and decks.size == plan.stages.size + 1
+  spec odds = Forecast.of(plan, outset, decks)
   claim (result is none) == (odds.is_reachable() and odds.ceiling() == 100)
   claim if result is some(holdup) { holdup.is_true_of(plan, odds) }
-  claim if result is some(:full(stage, _)) { is_worth_raising(plan, first_date, decks, stage) }
+  claim if result is some(:full(stage, _)) { is_worth_raising(plan, outset, decks, stage) }
 
   // Nobody is sent looking for more applicants when a stage has too few places for the order.
   claim if result is some(holdup) and holdup.asks_for_more_applicants() {
@@ -79,14 +79,14 @@ pub fn find_holdup(plan: Plan, first_date: Date, decks: [Deck]) -> Holdup? {
     }
   }
 
-  forecast = Forecast.of(plan, first_date, decks)
+  forecast = Forecast.of(plan, outset, decks)
   proof the_ceiling_is_set_by_time_and_places(forecast)
   (is_reachable, ceiling) = (forecast.is_reachable(), forecast.ceiling())
   if is_reachable and ceiling == 100 { return none }
-  if forecast.course.deadline(0) < 0 { return slowest_stage(plan, first_date) }
+  if forecast.course.deadline(0) < 0 { return slowest_stage(plan, outset) }
 
   is_only_short_of_applicants = not is_reachable and ceiling >= plan.confidence
-  if not is_only_short_of_applicants and fullest_stage(plan, first_date, decks) is some(stage) {
+  if not is_only_short_of_applicants and fullest_stage(plan, outset, decks) is some(stage) {
     return :full(stage, forecast.course.places_in_time(stage))
   }
 
@@ -98,13 +98,13 @@ pub fn find_holdup(plan: Plan, first_date: Date, decks: [Deck]) -> Holdup? {
 
 // Follows someone who applies on the first day, and counts both a stage's wait and the days until
 // it's open.
-fn slowest_stage(plan: Plan, first_date: Date) -> Holdup {
+fn slowest_stage(plan: Plan, outset: Outset) -> Holdup {
   claim result is :too_slow(stage, _) and stage < plan.stages.size
 
   var day = 0, slowest: Size = 0, longest = 0
   for at, stage in plan.stages {
     arrived = day
-    while first_date.plus_days(day) is some(date) and not plan.is_open(stage, date) { day += 1 }
+    while outset.date.plus_days(day) is some(date) and not plan.is_open(stage, date) { day += 1 }
     day += stage.wait
     if day - arrived > longest { (slowest, longest) = (at, day - arrived) }
   }
@@ -115,16 +115,16 @@ fn slowest_stage(plan: Plan, first_date: Date) -> Holdup {
 // The stage whose limit costs the most workers, with no end of applicants. Two tight stages can
 // hide each other, so that lifting either one gains nothing. So a limit's cost is what lifting it
 // gains, plus what it would lose as the only limit. A wall comes before any stage that isn't one.
-fn fullest_stage(plan: Plan, first_date: Date, decks: [Deck]) -> Size? {
+fn fullest_stage(plan: Plan, outset: Outset, decks: [Deck]) -> Size? {
   claim (result is none) == every stage in plan.stages { stage.capacity is none }
   claim if result is some(at) {
-    is_worth_raising(plan, first_date, decks, at) and plan.stages[at].capacity is not none
+    is_worth_raising(plan, outset, decks, at) and plan.stages[at].capacity is not none
   }
 
   limited = plan.positions().filter(at => plan.stages[at].capacity is not none)
   limited.min_by(at => {
-    lifted = Forecast.of(plan.with_capacity(at, none), first_date, decks)
-    alone = Forecast.of(plan.with_only_limit(at), first_date, decks)
+    lifted = Forecast.of(plan.with_capacity(at, none), outset, decks)
+    alone = Forecast.of(plan.with_only_limit(at), outset, decks)
     turnouts_alone = alone.endless_turnouts()
     (
       percent(alone.count_filled(turnouts_alone)) >= plan.confidence,

@@ -5,11 +5,11 @@ import ./deck { even_decks, shuffled_decks }
 import ./intake { flood }
 import ./plain { most_workers_on_average, workers_one_by_one }
 import ./plan { Stage, Workers, workweek }
-import ./samples { Day, Sketch, daily_stage, january, large_plans, week_plan }
+import ./samples { Day, Sketch, daily_stage, january, large_plans, on_monday, week_plan }
 
 fn holdup_of(stages: List<Stage>, workers: Workers = 40) -> Holdup? {
   order = Plan { ..week_plan(stages), workers }
-  find_holdup(order, january(4), shuffled_decks(order))
+  find_holdup(order, on_monday(order), shuffled_decks(order))
 }
 
 test "the full stage isn't always the one with the smallest capacity" {
@@ -36,7 +36,7 @@ test "nor is it blamed because bad luck there now and then leaves a place empty"
   tight = Stage { ..daily_stage(2), capacity: 5 }
   stages: List<Stage> = [roomy, tight, Stage { ..tight, id: 3 }]
   plan = Plan { ..week_plan(stages), workers: each(50, 30), no_show_rate: 10, confidence: 80 }
-  expect find_holdup(plan, january(4), shuffled_decks(plan)) == :full(1, 35)
+  expect find_holdup(plan, on_monday(plan), shuffled_decks(plan)) == :full(1, 35)
 }
 
 test "one person in line doesn't give a stage places on days when nobody else can reach it" {
@@ -72,8 +72,9 @@ test "a stage that sees 26 people in three weeks is what stops an order for 300"
   })
 
   plan = Plan { ..week_plan(stages), workers: 300, no_show_rate: 15, start_date: january(25) }
-  expect find_holdup(plan.with_capacity(1, 2), january(4), shuffled_decks(plan)) == :full(1, 26)
-  expect find_holdup(plan, january(4), shuffled_decks(plan)) == :too_strict(0)
+  expect find_holdup(plan.with_capacity(1, 2), on_monday(plan), shuffled_decks(plan))
+    == :full(1, 26)
+  expect find_holdup(plan, on_monday(plan), shuffled_decks(plan)) == :too_strict(0)
 }
 
 test "the tighter stage is named, though 20,000 applicants would fill neither" {
@@ -92,13 +93,13 @@ test "a stage isn't called full when more applicants would still get the order t
   ]
 
   plan = Plan { ..week_plan(stages), workers: 98, confidence: 50 }
-  expect Forecast.of(plan.without_limits(), january(4), shuffled_decks(plan)).is_reachable()
-  expect find_holdup(plan, january(4), shuffled_decks(plan)) == :too_strict(0)
+  expect Forecast.of(plan.without_limits(), on_monday(plan), shuffled_decks(plan)).is_reachable()
+  expect find_holdup(plan, on_monday(plan), shuffled_decks(plan)) == :too_strict(0)
 }
 
 test "nothing is named if only the page's limit on applicants keeps the chance from 100%" {
   plan = Plan { ..week_plan([Stage { ..daily_stage(1), pass_rate: 1 }]), workers: 178 }
-  expect 1800 < Forecast.of(plan, january(4), shuffled_decks(plan)).filled(flood) < 2000
+  expect 1800 < Forecast.of(plan, on_monday(plan), shuffled_decks(plan)).filled(flood) < 2000
   expect holdup_of(plan.stages, workers: 178) is none
 }
 
@@ -136,7 +137,7 @@ test "with no luck involved, the holdup is the one found by following each perso
 ) {
   set_time_limit(2m)
   plan = Plan { ..sketch.sure_plan(), workers: 1 + 10 * size }
-  holdup = find_holdup(plan, january(4), even_decks(plan))
+  holdup = find_holdup(plan, on_monday(plan), even_decks(plan))
   expect (holdup is none) == (most_workers(plan) >= plan.workers)
 
   unlimited = plan.without_limits()
@@ -167,7 +168,7 @@ test "on plans of a real size, the stage and the reason agree with average luck"
   set_time_limit(2m)
   plan = large_plans(each(0..200))[each(0, 1)]
   (order, most) = (F64(plan.workers), most_workers_on_average(plan))
-  match find_holdup(plan, january(4), shuffled_decks(plan)) {
+  match find_holdup(plan, on_monday(plan), shuffled_decks(plan)) {
     none => expect most >= order
     some(:too_slow(stage, days)) => {
       stays = days_at_each_stage(plan)
@@ -209,7 +210,7 @@ fn plan_with_equal_limits(seed: Int) -> Plan {
 test "a stage with room to spare is never named while another has too little" {
   set_time_limit(2m)
   plan = plan_with_equal_limits(each(0..100))
-  some(:full(stage, _)) = find_holdup(plan, january(4), shuffled_decks(plan)) else return
+  some(:full(stage, _)) = find_holdup(plan, on_monday(plan), shuffled_decks(plan)) else return
   alone = plan.positions().map(at => most_workers_on_average(plan.with_only_limit(at)))
   order = F64(plan.workers)
   expect alone[stage] < order + 2.0 * luck(order) or alone.all(most => most > order + luck(order))

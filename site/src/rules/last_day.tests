@@ -1,13 +1,13 @@
 import ./deck { even_decks, shuffled_decks }
 import ./plain { workers_one_by_one }
 import ./plan { Group, Stage }
-import ./samples { Sketch, daily_stage, january, week_plan, without_groups }
+import ./samples { Sketch, daily_stage, january, on_monday, week_plan, without_groups }
 
 test "there's a last day even if no rehearsal gets an applicant through" {
   stages = List.filled_by(5, id => Stage { ..daily_stage(id), pass_rate: 1, capacity: 1 })
   plan = week_plan(stages)
   decks = shuffled_decks(plan)
-  forecast = Forecast.of(plan, january(4), decks)
+  forecast = Forecast.of(plan, on_monday(plan), decks)
   expect forecast.endless_turnouts().sum() == 0 and last_day_to_apply(forecast) == 6
 }
 
@@ -19,7 +19,7 @@ test "with no luck involved, it's the last day on which one more applicant is on
     workers_one_by_one(plan, [day]) > workers_one_by_one(plan, [])
   })
 
-  expect last_day_to_apply(Forecast.of(plan, january(4), even_decks(plan)))
+  expect last_day_to_apply(Forecast.of(plan, on_monday(plan), even_decks(plan)))
     == helps.find_last_where(it => it).map(day => Int(day))
 }
 
@@ -33,7 +33,7 @@ test "with groups, there's one if any applicant would add a worker, and it's for
     workers_one_by_one(unlimited, [day]) > workers_one_by_one(unlimited, [])
   })
 
-  expect last_day_to_apply(Forecast.of(plan, january(4), even_decks(plan)))
+  expect last_day_to_apply(Forecast.of(plan, on_monday(plan), even_decks(plan)))
     == if can_help { finishes.find_last_where(it => it).map(day => Int(day)) } else { none }
 }
 
@@ -46,5 +46,5 @@ test "a group that fills a stage's last days leaves a day to apply, unless it fi
     Stage { ..daily_stage(2), capacity: 2 },
   ])
 
-  expect last_day_to_apply(Forecast.of(plan, january(4), even_decks(plan))) == last_day
+  expect last_day_to_apply(Forecast.of(plan, on_monday(plan), even_decks(plan))) == last_day
 }

@@ -1,8 +1,8 @@
 // The funnel as two formulas, and what follows from them. None of this runs. funnel.stet is proved
 // to work out the same numbers.
-import ./course { Course, endless, max_in_groups }
+import ./course { Course, endless }
 import ./deck { Deck, Rehearsal, more_people_never_pass_fewer }
-import ./plan { max_waiting }
+import ./outset { max_people }
 
 // One rehearsal of a course. `applied` is the running total of applicants on each day.
 pub spec data Run { course: Course, decks: [Deck], rehearsal: Rehearsal, applied: [Int] }
@@ -29,7 +29,7 @@ pub spec fn Run.given(self, applied: [Int]) -> Run { Run { ..self, applied } }
 // How many have reached a stage by the end of a day. One past the last stage is the job itself.
 pub spec fn Run.arrived(self, stage: Int, day: Int) -> Int {
   require @is_whole() and 0 <= stage <= @course.lanes.size and 0 <= day <= @course.start_day
-  claim 0 <= result <= endless + stage * (max_waiting + 2 * max_in_groups)
+  claim 0 <= result <= endless + 3 * stage * max_people
   decreases (2 * stage, day + 1)
 
   if stage == 0 { return @applied[day] }
@@ -41,7 +41,7 @@ pub spec fn Run.arrived(self, stage: Int, day: Int) -> Int {
 // How many a stage has seen by the end of a day.
 pub spec fn Run.seen(self, stage: Int, day: Int) -> Int {
   require @is_whole() and 0 <= stage < @course.lanes.size and -1 <= day <= @course.start_day
-  claim 0 <= result <= endless + stage * (max_waiting + 2 * max_in_groups) + max_waiting
+  claim 0 <= result <= endless + (3 * stage + 1) * max_people
   decreases (2 * stage + 1, day + 1)
 
   if day < 0 { return 0 }

@@ -10,6 +10,7 @@ import ./funnel { on_day }
 import ./holdup { Holdup, find_holdup, is_worth_raising }
 import ./intake { Applicants, Intake, flood, nobody, steady }
 import ./last_day { has_no_place_left, last_day_to_apply }
+import ./outset { Outset }
 import ./plan { Plan }
 import ./remedies { Remedy, find_remedies }
 import ./search { least }
@@ -19,7 +20,7 @@ pub type Reading = ready(Outlook) | start_too_soon | start_too_far
 pub data Outlook {
   // The plan that this is about, which the page may since have changed.
   plan: Plan,
-  first_date: Date,
+  outset: Outset,
   // The last day on which a new application can help, if there is one.
   last_date: Date?,
   answer: Answer,
@@ -46,29 +47,29 @@ pub fn look_ahead(plan: Plan, today: Date) -> Reading {
   spec begins = if today > plan.recruit_from { today } else { plan.recruit_from }
   claim (result is :start_too_soon) == (plan.start_date <= begins)
   claim (result is :start_too_far) == (time.days_between(begins, plan.start_date) > max_days)
-  claim if result is :ready(outlook) { outlook == Outlook.of(plan, begins) }
+  claim if result is :ready(outlook) { outlook == Outlook.of(plan, Outset.as_typed(plan, begins)) }
 
   first_date = max(plan.recruit_from, today)
   days = time.days_between(first_date, plan.start_date)
   if days < 1 { return :start_too_soon }
   if days > max_days { return :start_too_far }
-  :ready(Outlook.of(plan, first_date))
+  :ready(Outlook.of(plan, Outset.as_typed(plan, first_date)))
 }
 
-fn Outlook.of(plan: Plan, first_date: Date) -> Outlook {
-  require first_date <= plan.start_date
-  spec odds = Forecast.of(plan, first_date, shuffled_decks(plan))
-  claim result.plan == plan and result.first_date == first_date
+fn Outlook.of(plan: Plan, outset: Outset) -> Outlook {
+  require outset.fits(plan)
+  spec odds = Forecast.of(plan, outset, shuffled_decks(plan))
+  claim result.plan == plan and result.outset == outset
 
   // Every chance is for the plan's own order, calendar and pass rates.
-  claim odds.is_for(plan, first_date) and result.best_chance == percent(odds.filled(flood))
+  claim odds.is_for(plan, outset) and result.best_chance == percent(odds.filled(flood))
   claim result.ceiling == odds.ceiling() and result.best_chance <= result.ceiling
   claim every point in result.curve { point.chance == percent(odds.filled(steady(point.pace))) }
 
   claim if result.answer is :within_reach(needs) {
     needs.chance >= plan.confidence
       and odds.is_least(needs.intake)
-      and needs.describes(odds, first_date)
+      and needs.describes(odds, outset)
       and result.suggested == needs.intake
   }
 
@@ -81,31 +82,31 @@ fn Outlook.of(plan: Plan, first_date: Date) -> Outlook {
   claim (result.holdup is none) == (result.answer is :within_reach(_) and result.ceiling == 100)
   claim if result.holdup is some(holdup) { holdup.is_true_of(plan, odds) }
   claim if result.holdup is some(:full(stage, _)) {
-    is_worth_raising(plan, first_date, odds.decks, stage)
+    is_worth_raising(plan, outset, odds.decks, stage)
   }
 
   claim if result.answer is :out_of_reach(remedies) {
     every remedy in remedies {
       remedy.changes_only_what_it_says(plan)
-        and remedy.is_usable(plan, first_date, odds.decks)
-        and Forecast.of(remedy.plan, first_date, odds.decks).is_reachable()
+        and remedy.is_usable(plan, outset, odds.decks)
+        and Forecast.of(remedy.plan, outset, odds.decks).is_reachable()
     }
   }
 
   claim if result.answer is :out_of_reach(remedies)
-      and Forecast.of(plan.without_limits(), first_date, odds.decks).is_reachable() {
+      and Forecast.of(plan.without_limits(), outset, odds.decks).is_reachable() {
     any remedy in remedies { remedy.kind == :more_capacity }
   }
 
   // Someone who applies on the last day can finish, and nobody who applies later can.
   claim (result.last_date is none) == has_no_place_left(odds)
   claim if result.last_date is some(last) {
-    day = time.days_between(first_date, last)
+    day = time.days_between(outset.date, last)
     day >= 0 and odds.course.can_finish(0, day) and not odds.course.can_finish(0, day + 1)
   }
 
   claim if result.last_date is some(last) {
-    first_date <= last < plan.start_date and plan.is_open(plan.stages[0], last)
+    outset.date <= last < plan.start_date and plan.is_open(plan.stages[0], last)
   }
 
   // The page never asks for applicants after the day that it marks as the last, or with none
@@ -115,7 +116,7 @@ fn Outlook.of(plan: Plan, first_date: Date) -> Outlook {
   }
 
   decks = shuffled_decks(plan)
-  forecast = Forecast.of(plan, first_date, decks)
+  forecast = Forecast.of(plan, outset, decks)
   solved = forecast.solve()
   best_chance = percent(forecast.filled(flood))
   suggested = solved else steady(pace_that_fills_the_funnel(forecast))
@@ -138,15 +139,15 @@ fn Outlook.of(plan: Plan, first_date: Date) -> Outlook {
 
   Outlook {
     plan,
-    first_date,
-    last_date: last_day_to_apply(forecast).map(day => date_on(first_date, day)),
+    outset,
+    last_date: last_day_to_apply(forecast).map(day => date_on(outset.date, day)),
     answer: match solved {
-      some(intake) => :within_reach(Needs.of(forecast, first_date, intake))
-      none => :out_of_reach(find_remedies(plan, first_date, decks))
+      some(intake) => :within_reach(Needs.of(forecast, outset, intake))
+      none => :out_of_reach(find_remedies(plan, outset, decks))
     },
     best_chance,
     ceiling: forecast.ceiling(),
-    holdup: find_holdup(plan, first_date, decks),
+    holdup: find_holdup(plan, outset, decks),
     suggested,
     curve: paces_around(suggested.pace)
       .map(pace => PaceChance { pace, chance: percent(forecast.filled(steady(pace))) }),
@@ -154,12 +155,12 @@ fn Outlook.of(plan: Plan, first_date: Date) -> Outlook {
 }
 
 // The chance is the intake's, and `by` is the day on which its last applicant comes.
-spec fn Needs.describes(self, forecast: Forecast, first_date: Date) -> Bool {
+spec fn Needs.describes(self, forecast: Forecast, outset: Outset) -> Bool {
   applied = @intake.applied(forecast.course)
   @chance == percent(forecast.filled(@intake)) and match @by {
     none => @intake.total == 0
     some(by) => {
-      day = time.days_between(first_date, by)
+      day = time.days_between(outset.date, by)
       0 <= day < applied.size
         and applied[day] == @intake.total
         and on_day(applied, day) > 0
@@ -168,15 +169,15 @@ spec fn Needs.describes(self, forecast: Forecast, first_date: Date) -> Bool {
   }
 }
 
-fn Needs.of(forecast: Forecast, first_date: Date, intake: Intake) -> Needs {
+fn Needs.of(forecast: Forecast, outset: Outset, intake: Intake) -> Needs {
   proved require forecast.is_least(intake)
-  claim result.intake == intake and result.describes(forecast, first_date)
+  claim result.intake == intake and result.describes(forecast, outset)
 
   proof the_least_total_all_apply(forecast, intake)
   last_needed = intake.applied(forecast.course).find(intake.total)
   Needs {
     intake,
-    by: if intake.total == 0 { none } else { last_needed.map(day => date_on(first_date, day)) },
+    by: if intake.total == 0 { none } else { last_needed.map(day => date_on(outset.date, day)) },
     chance: percent(forecast.filled(intake)),
   }
 }

@@ -2,7 +2,7 @@ import ./examples { Example }
 import ./plain { chance_by_tossing_coins }
 import ./plan { Group, Stage }
 import ./preview { Preview }
-import ./samples { Sketch, daily_stage, january, large_plans, week_plan }
+import ./samples { Sketch, daily_stage, january, large_plans, on_monday, week_plan }
 
 fn outlook_on(today: Date, plan: Plan) -> Outlook {
   :ready(outlook) = look_ahead(plan, today) else panic("the dates are in range")
@@ -18,7 +18,7 @@ test "the answer says when the last applicant is needed, which may be before the
 
 test "days that have gone by aren't planned for" {
   outlook = outlook_on(january(9), week_plan([daily_stage(1)]))
-  expect outlook.first_date == january(9) and outlook.suggested == Intake { pace: 5, total: 10 }
+  expect outlook.outset.date == january(9) and outlook.suggested == Intake { pace: 5, total: 10 }
 }
 
 test "the start date has to be from 1 to 120 days after recruiting begins" {
@@ -45,7 +45,7 @@ test "no day can help once the people in line have taken every place" {
 
 fn expect_its_advice_holds_up(plan: Plan) {
   :ready(outlook) = look_ahead(plan, january(4)) else return
-  preview = Preview.of(plan, january(4), outlook.suggested)
+  preview = Preview.of(plan, on_monday(plan), outlook.suggested)
   match outlook.answer {
     :within_reach(needs) => {
       expect preview.chance == needs.chance and preview.schedule.applied.sum() == needs.intake.total
@@ -92,7 +92,7 @@ test "the calendar's applicants have the chance that's shown, if each tosses a c
   plans =
     Example.all.map(example => example.plan(january(4))) + [crowded_plan(), warehouse_with_groups()]
   plan = plans[each(0..6)]
-  preview = Preview.of(plan, january(4), outlook_on(january(4), plan).suggested)
+  preview = Preview.of(plan, on_monday(plan), outlook_on(january(4), plan).suggested)
   expect chance_by_tossing_coins(plan, preview.schedule.applied)
     .is_near(F64(preview.filled) / F64(rehearsals), 0.02)
 }
@@ -108,7 +108,7 @@ test "the largest plan that the fields allow can be worked out" {
   }
 
   expect outlook_on(january(4), plan).suggested == nobody
-  expect Preview.of(plan, january(4), flood).schedule.workers == 20_000 + 9 * 999
+  expect Preview.of(plan, on_monday(plan), flood).schedule.workers == 20_000 + 9 * 999
 }
 
 test "so can the most groups, at their largest" {
@@ -117,5 +117,5 @@ test "so can the most groups, at their largest" {
   stages = List.filled_by(8, id => Stage { ..daily_stage(id), waiting: 999, groups })
   plan = Plan { ..week_plan(stages), hired: 999, start_date: date_on(january(4), 120) }
   expect outlook_on(january(4), plan).suggested == nobody
-  expect Preview.of(plan, january(4), flood).schedule.workers == 20_000 + 89 * 999
+  expect Preview.of(plan, on_monday(plan), flood).schedule.workers == 20_000 + 89 * 999
 }

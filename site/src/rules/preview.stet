@@ -5,6 +5,7 @@ import ./deck { Rounding, even_decks, shuffled_decks, to_nearest }
 import ./forecast { Forecast, percent }
 import ./intake { Intake }
 import ./legs { Leg, find_legs }
+import ./outset { Outset }
 import ./plan { Plan }
 import ./schedule { Schedule }
 import ./search { least }
@@ -21,20 +22,20 @@ pub data Preview {
   legs: List<Leg>,
 }
 
-pub fn Preview.of(plan: Plan, first_date: Date, intake: Intake) -> Preview {
-  require first_date <= plan.start_date
-  spec odds = Forecast.of(plan, first_date, shuffled_decks(plan))
+pub fn Preview.of(plan: Plan, outset: Outset, intake: Intake) -> Preview {
+  require outset.fits(plan)
+  spec odds = Forecast.of(plan, outset, shuffled_decks(plan))
   spec rounding = typical_rounding(plan, odds.course, intake, odds.turnouts(intake))
-  spec typical = Forecast.of(plan, first_date, even_decks(plan, rounding))
+  spec typical = Forecast.of(plan, outset, even_decks(plan, rounding))
   claim result.intake == intake
-  claim odds.is_for(plan, first_date) and result.filled == odds.filled(intake)
+  claim odds.is_for(plan, outset) and result.filled == odds.filled(intake)
   claim result.chance == percent(result.filled)
-  claim typical.is_for(plan, first_date)
+  claim typical.is_for(plan, outset)
     and result.schedule.shows(typical.run(intake.applied(typical.course), 0))
 
   // The calendar has a column for each date up to the start, and keeps to the plan on each one.
-  claim result.dates.size == time.days_between(first_date, plan.start_date) + 1
-  claim every day, date in result.dates { date == date_on(first_date, day) }
+  claim result.dates.size == time.days_between(outset.date, plan.start_date) + 1
+  claim every day, date in result.dates { date == date_on(outset.date, day) }
   claim result.schedule.applied.sum() <= intake.total
   claim every day, date in result.dates {
     is_in_time = plan.is_open(plan.stages[0], date) and odds.course.can_finish(0, day)
@@ -51,7 +52,7 @@ pub fn Preview.of(plan: Plan, first_date: Date, intake: Intake) -> Preview {
   }
 
   shuffled = shuffled_decks(plan)
-  forecast = Forecast.of(plan, first_date, shuffled)
+  forecast = Forecast.of(plan, outset, shuffled)
   turnouts = forecast.turnouts(intake)
   filled = forecast.count_filled(turnouts)
   even = even_decks(plan, typical_rounding(plan, forecast.course, intake, turnouts))
@@ -62,7 +63,7 @@ pub fn Preview.of(plan: Plan, first_date: Date, intake: Intake) -> Preview {
     filled,
     chance: percent(filled),
     spread: Spread.of(turnouts, plan.workers),
-    dates: first_date.through(plan.start_date),
+    dates: outset.date.through(plan.start_date),
     legs: find_legs(forecast.course, even, schedule),
     schedule,
   }

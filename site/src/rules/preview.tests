@@ -1,10 +1,10 @@
 import random
 import ./intake { steady }
 import ./plan { Stage, max_stages }
-import ./samples { Day, Sketch, daily_stage, january, week_plan }
+import ./samples { Day, Sketch, daily_stage, january, on_monday, week_plan }
 
 fn expect_a_usual_turnout(plan: Plan, intake: Intake) {
-  preview = Preview.of(plan, january(4), intake)
+  preview = Preview.of(plan, on_monday(plan), intake)
   expect preview.spread.low <= preview.schedule.workers <= preview.spread.high
 }
 

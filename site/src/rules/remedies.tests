@@ -2,10 +2,10 @@ import random
 import ./course { date_on }
 import ./deck { even_decks, shuffled_decks }
 import ./plan { Stage }
-import ./samples { Day, Sketch, daily_stage, january, large_plans, week_plan }
+import ./samples { Day, Sketch, daily_stage, january, large_plans, on_monday, week_plan }
 
 fn remedies_for(plan: Plan) -> List<Remedy> {
-  find_remedies(plan, january(4), shuffled_decks(plan))
+  find_remedies(plan, on_monday(plan), shuffled_decks(plan))
 }
 
 test "each remedy is the smallest change of its kind" {
@@ -40,15 +40,15 @@ test "a later start is the first weekday that works and isn't taken off" (
   var plan = Plan { ..sketch.sure_plan(), workers: 1 + 5 * size }
   plan.days_off.extend(days_off.map(day => date_on(plan.start_date, day)))
   decks = even_decks(plan)
-  if works(plan, january(4), decks) { return }
+  if works(plan, on_monday(plan), decks) { return }
 
   first = plan.start_date.through(date_on(january(4), max_days)).first_where(date => {
     date.weekday() <= 5
       and not plan.days_off.has(date)
-      and works(Plan { ..plan, start_date: date }, january(4), decks)
+      and works(Plan { ..plan, start_date: date }, on_monday(plan), decks)
   })
 
-  offered = find_remedies(plan, january(4), decks).first_where(it => it.kind == :later_start)
+  offered = find_remedies(plan, on_monday(plan), decks).first_where(it => it.kind == :later_start)
   expect offered.map(remedy => remedy.plan.start_date) == first
 }
 
@@ -80,13 +80,14 @@ test "on plans of a real size, each kind is offered if it can work, and goes no 
   set_time_limit(3m)
   plan = large_plans(each(0..60))[each(0, 1)]
   decks = shuffled_decks(plan)
-  if works(plan, january(4), decks) { return }
+  if works(plan, on_monday(plan), decks) { return }
 
-  remedies = find_remedies(plan, january(4), decks)
+  remedies = find_remedies(plan, on_monday(plan), decks)
   expect remedies.map(remedy => remedy.kind)
-    == RemedyKind.all.filter(kind => works(largest_change(plan, kind), january(4), decks))
+    == RemedyKind.all.filter(kind => works(largest_change(plan, kind), on_monday(plan), decks))
   for remedy in remedies {
-    expect smaller_changes(plan, remedy).all(smaller => not works(smaller, january(4), decks))
+    expect smaller_changes(plan, remedy)
+      .all(smaller => not works(smaller, on_monday(smaller), decks))
   }
 }
 
@@ -130,8 +131,8 @@ test "no limits would do whose largest raise is smaller than the remedy's" {
   seed = each(0..60)
   plan = ([tight_plan(seed)] + large_plans(seed))[each(0..3)]
   decks = shuffled_decks(plan)
-  if works(plan, january(4), decks) { return }
+  if works(plan, on_monday(plan), decks) { return }
 
-  raised = with_more_capacity(plan, january(4), decks) else return
-  expect not works(raised_by_less_than(plan, largest_raise(plan, raised)), january(4), decks)
+  raised = with_more_capacity(plan, on_monday(plan), decks) else return
+  expect not works(raised_by_less_than(plan, largest_raise(plan, raised)), on_monday(plan), decks)
 }

@@ -2,6 +2,7 @@
 import random
 import time { Date }
 import ./course { date_on }
+import ./outset { Outset }
 import ./plan { Group, NoShowRate, Plan, Stage, Weekday, workweek }
 
 // In January 2027, the Mondays are the 4th, 11th, 18th and 25th.
@@ -22,6 +23,9 @@ pub fn week_plan(stages: List<Stage>) -> Plan {
     stages,
   }
 }
+
+// Planning begins on Monday the 4th, with the people who were typed in.
+pub fn on_monday(plan: Plan) -> Outset { Outset.as_typed(plan, january(4)) }
 
 pub type Day = Int where 0 <= it <= 20
 type Few = Int where 0 <= it <= 12

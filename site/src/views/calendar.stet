@@ -42,7 +42,7 @@ pub view Calendar(outlook: Outlook, preview: Preview) {
       </div>
     </div>
   </div>
-  <Legend has_groups={outlook.plan.stages.any(stage => not stage.groups.is_empty())}/>
+  <Legend has_groups={outlook.outset.stages.any(stage => not stage.groups.is_empty())}/>
   <p class="caption muted">
     if @traced is some(day) {
       "{words.short_date(preview.dates[day])}: of {words.applicants(preview.schedule.applied[day])}, about {preview.ready_from(day)} will be ready by the start date."

@@ -11,7 +11,7 @@ import ./verdict { Verdict }
 
 pub view Results(outlook: Outlook) {
   live intake = state.tried_pace.map(pace => steady(pace)) else outlook.suggested
-  live preview = Preview.of(outlook.plan, outlook.first_date, @intake)
+  live preview = Preview.of(outlook.plan, outlook.outset, @intake)
   live tried = state.tried_pace.map(pace => PaceChance { pace, chance: @preview.chance })
 
   <Verdict outlook={outlook}/>

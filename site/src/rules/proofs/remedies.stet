@@ -4,23 +4,23 @@ proof fn the_least_share_is_gentlest(
   plan: Plan,
   changed: Plan,
   share: Size,
-  first_date: Date,
+  outset: Outset,
   decks: [Deck],
 ) {
-  require first_date <= plan.start_date and decks.size == plan.stages.size + 1
+  require outset.fits(plan) and decks.size == plan.stages.size + 1
   require share <= max_capacity * whole and only_raises_capacities(plan, changed)
   require only_raises_capacities(changed, raised_by(plan, share))
-  require share == 0 or not works(raised_by(plan, share - 1), first_date, decks)
-  claim is_gentlest(plan, changed, first_date, decks)
+  require share == 0 or not works(raised_by(plan, share - 1), outset, decks)
+  claim is_gentlest(plan, changed, outset, decks)
 
   prove every other: Plan {
-    if only_raises_capacities(plan, other) and works(other, first_date, decks) {
+    if only_raises_capacities(plan, other) and works(other, outset, decks) {
       raises_no_further(plan, changed, other)
     }
   } by {
-    if only_raises_capacities(plan, other) and works(other, first_date, decks) {
+    if only_raises_capacities(plan, other) and works(other, outset, decks) {
       if share > 0 and only_raises_capacities(other, raised_by(plan, share - 1)) {
-        higher_limits_never_hurt(other, raised_by(plan, share - 1), first_date, decks)
+        higher_limits_never_hurt(other, raised_by(plan, share - 1), outset, decks)
       }
 
       a_millionth_makes_no_difference(plan, changed, other, share)

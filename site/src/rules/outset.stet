@@ -1,0 +1,28 @@
+// Where planning sets out from: its first day, and the people who are already on their way by then.
+import time { Date }
+import ./plan { Group, Plan, max_groups, max_stages, max_waiting }
+
+// Everyone who can be entered. They could all be in one place.
+pub const max_people = max_stages * (max_waiting + max_groups * max_waiting) + max_waiting
+
+pub type Crowd = Int where 0 <= it <= max_people
+
+// A stage's line, and the people in its wait.
+pub data AtStage { waiting: Crowd, groups: List<Group> }
+
+pub data Outset { date: Date, stages: List<AtStage>, hired: Crowd }
+
+pub fn Outset.fits(self, plan: Plan) -> Bool {
+  @date <= plan.start_date and @stages.size == plan.stages.size
+}
+
+pub fn Outset.as_typed(plan: Plan, date: Date) -> Outset {
+  claim result.date == date and result.hired == plan.hired
+  claim result.stages.size == plan.stages.size
+  claim every at, stage in plan.stages {
+    result.stages[at].waiting == stage.waiting and result.stages[at].groups == stage.groups
+  }
+
+  stages = plan.stages.map(stage => AtStage { waiting: stage.waiting, groups: stage.groups })
+  Outset { date, stages, hired: plan.hired }
+}
