@@ -1,3 +1,4 @@
+import ./log { Entry, Results }
 import ./plan { Stage }
 import ./samples { Sketch, daily_stage, january, week_plan }
 
@@ -22,6 +23,31 @@ test "a link that's cut short, or whose plan breaks a rule, is refused" {
     ),
   )
   expect from_fragment("plan={codec.base64_url(json.encode(plan).replace(good, bad))}") is none
+}
+
+fn logged_plan() -> Plan {
+  log: List<Entry> = [
+    Entry { date: january(4), applicants: 9, stages: [Results { passed: 3, failed: 0 }] },
+    Entry { date: january(5), stages: [Results { to_come: 2 }] },
+  ]
+
+  Plan { ..week_plan([daily_stage(1)]), log }
+}
+
+test "a log reads back from its link, with its blanks and its zeros" {
+  expect from_fragment(to_fragment(logged_plan())) == logged_plan()
+}
+
+test "a link whose log breaks a rule is refused" {
+  (good, bad) = each(
+    (`"applicants":9`, `"applicants":1000`),
+    (`"date":"2027-01-05"`, `"date":"2027-01-04"`),
+    (`"date":"2027-01-05"`, `"date":"2027-01-03"`),
+    (`{"to_come":2}`, `{"to_come":2},{}`),
+    (`{"to_come":2}`, `{}`),
+  )
+  text = json.encode(logged_plan()).replace(good, bad)
+  expect from_fragment("plan={codec.base64_url(text)}") is none
 }
 
 // People keep links, so this one has to go on working. It has every field that a plan had before

@@ -2,6 +2,7 @@
 // it.
 import json { Json }
 import time { Date }
+import ./log { Entries }
 
 pub const max_stages = 8
 pub const max_capacity = 999
@@ -53,7 +54,8 @@ pub data Stage {
   // How many people can be seen in a day, or none if there's no limit.
   capacity: Capacity? = none,
   weekdays: List<Weekday> = workweek,
-  // The people who are already in line here when recruiting begins.
+  // The people who are already in line here when planning begins, or before the log's first entry
+  // if there is one. The same goes for the groups, and for the plan's hires.
   waiting: Waiting = 0,
   groups: Groups = [],
 } where not @weekdays.is_empty()
@@ -71,7 +73,10 @@ pub data Plan {
   hired: Waiting = 0,
   // No stage runs on these dates.
   days_off: List<Date> = [],
-} where 1 <= @stages.size <= max_stages and have_distinct_ids(@stages)
+  log: Entries = [],
+} where 1 <= @stages.size <= max_stages
+  and have_distinct_ids(@stages)
+  and @log.all(entry => entry.stages.size == @stages.size)
 
 pub Plan is Json
 
@@ -105,8 +110,11 @@ pub fn Plan.stage_name(self, at: Size) -> Text {
   if name.is_empty() { "Stage {at + 1}" } else { name }
 }
 
+// The log knows a stage by its position, so none can be added, removed or moved while it has entries.
+pub fn Plan.has_fixed_stages(self) -> Bool { not @log.is_empty() }
+
 pub fn Plan.add_stage(edit self) {
-  if @stages.size == max_stages { return }
+  if @stages.size == max_stages or @has_fixed_stages() { return }
   var id = 1
   while @stages.any(stage => stage.id == id) { id += 1 }
 
@@ -115,7 +123,8 @@ pub fn Plan.add_stage(edit self) {
 
 // The only stage can't be removed.
 pub fn Plan.remove_stage(edit self, id: Int) {
-  if @stages.size > 1 { @stages = @stages.filter(stage => stage.id != id) }
+  if @stages.size == 1 or @has_fixed_stages() { return }
+  @stages = @stages.filter(stage => stage.id != id)
 }
 
 // A stage's only open day can't be closed.
