@@ -1,9 +1,11 @@
 // Where planning sets out from: its first day, and the people who are already on their way by then.
 import time { Date }
+import ./log { max_logged_applicants }
 import ./plan { Group, Plan, max_groups, max_stages, max_waiting }
 
 // Everyone who can be entered. They could all be in one place.
-pub const max_people = max_stages * (max_waiting + max_groups * max_waiting) + max_waiting
+pub const max_people =
+  max_stages * (max_waiting + max_groups * max_waiting) + max_waiting + max_logged_applicants
 
 pub type Crowd = Int where 0 <= it <= max_people
 

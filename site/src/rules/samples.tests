@@ -2,6 +2,7 @@
 import random
 import time { Date }
 import ./course { date_on }
+import ./log { Entry, Results }
 import ./outset { Outset }
 import ./plan { Group, NoShowRate, Plan, Stage, Weekday, workweek }
 
@@ -138,4 +139,35 @@ pub fn with_groups(plan: Plan, seed: Int) -> Plan {
   }
 
   changed
+}
+
+// The same plan, with a log of some of the days up to Monday the 4th. Each stage sees no more than
+// it has, unless `slips` is above 0, which is the chance that it sees too many.
+pub fn with_log(plan: Plan, seed: Int, slips: F64 = 0.0) -> Plan {
+  var rng = random.new(seed), log = List<Entry>()
+  var ready = plan.stages.map(stage => Int(stage.waiting)) + [0]
+  for at, stage in plan.stages {
+    ready[at + 1] += stage.groups.filter(group => group.has_passed).sum(group => group.people)
+  }
+
+  for day in -7..=0 {
+    if rng.chance(0.3) { continue }
+    applicants = rng.below(15)
+    ready[0] += applicants
+    var stages = List<Results>()
+    for at in 0..plan.stages.size {
+      most = max(ready[at], 0)
+      seen = if rng.chance(slips) { most + 1 } else { min(rng.below(14), most) }
+      failed = rng.below(seen / 2 + 1)
+      to_come = rng.below((seen - failed) / 2 + 1)
+      passed = seen - failed - to_come
+      ready[at] -= seen
+      ready[at + 1] += passed
+      stages.push(Results { passed, failed, to_come: if to_come == 0 { none } else { to_come } })
+    }
+
+    log.push(Entry { date: date_on(january(4), day), applicants, stages })
+  }
+
+  Plan { ..plan, log }
 }
