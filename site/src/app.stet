@@ -8,7 +8,7 @@ import ./views/order { OrderPanel }
 import ./views/results { Results }
 import ./views/stages { StagesPanel }
 import ./views/toolbar { Toolbar }
-import ./views/verdict { StartTooFar, StartTooSoon, VerdictBar }
+import ./views/verdict { LogMistake, StartTooFar, StartTooSoon, VerdictBar }
 
 const config = site.Config { base: "./" }
 
@@ -53,6 +53,7 @@ view Answer() {
     none => <p class="empty">"Rehearsing the order…"</p>
     some(:start_too_soon) => <StartTooSoon/>
     some(:start_too_far) => <StartTooFar/>
+    some(:mistaken(mistake)) => <LogMistake mistake={mistake}/>
     some(:ready(outlook)) => <Results outlook={outlook}/>
   }
 }

@@ -1,7 +1,9 @@
 import test_tabs { css, wait }
 import ./page_helpers {
-  enter, figures, headline, march, open_example, open_plan, settle, sure_plan,
+  enter, figures, headline, march, open_example, open_plan, open_plan_on, settle, sure_plan,
 }
+import ./rules/cases { log_day }
+import ./rules/log
 import ./rules/plan { Plan, Stage, max_stages }
 
 with test_tabs
@@ -51,6 +53,23 @@ test "dates that leave no days, or too many, are explained" {
   expect headline(tab) == "That start date is too far off"
   enter(tab, "Recruit from", "2028-02-21")
   expect headline(tab) == "You need 11 applicants by Thursday, Feb 24"
+}
+
+test "the headline asks for more applicants once an entry counts" {
+  var plan = Plan { ..sure_plan(), workers: 5 }
+  log_day(edit plan, march(1), 4, [log.Results { passed: 4 }])
+  tab = open_plan(plan)
+  expect headline(tab) == "You need 5 applicants by Wednesday, Mar 3"
+  wait(16h)
+  expect headline(tab) == "You need 1 more applicant by Tuesday, Mar 2"
+}
+
+test "a log with a mistake gets no answer" {
+  var plan = sure_plan()
+  log_day(edit plan, march(1), 4, [log.Results { passed: 4, failed: 1 }])
+  tab = open_plan_on(2, plan)
+  expect headline(tab) == "There’s no answer until the log is put right"
+  expect tab.is_visible("On Mon, Mar 1, Call saw 5, but had only 4.") and figures(tab).is_empty()
 }
 
 test "a year that's half typed isn't taken" {

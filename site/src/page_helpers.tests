@@ -1,6 +1,6 @@
 // Steps that the page tests share. Their clock begins on Monday, March 1, 2027.
 import json
-import test_tabs { BrowserTab, css, open_tab, wait }
+import test_tabs { BrowserTab, css, open_blank_tab, open_tab, wait }
 import time { Date }
 import ./rules/plan { Plan, Stage }
 
@@ -33,6 +33,16 @@ pub fn open_example() -> BrowserTab {
 
 pub fn open_plan(plan: Plan) -> BrowserTab {
   tab = open_tab("/")
+  tab.store(:local, "plan", json.encode(plan))
+  settle()
+  tab
+}
+
+// The same, on a later day in March.
+pub fn open_plan_on(day: Int, plan: Plan) -> BrowserTab {
+  tab = open_blank_tab()
+  wait(24h * (day - 1))
+  tab.visit("/")
   tab.store(:local, "plan", json.encode(plan))
   settle()
   tab

@@ -14,8 +14,9 @@ import ./outset { Outset }
 import ./plan { Plan }
 import ./remedies { Remedy, find_remedies }
 import ./search { least }
+import ./standing { Mistake, set_out }
 
-pub type Reading = ready(Outlook) | start_too_soon | start_too_far
+pub type Reading = ready(Outlook) | start_too_soon | start_too_far | mistaken(Mistake)
 
 pub data Outlook {
   // The plan that this is about, which the page may since have changed.
@@ -47,13 +48,22 @@ pub fn look_ahead(plan: Plan, today: Date) -> Reading {
   spec begins = if today > plan.recruit_from { today } else { plan.recruit_from }
   claim (result is :start_too_soon) == (plan.start_date <= begins)
   claim (result is :start_too_far) == (time.days_between(begins, plan.start_date) > max_days)
-  claim if result is :ready(outlook) { outlook == Outlook.of(plan, Outset.as_typed(plan, begins)) }
 
-  first_date = max(plan.recruit_from, today)
-  days = time.days_between(first_date, plan.start_date)
+  // The answer is for the people where the log leaves them, and there's none if it has a mistake.
+  claim if result is :mistaken(mistake) { set_out(plan, today) == :mistaken(mistake) }
+  claim if result is :ready(outlook) {
+    set_out(plan, today) is :known(outset)
+      and outset.date == begins
+      and outlook == Outlook.of(plan, outset)
+  }
+
+  days = time.days_between(max(plan.recruit_from, today), plan.start_date)
   if days < 1 { return :start_too_soon }
   if days > max_days { return :start_too_far }
-  :ready(Outlook.of(plan, Outset.as_typed(plan, first_date)))
+  match set_out(plan, today) {
+    :known(outset) => :ready(Outlook.of(plan, outset))
+    :mistaken(mistake) => :mistaken(mistake)
+  }
 }
 
 fn Outlook.of(plan: Plan, outset: Outset) -> Outlook {

@@ -2,7 +2,7 @@
 import time { Date }
 import ./course { date_on }
 import ./log { Entry }
-import ./plan { Plan }
+import ./plan { Group, Plan }
 import ./standing { Mistake }
 
 pub type Place = line(stage: Int) | wait(stage: Int, ends: Date, has_passed: Bool) | failed | hired
@@ -63,4 +63,23 @@ pub fn places_one_by_one(plan: Plan, today: Date) -> List<Place> fails Mistake {
 
   end_waits(edit people, plan, today)
   people
+}
+
+// The plan with no log, and with each person in the line, group or hires that they're now in.
+pub fn typed_by_hand(plan: Plan, today: Date) -> Plan fails Mistake {
+  people = places_one_by_one(plan, today)
+  var typed = Plan { ..plan, log: [], hired: people.count(place => place == :hired) }
+  for at in plan.positions() {
+    var groups = List<Group>()
+    for place in Set.of(people).keys() {
+      if place is :wait(stage, wait_ends, has_passed) and stage == at {
+        groups.push(Group { people: people.count(it => it == place), wait_ends, has_passed })
+      }
+    }
+
+    typed.stages[at].waiting = people.count(place => place == :line(at))
+    typed.stages[at].groups = groups
+  }
+
+  typed
 }

@@ -150,7 +150,7 @@ pub fn with_log(plan: Plan, seed: Int, slips: F64 = 0.0) -> Plan {
     ready[at + 1] += stage.groups.filter(group => group.has_passed).sum(group => group.people)
   }
 
-  for day in -7..=0 {
+  for day in -5..=0 {
     if rng.chance(0.3) { continue }
     applicants = rng.below(15)
     ready[0] += applicants

@@ -132,3 +132,9 @@ pub fn follow_log(plan: Plan, today: Date) -> Standing {
 
   :known(Outset { date: max(plan.recruit_from, today), stages, hired: line })
 }
+
+// Until an entry counts, planning begins from just what was typed.
+pub fn set_out(plan: Plan, today: Date) -> Standing {
+  if not counted(plan, today).is_empty() { return follow_log(plan, today) }
+  :known(Outset.as_typed(plan, max(plan.recruit_from, today)))
+}

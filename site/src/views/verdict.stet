@@ -2,6 +2,8 @@
 import icons { Icon }
 import ../rules/course { max_applicants, max_days }
 import ../rules/outlook { Needs, Outlook }
+import ../rules/standing { Mistake, counted }
+import ../state
 import ./words
 
 pub view Verdict(outlook: Outlook) {
@@ -43,12 +45,13 @@ pub view VerdictBar(outlook: Outlook) {
 }
 
 fn headline(outlook: Outlook) -> Text {
+  noun = if counted(outlook.plan, state.today).is_empty() { "applicant" } else { "more applicant" }
   match outlook.answer {
     :within_reach(Needs { intake, by: some(date), .. }) =>
-      "You need {words.applicants(intake.total)} by {words.long_date(date)}"
+      "You need {intake.total.with_noun(noun, "{noun}s")} by {words.long_date(date)}"
     :within_reach(_) => "The people you already have are enough"
     :out_of_reach(_) if outlook.holdup is some(holdup) and holdup.asks_for_more_applicants() =>
-      "You’d need over {words.applicants(max_applicants)}"
+      "You’d need over {max_applicants.with_noun(noun, "{noun}s")}"
     :out_of_reach(_) => "No number of applicants is enough"
   }
 }
@@ -71,5 +74,12 @@ pub view StartTooFar() {
     <p class="lead">
       "This plans up to {max_days} days of recruiting. Start sooner, or recruit from a later date."
     </p>
+  </section>
+}
+
+pub view LogMistake(mistake: Mistake) {
+  <section class="verdict out-of-reach" role="status">
+    <h2>"There’s no answer until the log is put right"</h2>
+    <p class="lead">"On {words.short_date(mistake.date)}, {words.mistake(state.plan, mistake)}."</p>
   </section>
 }
