@@ -43,8 +43,9 @@ body { background: var(--desk) }
 /* The answer stays in sight while a stage far down the list is changed. */
 .inputs { position: sticky; top: 1rem; max-height: calc(100dvh - 2rem); overflow-y: auto; scrollbar-width: thin }
 
-.results { transition: opacity 0.2s }
-.results[aria-busy="true"] { opacity: 0.55; transition-delay: 0.4s }
+/* The log is never out of date, so it isn't dimmed while it's being typed in. */
+.results > * { transition: opacity 0.2s }
+.results[aria-busy="true"] > :not(:has(.log)) { opacity: 0.55; transition-delay: 0.4s }
 
 .panel {
   display: grid;

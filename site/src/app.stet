@@ -8,7 +8,7 @@ import ./views/order { OrderPanel }
 import ./views/results { Results }
 import ./views/stages { StagesPanel }
 import ./views/toolbar { Toolbar }
-import ./views/verdict { LogMistake, StartTooFar, StartTooSoon, VerdictBar }
+import ./views/verdict { VerdictBar }
 
 const config = site.Config { base: "./" }
 
@@ -51,9 +51,6 @@ view Page() {
 view Answer() {
   match state.reading {
     none => <p class="empty">"Rehearsing the order…"</p>
-    some(:start_too_soon) => <StartTooSoon/>
-    some(:start_too_far) => <StartTooFar/>
-    some(:mistaken(mistake)) => <LogMistake mistake={mistake}/>
-    some(:ready(outlook)) => <Results outlook={outlook}/>
+    some(reading) => <Results reading={reading}/>
   }
 }

@@ -5,8 +5,11 @@ import time { Date }
 import worker
 import extra/undo
 import widgets/dialog
+import widgets/toasts
 import ./rules/examples { Example }
 import ./rules/intake { Applicants }
+import ./rules/log { Entry, max_entries, max_logged_applicants, with_entry }
+import ./rules/logbook { entry_on }
 import ./rules/outlook { Reading, look_ahead }
 import ./rules/plan { Plan, Stage }
 
@@ -76,6 +79,21 @@ pub fn change_stage(id: Int, make_change: fn(edit Stage)) {
   change(plan => if edit plan.stages.first_where(stage => stage.id == id) is some(stage) {
     make_change(edit stage)
   })
+}
+
+pub fn change_entry(date: Date, make_change: fn(edit Entry)) {
+  var entry = entry_on(@plan, date)
+  make_change(edit entry)
+  entries = with_entry(@plan.log, entry) catch refusal {
+    limit = match refusal {
+      :too_many_dates => "{max_entries} dates"
+      :too_many_applicants => "{max_logged_applicants.with_commas()} applicants"
+    }
+
+    return toasts.show("That wasn’t logged. The log can hold only {limit}.", kind: :error)
+  }
+
+  change(plan => plan.log = copy entries)
 }
 
 // A remedy is a whole plan, so one that's still on the screen from an earlier plan would undo

@@ -61,8 +61,12 @@ pub fn small_plan_oriented() -> Plan {
 }
 
 pub fn small_plan_after_february() -> Plan {
-  var plan =
-    Plan { ..small_plan(), recruit_from: date_on(march(1), -28), start_date: date_on(march(1), 35) }
+  var plan = Plan {
+    ..small_plan(),
+    recruit_from: date_on(march(1), -28),
+    start_date: date_on(march(1), 35),
+  }
+
   plan.stages[0].wait = 30
   for date in plan.recruit_from.through(date_on(march(1), -1)) {
     if date.weekday() <= 5 { log_day(edit plan, date, 100, [Results { passed: 10 }]) }

@@ -1,4 +1,5 @@
 // What really happened, day by day. A number that's none was left blank, and counts as 0.
+import fields
 import json { Json }
 import time { Date }
 
@@ -11,6 +12,7 @@ pub type Count = Int where 0 <= it <= 999, "Enter a whole number from 0 to 999."
 pub data Results { passed: Count? = none, failed: Count? = none, to_come: Count? = none }
 
 pub Results is Json
+pub Results is fields.Fields
 
 pub fn Results.seen(self) -> Int { (@passed else 0) + (@failed else 0) + (@to_come else 0) }
 
@@ -18,6 +20,7 @@ pub fn Results.seen(self) -> Int { (@passed else 0) + (@failed else 0) + (@to_co
 pub data Entry { date: Date, applicants: Count? = none, stages: List<Results> }
 
 pub Entry is Json
+pub Entry is fields.Fields
 
 pub fn Entry.is_blank(self) -> Bool {
   @applicants is none and @stages.all(results => results == Results {})

@@ -74,9 +74,10 @@ pub data Plan {
   // No stage runs on these dates.
   days_off: List<Date> = [],
   log: Entries = [],
-} where 1 <= @stages.size <= max_stages
-  and have_distinct_ids(@stages)
-  and @log.all(entry => entry.stages.size == @stages.size)
+}
+  where 1 <= @stages.size <= max_stages
+    and have_distinct_ids(@stages)
+    and @log.all(entry => entry.stages.size == @stages.size)
 
 pub Plan is Json
 
@@ -110,7 +111,8 @@ pub fn Plan.stage_name(self, at: Size) -> Text {
   if name.is_empty() { "Stage {at + 1}" } else { name }
 }
 
-// The log knows a stage by its position, so none can be added, removed or moved while it has entries.
+// The log knows a stage by its position, so none can be added, removed or moved while it has
+// entries.
 pub fn Plan.has_fixed_stages(self) -> Bool { not @log.is_empty() }
 
 pub fn Plan.add_stage(edit self) {

@@ -1,4 +1,4 @@
-// The daily numbers, as a calendar or as a table.
+// The daily numbers, as a calendar or as a table, and the log of the days gone by.
 import browser
 import icons { Icon }
 import extra/data_table
@@ -9,6 +9,7 @@ import ../rules/plan { Plan }
 import ../rules/preview { Preview }
 import ../rules/worksheet { DayRow, day_rows, spreadsheet }
 import ./calendar { Calendar }
+import ./log { LogTab }
 import ./pace { PaceControl, PaceResult }
 import ./words
 
@@ -18,9 +19,11 @@ const every_day = data_table.Query { page_size: max_days + 1 }
 table Layout | label: Str {
   calendar   | "Calendar"
   list       | "Table"
+  log        | "Log"
 }
 
-pub view DaysPanel(outlook: Outlook, preview: Preview) {
+// There's no outlook or preview while there's no answer.
+pub view DaysPanel(outlook: Outlook?, preview: Preview?) {
   var layout = Layout.calendar
 
   <section class="panel">
@@ -35,13 +38,19 @@ pub view DaysPanel(outlook: Outlook, preview: Preview) {
       >
         view label(it) { {it.label} }
       </tabs.Tabs>
-      <PaceControl outlook={outlook} preview={preview}/>
+      if @layout != :log and outlook is some(ahead) and preview is some(run) {
+        <PaceControl outlook={ahead} preview={run}/>
+      }
     </header>
-    <PaceResult outlook={outlook} preview={preview}/>
+    if @layout != :log and outlook is some(ahead) and preview is some(run) {
+      <PaceResult outlook={ahead} preview={run}/>
+    }
     <tabs.Panel id="days" class="day-by-day">
-      match @layout {
-        :calendar => <Calendar outlook={outlook} preview={preview}/>
-        :list => <DayTable outlook={outlook} preview={preview}/>
+      match (@layout, outlook, preview) {
+        (:log, _, _) => <LogTab/>
+        (:calendar, some(ahead), some(run)) => <Calendar outlook={ahead} preview={run}/>
+        (:list, some(ahead), some(run)) => <DayTable outlook={ahead} preview={run}/>
+        else => <p class="empty">"The days to come are shown once there’s an answer."</p>
       }
     </tabs.Panel>
   </section>

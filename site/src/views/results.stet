@@ -1,27 +1,38 @@
-// All that's shown about a plan whose dates make sense.
+// All that's shown about a plan. The log stays where it is while the answer comes and goes.
 import ../rules/intake { steady }
-import ../rules/outlook { Outlook, PaceChance }
+import ../rules/outlook { Outlook, PaceChance, Reading }
 import ../rules/preview { Preview }
 import ../state
 import ./charts { ChanceChart, TurnoutChart }
 import ./days { DaysPanel }
 import ./holdup { HoldupNotice }
 import ./method { Method }
-import ./verdict { Verdict }
+import ./verdict { LogMistake, StartTooFar, StartTooSoon, Verdict }
 
-pub view Results(outlook: Outlook) {
-  live intake = state.tried_pace.map(pace => steady(pace)) else outlook.suggested
-  live preview = Preview.of(outlook.plan, outlook.outset, @intake)
-  live tried = state.tried_pace.map(pace => PaceChance { pace, chance: @preview.chance })
+pub view Results(reading: Reading) {
+  live outlook: Outlook? = if reading is :ready(it) { it } else { none }
+  live preview = @outlook.map(it => {
+    Preview.of(it.plan, it.outset, state.tried_pace.map(pace => steady(pace)) else it.suggested)
+  })
 
-  <Verdict outlook={outlook}/>
-  if outlook.answer is :out_of_reach(_) and outlook.holdup is some(holdup) {
-    <HoldupNotice outlook={outlook} holdup={holdup}/>
+  match reading {
+    :start_too_soon => <StartTooSoon/>
+    :start_too_far => <StartTooFar/>
+    :mistaken(mistake) => <LogMistake mistake={mistake}/>
+    :ready(it) => {
+      <Verdict outlook={it}/>
+      if it.answer is :out_of_reach(_) and it.holdup is some(holdup) {
+        <HoldupNotice outlook={it} holdup={holdup}/>
+      }
+    }
   }
-  <DaysPanel outlook={outlook} preview={@preview}/>
-  <div class="charts">
-    <ChanceChart outlook={outlook} tried={@tried}/>
-    <TurnoutChart preview={@preview} order={outlook.plan.workers}/>
-  </div>
-  <Method/>
+  <DaysPanel outlook={@outlook} preview={@preview}/>
+  if @outlook is some(outlook) and @preview is some(preview) {
+    tried = state.tried_pace.map(pace => PaceChance { pace, chance: preview.chance })
+    <div class="charts">
+      <ChanceChart outlook={outlook} tried={tried}/>
+      <TurnoutChart preview={preview} order={outlook.plan.workers}/>
+    </div>
+    <Method/>
+  }
 }

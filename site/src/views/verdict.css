@@ -5,7 +5,8 @@
   border-radius: 0.75rem;
   background: #0d4742;
   color: #fff;
-  transition: background-color 0.3s;
+  transition-property: background-color, opacity;
+  transition-duration: 0.3s, 0.2s;
 }
 
 .bar, .jump { display: none }

@@ -1,0 +1,21 @@
+// The log as the recruiter sees it.
+import time { Date }
+import ./course { date_on }
+import ./log { Entry, Results }
+import ./plan { Plan }
+
+const most_days_back = 120
+
+// It's blank if nothing has been typed for the date.
+pub fn entry_on(plan: Plan, date: Date) -> Entry {
+  plan.log.first_where(entry => entry.date == date)
+    else Entry { date, stages: List.filled(plan.stages.size, Results {}) }
+}
+
+// There's a row for each past date of recruiting, and for any other date that has an entry.
+pub fn rows(plan: Plan, today: Date) -> List<Entry> {
+  past = List
+    .filled_by(most_days_back, back => date_on(today, -1 - back))
+    .filter(date => date >= plan.recruit_from)
+  Set.of(past + plan.log.map(entry => entry.date)).keys().sorted().map(date => entry_on(plan, date))
+}

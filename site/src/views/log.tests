@@ -1,0 +1,140 @@
+import test_tabs { BrowserTab, css, open_tab }
+import time { Date }
+import ../page_helpers { click, enter, figures, headline, open_plan, open_plan_on, settle }
+import ../rules/cases {
+  log_day, march, small_plan, small_plan_checked, small_plan_oriented, warehouse_after_a_day,
+  warehouse_after_three_days,
+}
+import ../rules/course { date_on }
+import ../rules/plan { Stage }
+
+with test_tabs
+
+pub fn open_log(plan: Plan, day: Int = 4) -> BrowserTab {
+  tab = open_plan_on(day, plan)
+  click(tab, "Log")
+  tab
+}
+
+// A row's fields, with a dot for each that's blank.
+fn logged(tab: BrowserTab, day: Str) -> Text {
+  var texts: List<Text> = [tab.value("{day}: applicants")]
+  for stage in ["Check", "Orientation"] {
+    for field in ["passed", "failed", "to come"] {
+      texts.push(tab.value("{day}, {stage}: {field}"))
+    }
+  }
+
+  texts.map(text => if text.is_empty() { "." } else { text }).join(" ")
+}
+
+test "there's nothing to log on the first day, and then a row for each day that's over" {
+  set_time_limit(2m)
+  expect open_log(small_plan(), day: 1).count(css(".log input")) == 0
+  expect open_log(small_plan()).texts(css(".day")) == ["Mon, Mar 1", "Tue, Mar 2", "Wed, Mar 3"]
+}
+
+test "a row is filled in from the keyboard, and the answer follows" {
+  set_time_limit(2m)
+  tab = open_log(Plan { ..small_plan(), workers: 4 })
+  tab.focus("Mon, Mar 1: applicants")
+  for key in ["9", "tab", "4", "tab", "0", "tab", "2", "tab"] {
+    tab.press(key)
+    settle()
+  }
+
+  expect logged(tab, "Mon, Mar 1") == "9 4 0 2 . . ."
+  expect tab.is_focused("Mon, Mar 1, Orientation: passed")
+  expect headline(tab) == "The people you already have are enough"
+}
+
+test "a number that's out of range isn't logged" {
+  set_time_limit(2m)
+  tab = open_log(small_plan_checked())
+  enter(tab, "Mon, Mar 1: applicants", each("-1", "1000", "2.5"))
+  tab.reload()
+  settle()
+  click(tab, "Log")
+  expect logged(tab, "Mon, Mar 1") == "6 6 . . . . ."
+}
+
+test "the 121st date and the 20,001st applicant are refused in words" {
+  set_time_limit(2m)
+  (dates, applicants, limit) = each((120, 0, "120 dates"), (20, 999, "20,000 applicants"))
+  var plan = small_plan()
+  for day in -dates..0 { log_day(edit plan, date_on(march(1), day), applicants, []) }
+
+  tab = open_log(plan)
+  enter(tab, "Mon, Mar 1: applicants", "21")
+  expect tab.is_visible("That wasn’t logged. The log can hold only {limit}.")
+  expect tab.value("Mon, Mar 1: applicants") == "" and tab.is_disabled("Undo")
+}
+
+test "the log stays open, and keeps the focus, while there's no answer" {
+  set_time_limit(2m)
+  tab = open_log(small_plan_checked())
+  enter(tab, "Mon, Mar 1: applicants", "5")
+  expect headline(tab) == "There’s no answer until the log is put right"
+  expect tab.is_focused("Mon, Mar 1: applicants")
+  enter(tab, "Mon, Mar 1: applicants", "6")
+  expect headline(tab) == "No number of applicants is enough"
+  expect tab.is_focused("Mon, Mar 1: applicants")
+
+  enter(tab, "Start date", "2027-03-04")
+  expect headline(tab) == "There are no days left to recruit"
+  expect logged(tab, "Mon, Mar 1") == "6 6 . . . . ."
+}
+
+test "an entry can be undone, and so can clearing the log" {
+  set_time_limit(2m)
+  tab = open_log(small_plan_oriented())
+  enter(tab, "Mon, Mar 1, Orientation: failed", "")
+  expect logged(tab, "Mon, Mar 1") == "6 6 . . 2 . ."
+  click(tab, "Undo")
+  click(tab, "Clear the log")
+  expect logged(tab, "Mon, Mar 1") == ". . . . . . ." and tab.is_disabled("Clear the log")
+  click(tab, "Undo")
+  expect logged(tab, "Mon, Mar 1") == "6 6 . . 2 1 ."
+}
+
+test "a reload, and a copied link, give the same log and numbers" {
+  set_time_limit(2m)
+  tab = open_log(small_plan_oriented())
+  enter(tab, "Tue, Mar 2, Check: to come", "0")
+  click(tab, "Copy link")
+  fragment = (tab.copied() else "").cut('#').1 else panic("a link has a fragment")
+  tab.reload()
+  theirs = open_tab("/#{fragment}", browser: "colleague")
+  settle()
+
+  for it in [tab, theirs] {
+    expect it.texts(css(".workers")) == ["14 workers for 10 places"]
+    click(it, "Log")
+    expect ["Mon, Mar 1", "Tue, Mar 2", "Wed, Mar 3"].map(day => logged(it, day))
+      == ["6 6 . . 2 1 .", "5 5 . 0 . . .", "7 7 . . 4 . ."]
+  }
+}
+
+test "a fix keeps the log" {
+  set_time_limit(3m)
+  tab = open_log(warehouse_after_three_days())
+  expect figures(tab)[1] == "87%" and tab.is_visible("Interview is holding things up")
+  click(tab, "Raise Interview to 21 a day")
+  expect headline(tab).contains(" more applicants by ")
+  expect tab.value("Wed, Mar 3, Phone screen: to come") == "3"
+}
+
+test "the log of the most stages, with the longest names, fits a phone and a laptop" {
+  set_time_limit(3m)
+  stages = List.filled_by(8, id => Stage { id, name: "W".repeat(40), pass_rate: 100, wait: 0 })
+  var plan = Plan { ..small_plan(), stages }
+  log_day(edit plan, march(1), 999, [])
+  tab = open_log(plan)
+  for width in [1024, 360] {
+    tab.resize(width, 740)
+    expect not tab.overflows_horizontally(css("html"))
+  }
+
+  expect not tab.overflows_horizontally(css(".log-table"))
+  expect tab.texts(css("tr:first-child .card-label")).size == 9
+}
