@@ -12,6 +12,7 @@ import ./rules/log { Entry, max_entries, max_logged_applicants, with_entry }
 import ./rules/logbook { entry_on }
 import ./rules/outlook { Reading, look_ahead }
 import ./rules/plan { Plan, Stage }
+import ./rules/standing { follow_log }
 
 fn local_today() -> Date { locale.local_date(Clock.now()) else time.date(Clock.now()) }
 
@@ -25,6 +26,8 @@ pub live can_redo = @history.can_redo()
 live saved = storage.slot("plan", examples.warehouse(@today), on.outside_change: @history.clear())
 pub live plan = @saved.value
 live has_own_plan = Example.all.all(example => example.plan(@today) != @plan)
+
+pub live standing = follow_log(@plan, @today)
 
 // This is about the plan as it was a moment ago, until the worker has caught up.
 pub var reading: Reading? = none

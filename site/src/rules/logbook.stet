@@ -19,3 +19,15 @@ pub fn rows(plan: Plan, today: Date) -> List<Entry> {
     .filter(date => date >= plan.recruit_from)
   Set.of(past + plan.log.map(entry => entry.date)).keys().sorted().map(date => entry_on(plan, date))
 }
+
+// Someone who keeps no log, and types people in by hand, isn't reminded of it.
+pub fn first_unlogged(plan: Plan, today: Date) -> Date? {
+  has_typed_people =
+    plan.hired > 0 or plan.stages.any(stage => stage.waiting > 0 or not stage.groups.is_empty())
+  if plan.log.is_empty() and has_typed_people { return none }
+
+  rows(plan, today)
+    .first_where(
+      row => row.is_blank() and plan.stages.any(stage => plan.is_open(stage, row.date))
+    )?.date
+}

@@ -1,4 +1,5 @@
-import ./cases { log_day, march, small_plan }
+import ./cases { log_day, march, small_plan, small_plan_after_february }
+import ./plan { Group }
 
 fn dates(plan: Plan, today: Date) -> List<Date> { rows(plan, today).map(row => row.date) }
 
@@ -18,4 +19,30 @@ test "any other date with an entry has a row too" {
   for day in [1, 4, 9] { log_day(edit plan, march(day), day, []) }
   expect rows(plan, march(5)).map(row => (row.date.day, row.applicants else 0))
     == [(1, 1), (3, 0), (4, 4), (9, 9)]
+}
+
+test "the first day that isn't logged has a stage open, and not even a 0" {
+  var plan = Plan { ..small_plan(), days_off: [march(3)] }
+  expect first_unlogged(plan, march(1)) is none and first_unlogged(plan, march(8)) == march(1)
+  log_day(edit plan, march(1), 0, [])
+  log_day(edit plan, march(2), none, [Results {}, Results { to_come: 0 }])
+  expect first_unlogged(plan, march(4)) is none and first_unlogged(plan, march(8)) == march(4)
+  for day in [4, 5] { log_day(edit plan, march(day), 1, []) }
+  expect first_unlogged(plan, march(8)) is none
+  plan.stages[1].weekdays = [:sunday]
+  expect first_unlogged(plan, march(8)) == march(7)
+  expect first_unlogged(small_plan_after_february(), march(4)) == march(1)
+}
+
+test "none is named if people were typed in by hand, until there's an entry" {
+  var plan = small_plan()
+  match each(0..3) {
+    0 => plan.hired = 1
+    1 => plan.stages[1].waiting = 1
+    else => plan.stages[0].groups = [Group { people: 1, wait_ends: march(9) }]
+  }
+
+  expect first_unlogged(plan, march(4)) is none
+  log_day(edit plan, march(2), 0, [])
+  expect first_unlogged(plan, march(4)) == march(1)
 }

@@ -34,8 +34,9 @@ test "logging the warehouse's first day brings its order back within reach" {
 }
 
 test "a stage may see people whose wait isn't over, but no more than it had" {
-  expect look_ahead(warehouse_after_three_days(41), march(4))
-    == :mistaken(Mistake { date: march(3), stage: 1, seen: 47, had: 46 })
+  plan = warehouse_after_three_days(41)
+  expect look_ahead(plan, march(4))
+    == :mistaken(plan, Mistake { date: march(3), stage: 1, seen: 47, had: 46 })
   outlook = outlook_on(march(4), warehouse_after_three_days(40))
   expect outlook.suggested == Intake { pace: 27, total: 80 }
 }

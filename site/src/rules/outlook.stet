@@ -16,7 +16,7 @@ import ./remedies { Remedy, find_remedies }
 import ./search { least }
 import ./standing { Mistake, set_out }
 
-pub type Reading = ready(Outlook) | start_too_soon | start_too_far | mistaken(Mistake)
+pub type Reading = ready(Outlook) | start_too_soon | start_too_far | mistaken(Plan, Mistake)
 
 pub data Outlook {
   // The plan that this is about, which the page may since have changed.
@@ -50,7 +50,7 @@ pub fn look_ahead(plan: Plan, today: Date) -> Reading {
   claim (result is :start_too_far) == (time.days_between(begins, plan.start_date) > max_days)
 
   // The answer is for the people where the log leaves them, and there's none if it has a mistake.
-  claim if result is :mistaken(mistake) { set_out(plan, today) == :mistaken(mistake) }
+  claim if result is :mistaken(_, mistake) { set_out(plan, today) == :mistaken(mistake) }
   claim if result is :ready(outlook) {
     set_out(plan, today) is :known(outset)
       and outset.date == begins
@@ -62,7 +62,7 @@ pub fn look_ahead(plan: Plan, today: Date) -> Reading {
   if days > max_days { return :start_too_far }
   match set_out(plan, today) {
     :known(outset) => :ready(Outlook.of(plan, outset))
-    :mistaken(mistake) => :mistaken(mistake)
+    :mistaken(mistake) => :mistaken(plan, mistake)
   }
 }
 

@@ -1,6 +1,7 @@
 // The daily numbers, as a calendar or as a table, and the log of the days gone by.
 import browser
 import icons { Icon }
+import time { Date }
 import extra/data_table
 import widgets/tabs
 import ../rules/course { max_days }
@@ -9,7 +10,7 @@ import ../rules/plan { Plan }
 import ../rules/preview { Preview }
 import ../rules/worksheet { DayRow, day_rows, spreadsheet }
 import ./calendar { Calendar }
-import ./log { LogTab }
+import ./log { LogTab, field_id }
 import ./pace { PaceControl, PaceResult }
 import ./words
 
@@ -22,10 +23,16 @@ table Layout | label: Str {
   log        | "Log"
 }
 
+var layout = Layout.calendar
+
+// Opens the log at a date's applicants, or at one of its stages.
+pub fn go_to_entry(date: Date, stage: Size? = none) {
+  @layout = :log
+  Window.focus(field_id(date, stage))
+}
+
 // There's no outlook or preview while there's no answer.
 pub view DaysPanel(outlook: Outlook?, preview: Preview?) {
-  var layout = Layout.calendar
-
   <section class="panel">
     <header>
       <h2 class="sr-only">"Day by day"</h2>

@@ -16,9 +16,13 @@ label { gap: 0 }
 input { width: var(--field-width); min-width: 0; padding-inline: 0.2rem; font-variant-numeric: tabular-nums; text-align: center; appearance: textfield }
 input::-webkit-inner-spin-button { display: none }
 
+input[aria-invalid="true"] { border-color: var(--deadline); box-shadow: inset 0 0 0 1px var(--deadline) }
+.mistake { max-width: calc(3 * var(--field-width)); color: var(--deadline); font-size: 0.8rem; font-weight: 600; white-space: normal }
+
 /* The headings and the dates stay in sight of a long log, and mustn't cover the field in use. */
 @media (width > 48rem) {
-  .log-table { max-height: max(16rem, 100dvh - 8rem); scroll-padding: 5rem 0 0.5rem 8rem }
+  .log-table { max-height: max(16rem, 50dvh); scroll-padding: 5rem 0 0.5rem 8rem }
+  .log-table :global(tr:has(.mistake) td:not(:first-child)) { vertical-align: top }
   label small, .card-label { display: none }
 }
 
@@ -26,8 +30,9 @@ input::-webkit-inner-spin-button { display: none }
 @media (width <= 48rem) {
   .log > header { flex-direction: column; align-items: start; gap: 0.5rem }
   .log-table { --field-width: 3.4rem }
-  .log-table :global(tbody td) { display: flex; flex: 1 0 100%; align-items: center; justify-content: space-between; gap: 0.5rem; padding: 0.1rem 0 }
+  .log-table :global(tbody td) { display: flex; flex: 1 0 100%; flex-wrap: wrap; align-items: center; justify-content: space-between; gap: 0 0.5rem; padding: 0.1rem 0 }
   .log-table :global(td::before) { content: none }
+  .mistake { flex: 100%; max-width: none; text-align: end }
   .card-label { flex: 1; min-width: 0; font-size: 0.88rem; overflow-wrap: anywhere; text-align: start; white-space: normal }
   .log-table :global(td:nth-child(3) .card-label) { margin-top: 1.1rem }
   .log-table :global(td:nth-child(n + 4) label small) { display: none }

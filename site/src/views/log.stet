@@ -55,6 +55,11 @@ fn columns_for(plan: Plan) -> List<data_table.Column> {
   ] + stages
 }
 
+// The id of a date's field for applicants, or of a stage's first field.
+pub fn field_id(date: Date, stage: Size?) -> HtmlName {
+  if stage is some(at) { "log-{date}-stage-{at}" } else { "log-{date}" }
+}
+
 view StageHeading(name: Str) {
   <th scope="col" class="stage-heading">
     <span>{name}</span>
@@ -77,6 +82,7 @@ view Cell(entry: Entry, field: Str) {
   } else {
     <span class="card-label">"Applicants"</span>
     <CountField
+      id={field_id(date, none)}
       aria-label="{day}: applicants"
       count={entry.applicants}
       on.enter={state.change_entry(date, it => it.applicants = value)}
@@ -86,13 +92,20 @@ view Cell(entry: Entry, field: Str) {
 
 view StageCell(date: Date, at: Size, results: Results) {
   name = "{words.short_date(date)}, {state.plan.stage_name(at)}"
+  mistake = if state.standing is :mistaken(it) and it.date == date and it.stage == at {
+    some(it)
+  } else {
+    none
+  }
 
   <span class="card-label">{state.plan.stage_name(at)}</span>
   <div class="counts">
     <label>
       <small>"Passed"</small>
       <CountField
+        id={field_id(date, at)}
         aria-label="{name}: passed"
+        aria-invalid={mistake is not none}
         count={results.passed}
         on.enter={state.change_entry(date, it => it.stages[at].passed = value)}
       />
@@ -101,6 +114,7 @@ view StageCell(date: Date, at: Size, results: Results) {
       <small>"Failed"</small>
       <CountField
         aria-label="{name}: failed"
+        aria-invalid={mistake is not none}
         count={results.failed}
         on.enter={state.change_entry(date, it => it.stages[at].failed = value)}
       />
@@ -109,11 +123,15 @@ view StageCell(date: Date, at: Size, results: Results) {
       <small>"To come"</small>
       <CountField
         aria-label="{name}: to come"
+        aria-invalid={mistake is not none}
         count={results.to_come}
         on.enter={state.change_entry(date, it => it.stages[at].to_come = value)}
       />
     </label>
   </div>
+  if mistake is some(it) {
+    <p class="mistake">"Saw {it.seen.with_commas()}, but had only {it.had.with_commas()}"</p>
+  }
 }
 
 view CountField(count: Count?, on.enter: Count?, ...input) {

@@ -2,8 +2,8 @@ import test_tabs { BrowserTab, css, open_tab }
 import time { Date }
 import ../page_helpers { click, enter, figures, headline, open_plan, open_plan_on, settle }
 import ../rules/cases {
-  log_day, march, small_plan, small_plan_checked, small_plan_oriented, warehouse_after_a_day,
-  warehouse_after_three_days,
+  log_day, march, small_plan, small_plan_after_february, small_plan_checked, small_plan_oriented,
+  warehouse_after_a_day, warehouse_after_three_days,
 }
 import ../rules/course { date_on }
 import ../rules/plan { Stage }
@@ -137,4 +137,42 @@ test "the log of the most stages, with the longest names, fits a phone and a lap
 
   expect not tab.overflows_horizontally(css(".log-table"))
   expect tab.texts(css("tr:first-child .card-label")).size == 9
+}
+
+test "the warehouse's second morning names the day that isn't logged, until it is" {
+  set_time_limit(3m)
+  tab = open_plan_on(2, Plan { ..warehouse_after_a_day(), log: [] })
+  expect headline(tab) == "No number of applicants is enough" and figures(tab)[1] == "69%"
+  expect tab.is_visible("Mon, Mar 1 isn’t logged.")
+
+  click(tab, "Log that day")
+  expect tab.is_focused("Mon, Mar 1: applicants")
+  enter(tab, "Mon, Mar 1: applicants", "34")
+  enter(tab, "Mon, Mar 1, Phone screen: passed", "19")
+  enter(tab, "Mon, Mar 1, Phone screen: failed", "15")
+  expect tab.count(css(".unlogged")) == 0
+  expect headline(tab) == "You need 169 more applicants by Monday, Mar 8"
+  expect figures(tab)[..3] == ["34", "90%", "97%"]
+}
+
+test "an entry that saw more people than it had is marked, until it's put right" {
+  set_time_limit(3m)
+  tab = open_plan_on(4, warehouse_after_three_days(41))
+  click(tab, "Go to that entry")
+  expect tab.is_focused("Wed, Mar 3, Interview: passed")
+  expect tab.texts(css("tr:nth-child(3) td:nth-child(4) .mistake")) == ["Saw 47, but had only 46"]
+  expect tab.count(css(".mistake")) == 1 and tab.count(css("[aria-invalid='true']")) == 3
+
+  enter(tab, "Wed, Mar 3, Interview: passed", "40")
+  expect tab.count(css(".mistake")) == 0 and figures(tab)[0] == "27"
+  expect headline(tab) == "You need 80 more applicants by Monday, Mar 8"
+}
+
+test "the way to a day far down the log brings its field into sight" {
+  set_time_limit(3m)
+  tab = open_plan_on(4, small_plan_after_february())
+  tab.resize(each(390, 1280), 700)
+  click(tab, "Log that day")
+  field = tab.bounding_box("Mon, Mar 1: applicants")
+  expect tab.is_focused("Mon, Mar 1: applicants") and 0.0 <= field.y <= 700.0 - field.height
 }

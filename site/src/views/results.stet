@@ -18,7 +18,7 @@ pub view Results(reading: Reading) {
   match reading {
     :start_too_soon => <StartTooSoon/>
     :start_too_far => <StartTooFar/>
-    :mistaken(mistake) => <LogMistake mistake={mistake}/>
+    :mistaken(plan, mistake) => <LogMistake plan={plan} mistake={mistake}/>
     :ready(it) => {
       <Verdict outlook={it}/>
       if it.answer is :out_of_reach(_) and it.holdup is some(holdup) {

@@ -9,10 +9,13 @@
   transition-duration: 0.3s, 0.2s;
 }
 
+.verdict > button { justify-self: start }
+.unlogged { display: flex; flex-wrap: wrap; align-items: center; gap: 0.5rem 0.75rem; margin: 0; padding-top: 0.75rem; border-top: 1px solid #ffffff40; font-weight: 600 }
+
 .bar, .jump { display: none }
 
 @media screen and (max-width: 62rem) {
-  .jump { display: inline-flex; justify-self: start }
+  .jump { display: inline-flex }
 
   .bar {
     position: sticky;

@@ -1,9 +1,12 @@
 // The answer, in a headline and four figures.
 import icons { Icon }
 import ../rules/course { max_applicants, max_days }
+import ../rules/logbook { first_unlogged }
 import ../rules/outlook { Needs, Outlook }
+import ../rules/plan { Plan }
 import ../rules/standing { Mistake, counted }
 import ../state
+import ./days { go_to_entry }
 import ./words
 
 pub view Verdict(outlook: Outlook) {
@@ -29,6 +32,12 @@ pub view Verdict(outlook: Outlook) {
         </dd>
       </div>
     </dl>
+    if first_unlogged(outlook.plan, state.today) is some(date) {
+      <p class="unlogged">
+        <span>"{words.short_date(date)} isn’t logged."</span>
+        <button class="small" on.click={go_to_entry(date)}>"Log that day"</button>
+      </p>
+    }
     <button class="small jump" on.click={Window.scroll_to("order")}>"Enter your own order"</button>
   </section>
 }
@@ -77,9 +86,15 @@ pub view StartTooFar() {
   </section>
 }
 
-pub view LogMistake(mistake: Mistake) {
+pub view LogMistake(plan: Plan, mistake: Mistake) {
   <section class="verdict out-of-reach" role="status">
     <h2>"There’s no answer until the log is put right"</h2>
-    <p class="lead">"On {words.short_date(mistake.date)}, {words.mistake(state.plan, mistake)}."</p>
+    <p class="lead">
+      "On {words.short_date(mistake.date)}, {plan.stage_name(mistake.stage)} saw "
+      "{mistake.seen.with_commas()}, but had only {mistake.had.with_commas()}."
+    </p>
+    <button class="small" on.click={go_to_entry(mistake.date, stage: mistake.stage)}>
+      "Go to that entry"
+    </button>
   </section>
 }

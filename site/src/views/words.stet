@@ -1,8 +1,6 @@
 // How dates, counts and chances are written.
 import locale
 import time { Date }
-import ../rules/plan { Plan }
-import ../rules/standing { Mistake }
 
 // As in "Monday, Jan 18".
 pub fn long_date(date: Date) -> Text {
@@ -26,8 +24,3 @@ pub fn chance(percent: Int) -> Text {
 pub fn applicants(count: Int) -> Text { count.with_noun("applicant", "applicants") }
 pub fn workers(count: Int) -> Text { count.with_noun("worker", "workers") }
 pub fn days(count: Int) -> Text { count.with_noun("day", "days") }
-
-// As in "Interview saw 47, but had only 46".
-pub fn mistake(plan: Plan, it: Mistake) -> Text {
-  "{plan.stage_name(it.stage)} saw {it.seen.with_commas()}, but had only {it.had.with_commas()}"
-}
