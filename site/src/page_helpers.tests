@@ -48,6 +48,12 @@ pub fn open_plan_on(day: Int, plan: Plan) -> BrowserTab {
   tab
 }
 
+pub fn open_log(plan: Plan, day: Int = 4) -> BrowserTab {
+  tab = open_plan_on(day, plan)
+  click(tab, "Log")
+  tab
+}
+
 pub fn enter(tab: BrowserTab, field: Str, text: Str) {
   tab.type(field, text)
   tab.press("enter")

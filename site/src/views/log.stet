@@ -6,6 +6,7 @@ import ../rules/log { Count, Entry, Results }
 import ../rules/logbook
 import ../rules/plan { Plan }
 import ../state
+import ./tally { WhereEveryoneIs }
 import ./words
 
 pub view LogTab() {
@@ -42,6 +43,7 @@ pub view LogTab() {
         view cell(entry, field) { <Cell entry={entry} field={field}/> }
       </data_table.Table>
     }
+    <WhereEveryoneIs/>
   </div>
 }
 

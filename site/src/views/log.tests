@@ -1,6 +1,6 @@
 import test_tabs { BrowserTab, css, open_tab }
 import time { Date }
-import ../page_helpers { click, enter, figures, headline, open_plan, open_plan_on, settle }
+import ../page_helpers { click, enter, figures, headline, open_log, open_plan_on, settle }
 import ../rules/cases {
   log_day, march, small_plan, small_plan_after_february, small_plan_checked, small_plan_oriented,
   warehouse_after_a_day, warehouse_after_three_days,
@@ -9,12 +9,6 @@ import ../rules/course { date_on }
 import ../rules/plan { Stage }
 
 with test_tabs
-
-pub fn open_log(plan: Plan, day: Int = 4) -> BrowserTab {
-  tab = open_plan_on(day, plan)
-  click(tab, "Log")
-  tab
-}
 
 // A row's fields, with a dot for each that's blank.
 fn logged(tab: BrowserTab, day: Str) -> Text {
