@@ -138,3 +138,13 @@ pub fn set_out(plan: Plan, today: Date) -> Standing {
   if not counted(plan, today).is_empty() { return follow_log(plan, today) }
   :known(Outset.as_typed(plan, max(plan.recruit_from, today)))
 }
+
+// Whether the next stage has yet to see any of a typed group. That isn't known while the log has a
+// mistake, unless the group's result is still to come.
+pub fn is_untaken(plan: Plan, at: Size, group: Group, today: Date) -> Bool {
+  if not group.has_passed { return true }
+  entries = counted(plan, today)
+  if first_mistake(plan, entries) is not none { return false }
+  left = queue_for(plan, entries, at + 1).passed
+  headcount(left.filter(other => other.wait_ends == group.wait_ends)) >= group.people
+}

@@ -2,6 +2,7 @@
 import icons { Icon }
 import ../rules/groups { is_too_late }
 import ../rules/plan { Group, Stage }
+import ../rules/standing { is_untaken }
 import ../state
 import ./date_field { DateField }
 
@@ -13,7 +14,10 @@ pub view GroupList(stage: Stage, at: Size, name: Str) {
         place={place}
         group={group}
         name="{name}, group {place + 1}"
-        is_late={is_too_late(state.plan, at, group, state.today)}
+        is_late={
+          is_too_late(state.plan, at, group, state.today)
+            and is_untaken(state.plan, at, group, state.today)
+        }
       />
     }
   </div>

@@ -1,7 +1,7 @@
 import test_tabs { BrowserTab, css, open_tab, wait }
 import time { Date }
 import ../page_helpers {
-  click, enter, figures, headline, march, open_example, open_plan, row, settle, sure_plan,
+  click, enter, figures, headline, march, open_example, open_log, open_plan, row, settle, sure_plan,
 }
 import ../rules/examples
 import ../rules/plan { GroupSize, Plan }
@@ -168,4 +168,17 @@ test "a group's fields fit a phone, and the column beside the answer" {
     expect not tab.overflows_horizontally(css("html"))
     expect not tab.overflows_horizontally(css(".inputs"))
   }
+}
+
+test "a group isn't called too late once the log says that the next stage saw it" {
+  set_time_limit(2m)
+  groups: List<Group> = [
+    passed(3, march(6)),
+    passed(2, march(7)),
+    Group { people: 1, wait_ends: march(6) },
+  ]
+  tab = open_log(small_plan(groups))
+  expect tab.count(css(".groups .too-late")) == 3
+  enter(tab, "Tue, Mar 2, Orientation: passed", "3")
+  expect groups_of(tab, "Check").map(it => it.contains("Too late")) == [false, true, true]
 }

@@ -1,6 +1,7 @@
 // The fields that describe the order.
 import ../state
 import ./date_field { DateField }
+import ./words
 
 pub view OrderPanel() {
   <section class="panel" id="order">
@@ -57,10 +58,16 @@ pub view OrderPanel() {
         />
       </label>
     </div>
-    if state.plan.recruit_from < state.today {
+    if state.plan.log.first() is some(first) {
       <p class="muted">
         <small>
-          "Recruiting has begun, so this plans from today. Keep the numbers who are in line, in groups and already hired up to date."
+          "“Already hired” is what you had before the log’s first entry, on {words.short_date(first.date)}."
+        </small>
+      </p>
+    } else if state.plan.recruit_from < state.today {
+      <p class="muted">
+        <small>
+          "Recruiting has begun, so this plans from today. Fill in the Log tab, or keep the numbers who are in line, in groups and already hired up to date."
         </small>
       </p>
     }

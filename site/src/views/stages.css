@@ -10,6 +10,10 @@
 
 .stages > :global(li) > :global(button) { position: absolute; top: 0.5rem; left: -0.4rem }
 
+.fixed { margin: 0; padding: 0; list-style: none }
+.fixed > li { margin: 0 }
+.fixed .title { margin-inline-start: -0.35rem }
+
 .stage { display: grid; grid-template-columns: minmax(0, 1fr); flex: 1; gap: 0.4rem; min-width: 0 }
 
 .title { display: flex; align-items: center; gap: 0.25rem; margin-inline-start: 1.5rem }

@@ -4,32 +4,49 @@ import extra/sortable { Sortable }
 import ../rules/plan { Stage, Weekday, max_groups, max_stages }
 import ../state
 import ./groups { GroupList }
+import ./words
 
 pub view StagesPanel() {
   <section class="panel">
     <h2>"The stages"</h2>
-    <Sortable
-      class="stages"
-      items={state.plan.stages}
-      id={stage => stage.id}
-      name={stage => position_of(stage).map(at => state.plan.stage_name(at)) else stage.name}
-      label="Stages"
-      by_handle_only
-      on.move={state.change(plan => {
-        var stages = copy plan.stages
-        value.apply(edit stages, stage => stage.id)
-        plan.stages = stages
-      })}
-    >
-      view row(stage) { <StageFields stage={stage}/> }
-    </Sortable>
+    if state.plan.log.first() is some(first) {
+      <p class="muted">
+        <small>
+          "“In line” and groups are what you had before the log’s first entry, on {words.short_date(first.date)}. "
+          "Its numbers belong to these stages, so none can be added, removed or reordered until it’s cleared."
+        </small>
+      </p>
+      <ul class="stages fixed" aria-label="Stages">
+        for stage in state.plan.stages { <li><StageFields stage={stage}/></li> }
+      </ul>
+    } else {
+      <SortableStages/>
+    }
     <button
-      disabled={state.plan.stages.size == max_stages}
+      disabled={state.plan.stages.size == max_stages or state.plan.has_fixed_stages()}
       on.click={state.change(plan => plan.add_stage())}
     >
       <Icon name={icons.plus}/>"Add a stage"
     </button>
   </section>
+}
+
+view SortableStages() {
+  <Sortable
+    class="stages"
+    items={state.plan.stages}
+    id={stage => stage.id}
+    name={stage => position_of(stage).map(at => state.plan.stage_name(at)) else stage.name}
+    label="Stages"
+    by_handle_only
+    on.move={state.change(plan => {
+      var stages = copy plan.stages
+      value.apply(edit stages, stage => stage.id)
+      plan.stages = stages
+    })}
+  >
+    view row(stage) { <StageFields stage={stage}/> }
+  </Sortable>
 }
 
 // There's none for a stage that has just been removed.
@@ -53,7 +70,13 @@ view StageFields(stage: Stage) {
       <button
         class="ghost small"
         aria-label="Add a group to {name}"
-        data-tip="Add people whom it has already seen, and who are still in its wait"
+        data-tip={
+          if state.plan.log.is_empty() {
+            "Add people whom it has already seen, and who are still in its wait"
+          } else {
+            "Add people who were in its wait before the log’s first entry"
+          }
+        }
         disabled={stage.groups.size == max_groups}
         on.click={state.change_stage(stage.id, it => it.add_group(state.today))}
       >
@@ -62,7 +85,7 @@ view StageFields(stage: Stage) {
       <button
         class="ghost icon small"
         aria-label="Remove {name}"
-        disabled={state.plan.stages.size == 1}
+        disabled={state.plan.stages.size == 1 or state.plan.has_fixed_stages()}
         on.click={state.change(plan => plan.remove_stage(stage.id))}
       >
         <Icon name={icons.x}/>
@@ -120,7 +143,13 @@ view Numbers(stage: Stage, name: Str) {
         min="0"
         max="999"
         aria-label="{name}: in line"
-        data-tip="People who are ready for this stage now"
+        data-tip={
+          if state.plan.log.is_empty() {
+            "People who are ready for this stage now"
+          } else {
+            "People who were ready for this stage before the log’s first entry"
+          }
+        }
         value={stage.waiting}
         on.change={state.change_stage(stage.id, it => it.waiting = value)}
       />

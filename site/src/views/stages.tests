@@ -1,5 +1,6 @@
 import test_tabs { BrowserTab, css, role }
-import ../page_helpers { click, enter, figures, headline, open_plan, settle, sure_plan }
+import ../page_helpers { click, enter, figures, headline, open_log, open_plan, settle, sure_plan }
+import ../rules/cases { small_plan_oriented }
 
 with test_tabs
 
@@ -81,4 +82,23 @@ test "a new stage's handle says which stage it moves" {
   tab = open_plan(sure_plan())
   click(tab, "Add a stage")
   expect tab.name_of(css(".stages > li:nth-child(3) > button")) == "Move Stage 3"
+}
+
+test "while the log has entries, the stages are fixed and the fields say what they mean" {
+  set_time_limit(2m)
+  tab = open_log(small_plan_oriented())
+  expect tab.is_disabled("Remove Check") and tab.is_disabled("Add a stage")
+  expect not tab.is_visible("Move Check")
+  expect tab.texts(css(".inputs p.muted")) == [
+    "“Already hired” is what you had before the log’s first entry, on Mon, Mar 1.",
+    "“In line” and groups are what you had before the log’s first entry, on Mon, Mar 1. Its numbers belong to these stages, so none can be added, removed or reordered until it’s cleared.",
+  ]
+
+  click(tab, "Clear the log")
+  expect tab.is_visible("Move Check") and tab.is_enabled("Add a stage")
+  expect not tab.has_text(css(".inputs"), "first entry")
+  click(tab, "Remove Check")
+  expect names(tab) == ["Orientation"]
+  for _ in 0..2 { click(tab, "Undo") }
+  expect names(tab) == ["Check", "Orientation"] and tab.value("Wed, Mar 3, Check: passed") == "7"
 }
