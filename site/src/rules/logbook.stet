@@ -2,9 +2,11 @@
 import time { Date }
 import ./course { date_on }
 import ./log { Entry, Results }
-import ./plan { Plan }
+import ./plan { PassRate, Plan }
+import ./standing { counted, failed_in, passed_in }
 
 const most_days_back = 120
+const enough_results = 20
 
 // It's blank if nothing has been typed for the date.
 pub fn entry_on(plan: Plan, date: Date) -> Entry {
@@ -30,4 +32,27 @@ pub fn first_unlogged(plan: Plan, today: Date) -> Date? {
     .first_where(
       row => row.is_blank() and plan.stages.any(stage => plan.is_open(stage, row.date))
     )?.date
+}
+
+// How many of a stage's logged results were passes. One that's still to come isn't a result.
+pub data Share { passed: Int, results: Int } where 0 <= @passed <= @results and @results > 0
+
+pub fn Share.of(plan: Plan, at: Size, today: Date) -> Share? {
+  entries = counted(plan, today)
+  passed = passed_in(entries, at)
+  results = passed + failed_in(entries, at)
+  if results == 0 { none } else { Share { passed, results } }
+}
+
+// To the nearest percent, with halves rounded up.
+pub fn Share.percent(self) -> Int {
+  claim 0 <= result <= 100
+  claim (2 * result - 1) * @results <= 200 * @passed < (2 * result + 1) * @results
+
+  (200 * @passed + @results) / (2 * @results)
+}
+
+// There's none while there are too few results to go by.
+pub fn Share.pass_rate(self) -> PassRate? {
+  if @results < enough_results { none } else { max(@percent(), 1) }
 }

@@ -1,4 +1,4 @@
-import ./cases { log_day, march, small_plan, small_plan_after_february }
+import ./cases { log_day, march, small_plan, small_plan_after_february, warehouse_after_three_days }
 import ./plan { Group }
 
 fn dates(plan: Plan, today: Date) -> List<Date> { rows(plan, today).map(row => row.date) }
@@ -45,4 +45,20 @@ test "none is named if people were typed in by hand, until there's an entry" {
   expect first_unlogged(plan, march(4)) is none
   log_day(edit plan, march(2), 0, [])
   expect first_unlogged(plan, march(4)) == march(1)
+}
+
+test "a stage's share is of the results whose day is over" {
+  plan = warehouse_after_three_days()
+  expect Share.of(plan, 0, march(4)) == Share { passed: 46, results: 95 }
+  expect Share.of(plan, 0, march(2)) == Share { passed: 19, results: 34 }
+  expect Share.of(plan, 2, march(4)) is none
+}
+
+test "a share rounds halves up, and is offered as a rate from 20 results, at least 1" {
+  expect [(1, 8), (1, 3), (2, 3), (199, 200), (1, 201)].map(
+    ((passed, results)) => Share { passed, results }.percent()
+  ) == [13, 33, 67, 100, 0]
+  expect Share { passed: 10, results: 19 }.pass_rate() is none
+  expect Share { passed: 10, results: 20 }.pass_rate() == 50
+  expect Share { passed: 0, results: 20 }.pass_rate() == 1
 }

@@ -33,6 +33,8 @@
 .fields label { white-space: nowrap }
 .fields input { padding-inline: 0.5rem 0.1rem }
 
+.share { display: flex; align-items: center; justify-content: space-between; gap: 0.5rem; font-size: 0.85rem }
+
 .weekdays { display: grid; grid-template-columns: repeat(7, 1fr); gap: 0.2rem }
 
 .weekdays button {

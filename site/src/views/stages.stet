@@ -1,6 +1,7 @@
 // The fields that describe each hiring stage.
 import icons { Icon }
 import extra/sortable { Sortable }
+import ../rules/logbook { Share }
 import ../rules/plan { Stage, Weekday, max_groups, max_stages }
 import ../state
 import ./groups { GroupList }
@@ -92,6 +93,7 @@ view StageFields(stage: Stage) {
       </button>
     </div>
     <Numbers stage={stage} name={name}/>
+    <LoggedShare stage={stage} at={at} name={name}/>
     <OpenDays stage={stage} name={name}/>
     <GroupList stage={stage} at={at} name={name}/>
   </div>
@@ -155,6 +157,25 @@ view Numbers(stage: Stage, name: Str) {
       />
     </label>
   </div>
+}
+
+view LoggedShare(stage: Stage, at: Size, name: Str) {
+  share = Share.of(state.plan, at, state.today) else return
+
+  <p class="share">
+    <span>
+      "Logged: {share.percent()}% ({share.passed.with_commas()} of {share.results.with_commas()})"
+    </span>
+    if share.pass_rate() is some(rate) {
+      <button
+        class="small"
+        aria-label="Use {rate}% as the pass rate for {name}"
+        on.click={state.change_stage(stage.id, it => it.pass_rate = rate)}
+      >
+        "Use {rate}%"
+      </button>
+    }
+  </p>
 }
 
 view OpenDays(stage: Stage, name: Str) {

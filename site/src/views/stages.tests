@@ -1,6 +1,6 @@
 import test_tabs { BrowserTab, css, role }
 import ../page_helpers { click, enter, figures, headline, open_log, open_plan, settle, sure_plan }
-import ../rules/cases { small_plan_oriented }
+import ../rules/cases { small_plan_oriented, warehouse_after_three_days }
 
 with test_tabs
 
@@ -101,4 +101,18 @@ test "while the log has entries, the stages are fixed and the fields say what th
   expect names(tab) == ["Orientation"]
   for _ in 0..2 { click(tab, "Undo") }
   expect names(tab) == ["Check", "Orientation"] and tab.value("Wed, Mar 3, Check: passed") == "7"
+}
+
+test "a stage shows its logged share, which becomes its pass rate only at a click" {
+  set_time_limit(3m)
+  tab = open_log(warehouse_after_three_days())
+  expect tab.texts(css(".share span")) == ["Logged: 48% (46 of 95)", "Logged: 65% (11 of 17)"]
+  expect tab.texts(css(".share button")) == ["Use 48%"]
+  expect tab.value("Phone screen: pass, %") == "55"
+
+  click(tab, "Use 48% as the pass rate for Phone screen")
+  expect tab.value("Phone screen: pass, %") == "48" and figures(tab)[1] == "79%"
+  expect tab.is_visible("Phone screen is holding things up")
+  click(tab, "Undo")
+  expect tab.value("Phone screen: pass, %") == "55"
 }
