@@ -40,8 +40,9 @@ body { background: var(--desk) }
 
 .inputs, .results { display: grid; grid-template-columns: minmax(0, 1fr); gap: 1rem }
 
-/* The answer stays in sight while a stage far down the list is changed. */
-.inputs { position: sticky; top: 1rem; max-height: calc(100dvh - 2rem); overflow-y: auto; scrollbar-width: thin }
+/* The answer stays in sight while a stage far down the list is changed. The column's foot is in the
+   window even under the masthead, since the sign of more stages is there. */
+.inputs { position: sticky; top: 1rem; max-height: calc(100dvh - 4.25rem); overflow-y: auto; scroll-padding-bottom: 3rem; scrollbar-width: thin }
 
 /* The log is never out of date, so it isn't dimmed while it's being typed in. */
 .results > * { transition: opacity 0.2s }

@@ -10,17 +10,20 @@ import ./funnel { on_day }
 import ./holdup { Holdup, find_holdup, is_worth_raising }
 import ./intake { Applicants, Intake, flood, nobody, steady }
 import ./last_day { has_no_place_left, last_day_to_apply }
+import ./log { Entry }
 import ./outset { Outset }
 import ./plan { Plan }
 import ./remedies { Remedy, find_remedies }
 import ./search { least }
-import ./standing { Mistake, set_out }
+import ./standing { Mistake, counted, set_out }
 
 pub type Reading = ready(Outlook) | start_too_soon | start_too_far | mistaken(Plan, Mistake)
 
 pub data Outlook {
   // The plan that this is about, which the page may since have changed.
   plan: Plan,
+  // The entries whose day is over, and where they leave everyone.
+  logged: List<Entry>,
   outset: Outset,
   // The last day on which a new application can help, if there is one.
   last_date: Date?,
@@ -54,19 +57,19 @@ pub fn look_ahead(plan: Plan, today: Date) -> Reading {
   claim if result is :ready(outlook) {
     set_out(plan, today) is :known(outset)
       and outset.date == begins
-      and outlook == Outlook.of(plan, outset)
+      and outlook == Outlook.of(plan, counted(plan, today), outset)
   }
 
   days = time.days_between(max(plan.recruit_from, today), plan.start_date)
   if days < 1 { return :start_too_soon }
   if days > max_days { return :start_too_far }
   match set_out(plan, today) {
-    :known(outset) => :ready(Outlook.of(plan, outset))
+    :known(outset) => :ready(Outlook.of(plan, counted(plan, today), outset))
     :mistaken(mistake) => :mistaken(plan, mistake)
   }
 }
 
-fn Outlook.of(plan: Plan, outset: Outset) -> Outlook {
+fn Outlook.of(plan: Plan, logged: [Entry], outset: Outset) -> Outlook {
   require outset.fits(plan)
   spec odds = Forecast.of(plan, outset, shuffled_decks(plan))
   claim result.plan == plan and result.outset == outset
@@ -149,6 +152,7 @@ fn Outlook.of(plan: Plan, outset: Outset) -> Outlook {
 
   Outlook {
     plan,
+    logged,
     outset,
     last_date: last_day_to_apply(forecast).map(day => date_on(outset.date, day)),
     answer: match solved {

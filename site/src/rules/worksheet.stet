@@ -1,26 +1,41 @@
-// The calendar as rows, for the table and the spreadsheet.
+// The log and the calendar as rows, for the table and the spreadsheet.
 import csv
 import fields
 import time { Date }
+import ./course { max_days }
+import ./log { Entry, applicants_in, max_entries }
 import ./outlook { Outlook }
 import ./preview { Preview }
+
+pub const most_rows = max_entries + max_days + 1
 
 // `seen` has a number for each stage.
 pub data DayRow { date: Date, applicants: Int, so_far: Int, seen: List<Int>, note: Text }
 pub DayRow is fields.Fields
 
-// Days on which nothing happens are left out.
+// The logged days come first. Planned days on which nothing happens are left out.
 pub fn day_rows(outlook: Outlook, preview: Preview) -> List<DayRow> {
   schedule = preview.schedule
   rows = List.filled_by(preview.dates.size, day => DayRow {
     date: preview.dates[day],
     applicants: schedule.applied[day],
-    so_far: schedule.applied[..day + 1].sum(),
+    so_far: applicants_in(outlook.logged) + schedule.applied[..day + 1].sum(),
     seen: schedule.stages.map(row => row.days[day].seen),
     note: note_for(outlook, preview, day),
   })
 
-  rows.filter(row => row.applicants > 0 or row.seen.sum() > 0 or not row.note.is_empty())
+  logged_rows(outlook.logged)
+    + rows.filter(row => row.applicants > 0 or row.seen.sum() > 0 or not row.note.is_empty())
+}
+
+fn logged_rows(entries: [Entry]) -> List<DayRow> {
+  List.filled_by(entries.size, index => DayRow {
+    date: entries[index].date,
+    applicants: entries[index].applicants else 0,
+    so_far: applicants_in(entries[..index + 1]),
+    seen: entries[index].stages.map(results => results.seen()),
+    note: "Logged",
+  })
 }
 
 fn note_for(outlook: Outlook, preview: Preview, day: Int) -> Text {

@@ -136,16 +136,22 @@
 
 .arrival { display: flex; align-items: center; justify-content: end }
 
-.workers {
-  position: relative;
+/* It stays in sight when the start date's own column is scrolled out of it. */
+.first-day {
+  position: sticky;
+  right: 0;
   z-index: 2;
+  display: grid;
   padding: 0.2rem 0.7rem;
   font-size: 1rem;
   border-radius: 0.4rem;
   background: var(--foreground);
   color: var(--paper);
   font-weight: 600;
+  line-height: 1.3;
+  text-align: end;
 
+  small { color: inherit; font-size: 0.78rem; font-weight: 400 }
   &.short { background: var(--deadline) }
 }
 
@@ -177,6 +183,7 @@
 
 @media (max-width: 40rem) {
   .calendar { --labels-width: 6.5rem; --day-width: max(1.65rem, var(--digits) * 0.45rem + 0.4rem) }
+  .first-day { max-width: calc(100vw - 10.25rem); font-size: 0.9rem }
 }
 
 @media print {

@@ -37,7 +37,7 @@ pub view Calendar(outlook: Outlook, preview: Preview) {
               dates={preview.dates}
             />
           }
-          <Arrival preview={preview} order={outlook.plan.workers}/>
+          <Arrival preview={preview} order={outlook.plan.workers} date={outlook.plan.start_date}/>
         </div>
       </div>
     </div>
@@ -183,11 +183,14 @@ fn describe_release(row: StageRow, day: Int) -> Text {
   if day > row.next_deadline { "{text}, too late to count" } else { text }
 }
 
-view Arrival(preview: Preview, order: Int) {
+view Arrival(preview: Preview, order: Int, date: Date) {
   <div class="cells arrival">
-    <span class="workers" class.short={preview.schedule.workers < order}>
-      "{words.workers(preview.schedule.workers)} for {order.with_noun("place", "places")}"
-    </span>
+    <div class="first-day" class.short={preview.schedule.workers < order}>
+      <small class="start-date">{words.long_date(date)}</small>
+      <span class="workers">
+        "{words.workers(preview.schedule.workers)} for {order.with_noun("place", "places")}"
+      </span>
+    </div>
   </div>
 }
 

@@ -1,5 +1,7 @@
 import test_tabs { css }
 import ../page_helpers { click, figures, march, open_example, open_plan, row, sure_plan }
+import ../rules/course { date_on }
+import ../rules/examples
 import ../rules/plan { Group, Plan, Stage }
 
 with test_tabs
@@ -112,4 +114,19 @@ test "each row is hatched from the day after its deadline" {
   tab = open_plan(sure_plan())
   styles = [1, 2, 3].map(at => tab.attribute(css(".cells:nth-of-type({at})"), "style") else "")
   expect styles == ["--days-in-time: 3;", "--days-in-time: 3;", "--days-in-time: 5;"]
+}
+
+test "a long calendar has the start date and the turnout in sight, without being scrolled" {
+  set_time_limit(3m)
+  tab = open_plan(Plan { ..examples.warehouse(march(1)), start_date: date_on(march(1), 70) })
+  expect tab.texts(css(".start-date")) == ["Monday, May 10"]
+  expect tab.texts(css(".workers"))[0].ends_with(" workers for 40 places")
+  for width in [1280, 390, 320] {
+    tab.resize(width, 800)
+    (scroller, labels) = (tab.bounding_box(css(".scroller")), tab.bounding_box(css(".labels")))
+    shown = tab.bounding_box(css(".first-day"))
+    expect tab.overflows_horizontally(css(".scroller"))
+    expect shown.x >= labels.x + labels.width
+    expect shown.x + shown.width <= scroller.x + scroller.width + 0.5
+  }
 }

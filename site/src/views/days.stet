@@ -4,18 +4,17 @@ import icons { Icon }
 import time { Date }
 import extra/data_table
 import widgets/tabs
-import ../rules/course { max_days }
 import ../rules/outlook { Outlook }
 import ../rules/plan { Plan }
 import ../rules/preview { Preview }
-import ../rules/worksheet { DayRow, day_rows, spreadsheet }
+import ../rules/worksheet { DayRow, day_rows, most_rows, spreadsheet }
 import ./calendar { Calendar }
 import ./log { LogTab, field_id }
 import ./pace { PaceControl, PaceResult }
 import ./words
 
 // One page that holds every day lets the columns fit their contents, which an unpaged list doesn't.
-const every_day = data_table.Query { page_size: max_days + 1 }
+const every_day = data_table.Query { page_size: most_rows }
 
 table Layout | label: Str {
   calendar   | "Calendar"

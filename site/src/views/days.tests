@@ -1,5 +1,6 @@
 import test_tabs { css }
-import ../page_helpers { click, enter, march, open_plan, sure_plan }
+import ../page_helpers { click, enter, march, open_plan, open_plan_on, sure_plan }
+import ../rules/cases { log_day, small_plan_oriented }
 import ../rules/plan { Group }
 
 with test_tabs
@@ -63,5 +64,26 @@ test "the table and the spreadsheet say when each group's wait ends" {
     "2027-03-03,0,0,0,2,Last day to apply",
     "2027-03-06,0,0,0,0,The wait after Call ends for 9, too late to count",
     "2027-03-08,0,0,0,0,The wait after Interview ends for 4; 11 of 11 show up",
+  ]
+}
+
+test "the table and the spreadsheet list the logged days first" {
+  set_time_limit(2m)
+  var plan = Plan { ..small_plan_oriented(), workers: 18, start_date: march(9) }
+  log_day(edit plan, march(4), 50, [])
+  plan.log[1].applicants = 6
+  plan.log[1].stages[0].to_come = 1
+  tab = open_plan_on(4, plan)
+  click(tab, "Table")
+  expect tab.texts(css("tbody td"))[..6] == ["Mon, Mar 1", "6", "6", "6", "3", "Logged"]
+
+  // Today's entry doesn't count yet.
+  tab.type("Pace", "1")
+  click(tab, "Download as a spreadsheet")
+  expect tab.downloads()[0].text().replace("\"", "").lines()[1..5] == [
+    "2027-03-01,6,6,6,3,Logged",
+    "2027-03-02,6,12,6,0,Logged",
+    "2027-03-03,7,19,7,4,Logged",
+    "2027-03-04,1,20,1,2,",
   ]
 }

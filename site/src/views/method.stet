@@ -25,6 +25,9 @@ pub view Method() {
         "A group has already been seen, so it takes none of its stage’s places. Those who pass join the next line on the day that its wait ends."
       </li>
       <li>
+        "The log moves people on from where you first had them. Someone whose result is to come stays in that stage’s wait, and is planned for at its pass rate."
+      </li>
+      <li>
         "The last day to apply is for someone who finds no line. The longer the lines, the less its applicants add."
       </li>
       <li>

@@ -53,3 +53,28 @@
     opacity: 1;
   }
 }
+
+.panel { display: flex; flex-direction: column }
+footer { display: grid }
+.more { display: none }
+
+/* The sign sticks to the foot of the column, until the end of the stages comes up and covers it. */
+@media screen and (width > 62rem) {
+  .more, footer { margin-inline: -1rem; border-radius: 0 0 0.7rem 0.7rem }
+
+  .more {
+    position: sticky;
+    bottom: 0;
+    z-index: 1;
+    display: flex;
+    align-items: center;
+    justify-content: center;
+    gap: 0.4rem;
+    height: 2.25rem;
+    background: var(--people);
+    color: var(--paper);
+    font-weight: 600;
+  }
+
+  footer { position: relative; z-index: 2; margin-block: -3rem -1rem; padding: 0 1rem 1rem; background: var(--paper) }
+}

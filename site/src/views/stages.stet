@@ -23,12 +23,24 @@ pub view StagesPanel() {
     } else {
       <SortableStages/>
     }
+    // The keyboard needs no way down, since the fields scroll into sight as it reaches them.
     <button
-      disabled={state.plan.stages.size == max_stages or state.plan.has_fixed_stages()}
-      on.click={state.change(plan => plan.add_stage())}
+      class="plain more"
+      tabindex="-1"
+      aria-hidden="true"
+      on.click={Window.scroll_into_view("stages-end")}
     >
-      <Icon name={icons.plus}/>"Add a stage"
+      "More below: {state.plan.stages.size.with_noun("stage", "stages")} in all"
+      <Icon name={icons.arrow_down}/>
     </button>
+    <footer id="stages-end">
+      <button
+        disabled={state.plan.stages.size == max_stages or state.plan.has_fixed_stages()}
+        on.click={state.change(plan => plan.add_stage())}
+      >
+        <Icon name={icons.plus}/>"Add a stage"
+      </button>
+    </footer>
   </section>
 }
 

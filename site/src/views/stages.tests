@@ -1,5 +1,7 @@
 import test_tabs { BrowserTab, css, role }
-import ../page_helpers { click, enter, figures, headline, open_log, open_plan, settle, sure_plan }
+import ../page_helpers {
+  click, enter, figures, headline, open_example, open_log, open_plan, settle, sure_plan,
+}
 import ../rules/cases { small_plan_oriented, warehouse_after_three_days }
 
 with test_tabs
@@ -40,6 +42,7 @@ test "a pass rate changes the stage that it was typed in" {
 }
 
 test "opening a stage on Saturday moves the last day, and its only day can't be closed" {
+  set_time_limit(2m)
   tab = open_plan(sure_plan())
   click(tab, "Interview: Saturday")
   expect figures(tab)[3] == "Thu, Mar 4"
@@ -115,4 +118,21 @@ test "a stage shows its logged share, which becomes its pass rate only at a clic
   expect tab.is_visible("Phone screen is holding things up")
   click(tab, "Undo")
   expect tab.value("Phone screen: pass, %") == "55"
+}
+
+// The sign isn't removed, but covered by the end of the stages.
+fn shows_more_below(tab: BrowserTab) -> Bool {
+  tab.bounding_box(css(".more")).y + 1.0 < tab.bounding_box(css("#stages-end")).y
+}
+
+test "on a desktop, a sign says that there are more stages below, until they're in sight" {
+  set_time_limit(2m)
+  tab = open_example()
+  tab.resize(1280, 800)
+  sign = tab.bounding_box(css(".more"))
+  expect tab.texts(css(".more")) == ["More below: 4 stages in all"]
+  expect sign.y + sign.height <= 800.0 and shows_more_below(tab)
+
+  click(tab, css(".more"))
+  expect tab.bounding_box("Orientation: Sunday").y < 750.0 and not shows_more_below(tab)
 }

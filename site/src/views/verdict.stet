@@ -4,7 +4,7 @@ import ../rules/course { max_applicants, max_days }
 import ../rules/logbook { first_unlogged }
 import ../rules/outlook { Needs, Outlook }
 import ../rules/plan { Plan }
-import ../rules/standing { Mistake, counted }
+import ../rules/standing { Mistake }
 import ../state
 import ./days { go_to_entry }
 import ./words
@@ -54,7 +54,7 @@ pub view VerdictBar(outlook: Outlook) {
 }
 
 fn headline(outlook: Outlook) -> Text {
-  noun = if counted(outlook.plan, state.today).is_empty() { "applicant" } else { "more applicant" }
+  noun = if outlook.logged.is_empty() { "applicant" } else { "more applicant" }
   match outlook.answer {
     :within_reach(Needs { intake, by: some(date), .. }) =>
       "You need {intake.total.with_noun(noun, "{noun}s")} by {words.long_date(date)}"
