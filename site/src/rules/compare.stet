@@ -60,8 +60,8 @@ proof fn a_better_course_never_hurts(worse: Forecast, better: Forecast, applied:
 }
 
 pub spec fn only_raises_capacities(before: Plan, after: Plan) -> Bool {
-  after == Plan { ..before, stages: after.stages }
-    and after.stages.size == before.stages.size
+  after.stages.size == before.stages.size
+    and after == Plan { ..before, stages: after.stages }
     and every at, stage in after.stages {
       stage == Stage { ..before.stages[at], capacity: stage.capacity }
         and (stage.capacity else endless) >= (before.stages[at].capacity else endless)
@@ -86,8 +86,8 @@ spec fn groups_in_time(plan: Plan, at: Size, today: Date) -> [Group] {
 }
 
 spec fn differ_only_in_late_groups(plan: Plan, other: Plan, today: Date) -> Bool {
-  other == Plan { ..plan, stages: other.stages }
-    and other.stages.size == plan.stages.size
+  other.stages.size == plan.stages.size
+    and other == Plan { ..plan, stages: other.stages }
     and every at, stage in other.stages {
       stage == Stage { ..plan.stages[at], groups: stage.groups }
         and groups_in_time(other, at, today) == groups_in_time(plan, at, today)

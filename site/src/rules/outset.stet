@@ -9,8 +9,10 @@ pub const max_people =
 
 pub type Crowd = Int where 0 <= it <= max_people
 
+pub fn headcount(groups: [Group]) -> Int { groups.sum(group => group.people) }
+
 // A stage's line, and the people in its wait.
-pub data AtStage { waiting: Crowd, groups: List<Group> }
+pub data AtStage { waiting: Crowd, groups: List<Group> } where headcount(@groups) <= max_people
 
 pub data Outset { date: Date, stages: List<AtStage>, hired: Crowd }
 

@@ -2,7 +2,7 @@
 // itself, whose line is the people who are hired.
 import time { Date }
 import ./log { Entry, applicants_in }
-import ./outset { AtStage, Outset }
+import ./outset { AtStage, Outset, headcount }
 import ./plan { Group, GroupSize, Plan }
 
 // On this date, a stage saw more people than it had.
@@ -14,8 +14,6 @@ pub type Standing = known(Outset) | mistaken(Mistake)
 pub fn counted(plan: Plan, today: Date) -> List<Entry> {
   plan.log.filter(entry => entry.date < today)
 }
-
-pub fn headcount(groups: [Group]) -> Int { groups.sum(group => group.people) }
 
 pub fn passed_in(entries: [Entry], at: Size) -> Int {
   entries.sum(entry => entry.stages[at].passed else 0)

@@ -2,9 +2,9 @@
 import fields
 import time { Date }
 import ./groups { cannot_finish, is_too_late }
-import ./outset { Outset }
+import ./outset { Outset, headcount }
 import ./plan { Plan }
-import ./standing { counted, failed_in, headcount }
+import ./standing { counted, failed_in }
 
 // `too_late` is how many of those in the line and the wait couldn't finish, even with no line.
 pub data StageTally { stage: Size, name: Text, in_line: Int, in_wait: Int, too_late: Int }

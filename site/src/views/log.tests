@@ -1,5 +1,4 @@
 import test_tabs { BrowserTab, css, open_tab }
-import time { Date }
 import ../page_helpers { click, enter, figures, headline, open_log, open_plan_on, settle }
 import ../rules/cases {
   log_day, march, small_plan, small_plan_after_february, small_plan_checked, small_plan_oriented,
