@@ -22,6 +22,9 @@ pub data Entry { date: Date, applicants: Count? = none, stages: List<Results> }
 pub Entry is Json
 pub Entry is fields.Fields
 
+// Past the last stage is the job itself, which sees nobody.
+pub fn Entry.at(self, stage: Size) -> Results { @stages.get(stage) else Results {} }
+
 pub fn Entry.is_blank(self) -> Bool {
   @applicants is none and @stages.all(results => results == Results {})
 }

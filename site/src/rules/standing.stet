@@ -16,15 +16,14 @@ pub fn counted(plan: Plan, today: Date) -> List<Entry> {
 }
 
 pub fn passed_in(entries: [Entry], at: Size) -> Int {
-  entries.sum(entry => entry.stages[at].passed else 0)
+  entries.sum(entry => entry.at(at).passed else 0)
 }
 
 pub fn failed_in(entries: [Entry], at: Size) -> Int {
-  entries.sum(entry => entry.stages[at].failed else 0)
+  entries.sum(entry => entry.at(at).failed else 0)
 }
 
-// The job sees nobody.
-fn seen_on(entry: Entry, at: Size) -> Int { entry.stages.get(at)?.seen() else 0 }
+fn seen_in(entries: [Entry], at: Size) -> Int { entries.sum(entry => entry.at(at).seen()) }
 
 fn typed_line(plan: Plan, at: Size) -> Int { plan.stages.get(at)?.waiting else plan.hired }
 
@@ -40,13 +39,37 @@ fn reached(plan: Plan, entries: [Entry], at: Size) -> Int {
 }
 
 fn had_on(plan: Plan, entries: [Entry], index: Size, at: Size) -> Int {
-  reached(plan, entries[..index + 1], at) - entries[..index].sum(entry => seen_on(entry, at))
+  reached(plan, entries[..index + 1], at) - seen_in(entries[..index], at)
+}
+
+// Whether no stage saw more people than it had, in the first so many entries.
+spec fn is_sound(plan: Plan, entries: [Entry], count: Int) -> Bool {
+  require count <= entries.size
+
+  every index in 0..count {
+    every at in 0..plan.stages.size {
+      entries[index].at(at).seen() <= had_on(plan, entries, index, at)
+    }
+  }
+}
+
+// Whether this is the earliest entry that saw too many, with its two numbers.
+spec fn Mistake.is_first_in(self, plan: Plan, entries: [Entry]) -> Bool {
+  @stage < plan.stages.size and @seen > @had and any index, entry in entries {
+    entry.date == @date
+      and @seen == entry.at(@stage).seen()
+      and @had == had_on(plan, entries, index, @stage)
+      and is_sound(plan, entries, index)
+  }
 }
 
 fn first_mistake(plan: Plan, entries: [Entry]) -> Mistake? {
+  claim (result is none) == is_sound(plan, entries, entries.size)
+  claim if result is some(mistake) { mistake.is_first_in(plan, entries) }
+
   for index, entry in entries {
     for stage in 0..plan.stages.size {
-      (seen, had) = (seen_on(entry, stage), had_on(plan, entries, index, stage))
+      (seen, had) = (entry.at(stage).seen(), had_on(plan, entries, index, stage))
       if seen > had { return Mistake { date: entry.date, stage, seen, had } }
     }
   }
@@ -56,7 +79,10 @@ fn first_mistake(plan: Plan, entries: [Entry]) -> Mistake? {
 
 // Those of one entry's people who are in the wait that begins on its date.
 fn logged_groups(plan: Plan, entry: Entry, at: Size, has_passed: Bool) -> List<Group> {
-  results = entry.stages[at]
+  spec it = entry.at(at)
+  claim headcount(result) == ((if has_passed { it.passed } else { it.to_come }) else 0)
+
+  results = entry.at(at)
   count = if has_passed { results.passed } else { results.to_come }
   people = GroupSize.of(count else 0) else return []
   wait_ends =
@@ -66,10 +92,14 @@ fn logged_groups(plan: Plan, entry: Entry, at: Size, has_passed: Bool) -> List<G
 
 // What's left of some groups, once so many people have been taken from the front.
 fn without_first(groups: [Group], people: Int) -> List<Group> {
-  require 0 <= people <= headcount(groups)
+  proved require 0 <= people <= headcount(groups)
+  claim headcount(result) == headcount(groups) - people
 
   var kept = List<Group>(), to_take = people
-  for group in groups {
+  for index, group in groups {
+    invariant 0 <= to_take <= headcount(groups) - headcount(groups[..index])
+    invariant headcount(kept) - to_take == headcount(groups[..index]) - people
+
     taken = min(to_take, group.people)
     to_take -= taken
     if taken < group.people { kept.push(Group { ..group, people: group.people - taken }) }
@@ -82,19 +112,28 @@ fn without_first(groups: [Group], people: Int) -> List<Group> {
 data Queue { line: Int, passed: List<Group> }
 
 fn queue_for(plan: Plan, entries: [Entry], at: Size) -> Queue {
+  proved require at <= plan.stages.size and is_sound(plan, entries, entries.size)
+  proved require every entry in entries { entry.stages.size == plan.stages.size }
+  claim result.line + headcount(result.passed) == reached(plan, entries, at) - seen_in(entries, at)
+  claim if at == 0 { headcount(result.passed) == 0 }
+
   var line = typed_line(plan, at)
   var passed: List<Group> = if at == 0 { [] } else { typed_groups(plan, at - 1, true) }
-  for entry in entries {
+  for index, entry in entries {
+    invariant line >= 0 and if at == 0 { headcount(passed) == 0 }
+    invariant line + headcount(passed)
+      == reached(plan, entries[..index], at) - seen_in(entries[..index], at)
+
     if at == 0 {
       line += entry.applicants else 0
     } else {
       passed.extend(logged_groups(plan, entry, at - 1, true))
     }
 
-    from_line = min(line, seen_on(entry, at))
+    from_line = min(line, entry.at(at).seen())
     line -= from_line
     passed.sort_by(group => group.wait_ends)
-    passed = without_first(passed, seen_on(entry, at) - from_line)
+    passed = without_first(passed, entry.at(at).seen() - from_line)
   }
 
   Queue { line, passed }
@@ -102,6 +141,8 @@ fn queue_for(plan: Plan, entries: [Entry], at: Size) -> Queue {
 
 // Those whose wait is over have joined the line.
 fn Queue.as_of(self, today: Date) -> Queue {
+  claim result.line + headcount(result.passed) == @line + headcount(@passed)
+
   Queue {
     line: @line + headcount(@passed.filter(group => group.wait_ends <= today)),
     passed: @passed.filter(group => group.wait_ends > today),
@@ -110,15 +151,66 @@ fn Queue.as_of(self, today: Date) -> Queue {
 
 // Nothing moves these on, even when their wait is over, until their result is entered.
 fn awaiting_results(plan: Plan, entries: [Entry], at: Size) -> List<Group> {
-  typed_groups(plan, at, false) + entries.flat_map(entry => logged_groups(plan, entry, at, false))
+  claim headcount(result)
+    == headcount(typed_groups(plan, at, false)) + entries.sum(entry => entry.at(at).to_come else 0)
+
+  var groups = typed_groups(plan, at, false)
+  for index, entry in entries {
+    invariant headcount(groups)
+      == headcount(typed_groups(plan, at, false))
+        + entries[..index].sum(it => it.at(at).to_come else 0)
+
+    groups.extend(logged_groups(plan, entry, at, false))
+  }
+
+  groups
+}
+
+// Everyone who was typed in, or who applied on a logged day that's over.
+pub spec fn everyone_entered(plan: Plan, today: Date) -> Int {
+  plan.hired
+    + plan.stages.sum(stage => stage.waiting + headcount(stage.groups))
+    + plan.log.filter(entry => entry.date < today).sum(entry => entry.applicants else 0)
 }
 
 pub fn follow_log(plan: Plan, today: Date) -> Standing {
+  spec past = counted(plan, today)
+  claim (result is :known(_)) == is_sound(plan, past, past.size)
+  claim if result is :mistaken(mistake) { mistake.is_first_in(plan, past) }
+  claim if result is :known(outset) {
+    outset.date == max(plan.recruit_from, today) and outset.stages.size == plan.stages.size
+  }
+
+  // The log never makes up, loses or doubles a person.
+  claim if result is :known(outset) {
+    outset.stages.sum(stage => stage.waiting + headcount(stage.groups))
+        + outset.hired
+        + range_list(0, plan.stages.size).sum(at => failed_in(past, at))
+      == everyone_entered(plan, today)
+  }
+
   entries = counted(plan, today)
   if first_mistake(plan, entries) is some(mistake) { return :mistaken(mistake) }
 
   var stages = List<AtStage>(), line = queue_for(plan, entries, 0).as_of(today).line
   for at in 0..plan.stages.size {
+    // Whoever has been entered so far is placed, or else is at this stage or has been seen by it.
+    invariant stages.size == at
+    invariant stages.sum(stage => stage.waiting + headcount(stage.groups))
+        + range_list(0, at).sum(earlier => failed_in(entries, earlier))
+        + line
+        + seen_in(entries, at)
+      == plan.stages[..at].sum(stage => stage.waiting + headcount(stage.groups))
+        + typed_line(plan, at)
+        + applicants_in(entries)
+
+    prove seen_in(entries, at)
+      == passed_in(entries, at)
+        + failed_in(entries, at)
+        + entries.sum(entry => entry.at(at).to_come else 0)
+    prove headcount(plan.stages[at].groups)
+      == headcount(typed_groups(plan, at, true)) + headcount(typed_groups(plan, at, false))
+
     next = queue_for(plan, entries, at + 1).as_of(today)
     stages.push(AtStage {
       waiting: line,
@@ -133,6 +225,13 @@ pub fn follow_log(plan: Plan, today: Date) -> Standing {
 
 // Until an entry counts, planning begins from just what was typed.
 pub fn set_out(plan: Plan, today: Date) -> Standing {
+  claim result
+    == if plan.log.all(entry => entry.date >= today) {
+      :known(Outset.as_typed(plan, max(plan.recruit_from, today)))
+    } else {
+      follow_log(plan, today)
+    }
+
   if not counted(plan, today).is_empty() { return follow_log(plan, today) }
   :known(Outset.as_typed(plan, max(plan.recruit_from, today)))
 }
@@ -140,6 +239,8 @@ pub fn set_out(plan: Plan, today: Date) -> Standing {
 // Whether the next stage has yet to see any of a typed group. That isn't known while the log has a
 // mistake, unless the group's result is still to come.
 pub fn is_untaken(plan: Plan, at: Size, group: Group, today: Date) -> Bool {
+  require at < plan.stages.size
+
   if not group.has_passed { return true }
   entries = counted(plan, today)
   if first_mistake(plan, entries) is not none { return false }

@@ -2,9 +2,9 @@
 import fields
 import time { Date }
 import ./groups { cannot_finish, is_too_late }
-import ./outset { Outset, headcount }
+import ./outset { headcount }
 import ./plan { Plan }
-import ./standing { counted, failed_in }
+import ./standing { counted, everyone_entered, failed_in, follow_log }
 
 // `too_late` is how many of those in the line and the wait couldn't finish, even with no line.
 pub data StageTally { stage: Size, name: Text, in_line: Int, in_wait: Int, too_late: Int }
@@ -13,9 +13,14 @@ pub StageTally is fields.Fields
 
 pub data Tally { stages: List<StageTally>, failed: Int, hired: Int }
 
-pub fn Tally.of(plan: Plan, today: Date, outset: Outset) -> Tally {
-  require outset.stages.size == plan.stages.size
+// There's none while the log has a mistake.
+pub fn Tally.of(plan: Plan, today: Date) -> Tally? {
+  claim (result is none) == (follow_log(plan, today) is :mistaken(_))
 
+  // Everyone is in exactly one place: a line, a wait, failed or hired.
+  claim if result is some(tally) { tally.everyone() == everyone_entered(plan, today) }
+
+  :known(outset) = follow_log(plan, today) else return none
   entries = counted(plan, today)
   Tally {
     stages: List.filled_by(plan.stages.size, at => {

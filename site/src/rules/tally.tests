@@ -5,11 +5,9 @@ import ./cases {
 import ./plain { workers_one_by_one }
 import ./plain_log { typed_by_hand }
 import ./samples { Sketch, january, with_log }
-import ./standing { follow_log }
 
 fn tally_on(today: Date, plan: Plan) -> Tally {
-  :known(outset) = follow_log(plan, today) else panic("the log has no mistake")
-  Tally.of(plan, today, outset)
+  Tally.of(plan, today) else panic("the log has no mistake")
 }
 
 // Each stage's line, wait and people who are too late, and then the totals.

@@ -1,21 +1,19 @@
 // Where the log leaves everyone.
 import extra/data_table
-import ../rules/outset { Outset }
 import ../rules/tally { StageTally, Tally }
 import ../state
 
 pub view WhereEveryoneIs() {
   <section class="tally">
     <h3>"Where everyone is now"</h3>
-    match state.standing {
-      :known(outset) => <Counts outset={outset}/>
-      :mistaken(_) => <p class="muted">"They’re counted once the marked entry is put right."</p>
+    match Tally.of(state.plan, state.today) {
+      some(tally) => <Counts tally={tally}/>
+      none => <p class="muted">"They’re counted once the marked entry is put right."</p>
     }
   </section>
 }
 
-view Counts(outset: Outset) {
-  live tally = Tally.of(state.plan, state.today, outset)
+view Counts(tally: Tally) {
   live columns: List<data_table.Column> = [
     data_table.column("name", "Stage", sortable: false, cell_class: "wrap"),
     data_table.column("in_line", "In line", sortable: false),
@@ -23,18 +21,18 @@ view Counts(outset: Outset) {
     data_table.column("too_late", "Of those, couldn’t finish", sortable: false),
   ]
 
-  live table = data_table.table(@tally.stages, row => "{row.stage}", @columns)
+  live table = data_table.table(tally.stages, row => "{row.stage}", @columns)
 
   <data_table.Table table={@table} label="People at each stage" cards={false} class="by-stage">
     view cell(row, field) { {cell_text(row, field)} }
   </data_table.Table>
   <dl>
-    <div><dt>"Everyone entered"</dt><dd>{@tally.everyone().with_commas()}</dd></div>
-    <div><dt>"Failed"</dt><dd>{@tally.failed.with_commas()}</dd></div>
-    <div><dt>"Hired"</dt><dd>{@tally.hired.with_commas()}</dd></div>
+    <div><dt>"Everyone entered"</dt><dd>{tally.everyone().with_commas()}</dd></div>
+    <div><dt>"Failed"</dt><dd>{tally.failed.with_commas()}</dd></div>
+    <div><dt>"Hired"</dt><dd>{tally.hired.with_commas()}</dd></div>
     <div>
       <dt>"Couldn’t finish, even with no line"</dt>
-      <dd class.too-late={@tally.too_late() > 0}>{@tally.too_late().with_commas()}</dd>
+      <dd class.too-late={tally.too_late() > 0}>{tally.too_late().with_commas()}</dd>
     </div>
   </dl>
 }
