@@ -1,14 +1,15 @@
-// What follows for a plan that differs from another in its limits, or in groups that are too late.
-// None of this runs.
+// What follows for a plan that differs from another in its limits, or in its people. None of this
+// runs.
 import time { Date }
 import ./course { Course, due_by, endless }
 import ./deck { Deck, rehearsals }
 import ./forecast { Forecast }
-import ./groups { is_too_late }
+import ./groups { cannot_finish, is_too_late }
 import ./intake { Intake, flood }
 import ./model { feeding_the_first_stage_is_enough, is_schedule }
 import ./outset { Outset }
 import ./plan { Group, Plan, Stage }
+import ./standing { set_out }
 
 // Whether two courses have the same waits, and are open on the same days.
 spec fn have_the_same_days(course: Course, other: Course) -> Bool {
@@ -79,33 +80,68 @@ pub proof fn higher_limits_never_hurt(before: Plan, after: Plan, outset: Outset,
   a_better_course_never_hurts(lower, higher, flood.applied(lower.course))
 }
 
-spec fn groups_in_time(plan: Plan, at: Size, today: Date) -> [Group] {
-  require at < plan.stages.size
-
-  plan.stages[at].groups.filter(group => not is_too_late(plan, at, group, today))
-}
-
-spec fn differ_only_in_late_groups(plan: Plan, other: Plan, today: Date) -> Bool {
+// Whether two plans are the same but for their people, whether typed or logged.
+spec fn differ_only_in_people(plan: Plan, other: Plan) -> Bool {
   other.stages.size == plan.stages.size
-    and other == Plan { ..plan, stages: other.stages }
+    and other == Plan { ..plan, stages: other.stages, hired: other.hired, log: other.log }
     and every at, stage in other.stages {
-      stage == Stage { ..plan.stages[at], groups: stage.groups }
-        and groups_in_time(other, at, today) == groups_in_time(plan, at, today)
+      stage == Stage { ..plan.stages[at], waiting: stage.waiting, groups: stage.groups }
     }
 }
 
-// However many groups are marked as too late, the same people apply, the same number of workers
-// start in each rehearsal, and the answer is the same.
-pub proof fn late_groups_never_count(plan: Plan, other: Plan, today: Date, decks: [Deck]) {
+// However the same people are typed into a plan with no log, it gets the same forecast.
+pub proof fn typing_by_hand_is_the_same(plan: Plan, typed: Plan, outset: Outset, today: Date) {
+  require set_out(plan, today) == :known(outset) and outset.fits(plan)
+  require differ_only_in_people(plan, typed)
+    and typed.log.is_empty()
+    and typed.hired == outset.hired
+  require every at, stage in typed.stages {
+    stage.waiting == outset.stages[at].waiting and every day_number: Int {
+      due_by(stage.groups, true, day_number) == due_by(outset.stages[at].groups, true, day_number)
+        and due_by(stage.groups, false, day_number)
+          == due_by(outset.stages[at].groups, false, day_number)
+    }
+  }
+
+  spec by_hand = Outset.as_typed(typed, outset.date)
+  claim set_out(typed, today) == :known(by_hand)
+  claim Course.of(typed, by_hand) == Course.of(plan, outset)
+}
+
+spec fn groups_in_time(plan: Plan, at: Size, groups: [Group], today: Date) -> [Group] {
+  require at < plan.stages.size
+
+  groups.filter(group => not is_too_late(plan, at, group, today))
+}
+
+spec fn differ_only_in_late_people(plan: Plan, outset: Outset, other: Outset, today: Date) -> Bool {
+  require outset.fits(plan) and other.fits(plan)
+
+  other.hired == outset.hired and every at, stage in other.stages {
+    (cannot_finish(plan, at, today, today) or stage.waiting == outset.stages[at].waiting)
+      and groups_in_time(plan, at, stage.groups, today)
+        == groups_in_time(plan, at, outset.stages[at].groups, today)
+  }
+}
+
+// However many people in lines and groups are called too late, whether typed or logged, the same
+// people apply, the same number of workers start in each rehearsal, and the answer is the same.
+pub proof fn late_people_never_count(
+  plan: Plan,
+  outset: Outset,
+  other_plan: Plan,
+  other: Outset,
+  today: Date,
+  decks: [Deck],
+) {
   spec first_date = if today > plan.recruit_from { today } else { plan.recruit_from }
 
-  require first_date <= plan.start_date and decks.size == plan.stages.size + 1
-  require differ_only_in_late_groups(plan, other, today)
+  require outset.date == first_date and other.date == first_date
+  require outset.fits(plan) and other.fits(plan) and decks.size == plan.stages.size + 1
+  require differ_only_in_people(plan, other_plan)
+  require differ_only_in_late_people(plan, outset, other, today)
 
-  spec (ours, theirs) = (
-    Forecast.of(plan, Outset.as_typed(plan, first_date), decks),
-    Forecast.of(other, Outset.as_typed(other, first_date), decks),
-  )
+  spec (ours, theirs) = (Forecast.of(plan, outset, decks), Forecast.of(other_plan, other, decks))
   claim every intake: Intake {
     intake.applied(ours.course) == intake.applied(theirs.course)
       and ours.turnouts(intake) == theirs.turnouts(intake)
@@ -113,7 +149,8 @@ pub proof fn late_groups_never_count(plan: Plan, other: Plan, today: Date, decks
 
   claim ours.ceiling() == theirs.ceiling() and ours.solve() == theirs.solve()
 
-  prove have_the_same_days(ours.course, theirs.course)
+  typed = Course.of(plan, Outset.as_typed(plan, first_date))
+  prove have_the_same_days(ours.course, theirs.course) and have_the_same_days(ours.course, typed)
   prove every at in 0..plan.stages.size {
     every day in 0..=ours.course.start_day {
       (lane, their_lane) = (ours.course.lanes[at], theirs.course.lanes[at])
@@ -126,9 +163,20 @@ pub proof fn late_groups_never_count(plan: Plan, other: Plan, today: Date, decks
   } by {
     the_same_people_finish(ours.course, theirs.course, at + 1, day)
     if ours.course.can_finish(at + 1, day) {
-      only_groups_in_time_are_due(plan, at, today, day)
-      only_groups_in_time_are_due(other, at, today, day)
+      the_same_people_finish(ours.course, typed, at + 1, day)
+      only_groups_in_time_are_due(plan, at, outset.stages[at].groups, today, day)
+      only_groups_in_time_are_due(plan, at, other.stages[at].groups, today, day)
     }
+  }
+
+  prove every at in 0..plan.stages.size {
+    ours.course.can_finish(at, 0) == theirs.course.can_finish(at, 0)
+      and if ours.course.can_finish(at, 0) {
+        ours.course.lanes[at].waiting == theirs.course.lanes[at].waiting
+      }
+  } by {
+    the_same_people_finish(ours.course, theirs.course, at, 0)
+    the_same_people_finish(ours.course, typed, at, 0)
   }
 
   prove every applied: List<Int> {
@@ -148,7 +196,7 @@ pub proof fn late_groups_never_count(plan: Plan, other: Plan, today: Date, decks
   }
 }
 
-proof fn only_groups_in_time_are_due(plan: Plan, at: Size, today: Date, day: Int) {
+proof fn only_groups_in_time_are_due(plan: Plan, at: Size, groups: [Group], today: Date, day: Int) {
   spec first_date = if today > plan.recruit_from { today } else { plan.recruit_from }
 
   require first_date <= plan.start_date and at < plan.stages.size
@@ -156,8 +204,8 @@ proof fn only_groups_in_time_are_due(plan: Plan, at: Size, today: Date, day: Int
 
   spec day_number = first_date.day_number() + day
   claim every has_passed: Bool {
-    due_by(plan.stages[at].groups, has_passed, day_number)
-      == due_by(groups_in_time(plan, at, today), has_passed, day_number)
+    due_by(groups, has_passed, day_number)
+      == due_by(groups_in_time(plan, at, groups, today), has_passed, day_number)
   }
 
   prove day <= Course.of(plan, Outset.as_typed(plan, first_date)).deadline(at + 1)

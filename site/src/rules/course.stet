@@ -173,21 +173,23 @@ pub spec fn Course.on_their_way(self, stages: Int) -> Int {
   @on_their_way(stages - 1) + lane.waiting + lane.released_by(@deadline(stages))
 }
 
-// Whether this is `other` with at least its slots, and with at least its groups on each day from
-// which they can finish.
+// Whether this is `other` with at least its slots, and with at least those of its lines and groups
+// that can finish.
 pub spec fn Course.is_as_good_as(self, other: Course) -> Bool {
   @lanes.size == other.lanes.size
     and @start_day == other.start_day
     and @hired == other.hired
     and every stage, lane in @lanes {
       theirs = other.lanes[stage]
-      lane.wait == theirs.wait and lane.waiting == theirs.waiting and every day in 0..=@start_day {
-        lane.slots[day] >= theirs.slots[day]
-          and if other.can_finish(stage + 1, day) {
-            lane.undecided[day] >= theirs.undecided[day]
-              and lane.cleared[day] >= theirs.cleared[day]
-          }
-      }
+      lane.wait == theirs.wait
+        and (if other.can_finish(stage, 0) { lane.waiting >= theirs.waiting })
+        and every day in 0..=@start_day {
+          lane.slots[day] >= theirs.slots[day]
+            and if other.can_finish(stage + 1, day) {
+              lane.undecided[day] >= theirs.undecided[day]
+                and lane.cleared[day] >= theirs.cleared[day]
+            }
+        }
     }
 }
 

@@ -155,8 +155,10 @@ proof fn seen_keep_up(run: Run, other: Run, stage: Int, day: Int) {
   if day > 0 { seen_keep_up(run, other, stage, day - 1) }
   if run.course.lanes[stage].slots[day] == 0 {
     capacity_is_respected(other, stage, day)
-  } else if stage > 0 {
-    arrivals_keep_up(run, other, stage, day)
+  } else {
+    // Someone can finish from this day, so the line that was there from the first day counts.
+    prove day <= run.course.deadline(stage)
+    if stage > 0 { arrivals_keep_up(run, other, stage, day) }
   }
 }
 
