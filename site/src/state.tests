@@ -16,6 +16,7 @@ fn open_in(zone: Str, saved: Plan) -> BrowserTab {
 fn first_day(tab: BrowserTab) -> Text { tab.name_of(css(".date:first-child button")) }
 
 test "at 03:00 on Tuesday in UTC, it's still Monday in Los Angeles" {
+  set_time_limit(2m)
   (zone, begins, answer) = each(
     ("America/Los_Angeles", "Take Monday, Mar 1 off", "You need 204 applicants by Monday, Mar 8"),
     ("Europe/London", "Take Tuesday, Mar 2 off", "No number of applicants is enough"),

@@ -16,16 +16,12 @@ pub view LogTab() {
     page_size: max(@rows.size, 1),
   })
 
-  <div class="log" tabindex="-1">
+  <div class="log" id="log" tabindex="-1">
     <header>
       <p class="muted">
         "For each stage, enter what became of those it saw that day. A dropout has failed. When a result comes, correct its row."
       </p>
-      <button
-        class="small"
-        disabled={state.plan.log.is_empty()}
-        on.click={state.change(plan => plan.log = [])}
-      >
+      <button class="small" disabled={state.plan.log.is_empty()} on.click={clear()}>
         <Icon name={icons.eraser}/>"Clear the log"
       </button>
     </header>
@@ -45,6 +41,12 @@ pub view LogTab() {
     }
     <WhereEveryoneIs/>
   </div>
+}
+
+// The button is then disabled, so it can't keep the focus.
+fn clear() {
+  state.change(plan => plan.log = [])
+  Window.focus("log")
 }
 
 // A stage's column is known by its position.

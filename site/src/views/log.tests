@@ -86,6 +86,7 @@ test "an entry can be undone, and so can clearing the log" {
   click(tab, "Undo")
   click(tab, "Clear the log")
   expect logged(tab, "Mon, Mar 1") == ". . . . . . ." and tab.is_disabled("Clear the log")
+  expect tab.is_focused(css(".log"))
   click(tab, "Undo")
   expect logged(tab, "Mon, Mar 1") == "6 6 . . 2 1 ."
 }
@@ -168,4 +169,12 @@ test "the way to a day far down the log brings its field into sight" {
   click(tab, "Log that day")
   field = tab.bounding_box("Mon, Mar 1: applicants")
   expect tab.is_focused("Mon, Mar 1: applicants") and 0.0 <= field.y <= 700.0 - field.height
+}
+
+test "random clicks and typing never break the log" {
+  set_time_limit(5m)
+  tab = open_log(small_plan_oriented())
+  tab.run_random_steps(40)
+  settle()
+  expect not headline(tab).is_empty()
 }
