@@ -240,9 +240,10 @@ pub fn set_out(plan: Plan, today: Date) -> Standing {
 // mistake, unless the group's result is still to come.
 pub fn is_untaken(plan: Plan, at: Size, group: Group, today: Date) -> Bool {
   require at < plan.stages.size
+  claim if plan.log.is_empty() { result }
 
-  if not group.has_passed { return true }
   entries = counted(plan, today)
+  if entries.is_empty() or not group.has_passed { return true }
   if first_mistake(plan, entries) is not none { return false }
   left = queue_for(plan, entries, at + 1).passed
   headcount(left.filter(other => other.wait_ends == group.wait_ends)) >= group.people
