@@ -20,7 +20,8 @@ to apply. If the order is out of reach, it names the stage in the way and offers
 - Drag the slider to see the chance at a pace of your own.
 - Point at a day's applicants to follow them, and click a date to take it off.
 - Partway through, fill in the Log tab with each day's applicants and results. It works out where
-  everyone is, and plans from today. Or keep no log, and enter who's in line and who's already hired.
+  everyone is, and plans from today. Or keep no log, and enter who's in line and who's already
+  hired.
 - For people who are still in a stage's wait, add a group to that stage, with the date that the wait
   ends. One that couldn't finish by the start date, even with no line, is marked as too late. A new
   group is one person who was seen today, and whose result is still to come.
@@ -52,6 +53,18 @@ to apply. If the order is out of reach, it names the stage in the way and offers
   named beside the answer, unless the log is empty and you've typed people in by hand.
 - The spreadsheet lists the logged days first. The log is saved, shared and undone with the plan.
 
+The ticket leaves these open, so they're this page's choices.
+
+- "By that day" includes the day itself, so someone can pass several stages on one date.
+- Someone whose result is to come stays in that stage's wait, even past its end, until the row is
+  corrected. The plan counts on them at the pass rate, and the stage's share leaves them out.
+- The Table tab lists the logged days too, and "So far" runs on from them into the planned days.
+- An entry for today or later, as from a link sent across time zones, fixes the stages and has a
+  row. It's in no count, share or spreadsheet until its day is over.
+- A typed group that has passed is only marked as too late while the log leaves that many people in
+  the wait with its date. The Log tab counts whoever is left.
+- The 20,000 applicants that the page plans for are on top of those in the log.
+
 ## How it counts
 
 The brief leaves these open, so they're this page's choices.
@@ -71,7 +84,7 @@ The brief leaves these open, so they're this page's choices.
   takes none of that stage's places. The stage's pass rate applies unless they've passed. Those who
   go on join the next line on the date that the wait ends, and can be seen that day. After the last
   stage they're hired, if that's by the start date, and no-shows still apply. A date before planning
-  begins means its first day. "In line" and "Already hired" mean ready now.
+  begins means its first day. With no log, "In line" and "Already hired" mean ready now.
 - **The last day to apply** is for someone who finds no line, so it's marked even when earlier
   applicants would have taken every place, or a group takes the last ones. There's none if nobody
   can finish in time, or if the people in line and in groups take every place that an applicant
@@ -92,22 +105,27 @@ The brief leaves these open, so they're this page's choices.
   rehearsals, as it can for a small order, the stages lean toward rounding down or up. A group is
   drawn in its stage's row on the day that its wait ends, and is in that row's totals if it's in
   time.
-- **Limits** are 500 workers, 8 stages, 10 groups at a stage, 120 days and 20,000 applicants. The
-  example takes about a third of a second to work out, and the largest plans take a few seconds.
+- **Limits** are 500 workers, 8 stages, 10 typed groups at a stage, 120 days and 20,000 applicants.
+  The example takes about a third of a second to work out, and the largest plans take a few seconds.
 
 ## The rules, and how they're checked
 
 ### Proved
 
 These hold for every plan and every run of luck. The claims are in site/src/rules, and reach as far
-as the functions that the page gets its numbers and marks from: `look_ahead`, `Preview.of` and
-`is_too_late`.
+as the functions that the page gets its numbers and marks from: `look_ahead`, `Preview.of`,
+`Tally.of`, `follow_log`, `is_too_late` and `is_untaken`.
 
 | Rule | Where |
 |-|-|
 | Applicants who can't finish by the start date never change how many workers start. There are never more workers than those who applied in time, were in line, were in a group that could finish or were already hired. | model.stet, funnel.stet |
 | A group goes on from its own date and no sooner, and takes none of its stage's places. Only those whose result is to come draw for it. | course.stet, model.stet, funnel.stet |
-| A group is called too late just when it couldn't finish with no line. Such groups never change the applicants on any day, the workers in any rehearsal or the answer. | groups.stet, compare.stet |
+| A line or a group is too late just when its people couldn't finish with nobody ahead of them. Such people, whether typed or logged, never change the applicants on any day, the workers in any rehearsal or the answer. With an empty log, every such group is marked. | groups.stet, compare.stet, standing.stet |
+| The people in the lines and waits, the failed and the hired add up to everyone who was typed in or who applied on a logged day that's over. Which place each is in is only tested. | standing.stet, tally.stet |
+| A log has a mistake just when some stage saw more people than it had. The one that's named is in the earliest such entry, with its two numbers, and there's then no answer. | standing.stet, outlook.stet |
+| The answer sets out from where the log leaves people, or from just what was typed if no entry counts. Typing the same lines, groups and hires into a plan with no log gives the same course to rehearse. | outlook.stet, standing.stet, compare.stet |
+| An entry is refused just when the log would pass 120 dates or 20,000 applicants. Otherwise it replaces its own date's, and no other. | log.stet |
+| A stage's share is rounded to the nearest percent, with halves up. | logbook.stet |
 | Planning begins today or on the first day of recruiting, whichever is later. Each chance is worked out from the plan's own order, calendar, pass rates and no-shows, and is rounded down. | outlook.stet, preview.stet, forecast.stet |
 | The answer fills the order in at least the chosen share of rehearsals. No slower pace does, and nor do fewer applicants at the same pace. The chance that's shown is that answer's, and its date is the day that its last applicant comes. | outlook.stet, forecast.stet |
 | The applicants a day that the page suggests are never more than the first stage can see. A pace that you try yourself can be, and then they wait in line. | outlook.stet, intake.stet |
@@ -119,7 +137,7 @@ as the functions that the page gets its numbers and marks from: `look_ahead`, `P
 | Its reason is "over 20,000 applicants" just when endless applicants would reach the confidence, and what's named then passes the fewest. That's never the reason if a stage's places, with the people already past it, are fewer than the order. | holdup.stet, places.stet |
 | A stage that's called full has a limit, and never sees more people in time than the number that's given. A stage is called too slow only when nobody who applies can finish. | holdup.stet, places.stet |
 | If any stage's limit keeps the order out of reach by itself, so does the limit of the stage that's called full. | outlook.stet, holdup.stet |
-| A fix changes one kind of thing and nothing else: it raises or lifts limits, puts off the start, or cuts the order. | outlook.stet, remedies.stet |
+| A fix changes one kind of thing and nothing else: it raises or lifts limits, puts off the start, or cuts the order. So it keeps the log. | outlook.stet, remedies.stet |
 | A later start is never at a weekend, or on a date that's taken off. | outlook.stet, remedies.stet |
 | No other way of raising the limits would work with a smaller largest raise than the capacity fix's. | outlook.stet, remedies.stet, compare.stet |
 | If the order would be within reach with no limits, a fix to the capacities is offered. | outlook.stet, remedies.stet |
@@ -130,11 +148,12 @@ The proofs stop at these points.
 - They're about the rehearsals. Each deck of luck is proved to hold exactly its pass rate, but not
   to be well shuffled or evenly dealt. Only the calendar's decks, which have no luck in them, are
   proved to pass their rate of the people who draw.
-- "No end of applicants" is a crowd of 208,792, which stays whole until it meets a stage that has a
-  limit. That's more than such a stage can see in 120 days, with every line and group added.
+- "No end of applicants" is a crowd of 228,792, which stays whole until it meets a stage that has a
+  limit. That's more than such a stage can see in 120 days, with every line, group and logged
+  applicant added.
 - The claims and the code share `Plan.is_open`, which says whether a stage is open on a date,
-  `Lane.released_by`, which adds up a stage's groups, and the helpers in plan.stet that lift a
-  plan's limits.
+  `Lane.released_by`, which adds up a stage's groups, `had_on`, which adds up the people that a
+  stage had on a logged day, and the helpers in plan.stet that lift a plan's limits.
 - No claim covers a view, or how state.stet passes the plan and today's date to the rules.
 
 ### Checked on every call
@@ -155,25 +174,34 @@ That the check is never skipped is proved.
   went one step less far, and that its button says all that it changes.
 - **That there's no last day** whenever no applicant would add a worker, on plans with no luck in
   them.
+- **Which line or wait the log leaves each person in,** and how many a stage had on each day.
+  Generated logs are compared with a model that moves one person at a time. That model also types
+  its people into a plan by hand, which has to get the same answer, fixes and calendar.
+- **The log's rows,** the day that isn't logged, the results that a share is of, the count of those
+  who couldn't finish, and that a group loses its mark once the next stage has seen it.
 - **Which dates are closed,** and that the calendar's run ends with a turnout that most rehearsals
   come near.
 - **All that's drawn or written:** the headline's words, the calendar, the ribbons, the charts, the
-  table and the spreadsheet. So are a group's fields and mark, saving, links, Undo, asking before a
-  plan is replaced, and that today is the recruiter's own date.
+  table, the log and the spreadsheet. So are a group's fields and mark, saving, links, Undo, asking
+  before a plan is replaced, and that today is the recruiter's own date.
 
 ## The code
 
-site/src/rules has no vars or views. `plan` is what's entered, `course` lays it on the calendar,
-`deck` is the luck, and `funnel` moves people through. `forecast` solves, `last_day` and `holdup`
-say when and why applicants stop helping, and `outlook` gathers the answer, which state.stet works
-out in a worker. site/src/views draws it. `groups` says which groups are too late. `model`,
-`places`, `compare` and proofs/ are only for the proofs, and plain.tests has the slow models that
-tests compare with.
+site/src/rules has no vars or views. `plan` and its `log` are what's entered. `standing` follows the
+log to an `outset`, which has the people that planning begins with. `tally` counts them, and
+`logbook` has the log's rows and shares. `course` lays a plan and its outset on the calendar, `deck`
+is the luck, and `funnel` moves people through. `forecast` solves, `last_day` and `holdup` say when
+and why applicants stop helping, and `outlook` gathers the answer, which state.stet works out in a
+worker. site/src/views draws it. `groups` says who is too late. `model`, `places`, `compare` and
+proofs/ are only for the proofs, and plain.tests and plain_log.tests have the slow models that tests
+compare with.
 
 The page uses Stet's look, icons, data_table, sortable, undo, tabs, menus, dialog, toasts, tooltips
 and shortcuts. It leaves out these:
 
 - data_table for the calendar, which is a drawing with ribbons between its cells. The Table tab has
   the same numbers.
+- data_table's grid for the log, since it only edits a row's own fields, and a day has three numbers
+  for each of however many stages. The log is a data_table with a field in each cell.
 - zoomable, since a long calendar should scroll with its stages' names still in view.
 - panes, since the fields have a natural width, and go below the answer on a phone.
