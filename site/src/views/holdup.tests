@@ -1,5 +1,9 @@
-import test_tabs { css }
-import ../page_helpers { click, enter, figures, headline, open_example, open_plan, sure_plan }
+import test_tabs { BrowserTab, css }
+import ../page_helpers {
+  click, enter, figures, headline, march, open_example, open_plan, open_plan_on, sure_plan,
+}
+import ../rules/cases { small_plan_checked }
+import ../rules/examples { warehouse }
 import ../rules/plan { Plan }
 
 with test_tabs
@@ -87,6 +91,41 @@ test "when nobody can finish in time, the slowest stage is named" {
   expect tab.is_visible("Call is holding things up")
   expect tab.has_text(css(".holdup"), "They’d spend 9 days at this stage")
   expect tab.texts(css(".remedies button")) == ["Start on Mon, Mar 15"]
+}
+
+fn expect_full(tab: BrowserTab, stage: Str, places: Int, chance: Str) {
+  expect tab.texts(css(".holdup h2")) == ["{stage} is holding things up"]
+  expect tab.texts(css(".holdup p")) == [
+    "It can see only {places} people in time for the start date. More applicants would just stand in line, so the chance stops at {chance}.",
+  ]
+
+  expect tab.texts(css(".pace-result strong"))
+    == ["More can’t raise it: {stage} is holding things up."]
+  expect tab.texts(css(".ceiling")) == ["{stage} stops it at {chance}"]
+}
+
+test "after the last day to apply, the stage with the line is named, and not an empty one" {
+  set_time_limit(2m)
+  var plan = warehouse(march(1))
+  plan.stages[3].waiting = 70
+  tab = open_plan_on(18, plan)
+  expect_full(tab, "Orientation", 30, "<1%")
+  expect tab.texts(css(".remedies button"))
+    == ["Raise Orientation to 58 a day", "Start on Wed, Mar 24", "Promise 20 workers"]
+}
+
+test "so it is when a slower stage comes after it" {
+  set_time_limit(2m)
+  var plan = Plan { ..warehouse(march(1)), hired: 28 }
+  plan.stages[1].waiting = 100
+  expect_full(open_plan_on(9, plan), "Interview", 40, "64%")
+}
+
+test "so it is when the people come from the log" {
+  set_time_limit(2m)
+  tab = open_plan_on(4, Plan { ..small_plan_checked(), workers: 11 })
+  expect_full(tab, "Orientation", 8, "<1%")
+  expect tab.texts(css(".remedies button"))[0] == "Raise Orientation to 6 a day"
 }
 
 // The Call passes 200 of 20,000 applicants.
