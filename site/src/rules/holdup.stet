@@ -1,4 +1,5 @@
 // Finds the stage to name when more applicants can't help.
+import ./compare { only_raises_capacities }
 import ./deck { Deck }
 import ./forecast { Forecast, percent }
 import ./places { people_past, the_ceiling_is_set_by_time_and_places }
@@ -62,6 +63,13 @@ pub spec fn is_worth_raising(plan: Plan, outset: Outset, decks: [Deck], stage: S
   }
 }
 
+// Whether some raise to the limits would save an order that no number of applicants can.
+pub spec fn needs_higher_limits(plan: Plan, outset: Outset, decks: [Deck]) -> Bool {
+  Forecast.of(plan, outset, decks).ceiling() < plan.confidence and any raised: Plan {
+    only_raises_capacities(plan, raised) and Forecast.of(raised, outset, decks).is_reachable()
+  }
+}
+
 // There's none if the order is within reach, and enough applicants would make it all but certain.
 pub fn find_holdup(plan: Plan, outset: Outset, decks: [Deck]) -> Holdup? {
   require outset.fits(plan) and decks.size == plan.stages.size + 1
@@ -69,6 +77,9 @@ pub fn find_holdup(plan: Plan, outset: Outset, decks: [Deck]) -> Holdup? {
   claim (result is none) == (odds.is_reachable() and odds.ceiling() == 100)
   claim if result is some(holdup) { holdup.is_true_of(plan, odds) }
   claim if result is some(:full(stage, _)) { is_worth_raising(plan, outset, decks, stage) }
+
+  // Nobody is sent to a stage that's only slow when it's the limits that are in the way.
+  claim if needs_higher_limits(plan, outset, decks) { result is some(:full(_, _)) }
 
   // Nobody is sent looking for more applicants when a stage has too few places for the order.
   claim if result is some(holdup) and holdup.asks_for_more_applicants() {

@@ -161,6 +161,29 @@ test "with no luck involved, the holdup is the one found by following each perso
   }
 }
 
+// No applicant can finish, so only the people in later lines and in groups can fill the order.
+fn past_the_last_day(sketch: Sketch) -> Plan {
+  var plan = sketch.sure_plan()
+  plan.stages[0].wait = 30
+  plan
+}
+
+test "if higher limits would save an order after the last day, a stage with a line is named" (
+  sketch: Sketch,
+) {
+  set_time_limit(2m)
+  late = past_the_last_day(sketch)
+  for workers in most_workers(late) + 1..=most_workers(late.without_limits()) by 5 {
+    plan = Plan { ..late, workers }
+    some(:full(stage, places)) =
+      find_holdup(plan, on_monday(plan), even_decks(plan)) else panic("no stage is called full")
+    expect plan.stages[stage].capacity is some(capacity) and places >= capacity
+    expect places == most_through(plan, stage)
+    walls = limited_stages(plan).filter(at => most_workers(plan.with_only_limit(at)) < workers)
+    expect walls.is_empty() or walls.has(stage)
+  }
+}
+
 // Luck moves a turnout by at most about its square root.
 fn luck(workers: F64) -> F64 { workers.sqrt() + 1.0 }
 

@@ -7,7 +7,7 @@ import ./forecast {
   the_least_pace_is_within_capacity, the_least_total_all_apply,
 }
 import ./funnel { on_day }
-import ./holdup { Holdup, find_holdup, is_worth_raising }
+import ./holdup { Holdup, find_holdup, is_worth_raising, needs_higher_limits }
 import ./intake { Applicants, Intake, flood, nobody, steady }
 import ./last_day { has_no_place_left, last_day_to_apply }
 import ./log { Entry }
@@ -94,6 +94,7 @@ fn Outlook.of(plan: Plan, logged: [Entry], outset: Outset) -> Outlook {
   claim (result.answer is :out_of_reach(_)) == (result.best_chance < plan.confidence)
   claim (result.holdup is none) == (result.answer is :within_reach(_) and result.ceiling == 100)
   claim if result.holdup is some(holdup) { holdup.is_true_of(plan, odds) }
+  claim if needs_higher_limits(plan, outset, odds.decks) { result.holdup is some(:full(_, _)) }
   claim if result.holdup is some(:full(stage, _)) {
     is_worth_raising(plan, outset, odds.decks, stage)
   }
