@@ -92,9 +92,11 @@ The brief leaves these open, so they're this page's choices.
 - **An order that's out of reach** is also rehearsed with no end of applicants. If that reaches the
   confidence, the page says that it would take over 20,000, and names the strictest stage, or the
   first day if no-shows lose more. If not, no number is enough. It then names the stage whose limit
-  costs the most workers, or the slowest stage if nobody can finish in time. A limit's cost is what
-  lifting it would gain, plus what it would lose as the only limit. One that keeps the order out of
-  reach by itself always comes first.
+  costs the most workers. A limit's cost is what lifting it would gain, plus what it would lose as
+  the only limit. One that keeps the order out of reach by itself always comes first, and a stage
+  with less than a day's worth of people to see never wins a tie.
+- **When no new applicant can finish,** the full stage is named in the same way, if the order is out
+  of reach and lifting every limit would bring it within reach. Otherwise the slowest stage is.
 - **A capacity fix** has the smallest largest raise that works, as a share of that stage's present
   limit, and no one number in it can be lowered. A limit that would pass 999 is lifted, which counts
   as a raise to 1,000.
@@ -136,7 +138,7 @@ as the functions that the page gets its numbers and marks from: `look_ahead`, `P
 | An order is called out of reach just when no pace would do, with up to 20,000 applicants. Something is then always named as the holdup. | outlook.stet |
 | Its reason is "over 20,000 applicants" just when endless applicants would reach the confidence, and what's named then passes the fewest. That's never the reason if a stage's places, with the people already past it, are fewer than the order. | holdup.stet, places.stet |
 | A stage that's called full has a limit, and never sees more people in time than the number that's given. A stage is called too slow only when nobody who applies can finish. | holdup.stet, places.stet |
-| If any stage's limit keeps the order out of reach by itself, so does the limit of the stage that's called full. | outlook.stet, holdup.stet |
+| When raising limits would save an order that no number of applicants can, a stage is called full, even after the last day to apply. If any stage's limit keeps the order out of reach by itself, so does the limit of the stage that's called full. | outlook.stet, holdup.stet |
 | A fix changes one kind of thing and nothing else: it raises or lifts limits, puts off the start, or cuts the order. So it keeps the log. | outlook.stet, remedies.stet |
 | A later start is never at a weekend, or on a date that's taken off. | outlook.stet, remedies.stet |
 | No other way of raising the limits would work with a smaller largest raise than the capacity fix's. | outlook.stet, remedies.stet, compare.stet |

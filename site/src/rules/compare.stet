@@ -80,6 +80,25 @@ pub proof fn higher_limits_never_hurt(before: Plan, after: Plan, outset: Outset,
   a_better_course_never_hurts(lower, higher, flood.applied(lower.course))
 }
 
+pub proof fn no_raise_beats_lifting_every_limit(plan: Plan, outset: Outset, decks: [Deck]) {
+  require outset.fits(plan) and decks.size == plan.stages.size + 1
+  claim every raised: Plan {
+    if only_raises_capacities(plan, raised) and Forecast.of(raised, outset, decks).is_reachable() {
+      Forecast.of(plan.without_limits(), outset, decks).is_reachable()
+    }
+  }
+
+  prove every raised: Plan {
+    if only_raises_capacities(plan, raised) and Forecast.of(raised, outset, decks).is_reachable() {
+      Forecast.of(plan.without_limits(), outset, decks).is_reachable()
+    }
+  } by {
+    if only_raises_capacities(plan, raised) {
+      higher_limits_never_hurt(raised, plan.without_limits(), outset, decks)
+    }
+  }
+}
+
 // Whether two plans are the same but for their people, whether typed or logged.
 spec fn differ_only_in_people(plan: Plan, other: Plan) -> Bool {
   other.stages.size == plan.stages.size

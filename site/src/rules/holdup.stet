@@ -1,7 +1,8 @@
 // Finds the stage to name when more applicants can't help.
-import ./compare { only_raises_capacities }
+import ./compare { no_raise_beats_lifting_every_limit, only_raises_capacities }
 import ./deck { Deck }
-import ./forecast { Forecast, percent }
+import ./forecast { Forecast, no_applicants_beat_the_ceiling, percent }
+import ./intake { flood }
 import ./places { people_past, the_ceiling_is_set_by_time_and_places }
 import ./outset { Outset }
 import ./plan { Plan }
@@ -21,18 +22,21 @@ pub type Holdup =
 pub fn Holdup.asks_for_more_applicants(self) -> Bool { self is :too_strict(_) | :too_few_show_up }
 
 // What the page says when it gives each reason.
-pub spec fn Holdup.is_true_of(self, plan: Plan, forecast: Forecast) -> Bool {
-  require forecast.course.lanes.size == plan.stages.size
+pub spec fn Holdup.is_true_of(self, plan: Plan, outset: Outset, forecast: Forecast) -> Bool {
+  require outset.fits(plan) and forecast.course.lanes.size == plan.stages.size
 
   can_finish = forecast.course.can_finish(0, 0)
   more_would_do = not forecast.is_reachable() and forecast.ceiling() >= plan.confidence
+  lifting_would_do = not forecast.is_reachable()
+    and Forecast.of(plan.without_limits(), outset, forecast.decks).is_reachable()
   show_rate = 100 - plan.no_show_rate
   match self {
-    :too_slow(stage, _) => stage < plan.stages.size and not can_finish and not more_would_do
+    :too_slow(stage, _) =>
+      stage < plan.stages.size and not can_finish and not more_would_do and not lifting_would_do
     :full(stage, places) => stage < plan.stages.size
       and plan.stages[stage].capacity is not none
       and places == forecast.course.places_in_time(stage)
-      and can_finish
+      and (can_finish or lifting_would_do)
       and not more_would_do
     :too_strict(stage) => stage < plan.stages.size
       and more_would_do
@@ -75,7 +79,7 @@ pub fn find_holdup(plan: Plan, outset: Outset, decks: [Deck]) -> Holdup? {
   require outset.fits(plan) and decks.size == plan.stages.size + 1
   spec odds = Forecast.of(plan, outset, decks)
   claim (result is none) == (odds.is_reachable() and odds.ceiling() == 100)
-  claim if result is some(holdup) { holdup.is_true_of(plan, odds) }
+  claim if result is some(holdup) { holdup.is_true_of(plan, outset, odds) }
   claim if result is some(:full(stage, _)) { is_worth_raising(plan, outset, decks, stage) }
 
   // Nobody is sent to a stage that's only slow when it's the limits that are in the way.
@@ -92,9 +96,17 @@ pub fn find_holdup(plan: Plan, outset: Outset, decks: [Deck]) -> Holdup? {
 
   forecast = Forecast.of(plan, outset, decks)
   proof the_ceiling_is_set_by_time_and_places(forecast)
+  proof no_raise_beats_lifting_every_limit(plan, outset, decks)
+  proof no_applicants_beat_the_ceiling(forecast, flood.applied(forecast.course))
+  prove if every stage in plan.stages { stage.capacity is none } { plan.without_limits() == plan }
   (is_reachable, ceiling) = (forecast.is_reachable(), forecast.ceiling())
   if is_reachable and ceiling == 100 { return none }
-  if forecast.course.deadline(0) < 0 { return slowest_stage(plan, outset) }
+
+  // When no applicant can finish, a limit may still hold back the people who are on their way.
+  if forecast.course.deadline(0) < 0
+      and (is_reachable or not Forecast.of(plan.without_limits(), outset, decks).is_reachable()) {
+    return slowest_stage(plan, outset)
+  }
 
   is_only_short_of_applicants = not is_reachable and ceiling >= plan.confidence
   if not is_only_short_of_applicants and fullest_stage(plan, outset, decks) is some(stage) {
@@ -125,7 +137,8 @@ fn slowest_stage(plan: Plan, outset: Outset) -> Holdup {
 
 // The stage whose limit costs the most workers, with no end of applicants. Two tight stages can
 // hide each other, so that lifting either one gains nothing. So a limit's cost is what lifting it
-// gains, plus what it would lose as the only limit. A wall comes before any stage that isn't one.
+// gains, plus what it would lose as the only limit. A wall comes before any stage that isn't one,
+// and a stage that hasn't a day's worth of people to see never wins a tie.
 fn fullest_stage(plan: Plan, outset: Outset, decks: [Deck]) -> Size? {
   claim (result is none) == every stage in plan.stages { stage.capacity is none }
   claim if result is some(at) {
@@ -141,6 +154,7 @@ fn fullest_stage(plan: Plan, outset: Outset, decks: [Deck]) -> Size? {
       percent(alone.count_filled(turnouts_alone)) >= plan.confidence,
       lifted.shortfall(lifted.endless_turnouts()) - alone.shortfall(turnouts_alone),
       turnouts_alone.sum(),
+      plan.stages[at].capacity is some(capacity) and alone.course.places_in_time(at) < capacity,
     )
   })
 }

@@ -56,6 +56,22 @@ test "when time is too short, a stage's closed days count along with its wait" {
   expect holdup_of([Stage { ..daily_stage(1), wait: 3 }, weekly]) == :too_slow(1, 6)
 }
 
+test "an empty stage isn't blamed when no one limit makes a difference" {
+  // The three in line would all get through any one of the later stages. Through an early one and
+  // then a late one only two do, and there are two of each.
+  empty = Stage { ..daily_stage(1), capacity: 5, wait: 9 }
+  early = Stage { ..daily_stage(2), capacity: 1, weekdays: [:monday, :wednesday, :thursday] }
+  late = Stage { ..daily_stage(4), capacity: 1, weekdays: [:monday, :tuesday, :thursday] }
+  stages: List<Stage> = [
+    empty,
+    Stage { ..early, waiting: 3 },
+    Stage { ..early, id: 3 },
+    late,
+    Stage { ..late, id: 5 },
+  ]
+  expect holdup_of(stages, workers: 3) == :full(1, 3)
+}
+
 test "when it only takes more applicants, the stage that passes the fewest is named" {
   first = Stage { ..daily_stage(1), pass_rate: 3 }
   expect holdup_of([first, Stage { ..daily_stage(2), pass_rate: 2 }]) == :too_strict(1)
@@ -142,19 +158,22 @@ test "with no luck involved, the holdup is the one found by following each perso
 
   unlimited = plan.without_limits()
   can_finish = most_workers(unlimited) > workers_one_by_one(unlimited, [])
+  lifting_would_do = most_workers(unlimited) >= plan.workers
   match holdup else return {
     :too_slow(stage, days) => {
       stays = days_at_each_stage(plan)
-      expect not can_finish and days == stays[stage] and days == stays.max()
+      expect not can_finish and not lifting_would_do
+      expect days == stays[stage] and days == stays.max()
     }
     :full(stage, places) => {
       costliest = limited_stages(plan).min_by(at => {
         lifted = min(most_workers(plan.with_capacity(at, none)), plan.workers)
         alone = most_workers(plan.with_only_limit(at))
-        (alone >= plan.workers, min(alone, plan.workers) - lifted, alone)
+        is_idle = plan.stages[at].capacity is some(capacity) and most_through(plan, at) < capacity
+        (alone >= plan.workers, min(alone, plan.workers) - lifted, alone, is_idle)
       })
 
-      expect can_finish and stage == costliest
+      expect (can_finish or lifting_would_do) and stage == costliest
       expect places == most_through(plan, stage)
     }
     :too_strict(_) | :too_few_show_up => panic("300 applicants would do, if any number would")

@@ -93,7 +93,7 @@ fn Outlook.of(plan: Plan, logged: [Entry], outset: Outset) -> Outlook {
   claim (result.answer is :out_of_reach(_)) == every intake: Intake { not odds.is_enough(intake) }
   claim (result.answer is :out_of_reach(_)) == (result.best_chance < plan.confidence)
   claim (result.holdup is none) == (result.answer is :within_reach(_) and result.ceiling == 100)
-  claim if result.holdup is some(holdup) { holdup.is_true_of(plan, odds) }
+  claim if result.holdup is some(holdup) { holdup.is_true_of(plan, outset, odds) }
   claim if needs_higher_limits(plan, outset, odds.decks) { result.holdup is some(:full(_, _)) }
   claim if result.holdup is some(:full(stage, _)) {
     is_worth_raising(plan, outset, odds.decks, stage)
