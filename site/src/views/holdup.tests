@@ -128,6 +128,61 @@ test "so it is when the people come from the log" {
   expect tab.texts(css(".remedies button"))[0] == "Raise Orientation to 6 a day"
 }
 
+const too_late_line = "More can’t raise it: it’s too late for new applicants."
+
+fn expect_no_stage_is_blamed(tab: BrowserTab) {
+  expect tab.texts(css(".pace-result strong")) == [too_late_line]
+  expect tab.count(css(".ceiling")) == 0 and not tab.has_text(css("body"), "holding things up")
+}
+
+test "when no limit is in the way, it's too late for new applicants, and the fixes stay" {
+  set_time_limit(2m)
+  tab = open_plan_on(4, Plan { ..small_plan_checked(), workers: 12 })
+  expect tab.texts(css(".holdup h2")) == ["It’s too late for new applicants"]
+  expect tab.texts(css(".holdup p")) == [
+    "Someone who applies on Thu, Mar 4 can’t finish by the start date. They’d spend 3 days at Check, which is the longest.",
+  ]
+
+  expect tab.texts(css(".remedies button")) == ["Start on Tue, Mar 9", "Promise 8 workers"]
+  expect_no_stage_is_blamed(tab)
+}
+
+test "it's too late with nobody left in line, whether or not those who are hired are enough" {
+  set_time_limit(2m)
+  tab = open_plan_on(19, Plan { ..warehouse(march(1)), hired: 50 })
+  expect figures(tab)[1] == "88%"
+  expect tab.texts(css(".holdup h2")) == ["It’s too late for new applicants"]
+  expect tab.texts(css(".holdup p")) == [
+    "Someone who applies on Fri, Mar 19 can’t finish by the start date. They’d spend 4 days at Background check, which is the longest.",
+  ]
+
+  expect_no_stage_is_blamed(tab)
+
+  enter(tab, "Already hired", "54")
+  expect headline(tab) == "The people you already have are enough" and figures(tab)[1] == "98%"
+  expect tab.count(css(".holdup")) == 0
+  expect_no_stage_is_blamed(tab)
+}
+
+test "until recruiting has begun, the slowest stage is blamed, from the first day of planning" {
+  set_time_limit(2m)
+  first = each(8, 1)
+  tab = open_plan(Plan {
+    ..warehouse(march(1)),
+    recruit_from: march(first),
+    start_date: march(first + 7),
+  })
+
+  expect tab.texts(css(".holdup h2")) == ["Background check is holding things up"]
+  expect tab.texts(css(".holdup p")) == [
+    "Someone who applies on Mon, Mar {first} can’t finish by the start date. They’d spend 4 days at Background check, which is the longest.",
+  ]
+
+  expect tab.texts(css(".pace-result strong"))
+    == ["More can’t raise it: Background check is holding things up."]
+  expect tab.count(css(".ceiling")) == 0
+}
+
 // The Call passes 200 of 20,000 applicants.
 fn strict_order() -> Plan {
   var plan = Plan { ..sure_plan(), workers: 500 }
