@@ -60,6 +60,11 @@ pub fn look_ahead(plan: Plan, today: Date) -> Reading {
       and outlook == Outlook.of(plan, counted(plan, today), outset)
   }
 
+  // No stage is blamed for being slow once some of the days for recruiting have gone by.
+  claim if result is :ready(outlook) and outlook.holdup is some(:too_slow(_, _)) {
+    today <= plan.recruit_from
+  }
+
   days = time.days_between(max(plan.recruit_from, today), plan.start_date)
   if days < 1 { return :start_too_soon }
   if days > max_days { return :start_too_far }
