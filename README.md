@@ -15,7 +15,8 @@ been tried in Chromium.
 
 Enter the order, and each stage's pass rate, daily capacity, wait and open days. The page gives the
 applicants needed at your confidence, draws the funnel across the calendar, and marks the last day
-to apply. If the order is out of reach, it names the stage in the way and offers fixes to click.
+to apply. If the order is out of reach, it names the stage in the way, or says that it's too late for
+new applicants, and offers fixes to click.
 
 - Drag the slider to see the chance at a pace of your own.
 - Point at a day's applicants to follow them, and click a date to take it off.
@@ -96,7 +97,11 @@ The brief leaves these open, so they're this page's choices.
   the only limit. One that keeps the order out of reach by itself always comes first, and a stage
   with less than a day's worth of people to see never wins a tie.
 - **When no new applicant can finish,** the full stage is named in the same way, if the order is out
-  of reach and lifting every limit would bring it within reach. Otherwise the slowest stage is.
+  of reach and lifting every limit would bring it within reach. Otherwise, if "Recruit from" is
+  before today, it's too late for new applicants, and no stage is said to be holding things up.
+  Otherwise the slowest stage is. In both of those, the notice follows someone who applies on the
+  first day of planning, and names the stage that would keep them longest. The chart only ever names
+  a full stage.
 - **A capacity fix** has the smallest largest raise that works, as a share of that stage's present
   limit, and no one number in it can be lowered. A limit that would pass 999 is lifted, which counts
   as a raise to 1,000.
@@ -135,9 +140,10 @@ as the functions that the page gets its numbers and marks from: `look_ahead`, `P
 | Someone who applies on the last day and finds no line can finish, and nobody who applies later can. The answer never needs applicants after that day. | outlook.stet, course.stet |
 | If there's no last day, no applicants would add a worker in any rehearsal. There always is one if someone can finish, and nobody is in line or in a group that could. | last_day.stet |
 | A faster pace or a larger total never lowers the chance, and no applicants on any days beat the chance with no end of them. | forecast.stet |
-| An order is called out of reach just when no pace would do, with up to 20,000 applicants. Something is then always named as the holdup. | outlook.stet |
+| An order is called out of reach just when no pace would do, with up to 20,000 applicants. A reason is then always given. | outlook.stet |
 | Its reason is "over 20,000 applicants" just when endless applicants would reach the confidence, and what's named then passes the fewest. That's never the reason if a stage's places, with the people already past it, are fewer than the order. | holdup.stet, places.stet |
-| A stage that's called full has a limit, and never sees more people in time than the number that's given. A stage is called too slow only when nobody who applies can finish. | holdup.stet, places.stet |
+| A stage that's called full has a limit, and never sees more people in time than the number that's given. | holdup.stet, places.stet |
+| When no new applicant can finish, a stage is called full just when the order is out of reach and lifting every limit would bring it within reach. Any other reason is then "too late" if "Recruit from" is before today, and a slow stage if it isn't. Neither is given while an applicant can finish. | outlook.stet, holdup.stet |
 | When raising limits would save an order that no number of applicants can, a stage is called full, even after the last day to apply. If any stage's limit keeps the order out of reach by itself, so does the limit of the stage that's called full. | outlook.stet, holdup.stet |
 | A fix changes one kind of thing and nothing else: it raises or lifts limits, puts off the start, or cuts the order. So it keeps the log. | outlook.stet, remedies.stet |
 | A later start is never at a weekend, or on a date that's taken off. | outlook.stet, remedies.stet |

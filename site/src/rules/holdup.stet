@@ -11,6 +11,8 @@ import ./plan { Plan }
 pub type Holdup =
   // Nobody who applies can finish in time. This stage keeps the first of them longest.
   | too_slow(stage: Size, days: Int)
+  // The same, but recruiting has begun, so that's no fault of the stage.
+  | too_late(stage: Size, days: Int)
   // This stage has too few places between the day that people can reach it and its deadline.
   | full(stage: Size, places: Int)
   // Enough applicants would do, but that's more than the page plans for. This stage passes the
@@ -31,8 +33,11 @@ pub spec fn Holdup.is_true_of(self, plan: Plan, outset: Outset, forecast: Foreca
     and Forecast.of(plan.without_limits(), outset, forecast.decks).is_reachable()
   show_rate = 100 - plan.no_show_rate
   match self {
-    :too_slow(stage, _) =>
-      stage < plan.stages.size and not can_finish and not more_would_do and not lifting_would_do
+    :too_slow(stage, _) | :too_late(stage, _) => stage < plan.stages.size
+      and not can_finish
+      and not more_would_do
+      and not lifting_would_do
+      and (self is :too_late(_, _)) == (plan.recruit_from < outset.date)
     :full(stage, places) => stage < plan.stages.size
       and plan.stages[stage].capacity is not none
       and places == forecast.course.places_in_time(stage)
@@ -46,8 +51,10 @@ pub spec fn Holdup.is_true_of(self, plan: Plan, outset: Outset, forecast: Foreca
   }
 }
 
-pub fn Holdup.name(self, plan: Plan) -> Text {
+// What's holding things up, unless it's just too late.
+pub fn Holdup.name(self, plan: Plan) -> Text? {
   match self {
+    :too_late(_, _) => none
     :too_slow(stage, _) | :full(stage, _) | :too_strict(stage) => plan.stage_name(stage)
     :too_few_show_up => "The first day"
   }
@@ -119,10 +126,11 @@ pub fn find_holdup(plan: Plan, outset: Outset, decks: [Deck]) -> Holdup? {
   :too_strict(strictest)
 }
 
-// Follows someone who applies on the first day, and counts both a stage's wait and the days until
-// it's open.
+// Follows someone who applies on the first day of planning, and counts both a stage's wait and the
+// days until it's open.
 fn slowest_stage(plan: Plan, outset: Outset) -> Holdup {
-  claim result is :too_slow(stage, _) and stage < plan.stages.size
+  claim result is :too_slow(stage, _) | :too_late(stage, _) and stage < plan.stages.size
+  claim (result is :too_late(_, _)) == (plan.recruit_from < outset.date)
 
   var day = 0, slowest: Size = 0, longest = 0
   for at, stage in plan.stages {
@@ -132,6 +140,7 @@ fn slowest_stage(plan: Plan, outset: Outset) -> Holdup {
     if day - arrived > longest { (slowest, longest) = (at, day - arrived) }
   }
 
+  if plan.recruit_from < outset.date { return :too_late(slowest, longest) }
   :too_slow(slowest, longest)
 }
 

@@ -150,9 +150,11 @@ fn days_at_each_stage(plan: Plan) -> List<Int> {
 test "with no luck involved, the holdup is the one found by following each person" (
   sketch: Sketch,
   size: Day,
+  has_begun: Bool,
 ) {
   set_time_limit(2m)
-  plan = Plan { ..sketch.sure_plan(), workers: 1 + 10 * size }
+  recruit_from = january(if has_begun { 3 } else { 4 })
+  plan = Plan { ..sketch.sure_plan(), workers: 1 + 10 * size, recruit_from }
   holdup = find_holdup(plan, on_monday(plan), even_decks(plan))
   expect (holdup is none) == (most_workers(plan) >= plan.workers)
 
@@ -160,9 +162,10 @@ test "with no luck involved, the holdup is the one found by following each perso
   can_finish = most_workers(unlimited) > workers_one_by_one(unlimited, [])
   lifting_would_do = most_workers(unlimited) >= plan.workers
   match holdup else return {
-    :too_slow(stage, days) => {
+    :too_slow(stage, days) | :too_late(stage, days) => {
       stays = days_at_each_stage(plan)
       expect not can_finish and not lifting_would_do
+      expect (holdup is some(:too_late(_, _))) == has_begun
       expect days == stays[stage] and days == stays.max()
     }
     :full(stage, places) => {
@@ -217,6 +220,7 @@ test "on plans of a real size, the stage and the reason agree with average luck"
       expect stays.sum() >= time.days_between(january(4), plan.start_date)
       expect days == stays[stage] and days == stays.max()
     }
+    some(:too_late(_, _)) => panic("recruiting hasn't begun")
     some(:full(stage, _)) => {
       expect most - 4.0 * luck(most) < order and limited_stages(plan).has(stage)
       lifted = plan.positions().map(at => {

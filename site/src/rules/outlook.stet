@@ -60,9 +60,14 @@ pub fn look_ahead(plan: Plan, today: Date) -> Reading {
       and outlook == Outlook.of(plan, counted(plan, today), outset)
   }
 
-  // No stage is blamed for being slow once some of the days for recruiting have gone by.
-  claim if result is :ready(outlook) and outlook.holdup is some(:too_slow(_, _)) {
-    today <= plan.recruit_from
+  // No stage is blamed for being slow once some of the days for recruiting have gone by, and it's
+  // never too late until then.
+  claim if result is :ready(outlook) and outlook.holdup is some(holdup) {
+    if today > plan.recruit_from {
+      holdup is not :too_slow(_, _)
+    } else {
+      holdup is not :too_late(_, _)
+    }
   }
 
   days = time.days_between(max(plan.recruit_from, today), plan.start_date)

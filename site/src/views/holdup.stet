@@ -1,4 +1,4 @@
-// Names the stage that more applicants can't get past, and offers changes that would work.
+// Says why more applicants can't help, and offers changes that would work.
 import icons { Icon }
 import locale
 import ../rules/course { max_applicants }
@@ -13,7 +13,10 @@ pub view HoldupNotice(outlook: Outlook, holdup: Holdup) {
   <section class="panel holdup">
     <h2>
       <Icon name={icons.traffic_cone}/>
-      "{holdup.name(outlook.plan)} is holding things up"
+      match holdup.name(outlook.plan) {
+        some(name) => "{name} is holding things up"
+        none => "It’s too late for new applicants"
+      }
     </h2>
     <p>{explain(outlook, holdup)}</p>
     if outlook.answer is :out_of_reach(remedies) and not remedies.is_empty() {
@@ -31,7 +34,7 @@ pub view HoldupNotice(outlook: Outlook, holdup: Holdup) {
 
 fn explain(outlook: Outlook, holdup: Holdup) -> Text {
   match holdup {
-    :too_slow(_, days) => "Even someone who applies on the first day can’t finish by the start date. They’d spend {words.days(days)} at this stage, which is the longest."
+    :too_slow(at, days) | :too_late(at, days) => "Someone who applies on {words.short_date(outlook.outset.date)} can’t finish by the start date. They’d spend {words.days(days)} at {outlook.plan.stage_name(at)}, which is the longest."
     :full(_, places) => "It can see only {places.with_noun("person", "people")} in time for the start date. More applicants would just stand in line, so the chance stops at {words.chance(outlook.ceiling)}."
     :too_strict(at) => "It passes only {outlook.plan.stages[at].pass_rate}%, the fewest of any stage. Enough applicants would fill the order, but this page plans for only {max_applicants.with_commas()}."
     :too_few_show_up => "Only {100 - outlook.plan.no_show_rate}% of hires show up, which loses more than any stage does."

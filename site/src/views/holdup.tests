@@ -89,7 +89,7 @@ test "when nobody can finish in time, the slowest stage is named" {
   tab = open_plan(sure_plan())
   enter(tab, "Call: wait, days", "9")
   expect tab.is_visible("Call is holding things up")
-  expect tab.has_text(css(".holdup"), "They’d spend 9 days at this stage")
+  expect tab.has_text(css(".holdup"), "They’d spend 9 days at Call")
   expect tab.texts(css(".remedies button")) == ["Start on Mon, Mar 15"]
 }
 
@@ -128,10 +128,9 @@ test "so it is when the people come from the log" {
   expect tab.texts(css(".remedies button"))[0] == "Raise Orientation to 6 a day"
 }
 
-const too_late_line = "More can’t raise it: it’s too late for new applicants."
-
 fn expect_no_stage_is_blamed(tab: BrowserTab) {
-  expect tab.texts(css(".pace-result strong")) == [too_late_line]
+  expect tab.texts(css(".pace-result strong"))
+    == ["More can’t raise it: it’s too late for new applicants."]
   expect tab.count(css(".ceiling")) == 0 and not tab.has_text(css("body"), "holding things up")
 }
 

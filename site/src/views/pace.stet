@@ -34,7 +34,13 @@ pub view PaceResult(outlook: Outlook, preview: Preview) {
     <b>{words.chance(preview.chance)}</b>
     "."
     if preview.chance == outlook.ceiling and outlook.holdup is some(holdup) {
-      <strong>" More can’t raise it: {holdup.name(outlook.plan)} is holding things up."</strong>
+      <strong>
+        " More can’t raise it: "
+        match holdup.name(outlook.plan) {
+          some(name) => "{name} is holding things up."
+          none => "it’s too late for new applicants."
+        }
+      </strong>
     } else if preview.chance < outlook.plan.confidence {
       " That’s short of the {outlook.plan.confidence}% you asked for."
     }
