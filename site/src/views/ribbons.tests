@@ -1,6 +1,8 @@
 import test_tabs { BrowserTab, css }
-import ../page_helpers { march, open_plan_on }
+import ../page_helpers { enter, march, open_plan, open_plan_on, sure_plan }
+import ../rules/course { date_on }
 import ../rules/examples { warehouse }
+import ../rules/plan { Group }
 
 with test_tabs
 
@@ -27,4 +29,21 @@ test "the ribbon from Orientation doesn't spill below the turnout on a five-day 
   tab.resize(1280, 800)
   expect tab.count(css(".date")) == 5
   expect_the_ribbon_stays_above_the_turnouts_foot(tab)
+}
+
+test "nor does the widest ribbon, whatever the calendar's length and the window's width" {
+  set_time_limit(3m)
+
+  // Everyone is in one ribbon, from the first day to the last.
+  var plan = sure_plan()
+  plan.stages[1].groups = [Group { people: 11, wait_ends: march(1) }]
+  tab = open_plan(plan)
+  for days in (List.filled_by(24, at => at + 2) + [40, 121]) {
+    enter(tab, "Start date", "{date_on(march(1), days - 1)}")
+    expect tab.count(css(".date")) == days
+    for width in [320, 990, 1280, 2560] {
+      tab.resize(width, 800)
+      expect_the_ribbon_stays_above_the_turnouts_foot(tab)
+    }
+  }
 }
