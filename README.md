@@ -111,7 +111,8 @@ The brief leaves these open, so they're this page's choices.
   passes its rate, rounded to the nearest person. If that would end outside the middle third of the
   rehearsals, as it can for a small order, the stages lean toward rounding down or up. A group is
   drawn in its stage's row on the day that its wait ends, and is in that row's totals if it's in
-  time.
+  time. On a calendar of under three weeks the ribbons take less of each column, so that they stay
+  about as thick as on a longer one.
 - **Limits** are 500 workers, 8 stages, 10 typed groups at a stage, 120 days and 20,000 applicants.
   The example takes about a third of a second to work out, and the largest plans take a few seconds.
 

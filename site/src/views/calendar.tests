@@ -87,7 +87,7 @@ test "a group at the last stage has a ribbon to the first day, though nobody is 
   plan.stages[1].groups = [Group { people: 11, wait_ends: march(2) }]
   tab = open_plan(plan)
   expect tab.attribute(css(".rows path"), "d") == "M150.0,250 v5 C150.0,305 750.0,295 750.0,345 v5"
-  expect tab.attribute(css(".rows path"), "style") == "--width: 80;"
+  expect tab.attribute(css(".rows path"), "style") == "--width: 29;"
 }
 
 test "pointing at a day's applicants follows them to the start date" {

@@ -2,7 +2,9 @@
 import ../rules/legs { Leg }
 import ../rules/preview { Preview }
 
-const widest_day = 80.0
+// How wide the busiest day's ribbons are. A shorter calendar has wider columns but no taller rows,
+// so under three weeks they take less of a column, down to a quarter where it stops growing.
+fn widest_day(days: Int) -> F64 { F64((80 * days / 22).clamp(25, 80)) }
 
 data Ribbon { leg: Leg, top_x: F64, bottom_x: F64, width: F64 }
 
@@ -36,14 +38,14 @@ fn lay_out(preview: Preview) -> List<Ribbon> {
     arriving.get_or_insert((leg.to_stage, leg.to_day), 0) += leg.people
   }
 
-  busiest = preview.schedule.busiest_day()
-  tops = stack(preview.legs, leaving, busiest, leg => leg.from_day)
-  bottoms = stack(preview.legs, arriving, busiest, leg => leg.to_day)
+  (busiest, widest) = (preview.schedule.busiest_day(), widest_day(preview.dates.size))
+  tops = stack(preview.legs, leaving, busiest, widest, leg => leg.from_day)
+  bottoms = stack(preview.legs, arriving, busiest, widest, leg => leg.to_day)
   List.filled_by(preview.legs.size, at => Ribbon {
     leg: preview.legs[at],
     top_x: tops[at],
     bottom_x: bottoms[at],
-    width: F64(preview.legs[at].people) * widest_day / F64(busiest),
+    width: F64(preview.legs[at].people) * widest / F64(busiest),
   })
 }
 
@@ -52,6 +54,7 @@ fn stack(
   legs: [Leg],
   totals: Map<(Int, Int), Int>,
   busiest: Int,
+  widest: F64,
   day_of: fn(Leg) -> Int,
 ) -> List<F64> {
   var placed = Map<(Int, Int), Int>(), middles = List<F64>()
@@ -61,7 +64,7 @@ fn stack(
     edit before = placed.get_or_insert(place, 0)
     people_from_center = F64(before) + F64(leg.people - total) / 2.0
     middles.push(
-      F64(day_of(leg) * 100 + 50) + people_from_center * widest_day / F64(max(busiest, total))
+      F64(day_of(leg) * 100 + 50) + people_from_center * widest / F64(max(busiest, total))
     )
     before += leg.people
   }
