@@ -177,8 +177,9 @@ That the check is never skipped is proved.
   and all within three. Plans with lines are compared with a sum over every case of a small funnel,
   and with a simulation in which each person tosses a coin.
 - **Which stage is the fullest or the slowest,** beyond the rule above, and that its places or days
-  aren't overstated. Generated plans are compared with a model that follows one person at a time,
-  and 200 plans of a real size with a model of average luck.
+  aren't overstated. So is that a stage with nobody to see isn't called full after the last day to
+  apply. Generated plans are compared with a model that follows one person at a time, and 200 plans
+  of a real size with a model of average luck.
 - **That a later start or a smaller order is found** when there is one, that no fix would work if it
   went one step less far, and that its button says all that it changes.
 - **That there's no last day** whenever no applicant would add a worker, on plans with no luck in
@@ -190,9 +191,9 @@ That the check is never skipped is proved.
   who couldn't finish, and that a group loses its mark once the next stage has seen it.
 - **Which dates are closed,** and that the calendar's run ends with a turnout that most rehearsals
   come near.
-- **All that's drawn or written:** the headline's words, the calendar, the ribbons, the charts, the
-  table, the log and the spreadsheet. So are a group's fields and mark, saving, links, Undo, asking
-  before a plan is replaced, and that today is the recruiter's own date.
+- **All that's drawn or written:** the headline's and the notice's words, the calendar, the ribbons,
+  the charts, the table, the log and the spreadsheet. So are a group's fields and mark, saving,
+  links, Undo, asking before a plan is replaced, and that today is the recruiter's own date.
 
 ## The code
 
