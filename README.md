@@ -15,8 +15,8 @@ been tried in Chromium.
 
 Enter the order, and each stage's pass rate, daily capacity, wait and open days. The page gives the
 applicants needed at your confidence, draws the funnel across the calendar, and marks the last day
-to apply. If the order is out of reach, it names the stage in the way, or says that it's too late for
-new applicants, and offers fixes to click.
+to apply. If the order is out of reach, it names the stage in the way, or says that it's too late
+for new applicants, and offers fixes to click.
 
 - Drag the slider to see the chance at a pace of your own.
 - Point at a day's applicants to follow them, and click a date to take it off.
