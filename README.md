@@ -20,9 +20,9 @@ for new applicants, and offers fixes to click.
 
 - Drag the slider to see the chance at a pace of your own.
 - Point at a day's applicants to follow them, and click a date to take it off.
-- Partway through, fill in the Log tab with each day's applicants and results. It works out where
-  everyone is, and plans from today. Or keep no log, and enter who's in line and who's already
-  hired.
+- Once recruiting has begun, fill in the Log tab with each day's applicants and results, today's as
+  they happen. It works out where everyone is, and plans the rest of today and the days to come. Or
+  keep no log, and enter who's in line and who's already hired.
 - For people who are still in a stage's wait, add a group to that stage, with the date that the wait
   ends. One that couldn't finish by the start date, even with no line, is marked as too late. A new
   group is one person who was seen today, and whose result is still to come.
@@ -32,12 +32,16 @@ for new applicants, and offers fixes to click.
 
 ## The log
 
-- **Rows.** There's one for each past date from "Recruit from", up to 120 days back, and for any
-  other date that has an entry. A row takes the day's applicants, and how many of those that each
-  stage saw passed, failed or have a result to come. A dropout has failed. Each number is 0 to 999,
-  and a blank is 0. Over 120 dates or 20,000 applicants are refused.
-- **An entry counts once its day is over.** With entries, "In line", "Already hired" and groups are
+- **Rows.** There's one for each date from "Recruit from" to today, up to 120 days back, and for any
+  other date that has an entry. Today's is marked "Today". A row takes the day's applicants, and how
+  many of those that each stage saw passed, failed or have a result to come. A dropout has failed.
+  Each number is 0 to 999, and a blank is 0. Over 120 dates or 20,000 applicants are refused.
+- **An entry counts from its own date,** so today's counts at once. At midnight it stays on its
+  date, and the new day gets a blank row. With entries, "In line", "Already hired" and groups are
   what you had before the first, and stages can't be added, removed or reordered.
+- **Today's applicants are part of today's pace,** whether that's the page's or your own. At 34 a
+  day with 20 logged, it asks for 14 more today. With 34 or more, it asks for none today, and still
+  for 34 tomorrow. The headline's total is of those still to come.
 - **Who was seen.** Applicants join the first line. A stage sees its own line first, and then those
   who had passed the stage before by that day, in the order that their waits end, even if a wait
   isn't over. Someone whose result is to come can't be taken. The log is what happened, so it may
@@ -46,22 +50,32 @@ for new applicants, and offers fixes to click.
   next line, or hired. So everyone is in just one place: a line, a wait, failed or hired.
 - **If a stage saw more people than it had,** the earliest such entry is marked with both numbers,
   and there's no answer until it's put right.
-- **The answer** is the one you'd get by typing those lines, groups and hires by hand, however many
-  there are. People who can't finish by the start date never count.
+- **The answer,** while today's row is blank, is the one you'd get by typing those lines, groups and
+  hires by hand, however many there are. People who can't finish by the start date never count.
 - **A stage's share** is of its logged results, to the nearest percent, with halves rounded up. From
   20 results, a button makes that its pass rate, at least 1. No rate changes by itself.
-- **A day that isn't logged** is the first row with a stage open and nothing typed, not even 0. It's
-  named beside the answer, unless the log is empty and you've typed people in by hand.
-- The spreadsheet lists the logged days first. The log is saved, shared and undone with the plan.
+- **A day that isn't logged** is the first row before today with a stage open and nothing typed, not
+  even 0. It's named beside the answer, unless the log is empty and you've typed people in by hand.
+- The table and the spreadsheet list the logged days first, today's among them, and then the rest of
+  today with the planned days. The log is saved, shared and undone with the plan.
 
-The ticket leaves these open, so they're this page's choices.
+The tickets leave these open, so they're this page's choices.
 
+- **The people whom a stage has seen today have taken today's places,** whatever their result. One
+  that sees 4 a day and has logged 3 is planned for 1 more. At 4 or more it's planned for none, and
+  still has 4 tomorrow.
+- A stage with no places left today is full, and not closed. So today's pace still holds, and people
+  who miss their last day for want of a place aren't among those who "couldn't finish, even with no
+  line". They never count toward the order, and a higher limit can still save them.
+- If "Recruit from" is after today, an entry for today counts, but takes nothing from the first
+  day's pace or places.
 - "By that day" includes the day itself, so someone can pass several stages on one date.
 - Someone whose result is to come stays in that stage's wait, even past its end, until the row is
   corrected. The plan counts on them at the pass rate, and the stage's share leaves them out.
-- The Table tab lists the logged days too, and "So far" runs on from them into the planned days.
-- An entry for today or later, as from a link sent across time zones, fixes the stages and has a
-  row. It's in no count, share or spreadsheet until its day is over.
+- "So far" runs on from the logged days into the planned ones. The rest of today is left out if
+  nothing happens in it, like any planned day.
+- An entry for a later date, as from a link sent across time zones, fixes the stages and has a row.
+  It's in no count, share or spreadsheet until that date.
 - A typed group that has passed is only marked as too late while the log leaves that many people in
   the wait with its date. The Log tab counts whoever is left.
 - The 20,000 applicants that the page plans for are on top of those in the log.
@@ -70,7 +84,8 @@ The ticket leaves these open, so they're this page's choices.
 
 The brief leaves these open, so they're this page's choices.
 
-- **Today** is the recruiter's own date, and has its full capacity until midnight.
+- **Today** is the recruiter's own date, and has its full capacity until midnight, less those whom
+  the log says were seen today.
 - **A chance** is the share of 2,000 rehearsals that fill the order, rounded down. It's an estimate,
   usually within two points. The rehearsals are seeded, so a plan always gets the same answer.
 - **The answer** is the slowest steady pace that reaches the confidence, and then the fewest
