@@ -13,8 +13,9 @@ pub const endless = max_days * max_capacity + max_people + 1
 
 // One stage's row of the calendar.
 pub data Lane {
-  // How many people it can see on each day.
+  // How many people it can see on each whole day, and how many it has already seen on the first.
   slots: List<Size>,
+  seen_today: Crowd = 0,
   wait: Wait,
   waiting: Crowd,
   // How many in its groups have ended their wait by each day: those whose result was still to come,
@@ -22,6 +23,14 @@ pub data Lane {
   undecided: List<Crowd>,
   cleared: List<Crowd>,
 } where @undecided.size == @slots.size and @cleared.size == @slots.size
+
+// The slots that are left to plan for. A stage with none left today is full, and not closed, so
+// this has no say in who can finish when there's no line.
+pub fn Lane.room(self, day: Int) -> Size {
+  require 0 <= day < @slots.size
+
+  if day > 0 or @slots[day] == endless { @slots[day] } else { max(@slots[day] - @seen_today, 0) }
+}
 
 // Everyone in the stage's groups whose wait has ended by `day`.
 pub fn Lane.released_by(self, day: Int) -> Int {
@@ -92,7 +101,9 @@ pub fn Course.of(plan: Plan, outset: Outset) -> Course {
   claim result.start_day == plan.start_date.day_number() - outset.date.day_number()
   claim result.lanes.size == plan.stages.size and result.hired == outset.hired
   claim every at, stage in plan.stages {
-    result.lanes[at].wait == stage.wait and result.lanes[at].waiting == outset.stages[at].waiting
+    result.lanes[at].wait == stage.wait
+      and result.lanes[at].waiting == outset.stages[at].waiting
+      and result.lanes[at].seen_today == outset.stages[at].seen_today
   }
 
   // A stage has its capacity on the days that it's open before the start date, and no slots
@@ -118,6 +129,7 @@ pub fn Course.of(plan: Plan, outset: Outset) -> Course {
     (stage, people) = (plan.stages[at], outset.stages[at])
     Lane {
       slots: List.filled_by(start_day + 1, day => slots_on(plan, stage, date_on(outset.date, day))),
+      seen_today: people.seen_today,
       wait: stage.wait,
       waiting: people.waiting,
       undecided: released(people.groups, false, outset.date, start_day + 1),
@@ -193,12 +205,19 @@ pub spec fn Course.is_as_good_as(self, other: Course) -> Bool {
     }
 }
 
-// The most people that a stage can see by its deadline, if the stages before it had no limit and
-// passed everyone.
+// The most people that a stage can still see by its deadline, if the stages before it had no limit
+// and passed everyone.
 pub fn Course.places_in_time(self, stage: Size) -> Int {
   require stage < @lanes.size
 
   @places_by(stage, @deadline(stage))
+}
+
+// Whether, in the same way, a stage would still have a line when its deadline has passed.
+pub fn Course.leaves_a_line(self, stage: Size) -> Bool {
+  require stage < @lanes.size
+
+  @deadline(stage) >= 0 and @most_to_reach(stage, @deadline(stage)) > @places_in_time(stage)
 }
 
 pub fn Course.places_by(self, stage: Size, day: Int) -> Int {
@@ -206,7 +225,7 @@ pub fn Course.places_by(self, stage: Size, day: Int) -> Int {
   decreases max(day + 1, 0)
 
   if day < 0 { return 0 }
-  min(@most_to_reach(stage, day), @places_by(stage, day - 1) + @lanes[stage].slots[day])
+  min(@most_to_reach(stage, day), @places_by(stage, day - 1) + @lanes[stage].room(day))
 }
 
 // The most people who can have reached a stage by `day`. Until applicants can get there, it's only

@@ -1,4 +1,4 @@
-// How people move through the stages. Each stage sees its line in order, as many as it has slots
+// How people move through the stages. Each stage sees its line in order, as many as it has room
 // for, and the rest keep their places until its next open day.
 //
 // Every list here is a running total, with an entry for each day of the course.
@@ -13,17 +13,18 @@ pub fn on_day(totals: [Int], day: Int) -> Int {
 // How many people the stage has seen, given how many have reached it. This and hand_on run millions
 // of times for a plan, so each writes over the list that it's given.
 pub fn see(lane: Lane, take totals: List<Int>) -> List<Int> {
-  require totals.size == lane.slots.size
+  require totals.size == lane.slots.size > 0
   spec arrived = old totals
   claim result.size == arrived.size
   claim every day, total in result {
     total == min(
       lane.waiting + arrived[day],
-      (if day == 0 { 0 } else { result[day - 1] }) + lane.slots[day],
+      (if day == 0 { 0 } else { result[day - 1] }) + lane.room(day),
     )
   }
 
-  var total = 0
+  // Starting below 0 takes off the slots that are gone, and costs the other days nothing.
+  var total = lane.room(0) - lane.slots[0]
   for day, slots in lane.slots {
     total = min(lane.waiting + totals[day], total + slots)
     totals[day] = total

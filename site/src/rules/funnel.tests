@@ -2,7 +2,7 @@ import ./deck { even_decks }
 import ./outset { Crowd }
 import ./plain { workers_one_by_one }
 import ./plan { Plan, Stage }
-import ./samples { Sketch, daily_stage, january, on_monday, week_plan }
+import ./samples { Sketch, daily_stage, january, later_on_monday, on_monday, week_plan }
 
 fn workers_from(plan: Plan, applied: [Int]) -> Int {
   workers(Course.of(plan, on_monday(plan)), even_decks(plan), 0, applied)
@@ -16,6 +16,11 @@ fn lane_with(slots: List<Size>) -> Lane {
 test "a line forms at a full stage, and is kept over a closed day" {
   lane = Lane { ..lane_with([4, 4, 0, 4, 4]), waiting: 1 }
   expect see(lane, [2, 9, 9, 9, 9]) == [3, 7, 7, 10, 10]
+}
+
+test "those seen today have taken its places, and none of tomorrow's" {
+  (seen_today, expected) = each((3, [1, 5, 9]), (4, [0, 4, 8]), (7, [0, 4, 8]))
+  expect see(Lane { ..lane_with([4, 4, 4]), seen_today }, [20, 20, 20]) == expected
 }
 
 test "those who pass arrive after the wait" {
@@ -47,4 +52,17 @@ test "the running totals agree with following each person" (
   applied_on = days.flat_map(day => [Int(day), day, day])
   applied = List.filled_by(plan.start_date.day - 3, day => Int(applied_on.count(it => it <= day)))
   expect workers_from(plan, applied) == workers_one_by_one(plan, applied_on)
+}
+
+test "so they do once the stages have seen people today" (
+  sketch: Sketch,
+  days: List<samples.Day>,
+  seen: List<samples.Day>,
+) {
+  (plan, seen_today) = (sketch.plan(), seen.map(count => count / 2))
+  applied_on = days.flat_map(day => [0, Int(day), day])
+  applied = List.filled_by(plan.start_date.day - 3, day => Int(applied_on.count(it => it <= day)))
+  course = Course.of(plan, later_on_monday(plan, seen_today))
+  expect workers(course, even_decks(plan), 0, applied)
+    == workers_one_by_one(plan, applied_on, seen_today: seen_today)
 }

@@ -147,7 +147,8 @@ fn slowest_stage(plan: Plan, outset: Outset) -> Holdup {
 // The stage whose limit costs the most workers, with no end of applicants. Two tight stages can
 // hide each other, so that lifting either one gains nothing. So a limit's cost is what lifting it
 // gains, plus what it would lose as the only limit. A wall comes before any stage that isn't one,
-// and a stage that hasn't a day's worth of people to see never wins a tie.
+// and a stage that hasn't a day's worth of people to see never wins a tie, unless it has too few of
+// today's places left for them.
 fn fullest_stage(plan: Plan, outset: Outset, decks: [Deck]) -> Size? {
   claim (result is none) == every stage in plan.stages { stage.capacity is none }
   claim if result is some(at) {
@@ -163,7 +164,9 @@ fn fullest_stage(plan: Plan, outset: Outset, decks: [Deck]) -> Size? {
       percent(alone.count_filled(turnouts_alone)) >= plan.confidence,
       lifted.shortfall(lifted.endless_turnouts()) - alone.shortfall(turnouts_alone),
       turnouts_alone.sum(),
-      plan.stages[at].capacity is some(capacity) and alone.course.places_in_time(at) < capacity,
+      plan.stages[at].capacity is some(capacity)
+        and alone.course.places_in_time(at) < capacity
+        and not alone.course.leaves_a_line(at),
     )
   })
 }

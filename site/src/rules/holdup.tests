@@ -5,7 +5,9 @@ import ./deck { even_decks, shuffled_decks }
 import ./intake { flood }
 import ./plain { most_workers_on_average, workers_one_by_one }
 import ./plan { Stage, Workers, workweek }
-import ./samples { Day, Sketch, daily_stage, january, large_plans, on_monday, week_plan }
+import ./samples {
+  Day, Sketch, daily_stage, january, large_plans, later_on_monday, on_monday, week_plan,
+}
 
 fn holdup_of(stages: List<Stage>, workers: Workers = 40) -> Holdup? {
   order = Plan { ..week_plan(stages), workers }
@@ -70,6 +72,25 @@ test "an empty stage isn't blamed when no one limit makes a difference" {
     Stage { ..late, id: 5 },
   ]
   expect holdup_of(stages, workers: 3) == :full(1, 3)
+}
+
+test "nor is it when the stage with the line has used today's places" {
+  // Lifting both of the later limits would let the three in line through, and lifting one wouldn't.
+  empty = Stage { ..daily_stage(1), capacity: 5, wait: 9 }
+  busy = Stage { ..daily_stage(2), capacity: 4, weekdays: [:monday] }
+  plan = Plan {
+    ..week_plan([empty, Stage { ..busy, waiting: 3 }, Stage { ..busy, id: 3 }]),
+    workers: 3,
+  }
+
+  expect find_holdup(plan, later_on_monday(plan, [0, 4, 4]), shuffled_decks(plan)) == :full(1, 0)
+}
+
+test "a stage that has used the last day's places is full, and not slow" {
+  seen = each(0, 3, 4, 9)
+  plan = week_plan([Stage { ..daily_stage(1), capacity: 4, wait: 7 }])
+  expect find_holdup(plan, later_on_monday(plan, [seen]), shuffled_decks(plan))
+    == :full(0, max(4 - seen, 0))
 }
 
 test "when it only takes more applicants, the stage that passes the fewest is named" {

@@ -79,7 +79,7 @@ spec fn gets_through(run: Run, stage: Int, day: Int) -> Bool {
   if day > run.course.start_day { return false }
   if stage == run.course.lanes.size { return true }
   lane = run.course.lanes[stage]
-  if run.seen(stage, day) - run.seen(stage, day - 1) < lane.slots[day] {
+  if run.seen(stage, day) - run.seen(stage, day - 1) < lane.room(day) {
     gets_through(run, stage + 1, day + lane.wait)
   } else {
     gets_through(run, stage, day + 1)
@@ -98,7 +98,7 @@ fn finds_a_place(forecast: Forecast, rehearsal: Rehearsal) -> Bool {
 
     seen = see(lane, arrived)
     prove every at in 0..seen.size { seen[at] == run.seen(stage, at) }
-    while day <= course.start_day and on_day(seen, day) >= lane.slots[day] {
+    while day <= course.start_day and on_day(seen, day) >= lane.room(day) {
       invariant day >= 0 and gets_through(run, stage, day) == has_a_place(run)
 
       day += 1

@@ -1,7 +1,9 @@
 import ./deck { even_decks, shuffled_decks }
 import ./plain { workers_one_by_one }
 import ./plan { Group, Stage }
-import ./samples { Sketch, daily_stage, january, on_monday, week_plan, without_groups }
+import ./samples {
+  Sketch, daily_stage, january, later_on_monday, on_monday, week_plan, without_groups,
+}
 
 test "there's a last day even if no rehearsal gets an applicant through" {
   stages = List.filled_by(5, id => Stage { ..daily_stage(id), pass_rate: 1, capacity: 1 })
@@ -47,4 +49,22 @@ test "a group that fills a stage's last days leaves a day to apply, unless it fi
   ])
 
   expect last_day_to_apply(Forecast.of(plan, on_monday(plan), even_decks(plan))) == last_day
+}
+
+test "once the stages have seen people today, there's one just if an applicant would add a worker" (
+  sketch: Sketch,
+  seen: List<samples.Day>,
+) {
+  (plan, seen_today) = (sketch.sure_plan(), seen.map(count => count / 2))
+  can_help = workers_one_by_one(plan, [0], seen_today: seen_today)
+    > workers_one_by_one(plan, [], seen_today: seen_today)
+  forecast = Forecast.of(plan, later_on_monday(plan, seen_today), even_decks(plan))
+  expect (last_day_to_apply(forecast) is not none) == can_help
+}
+
+test "today is the last day only until its places are gone" {
+  (seen, last_day) = each((1, some(0)), (2, none))
+  plan = week_plan([Stage { ..daily_stage(1), wait: 7, capacity: 2 }])
+  expect last_day_to_apply(Forecast.of(plan, later_on_monday(plan, [seen]), even_decks(plan)))
+    == last_day
 }

@@ -46,7 +46,7 @@ pub spec fn Run.seen(self, stage: Int, day: Int) -> Int {
 
   if day < 0 { return 0 }
   lane = @course.lanes[stage]
-  min(lane.waiting + @arrived(stage, day), @seen(stage, day - 1) + lane.slots[day])
+  min(lane.waiting + @arrived(stage, day), @seen(stage, day - 1) + lane.room(day))
 }
 
 pub spec fn Run.workers(self) -> Int {
@@ -82,10 +82,10 @@ pub proof fn seeing_more_passes_more(run: Run, other: Run, stage: Int, day: Int,
   )
 }
 
-// Each day, a stage sees a number of people from none up to its slots.
+// Each day, a stage sees a number of people from none up to the slots that are left.
 pub proof fn capacity_is_respected(run: Run, stage: Int, day: Int) {
   require run.is_whole() and 0 <= stage < run.course.lanes.size and 0 <= day <= run.course.start_day
-  claim 0 <= run.seen(stage, day) - run.seen(stage, day - 1) <= run.course.lanes[stage].slots[day]
+  claim 0 <= run.seen(stage, day) - run.seen(stage, day - 1) <= run.course.lanes[stage].room(day)
   decreases stage
 
   if stage > 0 and day > 0 {

@@ -11,8 +11,10 @@ pub type Crowd = Int where 0 <= it <= max_people
 
 pub fn headcount(groups: [Group]) -> Int { groups.sum(group => group.people) }
 
-// A stage's line, and the people in its wait.
-pub data AtStage { waiting: Crowd, groups: List<Group> } where headcount(@groups) <= max_people
+// A stage's line, and the people in its wait. `seen_today` is how many it has already seen on the
+// first day of planning, so it's 0 until recruiting has begun.
+pub data AtStage { waiting: Crowd, groups: List<Group>, seen_today: Crowd = 0 }
+  where headcount(@groups) <= max_people
 
 pub data Outset { date: Date, stages: List<AtStage>, hired: Crowd }
 
@@ -26,6 +28,8 @@ pub fn Outset.as_typed(plan: Plan, date: Date) -> Outset {
   claim every at, stage in plan.stages {
     result.stages[at].waiting == stage.waiting and result.stages[at].groups == stage.groups
   }
+
+  claim every stage in result.stages { stage.seen_today == 0 }
 
   stages = plan.stages.map(stage => AtStage { waiting: stage.waiting, groups: stage.groups })
   Outset { date, stages, hired: plan.hired }

@@ -9,13 +9,14 @@ import ./samples { january }
 fn day_of(group: Group) -> Int { max(time.days_between(january(4), group.wait_ends), 0) }
 
 // Each person is the day on which they reach the next stage, and takes the first
-// slot that's free from then on.
-pub fn workers_one_by_one(plan: Plan, applied_on: [Int]) -> Int {
+// slot that's free from then on. `seen_today` has those whom each stage has already seen that day.
+pub fn workers_one_by_one(plan: Plan, applied_on: [Int], seen_today: [Int] = []) -> Int {
   decks = even_decks(plan)
   start_day = plan.start_date.day - 4
   var people: List<Int> = applied_on
   for at, stage in plan.stages {
-    var booked = List.filled(start_day, 0), passed = List<Int>(), results_due = List<Int>()
+    var booked = [seen_today.get(at) else 0] + List.filled(start_day, 0)
+    var passed = List<Int>(), results_due = List<Int>()
     for group in stage.groups {
       days = List.filled(group.people, day_of(group))
       if group.has_passed { passed.extend(days) } else { results_due.extend(days) }
@@ -24,7 +25,7 @@ pub fn workers_one_by_one(plan: Plan, applied_on: [Int]) -> Int {
     for ready_on in (List.filled(stage.waiting, 0) + people).sorted() {
       var day = ready_on
       while day < start_day
-          and (not plan.is_open(stage, january(4 + day)) or booked[day] == stage.capacity) {
+          and (not plan.is_open(stage, january(4 + day)) or (stage.capacity is some(most) and booked[day] >= most)) {
         day += 1
       }
 

@@ -28,6 +28,14 @@ pub fn week_plan(stages: List<Stage>) -> Plan {
 // Planning begins on Monday the 4th, with the people who were typed in.
 pub fn on_monday(plan: Plan) -> Outset { Outset.as_typed(plan, january(4)) }
 
+// The same, once each stage has seen some people that day.
+pub fn later_on_monday(plan: Plan, seen_today: [Int]) -> Outset {
+  var outset = on_monday(plan)
+  for at in plan.positions() { outset.stages[at].seen_today = seen_today.get(at) else 0 }
+
+  outset
+}
+
 pub type Day = Int where 0 <= it <= 20
 type Few = Int where 0 <= it <= 12
 type Places = Int where 1 <= it <= 9

@@ -5,9 +5,9 @@ import ./funnel { hand_on, on_day, see }
 import ./intake { Intake, is_recruiting_day }
 import ./model { Run, capacity_is_respected }
 
-// `line` is how many are still waiting when the day ends, and `released` how many in the stage's
-// groups end their wait that day.
-pub data StageDay { seen: Int, slots: Int, line: Int, released: Int }
+// `room` is the slots that were left to plan for, `line` how many are still waiting when the day
+// ends, and `released` how many in the stage's groups end their wait that day.
+pub data StageDay { seen: Int, slots: Int, room: Int, line: Int, released: Int }
 
 // The totals only have those who can count: the people whom the stage sees by its deadline, and
 // those in its groups whose wait ends by the next one's. `passed` is out of both.
@@ -99,6 +99,7 @@ spec fn StageRow.shows(self, run: Run, stage: Size) -> Bool {
     and (every day, it in @days {
       it.seen == run.seen(stage, day) - run.seen(stage, day - 1)
         and it.slots == lane.slots[day]
+        and it.room == lane.room(day)
         and it.line == lane.waiting + run.arrived(stage, day) - run.seen(stage, day)
         and it.released == lane.released_by(day) - lane.released_by(day - 1)
     })
@@ -111,7 +112,7 @@ spec fn StageRow.shows(self, run: Run, stage: Size) -> Bool {
 
 spec fn StageRow.keeps_to(self, lane: Lane) -> Bool {
   @days.size == lane.slots.size
-    and every day, it in @days { 0 <= it.seen <= lane.slots[day] and it.line >= 0 }
+    and every day, it in @days { 0 <= it.seen <= lane.room(day) and it.line >= 0 }
 }
 
 fn StageRow.of(course: Course, at: Size, arrived: [Int], seen: [Int], passed: [Int]) -> StageRow {
@@ -121,6 +122,7 @@ fn StageRow.of(course: Course, at: Size, arrived: [Int], seen: [Int], passed: [I
     days: List.filled_by(seen.size, day => StageDay {
       seen: on_day(seen, day),
       slots: lane.slots[day],
+      room: lane.room(day),
       line: lane.waiting + arrived[day] - seen[day],
       released: lane.released_by(day) - lane.released_by(day - 1),
     }),

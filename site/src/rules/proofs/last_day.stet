@@ -48,7 +48,7 @@ proof fn applicants_stay_behind(run: Run, applied: [Int], stage: Int, day: Int) 
   }
 
   lane = run.course.lanes[stage]
-  if day <= start_day and run.seen(stage, day) - run.seen(stage, day - 1) >= lane.slots[day] {
+  if day <= start_day and run.seen(stage, day) - run.seen(stage, day - 1) >= lane.room(day) {
     applicants_stay_behind(run, applied, stage, day + 1)
   } else {
     next_day = day + lane.wait
