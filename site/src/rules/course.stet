@@ -1,6 +1,7 @@
 // A plan laid out on the calendar. From here on a day is a number: 0 is the first day of
 // recruiting, and the last is the start date.
 import time { Date }
+import ./log { Count }
 import ./outset { Crowd, Outset, max_people }
 import ./plan { Group, Plan, Stage, Wait, max_capacity, max_stages }
 
@@ -47,8 +48,10 @@ pub type Course {
   pub readonly lanes: List<Lane>,
   pub readonly start_day: Size,
   pub readonly hired: Crowd,
+  pub readonly applied_today: Count,
 }
   claim 1 <= @lanes.size <= max_stages
+  claim @applied_today <= @lanes[0].waiting + @lanes[0].seen_today
   claim every lane in @lanes { lane.slots.size == @start_day + 1 }
   claim every lane in @lanes { only_grows(lane.undecided) and only_grows(lane.cleared) }
 
@@ -100,6 +103,7 @@ pub fn Course.of(plan: Plan, outset: Outset) -> Course {
   require outset.fits(plan)
   claim result.start_day == plan.start_date.day_number() - outset.date.day_number()
   claim result.lanes.size == plan.stages.size and result.hired == outset.hired
+  claim result.applied_today == outset.applied_today
   claim every at, stage in plan.stages {
     result.lanes[at].wait == stage.wait
       and result.lanes[at].waiting == outset.stages[at].waiting
@@ -137,7 +141,7 @@ pub fn Course.of(plan: Plan, outset: Outset) -> Course {
     }
   })
 
-  Course { lanes, start_day, hired: outset.hired }
+  Course { lanes, start_day, hired: outset.hired, applied_today: outset.applied_today }
 }
 
 // Whether someone who reaches `stage` on `day`, passes everything and never stands in line is ready

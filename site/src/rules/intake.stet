@@ -21,18 +21,21 @@ pub spec fn is_recruiting_day(course: Course, day: Int) -> Bool {
   course.lanes[0].slots[day] > 0 and course.can_finish(0, day)
 }
 
-// The running total of applicants on each day.
+// The running total, on each day, of the applicants who are still to come. Those who have already
+// come today are part of today's pace, and of no other day's.
 pub fn Intake.applied(self, course: Course) -> List<Int> {
   claim is_schedule(course, result) and every total in result { total <= @total }
   claim every day, total in result {
     before = if day == 0 { 0 } else { result[day - 1] }
-    total == if is_recruiting_day(course, day) { min(before + @pace, @total) } else { before }
+    asked = if day == 0 { max(@pace - course.applied_today, 0) } else { @pace }
+    total == if is_recruiting_day(course, day) { min(before + asked, @total) } else { before }
   }
 
   last_day = course.deadline(0)
   var applied = List<Int>(), total = 0
   for day, slots in course.lanes[0].slots {
-    if slots > 0 and day <= last_day { total = min(total + @pace, @total) }
+    already = if day == 0 { course.applied_today } else { 0 }
+    if slots > 0 and day <= last_day { total = min(total + max(@pace - already, 0), @total) }
     applied.push(total)
   }
 

@@ -1,6 +1,6 @@
 // Where planning sets out from: its first day, and the people who are already on their way by then.
 import time { Date }
-import ./log { max_logged_applicants }
+import ./log { Count, max_logged_applicants }
 import ./plan { Group, Plan, max_groups, max_stages, max_waiting }
 
 // Everyone who can be entered. They could all be in one place.
@@ -16,7 +16,10 @@ pub fn headcount(groups: [Group]) -> Int { groups.sum(group => group.people) }
 pub data AtStage { waiting: Crowd, groups: List<Group>, seen_today: Crowd = 0 }
   where headcount(@groups) <= max_people
 
-pub data Outset { date: Date, stages: List<AtStage>, hired: Crowd }
+// `applied_today` is how many have already applied on the first day of planning. Each of them is in
+// the first line, or has been seen.
+pub data Outset { date: Date, stages: List<AtStage>, hired: Crowd, applied_today: Count = 0 }
+  where @stages.is_empty() or @applied_today <= @stages[0].waiting + @stages[0].seen_today
 
 pub fn Outset.fits(self, plan: Plan) -> Bool {
   @date <= plan.start_date and @stages.size == plan.stages.size
@@ -29,7 +32,7 @@ pub fn Outset.as_typed(plan: Plan, date: Date) -> Outset {
     result.stages[at].waiting == stage.waiting and result.stages[at].groups == stage.groups
   }
 
-  claim every stage in result.stages { stage.seen_today == 0 }
+  claim result.applied_today == 0 and every stage in result.stages { stage.seen_today == 0 }
 
   stages = plan.stages.map(stage => AtStage { waiting: stage.waiting, groups: stage.groups })
   Outset { date, stages, hired: plan.hired }
