@@ -57,11 +57,11 @@ test "dates that leave no days, or too many, are explained" {
 
 test "the headline asks for more applicants once an entry counts" {
   var plan = Plan { ..sure_plan(), workers: 5 }
-  log_day(edit plan, march(1), 4, [log.Results { passed: 4 }])
+  log_day(edit plan, march(2), 4, [log.Results { passed: 4 }])
   tab = open_plan(plan)
   expect headline(tab) == "You need 5 applicants by Wednesday, Mar 3"
   wait(16h)
-  expect headline(tab) == "You need 1 more applicant by Tuesday, Mar 2"
+  expect headline(tab) == "You need 1 more applicant by Wednesday, Mar 3"
 }
 
 test "a log with a mistake gets no answer" {

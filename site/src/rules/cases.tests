@@ -43,6 +43,13 @@ pub fn small_plan() -> Plan {
   }
 }
 
+// An order for 8, with its first day logged.
+pub fn small_plan_begun(applicants: Count, passed: Count? = none) -> Plan {
+  var plan = Plan { ..small_plan(), workers: 8 }
+  log_day(edit plan, march(1), applicants, [Results { passed }])
+  plan
+}
+
 pub fn small_plan_checked() -> Plan {
   var plan = small_plan()
   for (day, count) in [(1, 6), (2, 5), (3, 7)] {

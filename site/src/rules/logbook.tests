@@ -47,10 +47,11 @@ test "none is named if people were typed in by hand, until there's an entry" {
   expect first_unlogged(plan, march(4)) == march(1)
 }
 
-test "a stage's share is of the results whose day is over" {
+test "a stage's share is of the results up to today's" {
   plan = warehouse_after_three_days()
   expect Share.of(plan, 0, march(4)) == Share { passed: 46, results: 95 }
-  expect Share.of(plan, 0, march(2)) == Share { passed: 19, results: 34 }
+  expect Share.of(plan, 0, march(2)) == Share { passed: 31, results: 60 }
+  expect Share.of(plan, 0, march(1)) == Share { passed: 19, results: 34 }
   expect Share.of(plan, 2, march(4)) is none
 }
 

@@ -6,7 +6,7 @@ import ./cases {
 }
 import ./course { Course, date_on }
 import ./intake { Intake, flood, nobody }
-import ./log { Results }
+import ./log { Entry, Results }
 import ./outlook { Needs, Outlook, look_ahead }
 import ./outset { Outset }
 import ./plain_log { typed_by_hand }
@@ -51,10 +51,10 @@ test "logged people who can't finish aren't counted, and the rest keep to a stag
   expect schedule.stages[1].days[..2].map(day => day.seen) == seen and schedule.workers == workers
 }
 
-test "an entry whose day isn't over changes nothing, though recruiting begins later" {
+test "an entry for a later date changes nothing, though recruiting begins later still" {
   var plan = Plan { ..warehouse_after_a_day(), recruit_from: march(2) }
   plan.stages[0].groups = [Group { people: 5, wait_ends: march(1), has_passed: true }]
-  expect outlook_on(march(1), plan).outset == Outset.as_typed(plan, march(2))
+  expect outlook_on(date_on(march(1), -1), plan).outset == Outset.as_typed(plan, march(2))
 }
 
 // A fix's plan differs from the one that was typed by hand, so this has just what it changes.
@@ -70,8 +70,22 @@ fn advice(outlook: Outlook) -> Text {
   }
 }
 
-test "the course is the one for the same people typed in by hand" (sketch: Sketch, seed: u16) {
-  plan = with_log(sketch.plan(), seed)
+// Any entry for today is put off until tomorrow, so that it doesn't count.
+fn with_today_blank(plan: Plan) -> Plan {
+  log = plan.log.map(it => if it.date == january(4) {
+    Entry { ..it, date: january(5) }
+  } else {
+    it
+  })
+
+  Plan { ..plan, log }
+}
+
+test "while today is blank, the course is the one for the same people typed in by hand" (
+  sketch: Sketch,
+  seed: u16,
+) {
+  plan = with_today_blank(with_log(sketch.plan(), seed))
   if counted(plan, january(4)).is_empty() { return }
 
   :known(outset) = set_out(plan, january(4)) else panic("the log has no mistake")
@@ -82,7 +96,7 @@ test "the course is the one for the same people typed in by hand" (sketch: Sketc
 test "so are the answer, the fixes and the calendar, for plans of a real size" {
   set_time_limit(2m)
   seed = each(0..15)
-  plan = with_log(large_plan(seed), seed)
+  plan = with_today_blank(with_log(large_plan(seed), seed))
   logged = outlook_on(january(4), plan)
   typed = outlook_on(january(4), typed_by_hand(plan, january(4)))
   expect advice(logged) == advice(typed) and calendar(logged) == calendar(typed)

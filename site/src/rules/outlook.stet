@@ -22,7 +22,7 @@ pub type Reading = ready(Outlook) | start_too_soon | start_too_far | mistaken(Pl
 pub data Outlook {
   // The plan that this is about, which the page may since have changed.
   plan: Plan,
-  // The entries whose day is over, and where they leave everyone.
+  // The entries up to today's, and where they leave everyone.
   logged: List<Entry>,
   outset: Outset,
   // The last day on which a new application can help, if there is one.

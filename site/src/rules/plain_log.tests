@@ -58,7 +58,7 @@ fn play(edit people: List<Place>, plan: Plan, entry: Entry) fails Mistake {
 pub fn places_one_by_one(plan: Plan, today: Date) -> List<Place> fails Mistake {
   var people = typed_people(plan)
   for entry in plan.log {
-    if entry.date < today { play(edit people, plan, entry) }
+    if entry.date <= today { play(edit people, plan, entry) }
   }
 
   end_waits(edit people, plan, today)
@@ -82,4 +82,10 @@ pub fn typed_by_hand(plan: Plan, today: Date) -> Plan fails Mistake {
   }
 
   typed
+}
+
+// How many people each stage has seen on a date.
+pub fn seen_on(plan: Plan, date: Date) -> List<Int> {
+  entry = plan.log.first_where(it => it.date == date) else return []
+  entry.stages.map(it => (it.passed else 0) + (it.failed else 0) + (it.to_come else 0))
 }

@@ -10,9 +10,9 @@ pub data Mistake { date: Date, stage: Size, seen: Int, had: Int }
 
 pub type Standing = known(Outset) | mistaken(Mistake)
 
-// An entry counts once its day is over.
+// An entry counts from its own date, so today's counts at once.
 pub fn counted(plan: Plan, today: Date) -> List<Entry> {
-  plan.log.filter(entry => entry.date < today)
+  plan.log.filter(entry => entry.date <= today)
 }
 
 pub fn passed_in(entries: [Entry], at: Size) -> Int {
@@ -166,11 +166,11 @@ fn awaiting_results(plan: Plan, entries: [Entry], at: Size) -> List<Group> {
   groups
 }
 
-// Everyone who was typed in, or who applied on a logged day that's over.
+// Everyone who was typed in, or who is logged as applying today or earlier.
 pub spec fn everyone_entered(plan: Plan, today: Date) -> Int {
   plan.hired
     + plan.stages.sum(stage => stage.waiting + headcount(stage.groups))
-    + plan.log.filter(entry => entry.date < today).sum(entry => entry.applicants else 0)
+    + plan.log.filter(entry => entry.date <= today).sum(entry => entry.applicants else 0)
 }
 
 pub fn follow_log(plan: Plan, today: Date) -> Standing {
@@ -192,6 +192,8 @@ pub fn follow_log(plan: Plan, today: Date) -> Standing {
   entries = counted(plan, today)
   if first_mistake(plan, entries) is some(mistake) { return :mistaken(mistake) }
 
+  date = max(plan.recruit_from, today)
+  so_far = entries.filter(entry => entry.date == date)
   var stages = List<AtStage>(), line = queue_for(plan, entries, 0).as_of(today).line
   for at in 0..plan.stages.size {
     // Whoever has been entered so far is placed, or else is at this stage or has been seen by it.
@@ -215,18 +217,19 @@ pub fn follow_log(plan: Plan, today: Date) -> Standing {
     stages.push(AtStage {
       waiting: line,
       groups: next.passed + awaiting_results(plan, entries, at),
+      seen_today: seen_in(so_far, at),
     })
 
     line = next.line
   }
 
-  :known(Outset { date: max(plan.recruit_from, today), stages, hired: line })
+  :known(Outset { date, stages, hired: line, applied_today: applicants_in(so_far) })
 }
 
 // Until an entry counts, planning begins from just what was typed.
 pub fn set_out(plan: Plan, today: Date) -> Standing {
   claim result
-    == if plan.log.all(entry => entry.date >= today) {
+    == if plan.log.all(entry => entry.date > today) {
       :known(Outset.as_typed(plan, max(plan.recruit_from, today)))
     } else {
       follow_log(plan, today)

@@ -25,13 +25,24 @@ fn passed(people: GroupSize, day: Int) -> Group {
   Group { people, wait_ends: january(day), has_passed: true }
 }
 
-test "an entry counts once its day is over, and those who passed move on when their wait is" {
+test "an entry counts from its own date, and those who passed move on when their wait is" {
   plan = two_stages([entry(4, 9, Results { passed: 4, failed: 2 })])
-  expect outset_on(4, plan) == Outset.as_typed(plan, january(4))
+  expect outset_on(3, plan) == Outset.as_typed(plan, january(4))
+  expect outset_on(4, plan).applied_today == 9 and outset_on(5, plan).applied_today == 0
+  expect outset_on(4, plan).stages == [
+    AtStage { waiting: 3, groups: [passed(4, 7)], seen_today: 6 },
+    AtStage { waiting: 0, groups: [] },
+  ]
   expect outset_on(6, plan).stages
     == [AtStage { waiting: 3, groups: [passed(4, 7)] }, AtStage { waiting: 0, groups: [] }]
   expect outset_on(7, plan).stages
     == [AtStage { waiting: 3, groups: [] }, AtStage { waiting: 4, groups: [] }]
+}
+
+test "before recruiting begins, today's entry takes nothing from the first day" {
+  plan = two_stages([entry(3, 9, Results { passed: 4 }), entry(4, 7, Results { passed: 1 })])
+  expect outset_on(3, plan).applied_today == 0
+  expect outset_on(3, plan).stages[0] == AtStage { waiting: 5, groups: [passed(4, 6)] }
 }
 
 test "a stage sees its line, and then those whose wait ends first, past its limit and when closed" {
@@ -64,13 +75,13 @@ test "someone whose result is to come stays in the wait, and can't be taken" {
   ) == :mistaken(Mistake { date: january(9), stage: 1, seen: 2, had: 1 })
 }
 
-test "the earliest mistake is the one that's named, and only once its day is over" {
+test "the earliest mistake is the one that's named, and only from its own date" {
   plan = two_stages([
     entry(4, 1, Results {}, Results { to_come: 1 }),
     entry(5, 0, Results { failed: 7 }),
   ])
-  expect follow_log(plan, january(4)) is :known(_)
-  expect follow_log(plan, january(9))
+  expect follow_log(plan, january(3)) is :known(_)
+  expect follow_log(plan, january(each(4, 9)))
     == :mistaken(Mistake { date: january(4), stage: 1, seen: 1, had: 0 })
 }
 

@@ -9,8 +9,16 @@ import ./preview { Preview }
 
 pub const most_rows = max_entries + max_days + 1
 
-// `seen` has a number for each stage.
-pub data DayRow { date: Date, applicants: Int, so_far: Int, seen: List<Int>, note: Text }
+// `seen` has a number for each stage. Today can have two rows, one logged and one planned.
+pub data DayRow {
+  date: Date,
+  is_logged: Bool,
+  applicants: Int,
+  so_far: Int,
+  seen: List<Int>,
+  note: Text,
+}
+
 pub DayRow is fields.Fields
 
 // The logged days come first. Planned days on which nothing happens are left out.
@@ -18,6 +26,7 @@ pub fn day_rows(outlook: Outlook, preview: Preview) -> List<DayRow> {
   schedule = preview.schedule
   rows = List.filled_by(preview.dates.size, day => DayRow {
     date: preview.dates[day],
+    is_logged: false,
     applicants: schedule.applied[day],
     so_far: applicants_in(outlook.logged) + schedule.applied[..day + 1].sum(),
     seen: schedule.stages.map(row => row.days[day].seen),
@@ -31,6 +40,7 @@ pub fn day_rows(outlook: Outlook, preview: Preview) -> List<DayRow> {
 fn logged_rows(entries: [Entry]) -> List<DayRow> {
   List.filled_by(entries.size, index => DayRow {
     date: entries[index].date,
+    is_logged: true,
     applicants: entries[index].applicants else 0,
     so_far: applicants_in(entries[..index + 1]),
     seen: entries[index].stages.map(results => results.seen()),

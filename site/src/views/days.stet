@@ -1,4 +1,4 @@
-// The daily numbers, as a calendar or as a table, and the log of the days gone by.
+// The daily numbers, as a calendar or as a table, and the log of the days so far.
 import browser
 import icons { Icon }
 import time { Date }
@@ -64,8 +64,12 @@ pub view DaysPanel(outlook: Outlook?, preview: Preview?) {
 
 view DayTable(outlook: Outlook, preview: Preview) {
   live columns = columns_for(outlook.plan)
-  live table =
-    data_table.table(day_rows(outlook, preview), row => "{row.date}", @columns, query: every_day)
+  live table = data_table.table(
+    day_rows(outlook, preview),
+    row => "{row.date} {row.is_logged}",
+    @columns,
+    query: every_day,
+  )
 
   <data_table.Table table={@table} label="Daily numbers" cards={false} class="pin-first day-table">
     view cell(row, field) { {cell_text(row, field)} }

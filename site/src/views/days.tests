@@ -70,14 +70,14 @@ test "the table and the spreadsheet say when each group's wait ends" {
 test "the table and the spreadsheet list the logged days first" {
   set_time_limit(2m)
   var plan = Plan { ..small_plan_oriented(), workers: 18, start_date: march(9) }
-  log_day(edit plan, march(4), 50, [])
+  log_day(edit plan, march(5), 50, [])
   plan.log[1].applicants = 6
   plan.log[1].stages[0].to_come = 1
   tab = open_plan_on(4, plan)
   click(tab, "Table")
   expect tab.texts(css("tbody td"))[..6] == ["Mon, Mar 1", "6", "6", "6", "3", "Logged"]
 
-  // Today's entry doesn't count yet.
+  // Tomorrow's entry doesn't count yet.
   tab.type("Pace", "1")
   click(tab, "Download as a spreadsheet")
   expect tab.downloads()[0].text().replace("\"", "").lines()[1..5] == [

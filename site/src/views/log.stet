@@ -79,7 +79,7 @@ view Cell(entry: Entry, field: Str) {
 
   if field == "date" {
     <span class="day">{day}</span>
-    if date >= state.today { <small class="muted note">"Counts once it’s over"</small> }
+    if date > state.today { <small class="muted note">"Counts from that day"</small> }
   } else if field.to_int() is some(at) {
     results = entry.stages.get(at) else return
     <StageCell date={date} at={at} results={results}/>
