@@ -14,21 +14,27 @@ pub fn entry_on(plan: Plan, date: Date) -> Entry {
     else Entry { date, stages: List.filled(plan.stages.size, Results {}) }
 }
 
-// There's a row for each past date of recruiting, and for any other date that has an entry.
+// There's a row for each date of recruiting up to today, and for any other date that has an entry.
 pub fn rows(plan: Plan, today: Date) -> List<Entry> {
-  past = List
-    .filled_by(most_days_back, back => date_on(today, -1 - back))
+  recent = List
+    .filled_by(most_days_back + 1, back => date_on(today, -back))
     .filter(date => date >= plan.recruit_from)
-  Set.of(past + plan.log.map(entry => entry.date)).keys().sorted().map(date => entry_on(plan, date))
+  Set.of(recent + plan.log.map(entry => entry.date))
+    .keys()
+    .sorted()
+    .map(date => entry_on(plan, date))
 }
 
 // Someone who keeps no log, and types people in by hand, isn't reminded of it.
 pub fn first_unlogged(plan: Plan, today: Date) -> Date? {
+  claim if result is some(date) { date < today }
+
   has_typed_people =
     plan.hired > 0 or plan.stages.any(stage => stage.waiting > 0 or not stage.groups.is_empty())
   if plan.log.is_empty() and has_typed_people { return none }
 
   rows(plan, today)
+    .filter(row => row.date < today)
     .first_where(
       row => row.is_blank() and plan.stages.any(stage => plan.is_open(stage, row.date))
     )?.date

@@ -7,6 +7,7 @@
 
 .day { font-weight: 600; white-space: nowrap }
 .note { display: block; white-space: normal }
+.today { color: var(--people); font-weight: 600 }
 
 .counts { display: grid; grid-template-columns: repeat(3, var(--field-width)); gap: 0.15rem }
 .counts small { color: var(--muted-foreground); font-size: 0.72rem; font-weight: 400; text-align: center; white-space: nowrap }

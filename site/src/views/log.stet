@@ -26,7 +26,7 @@ pub view LogTab() {
       </button>
     </header>
     if @rows.is_empty() {
-      <p class="empty">"There’s nothing to log until the first day of recruiting is over."</p>
+      <p class="empty">"There’s nothing to log until recruiting begins."</p>
     } else {
       <data_table.Table table={@table} label="Daily log" class="pin-first log-table">
         view header(index, column) {
@@ -79,7 +79,11 @@ view Cell(entry: Entry, field: Str) {
 
   if field == "date" {
     <span class="day">{day}</span>
-    if date > state.today { <small class="muted note">"Counts from that day"</small> }
+    if date == state.today {
+      <small class="note today">"Today"</small>
+    } else if date > state.today {
+      <small class="muted note">"Counts from that day"</small>
+    }
   } else if field.to_int() is some(at) {
     results = entry.stages.get(at) else return
     <StageCell date={date} at={at} results={results}/>

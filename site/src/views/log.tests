@@ -21,10 +21,13 @@ fn logged(tab: BrowserTab, day: Str) -> Text {
   texts.map(text => if text.is_empty() { "." } else { text }).join(" ")
 }
 
-test "there's nothing to log on the first day, and then a row for each day that's over" {
+test "there's nothing to log until recruiting begins, and then a row for each day up to today" {
   set_time_limit(2m)
-  expect open_log(small_plan(), day: 1).count(css(".log input")) == 0
-  expect open_log(small_plan()).texts(css(".day")) == ["Mon, Mar 1", "Tue, Mar 2", "Wed, Mar 3"]
+  early = open_log(Plan { ..small_plan(), recruit_from: march(2) }, day: 1)
+  expect early.count(css(".log input")) == 0
+  expect early.is_visible("There’s nothing to log until recruiting begins.")
+  expect open_log(small_plan()).texts(css(".day"))
+    == ["Mon, Mar 1", "Tue, Mar 2", "Wed, Mar 3", "Thu, Mar 4"]
 }
 
 test "a row is filled in from the keyboard, and the answer follows" {
