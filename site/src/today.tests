@@ -1,7 +1,8 @@
 // Logging today as it happens, on the page.
 import test_tabs { BrowserTab, css, open_tab, wait }
-import ./page_helpers { click, enter, figures, headline, open_log, settle }
+import ./page_helpers { click, enter, figures, headline, open_log, open_plan_on, row, settle }
 import ./rules/cases { log_day, march, small_plan, small_plan_begun }
+import ./rules/examples { warehouse }
 import ./rules/log { Results }
 import ./rules/plan { Plan }
 
@@ -93,4 +94,79 @@ test "a link's entry for tomorrow waits until then" {
 
   wait(16h)
   expect dates(tab) == ["Mon, Mar 1", "Tue, Mar 2", "Today"] and stages(tab)[0] == "Check|4|0|0"
+}
+
+fn rest_of_today(tab: BrowserTab) -> Text { tab.texts(css(".rest-of-today")).join("") }
+
+test "the warehouse's first applicants are part of today's pace, the page's or one's own" {
+  set_time_limit(3m)
+  tab = open_log(warehouse(march(1)), day: 1)
+  expect headline(tab) == "You need 204 applicants by Monday, Mar 8" and rest_of_today(tab) == ""
+  enter(tab, "Mon, Mar 1: applicants", "20")
+  expect headline(tab) == "You need 184 more applicants by Monday, Mar 8"
+  expect rest_of_today(tab) == "14 of them today, with 20 already logged."
+  expect figures(tab) == ["34", "90%", "97%", "Mon, Mar 8"]
+
+  click(tab, "Calendar")
+  expect row(tab, 0).starts_with("14 34 34 34 34 . . 34 .")
+  for (pace, asked) in [("25", "5 25 "), ("20", ". 20 "), ("12", ". 12 ")] {
+    enter(tab, "Try applicants a day", pace)
+    expect row(tab, 0).starts_with(asked)
+    expect rest_of_today(tab) == "14 of them today, with 20 already logged."
+  }
+}
+
+fn table_rows(tab: BrowserTab) -> List<Text> {
+  tab.texts(css(".day-table tbody td")).chunks(6).map(cells => cells.join("|"))
+}
+
+test "the table and the spreadsheet have today's entry, and then the rest of today" {
+  set_time_limit(2m)
+  tab = open_plan_on(1, small_plan_begun(3, passed: 2))
+  click(tab, "Table")
+  expect table_rows(tab)[..3] == [
+    "Mon, Mar 1|3|3|2|–|Logged",
+    "Mon, Mar 1|1|4|2|–|Rest of today",
+    "Tue, Mar 2|4|8|4|–|Last day to apply",
+  ]
+
+  click(tab, "Download as a spreadsheet")
+  expect tab.downloads()[0].text().replace("\"", "").lines()[1..4] == [
+    "2027-03-01,3,3,2,0,Logged",
+    "2027-03-01,1,4,2,0,Rest of today",
+    "2027-03-02,4,8,4,0,Last day to apply",
+  ]
+}
+
+test "once today's pace is met, none are asked for today" {
+  set_time_limit(2m)
+  tab = open_plan_on(1, small_plan_begun(6, passed: 6))
+  expect rest_of_today(tab) == "None of them today, with 6 already logged."
+  click(tab, "Table")
+  expect table_rows(tab)[..2]
+    == ["Mon, Mar 1|6|6|6|–|Logged", "Tue, Mar 2|2|8|2|–|Last day to apply"]
+
+  enter(tab, "Workers promised", each("6", "9"))
+  expect rest_of_today(tab) == ""
+}
+
+test "a stage that has used today's places is shown as full, with its line" {
+  set_time_limit(2m)
+  (logged, left, places) =
+    each((3, 1, "only 1 more person"), (4, 0, "no more people"), (7, 0, "no more people"))
+  var plan = small_plan()
+  plan.stages[1].waiting = 12
+  log_day(edit plan, march(5), none, [Results {}, Results { passed: logged }])
+  tab = open_plan_on(5, plan)
+  line = 12 - logged - left
+  expect tab.is_visible("Orientation is holding things up")
+    and tab.is_visible("Raise Orientation to 10 a day")
+  expect tab.has_text(css(".holdup"), "It can see {places} in time for the start date.")
+  expect tab.texts(css(".count.full")) == ["{left}"] and tab.texts(css(".line")) == ["+{line}"]
+  expect tab.attribute(css(".count.full"), "data-tip")
+    == "Orientation, Fri, Mar 5: {logged} logged and {left} more seen of 4 it can take, {line} left in line"
+  expect tab.count(css(".cell.closed")) == 0
+
+  click(tab, "Table")
+  expect table_rows(tab)[1].ends_with("|Rest of today; {line} left in line for Orientation")
 }

@@ -35,6 +35,8 @@ pub data Outlook {
   holdup: Holdup?,
   // What the calendar shows, until the recruiter tries a pace of their own.
   suggested: Intake,
+  // How many of its applicants are still to come on the first day of planning.
+  first_day_applicants: Int,
   // The chance at each of a range of paces, from the slowest up.
   curve: List<PaceChance>,
 }
@@ -95,6 +97,8 @@ fn Outlook.of(plan: Plan, logged: [Entry], outset: Outset) -> Outlook {
       and needs.describes(odds, outset)
       and result.suggested == needs.intake
   }
+
+  claim result.first_day_applicants == result.suggested.applied(odds.course)[0]
 
   // The page never suggests more applicants a day than the first stage can see.
   claim if plan.stages[0].capacity is some(capacity) { result.suggested.pace <= capacity }
@@ -174,6 +178,7 @@ fn Outlook.of(plan: Plan, logged: [Entry], outset: Outset) -> Outlook {
     ceiling: forecast.ceiling(),
     holdup: find_holdup(plan, outset, decks),
     suggested,
+    first_day_applicants: suggested.applied(forecast.course)[0],
     curve: paces_around(suggested.pace)
       .map(pace => PaceChance { pace, chance: percent(forecast.filled(steady(pace))) }),
   }
@@ -238,6 +243,9 @@ fn paces_around(pace: Applicants) -> List<Applicants> {
 
   Set.of(paces).keys().sorted()
 }
+
+// Whether part of the first day of planning is already in the log.
+pub fn Outlook.is_partway(self) -> Bool { @logged.last()?.date == @outset.date }
 
 pub fn Outlook.top_pace(self) -> Applicants { @curve[@curve.size - 1].pace }
 

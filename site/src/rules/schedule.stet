@@ -9,6 +9,9 @@ import ./model { Run, capacity_is_respected }
 // ends, and `released` how many in the stage's groups end their wait that day.
 pub data StageDay { seen: Int, slots: Int, room: Int, line: Int, released: Int }
 
+// Today can be full with nobody left to see, if the log has taken all its places.
+pub fn StageDay.is_full(self) -> Bool { @slots > 0 and @seen == @room }
+
 // The totals only have those who can count: the people whom the stage sees by its deadline, and
 // those in its groups whose wait ends by the next one's. `passed` is out of both.
 pub data StageRow {

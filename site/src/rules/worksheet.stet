@@ -33,8 +33,13 @@ pub fn day_rows(outlook: Outlook, preview: Preview) -> List<DayRow> {
     note: note_for(outlook, preview, day),
   })
 
-  logged_rows(outlook.logged)
-    + rows.filter(row => row.applicants > 0 or row.seen.sum() > 0 or not row.note.is_empty())
+  var planned =
+    rows.filter(row => row.applicants > 0 or row.seen.sum() > 0 or not row.note.is_empty())
+  if outlook.is_partway() and edit planned.first() is some(row) and row.date == outlook.outset.date {
+    row.note = if row.note.is_empty() { "Rest of today" } else { "Rest of today; {row.note}" }
+  }
+
+  logged_rows(outlook.logged) + planned
 }
 
 fn logged_rows(entries: [Entry]) -> List<DayRow> {
@@ -58,10 +63,9 @@ fn note_for(outlook: Outlook, preview: Preview, day: Int) -> Text {
       notes.push("The wait after {name} ends for {it.released}{lateness}")
     }
 
-    if it.seen == 0 { continue }
     if day > row.deadline {
-      notes.push("{name} is too late to count")
-    } else if it.line > 0 {
+      if it.seen > 0 { notes.push("{name} is too late to count") }
+    } else if it.is_full() and it.line > 0 {
       notes.push("{it.line} left in line for {name}")
     }
   }

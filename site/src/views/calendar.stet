@@ -34,6 +34,7 @@ pub view Calendar(outlook: Outlook, preview: Preview) {
               name={outlook.plan.stage_name(at)}
               stage={outlook.plan.stages[at]}
               row={row}
+              seen_today={outlook.outset.stages[at].seen_today}
               dates={preview.dates}
             />
           }
@@ -48,6 +49,7 @@ pub view Calendar(outlook: Outlook, preview: Preview) {
       "{words.short_date(preview.dates[day])}: of {words.applicants(preview.schedule.applied[day])}, about {preview.ready_from(day)} will be ready by the start date."
     } else {
       "This is a run with average luck. Point at a day’s applicants to follow them, or click a date to take it off."
+      if outlook.is_partway() { " Today’s column has just what’s still to come." }
     }
   </p>
 }
@@ -139,16 +141,17 @@ view Applications(outlook: Outlook, preview: Preview, on.trace: Int?) {
   </div>
 }
 
-view StageCells(name: Str, stage: Stage, row: StageRow, dates: [Date]) {
+view StageCells(name: Str, stage: Stage, row: StageRow, seen_today: Int, dates: [Date]) {
   <div class="cells stage-row" style.--days-in-time={row.deadline + 1}>
     for day, it in row.days key day {
       is_late = day > row.deadline
+      logged = if day == 0 { seen_today } else { 0 }
       <div class="cell" class.late={is_late} class.closed={it.slots == 0 and not is_late}>
-        if it.seen > 0 {
+        if it.seen > 0 or (it.is_full() and not is_late) {
           <span
             class="count"
-            class.full={it.seen == it.slots}
-            data-tip="{name}, {words.short_date(dates[day])}: {describe(it, stage, is_late)}"
+            class.full={it.is_full()}
+            data-tip="{name}, {words.short_date(dates[day])}: {describe(it, stage, logged, is_late)}"
           >
             "{it.seen}"
           </span>
@@ -170,8 +173,8 @@ view StageCells(name: Str, stage: Stage, row: StageRow, dates: [Date]) {
   </div>
 }
 
-fn describe(day: StageDay, stage: Stage, is_late: Bool) -> Text {
-  var text = "{day.seen} seen"
+fn describe(day: StageDay, stage: Stage, logged: Int, is_late: Bool) -> Text {
+  var text = if logged > 0 { "{logged} logged and {day.seen} more seen" } else { "{day.seen} seen" }
   if stage.capacity is some(capacity) { text.add(" of {capacity} it can take") }
   if day.line > 0 { text.add(", {day.line} left in line") }
   if is_late { text.add(", too late to count") }

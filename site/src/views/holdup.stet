@@ -35,9 +35,22 @@ pub view HoldupNotice(outlook: Outlook, holdup: Holdup) {
 fn explain(outlook: Outlook, holdup: Holdup) -> Text {
   match holdup {
     :too_slow(at, days) | :too_late(at, days) => "Someone who applies on {words.short_date(outlook.outset.date)} can’t finish by the start date. They’d spend {words.days(days)} at {outlook.plan.stage_name(at)}, which is the longest."
-    :full(_, places) => "It can see only {places.with_noun("person", "people")} in time for the start date. More applicants would just stand in line, so the chance stops at {words.chance(outlook.ceiling)}."
+    :full(at, places) => "It can see {people_left(outlook, at, places)} in time for the start date. More applicants would just stand in line, so the chance stops at {words.chance(outlook.ceiling)}."
     :too_strict(at) => "It passes only {outlook.plan.stages[at].pass_rate}%, the fewest of any stage. Enough applicants would fill the order, but this page plans for only {max_applicants.with_commas()}."
     :too_few_show_up => "Only {100 - outlook.plan.no_show_rate}% of hires show up, which loses more than any stage does."
+  }
+}
+
+// A stage's places leave out those that it has used today.
+fn people_left(outlook: Outlook, at: Size, places: Int) -> Text {
+  if outlook.outset.stages[at].seen_today == 0 {
+    return "only {places.with_noun("person", "people")}"
+  }
+
+  if places == 0 {
+    "no more people"
+  } else {
+    "only {places.with_noun("more person", "more people")}"
   }
 }
 

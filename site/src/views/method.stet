@@ -28,6 +28,9 @@ pub view Method() {
         "The log moves people on from where you first had them. Someone whose result is to come stays in that stage’s wait, and is planned for at its pass rate."
       </li>
       <li>
+        "Today’s entry counts at once. Its applicants are part of today’s pace, and the people whom a stage has seen have taken today’s places."
+      </li>
+      <li>
         "The last day to apply is for someone who finds no line. The longer the lines, the less its applicants add."
       </li>
       <li>

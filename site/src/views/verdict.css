@@ -37,6 +37,7 @@
 
 h2 { margin: 0; font-size: clamp(1.6rem, 3vw, 2.5rem); line-height: 1.15 }
 .lead { margin: 0 0 0.15rem; color: #ffffffcc; font-size: 1.05rem }
+.rest-of-today { margin: 0.3rem 0 0 }
 
 dl { display: flex; flex-wrap: wrap; gap: 0.75rem 2.5rem; margin: 0 }
 dt { color: #ffffffcc; font-size: 0.8rem; font-weight: 400 }

@@ -16,6 +16,7 @@ pub view Verdict(outlook: Outlook) {
     <div role="status">
       <p class="lead">"To start {order}"</p>
       <h2>{headline(outlook)}</h2>
+      if rest_of_today(outlook) is some(sentence) { <p class="lead rest-of-today">{sentence}</p> }
     </div>
     <dl>
       if outlook.answer is :within_reach(needs) {
@@ -63,6 +64,14 @@ fn headline(outlook: Outlook) -> Text {
       "You’d need over {max_applicants.with_noun(noun, "{noun}s")}"
     :out_of_reach(_) => "No number of applicants is enough"
   }
+}
+
+// There's nothing to add to the pace until someone has applied today.
+fn rest_of_today(outlook: Outlook) -> Text? {
+  (logged, left) = (outlook.outset.applied_today, outlook.first_day_applicants)
+  if logged == 0 or outlook.answer is not :within_reach(Needs { by: some(_), .. }) { return none }
+  count: Text = if left == 0 { "None" } else { left.with_commas() }
+  "{count} of them today, with {logged} already logged."
 }
 
 fn best_chance_label(outlook: Outlook) -> Text {
