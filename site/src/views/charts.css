@@ -17,12 +17,19 @@ p.axis { color: var(--muted-foreground); font-size: 0.78rem; text-align: center 
 .x-tick { top: calc(100% + 0.2rem); translate: -50%; color: var(--muted-foreground) }
 .y-tick { right: calc(100% + 0.4rem); translate: 0 50%; color: var(--muted-foreground) }
 
-.chance { margin-left: 2.5rem; border-top: 1px solid var(--border) }
+.chance { margin-inline: 2.5rem 3.9rem; border-top: 1px solid var(--border) }
 svg { position: absolute; width: 100%; height: 100%; overflow: visible }
 polygon { fill: var(--people); fill-opacity: 0.12 }
 polyline { fill: none; stroke: var(--people); stroke-width: 2.5px; stroke-linejoin: round; vector-effect: non-scaling-stroke }
 
-.goal { inset-inline: 0; height: 0; border-top: 1px dashed var(--foreground); font-weight: 600 }
+/* The dot and the curve can be anywhere in the plot, so the words are beside it. */
+.goal {
+  inset-inline: 0;
+  height: 0;
+  border-top: 1px dashed var(--foreground);
+
+  b { position: absolute; left: calc(100% + 0.6rem); translate: 0 -50%; font-weight: 600 }
+}
 
 .ceiling { right: 0; max-width: 100%; overflow: hidden; padding-bottom: 0.15rem; color: var(--full); font-weight: 600; text-overflow: ellipsis }
 
@@ -49,4 +56,10 @@ polyline { fill: none; stroke: var(--people); stroke-width: 2.5px; stroke-linejo
 
   b { position: absolute; top: -0.2rem; left: 0.3rem; font-weight: 600 }
   &.flipped b { right: 0.3rem; left: auto }
+}
+
+/* On two lines the words leave more room for the plot, and for the name of the stage that stops it. */
+@media (max-width: 40rem) {
+  .chance { margin-right: 2.1rem }
+  .goal b { width: min-content; line-height: 1.1; white-space: normal }
 }

@@ -40,7 +40,7 @@ pub view ChanceChart(outlook: Outlook, tried: PaceChance?) {
         <span class="x-tick" style.left="{share(pace, top_pace)}%">{pace.with_commas()}</span>
       }
       <span class="goal" style.bottom="{outlook.plan.confidence}%">
-        "Your {outlook.plan.confidence}%"
+        <b>"Your {outlook.plan.confidence}%"</b>
       </span>
       if outlook.holdup is some(:full(stage, _)) {
         <span class="ceiling" style.bottom="{outlook.ceiling}%">

@@ -1,5 +1,8 @@
-import test_tabs { css, role }
-import ../page_helpers { enter, headline, open_example, open_plan, settle, sure_plan }
+import test_tabs { BrowserTab, css, role }
+import ../page_helpers {
+  enter, headline, march, open_example, open_plan, open_plan_on, settle, sure_plan,
+}
+import ../rules/examples { warehouse }
 import ../rules/plan { Capacity, Plan, Workers }
 
 with test_tabs
@@ -85,4 +88,29 @@ test "the keyboard gets each bar's count, as the pointer does" {
   tab.press_in("How this is worked out", "shift+tab")
   settle()
   expect tab.texts(role(:tooltip)) == ["11 workers in 2,000 rehearsals"]
+}
+
+fn expect_the_goals_words_are_clear(tab: BrowserTab) {
+  (words, panel) =
+    (tab.bounding_box(css(".goal b")), tab.bounding_box(css(".charts > :first-child")))
+  expect words.width > 0.0 and words.x + words.width <= panel.x + panel.width
+  for other in [tab.bounding_box(css(".marker")), tab.bounding_box(css(".chance svg"))] {
+    expect other.x + other.width < words.x
+  }
+}
+
+test "the dot never covers the confidence's words, from one end of the chart to the other" {
+  set_time_limit(3m)
+  tab = open_plan_on(19, Plan { ..warehouse(march(1)), hired: 50 })
+  expect tab.attribute(css(".marker"), "style") == "left: 0%; bottom: 88%;"
+  expect tab.is_visible("Your 90%")
+  for pace in ["0", "1", "5", "10"] {
+    enter(tab, "Try applicants a day", pace)
+    for width in [320, 1024, 1280] {
+      tab.resize(width, 800)
+      expect_the_goals_words_are_clear(tab)
+    }
+  }
+
+  expect (tab.attribute(css(".marker"), "style") else "").contains("left: 100%;")
 }
