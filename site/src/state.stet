@@ -7,7 +7,7 @@ import extra/undo
 import widgets/dialog
 import widgets/toasts
 import ./rules/examples { Example }
-import ./rules/intake { Applicants }
+import ./rules/intake { Pace }
 import ./rules/log { Entry, max_entries, max_logged_applicants, with_entry }
 import ./rules/logbook { entry_on }
 import ./rules/outlook { Reading, look_ahead }
@@ -34,9 +34,9 @@ pub var reading: Reading? = none
 pub var is_working = true
 
 // A daily number of applicants to show in place of the one that was solved for.
-pub var tried_pace: Applicants? = none
+pub var tried_pace: Pace? = none
 
-pub fn try_pace(pace: Applicants?) { @tried_pace = pace }
+pub fn try_pace(pace: Pace?) { @tried_pace = pace }
 
 pub fn change(make_change: fn(edit Plan)) {
   var changed = copy @plan

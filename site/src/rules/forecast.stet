@@ -4,8 +4,8 @@ import ./course { Course, endless, max_applicants }
 import ./deck { Deck, Rehearsal, have_the_rates_of, rehearsals }
 import ./funnel
 import ./intake {
-  Applicants, Intake, a_larger_intake_is_never_behind, a_pace_above_capacity_adds_nothing, flood,
-  steady,
+  Intake, Pace, a_larger_intake_is_never_behind, a_pace_above_capacity_adds_nothing, flood,
+  max_pace, steady,
 }
 import ./model { Run, is_schedule, keeps_up, more_applicants_never_hurt }
 import ./outset { Outset }
@@ -112,7 +112,7 @@ pub fn Forecast.solve(self) -> Intake? {
   claim if result is some(found) { @filled(found) * 100 >= @confidence * rehearsals }
   claim if result is some(found) { @is_least(found) }
 
-  pace = least(max_applicants, pace => @is_enough(steady(pace))) else {
+  pace = least(max_pace, pace => @is_enough(steady(pace))) else {
     prove every other: Intake { not @is_enough(other) } by {
       more_never_lowers_the_chance(self, other, flood)
     }
@@ -152,11 +152,7 @@ pub proof fn more_never_lowers_the_chance(forecast: Forecast, smaller: Intake, l
   )
 }
 
-pub proof fn the_least_pace_is_within_capacity(
-  forecast: Forecast,
-  intake: Intake,
-  capacity: Applicants,
-) {
+pub proof fn the_least_pace_is_within_capacity(forecast: Forecast, intake: Intake, capacity: Pace) {
   require forecast.is_least(intake)
   require forecast.course.lanes[0].sees_at_most(capacity)
   claim intake.pace <= capacity
@@ -176,7 +172,7 @@ pub proof fn the_least_pace_is_within_capacity(
   prove forecast.is_enough(slower)
 }
 
-pub proof fn a_full_first_stage_matches_the_flood(forecast: Forecast, pace: Applicants) {
+pub proof fn a_full_first_stage_matches_the_flood(forecast: Forecast, pace: Pace) {
   require forecast.course.lanes[0].sees_at_most(pace)
   claim forecast.turnouts(steady(pace)) == forecast.turnouts(flood)
 

@@ -1,18 +1,24 @@
 // A schedule of applicants: the same number each day, until there are enough.
 import ./course { Course, max_applicants }
+import ./log { max_count }
 import ./model { Run, feeding_the_first_stage_is_enough, is_schedule }
 
-pub type Applicants = Int where 0 <= it <= max_applicants, "Enter a whole number from 0 to 20,000."
+pub type Applicants = Int where 0 <= it <= max_applicants
 
-pub data Intake { pace: Applicants, total: Applicants }
+// Today's pace takes in those who are logged, and the applicants to come are on top of them.
+pub const max_pace = max_applicants + max_count
+
+pub type Pace = Int where 0 <= it <= max_pace, "Enter a whole number from 0 to 20,000."
+
+pub data Intake { pace: Pace, total: Applicants }
 
 pub const nobody = Intake { pace: 0, total: 0 }
 
 // Everyone at once, which no other intake can beat.
-pub const flood = Intake { pace: max_applicants, total: max_applicants }
+pub const flood = Intake { pace: max_pace, total: max_applicants }
 
 // The same pace on every day that can help.
-pub fn steady(pace: Applicants) -> Intake { Intake { pace, total: max_applicants } }
+pub fn steady(pace: Pace) -> Intake { Intake { pace, total: max_applicants } }
 
 // Applicants are only asked for on days when the first stage is open and they could still finish.
 pub spec fn is_recruiting_day(course: Course, day: Int) -> Bool {
@@ -50,7 +56,7 @@ pub proof fn a_larger_intake_is_never_behind(course: Course, smaller: Intake, la
 }
 
 // Applicants who come faster than the first stage can see them would do as well to come later.
-pub proof fn a_pace_above_capacity_adds_nothing(run: Run, intake: Intake, capacity: Applicants) {
+pub proof fn a_pace_above_capacity_adds_nothing(run: Run, intake: Intake, capacity: Pace) {
   require run.is_whole() and run.applied == intake.applied(run.course)
   require run.course.lanes[0].sees_at_most(capacity)
 

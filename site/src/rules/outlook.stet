@@ -8,7 +8,7 @@ import ./forecast {
 }
 import ./funnel { on_day }
 import ./holdup { Holdup, find_holdup, is_worth_raising, needs_higher_limits }
-import ./intake { Applicants, Intake, flood, nobody, steady }
+import ./intake { Intake, Pace, flood, max_pace, nobody, steady }
 import ./last_day { has_no_place_left, last_day_to_apply }
 import ./log { Entry }
 import ./outset { Outset }
@@ -41,7 +41,7 @@ pub data Outlook {
   curve: List<PaceChance>,
 }
 
-pub data PaceChance { pace: Applicants, chance: Int }
+pub data PaceChance { pace: Pace, chance: Int }
 
 pub type Answer = within_reach(Needs) | out_of_reach(List<Remedy>)
 
@@ -214,13 +214,13 @@ fn Needs.of(forecast: Forecast, outset: Outset, intake: Intake) -> Needs {
 
 // Past this pace the chance stays the same, and all further applicants add under a tenth of a
 // worker.
-fn pace_that_fills_the_funnel(forecast: Forecast) -> Applicants {
-  claim every capacity: Applicants {
+fn pace_that_fills_the_funnel(forecast: Forecast) -> Pace {
+  claim every capacity: Pace {
     if forecast.course.lanes[0].sees_at_most(capacity) { result <= capacity }
   }
 
   best = forecast.turnouts(flood)
-  found = least(max_applicants, pace => {
+  found = least(max_pace, pace => {
     turnouts = forecast.turnouts(steady(pace))
     forecast.shortfall(turnouts) < forecast.shortfall(best) + rehearsals / 10
       and percent(forecast.count_filled(turnouts)) == percent(forecast.count_filled(best))
@@ -236,9 +236,9 @@ fn pace_that_fills_the_funnel(forecast: Forecast) -> Applicants {
 }
 
 // About forty paces, from none to a round number near twice this one.
-fn paces_around(pace: Applicants) -> List<Applicants> {
-  top = min((2 * pace + 1).ceil_div(10) * 10, max_applicants)
-  var paces: List<Applicants> = [pace, top]
+fn paces_around(pace: Pace) -> List<Pace> {
+  top = min((2 * pace + 1).ceil_div(10) * 10, max(pace, max_applicants))
+  var paces: List<Pace> = [pace, top]
   for other in 0..top by top.ceil_div(40) { paces.push(other) }
 
   Set.of(paces).keys().sorted()
@@ -247,7 +247,7 @@ fn paces_around(pace: Applicants) -> List<Applicants> {
 // Whether part of the first day of planning is already in the log.
 pub fn Outlook.is_partway(self) -> Bool { @logged.last()?.date == @outset.date }
 
-pub fn Outlook.top_pace(self) -> Applicants { @curve[@curve.size - 1].pace }
+pub fn Outlook.top_pace(self) -> Pace { @curve[@curve.size - 1].pace }
 
 pub fn Outlook.curve_through(self, tried: PaceChance?) -> List<PaceChance> {
   point = tried else return @curve

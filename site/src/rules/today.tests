@@ -94,6 +94,19 @@ test "today's pace holds, though the first stage has no places left today" {
   expect schedule.stages[0].days[..2].map(day => day.seen) == [0, 40]
 }
 
+test "the 20,000 that the page plans for are on top of today's, even on the last day" {
+  set_time_limit(2m)
+
+  // Today's applicants have all failed, so the same number are needed as before they came.
+  var plan = Plan { ..small_plan().without_limits(), workers: 178, recruit_from: march(2) }
+  plan.stages[0].pass_rate = 1
+  :within_reach(before) = outlook_on(march(2), plan).answer else panic("20,000 are enough")
+  log_day(edit plan, march(2), 999, [Results { failed: 999 }])
+  :within_reach(after) = outlook_on(march(2), plan).answer else panic("they still are")
+  expect after.intake == Intake { pace: before.intake.total + 999, total: before.intake.total }
+  expect after.intake.pace > 20_000
+}
+
 fn outset_of(plan: Plan) -> Outset {
   :known(outset) = set_out(plan, january(4)) else panic("the log has no mistake")
   outset

@@ -1,4 +1,5 @@
 // Lets the recruiter try a daily number of their own.
+import ../rules/course { max_applicants }
 import ../rules/outlook { Outlook }
 import ../rules/preview { Preview }
 import ../state
@@ -6,11 +7,18 @@ import ./words
 
 pub view PaceControl(outlook: Outlook, preview: Preview) {
   pace = preview.intake.pace
+  fastest = max_applicants + outlook.outset.applied_today
 
   <div class="pace">
     <label>
       "Try applicants a day"
-      <input type="number" min="0" max="20000" value={pace} on.change={state.try_pace(value)}/>
+      <input
+        type="number"
+        min="0"
+        max={fastest}
+        value={pace}
+        on.change={if value <= fastest { state.try_pace(value) }}
+      />
     </label>
     <input
       type="range"

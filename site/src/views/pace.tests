@@ -28,6 +28,12 @@ test "once more applicants can't raise the chance, the stage is named" {
   expect tab.texts(css(".stage-row:nth-of-type(2) .count")).all(count => count == "40")
 }
 
+test "a pace of over 20,000 is refused" {
+  tab = open_plan(sure_plan())
+  enter(tab, "Try applicants a day", "20001")
+  expect tab.texts(css(".pace-result")) == ["With 11 applicants, the chance is >99%."]
+}
+
 test "a pace that's being tried is kept when the plan changes" {
   tab = open_plan(sure_plan())
   tab.type("Pace", "3")
