@@ -33,6 +33,7 @@ proof fn the_same_people_finish(course: Course, other: Course, stage: Int, day: 
 
 proof fn the_same_people_apply(course: Course, other: Course, intake: Intake) {
   require have_the_same_days(course, other)
+  require course.applied_today == other.applied_today or not course.can_finish(0, 0)
   claim intake.applied(course) == intake.applied(other)
 
   prove every day in 0..=course.start_day {
@@ -108,9 +109,11 @@ spec fn differ_only_in_people(plan: Plan, other: Plan) -> Bool {
     }
 }
 
-// However the same people are typed into a plan with no log, it gets the same forecast.
+// While today's row is blank, the same people get the same forecast however they're typed into a
+// plan with no log.
 pub proof fn typing_by_hand_is_the_same(plan: Plan, typed: Plan, outset: Outset, today: Date) {
   require set_out(plan, today) == :known(outset) and outset.fits(plan)
+  require every entry in plan.log { entry.date != today }
   require differ_only_in_people(plan, typed)
     and typed.log.is_empty()
     and typed.hired == outset.hired
@@ -125,6 +128,8 @@ pub proof fn typing_by_hand_is_the_same(plan: Plan, typed: Plan, outset: Outset,
   spec by_hand = Outset.as_typed(typed, outset.date)
   claim set_out(typed, today) == :known(by_hand)
   claim Course.of(typed, by_hand) == Course.of(plan, outset)
+
+  prove outset.applied_today == 0 and every stage in outset.stages { stage.seen_today == 0 }
 }
 
 spec fn groups_in_time(plan: Plan, at: Size, groups: [Group], today: Date) -> [Group] {
@@ -133,18 +138,30 @@ spec fn groups_in_time(plan: Plan, at: Size, groups: [Group], today: Date) -> [G
   groups.filter(group => not is_too_late(plan, at, group, today))
 }
 
+// Whether someone whom a stage sees on the first day of planning is too late to finish.
+spec fn is_seen_too_late(plan: Plan, at: Size, first_date: Date) -> Bool {
+  require first_date <= plan.start_date and at < plan.stages.size
+
+  not Course.of(plan, Outset.as_typed(plan, first_date)).can_finish(at + 1, plan.stages[at].wait)
+}
+
 spec fn differ_only_in_late_people(plan: Plan, outset: Outset, other: Outset, today: Date) -> Bool {
   require outset.fits(plan) and other.fits(plan)
 
-  other.hired == outset.hired and every at, stage in other.stages {
-    (cannot_finish(plan, at, today, today) or stage.waiting == outset.stages[at].waiting)
-      and groups_in_time(plan, at, stage.groups, today)
-        == groups_in_time(plan, at, outset.stages[at].groups, today)
-  }
+  other.hired == outset.hired
+    and (cannot_finish(plan, 0, today, today) or other.applied_today == outset.applied_today)
+    and every at, stage in other.stages {
+      (cannot_finish(plan, at, today, today) or stage.waiting == outset.stages[at].waiting)
+        and (is_seen_too_late(plan, at, outset.date)
+          or stage.seen_today == outset.stages[at].seen_today)
+        and groups_in_time(plan, at, stage.groups, today)
+          == groups_in_time(plan, at, outset.stages[at].groups, today)
+    }
 }
 
-// However many people in lines and groups are called too late, whether typed or logged, the same
-// people apply, the same number of workers start in each rehearsal, and the answer is the same.
+// However many people in lines and groups are called too late, whether typed or logged, and
+// however many of them applied or were seen today, the same people are asked for, the same number
+// of workers start in each rehearsal, and the answer is the same.
 pub proof fn late_people_never_count(
   plan: Plan,
   outset: Outset,
@@ -196,6 +213,20 @@ pub proof fn late_people_never_count(
   } by {
     the_same_people_finish(ours.course, theirs.course, at, 0)
     the_same_people_finish(ours.course, typed, at, 0)
+  }
+
+  prove every at, stage in plan.stages {
+    if ours.course.can_finish(at + 1, stage.wait) or theirs.course.can_finish(at + 1, stage.wait) {
+      ours.course.lanes[at].seen_today == theirs.course.lanes[at].seen_today
+    }
+  } by {
+    the_same_people_finish(ours.course, theirs.course, at + 1, stage.wait)
+    the_same_people_finish(ours.course, typed, at + 1, stage.wait)
+  }
+
+  prove ours.course.applied_today == theirs.course.applied_today
+      or not ours.course.can_finish(0, 0) by {
+    the_same_people_finish(ours.course, typed, 0, 0)
   }
 
   prove every applied: List<Int> {

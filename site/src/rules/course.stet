@@ -29,6 +29,7 @@ pub data Lane {
 // this has no say in who can finish when there's no line.
 pub fn Lane.room(self, day: Int) -> Size {
   require 0 <= day < @slots.size
+  claim result <= @slots[day] and if day > 0 or @seen_today == 0 { result == @slots[day] }
 
   if day > 0 or @slots[day] == endless { @slots[day] } else { max(@slots[day] - @seen_today, 0) }
 }
@@ -189,8 +190,8 @@ pub spec fn Course.on_their_way(self, stages: Int) -> Int {
   @on_their_way(stages - 1) + lane.waiting + lane.released_by(@deadline(stages))
 }
 
-// Whether this is `other` with at least its slots, and with at least those of its lines and groups
-// that can finish.
+// Whether this is `other` with at least its slots, and with at least those of its lines, groups and
+// room that are in time.
 pub spec fn Course.is_as_good_as(self, other: Course) -> Bool {
   @lanes.size == other.lanes.size
     and @start_day == other.start_day
@@ -201,6 +202,9 @@ pub spec fn Course.is_as_good_as(self, other: Course) -> Bool {
         and (if other.can_finish(stage, 0) { lane.waiting >= theirs.waiting })
         and every day in 0..=@start_day {
           lane.slots[day] >= theirs.slots[day]
+            and (if other.can_finish(stage + 1, day + lane.wait) {
+              lane.room(day) >= theirs.room(day)
+            })
             and if other.can_finish(stage + 1, day) {
               lane.undecided[day] >= theirs.undecided[day]
                 and lane.cleared[day] >= theirs.cleared[day]

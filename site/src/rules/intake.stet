@@ -1,12 +1,14 @@
 // A schedule of applicants: the same number each day, until there are enough.
 import ./course { Course, max_applicants }
-import ./log { max_count }
+import ./log { Count }
 import ./model { Run, feeding_the_first_stage_is_enough, is_schedule }
 
 pub type Applicants = Int where 0 <= it <= max_applicants
 
 // Today's pace takes in those who are logged, and the applicants to come are on top of them.
-pub const max_pace = max_applicants + max_count
+pub const max_pace = max_applicants + 999
+
+claim every logged: Count { max_pace - logged >= max_applicants }
 
 pub type Pace = Int where 0 <= it <= max_pace, "Enter a whole number from 0 to 20,000."
 

@@ -62,7 +62,11 @@ pub spec fn has_no_place_left(forecast: Forecast) -> Bool {
   every rehearsal in 0..rehearsals { not has_a_place(without_applicants(forecast, rehearsal)) }
 }
 
-spec fn is_empty(course: Course) -> Bool { course.on_their_way(course.lanes.size) == 0 }
+// Whether nobody is on their way, and no stage has run out of places today.
+spec fn is_empty(course: Course) -> Bool {
+  course.on_their_way(course.lanes.size) == 0
+    and every lane in course.lanes { lane.slots[0] == 0 or lane.room(0) > 0 }
+}
 
 spec fn has_a_place(run: Run) -> Bool {
   require run.is_whole()

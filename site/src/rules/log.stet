@@ -3,11 +3,10 @@ import fields
 import json { Json }
 import time { Date }
 
-pub const max_count = 999
 pub const max_entries = 120
 pub const max_logged_applicants = 20_000
 
-pub type Count = Int where 0 <= it <= max_count, "Enter a whole number from 0 to 999."
+pub type Count = Int where 0 <= it <= 999, "Enter a whole number from 0 to 999."
 
 // What became of the people whom a stage saw on one day.
 pub data Results { passed: Count? = none, failed: Count? = none, to_come: Count? = none }

@@ -25,7 +25,8 @@ pub fn workers_one_by_one(plan: Plan, applied_on: [Int], seen_today: [Int] = [])
     for ready_on in (List.filled(stage.waiting, 0) + people).sorted() {
       var day = ready_on
       while day < start_day
-          and (not plan.is_open(stage, january(4 + day)) or (stage.capacity is some(most) and booked[day] >= most)) {
+          and (not plan.is_open(stage, january(4 + day))
+            or (stage.capacity is some(most) and booked[day] >= most)) {
         day += 1
       }
 

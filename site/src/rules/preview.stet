@@ -51,6 +51,16 @@ pub fn Preview.of(plan: Plan, outset: Outset, intake: Intake) -> Preview {
     }
   }
 
+  // Nobody more is asked for or seen today once what's logged has met the pace or the capacity.
+  claim result.schedule.applied[0] == 0
+    or outset.applied_today + result.schedule.applied[0] <= intake.pace
+  claim every at, stage in plan.stages {
+    more = result.schedule.stages[at].days[0].seen
+    if more > 0 and stage.capacity is some(capacity) {
+      outset.stages[at].seen_today + more <= capacity
+    }
+  }
+
   shuffled = shuffled_decks(plan)
   forecast = Forecast.of(plan, outset, shuffled)
   turnouts = forecast.turnouts(intake)

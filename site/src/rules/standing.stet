@@ -181,6 +181,15 @@ pub fn follow_log(plan: Plan, today: Date) -> Standing {
     outset.date == max(plan.recruit_from, today) and outset.stages.size == plan.stages.size
   }
 
+  // What's logged for today is taken from the first day's pace and places, if today is that day.
+  spec todays = plan.log.filter(entry => entry.date == today and today >= plan.recruit_from)
+  claim if result is :known(outset) {
+    outset.applied_today == todays.sum(entry => entry.applicants else 0)
+      and every at, stage in outset.stages {
+        stage.seen_today == todays.sum(entry => entry.at(at).seen())
+      }
+  }
+
   // The log never makes up, loses or doubles a person.
   claim if result is :known(outset) {
     outset.stages.sum(stage => stage.waiting + headcount(stage.groups))
@@ -193,11 +202,12 @@ pub fn follow_log(plan: Plan, today: Date) -> Standing {
   if first_mistake(plan, entries) is some(mistake) { return :mistaken(mistake) }
 
   date = max(plan.recruit_from, today)
-  so_far = entries.filter(entry => entry.date == date)
+  so_far = plan.log.filter(entry => entry.date == today and today == date)
   var stages = List<AtStage>(), line = queue_for(plan, entries, 0).as_of(today).line
   for at in 0..plan.stages.size {
     // Whoever has been entered so far is placed, or else is at this stage or has been seen by it.
     invariant stages.size == at
+    invariant every earlier, stage in stages { stage.seen_today == seen_in(so_far, earlier) }
     invariant stages.sum(stage => stage.waiting + headcount(stage.groups))
         + range_list(0, at).sum(earlier => failed_in(entries, earlier))
         + line

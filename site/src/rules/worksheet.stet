@@ -35,7 +35,9 @@ pub fn day_rows(outlook: Outlook, preview: Preview) -> List<DayRow> {
 
   var planned =
     rows.filter(row => row.applicants > 0 or row.seen.sum() > 0 or not row.note.is_empty())
-  if outlook.is_partway() and edit planned.first() is some(row) and row.date == outlook.outset.date {
+  if outlook.is_partway()
+      and edit planned.first() is some(row)
+      and row.date == outlook.outset.date {
     row.note = if row.note.is_empty() { "Rest of today" } else { "Rest of today; {row.note}" }
   }
 
