@@ -78,7 +78,9 @@ The tickets leave these open, so they're this page's choices.
   It's in no count, share or spreadsheet until that date.
 - A typed group that has passed is only marked as too late while the log leaves that many people in
   the wait with its date. The Log tab counts whoever is left.
-- The 20,000 applicants that the page plans for are on top of those in the log.
+- The 20,000 applicants that the page plans for are on top of those in the log, today's included.
+- Once someone has applied today, a line under the headline says how many more to find today. The
+  calendar's first column has just the rest of today, so a stage with no places left shows a full 0.
 
 ## How it counts
 
@@ -110,7 +112,8 @@ The brief leaves these open, so they're this page's choices.
   first day if no-shows lose more. If not, no number is enough. It then names the stage whose limit
   costs the most workers. A limit's cost is what lifting it would gain, plus what it would lose as
   the only limit. One that keeps the order out of reach by itself always comes first, and a stage
-  with less than a day's worth of people to see never wins a tie.
+  with less than a day's worth of people to see never wins a tie, unless it has too few of today's
+  places left for them.
 - **When no new applicant can finish,** the full stage is named in the same way, if the order is out
   of reach and lifting every limit would bring it within reach. Otherwise, if "Recruit from" is
   before today, it's too late for new applicants, and no stage is said to be holding things up.
@@ -143,10 +146,12 @@ as the functions that the page gets its numbers and marks from: `look_ahead`, `P
 |-|-|
 | Applicants who can't finish by the start date never change how many workers start. There are never more workers than those who applied in time, were in line, were in a group that could finish or were already hired. | model.stet, funnel.stet |
 | A group goes on from its own date and no sooner, and takes none of its stage's places. Only those whose result is to come draw for it. | course.stet, model.stet, funnel.stet |
-| A line or a group is too late just when its people couldn't finish with nobody ahead of them. Such people, whether typed or logged, never change the applicants on any day, the workers in any rehearsal or the answer. With an empty log, every such group is marked. | groups.stet, compare.stet, standing.stet |
-| The people in the lines and waits, the failed and the hired add up to everyone who was typed in or who applied on a logged day that's over. Which place each is in is only tested. | standing.stet, tally.stet |
+| A line or a group is too late just when its people couldn't finish with nobody ahead of them. Such people, whether typed or logged, today or earlier, never change the applicants on any day, the workers in any rehearsal or the answer. With an empty log, every such group is marked. | groups.stet, compare.stet, standing.stet |
+| The people in the lines and waits, the failed and the hired add up to everyone who was typed in or who is logged as applying today or earlier. Which place each is in is only tested. | standing.stet, tally.stet |
 | A log has a mistake just when some stage saw more people than it had. The one that's named is in the earliest such entry, with its two numbers, and there's then no answer. | standing.stet, outlook.stet |
-| The answer sets out from where the log leaves people, or from just what was typed if no entry counts. Typing the same lines, groups and hires into a plan with no log gives the same course to rehearse. | outlook.stet, standing.stet, compare.stet |
+| The answer sets out from where the log leaves people, or from just what was typed if no entry counts. While today's row is blank, typing the same lines, groups and hires into a plan with no log gives the same course to rehearse. | outlook.stet, standing.stet, compare.stet |
+| Today's logged applicants come off today's pace, down to none, and off no other day's. The people whom a stage has seen today come off today's capacity in the same way. So nobody more is planned for today than the pace and the capacity leave room for. | standing.stet, intake.stet, course.stet, preview.stet |
+| Only a day before today is ever named as not logged. | logbook.stet |
 | An entry is refused just when the log would pass 120 dates or 20,000 applicants. Otherwise it replaces its own date's, and no other. | log.stet |
 | A stage's share is rounded to the nearest percent, with halves up. | logbook.stet |
 | Planning begins today or on the first day of recruiting, whichever is later. Each chance is worked out from the plan's own order, calendar, pass rates and no-shows, and is rounded down. | outlook.stet, preview.stet, forecast.stet |
@@ -154,11 +159,11 @@ as the functions that the page gets its numbers and marks from: `look_ahead`, `P
 | The applicants a day that the page suggests are never more than the first stage can see. A pace that you try yourself can be, and then they wait in line. | outlook.stet, intake.stet |
 | Each number on the calendar is the one from a single run of the funnel. On each date, a stage sees a whole number of people from none up to its capacity, and nobody if it's closed. That holds in each rehearsal too. No applicants are asked for on a closed day, or when it's too late. | preview.stet, schedule.stet, model.stet |
 | Someone who applies on the last day and finds no line can finish, and nobody who applies later can. The answer never needs applicants after that day. | outlook.stet, course.stet |
-| If there's no last day, no applicants would add a worker in any rehearsal. There always is one if someone can finish, and nobody is in line or in a group that could. | last_day.stet |
+| If there's no last day, no applicants would add a worker in any rehearsal. There always is one if someone can finish, nobody is in line or in a group that could, and no stage has run out of today's places. | last_day.stet |
 | A faster pace or a larger total never lowers the chance, and no applicants on any days beat the chance with no end of them. | forecast.stet |
 | An order is called out of reach just when no pace would do, with up to 20,000 applicants. A reason is then always given. | outlook.stet |
 | Its reason is "over 20,000 applicants" just when endless applicants would reach the confidence, and what's named then passes the fewest. That's never the reason if a stage's places, with the people already past it, are fewer than the order. | holdup.stet, places.stet |
-| A stage that's called full has a limit, and never sees more people in time than the number that's given. | holdup.stet, places.stet |
+| A stage that's called full has a limit, and never sees more people in time, beyond those logged, than the number that's given. | holdup.stet, places.stet |
 | When no new applicant can finish, a stage is called full just when the order is out of reach and lifting every limit would bring it within reach. Any other reason is then "too late" if "Recruit from" is before today, and a slow stage if it isn't. Neither is given while an applicant can finish. | outlook.stet, holdup.stet |
 | When raising limits would save an order that no number of applicants can, a stage is called full, even after the last day to apply. If any stage's limit keeps the order out of reach by itself, so does the limit of the stage that's called full. | outlook.stet, holdup.stet |
 | A fix changes one kind of thing and nothing else: it raises or lifts limits, puts off the start, or cuts the order. So it keeps the log. | outlook.stet, remedies.stet |
@@ -176,8 +181,9 @@ The proofs stop at these points.
   limit. That's more than such a stage can see in 120 days, with every line, group and logged
   applicant added.
 - The claims and the code share `Plan.is_open`, which says whether a stage is open on a date,
-  `Lane.released_by`, which adds up a stage's groups, `had_on`, which adds up the people that a
-  stage had on a logged day, and the helpers in plan.stet that lift a plan's limits.
+  `Lane.released_by`, which adds up a stage's groups, `Lane.room`, which takes those seen today from
+  its places, `had_on`, which adds up the people that a stage had on a logged day, and the helpers
+  in plan.stet that lift a plan's limits.
 - No claim covers a view, or how state.stet passes the plan and today's date to the rules.
 
 ### Checked on every call
@@ -201,9 +207,13 @@ That the check is never skipped is proved.
   them.
 - **Which line or wait the log leaves each person in,** and how many a stage had on each day.
   Generated logs are compared with a model that moves one person at a time. That model also types
-  its people into a plan by hand, which has to get the same answer, fixes and calendar.
-- **The log's rows,** the day that isn't logged, the results that a share is of, the count of those
-  who couldn't finish, and that a group loses its mark once the next stage has seen it.
+  its people into a plan by hand, which has to get the same answer, fixes and calendar while today's
+  row is blank.
+- **That today's places are used in full.** Generated logs with an entry for today are compared with
+  the same model. And on plans with no luck in them, logging today just as it was planned has to
+  leave nothing to do today, and change no later day.
+- **The log's rows,** which day isn't logged, the results that a share is of, the count of those who
+  couldn't finish, and that a group loses its mark once the next stage has seen it.
 - **Which dates are closed,** and that the calendar's run ends with a turnout that most rehearsals
   come near.
 - **All that's drawn or written:** the headline's and the notice's words, the calendar, the ribbons,
@@ -213,13 +223,13 @@ That the check is never skipped is proved.
 ## The code
 
 site/src/rules has no vars or views. `plan` and its `log` are what's entered. `standing` follows the
-log to an `outset`, which has the people that planning begins with. `tally` counts them, and
-`logbook` has the log's rows and shares. `course` lays a plan and its outset on the calendar, `deck`
-is the luck, and `funnel` moves people through. `forecast` solves, `last_day` and `holdup` say when
-and why applicants stop helping, and `outlook` gathers the answer, which state.stet works out in a
-worker. site/src/views draws it. `groups` says who is too late. `model`, `places`, `compare` and
-proofs/ are only for the proofs, and plain.tests and plain_log.tests have the slow models that tests
-compare with.
+log to an `outset`, which has the people that planning begins with, and how much of today's pace and
+places is already used. `tally` counts them, and `logbook` has the log's rows and shares. `course`
+lays a plan and its outset on the calendar, `deck` is the luck, and `funnel` moves people through.
+`forecast` solves, `last_day` and `holdup` say when and why applicants stop helping, and `outlook`
+gathers the answer, which state.stet works out in a worker. site/src/views draws it. `groups` says
+who is too late. `model`, `places`, `compare` and proofs/ are only for the proofs, and plain.tests
+and plain_log.tests have the slow models that tests compare with.
 
 The page uses Stet's look, icons, data_table, sortable, undo, tabs, menus, dialog, toasts, tooltips
 and shortcuts. It leaves out these:
