@@ -105,8 +105,8 @@ The brief leaves these open, so they're this page's choices.
   begins means its first day. With no log, "In line" and "Already hired" mean ready now.
 - **The last day to apply** is for someone who finds no line, so it's marked even when earlier
   applicants would have taken every place, or a group takes the last ones. There's none if nobody
-  can finish in time, or if the people in line and in groups take every place that an applicant
-  could reach, in every rehearsal.
+  can finish in time, or if the people in line, in groups and seen today take every place that an
+  applicant could reach, in every rehearsal.
 - **An order that's out of reach** is also rehearsed with no end of applicants. If that reaches the
   confidence, the page says that it would take over 20,000, and names the strictest stage, or the
   first day if no-shows lose more. If not, no number is enough. It then names the stage whose limit
