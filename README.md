@@ -138,53 +138,90 @@ The brief leaves these open, so they're this page's choices.
 
 ### Proved
 
-These hold for every plan and every run of luck. The claims are in site/src/rules, and reach as far
-as the functions that the page gets its numbers and marks from: `look_ahead`, `Preview.of`,
-`Tally.of`, `follow_log`, `is_too_late` and `is_untaken`.
+These hold for every plan and every run of luck. Their claims are in site/src/rules. Three things
+that they rest on are only tested:
 
-| Rule | Where |
+- **The odds.** Every rule about a chance is about the 2,000 rehearsals, and not the true odds.
+- **Where the log puts each person.** It's proved that nobody is lost or counted twice. Once the log
+  has an entry, which line or wait each person is in, and when that wait ends, are only tested. The
+  other rules take those as given.
+- **The page itself:** how what you type reaches the plan, what today's date is, and how the answer
+  is drawn and worded.
+
+| Who counts | Where |
 |-|-|
-| Applicants who can't finish by the start date never change how many workers start. There are never more workers than those who applied in time, were in line, were in a group that could finish or were already hired. | model.stet, funnel.stet |
-| A group goes on from its own date and no sooner, and takes none of its stage's places. Only those whose result is to come draw for it. | course.stet, model.stet, funnel.stet |
-| A line or a group is too late just when its people couldn't finish with nobody ahead of them. Such people, whether typed or logged, today or earlier, never change the applicants on any day, the workers in any rehearsal or the answer. With an empty log, every such group is marked. | groups.stet, compare.stet, standing.stet |
-| The people in the lines and waits, the failed and the hired add up to everyone who was typed in or who is logged as applying today or earlier. Which place each is in is only tested. | standing.stet, tally.stet |
-| A log has a mistake just when some stage saw more people than it had. The one that's named is in the earliest such entry, with its two numbers, and there's then no answer. | standing.stet, outlook.stet |
-| The answer sets out from where the log leaves people, or from just what was typed if no entry counts. While today's row is blank, typing the same lines, groups and hires into a plan with no log gives the same course to rehearse. | outlook.stet, standing.stet, compare.stet |
-| Today's logged applicants come off today's pace, down to none, and off no other day's. The people whom a stage has seen today come off today's capacity in the same way. So nobody more is planned for today than the pace and the capacity leave room for. | standing.stet, intake.stet, course.stet, preview.stet |
+| Applicants who can't finish by the start date never change how many workers start. | model.stet, funnel.stet |
+| There are never more workers than those who applied in time, were in line, were in a group that could finish or were already hired. | model.stet, funnel.stet |
+| In the days to come, a group goes on from its own date and no sooner, and takes none of its stage's places. The pass rate applies only if its result is to come. | course.stet, model.stet, funnel.stet |
+| A line or a group is too late just when its people couldn't finish with nobody ahead of them. With an empty log, every such group is marked. | groups.stet, standing.stet |
+| People who are too late, today's included, never change the applicants needed or the chance. They may change the fixes, since a later start can save them. | compare.stet |
+
+| The log | Where |
+|-|-|
+| The people in lines and waits, the failed and the hired add up to everyone typed in or logged up to today. | standing.stet, tally.stet |
+| The log has a mistake just when a stage saw more people than it had, today or earlier. The earliest such entry is named, with both numbers, and there's no answer. | standing.stet, outlook.stet |
+| Planning starts from where the log leaves people, or from what was typed if no entry counts yet. | outlook.stet, standing.stet |
+| While today's row is blank, the same people are rehearsed in the same way whether they're logged or typed by hand. | compare.stet |
+| Once recruiting has begun, today's logged applicants come off today's pace, down to none, and off no other day's. | standing.stet, intake.stet, preview.stet |
+| A stage is never planned for more people today than its capacity leaves after those logged. That it gets all the places that are left is only tested. | standing.stet, course.stet, preview.stet |
 | Only a day before today is ever named as not logged. | logbook.stet |
 | An entry is refused just when the log would pass 120 dates or 20,000 applicants. Otherwise it replaces its own date's, and no other. | log.stet |
 | A stage's share is rounded to the nearest percent, with halves up. | logbook.stet |
-| Planning begins today or on the first day of recruiting, whichever is later. Each chance is worked out from the plan's own order, calendar, pass rates and no-shows, and is rounded down. | outlook.stet, preview.stet, forecast.stet |
-| The answer fills the order in at least the chosen share of rehearsals. No slower pace does, and nor do fewer applicants at the same pace. The chance that's shown is that answer's, and its date is the day that its last applicant comes. | outlook.stet, forecast.stet |
-| The applicants a day that the page suggests are never more than the first stage can see. A pace that you try yourself can be, and then they wait in line. | outlook.stet, intake.stet |
-| Each number on the calendar is the one from a single run of the funnel. On each date, a stage sees a whole number of people from none up to its capacity, and nobody if it's closed. That holds in each rehearsal too. No applicants are asked for on a closed day, or when it's too late. | preview.stet, schedule.stet, model.stet |
-| Someone who applies on the last day and finds no line can finish, and nobody who applies later can. The answer never needs applicants after that day. | outlook.stet, course.stet |
-| If there's no last day, no applicants would add a worker in any rehearsal. There always is one if someone can finish, nobody is in line or in a group that could, and no stage has run out of today's places. | last_day.stet |
-| A faster pace or a larger total never lowers the chance, and no applicants on any days beat the chance with no end of them. | forecast.stet |
-| An order is called out of reach just when no pace would do, with up to 20,000 applicants. A reason is then always given. | outlook.stet |
-| Its reason is "over 20,000 applicants" just when endless applicants would reach the confidence, and what's named then passes the fewest. That's never the reason if a stage's places, with the people already past it, are fewer than the order. | holdup.stet, places.stet |
-| A stage that's called full has a limit, and never sees more people in time, beyond those logged, than the number that's given. | holdup.stet, places.stet |
-| When no new applicant can finish, a stage is called full just when the order is out of reach and lifting every limit would bring it within reach. Any other reason is then "too late" if "Recruit from" is before today, and a slow stage if it isn't. Neither is given while an applicant can finish. | outlook.stet, holdup.stet |
-| When raising limits would save an order that no number of applicants can, a stage is called full, even after the last day to apply. If any stage's limit keeps the order out of reach by itself, so does the limit of the stage that's called full. | outlook.stet, holdup.stet |
-| A fix changes one kind of thing and nothing else: it raises or lifts limits, puts off the start, or cuts the order. So it keeps the log. | outlook.stet, remedies.stet |
+
+| The answer and the calendar | Where |
+|-|-|
+| Planning begins today or on the first day of recruiting, whichever is later. | outlook.stet |
+| Each chance comes from the plan's own order, calendar, pass rates and no-shows, and is rounded down. | outlook.stet, preview.stet, forecast.stet |
+| The answer reaches your confidence. No slower pace does, and nor do fewer applicants at the same pace. | outlook.stet, forecast.stet |
+| The headline's chance is that answer's, and its date is the day that the last applicant comes. | outlook.stet |
+| The suggested pace is never more than the first stage can see in a day. Your own pace can be. | outlook.stet, intake.stet |
+| A faster pace or a larger total never lowers the chance, and nothing beats the chance with no end of applicants. | forecast.stet |
+| The calendar's numbers all come from one run of the funnel. | preview.stet, schedule.stet |
+| On each planned day, in the calendar and in every rehearsal, a stage sees a whole number of people up to its capacity, and nobody if it's closed. | preview.stet, model.stet |
+| No applicants are asked for on a day when the first stage is closed, or when they couldn't finish. | preview.stet, schedule.stet |
+
+| The last day to apply | Where |
+|-|-|
+| Someone who applies on the last day can finish if there's no line, and nobody who applies later can. If there is a line, applying that day may not help. | outlook.stet, course.stet |
+| The answer never needs applicants after that day. | outlook.stet |
+| If no last day is shown, no applicant would add a worker in any rehearsal. | last_day.stet |
+| One is always shown if an applicant can finish, unless someone is in line, a group could finish, or a stage has run out of today's places. | last_day.stet |
+
+| An order that's out of reach | Where |
+|-|-|
+| An order is called out of reach just when no pace would do, with up to 20,000 applicants. A reason is always given. | outlook.stet |
+| The reason is "over 20,000 applicants" just when no end of applicants would reach the confidence. The page then names the stage that passes the fewest, or the first day if no-shows lose more. | holdup.stet |
+| That's never the reason if a stage's places, plus the people already past it, are fewer than the order. | holdup.stet, places.stet |
+| A stage that's called full has a limit. Beyond those logged, it can't see more people in time than the page says. | holdup.stet, places.stet |
+| If no number of applicants is enough, but higher limits would be, a stage is called full. That holds after the last day to apply too. | outlook.stet, holdup.stet |
+| If any one stage's limit is enough to keep the order out of reach, the stage that's called full is such a stage. Otherwise, which one is named is only tested. | outlook.stet, holdup.stet |
+| When no new applicant can finish, a stage is called full just when lifting every limit would save the order. Otherwise the reason is "too late" if "Recruit from" is before today, and a slow stage if it isn't. Neither is given while an applicant can finish. | outlook.stet, holdup.stet |
+
+| The fixes | Where |
+|-|-|
+| A fix raises or lifts limits, puts off the start, or cuts the order. It changes nothing else, so it keeps the log. | outlook.stet, remedies.stet |
 | A later start is never at a weekend, or on a date that's taken off. | outlook.stet, remedies.stet |
-| No other way of raising the limits would work with a smaller largest raise than the capacity fix's. | outlook.stet, remedies.stet, compare.stet |
-| If the order would be within reach with no limits, a fix to the capacities is offered. | outlook.stet, remedies.stet |
+| If lifting every limit would save the order, a capacity fix is offered. | outlook.stet, remedies.stet |
+| The capacity fix's biggest raise, as a share of that stage's limit, is as small as it can be. | outlook.stet, remedies.stet, compare.stet |
 
-The proofs stop at these points.
+For someone reading the claims, the proofs stop at these points.
 
-- They're about calls that return. They don't rule out a panic, or say how long a call takes.
-- They're about the rehearsals. Each deck of luck is proved to hold exactly its pass rate, but not
-  to be well shuffled or evenly dealt. Only the calendar's decks, which have no luck in them, are
-  proved to pass their rate of the people who draw.
-- "No end of applicants" is a crowd of 228,792, which stays whole until it meets a stage that has a
+- They reach as far as the functions that the page gets its numbers and marks from: `look_ahead`,
+  `Preview.of`, `Tally.of`, `follow_log`, `is_too_late` and `is_untaken`. None covers a view or
+  state.stet.
+- They don't rule out a panic, or say how long a call takes.
+- A stage's luck is a deck of cards, which is proved to hold exactly its pass rate, but not to be
+  well shuffled or evenly dealt. Only the calendar's decks, which have no luck in them, are proved
+  to pass their rate of the people who draw.
+- "No end of applicants" is a crowd of 228,792, which loses nobody until it meets a stage that has a
   limit. That's more than such a stage can see in 120 days, with every line, group and logged
   applicant added.
-- The claims and the code share `Plan.is_open`, which says whether a stage is open on a date,
-  `Lane.released_by`, which adds up a stage's groups, `Lane.room`, which takes those seen today from
-  its places, `had_on`, which adds up the people that a stage had on a logged day, and the helpers
-  in plan.stet that lift a plan's limits.
-- No claim covers a view, or how state.stet passes the plan and today's date to the rules.
+- The claims and the code share some helpers, so a slip in one could pass the proofs:
+  - `Plan.is_open`, which says whether a stage is open on a date
+  - `Lane.released_by`, which adds up a stage's groups
+  - `Lane.room`, which takes those seen today from a stage's places
+  - `had_on`, which adds up the people that a stage had on a logged day
+  - the helpers in plan.stet that lift a plan's limits
 
 ### Checked on every call
 
@@ -197,7 +234,7 @@ That the check is never skipped is proved.
   up to nearly 20,000 applicants. Of 100 random orders, at least 95 have to be within two points,
   and all within three. Plans with lines are compared with a sum over every case of a small funnel,
   and with a simulation in which each person tosses a coin.
-- **Which stage is the fullest or the slowest,** beyond the rule above, and that its places or days
+- **Which stage is the fullest or the slowest,** beyond the rules above, and that its places or days
   aren't overstated. So is that a stage with nobody to see isn't called full after the last day to
   apply. Generated plans are compared with a model that follows one person at a time, and 200 plans
   of a real size with a model of average luck.
@@ -205,10 +242,10 @@ That the check is never skipped is proved.
   went one step less far, and that its button says all that it changes.
 - **That there's no last day** whenever no applicant would add a worker, on plans with no luck in
   them.
-- **Which line or wait the log leaves each person in,** and how many a stage had on each day.
-  Generated logs are compared with a model that moves one person at a time. That model also types
-  its people into a plan by hand, which has to get the same answer, fixes and calendar while today's
-  row is blank.
+- **Which line or wait the log leaves each person in,** when that wait ends, and how many a stage
+  had on each day. Generated logs are compared with a model that moves one person at a time. That
+  model also types its people into a plan by hand, which has to get the same answer, fixes and
+  calendar while today's row is blank.
 - **That today's places are used in full.** Generated logs with an entry for today are compared with
   the same model. And on plans with no luck in them, logging today just as it was planned has to
   leave nothing to do today, and change no later day.
