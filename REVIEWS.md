@@ -75,3 +75,59 @@ These keep to README.md, or it leaves them open, but each could hurt a recruiter
 8. **Yesterday's row can be marked "Today" for up to a minute.** I moved the clock on a day under an
    open page, to stand for a laptop waking, and the new row took 60 seconds to come. A number typed
    in "Today" meanwhile would replace yesterday's.
+
+## 2027-01-09, a second look, at 10e7cf9
+
+One new bug, in the spreadsheet. The code hasn't changed since the review above, so its two bugs
+still stand. The warehouse and the small plan are the same as there.
+
+### What I tried
+
+All of it was on the released page in Chromium, where the first review hadn't looked.
+
+- Acting before the answer has caught up: downloading, typing on, and 30 quick changes to a plan
+  with 8 stages and 80 groups, whose answer came 6 seconds after the last.
+- 717 random plans, about a third with extreme numbers. Nothing panicked, and the headline, the
+  calendar and the table agreed. A stage that was called full was in every capacity fix offered.
+- 69 runs of 25 random clicks and entries. Each ended with the same fields and answer as a newly
+  opened tab, and Undo and Redo went all the way back and forth.
+- Storage that's full or blocked, and midnight passing over an unsaved plan or a half-typed entry.
+  Nothing was lost while the page stayed open.
+- A site in a subfolder, a server that goes away, six browser locales, eight hand-made links, the
+  wheel and Ctrl+Z in a field, dragging a stage, and a dark phone.
+
+### Bugs
+
+**1. The spreadsheet is for the plan before the last change, if the click on Download ends that
+change.**
+
+- Input: open the warehouse on Mar 1, set "Workers promised" to 30, and open the Table tab. Type
+  `40` over the 30. Without pressing Enter, click "Download as a spreadsheet".
+- Right: the file is for 40 workers, with 204 applicants at 34 a day. README.md says that an entry
+  is saved when you leave its field, and that the table is what downloads.
+- Seen: the file has **155 applicants at 26 a day**, and ends "36 of 42 show up". A moment later the
+  headline and the table have the 204. There's no warning, and the file doesn't say what order it's
+  for, so whoever works from it recruits 49 too few. It happened on every try, at a laptop's width
+  and a phone's, and a second click gives the right file.
+
+### For the owner to decide
+
+These keep to README.md, or it leaves them open. I saw them all.
+
+1. **Starting a log partway leads to counting people twice.** Make the small plan 12 workers on
+   Mar 15. On Mar 4, type in the 6 who are in line for Orientation, and 6 applicants are needed. Log
+   0 applicants for today, and the page says "Mon, Mar 1 isn't logged". Click "Log that day", and
+   enter those same 6, who applied and passed Check then. Now 12 are in line, and "The people you
+   already have are enough". Only the small print by the fields says what "In line" now means.
+2. **A dropout takes one of today's places.** Make the small plan 4 workers, and log 8 through Check
+   on Mar 1. On Fri, Mar 5, 4 of them phone to withdraw. The log says that a dropout has failed, so
+   enter 4 failed at Orientation. It has seen nobody, and has room for the other 4. But the page
+   says that no number of applicants is enough, and offers "Raise Orientation to 8 a day".
+3. **The log moves when the answer arrives, so a number can land on the wrong day.** In the
+   warehouse, log 34 applicants on each of Mar 1 to 3, with 19 passed and 15 failed at Phone screen,
+   and on Mar 3, 12 passed and 7 failed at Interview. On Mar 4, in a window 1,280 by 900, enter 12
+   failed at Interview today. About 0.6 seconds later the notice appears, and Mar 1's row is where
+   today's was. A click aimed at today's "Passed", and a 7, logged Mar 1's, with no mistake marked.
+4. **A pace of your own still drives the charts in the Log tab, where nothing says so.** In the
+   warehouse, try 10 a day, and open the Log tab. The slider and Reset are gone. The headline's
+   chance is 90%, and the chart below says "0 of 2,000 rehearsals filled the order".
