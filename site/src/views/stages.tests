@@ -136,3 +136,21 @@ test "on a desktop, a sign says that there are more stages below, until they're 
   click(tab, css(".more"))
   expect tab.bounding_box("Orientation: Sunday").y < 750.0 and not shows_more_below(tab)
 }
+
+test "a click among the stages counts when it also ends the log's first entry" {
+  set_time_limit(3m)
+  tab = open_example()
+  click(tab, "Log")
+  tab.type("Mon, Mar 1: applicants", "20")
+  if each(true, false) {
+    click(tab, "Phone screen: Saturday")
+    expect tab.attribute("Phone screen: Saturday", "aria-pressed") == "true"
+  } else {
+    click(tab, "Interview: per day")
+    expect tab.is_focused("Interview: per day")
+    for key in ["ctrl+a", "2", "5", "enter"] { tab.press(key) }
+    expect tab.value("Interview: per day") == "25"
+  }
+
+  expect tab.value("Mon, Mar 1: applicants") == "20" and not tab.is_visible("Move Interview")
+}
