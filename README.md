@@ -28,7 +28,7 @@ for new applicants, and offers fixes to click.
   group is one person who was seen today, and whose result is still to come.
 - The table downloads as a spreadsheet. The plan is saved in the browser, and Copy link shares it.
   There's one saved plan, so a link or an example asks before it replaces yours. An entry is saved
-  when you press Enter or leave its field.
+  when you press Enter or leave its field. A click that ends an entry still counts.
 
 ## The log
 

@@ -1,8 +1,10 @@
+import browser
 import site
 import widgets/dialog
 import widgets/shortcuts
 import widgets/toasts
 import widgets/tooltips
+import ./clicks
 import ./state
 import ./views/order { OrderPanel }
 import ./views/results { Results }
@@ -23,6 +25,7 @@ view Page() {
   var listener = shortcuts.Listener()
 
   <div
+    on.mount={clicks.keep_from_being_lost(element)}
     on.keydown={match @listener.press(event, commands) {
       some(:undo) => state.undo_change()
       some(:redo) => state.redo_change()

@@ -10,8 +10,7 @@
 
 .stages > :global(li) > :global(button) { position: absolute; top: 0.5rem; left: -0.4rem }
 
-.fixed { margin: 0; padding: 0; list-style: none }
-.fixed > li { margin: 0 }
+.fixed > :global(li) > :global(button) { display: none }
 .fixed .title { margin-inline-start: -0.35rem }
 
 .stage { display: grid; grid-template-columns: minmax(0, 1fr); flex: 1; gap: 0.4rem; min-width: 0 }

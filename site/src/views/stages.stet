@@ -17,12 +17,8 @@ pub view StagesPanel() {
           "Its numbers belong to these stages, so none can be added, removed or reordered until it’s cleared."
         </small>
       </p>
-      <ul class="stages fixed" aria-label="Stages">
-        for stage in state.plan.stages { <li><StageFields stage={stage}/></li> }
-      </ul>
-    } else {
-      <SortableStages/>
     }
+    <SortableStages/>
     // The keyboard needs no way down, since the fields scroll into sight as it reaches them.
     <button
       class="plain more"
@@ -44,15 +40,16 @@ pub view StagesPanel() {
   </section>
 }
 
+// Fixed stages only lose their handles, since another list would lose the focus with its fields.
 view SortableStages() {
   <Sortable
-    class="stages"
+    class={if state.plan.has_fixed_stages() { "stages fixed" } else { "stages" }}
     items={state.plan.stages}
     id={stage => stage.id}
     name={stage => position_of(stage).map(at => state.plan.stage_name(at)) else stage.name}
     label="Stages"
     by_handle_only
-    on.move={state.change(plan => {
+    on.move={state.change(plan => if not plan.has_fixed_stages() {
       var stages = copy plan.stages
       value.apply(edit stages, stage => stage.id)
       plan.stages = stages

@@ -154,3 +154,18 @@ test "a click among the stages counts when it also ends the log's first entry" {
 
   expect tab.value("Mon, Mar 1: applicants") == "20" and not tab.is_visible("Move Interview")
 }
+
+test "a click or a drag that ends the log's first entry can't add, remove or move a stage" {
+  set_time_limit(3m)
+  tab = open_log(sure_plan())
+  tab.resize(1280, 1200)
+  tab.type("Thu, Mar 4: applicants", "5")
+  target = each("Add a stage", "Remove Call", "Move Call")
+  tab.hover(target)
+  tab.pointer_down()
+  if target == "Move Call" { tab.hover("Interview: Sunday") }
+  settle()
+  tab.pointer_up()
+  settle()
+  expect names(tab) == ["Call", "Interview"] and tab.is_enabled("Clear the log")
+}
