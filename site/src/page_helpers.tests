@@ -60,6 +60,21 @@ pub fn enter(tab: BrowserTab, field: Str, text: Str) {
   settle()
 }
 
+// `type` sets a date all at once, as the browser's calendar does. This presses each key, from the
+// month on, and stays in the field.
+pub fn type_date(tab: BrowserTab, field: Str, digits: Str) {
+  tab.point_at(field, 12.0, 12.0)
+  tab.pointer_down()
+  tab.pointer_up()
+  for digit in digits.chars { tab.press("{digit}") }
+  settle()
+}
+
+pub fn leave_the_field(tab: BrowserTab) { click(tab, css("h1")) }
+
+// What the page has said of entries that it turned down.
+pub fn messages(tab: BrowserTab) -> Text { tab.texts(css(".toast")).join("") }
+
 pub fn click(tab: BrowserTab, target: Str) {
   tab.click(target)
   settle()
