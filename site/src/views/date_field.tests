@@ -1,3 +1,4 @@
+import random
 import test_tabs { css }
 import ../page_helpers {
   click, headline, leave_the_field, messages, open_example, open_plan, settle, type_date,
@@ -48,4 +49,35 @@ test "a slip in a group's date doesn't make late people count" {
   leave_the_field(tab)
   expect tab.value("Check, group 1: wait ends") == "2027-04-24" and messages(tab).contains(refusal)
   expect tab.count(css(".too-late")) == 1 and headline(tab).starts_with("You need 8 applicants")
+}
+
+test "whatever keys are pressed in a date, only what it shows at the end is saved, if it's whole" {
+  set_time_limit(10m)
+  fields = ["Recruit from", "Start date", "Check, group 1: wait ends"]
+  keys = ["0", "1", "2", "3", "9", "up", "down", "left", "right", "backspace"]
+  (at, presses_enter) = (each(0..3), each(true, false))
+  tab = open_plan(plan_with_a_late_group())
+  expect tab.count(css("input[type='date']")) == fields.size
+
+  field = fields[at]
+  (old_date, old_plan) = (tab.value(field), tab.stored(:local, "plan"))
+  var rng = random.new(if presses_enter { at } else { at + 3 })
+  for _ in 0..5 {
+    type_date(tab, field, "")
+    for _ in 0..1 + rng.below(6) {
+      tab.press(keys[rng.below(keys.size)])
+      expect tab.stored(:local, "plan") == old_plan
+    }
+
+    shown = tab.value(field)
+    if presses_enter { tab.press("enter") }
+    leave_the_field(tab)
+    is_whole = shown.size == 10 and not shown.starts_with("0")
+    expect tab.value(field) == if is_whole { shown } else { old_date }
+    expect messages(tab).contains(refusal) == not is_whole
+
+    if not is_whole { click(tab, css(".toast button")) }
+    if tab.value(field) != old_date { click(tab, "Undo") }
+    expect tab.stored(:local, "plan") == old_plan and tab.is_disabled("Undo")
+  }
 }
