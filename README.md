@@ -29,6 +29,11 @@ for new applicants, and offers fixes to click.
 - The table downloads as a spreadsheet. The plan is saved in the browser, and Copy link shares it.
   There's one saved plan, so a link or an example asks before it replaces yours. An entry is saved
   when you press Enter or leave its field. A click that ends an entry still counts.
+- A typed date is saved in the same way, as one step of Undo, and one from the browser's calendar
+  counts at once. One that has a blank part, has a year that isn't four digits, or doesn't exist is
+  turned down with a message. Otherwise it's saved as the field shows it, so you can retype just the
+  day. Chromium itself shows a month over 12 as 12, and a day over 31 as 31, as they're typed. Going
+  to another window isn't leaving the field.
 
 ## The log
 

@@ -1,23 +1,50 @@
+import browser
 import time { Date }
+import widgets/toasts
 
-// A year that's being typed goes through 2, 20 and 202. Those stay in the field, and aren't picked.
+// The browser reports a change at each key, so a date that's being typed goes through others, such
+// as Apr 3 on the way to Apr 30. A change that no key made is from its calendar, and counts at
+// once.
 pub view DateField(label: Str, date: Date, on.pick: Date, ...input) {
-  var typed: Date? = date
+  // What the field holds, from a change until it's entered. It's blank if that's no date.
+  var draft: Text? = none
+  var is_typing = false
 
-  task follow_the_plan {
-    restart on date
+  fn enter() {
+    text = @draft.take() else return
 
-    @typed = date
+    // A year that's being typed goes through 2, 20 and 202.
+    if Date.parse(text) is some(entered) and entered.year >= 1000 { return on.pick(entered) }
+    toasts.show(
+      "“{label}” wasn’t changed. That date is unfinished, or doesn’t exist.",
+      kind: :error,
+    )
   }
 
   <label>
     {label}
     <input
       type="date"
-      value={edit @typed}
-      on.change={if @typed is some(picked) and picked.year >= 1000 { on.pick(picked) }}
-      on.blur={@typed = date}
+      value={@draft else "{date}"}
+      on.keydown={
+        @is_typing = not may_open_the_calendar(event)
+        if event.key == "Enter" { enter() }
+      }
+      on.keyup={@is_typing = false}
+      on.input={@draft = value}
+      on.change={if not @is_typing { enter() }}
+      on.blur={
+        @is_typing = false
+
+        // Someone who goes to another window, as to look up the day, is still in the field.
+        if document.active_element?.matches("input") != true { enter() }
+      }
       ...
     />
   </label>
+}
+
+// The calendar takes the keyboard, so the field never hears that such a key is up.
+fn may_open_the_calendar(press: KeyEvent) -> Bool {
+  press.key is " " | "Enter" | "F4" or (press.alt and press.key == "ArrowDown")
 }

@@ -1,3 +1,4 @@
+import json
 import random
 import test_tabs { css }
 import ../page_helpers {
@@ -80,4 +81,33 @@ test "whatever keys are pressed in a date, only what it shows at the end is save
     if tab.value(field) != old_date { click(tab, "Undo") }
     expect tab.stored(:local, "plan") == old_plan and tab.is_disabled("Undo")
   }
+}
+
+test "a date from the browser's calendar counts at once, even after typing" {
+  set_time_limit(3m)
+  tab = open_plan(small_plan())
+  type_date(tab, "Start date", each("", "03"))
+  tab.press("space")
+  settle()
+  for key in ["right", "enter"] { tab.press(key) }
+  settle()
+  expect tab.is_visible("To start 10 workers on Tuesday, Mar 9") and messages(tab) == ""
+}
+
+test "a date that's still being typed isn't saved by a reload, or by going to another window" {
+  set_time_limit(3m)
+  tab = open_plan(small_plan())
+  type_date(tab, "Start date", "043")
+  tab.fire_event("Start date", "blur")
+  expect tab.value("Start date") == "2027-04-03"
+  tab.reload()
+  expect tab.value("Start date") == "2027-03-08"
+}
+
+test "leaving a date that wasn't typed in keeps another tab's change" {
+  tab = open_plan(small_plan())
+  tab.focus("Start date")
+  tab.store(:local, "plan", json.encode(Plan { ..small_plan(), start_date: march(9) }))
+  leave_the_field(tab)
+  expect tab.value("Start date") == "2027-03-09" and tab.is_disabled("Undo")
 }
