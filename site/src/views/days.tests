@@ -1,5 +1,7 @@
-import test_tabs { css }
-import ../page_helpers { click, enter, march, open_plan, open_plan_on, sure_plan }
+import test_tabs { BrowserTab, css }
+import ../page_helpers {
+  click, enter, march, open_example, open_plan, open_plan_on, headline, settle, sure_plan,
+}
 import ../rules/cases { log_day, small_plan_oriented }
 import ../rules/plan { Group }
 
@@ -86,4 +88,43 @@ test "the table and the spreadsheet list the logged days first" {
     "2027-03-03,7,19,7,4,Logged",
     "2027-03-04,1,20,1,2,",
   ]
+}
+
+fn files(tab: BrowserTab) -> List<List<Text>> {
+  tab.downloads().map(file => file.text().replace("\"", "").lines().map(line => Text(line)))
+}
+
+fn open_table_for_30_workers() -> BrowserTab {
+  tab = open_example()
+  enter(tab, "Workers promised", "30")
+  expect headline(tab).starts_with("You need 155 applicants")
+  click(tab, "Table")
+  tab
+}
+
+test "a click on Download that ends a change gives one file, with that change in it" {
+  set_time_limit(3m)
+  tab = open_table_for_30_workers()
+  tab.type("Workers promised", "40")
+  click(tab, "Download as a spreadsheet")
+  [lines] = files(tab) else panic("one click gives one file")
+  expect lines[1].starts_with("2027-03-01,34,34,")
+  expect lines.any(line => line.starts_with("2027-03-08,34,204,"))
+  expect lines[lines.size - 1].ends_with(",48 of 56 show up")
+}
+
+test "there's no file if that change leaves no answer, then or after Undo" {
+  set_time_limit(3m)
+  tab = open_table_for_30_workers()
+  tab.type("Start date", "2027-03-01")
+  tab.click("Download as a spreadsheet")
+
+  // Undo may come before the page has said so.
+  if each(true, false) {
+    settle()
+    expect headline(tab) == "There are no days left to recruit"
+  }
+
+  click(tab, "Undo")
+  expect headline(tab).starts_with("You need 155 applicants") and files(tab).is_empty()
 }
