@@ -1,7 +1,7 @@
 // Leaving a field enters what's in it, so one click often does two things.
 import json
-import test_tabs { BrowserTab, css }
-import ./page_helpers { open_log, settle }
+import test_tabs { css }
+import ./page_helpers { open_log, press_and_release, settle }
 import ./rules/cases { march, small_plan }
 import ./rules/plan { Group, Plan }
 
@@ -12,16 +12,6 @@ fn plan_under_way() -> Plan {
   plan.stages[0].waiting = 2
   plan.stages[0].groups = [Group { people: 1, wait_ends: march(9) }]
   plan
-}
-
-// The pointer stays where it was pressed, as a person's does, whatever the page does meanwhile.
-fn press_and_release(tab: BrowserTab, target: Str) {
-  box = tab.bounding_box(target)
-  tab.point_at(target, box.width / 2.0, min(box.height / 2.0, 8.0))
-  tab.pointer_down()
-  settle()
-  tab.pointer_up()
-  settle()
 }
 
 test "a click that ends an entry does just what it would after Enter" {

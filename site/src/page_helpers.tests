@@ -80,6 +80,16 @@ pub fn click(tab: BrowserTab, target: Str) {
   settle()
 }
 
+// The pointer stays where it was pressed, as a person's does, whatever the page does meanwhile.
+pub fn press_and_release(tab: BrowserTab, target: Str) {
+  box = tab.bounding_box(target)
+  tab.point_at(target, box.width / 2.0, min(box.height / 2.0, 8.0))
+  tab.pointer_down()
+  settle()
+  tab.pointer_up()
+  settle()
+}
+
 pub fn headline(tab: BrowserTab) -> Text { tab.texts(css(".verdict h2")).join("") }
 
 pub fn figures(tab: BrowserTab) -> List<Text> { tab.texts(css(".verdict dd")) }

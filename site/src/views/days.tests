@@ -1,6 +1,7 @@
 import test_tabs { BrowserTab, css }
 import ../page_helpers {
-  click, enter, march, open_example, open_plan, open_plan_on, headline, settle, sure_plan,
+  click, enter, march, open_example, open_plan, open_plan_on, headline, press_and_release, settle,
+  sure_plan,
 }
 import ../rules/cases { log_day, small_plan_oriented }
 import ../rules/plan { Group }
@@ -127,4 +128,44 @@ test "there's no file if that change leaves no answer, then or after Undo" {
 
   click(tab, "Undo")
   expect headline(tab).starts_with("You need 155 applicants") and files(tab).is_empty()
+}
+
+test "however quickly it's asked for, the spreadsheet is the one that the page settles on" {
+  set_time_limit(10m)
+  (field, text) = each(
+    ("Workers promised", "7"),
+    ("Already hired", "3"),
+    ("Recruit from", "2027-03-02"),
+    ("Start date", "2027-03-10"),
+    ("Name of stage 1", "Video call"),
+    ("Interview: per day", "3"),
+    ("Try applicants a day", "1"),
+  )
+
+  tab = open_plan(sure_plan())
+  click(tab, "Table")
+  click(tab, "Download as a spreadsheet")
+  tab.type(field, text)
+  steps = each("click", "enter, click", "click, change")
+  if steps == "enter, click" { tab.press("enter") }
+  tab.click("Download as a spreadsheet")
+
+  // A file that's still waiting takes in what's changed meanwhile.
+  if steps == "click, change" and files(tab).size == 1 { tab.click("Interview: Saturday") }
+  settle()
+  click(tab, "Download as a spreadsheet")
+  [before, hurried, settled] = files(tab) else panic("three clicks give three files")
+  expect hurried == settled and hurried != before
+}
+
+test "a slow click on Download isn't lost when the change that it ends makes the table shorter" {
+  set_time_limit(3m)
+  (field, text) = each(("Workers promised", "1"), ("Try applicants a day", "0"))
+  tab = open_plan(sure_plan())
+  tab.resize(1280, 1200)
+  click(tab, "Table")
+  tab.type(field, text)
+  press_and_release(tab, "Download as a spreadsheet")
+  click(tab, "Download as a spreadsheet")
+  expect files(tab).size == 2 and files(tab)[0] == files(tab)[1]
 }
