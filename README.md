@@ -26,9 +26,11 @@ for new applicants, and offers fixes to click.
 - For people who are still in a stage's wait, add a group to that stage, with the date that the wait
   ends. One that couldn't finish by the start date, even with no line, is marked as too late. A new
   group is one person who was seen today, and whose result is still to come.
-- The table downloads as a spreadsheet. The plan is saved in the browser, and Copy link shares it.
-  There's one saved plan, so a link or an example asks before it replaces yours. An entry is saved
-  when you press Enter or leave its field. A click that ends an entry still counts.
+- The table downloads as a spreadsheet, for the plan as it stands. The file waits for the answer,
+  and takes in any change that's made meanwhile. If the plan has no answer, there's no file.
+- The plan is saved in the browser, and Copy link shares it. There's one saved plan, so a link or an
+  example asks before it replaces yours. An entry is saved when you press Enter or leave its field.
+  A click that ends an entry still counts.
 - A typed date is saved in the same way, as one step of Undo, and one from the browser's calendar
   counts at once. One that has a blank part, has a year that isn't four digits, or doesn't exist is
   turned down with a message. Otherwise it's saved as the field shows it, so you can retype just the

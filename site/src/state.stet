@@ -1,4 +1,5 @@
 // The plan that's being edited, and what has been worked out from it.
+import browser
 import locale
 import storage
 import time { Date }
@@ -7,12 +8,14 @@ import extra/undo
 import widgets/dialog
 import widgets/toasts
 import ./rules/examples { Example }
-import ./rules/intake { Pace }
+import ./rules/intake { Pace, steady }
 import ./rules/log { Entry, max_entries, max_logged_applicants, with_entry }
 import ./rules/logbook { entry_on }
-import ./rules/outlook { Reading, look_ahead }
+import ./rules/outlook { Outlook, Reading, has_answer, look_ahead }
 import ./rules/plan { Plan, Stage }
+import ./rules/preview { Preview }
 import ./rules/standing { follow_log }
+import ./rules/worksheet { spreadsheet }
 
 fn local_today() -> Date { locale.local_date(Clock.now()) else time.date(Clock.now()) }
 
@@ -31,10 +34,16 @@ pub live standing = follow_log(@plan, @today)
 
 // This is about the plan as it was a moment ago, until the worker has caught up.
 pub var reading: Reading? = none
-pub var is_working = true
+var reading_is_for: (Plan, Date)? = none
+pub live is_working = @reading_is_for != (@plan, @today)
+pub live outlook: Outlook? = if @reading is some(:ready(it)) { it } else { none }
 
 // A daily number of applicants to show in place of the one that was solved for.
 pub var tried_pace: Pace? = none
+
+pub live preview = @outlook.map(it => {
+  Preview.of(it.plan, it.outset, @tried_pace.map(pace => steady(pace)) else it.suggested)
+})
 
 pub fn try_pace(pace: Pace?) { @tried_pace = pace }
 
@@ -105,14 +114,21 @@ pub fn apply(worked_out_for: Plan, remedied: Plan) {
   if worked_out_for == @plan { change(plan => plan = copy remedied) }
 }
 
+// The file is for the plan as it stands, so it waits for the worker, unless no answer is coming.
+pub fn download_spreadsheet() {
+  await until not @is_working or not has_answer(@plan, @today)
+  if not @is_working and @outlook is some(ahead) and @preview is some(run) {
+    Files.download(File([spreadsheet(ahead, run)], "applicants-for-{ahead.plan.start_date}.csv"))
+  }
+}
+
 // A long course takes a second or two to rehearse, which would freeze the fields.
 task rehearse {
   restart on @plan, @today
 
-  @is_working = true
   (latest, date) = (@plan, @today)
   @reading = await worker.run(() => look_ahead(latest, date)) else look_ahead(latest, date)
-  @is_working = false
+  @reading_is_for = (latest, date)
 }
 
 // A page that's left open overnight mustn't go on counting yesterday's slots.

@@ -53,6 +53,7 @@ pub fn look_ahead(plan: Plan, today: Date) -> Reading {
   spec begins = if today > plan.recruit_from { today } else { plan.recruit_from }
   claim (result is :start_too_soon) == (plan.start_date <= begins)
   claim (result is :start_too_far) == (time.days_between(begins, plan.start_date) > max_days)
+  claim (result is :ready(_)) == has_answer(plan, today)
 
   // The answer is for the people where the log leaves them, and there's none if it has a mistake.
   claim if result is :mistaken(_, mistake) { set_out(plan, today) == :mistaken(mistake) }
@@ -79,6 +80,12 @@ pub fn look_ahead(plan: Plan, today: Date) -> Reading {
     :known(outset) => :ready(Outlook.of(plan, counted(plan, today), outset))
     :mistaken(mistake) => :mistaken(plan, mistake)
   }
+}
+
+// This is quick, since it rehearses nothing.
+pub fn has_answer(plan: Plan, today: Date) -> Bool {
+  1 <= time.days_between(max(plan.recruit_from, today), plan.start_date) <= max_days
+    and set_out(plan, today) is :known(_)
 }
 
 fn Outlook.of(plan: Plan, logged: [Entry], outset: Outset) -> Outlook {

@@ -1,5 +1,4 @@
 // The daily numbers, as a calendar or as a table, and the log of the days so far.
-import browser
 import icons { Icon }
 import time { Date }
 import extra/data_table
@@ -7,7 +6,8 @@ import widgets/tabs
 import ../rules/outlook { Outlook }
 import ../rules/plan { Plan }
 import ../rules/preview { Preview }
-import ../rules/worksheet { DayRow, day_rows, most_rows, spreadsheet }
+import ../rules/worksheet { DayRow, day_rows, most_rows }
+import ../state
 import ./calendar { Calendar }
 import ./log { LogTab, field_id }
 import ./pace { PaceControl, PaceResult }
@@ -74,11 +74,7 @@ view DayTable(outlook: Outlook, preview: Preview) {
   <data_table.Table table={@table} label="Daily numbers" cards={false} class="pin-first day-table">
     view cell(row, field) { {cell_text(row, field)} }
   </data_table.Table>
-  <button
-    on.click={Files.download(
-      File([spreadsheet(outlook, preview)], "applicants-for-{outlook.plan.start_date}.csv")
-    )}
-  >
+  <button on.click={await state.download_spreadsheet()}>
     <Icon name={icons.download}/>"Download as a spreadsheet"
   </button>
 }

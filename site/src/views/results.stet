@@ -1,7 +1,5 @@
 // All that's shown about a plan. The log stays where it is while the answer comes and goes.
-import ../rules/intake { steady }
-import ../rules/outlook { Outlook, PaceChance, Reading }
-import ../rules/preview { Preview }
+import ../rules/outlook { PaceChance, Reading }
 import ../state
 import ./charts { ChanceChart, TurnoutChart }
 import ./days { DaysPanel }
@@ -10,11 +8,6 @@ import ./method { Method }
 import ./verdict { LogMistake, StartTooFar, StartTooSoon, Verdict }
 
 pub view Results(reading: Reading) {
-  live outlook: Outlook? = if reading is :ready(it) { it } else { none }
-  live preview = @outlook.map(it => {
-    Preview.of(it.plan, it.outset, state.tried_pace.map(pace => steady(pace)) else it.suggested)
-  })
-
   match reading {
     :start_too_soon => <StartTooSoon/>
     :start_too_far => <StartTooFar/>
@@ -26,8 +19,8 @@ pub view Results(reading: Reading) {
       }
     }
   }
-  <DaysPanel outlook={@outlook} preview={@preview}/>
-  if @outlook is some(outlook) and @preview is some(preview) {
+  <DaysPanel outlook={state.outlook} preview={state.preview}/>
+  if state.outlook is some(outlook) and state.preview is some(preview) {
     tried = state.tried_pace.map(pace => PaceChance { pace, chance: preview.chance })
     <div class="charts">
       <ChanceChart outlook={outlook} tried={tried}/>
