@@ -1,4 +1,4 @@
-import test_tabs { BrowserTab, css, open_tab }
+import test_tabs { BrowserTab, css, open_tab, wait }
 import ../page_helpers { click, enter, figures, headline, open_log, open_plan_on, settle }
 import ../rules/cases {
   log_day, march, small_plan, small_plan_after_february, small_plan_checked, small_plan_oriented,
@@ -180,4 +180,41 @@ test "random clicks and typing never break the log" {
   tab.run_random_steps(40)
   settle()
   expect not headline(tab).is_empty()
+}
+
+fn start_the_log_partway() -> BrowserTab {
+  tab = open_log(Plan { ..small_plan(), workers: 12, start_date: march(15) })
+  enter(tab, "Orientation: in line", "6")
+  enter(tab, "Thu, Mar 4: applicants", "0")
+  tab
+}
+
+fn unlogged(tab: BrowserTab) -> List<Text> { tab.texts(css(".unlogged span")) }
+fn typed_in(tab: BrowserTab) -> List<Text> { tab.texts(css(".typed-in")) }
+
+test "a log that's begun partway doesn't ask for the days before it, and says who's typed in" {
+  set_time_limit(3m)
+  tab = start_the_log_partway()
+  expect headline(tab) == "You need 6 more applicants by Monday, Mar 8" and unlogged(tab).is_empty()
+  expect tab.texts(css(".day")) == ["Mon, Mar 1", "Tue, Mar 2", "Wed, Mar 3", "Thu, Mar 4"]
+  expect typed_in(tab)
+    == ["6 people are typed in by hand. Logging their earlier steps would count them twice."]
+  expect tab.bounding_box(css(".typed-in")).y < tab.bounding_box(css(".log-table")).y
+
+  // What's logged on an earlier day still counts on top.
+  enter(tab, "Mon, Mar 1: applicants", "2")
+  expect headline(tab).starts_with("You need 4 more applicants")
+  expect unlogged(tab) == ["Tue, Mar 2 isn’t logged."]
+}
+
+test "the days after its first entry are named, and so are those before once nobody is typed in" {
+  set_time_limit(3m)
+  start_the_log_partway().close()
+  wait(24h * 4)
+  tab = open_tab("/")
+  settle()
+  click(tab, "Log")
+  expect unlogged(tab) == ["Fri, Mar 5 isn’t logged."]
+  enter(tab, "Orientation: in line", "0")
+  expect unlogged(tab) == ["Mon, Mar 1 isn’t logged."] and typed_in(tab).is_empty()
 }
