@@ -29,6 +29,14 @@ pub fn rows(plan: Plan, today: Date) -> List<Entry> {
 pub fn first_unlogged(plan: Plan, today: Date) -> Date? {
   claim if result is some(date) { date < today }
 
+  // People who are typed in by hand took their earlier steps before the log began. To ask for those
+  // days would be to count them twice.
+  spec is_anyone_typed_in = plan.hired > 0
+    or any stage in plan.stages { stage.waiting > 0 or not stage.groups.is_empty() }
+  claim if result is some(date) and is_anyone_typed_in {
+    any entry in plan.log { entry.date <= date }
+  }
+
   has_typed_people =
     plan.hired > 0 or plan.stages.any(stage => stage.waiting > 0 or not stage.groups.is_empty())
   if plan.log.is_empty() and has_typed_people { return none }
