@@ -62,7 +62,11 @@ for new applicants, and offers fixes to click.
 - **A stage's share** is of its logged results, to the nearest percent, with halves rounded up. From
   20 results, a button makes that its pass rate, at least 1. No rate changes by itself.
 - **A day that isn't logged** is the first row before today with a stage open and nothing typed, not
-  even 0. It's named beside the answer, unless the log is empty and you've typed people in by hand.
+  even 0. It's named beside the answer. While anyone is typed in by hand (in line, in a group or
+  already hired), no date before the log's first entry is named, so none is while the log is empty.
+- **The page can't know who is who.** Those earlier dates keep their rows, and what you log there
+  counts on top of the people typed in, so logging their earlier steps counts them twice. Whenever
+  anyone is typed in, the Log tab says so above its rows, with how many.
 - The table and the spreadsheet list the logged days first, today's among them, and then the rest of
   today with the planned days. The log is saved, shared and undone with the plan.
 
@@ -172,6 +176,7 @@ that they rest on are only tested:
 | Once recruiting has begun, today's logged applicants come off today's pace, down to none, and off no other day's. | standing.stet, intake.stet, preview.stet |
 | A stage is never planned for more people today than its capacity leaves after those logged. That it gets all the places that are left is only tested. | standing.stet, course.stet, preview.stet |
 | Only a day before today is ever named as not logged. | logbook.stet |
+| While anyone is typed in by hand, no date before the log's first entry is named as not logged. | logbook.stet |
 | An entry is refused just when the log would pass 120 dates or 20,000 applicants. Otherwise it replaces its own date's, and no other. | log.stet |
 | A stage's share is rounded to the nearest percent, with halves up. | logbook.stet |
 

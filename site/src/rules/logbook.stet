@@ -2,6 +2,7 @@
 import time { Date }
 import ./course { date_on }
 import ./log { Entry, Results }
+import ./outset { headcount }
 import ./plan { PassRate, Plan }
 import ./standing { counted, failed_in, passed_in }
 
@@ -25,24 +26,30 @@ pub fn rows(plan: Plan, today: Date) -> List<Entry> {
     .map(date => entry_on(plan, date))
 }
 
-// Someone who keeps no log, and types people in by hand, isn't reminded of it.
+spec fn is_anyone_typed_in(plan: Plan) -> Bool {
+  plan.hired > 0 or any stage in plan.stages { stage.waiting > 0 or not stage.groups.is_empty() }
+}
+
+// How many people are typed in by hand: in line, in a group or already hired.
+pub fn typed_in(plan: Plan) -> Int {
+  claim (result == 0) == not is_anyone_typed_in(plan)
+
+  plan.hired + plan.stages.sum(stage => stage.waiting + headcount(stage.groups))
+}
+
 pub fn first_unlogged(plan: Plan, today: Date) -> Date? {
   claim if result is some(date) { date < today }
 
   // People who are typed in by hand took their earlier steps before the log began. To ask for those
   // days would be to count them twice.
-  spec is_anyone_typed_in = plan.hired > 0
-    or any stage in plan.stages { stage.waiting > 0 or not stage.groups.is_empty() }
-  claim if result is some(date) and is_anyone_typed_in {
+  claim if result is some(date) and is_anyone_typed_in(plan) {
     any entry in plan.log { entry.date <= date }
   }
 
-  has_typed_people =
-    plan.hired > 0 or plan.stages.any(stage => stage.waiting > 0 or not stage.groups.is_empty())
-  if plan.log.is_empty() and has_typed_people { return none }
-
+  is_asked_from_the_start = typed_in(plan) == 0
   rows(plan, today)
     .filter(row => row.date < today)
+    .filter(row => is_asked_from_the_start or plan.log.any(entry => entry.date <= row.date))
     .first_where(
       row => row.is_blank() and plan.stages.any(stage => plan.is_open(stage, row.date))
     )?.date

@@ -1,4 +1,7 @@
-import ./cases { log_day, march, small_plan, small_plan_after_february, warehouse_after_three_days }
+import ./cases {
+  log_day, march, small_plan, small_plan_after_february, small_plan_oriented,
+  warehouse_after_three_days,
+}
 import ./plan { Group }
 
 fn dates(plan: Plan, today: Date) -> List<Date> { rows(plan, today).map(row => row.date) }
@@ -35,7 +38,7 @@ test "the first day that isn't logged has a stage open, and not even a 0" {
   expect first_unlogged(small_plan_after_february(), march(4)) == march(1)
 }
 
-test "none is named if people were typed in by hand, until there's an entry" {
+test "none before the first entry is named while anyone is typed in by hand" {
   var plan = small_plan()
   match each(0..3) {
     0 => plan.hired = 1
@@ -45,7 +48,15 @@ test "none is named if people were typed in by hand, until there's an entry" {
 
   expect first_unlogged(plan, march(4)) is none
   log_day(edit plan, march(2), 0, [])
-  expect first_unlogged(plan, march(4)) == march(1)
+  expect first_unlogged(plan, march(1)) is none and first_unlogged(plan, march(3)) is none
+  expect first_unlogged(plan, march(4)) == march(3)
+}
+
+test "those typed in are the lines, the groups and the hires, whatever the log has done with them" {
+  var plan = small_plan_oriented()
+  plan.stages[0].groups = [Group { people: 10, wait_ends: march(2), has_passed: true }]
+  plan.stages[1].groups = [Group { people: 100, wait_ends: march(30) }]
+  expect typed_in(plan) == 115 and typed_in(small_plan_after_february()) == 0
 }
 
 test "a stage's share is of the results up to today's" {

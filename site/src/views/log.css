@@ -1,6 +1,7 @@
 .log { display: grid; grid-template-columns: minmax(0, 1fr); gap: 0.75rem; outline: none }
 .log > header { display: flex; align-items: center; justify-content: space-between; gap: 1rem; font-size: 0.88rem }
 .log > header button { flex: none }
+.typed-in { font-size: 0.88rem }
 
 .log-table { --background: var(--paper); --row-background: var(--paper); --field-width: 3.1rem }
 .log-table :global(:is(th, td)) { padding: 0.3rem 0.4rem }

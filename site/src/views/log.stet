@@ -25,6 +25,7 @@ pub view LogTab() {
         <Icon name={icons.eraser}/>"Clear the log"
       </button>
     </header>
+    <TypedIn people={logbook.typed_in(state.plan)}/>
     if @rows.is_empty() {
       <p class="empty">"There’s nothing to log until recruiting begins."</p>
     } else {
@@ -41,6 +42,15 @@ pub view LogTab() {
     }
     <WhereEveryoneIs/>
   </div>
+}
+
+view TypedIn(people: Int) {
+  if people > 0 {
+    <p class="typed-in">
+      <b>"{people.with_noun("person is", "people are")} typed in by hand."</b>
+      " Logging their earlier steps would count them twice."
+    </p>
+  }
 }
 
 // The button is then disabled, so it can't keep the focus.
