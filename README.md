@@ -67,6 +67,9 @@ for new applicants, and offers fixes to click.
 - **The page can't know who is who.** Those earlier dates keep their rows, and what you log there
   counts on top of the people typed in, so logging their earlier steps counts them twice. Whenever
   anyone is typed in, the Log tab says so above its rows, with how many.
+- **The rows stay where they are** on the screen when the answer changes, unless you've gone on to
+  the order, the stages or the toolbar. The page scrolls to make room for a taller answer, or leaves
+  a gap under a shorter one. In the Log tab, the notice and its fixes are under the rows.
 - The table and the spreadsheet list the logged days first, today's among them, and then the rest of
   today with the planned days. The log is saved, shared and undone with the plan.
 

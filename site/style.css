@@ -45,8 +45,8 @@ body { background: var(--desk) }
 .inputs { position: sticky; top: 1rem; max-height: calc(100dvh - 4.25rem); overflow-y: auto; scroll-padding-bottom: 3rem; scrollbar-width: thin }
 
 /* The log is never out of date, so it isn't dimmed while it's being typed in. */
-.results > * { transition: opacity 0.2s }
-.results[aria-busy="true"] > :not(:has(.log)) { opacity: 0.55; transition-delay: 0.4s }
+.results > *, .log > .holdup { transition: opacity 0.2s }
+.results[aria-busy="true"] > :not(:has(.log)), [aria-busy="true"] .log > .holdup { opacity: 0.55; transition-delay: 0.4s }
 
 .panel {
   display: grid;

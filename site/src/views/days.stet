@@ -11,6 +11,7 @@ import ../state
 import ./calendar { Calendar }
 import ./log { LogTab, field_id }
 import ./pace { PaceControl, PaceResult }
+import ./steady
 import ./words
 
 // One page that holds every day lets the columns fit their contents, which an unpaged list doesn't.
@@ -23,6 +24,7 @@ table Layout | label: Str {
 }
 
 var layout = Layout.calendar
+pub live is_log_open = @layout == :log
 
 // Opens the log at a date's applicants, or at one of its stages.
 pub fn go_to_entry(date: Date, stage: Size? = none) {
@@ -32,7 +34,7 @@ pub fn go_to_entry(date: Date, stage: Size? = none) {
 
 // There's no outlook or preview while there's no answer.
 pub view DaysPanel(outlook: Outlook?, preview: Preview?) {
-  <section class="panel">
+  <section class="panel" style.margin-top="{steady.room_above}px">
     <header>
       <h2 class="sr-only">"Day by day"</h2>
       <tabs.Tabs
@@ -53,7 +55,7 @@ pub view DaysPanel(outlook: Outlook?, preview: Preview?) {
     }
     <tabs.Panel id="days" class="day-by-day">
       match (@layout, outlook, preview) {
-        (:log, _, _) => <LogTab/>
+        (:log, _, _) => <LogTab outlook={outlook}/>
         (:calendar, some(ahead), some(run)) => <Calendar outlook={ahead} preview={run}/>
         (:list, some(ahead), some(run)) => <DayTable outlook={ahead} preview={run}/>
         else => <p class="empty">"The days to come are shown once there’s an answer."</p>

@@ -9,7 +9,10 @@ import ../rules/remedies { Remedy }
 import ../state
 import ./words
 
-pub view HoldupNotice(outlook: Outlook, holdup: Holdup) {
+pub view HoldupNotice(outlook: Outlook) {
+  :out_of_reach(remedies) = outlook.answer else return
+  holdup = outlook.holdup else return
+
   <section class="panel holdup">
     <h2>
       <Icon name={icons.traffic_cone}/>
@@ -19,7 +22,7 @@ pub view HoldupNotice(outlook: Outlook, holdup: Holdup) {
       }
     </h2>
     <p>{explain(outlook, holdup)}</p>
-    if outlook.answer is :out_of_reach(remedies) and not remedies.is_empty() {
+    if not remedies.is_empty() {
       <div class="remedies">
         <span>"To reach {outlook.plan.confidence}%:"</span>
         for remedy in remedies {

@@ -19,12 +19,21 @@ input { width: var(--field-width); min-width: 0; padding-inline: 0.2rem; font-va
 input::-webkit-inner-spin-button { display: none }
 
 input[aria-invalid="true"] { border-color: var(--deadline); box-shadow: inset 0 0 0 1px var(--deadline) }
-.mistake { max-width: calc(3 * var(--field-width)); color: var(--deadline); font-size: 0.8rem; font-weight: 600; white-space: normal }
+
+/* Each stage's cell keeps a line free for a mistake, so that one moves no field. */
+.log-table :global(td:nth-child(n + 3)) { position: relative }
+.log-table :global(tbody td) { padding-bottom: 1.1rem }
+.mistake { position: absolute; right: 0.4rem; bottom: 0.1rem; color: var(--deadline); font-size: 0.8rem; font-weight: 600; line-height: 1.2; white-space: nowrap }
+
+/* However short the page gets, it can still scroll far enough to keep the rows where they are. */
+@media screen {
+  .log > :global(.tally) { position: relative }
+  .log > :global(.tally)::before { content: ""; position: absolute; width: 1px; height: 100dvh; pointer-events: none }
+}
 
 /* The headings and the dates stay in sight of a long log, and mustn't cover the field in use. */
 @media (width > 48rem) {
   .log-table { max-height: max(16rem, 50dvh); scroll-padding: 5rem 0 0.5rem 8rem }
-  .log-table :global(tr:has(.mistake) td:not(:first-child)) { vertical-align: top }
   label small, .card-label { display: none }
 }
 
@@ -34,7 +43,8 @@ input[aria-invalid="true"] { border-color: var(--deadline); box-shadow: inset 0 
   .log-table { --field-width: 3.4rem }
   .log-table :global(tbody td) { display: flex; flex: 1 0 100%; flex-wrap: wrap; align-items: center; justify-content: space-between; gap: 0 0.5rem; padding: 0.1rem 0 }
   .log-table :global(td::before) { content: none }
-  .mistake { flex: 100%; max-width: none; text-align: end }
+  .log-table :global(tbody td:nth-child(n + 3)) { padding-bottom: 1.1rem }
+  .mistake { right: 0 }
   .card-label { flex: 1; min-width: 0; font-size: 0.88rem; overflow-wrap: anywhere; text-align: start; white-space: normal }
   .log-table :global(td:nth-child(3) .card-label) { margin-top: 1.1rem }
   .log-table :global(td:nth-child(n + 4) label small) { display: none }

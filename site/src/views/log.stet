@@ -4,12 +4,15 @@ import time { Date }
 import extra/data_table
 import ../rules/log { Count, Entry, Results }
 import ../rules/logbook
+import ../rules/outlook { Outlook }
 import ../rules/plan { Plan }
 import ../state
+import ./holdup { HoldupNotice }
 import ./tally { WhereEveryoneIs }
 import ./words
 
-pub view LogTab() {
+// The notice is under the rows here, where it can come and go without moving them or the headline.
+pub view LogTab(outlook: Outlook?) {
   live rows = logbook.rows(state.plan, state.today)
   live columns = columns_for(state.plan)
   live table = data_table.table(@rows, row => "{row.date}", @columns, query: data_table.Query {
@@ -40,6 +43,7 @@ pub view LogTab() {
         view cell(entry, field) { <Cell entry={entry} field={field}/> }
       </data_table.Table>
     }
+    if outlook is some(ahead) { <HoldupNotice outlook={ahead}/> }
     <WhereEveryoneIs/>
   </div>
 }

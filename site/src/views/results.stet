@@ -14,9 +14,7 @@ pub view Results(reading: Reading) {
     :mistaken(plan, mistake) => <LogMistake plan={plan} mistake={mistake}/>
     :ready(it) => {
       <Verdict outlook={it}/>
-      if it.answer is :out_of_reach(_) and it.holdup is some(holdup) {
-        <HoldupNotice outlook={it} holdup={holdup}/>
-      }
+      if not days.is_log_open { <HoldupNotice outlook={it}/> }
     }
   }
   <DaysPanel outlook={state.outlook} preview={state.preview}/>
