@@ -1,5 +1,5 @@
 import test_tabs { css }
-import ../page_helpers { click, enter, headline, open_example, open_plan, sure_plan }
+import ../page_helpers { click, enter, headline, messages, open_example, open_plan, row, sure_plan }
 
 with test_tabs
 
@@ -32,6 +32,23 @@ test "a pace of over 20,000 is refused" {
   tab = open_plan(sure_plan())
   enter(tab, "Try applicants a day", "20001")
   expect tab.texts(css(".pace-result")) == ["With 11 applicants, the chance is >99%."]
+}
+
+test "a pace that's turned down gets a message with the limit, which takes in today's applicants" {
+  set_time_limit(3m)
+  tab = open_example()
+  enter(tab, "Try applicants a day", "20001")
+  expect messages(tab).contains("from 0 to 20,000.") and row(tab, 0).starts_with("34 34 ")
+
+  click(tab, css(".toast button"))
+  click(tab, "Log")
+  enter(tab, "Mon, Mar 1: applicants", "20")
+  click(tab, "Calendar")
+  enter(tab, "Try applicants a day", "20020")
+  expect messages(tab) == "" and tab.value("Try applicants a day") == "20020"
+  enter(tab, "Try applicants a day", "20021")
+  expect messages(tab).contains("from 0 to 20,020.")
+  expect tab.value("Try applicants a day") == "20020"
 }
 
 test "a pace that's being tried is kept when the plan changes" {
