@@ -1,5 +1,6 @@
 import test_tabs { css }
 import ../page_helpers { click, enter, headline, messages, open_example, open_plan, row, sure_plan }
+import ../rules/cases { log_day, march }
 
 with test_tabs
 
@@ -49,6 +50,25 @@ test "a pace that's turned down gets a message with the limit, which takes in to
   enter(tab, "Try applicants a day", "20021")
   expect messages(tab).contains("from 0 to 20,020.")
   expect tab.value("Try applicants a day") == "20020"
+}
+
+test "every pace is either taken, or turned down with the limit" {
+  set_time_limit(5m)
+  (logged, limit) = each((0, "20,000"), (1, "20,001"), (999, "20,999"))
+  var plan = sure_plan()
+  log_day(edit plan, march(1), logged, [])
+  tab = open_plan(plan)
+  for pace in [0, 20_000 + logged] {
+    enter(tab, "Try applicants a day", "{pace}")
+    expect tab.value("Try applicants a day") == "{pace}" and messages(tab) == ""
+  }
+
+  for text in ["{20_001 + logged}", "21000", "9".repeat(30), "-1", "2.5", "1e", ""] {
+    enter(tab, "Try applicants a day", text)
+    expect messages(tab).contains("Enter a whole number from 0 to {limit}.")
+    expect tab.value("Try applicants a day") == "{20_000 + logged}"
+    click(tab, css(".toast button"))
+  }
 }
 
 test "a pace that's being tried is kept when the plan changes" {
