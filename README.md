@@ -18,7 +18,8 @@ applicants needed at your confidence, draws the funnel across the calendar, and 
 to apply. If the order is out of reach, it names the stage in the way, or says that it's too late
 for new applicants, and offers fixes to click.
 
-- Drag the slider to see the chance at a pace of your own.
+- Drag the slider to see the chance at a pace of your own, or type one. It can be 0 to 20,000, plus
+  today's logged applicants. Anything else is turned down with a message that gives the limit.
 - Point at a day's applicants to follow them, and click a date to take it off.
 - Once recruiting has begun, fill in the Log tab with each day's applicants and results, today's as
   they happen. It works out where everyone is, and plans the rest of today and the days to come. Or

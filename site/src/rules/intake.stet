@@ -10,7 +10,7 @@ pub const max_pace = max_applicants + 999
 
 claim every logged: Count { max_pace - logged >= max_applicants }
 
-pub type Pace = Int where 0 <= it <= max_pace, "Enter a whole number from 0 to 20,000."
+pub type Pace = Int where 0 <= it <= max_pace
 
 pub data Intake { pace: Pace, total: Applicants }
 

@@ -1,4 +1,5 @@
 // Lets the recruiter try a daily number of their own.
+import widgets/toasts
 import ../rules/course { max_applicants }
 import ../rules/outlook { Outlook }
 import ../rules/preview { Preview }
@@ -16,8 +17,8 @@ pub view PaceControl(outlook: Outlook, preview: Preview) {
         type="number"
         min="0"
         max={fastest}
-        value={pace}
-        on.change={if value <= fastest { state.try_pace(value) }}
+        value="{pace}"
+        on.change={try_typed_pace(value, fastest)}
       />
     </label>
     <input
@@ -32,6 +33,15 @@ pub view PaceControl(outlook: Outlook, preview: Preview) {
       "Reset"
     </button>
   </div>
+}
+
+// The limit depends on today's log, so no type's message could give it.
+fn try_typed_pace(text: Str, fastest: Int) {
+  if text.to_int() is some(pace) and 0 <= pace <= fastest { return state.try_pace(pace) }
+  toasts.show(
+    "That pace wasn’t tried. Enter a whole number from 0 to {fastest.with_commas()}.",
+    kind: :error,
+  )
 }
 
 pub view PaceResult(outlook: Outlook, preview: Preview) {
