@@ -22,10 +22,11 @@ fn click(event: Event) {
   if button_away_from_field(event) is some(button) { button.focus(focus_visible: false) }
 }
 
-// A stage's handle is left out, since a drag doesn't end in a click.
+// A stage's handle is left out, since a drag doesn't end in a click. So is a field that will be
+// turned down, which moves nothing, and only says why if it's left before the click.
 fn button_away_from_field(event: Event) -> browser.Element? {
   focused = try document.active_element
-  if focused.matches("input") {
+  if focused.matches("input:valid") {
     control_of(event, "button:not(.stages > li > *), summary")
   } else {
     none

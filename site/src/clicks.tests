@@ -45,3 +45,12 @@ test "a click that ends an entry does just what it would after Enter" {
     expect outcomes[1] == outcomes[0] and outcomes[0].0 != json.encode(plan_under_way())
   }
 }
+
+test "a click that ends a number that's out of range counts, and the number's limit is given" {
+  set_time_limit(2m)
+  tab = open_log(plan_under_way())
+  tab.type("Workers promised", "900")
+  press_and_release(tab, "Check: Saturday")
+  expect tab.attribute("Check: Saturday", "aria-pressed") == "true"
+  expect tab.value("Workers promised") == "4" and tab.has_text(css("#notices"), "500")
+}
