@@ -1,4 +1,5 @@
 import browser
+import page
 import time { Date }
 import widgets/toasts
 
@@ -9,6 +10,7 @@ pub view DateField(label: Str, date: Date, on.pick: Date, ...input) {
   // What the field holds, from a change until it's entered. It's blank if that's no date.
   var draft: Text? = none
   var is_typing = false
+  var id = page.uuid()
 
   fn enter() {
     text = @draft.take() else return
@@ -25,6 +27,7 @@ pub view DateField(label: Str, date: Date, on.pick: Date, ...input) {
     {label}
     <input
       type="date"
+      id="date-{@id}"
       value={@draft else "{date}"}
       on.keydown={
         @is_typing = not may_open_the_calendar(event)
@@ -37,7 +40,7 @@ pub view DateField(label: Str, date: Date, on.pick: Date, ...input) {
         @is_typing = false
 
         // Someone who goes to another window, as to look up the day, is still in the field.
-        if document.active_element?.matches("input") != true { enter() }
+        if document.active_element?.id != "date-{@id}" { enter() }
       }
       ...
     />

@@ -2,7 +2,8 @@ import json
 import random
 import test_tabs { css }
 import ../page_helpers {
-  click, headline, leave_the_field, messages, open_example, open_plan, settle, type_date,
+  click, headline, leave_the_field, messages, open_example, open_plan, press_and_release, settle,
+  type_date,
 }
 import ../rules/cases { march, small_plan }
 import ../rules/course { date_on }
@@ -110,4 +111,27 @@ test "leaving a date that wasn't typed in keeps another tab's change" {
   tab.store(:local, "plan", json.encode(Plan { ..small_plan(), start_date: march(9) }))
   leave_the_field(tab)
   expect tab.value("Start date") == "2027-03-09" and tab.is_disabled("Undo")
+}
+
+test "a typed date is saved however its field is left" {
+  set_time_limit(5m)
+  tab = open_plan(small_plan())
+  tab.resize(1280, 1200)
+  for at, target in [
+    "Workers promised",
+    css("label", text: "Confidence, %"),
+    css("label", text: "Recruit from"),
+    "Check: per day",
+    "Check: Saturday",
+    "Table",
+  ] {
+    type_date(tab, "Start date", "031{at}")
+    press_and_release(tab, target)
+    expect tab.texts(css(".verdict .lead"))[0].ends_with(", Mar 1{at}")
+  }
+
+  type_date(tab, "Start date", "0319")
+  for _ in 0..2 { tab.press("tab") }
+  settle()
+  expect tab.is_visible("To start 10 workers on Friday, Mar 19")
 }
