@@ -16,7 +16,7 @@
   --deadline: light-dark(#b8322a, #ff8d82);
 }
 
-body { background: var(--desk) }
+html, body { background: var(--desk) }
 
 .masthead {
   display: flex;
@@ -90,7 +90,7 @@ body { background: var(--desk) }
 }
 
 @media print {
-  body { background: none }
+  html, body { background: none }
   .toolbar, .inputs { display: none }
   .workspace { grid-template-columns: minmax(0, 1fr) }
 }
