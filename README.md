@@ -223,8 +223,8 @@ that they rest on are only tested:
 For someone reading the claims, the proofs stop at these points.
 
 - They reach as far as the functions that the page gets its numbers and marks from: `look_ahead`,
-  `Preview.of`, `Tally.of`, `follow_log`, `is_too_late` and `is_untaken`. None covers a view or
-  state.stet.
+  `Preview.of`, `Tally.of`, `follow_log`, `first_unlogged`, `is_too_late` and `is_untaken`. None
+  covers a view or state.stet.
 - They don't rule out a panic, or say how long a call takes.
 - A stage's luck is a deck of cards, which is proved to hold exactly its pass rate, but not to be
   well shuffled or evenly dealt. Only the calendar's decks, which have no luck in them, are proved
@@ -265,8 +265,13 @@ That the check is never skipped is proved.
 - **That today's places are used in full.** Generated logs with an entry for today are compared with
   the same model. And on plans with no luck in them, logging today just as it was planned has to
   leave nothing to do today, and change no later day.
-- **The log's rows,** which day isn't logged, the results that a share is of, the count of those who
-  couldn't finish, and that a group loses its mark once the next stage has seen it.
+- **The log's rows,** that the first day that isn't logged is named when it should be, how many
+  people are typed in, the results that a share is of, the count of those who couldn't finish, and
+  that a group loses its mark once the next stage has seen it.
+- **That the page acts on what you type.** Tests in Chromium press random keys in each date field,
+  compare a click that ends an entry with the same click after Enter, and measure the log's fields
+  across each sort of answer, in windows from 320 to 1,920 wide. Others compare a spreadsheet that's
+  asked for at once with the one that the page settles on, and try paces in and out of range.
 - **Which dates are closed,** and that the calendar's run ends with a turnout that most rehearsals
   come near.
 - **All that's drawn or written:** the headline's and the notice's words, the calendar, the ribbons,
@@ -282,7 +287,8 @@ lays a plan and its outset on the calendar, `deck` is the luck, and `funnel` mov
 `forecast` solves, `last_day` and `holdup` say when and why applicants stop helping, and `outlook`
 gathers the answer, which state.stet works out in a worker. site/src/views draws it. `groups` says
 who is too late. `model`, `places`, `compare` and proofs/ are only for the proofs, and plain.tests
-and plain_log.tests have the slow models that tests compare with.
+and plain_log.tests have the slow models that tests compare with. clicks.stet keeps a click from
+being lost when it ends an entry, and views/steady.stet holds the log's rows still.
 
 The page uses Stet's look, icons, data_table, sortable, undo, tabs, menus, dialog, toasts, tooltips
 and shortcuts. It leaves out these:
