@@ -1,8 +1,6 @@
 import test_tabs { css, wait }
-import ./page_helpers {
-  enter, figures, headline, march, open_example, open_plan, open_plan_on, settle, sure_plan,
-}
-import ./rules/cases { log_day }
+import ./page_helpers { enter, figures, headline, open_example, open_plan, settle, sure_plan }
+import ./rules/cases { log_day, march }
 import ./rules/log
 import ./rules/plan { Plan, Stage, max_stages }
 
@@ -67,7 +65,7 @@ test "the headline asks for more applicants once an entry counts" {
 test "a log with a mistake gets no answer" {
   var plan = sure_plan()
   log_day(edit plan, march(1), 4, [log.Results { passed: 4, failed: 1 }])
-  tab = open_plan_on(2, plan)
+  tab = open_plan(plan, day: 2)
   expect headline(tab) == "There’s no answer until the log is put right"
   expect tab.is_visible("On Mon, Mar 1, Call saw 5, but had only 4.") and figures(tab).is_empty()
 }

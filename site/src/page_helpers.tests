@@ -1,10 +1,8 @@
 // Steps that the page tests share. Their clock begins on Monday, March 1, 2027.
 import json
 import test_tabs { BrowserTab, css, open_blank_tab, open_tab, wait }
-import time { Date }
-import ./rules/plan { Plan, Stage }
-
-pub fn march(day: Int) -> Date { Date.of(2027, 3, day) else panic("March has 31 days") }
+import ./rules/cases { march }
+import ./rules/plan { Plan, Stage, Workers }
 
 // Everyone passes, so that each figure can be worked out by hand. Someone who's called on Wednesday
 // the 3rd has the interview on Friday, and is the last who can be ready for Monday the 8th.
@@ -22,6 +20,13 @@ pub fn sure_plan() -> Plan {
   }
 }
 
+// The Call passes about 200 of 20,000 applicants.
+pub fn strict_plan(workers: Workers) -> Plan {
+  var plan = Plan { ..sure_plan(), workers }
+  plan.stages[0].pass_rate = 1
+  plan
+}
+
 // The answer comes from a worker.
 pub fn settle() { wait(1s) }
 
@@ -31,16 +36,10 @@ pub fn open_example() -> BrowserTab {
   tab
 }
 
-pub fn open_plan(plan: Plan) -> BrowserTab {
-  tab = open_tab("/")
-  tab.store(:local, "plan", json.encode(plan))
-  settle()
-  tab
-}
-
-// The same, on a later day in March.
-pub fn open_plan_on(day: Int, plan: Plan) -> BrowserTab {
+// `day` is the day in March on which it's opened.
+pub fn open_plan(plan: Plan, day: Int = 1, zone: Str = "UTC") -> BrowserTab {
   tab = open_blank_tab()
+  tab.set_time_zone(zone)
   wait(24h * (day - 1))
   tab.visit("/")
   tab.store(:local, "plan", json.encode(plan))
@@ -49,7 +48,7 @@ pub fn open_plan_on(day: Int, plan: Plan) -> BrowserTab {
 }
 
 pub fn open_log(plan: Plan, day: Int = 4) -> BrowserTab {
-  tab = open_plan_on(day, plan)
+  tab = open_plan(plan, day: day)
   click(tab, "Log")
   tab
 }

@@ -1,17 +1,8 @@
-import json
-import test_tabs { BrowserTab, css, open_blank_tab, wait }
-import ./page_helpers { headline, march, settle, sure_plan }
+import test_tabs { BrowserTab, css, wait }
+import ./page_helpers { headline, open_plan, settle, sure_plan }
+import ./rules/cases { march }
 
 with test_tabs
-
-fn open_in(zone: Str, saved: Plan) -> BrowserTab {
-  tab = open_blank_tab()
-  tab.set_time_zone(zone)
-  tab.visit("/")
-  tab.store(:local, "plan", json.encode(saved))
-  settle()
-  tab
-}
 
 fn first_day(tab: BrowserTab) -> Text { tab.name_of(css(".date:first-child button")) }
 
@@ -21,7 +12,7 @@ test "at 03:00 on Tuesday in UTC, it's still Monday in Los Angeles" {
     ("America/Los_Angeles", "Take Monday, Mar 1 off", "You need 204 applicants by Monday, Mar 8"),
     ("Europe/London", "Take Tuesday, Mar 2 off", "No number of applicants is enough"),
   )
-  tab = open_in(zone, examples.warehouse(march(1)))
+  tab = open_plan(examples.warehouse(march(1)), zone: zone)
   wait(18h)
   tab.reload()
   settle()
@@ -36,7 +27,7 @@ test "a page that's left open loses its day at the recruiter's own midnight" {
     ("Europe/London", 15h),
     ("America/Los_Angeles", 23h),
   )
-  tab = open_in(zone, sure_plan())
+  tab = open_plan(sure_plan(), zone: zone)
   wait(until_midnight - 2m)
   expect first_day(tab) == "Take Monday, Mar 1 off"
   wait(4m)

@@ -1,6 +1,6 @@
 // Logging today as it happens, on the page.
 import test_tabs { BrowserTab, css, open_tab, wait }
-import ./page_helpers { click, enter, figures, headline, open_log, open_plan_on, row, settle }
+import ./page_helpers { click, enter, figures, headline, open_log, open_plan, row, settle }
 import ./rules/cases { log_day, march, small_plan, small_plan_begun }
 import ./rules/examples { warehouse }
 import ./rules/log { Results }
@@ -122,7 +122,7 @@ fn table_rows(tab: BrowserTab) -> List<Text> {
 
 test "the table and the spreadsheet have today's entry, and then the rest of today" {
   set_time_limit(2m)
-  tab = open_plan_on(1, small_plan_begun(3, passed: 2))
+  tab = open_plan(small_plan_begun(3, passed: 2))
   click(tab, "Table")
   expect table_rows(tab)[..3] == [
     "Mon, Mar 1|3|3|2|–|Logged",
@@ -140,7 +140,7 @@ test "the table and the spreadsheet have today's entry, and then the rest of tod
 
 test "once today's pace is met, none are asked for today" {
   set_time_limit(2m)
-  tab = open_plan_on(1, small_plan_begun(6, passed: 6))
+  tab = open_plan(small_plan_begun(6, passed: 6))
   expect rest_of_today(tab) == "None of them today, with 6 already logged."
   click(tab, "Table")
   expect table_rows(tab)[..2]
@@ -157,7 +157,7 @@ test "a stage that has used today's places is shown as full, with its line" {
   var plan = small_plan()
   plan.stages[1].waiting = 12
   log_day(edit plan, march(5), none, [Results {}, Results { passed: logged }])
-  tab = open_plan_on(5, plan)
+  tab = open_plan(plan, day: 5)
   line = 12 - logged - left
   expect tab.is_visible("Orientation is holding things up")
     and tab.is_visible("Raise Orientation to 10 a day")

@@ -3,9 +3,14 @@ import time { Date }
 import ./course { date_on }
 import ./examples
 import ./log { Count, Entry, Results }
-import ./plan { Plan, Stage }
+import ./plan { Group, GroupSize, Plan, Stage }
 
 pub fn march(day: Int) -> Date { Date.of(2027, 3, day) else panic("March has 31 days") }
+
+// A group that has passed its stage.
+pub fn passed(people: GroupSize, wait_ends: Date) -> Group {
+  Group { people, wait_ends, has_passed: true }
+}
 
 // The stages that are left out are blank.
 pub fn log_day(edit plan: Plan, date: Date, applicants: Count?, results: [Results]) {

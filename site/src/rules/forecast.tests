@@ -49,7 +49,7 @@ test "with no limits, the chance is within two points of the binomial formula's"
 }
 
 // With no limits and no waits, each applicant becomes a worker or doesn't, apart from all the rest.
-fn open_plan(pass_rates: [PassRate], workers: Workers, confidence: Confidence) -> Plan {
+fn unhindered_plan(pass_rates: [PassRate], workers: Workers, confidence: Confidence) -> Plan {
   stages = List.filled_by(pass_rates.size, at => {
     Stage { ..daily_stage(at), pass_rate: pass_rates[at] }
   })
@@ -69,14 +69,14 @@ fn error_in_answer(plan: Plan) -> F64 {
 // These were once 3.5 and 7 points out, when rehearsals shared most of a large crowd's cards.
 test "the chance of a large order's answer is within two points of the binomial formula's" {
   (first_rate, workers) = each((8, 150), (3, 400))
-  expect error_in_answer(open_plan([first_rate, 90], workers, 80)) < 2.0
+  expect error_in_answer(unhindered_plan([first_rate, 90], workers, 80)) < 2.0
 }
 
 test "so is the chance at each size up to the limit on applicants" {
   set_time_limit(2m)
   funnels: List<List<PassRate>> = [[3], [4, 75], [75, 4], [30, 30, 33], [90, 80, 70, 60, 50, 20]]
   (pass_rates, workers) = (funnels[each(0..5)], each(25, 100, 250, 480))
-  expect error_in_answer(open_plan(pass_rates, workers, each(50, 80, 95))) < 2.0
+  expect error_in_answer(unhindered_plan(pass_rates, workers, each(50, 80, 95))) < 2.0
 }
 
 // Even 2,000 rehearsals that shared nothing would be two points out now and then.
@@ -88,7 +88,7 @@ test "of a hundred orders that nobody chose, 95 are within two points, and all w
       rng.between(5, 100), rng.between(80, 100), rng.between(70, 100),
     ]
     rng.shuffle(edit pass_rates)
-    error_in_answer(open_plan(pass_rates, rng.between(1, 450), rng.between(50, 99)))
+    error_in_answer(unhindered_plan(pass_rates, rng.between(1, 450), rng.between(50, 99)))
   })
 
   expect errors.count(error => error < 2.0) >= 95 and errors.all(error => error < 3.0)
@@ -120,7 +120,7 @@ fn ceiling(plan: Plan) -> F64 {
 
 test "with no end of applicants, a limited stage is full however few pass before it" {
   // The third stage can see 70 in the week, but only 2 of every 20,000 applicants reach it.
-  var plan = open_plan([1, 1, 50], 30, 80)
+  var plan = unhindered_plan([1, 1, 50], 30, 80)
   plan.stages[2].capacity = 10
   expect chance(plan, flood) == 0.0
   expect ceiling(plan).is_near(binomial(70, 0.45)[30..].sum(), 0.02)
@@ -128,14 +128,14 @@ test "with no end of applicants, a limited stage is full however few pass before
 }
 
 test "the most that a limited stage can see isn't mistaken for an endless crowd" {
-  var plan = Plan { ..open_plan([1, 40], 450, 80), start_date: date_on(january(4), max_days) }
+  var plan = Plan { ..unhindered_plan([1, 40], 450, 80), start_date: date_on(january(4), max_days) }
   (plan.stages[0].capacity, plan.stages[0].waiting) = (999, 999)
   expect ceiling(plan).is_near(binomial(999 * max_days, 0.0036)[450..].sum(), 0.03)
 }
 
 test "nor is it when the largest groups join them" {
   groups = List.filled(10, Group { people: 999, wait_ends: january(4), has_passed: true })
-  var plan = open_plan([100, 100, 100, 100, 100, 100, 1, 25], 430, 80)
+  var plan = unhindered_plan([100, 100, 100, 100, 100, 100, 1, 25], 430, 80)
   (plan.start_date, plan.stages[0].capacity) = (date_on(january(4), max_days), 999)
   for at in 0..6 { plan.stages[at].groups = groups }
 

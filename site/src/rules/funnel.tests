@@ -2,7 +2,7 @@ import ./deck { even_decks }
 import ./outset { Crowd }
 import ./plain { workers_one_by_one }
 import ./plan { Plan, Stage }
-import ./samples { Sketch, daily_stage, january, later_on_monday, on_monday, week_plan }
+import ./samples { Sketch, daily_stage, later_on_monday, on_monday, week_plan }
 
 fn workers_from(plan: Plan, applied: [Int]) -> Int {
   workers(Course.of(plan, on_monday(plan)), even_decks(plan), 0, applied)

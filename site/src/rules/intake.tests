@@ -1,6 +1,6 @@
 import ./outset { Outset }
 import ./plan { Stage }
-import ./samples { daily_stage, january, on_monday, week_plan }
+import ./samples { daily_stage, on_monday, week_plan }
 
 test "applicants come on open days until there are enough, and never after the deadline" {
   plan = week_plan([

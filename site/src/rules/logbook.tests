@@ -4,17 +4,17 @@ import ./cases {
 }
 import ./plan { Group }
 
-fn dates(plan: Plan, today: Date) -> List<Date> { rows(plan, today).map(row => row.date) }
+fn row_dates(plan: Plan, today: Date) -> List<Date> { rows(plan, today).map(row => row.date) }
 
 test "there's a row for each date of recruiting up to today, open or not" {
-  expect dates(small_plan(), date_on(march(1), -1)).is_empty()
-  expect dates(small_plan(), march(1)) == [march(1)]
-  expect dates(small_plan(), march(8)) == march(1).through(march(8))
+  expect row_dates(small_plan(), date_on(march(1), -1)).is_empty()
+  expect row_dates(small_plan(), march(1)) == [march(1)]
+  expect row_dates(small_plan(), march(8)) == march(1).through(march(8))
 }
 
 test "the rows go back 120 days" {
   days = each(120, 121, 5000)
-  expect dates(small_plan(), date_on(march(1), days))
+  expect row_dates(small_plan(), date_on(march(1), days))
     == date_on(march(1), days - 120).through(date_on(march(1), days))
 }
 

@@ -1,5 +1,4 @@
 // The answer for a plan that has a log.
-import time { Date }
 import ./cases {
   log_day, march, small_plan_after_february, small_plan_checked, small_plan_oriented,
   warehouse_after_a_day, warehouse_after_three_days,
@@ -12,17 +11,9 @@ import ./outset { Outset }
 import ./plain_log { typed_by_hand }
 import ./plan { Group, Plan, Stage }
 import ./preview { Preview }
+import ./rule_helpers { calendar, outlook_on, outset_on }
 import ./samples { Sketch, daily_stage, january, large_plan, on_monday, week_plan, with_log }
-import ./standing { Mistake, counted, set_out }
-
-fn outlook_on(today: Date, plan: Plan) -> Outlook {
-  :ready(outlook) = look_ahead(plan, today) else panic("the plan has an answer")
-  outlook
-}
-
-fn calendar(outlook: Outlook) -> Preview {
-  Preview.of(outlook.plan, outlook.outset, outlook.suggested)
-}
+import ./standing { Mistake, counted }
 
 test "logging the warehouse's first day brings its order back within reach" {
   plan = warehouse_after_a_day()
@@ -88,7 +79,7 @@ test "while today is blank, the course is the one for the same people typed in b
   plan = with_today_blank(with_log(sketch.plan(), seed))
   if counted(plan, january(4)).is_empty() { return }
 
-  :known(outset) = set_out(plan, january(4)) else panic("the log has no mistake")
+  outset = outset_on(january(4), plan)
   typed = typed_by_hand(plan, january(4))
   expect Course.of(plan, outset) == Course.of(typed, on_monday(typed))
 }

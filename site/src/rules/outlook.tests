@@ -2,12 +2,8 @@ import ./examples { Example }
 import ./plain { chance_by_tossing_coins }
 import ./plan { Group, Stage }
 import ./preview { Preview }
+import ./rule_helpers { outlook_on }
 import ./samples { Sketch, daily_stage, january, large_plans, on_monday, week_plan }
-
-fn outlook_on(today: Date, plan: Plan) -> Outlook {
-  :ready(outlook) = look_ahead(plan, today) else panic("the dates are in range")
-  outlook
-}
 
 test "the answer says when the last applicant is needed, which may be before the last day" {
   outlook = outlook_on(january(1), week_plan([daily_stage(1)]))

@@ -1,7 +1,7 @@
 import random
 import ./intake { steady }
 import ./plan { Stage, max_stages }
-import ./samples { Day, Sketch, daily_stage, january, on_monday, week_plan }
+import ./samples { Day, Sketch, daily_stage, on_monday, week_plan }
 
 fn expect_a_usual_turnout(plan: Plan, intake: Intake) {
   preview = Preview.of(plan, on_monday(plan), intake)

@@ -1,7 +1,7 @@
 import ./deck { even_decks }
 import ./intake { steady }
 import ./plan { Plan, Stage }
-import ./samples { daily_stage, january, on_monday, week_plan }
+import ./samples { daily_stage, on_monday, week_plan }
 
 test "a week of two stages, worked out by hand" {
   first = Stage { ..daily_stage(1), pass_rate: 50, wait: 1 }

@@ -1,3 +1,4 @@
+import ./cases { passed }
 import ./log { Count, Results }
 import ./plain_log { Place, places_one_by_one }
 import ./plan { Stage }
@@ -16,43 +17,40 @@ fn two_stages(log: List<Entry>, groups: List<Group> = []) -> Plan {
   Plan { ..week_plan(stages), log }
 }
 
-fn outset_on(day: Int, plan: Plan) -> Outset {
+fn followed_to(day: Int, plan: Plan) -> Outset {
   :known(outset) = follow_log(plan, january(day)) else panic("the log has no mistake")
   outset
 }
 
-fn passed(people: GroupSize, day: Int) -> Group {
-  Group { people, wait_ends: january(day), has_passed: true }
-}
-
 test "an entry counts from its own date, and those who passed move on when their wait is" {
   plan = two_stages([entry(4, 9, Results { passed: 4, failed: 2 })])
-  expect outset_on(3, plan) == Outset.as_typed(plan, january(4))
-  expect outset_on(4, plan).applied_today == 9 and outset_on(5, plan).applied_today == 0
-  expect outset_on(4, plan).stages == [
-    AtStage { waiting: 3, groups: [passed(4, 7)], seen_today: 6 },
+  expect followed_to(3, plan) == Outset.as_typed(plan, january(4))
+  expect followed_to(4, plan).applied_today == 9 and followed_to(5, plan).applied_today == 0
+  expect followed_to(4, plan).stages == [
+    AtStage { waiting: 3, groups: [passed(4, january(7))], seen_today: 6 },
     AtStage { waiting: 0, groups: [] },
   ]
-  expect outset_on(6, plan).stages
-    == [AtStage { waiting: 3, groups: [passed(4, 7)] }, AtStage { waiting: 0, groups: [] }]
-  expect outset_on(7, plan).stages
+  expect followed_to(6, plan).stages
+    == [AtStage { waiting: 3, groups: [passed(4, january(7))] }, AtStage { waiting: 0, groups: [] }]
+  expect followed_to(7, plan).stages
     == [AtStage { waiting: 3, groups: [] }, AtStage { waiting: 4, groups: [] }]
 }
 
 test "before recruiting begins, today's entry takes nothing from the first day" {
   plan = two_stages([entry(3, 9, Results { passed: 4 }), entry(4, 7, Results { passed: 1 })])
-  expect outset_on(3, plan).applied_today == 0
-  expect outset_on(3, plan).stages[0] == AtStage { waiting: 5, groups: [passed(4, 6)] }
+  expect followed_to(3, plan).applied_today == 0
+  expect followed_to(3, plan).stages[0] == AtStage { waiting: 5, groups: [passed(4, january(6))] }
 }
 
 test "a stage sees its line, and then those whose wait ends first, past its limit and when closed" {
   var plan = two_stages(
     [entry(4, 5, Results { passed: 5 }, Results { passed: 10 })],
-    [passed(4, 9), passed(2, 6)],
+    [passed(4, january(9)), passed(2, january(6))],
   )
 
   plan.stages[1].waiting = 2
-  expect outset_on(5, plan).stages[0].groups == [passed(3, 9)] and outset_on(5, plan).hired == 10
+  expect followed_to(5, plan).stages[0].groups == [passed(3, january(9))]
+    and followed_to(5, plan).hired == 10
 }
 
 test "a stage can't take someone who only passed the one before on a later day" {
@@ -60,14 +58,15 @@ test "a stage can't take someone who only passed the one before on a later day" 
     entry(4, 5, Results {}, Results { failed: 2 }),
     entry(5, 0, Results { passed: 5 }),
   ]
-  expect outset_on(6, two_stages(log, [passed(2, 20)])).stages[0].groups == [passed(5, 8)]
+  expect followed_to(6, two_stages(log, [passed(2, january(20))])).stages[0].groups
+    == [passed(5, january(8))]
   expect follow_log(two_stages(log), january(6))
     == :mistaken(Mistake { date: january(4), stage: 1, seen: 2, had: 0 })
 }
 
 test "someone whose result is to come stays in the wait, and can't be taken" {
   first = entry(4, 5, Results { passed: 1, to_come: 4 })
-  expect outset_on(20, two_stages([first])).stages[0].groups
+  expect followed_to(20, two_stages([first])).stages[0].groups
     == [Group { people: 4, wait_ends: january(7) }]
   expect follow_log(
     two_stages([first, entry(9, 0, Results {}, Results { passed: 2 })]),
@@ -105,7 +104,7 @@ test "everyone is where following each person leaves them" (sketch: Sketch, seed
   }
 
   failed = plan.positions().sum(at => failed_in(counted(plan, today), at))
-  found = places_in(outset_on(today.day, plan), failed)
+  found = places_in(followed_to(today.day, plan), failed)
   expect found.size == expected.size
   expect found.all(place => found.count(it => it == place) == expected.count(it => it == place))
 }

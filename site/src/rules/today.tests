@@ -1,36 +1,26 @@
 // The answer for a plan that has an entry for today.
-import time { Date }
 import ./cases { log_day, march, small_plan, small_plan_begun }
 import ./course { Course }
 import ./deck { even_decks }
 import ./examples
 import ./intake { Intake, nobody, steady }
 import ./log { Results }
-import ./outlook { Needs, Outlook, look_ahead }
-import ./outset { Outset }
+import ./outlook { Needs, look_ahead }
 import ./plain { workers_one_by_one }
 import ./plain_log { seen_on, typed_by_hand }
 import ./plan { Group, Plan }
 import ./preview { Preview }
+import ./rule_helpers { calendar, outlook_on, outset_on }
 import ./samples { Day, Sketch, january, with_log }
 import ./schedule { Schedule }
-import ./standing { Mistake, set_out }
+import ./standing { Mistake }
 import ./tally { Tally }
-
-fn outlook_on(today: Date, plan: Plan) -> Outlook {
-  :ready(outlook) = look_ahead(plan, today) else panic("the plan has an answer")
-  outlook
-}
-
-fn calendar(outlook: Outlook) -> Schedule {
-  Preview.of(outlook.plan, outlook.outset, outlook.suggested).schedule
-}
 
 test "three applicants today leave one to come today, and four tomorrow" {
   outlook = outlook_on(march(1), small_plan_begun(3))
   expect outlook.answer
     == :within_reach(Needs { intake: Intake { pace: 4, total: 5 }, by: march(2), chance: 100 })
-  expect calendar(outlook).applied[..3] == [1, 4, 0]
+  expect calendar(outlook).schedule.applied[..3] == [1, 4, 0]
 }
 
 test "six who passed today leave two for tomorrow, and the same is asked once it comes" {
@@ -38,7 +28,7 @@ test "six who passed today leave two for tomorrow, and the same is asked once it
   outlook = outlook_on(march(today), small_plan_begun(6, passed: 6))
   expect outlook.answer
     == :within_reach(Needs { intake: Intake { pace: 2, total: 2 }, by: march(2), chance: 100 })
-  expect calendar(outlook).applied[..2] == applied
+  expect calendar(outlook).schedule.applied[..2] == applied
 }
 
 test "a mistake in today's entry leaves no answer" {
@@ -53,7 +43,7 @@ test "the warehouse's first 20 applicants come off its total and off today's pac
   outlook = outlook_on(march(1), plan)
   expect outlook.answer
     == :within_reach(Needs { intake: Intake { pace: 34, total: 184 }, by: march(8), chance: 90 })
-  expect outlook.best_chance == 97 and calendar(outlook).applied[..2] == [14, 34]
+  expect outlook.best_chance == 97 and calendar(outlook).schedule.applied[..2] == [14, 34]
 }
 
 test "today's people who can't finish are counted as that, and not toward the order" {
@@ -65,7 +55,7 @@ test "today's people who can't finish are counted as that, and not toward the or
   expect Tally.of(plan, march(3))?.too_late() == 5
   outlook = outlook_on(march(3), plan)
   expect outlook.answer == :within_reach(Needs { intake: nobody, by: none, chance: 100 })
-  expect calendar(outlook).workers == 6
+  expect calendar(outlook).schedule.workers == 6
   expect outlook_on(march(3), Plan { ..plan, workers: 7 }).ceiling == 0
 }
 
@@ -81,8 +71,8 @@ test "a stage's places today aren't used twice, whatever became of those it saw"
   log_day(edit plan, march(4), none, [Results {}, results])
   outlook = outlook_on(march(4), plan)
   expect outlook.holdup == :full(1, seen.sum()) and outlook.best_chance == 0
-  expect calendar(outlook).stages[1].days[..2].map(day => day.seen) == seen
-  expect calendar(outlook).workers == workers
+  expect calendar(outlook).schedule.stages[1].days[..2].map(day => day.seen) == seen
+  expect calendar(outlook).schedule.workers == workers
 }
 
 test "today's pace holds, though the first stage has no places left today" {
@@ -107,13 +97,8 @@ test "the 20,000 that the page plans for are on top of today's, even on the last
   expect after.intake.pace > 20_000
 }
 
-fn outset_of(plan: Plan) -> Outset {
-  :known(outset) = set_out(plan, january(4)) else panic("the log has no mistake")
-  outset
-}
-
 fn run(plan: Plan, pace: Day) -> Schedule {
-  Schedule.of(Course.of(plan, outset_of(plan)), even_decks(plan), steady(pace))
+  Schedule.of(Course.of(plan, outset_on(january(4), plan)), even_decks(plan), steady(pace))
 }
 
 test "the workers are those found by following each person" (sketch: Sketch, seed: u16, pace: Day) {

@@ -1,5 +1,6 @@
 import test_tabs { css }
-import ../page_helpers { click, figures, march, open_example, open_plan, row, sure_plan }
+import ../page_helpers { click, figures, open_example, open_plan, row, sure_plan }
+import ../rules/cases { march }
 import ../rules/course { date_on }
 import ../rules/examples
 import ../rules/plan { Group, Plan, Stage }

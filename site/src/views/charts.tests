@@ -1,7 +1,6 @@
 import test_tabs { BrowserTab, css, role }
-import ../page_helpers {
-  enter, headline, march, open_example, open_plan, open_plan_on, settle, sure_plan,
-}
+import ../page_helpers { enter, headline, open_example, open_plan, settle, strict_plan, sure_plan }
+import ../rules/cases { march }
 import ../rules/examples { warehouse }
 import ../rules/plan { Capacity, Plan, Workers }
 
@@ -28,15 +27,8 @@ test "the curve says which stage stops it, if one does" {
 
 const limit_note = "It levels off because this page stops at 20,000 applicants. More would help."
 
-// The Call passes about 200 of 20,000 applicants.
-fn strict_plan(workers: Workers) -> Plan {
-  var plan = Plan { ..sure_plan(), workers }.without_limits()
-  plan.stages[0].pass_rate = 1
-  plan
-}
-
 test "a curve that only the page's limit levels off doesn't say that more wouldn't help" {
-  tab = open_plan(strict_plan(205))
+  tab = open_plan(strict_plan(205).without_limits())
   expect headline(tab) == "You’d need over 20,000 applicants"
   expect tab.has_text(css(".charts"), limit_note)
 }
@@ -101,7 +93,7 @@ fn expect_the_goals_words_are_clear(tab: BrowserTab) {
 
 test "the dot never covers the confidence's words, from one end of the chart to the other" {
   set_time_limit(3m)
-  tab = open_plan_on(19, Plan { ..warehouse(march(1)), hired: 50 })
+  tab = open_plan(Plan { ..warehouse(march(1)), hired: 50 }, day: 19)
   expect tab.attribute(css(".marker"), "style") == "left: 0%; bottom: 88%;"
   expect tab.is_visible("Your 90%")
   for pace in ["0", "1", "5", "10"] {

@@ -1,9 +1,8 @@
 import test_tabs { BrowserTab, css }
 import ../page_helpers {
-  click, enter, march, open_example, open_plan, open_plan_on, headline, press_and_release, settle,
-  sure_plan,
+  click, enter, headline, open_example, open_plan, press_and_release, settle, sure_plan,
 }
-import ../rules/cases { log_day, small_plan_oriented }
+import ../rules/cases { log_day, march, small_plan_oriented }
 import ../rules/plan { Group }
 
 with test_tabs
@@ -76,7 +75,7 @@ test "the table and the spreadsheet list the logged days first" {
   log_day(edit plan, march(5), 50, [])
   plan.log[1].applicants = 6
   plan.log[1].stages[0].to_come = 1
-  tab = open_plan_on(4, plan)
+  tab = open_plan(plan, day: 4)
   click(tab, "Table")
   expect tab.texts(css("tbody td"))[..6] == ["Mon, Mar 1", "6", "6", "6", "3", "Logged"]
 

@@ -1,19 +1,16 @@
 import test_tabs { BrowserTab, css, open_tab, wait }
 import time { Date }
 import ../page_helpers {
-  click, enter, figures, headline, march, open_example, open_log, open_plan, row, settle, sure_plan,
+  click, enter, figures, headline, open_example, open_log, open_plan, row, settle, sure_plan,
 }
+import ../rules/cases { march, passed }
 import ../rules/examples
-import ../rules/plan { GroupSize, Plan }
+import ../rules/plan { Plan }
 
 with test_tabs
 
-fn passed(people: GroupSize, wait_ends: Date) -> Group {
-  Group { people, wait_ends, has_passed: true }
-}
-
 // Nobody who applies can finish, so only the groups count.
-fn small_plan(checked: List<Group>, oriented: List<Group> = []) -> Plan {
+fn groups_only_plan(checked: List<Group>, oriented: List<Group> = []) -> Plan {
   Plan {
     ..sure_plan(),
     workers: 10,
@@ -68,7 +65,7 @@ test "checks that come back on the day of the orientation are enough" {
 
 test "groups take none of their own stage's places, and stand in line for the next" {
   set_time_limit(2m)
-  tab = open_plan(small_plan([passed(6, march(2)), passed(9, march(5))]))
+  tab = open_plan(groups_only_plan([passed(6, march(2)), passed(9, march(5))]))
   expect row(tab, 1) == ". . . . . . . ." and row(tab, 2) == ". 4 2 . 4 . . ."
   expect tab.texts(css(".workers")) == ["10 workers for 10 places"]
   expect headline(tab) == "The people you already have are enough"
@@ -81,7 +78,9 @@ test "groups take none of their own stage's places, and stand in line for the ne
 test "a wait may have ended already, or end on the start date, and a reload or a link keeps it" {
   set_time_limit(2m)
   february_26 = Date.of(2027, 2, 26) else panic("that's a date")
-  tab = open_plan(small_plan([passed(5, february_26)], [passed(3, march(8)), passed(6, march(9))]))
+  tab = open_plan(
+    groups_only_plan([passed(5, february_26)], [passed(3, march(8)), passed(6, march(9))])
+  )
   enter(tab, "Orientation, group 2: people", "7")
   click(tab, "Copy link")
   fragment = (tab.copied() else "").cut('#').1 else panic("a link has a fragment")
@@ -122,7 +121,7 @@ test "a new group's result is still to come, and a stage can have ten" {
 }
 
 test "a group's size and date turn down what's out of range or half typed" {
-  tab = open_plan(small_plan([passed(6, march(2))]))
+  tab = open_plan(groups_only_plan([passed(6, march(2))]))
   (field, text) = each(("people", "0"), ("people", "1000"), ("wait ends", "0020-03-02"))
   enter(tab, "Check, group 1: {field}", text)
   tab.reload()
@@ -131,7 +130,7 @@ test "a group's size and date turn down what's out of range or half typed" {
 
 test "removing a group leaves the others as they were, and can be undone" {
   set_time_limit(2m)
-  tab = open_plan(small_plan([Group { people: 6, wait_ends: march(2) }, passed(9, march(5))]))
+  tab = open_plan(groups_only_plan([Group { people: 6, wait_ends: march(2) }, passed(9, march(5))]))
   click(tab, "Remove Check, group 1")
   expect groups_of(tab, "Check") == ["9, 2027-03-05, passed"] and row(tab, 2) == ". . . . 4 . . ."
   click(tab, "Undo")
@@ -140,7 +139,7 @@ test "removing a group leaves the others as they were, and can be undone" {
 
 test "groups move with their stage, and go when it's removed" {
   set_time_limit(2m)
-  tab = open_plan(small_plan([passed(6, march(8))]))
+  tab = open_plan(groups_only_plan([passed(6, march(8))]))
   expect groups_of(tab, "Check") == ["6, 2027-03-08, passed, Too late to finish by the start date"]
   tab.press_in("Move Check", "space")
   tab.press("down")
@@ -154,7 +153,7 @@ test "groups move with their stage, and go when it's removed" {
 }
 
 test "a group is marked when the days go by, even once there's no answer to show" {
-  tab = open_plan(Plan { ..small_plan([passed(4, march(1))]), start_date: march(2) })
+  tab = open_plan(Plan { ..groups_only_plan([passed(4, march(1))]), start_date: march(2) })
   expect tab.count(css(".too-late")) == 0
   wait(16h)
   expect headline(tab) == "There are no days left to recruit" and tab.count(css(".too-late")) == 1
@@ -162,7 +161,7 @@ test "a group is marked when the days go by, even once there's no answer to show
 
 test "a group's fields fit a phone, and the column beside the answer" {
   set_time_limit(2m)
-  tab = open_plan(small_plan([passed(999, march(30))]))
+  tab = open_plan(groups_only_plan([passed(999, march(30))]))
   for width in [360, 1024] {
     tab.resize(width, 740)
     expect not tab.overflows_horizontally(css("html"))
@@ -177,7 +176,7 @@ test "a group isn't called too late once the log says that the next stage saw it
     passed(2, march(7)),
     Group { people: 1, wait_ends: march(6) },
   ]
-  tab = open_log(small_plan(groups))
+  tab = open_log(groups_only_plan(groups))
   expect tab.count(css(".groups .too-late")) == 3
   enter(tab, "Tue, Mar 2, Orientation: passed", "3")
   expect groups_of(tab, "Check").map(it => it.contains("Too late")) == [false, true, true]

@@ -1,8 +1,8 @@
 import test_tabs { BrowserTab, css }
 import ../page_helpers {
-  click, enter, figures, headline, march, open_example, open_plan, open_plan_on, sure_plan,
+  click, enter, figures, headline, open_example, open_plan, strict_plan, sure_plan,
 }
-import ../rules/cases { small_plan_checked }
+import ../rules/cases { march, small_plan_checked }
 import ../rules/examples { warehouse }
 import ../rules/plan { Plan }
 
@@ -108,7 +108,7 @@ test "after the last day to apply, the stage with the line is named, and not an 
   set_time_limit(2m)
   var plan = warehouse(march(1))
   plan.stages[3].waiting = 70
-  tab = open_plan_on(18, plan)
+  tab = open_plan(plan, day: 18)
   expect_full(tab, "Orientation", 30, "<1%")
   expect tab.texts(css(".remedies button"))
     == ["Raise Orientation to 58 a day", "Start on Wed, Mar 24", "Promise 20 workers"]
@@ -118,12 +118,12 @@ test "so it is when a slower stage comes after it" {
   set_time_limit(2m)
   var plan = Plan { ..warehouse(march(1)), hired: 28 }
   plan.stages[1].waiting = 100
-  expect_full(open_plan_on(9, plan), "Interview", 40, "64%")
+  expect_full(open_plan(plan, day: 9), "Interview", 40, "64%")
 }
 
 test "so it is when the people come from the log" {
   set_time_limit(2m)
-  tab = open_plan_on(4, Plan { ..small_plan_checked(), workers: 11 })
+  tab = open_plan(Plan { ..small_plan_checked(), workers: 11 }, day: 4)
   expect_full(tab, "Orientation", 8, "<1%")
   expect tab.texts(css(".remedies button"))[0] == "Raise Orientation to 6 a day"
 }
@@ -136,7 +136,7 @@ fn expect_no_stage_is_blamed(tab: BrowserTab) {
 
 test "when no limit is in the way, it's too late for new applicants, and the fixes stay" {
   set_time_limit(2m)
-  tab = open_plan_on(4, Plan { ..small_plan_checked(), workers: 12 })
+  tab = open_plan(Plan { ..small_plan_checked(), workers: 12 }, day: 4)
   expect tab.texts(css(".holdup h2")) == ["It’s too late for new applicants"]
   expect tab.texts(css(".holdup p")) == [
     "Someone who applies on Thu, Mar 4 can’t finish by the start date. They’d spend 3 days at Check, which is the longest.",
@@ -148,7 +148,7 @@ test "when no limit is in the way, it's too late for new applicants, and the fix
 
 test "it's too late with nobody left in line, whether or not those who are hired are enough" {
   set_time_limit(2m)
-  tab = open_plan_on(19, Plan { ..warehouse(march(1)), hired: 50 })
+  tab = open_plan(Plan { ..warehouse(march(1)), hired: 50 }, day: 19)
   expect figures(tab)[1] == "88%"
   expect tab.texts(css(".holdup h2")) == ["It’s too late for new applicants"]
   expect tab.texts(css(".holdup p")) == [
@@ -182,15 +182,8 @@ test "until recruiting has begun, the slowest stage is blamed, from the first da
   expect tab.count(css(".ceiling")) == 0
 }
 
-// The Call passes 200 of 20,000 applicants.
-fn strict_order() -> Plan {
-  var plan = Plan { ..sure_plan(), workers: 500 }
-  plan.stages[0].pass_rate = 1
-  plan
-}
-
 test "when almost nobody passes, the strictest stage is named" {
-  tab = open_plan(strict_order().without_limits())
+  tab = open_plan(strict_plan(500).without_limits())
   expect headline(tab) == "You’d need over 20,000 applicants"
   expect tab.is_visible("Call is holding things up")
   expect tab.texts(css(".holdup p")) == [
@@ -211,7 +204,7 @@ test "a stage that passes everyone isn't blamed for the no-shows" {
 }
 
 test "the page doesn't ask for over 20,000 applicants when no number would get past a stage" {
-  tab = open_plan(each(strict_order(), Plan { ..sure_plan(), workers: 500, no_show_rate: 99 }))
+  tab = open_plan(each(strict_plan(500), Plan { ..sure_plan(), workers: 500, no_show_rate: 99 }))
   expect headline(tab) == "No number of applicants is enough"
   expect tab.is_visible("Interview is holding things up")
   expect tab.has_text(css(".holdup"), "It can see only 15 people in time")
@@ -221,7 +214,7 @@ test "the page doesn't ask for over 20,000 applicants when no number would get p
 test "a full stage stops the chance where endless applicants would, and not where 20,000 do" {
   // The Interview's 501 places each give a worker half the time, so 251 is an even chance. The
   // rehearsals put it a point higher.
-  var plan = Plan { ..strict_order(), workers: 251 }
+  var plan = strict_plan(251)
   (plan.stages[1].capacity, plan.stages[1].pass_rate) = (167, 50)
   tab = open_plan(plan)
   expect headline(tab) == "No number of applicants is enough" and figures(tab)[1] == "<1%"

@@ -1,5 +1,5 @@
 import test_tabs { BrowserTab, css, open_tab, wait }
-import ../page_helpers { click, enter, figures, headline, open_log, open_plan_on, settle }
+import ../page_helpers { click, enter, figures, headline, open_log, open_plan, settle }
 import ../rules/cases {
   log_day, march, small_plan, small_plan_after_february, small_plan_checked, small_plan_oriented,
   warehouse_after_a_day, warehouse_after_three_days,
@@ -138,7 +138,7 @@ test "the log of the most stages, with the longest names, fits a phone and a lap
 
 test "the warehouse's second morning names the day that isn't logged, until it is" {
   set_time_limit(3m)
-  tab = open_plan_on(2, Plan { ..warehouse_after_a_day(), log: [] })
+  tab = open_plan(Plan { ..warehouse_after_a_day(), log: [] }, day: 2)
   expect headline(tab) == "No number of applicants is enough" and figures(tab)[1] == "69%"
   expect tab.is_visible("Mon, Mar 1 isn’t logged.")
 
@@ -154,7 +154,7 @@ test "the warehouse's second morning names the day that isn't logged, until it i
 
 test "an entry that saw more people than it had is marked, until it's put right" {
   set_time_limit(3m)
-  tab = open_plan_on(4, warehouse_after_three_days(41))
+  tab = open_plan(warehouse_after_three_days(41), day: 4)
   click(tab, "Go to that entry")
   expect tab.is_focused("Wed, Mar 3, Interview: passed")
   expect tab.texts(css("tr:nth-child(3) td:nth-child(4) .mistake")) == ["Saw 47, but had only 46"]
@@ -167,7 +167,7 @@ test "an entry that saw more people than it had is marked, until it's put right"
 
 test "the way to a day far down the log brings its field into sight" {
   set_time_limit(3m)
-  tab = open_plan_on(4, small_plan_after_february())
+  tab = open_plan(small_plan_after_february(), day: 4)
   tab.resize(each(390, 1280), 700)
   click(tab, "Log that day")
   field = tab.bounding_box("Mon, Mar 1: applicants")

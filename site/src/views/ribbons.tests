@@ -1,5 +1,6 @@
 import test_tabs { BrowserTab, css }
-import ../page_helpers { enter, march, open_plan, open_plan_on, sure_plan }
+import ../page_helpers { enter, open_plan, sure_plan }
+import ../rules/cases { march }
 import ../rules/course { date_on }
 import ../rules/examples { warehouse }
 import ../rules/plan { Group }
@@ -25,7 +26,7 @@ test "the ribbon from Orientation doesn't spill below the turnout on a five-day 
   set_time_limit(3m)
   var plan = warehouse(march(1))
   plan.stages[3].waiting = 70
-  tab = open_plan_on(18, plan)
+  tab = open_plan(plan, day: 18)
   tab.resize(1280, 800)
   expect tab.count(css(".date")) == 5
   expect_the_ribbon_stays_above_the_turnouts_foot(tab)
