@@ -53,6 +53,15 @@ pub fn open_log(plan: Plan, day: Int = 4) -> BrowserTab {
   tab
 }
 
+// Copies a link to the tab's plan, and opens it in someone else's browser.
+pub fn open_copied_link(tab: BrowserTab) -> BrowserTab {
+  click(tab, "Copy link")
+  fragment = (tab.copied() else "").cut('#').1 else panic("a link has a fragment")
+  theirs = open_tab("/#{fragment}", browser: "colleague")
+  settle()
+  theirs
+}
+
 pub fn enter(tab: BrowserTab, field: Str, text: Str) {
   tab.type(field, text)
   tab.press("enter")
@@ -102,4 +111,28 @@ pub fn row(tab: BrowserTab, at: Int) -> Text {
         else "."
     })
     .join(" ")
+}
+
+// Each row of a table, with a bar between its cells.
+fn rows_of(tab: BrowserTab, table: Str) -> List<Text> {
+  columns = tab.count(css("{table} thead th"))
+  tab.texts(css("{table} tbody td")).chunks(columns).map(cells => cells.join("|"))
+}
+
+// The Table tab's rows.
+pub fn table_rows(tab: BrowserTab) -> List<Text> { rows_of(tab, ".day-table") }
+
+// The Log tab's counts of each stage's line, its wait, and those in them who couldn't finish.
+pub fn stage_counts(tab: BrowserTab) -> List<Text> { rows_of(tab, ".tally") }
+
+// The lines of each file that has been downloaded, without quotes or the mark for Excel.
+pub fn spreadsheets(tab: BrowserTab) -> List<List<Text>> {
+  tab.downloads().map(file => {
+    file.text().replace("\u{feff}", "").replace("\"", "").lines().map(line => Text(line))
+  })
+}
+
+pub fn download_spreadsheet(tab: BrowserTab) -> List<Text> {
+  click(tab, "Download as a spreadsheet")
+  spreadsheets(tab).last() else panic("the click gives a file")
 }

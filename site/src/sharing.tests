@@ -1,5 +1,7 @@
 import test_tabs { BrowserTab, open_tab, role }
-import ./page_helpers { click, enter, headline, open_example, open_plan, settle, sure_plan }
+import ./page_helpers {
+  click, enter, headline, open_copied_link, open_example, open_plan, settle, sure_plan,
+}
 import ./rules/examples { Example }
 
 with test_tabs
@@ -8,13 +10,10 @@ fn shared_address() -> Text { "/#{link.to_fragment(sure_plan())}" }
 
 test "a copied link opens the same plan in another browser" {
   tab = open_plan(sure_plan())
-  click(tab, "Copy link")
+  theirs = open_copied_link(tab)
   expect tab.is_visible("Copied a link to this plan.")
   copied = tab.copied() else ""
   expect copied.starts_with("http") and copied.ends_with(shared_address())
-
-  theirs = open_tab(shared_address(), browser: "colleague")
-  settle()
   expect headline(theirs) == "You need 11 applicants by Wednesday, Mar 3"
 
   enter(theirs, "Workers promised", "6")

@@ -1,6 +1,9 @@
 // Logging today as it happens, on the page.
-import test_tabs { BrowserTab, css, open_tab, wait }
-import ./page_helpers { click, enter, figures, headline, open_log, open_plan, row, settle }
+import test_tabs { BrowserTab, css, wait }
+import ./page_helpers {
+  click, download_spreadsheet, enter, figures, headline, open_copied_link, open_log, open_plan, row,
+  settle, stage_counts, table_rows,
+}
 import ./rules/cases { log_day, march, small_plan, small_plan_begun }
 import ./rules/examples { warehouse }
 import ./rules/log { Results }
@@ -10,11 +13,6 @@ with test_tabs
 
 // Each of the log's dates, with its mark.
 fn dates(tab: BrowserTab) -> List<Text> { tab.texts(css(".log-table :is(.day, .note)")) }
-
-// Each stage's line, its wait, and those in them who couldn't finish.
-fn stages(tab: BrowserTab) -> List<Text> {
-  tab.texts(css(".tally td")).chunks(4).map(cells => cells.join("|"))
-}
 
 test "the first day has a row, which counts at once and can be undone" {
   set_time_limit(2m)
@@ -39,7 +37,7 @@ test "today's results are in the counts and the share, and are checked for mista
   expect headline(tab) == "There’s no answer until the log is put right"
 
   enter(tab, "Mon, Mar 1, Check: passed", "6")
-  expect stages(tab) == ["Check|0|6|0", "Orientation|0|0|0"]
+  expect stage_counts(tab) == ["Check|0|6|0", "Orientation|0|0|0"]
   expect tab.texts(css(".share")) == ["Logged: 100% (6 of 6)"]
   expect headline(tab) == "You need 2 more applicants by Tuesday, Mar 2" and figures(tab)[0] == "2"
 }
@@ -68,7 +66,7 @@ test "today's people who can't finish are counted as that, and don't fill the or
   }
 
   tab = open_log(plan, day: 3)
-  expect stages(tab) == ["Check|0|11|5", "Orientation|0|0|0"]
+  expect stage_counts(tab) == ["Check|0|11|5", "Orientation|0|0|0"]
   expect headline(tab) == "The people you already have are enough"
   click(tab, "Calendar")
   expect tab.texts(css(".workers")) == ["6 workers for 6 places"]
@@ -81,19 +79,17 @@ test "a link's entry for tomorrow waits until then" {
   var plan = Plan { ..small_plan(), workers: 8 }
   log_day(edit plan, march(2), 4, [])
   sender = open_log(plan, day: 1)
-  click(sender, "Copy link")
-  fragment = (sender.copied() else "").cut('#').1 else panic("a link has a fragment")
+  tab = open_copied_link(sender)
   sender.close()
 
-  tab = open_tab("/#{fragment}", browser: "colleague")
-  settle()
   click(tab, "Log")
   expect dates(tab) == ["Mon, Mar 1", "Today", "Tue, Mar 2", "Counts from that day"]
   expect headline(tab) == "You need 8 applicants by Tuesday, Mar 2"
-  expect stages(tab)[0] == "Check|0|0|0"
+  expect stage_counts(tab)[0] == "Check|0|0|0"
 
   wait(16h)
-  expect dates(tab) == ["Mon, Mar 1", "Tue, Mar 2", "Today"] and stages(tab)[0] == "Check|4|0|0"
+  expect dates(tab) == ["Mon, Mar 1", "Tue, Mar 2", "Today"]
+    and stage_counts(tab)[0] == "Check|4|0|0"
 }
 
 fn rest_of_today(tab: BrowserTab) -> Text { tab.texts(css(".rest-of-today")).join("") }
@@ -116,10 +112,6 @@ test "the warehouse's first applicants are part of today's pace, the page's or o
   }
 }
 
-fn table_rows(tab: BrowserTab) -> List<Text> {
-  tab.texts(css(".day-table tbody td")).chunks(6).map(cells => cells.join("|"))
-}
-
 test "the table and the spreadsheet have today's entry, and then the rest of today" {
   set_time_limit(2m)
   tab = open_plan(small_plan_begun(3, passed: 2))
@@ -130,8 +122,7 @@ test "the table and the spreadsheet have today's entry, and then the rest of tod
     "Tue, Mar 2|4|8|4|–|Last day to apply",
   ]
 
-  click(tab, "Download as a spreadsheet")
-  expect tab.downloads()[0].text().replace("\"", "").lines()[1..4] == [
+  expect download_spreadsheet(tab)[1..4] == [
     "2027-03-01,3,3,2,0,Logged",
     "2027-03-01,1,4,2,0,Rest of today",
     "2027-03-02,4,8,4,0,Last day to apply",

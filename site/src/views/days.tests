@@ -1,6 +1,7 @@
 import test_tabs { BrowserTab, css }
 import ../page_helpers {
-  click, enter, headline, open_example, open_plan, press_and_release, settle, sure_plan,
+  click, download_spreadsheet, enter, headline, open_example, open_plan, press_and_release, settle,
+  spreadsheets, sure_plan, table_rows,
 }
 import ../rules/cases { log_day, march, small_plan_oriented }
 import ../rules/plan { Group }
@@ -13,7 +14,7 @@ test "the table has a row for each day on which something happens" {
   click(tab, "Table")
   expect tab.texts(css("thead th"))
     == ["Date", "Applicants", "So far", "Call", "Interview", "Notes"]
-  expect tab.texts(css("tbody td")).chunks(6).map(cells => cells.join("|")) == [
+  expect table_rows(tab) == [
     "Mon, Mar 1|6|6|6|–|",
     "Tue, Mar 2|6|12|6|–|",
     "Wed, Mar 3|6|18|6|5|Last day to apply; 1 left in line for Interview",
@@ -30,10 +31,7 @@ test "the spreadsheet has the same rows, and a stage's name can't run as a formu
   tab = open_plan(sure_plan())
   enter(tab, "Name of stage 1", "=1+1")
   click(tab, "Table")
-  click(tab, "Download as a spreadsheet")
-  file = tab.downloads()[0]
-  expect file.name == "applicants-for-2027-03-08.csv"
-  expect file.text().replace("\u{feff}", "").replace("\"", "").lines() == [
+  expect download_spreadsheet(tab) == [
     "Date,Applicants,So far,'=1+1,Interview,Notes",
     "2027-03-01,4,4,4,0,",
     "2027-03-02,4,8,4,0,",
@@ -42,6 +40,8 @@ test "the spreadsheet has the same rows, and a stage's name can't run as a formu
     "2027-03-05,0,11,0,3,",
     "2027-03-08,0,11,0,0,11 of 11 show up",
   ]
+
+  expect tab.downloads()[0].name == "applicants-for-2027-03-08.csv"
 }
 
 test "the table and the spreadsheet say when each group's wait ends" {
@@ -53,15 +53,14 @@ test "the table and the spreadsheet say when each group's wait ends" {
   plan.stages[1].groups = [Group { people: 4, wait_ends: march(8) }]
   tab = open_plan(plan)
   click(tab, "Table")
-  expect tab.texts(css("tbody td")).chunks(6).map(cells => cells.join("|")) == [
+  expect table_rows(tab) == [
     "Tue, Mar 2|–|0|–|5|The wait after Call ends for 7; 2 left in line for Interview",
     "Wed, Mar 3|–|0|–|2|Last day to apply",
     "Sat, Mar 6|–|0|–|–|The wait after Call ends for 9, too late to count",
     "Mon, Mar 8|–|0|–|–|The wait after Interview ends for 4; 11 of 11 show up",
   ]
 
-  click(tab, "Download as a spreadsheet")
-  expect tab.downloads()[0].text().replace("\"", "").lines()[1..] == [
+  expect download_spreadsheet(tab)[1..] == [
     "2027-03-02,0,0,0,5,The wait after Call ends for 7; 2 left in line for Interview",
     "2027-03-03,0,0,0,2,Last day to apply",
     "2027-03-06,0,0,0,0,The wait after Call ends for 9, too late to count",
@@ -77,21 +76,16 @@ test "the table and the spreadsheet list the logged days first" {
   plan.log[1].stages[0].to_come = 1
   tab = open_plan(plan, day: 4)
   click(tab, "Table")
-  expect tab.texts(css("tbody td"))[..6] == ["Mon, Mar 1", "6", "6", "6", "3", "Logged"]
+  expect table_rows(tab)[0] == "Mon, Mar 1|6|6|6|3|Logged"
 
   // Tomorrow's entry doesn't count yet.
   tab.type("Pace", "1")
-  click(tab, "Download as a spreadsheet")
-  expect tab.downloads()[0].text().replace("\"", "").lines()[1..5] == [
+  expect download_spreadsheet(tab)[1..5] == [
     "2027-03-01,6,6,6,3,Logged",
     "2027-03-02,6,12,6,0,Logged",
     "2027-03-03,7,19,7,4,Logged",
     "2027-03-04,1,20,1,2,",
   ]
-}
-
-fn files(tab: BrowserTab) -> List<List<Text>> {
-  tab.downloads().map(file => file.text().replace("\"", "").lines().map(line => Text(line)))
 }
 
 fn open_table_for_30_workers() -> BrowserTab {
@@ -107,7 +101,7 @@ test "a click on Download that ends a change gives one file, with that change in
   tab = open_table_for_30_workers()
   tab.type("Workers promised", "40")
   click(tab, "Download as a spreadsheet")
-  [lines] = files(tab) else panic("one click gives one file")
+  [lines] = spreadsheets(tab) else panic("one click gives one file")
   expect lines[1].starts_with("2027-03-01,34,34,")
   expect lines.any(line => line.starts_with("2027-03-08,34,204,"))
   expect lines[lines.size - 1].ends_with(",48 of 56 show up")
@@ -126,7 +120,7 @@ test "there's no file if that change leaves no answer, then or after Undo" {
   }
 
   click(tab, "Undo")
-  expect headline(tab).starts_with("You need 155 applicants") and files(tab).is_empty()
+  expect headline(tab).starts_with("You need 155 applicants") and spreadsheets(tab).is_empty()
 }
 
 test "however quickly it's asked for, the spreadsheet is the one that the page settles on" {
@@ -150,10 +144,10 @@ test "however quickly it's asked for, the spreadsheet is the one that the page s
   tab.click("Download as a spreadsheet")
 
   // A file that's still waiting takes in what's changed meanwhile.
-  if steps == "click, change" and files(tab).size == 1 { tab.click("Interview: Saturday") }
+  if steps == "click, change" and spreadsheets(tab).size == 1 { tab.click("Interview: Saturday") }
   settle()
   click(tab, "Download as a spreadsheet")
-  [before, hurried, settled] = files(tab) else panic("three clicks give three files")
+  [before, hurried, settled] = spreadsheets(tab) else panic("three clicks give three files")
   expect hurried == settled and hurried != before
 }
 
@@ -166,5 +160,5 @@ test "a slow click on Download isn't lost when the change that it ends makes the
   tab.type(field, text)
   press_and_release(tab, "Download as a spreadsheet")
   click(tab, "Download as a spreadsheet")
-  expect files(tab).size == 2 and files(tab)[0] == files(tab)[1]
+  expect spreadsheets(tab).size == 2 and spreadsheets(tab)[0] == spreadsheets(tab)[1]
 }

@@ -1,7 +1,8 @@
-import test_tabs { BrowserTab, css, open_tab, wait }
+import test_tabs { BrowserTab, css, wait }
 import time { Date }
 import ../page_helpers {
-  click, enter, figures, headline, open_example, open_log, open_plan, row, settle, sure_plan,
+  click, enter, figures, headline, open_copied_link, open_example, open_log, open_plan, row, settle,
+  sure_plan,
 }
 import ../rules/cases { march, passed }
 import ../rules/examples
@@ -82,10 +83,8 @@ test "a wait may have ended already, or end on the start date, and a reload or a
     groups_only_plan([passed(5, february_26)], [passed(3, march(8)), passed(6, march(9))])
   )
   enter(tab, "Orientation, group 2: people", "7")
-  click(tab, "Copy link")
-  fragment = (tab.copied() else "").cut('#').1 else panic("a link has a fragment")
+  theirs = open_copied_link(tab)
   tab.reload()
-  theirs = open_tab("/#{fragment}", browser: "colleague")
   settle()
 
   for it in [tab, theirs] {

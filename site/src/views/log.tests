@@ -1,5 +1,7 @@
 import test_tabs { BrowserTab, css, open_tab, wait }
-import ../page_helpers { click, enter, figures, headline, open_log, open_plan, settle }
+import ../page_helpers {
+  click, enter, figures, headline, open_copied_link, open_log, open_plan, settle,
+}
 import ../rules/cases {
   log_day, march, small_plan, small_plan_after_february, small_plan_checked, small_plan_oriented,
   warehouse_after_a_day, warehouse_after_three_days,
@@ -98,10 +100,8 @@ test "a reload, and a copied link, give the same log and numbers" {
   set_time_limit(2m)
   tab = open_log(small_plan_oriented())
   enter(tab, "Tue, Mar 2, Check: to come", "0")
-  click(tab, "Copy link")
-  fragment = (tab.copied() else "").cut('#').1 else panic("a link has a fragment")
+  theirs = open_copied_link(tab)
   tab.reload()
-  theirs = open_tab("/#{fragment}", browser: "colleague")
   settle()
 
   for it in [tab, theirs] {

@@ -1,5 +1,5 @@
 import test_tabs { BrowserTab, css }
-import ../page_helpers { click, enter, open_log }
+import ../page_helpers { click, enter, open_log, stage_counts }
 import ../rules/cases {
   march, small_plan, small_plan_after_february, small_plan_checked, small_plan_oriented,
 }
@@ -7,22 +7,18 @@ import ../rules/plan { Group }
 
 with test_tabs
 
-fn stages(tab: BrowserTab) -> List<Text> {
-  tab.texts(css(".tally td")).chunks(4).map(cells => cells.join("|"))
-}
-
 // Everyone, and those who failed, are hired and couldn't finish.
 fn totals(tab: BrowserTab) -> List<Text> { tab.texts(css(".tally dd")) }
 
 test "the tab counts each line and wait, and those who failed, are hired or couldn't finish" {
   set_time_limit(2m)
   tab = open_log(small_plan_oriented())
-  expect stages(tab) == ["Check|0|12|7", "Orientation|2|0|0"]
+  expect stage_counts(tab) == ["Check|0|12|7", "Orientation|2|0|0"]
   expect totals(tab) == ["23", "1", "8", "7"]
 
   // Tuesday's five are now through their wait, and Wednesday's seven will be on Friday.
   enter(tab, "Check: wait, days", "2")
-  expect stages(tab) == ["Check|0|7|0", "Orientation|7|0|0"]
+  expect stage_counts(tab) == ["Check|0|7|0", "Orientation|7|0|0"]
   enter(tab, "Mon, Mar 1: applicants", "0")
   expect totals(tab).is_empty()
   expect tab.is_visible("They’re counted once the marked entry is put right.")
@@ -31,7 +27,7 @@ test "the tab counts each line and wait, and those who failed, are hired or coul
 test "the people who couldn't finish aren't in the fixes" {
   set_time_limit(2m)
   tab = open_log(small_plan_checked())
-  expect stages(tab) == ["Check|0|12|7", "Orientation|6|0|0"]
+  expect stage_counts(tab) == ["Check|0|12|7", "Orientation|6|0|0"]
   expect tab.texts(css(".remedies button"))
     == ["Raise Orientation to 5 a day", "Start on Tue, Mar 9", "Promise 8 workers"]
 }
@@ -39,7 +35,7 @@ test "the people who couldn't finish aren't in the fixes" {
 test "the log can leave more in a line, and more groups, than could be typed" {
   set_time_limit(2m)
   tab = open_log(small_plan_after_february())
-  expect stages(tab) == ["Check|1,800|180|1,800", "Orientation|20|0|0"]
+  expect stage_counts(tab) == ["Check|1,800|180|1,800", "Orientation|20|0|0"]
   expect tab.is_visible("Mon, Mar 1 isn’t logged.")
   click(tab, "Calendar")
   expect tab.texts(css(".workers")) == ["88 workers for 10 places"]
@@ -50,7 +46,7 @@ test "with an empty log, it counts the people who were typed in" {
   var plan = small_plan()
   plan.stages[0].groups = [Group { people: 3, wait_ends: march(2), has_passed: true }]
   tab = open_log(plan)
-  expect stages(tab) == ["Check|0|0|0", "Orientation|3|0|0"]
+  expect stage_counts(tab) == ["Check|0|0|0", "Orientation|3|0|0"]
   click(tab, "Remove Orientation")
-  expect stages(tab) == ["Check|0|0|0"] and totals(tab) == ["3", "0", "3", "0"]
+  expect stage_counts(tab) == ["Check|0|0|0"] and totals(tab) == ["3", "0", "3", "0"]
 }
