@@ -3,7 +3,7 @@ import ../page_helpers {
   click, download_spreadsheet, enter, headline, open_example, open_plan, press_and_release, settle,
   spreadsheets, sure_plan, table_rows,
 }
-import ../rules/cases { log_day, march, small_plan_oriented }
+import ../rules/cases { log_day, march, small_plan_begun, small_plan_oriented }
 import ../rules/plan { Group }
 
 with test_tabs
@@ -85,6 +85,23 @@ test "the table and the spreadsheet list the logged days first" {
     "2027-03-02,6,12,6,0,Logged",
     "2027-03-03,7,19,7,4,Logged",
     "2027-03-04,1,20,1,2,",
+  ]
+}
+
+test "the table and the spreadsheet have today's entry, and then the rest of today" {
+  set_time_limit(2m)
+  tab = open_plan(small_plan_begun(3, passed: 2))
+  click(tab, "Table")
+  expect table_rows(tab)[..3] == [
+    "Mon, Mar 1|3|3|2|–|Logged",
+    "Mon, Mar 1|1|4|2|–|Rest of today",
+    "Tue, Mar 2|4|8|4|–|Last day to apply",
+  ]
+
+  expect download_spreadsheet(tab)[1..4] == [
+    "2027-03-01,3,3,2,0,Logged",
+    "2027-03-01,1,4,2,0,Rest of today",
+    "2027-03-02,4,8,4,0,Last day to apply",
   ]
 }
 

@@ -1,9 +1,10 @@
 import test_tabs { BrowserTab, css }
 import ../page_helpers {
-  click, enter, figures, headline, open_example, open_plan, strict_plan, sure_plan,
+  click, enter, figures, headline, open_example, open_plan, strict_plan, sure_plan, table_rows,
 }
-import ../rules/cases { march, small_plan_checked }
+import ../rules/cases { log_day, march, small_plan, small_plan_checked }
 import ../rules/examples { warehouse }
+import ../rules/log { Results }
 import ../rules/plan { Plan }
 
 with test_tabs
@@ -126,6 +127,27 @@ test "so it is when the people come from the log" {
   tab = open_plan(Plan { ..small_plan_checked(), workers: 11 }, day: 4)
   expect_full(tab, "Orientation", 8, "<1%")
   expect tab.texts(css(".remedies button"))[0] == "Raise Orientation to 6 a day"
+}
+
+test "a stage that has used today's places is shown as full, with its line" {
+  set_time_limit(2m)
+  (logged, left, places) =
+    each((3, 1, "only 1 more person"), (4, 0, "no more people"), (7, 0, "no more people"))
+  var plan = small_plan()
+  plan.stages[1].waiting = 12
+  log_day(edit plan, march(5), none, [Results {}, Results { passed: logged }])
+  tab = open_plan(plan, day: 5)
+  line = 12 - logged - left
+  expect tab.is_visible("Orientation is holding things up")
+    and tab.is_visible("Raise Orientation to 10 a day")
+  expect tab.has_text(css(".holdup"), "It can see {places} in time for the start date.")
+  expect tab.texts(css(".count.full")) == ["{left}"] and tab.texts(css(".line")) == ["+{line}"]
+  expect tab.attribute(css(".count.full"), "data-tip")
+    == "Orientation, Fri, Mar 5: {logged} logged and {left} more seen of 4 it can take, {line} left in line"
+  expect tab.count(css(".cell.closed")) == 0
+
+  click(tab, "Table")
+  expect table_rows(tab)[1].ends_with("|Rest of today; {line} left in line for Orientation")
 }
 
 fn expect_no_stage_is_blamed(tab: BrowserTab) {

@@ -1,10 +1,10 @@
 import test_tabs { BrowserTab, css, open_tab, wait }
 import ../page_helpers {
-  click, enter, figures, headline, open_copied_link, open_log, open_plan, settle,
+  click, enter, figures, headline, open_copied_link, open_log, open_plan, settle, stage_counts,
 }
 import ../rules/cases {
-  log_day, march, small_plan, small_plan_after_february, small_plan_checked, small_plan_oriented,
-  warehouse_after_a_day, warehouse_after_three_days,
+  log_day, march, small_plan, small_plan_after_february, small_plan_begun, small_plan_checked,
+  small_plan_oriented, warehouse_after_a_day, warehouse_after_three_days,
 }
 import ../rules/course { date_on }
 import ../rules/plan { Stage }
@@ -30,6 +30,72 @@ test "there's nothing to log until recruiting begins, and then a row for each da
   expect early.is_visible("There’s nothing to log until recruiting begins.")
   expect open_log(small_plan()).texts(css(".day"))
     == ["Mon, Mar 1", "Tue, Mar 2", "Wed, Mar 3", "Thu, Mar 4"]
+}
+
+// Each of the log's dates, with its mark.
+fn marked_dates(tab: BrowserTab) -> List<Text> { tab.texts(css(".log-table :is(.day, .note)")) }
+
+test "the first day has a row, which counts at once and can be undone" {
+  set_time_limit(2m)
+  tab = open_log(Plan { ..small_plan(), workers: 8 }, day: 1)
+  expect marked_dates(tab) == ["Mon, Mar 1", "Today"] and tab.count(css(".unlogged")) == 0
+  expect headline(tab) == "You need 8 applicants by Tuesday, Mar 2" and figures(tab)[0] == "4"
+
+  enter(tab, "Mon, Mar 1: applicants", "3")
+  expect headline(tab) == "You need 5 more applicants by Tuesday, Mar 2" and figures(tab)[0] == "4"
+  click(tab, "Calendar")
+  expect tab.texts(css(".applications .count")) == ["1", "4"]
+
+  click(tab, "Undo")
+  expect headline(tab) == "You need 8 applicants by Tuesday, Mar 2"
+}
+
+test "today's results are in the counts and the share, and are checked for mistakes" {
+  set_time_limit(2m)
+  tab = open_log(small_plan_begun(6), day: 1)
+  enter(tab, "Mon, Mar 1, Check: passed", "7")
+  expect tab.texts(css(".mistake")) == ["Saw 7, but had only 6"]
+  expect headline(tab) == "There’s no answer until the log is put right"
+
+  enter(tab, "Mon, Mar 1, Check: passed", "6")
+  expect stage_counts(tab) == ["Check|0|6|0", "Orientation|0|0|0"]
+  expect tab.texts(css(".share")) == ["Logged: 100% (6 of 6)"]
+  expect headline(tab) == "You need 2 more applicants by Tuesday, Mar 2" and figures(tab)[0] == "2"
+}
+
+test "at midnight the entry stays on its date, and the new day gets a blank row" {
+  set_time_limit(2m)
+  tab = open_log(small_plan_begun(6, passed: 6), day: 1)
+  tab.type("Mon, Mar 1, Check: failed", "0")
+  wait(16h)
+  expect marked_dates(tab) == ["Mon, Mar 1", "Tue, Mar 2", "Today"]
+    and tab.count(css(".unlogged")) == 0
+
+  // So does a number that was being typed.
+  tab.press("enter")
+  settle()
+  expect tab.value("Mon, Mar 1, Check: failed") == "0"
+    and tab.value("Tue, Mar 2, Check: failed") == ""
+  expect tab.value("Mon, Mar 1: applicants") == "6" and tab.value("Tue, Mar 2: applicants") == ""
+  expect headline(tab) == "You need 2 more applicants by Tuesday, Mar 2" and figures(tab)[0] == "2"
+}
+
+test "a link's entry for tomorrow waits until then" {
+  set_time_limit(2m)
+  var plan = Plan { ..small_plan(), workers: 8 }
+  log_day(edit plan, march(2), 4, [])
+  sender = open_log(plan, day: 1)
+  tab = open_copied_link(sender)
+  sender.close()
+
+  click(tab, "Log")
+  expect marked_dates(tab) == ["Mon, Mar 1", "Today", "Tue, Mar 2", "Counts from that day"]
+  expect headline(tab) == "You need 8 applicants by Tuesday, Mar 2"
+  expect stage_counts(tab)[0] == "Check|0|0|0"
+
+  wait(16h)
+  expect marked_dates(tab) == ["Mon, Mar 1", "Tue, Mar 2", "Today"]
+    and stage_counts(tab)[0] == "Check|4|0|0"
 }
 
 test "a row is filled in from the keyboard, and the answer follows" {

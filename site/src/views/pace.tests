@@ -1,6 +1,10 @@
-import test_tabs { css }
-import ../page_helpers { click, enter, headline, messages, open_example, open_plan, row, sure_plan }
-import ../rules/cases { log_day, march }
+import test_tabs { BrowserTab, css }
+import ../page_helpers {
+  click, enter, figures, headline, messages, open_example, open_log, open_plan, row, sure_plan,
+  table_rows,
+}
+import ../rules/cases { log_day, march, small_plan_begun }
+import ../rules/examples { warehouse }
 
 with test_tabs
 
@@ -76,4 +80,36 @@ test "a pace that's being tried is kept when the plan changes" {
   tab.type("Pace", "3")
   enter(tab, "Workers promised", "9")
   expect tab.texts(css(".pace-result")) == ["With 9 applicants, the chance is >99%."]
+}
+
+fn rest_of_today(tab: BrowserTab) -> Text { tab.texts(css(".rest-of-today")).join("") }
+
+test "the warehouse's first applicants are part of today's pace, the page's or one's own" {
+  set_time_limit(3m)
+  tab = open_log(warehouse(march(1)), day: 1)
+  expect headline(tab) == "You need 204 applicants by Monday, Mar 8" and rest_of_today(tab) == ""
+  enter(tab, "Mon, Mar 1: applicants", "20")
+  expect headline(tab) == "You need 184 more applicants by Monday, Mar 8"
+  expect rest_of_today(tab) == "14 of them today, with 20 already logged."
+  expect figures(tab) == ["34", "90%", "97%", "Mon, Mar 8"]
+
+  click(tab, "Calendar")
+  expect row(tab, 0).starts_with("14 34 34 34 34 . . 34 .")
+  for (pace, asked) in [("25", "5 25 "), ("20", ". 20 "), ("12", ". 12 ")] {
+    enter(tab, "Try applicants a day", pace)
+    expect row(tab, 0).starts_with(asked)
+    expect rest_of_today(tab) == "14 of them today, with 20 already logged."
+  }
+}
+
+test "once today's pace is met, none are asked for today" {
+  set_time_limit(2m)
+  tab = open_plan(small_plan_begun(6, passed: 6))
+  expect rest_of_today(tab) == "None of them today, with 6 already logged."
+  click(tab, "Table")
+  expect table_rows(tab)[..2]
+    == ["Mon, Mar 1|6|6|6|–|Logged", "Tue, Mar 2|2|8|2|–|Last day to apply"]
+
+  enter(tab, "Workers promised", each("6", "9"))
+  expect rest_of_today(tab) == ""
 }

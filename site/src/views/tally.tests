@@ -1,9 +1,10 @@
 import test_tabs { BrowserTab, css }
-import ../page_helpers { click, enter, open_log, stage_counts }
+import ../page_helpers { click, enter, headline, open_log, stage_counts }
 import ../rules/cases {
-  march, small_plan, small_plan_after_february, small_plan_checked, small_plan_oriented,
+  log_day, march, small_plan, small_plan_after_february, small_plan_checked, small_plan_oriented,
 }
-import ../rules/plan { Group }
+import ../rules/log { Results }
+import ../rules/plan { Group, Plan }
 
 with test_tabs
 
@@ -30,6 +31,22 @@ test "the people who couldn't finish aren't in the fixes" {
   expect stage_counts(tab) == ["Check|0|12|7", "Orientation|6|0|0"]
   expect tab.texts(css(".remedies button"))
     == ["Raise Orientation to 5 a day", "Start on Tue, Mar 9", "Promise 8 workers"]
+}
+
+test "today's people who can't finish are counted as that, and don't fill the order" {
+  set_time_limit(2m)
+  var plan = Plan { ..small_plan(), workers: 6 }
+  for (day, count) in [(1, 6), (2, 0), (3, 5)] {
+    log_day(edit plan, march(day), count, [Results { passed: count }])
+  }
+
+  tab = open_log(plan, day: 3)
+  expect stage_counts(tab) == ["Check|0|11|5", "Orientation|0|0|0"]
+  expect headline(tab) == "The people you already have are enough"
+  click(tab, "Calendar")
+  expect tab.texts(css(".workers")) == ["6 workers for 6 places"]
+  enter(tab, "Workers promised", "7")
+  expect headline(tab) == "No number of applicants is enough"
 }
 
 test "the log can leave more in a line, and more groups, than could be typed" {
