@@ -1,6 +1,9 @@
 import ./examples
+import ./plain_log { typed_by_hand }
 import ./plan { Weekday, workweek }
-import ./samples { daily_stage, january, on_monday, week_plan }
+import ./rule_helpers { outset_on }
+import ./samples { Sketch, daily_stage, january, on_monday, week_plan, with_log, with_today_blank }
+import ./standing { counted }
 
 fn deadlines(plan: Plan) -> List<Int> {
   course = Course.of(plan, on_monday(plan))
@@ -44,4 +47,16 @@ test "a stage's places begin when someone can reach it, which is at once if it h
   expect Course.of(plan, on_monday(plan)).places_in_time(1) == 120
   plan.stages[1].waiting = 50
   expect Course.of(plan, on_monday(plan)).places_in_time(1) == 160
+}
+
+test "while today is blank, the course is the one for the same people typed in by hand" (
+  sketch: Sketch,
+  seed: u16,
+) {
+  plan = with_today_blank(with_log(sketch.plan(), seed))
+  if counted(plan, january(4)).is_empty() { return }
+
+  outset = outset_on(january(4), plan)
+  typed = typed_by_hand(plan, january(4))
+  expect Course.of(plan, outset) == Course.of(typed, on_monday(typed))
 }

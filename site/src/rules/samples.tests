@@ -179,3 +179,14 @@ pub fn with_log(plan: Plan, seed: Int, slips: F64 = 0.0) -> Plan {
 
   Plan { ..plan, log }
 }
+
+// Any entry for today is put off until tomorrow, so that it doesn't count.
+pub fn with_today_blank(plan: Plan) -> Plan {
+  log = plan.log.map(it => if it.date == january(4) {
+    Entry { ..it, date: january(5) }
+  } else {
+    it
+  })
+
+  Plan { ..plan, log }
+}
