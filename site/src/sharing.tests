@@ -60,7 +60,7 @@ test "one's own plan is only replaced after a yes" {
   expect tab.value("Workers promised") == ["40", "25", "120", "60", "11"][way]
 }
 
-test "so is one that the browser had no room to save" {
+test "a plan that the browser had no room to save is only replaced after a yes" {
   set_time_limit(2m)
   tab = open_example()
   tab.set_storage_full(true)

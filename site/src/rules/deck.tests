@@ -16,7 +16,7 @@ test "passes have the mean and the spread of independent people" {
 }
 
 // Ten rehearsals share each of these cards, so it's like measuring the spread of only 200.
-test "so does the largest crowd that isn't endless, though less closely" {
+test "the largest crowd that isn't endless passes roughly as independent people would" {
   expect_independent_people(endless - 1, 0.1)
 }
 

@@ -72,7 +72,7 @@ test "the chance of a large order's answer is within two points of the binomial 
   expect error_in_answer(unhindered_plan([first_rate, 90], workers, 80)) < 2.0
 }
 
-test "so is the chance at each size up to the limit on applicants" {
+test "at each size up to the limit, an answer's chance is within two points of the binomial's" {
   set_time_limit(2m)
   funnels: List<List<PassRate>> = [[3], [4, 75], [75, 4], [30, 30, 33], [90, 80, 70, 60, 50, 20]]
   (pass_rates, workers) = (funnels[each(0..5)], each(25, 100, 250, 480))
@@ -133,7 +133,7 @@ test "the most that a limited stage can see isn't mistaken for an endless crowd"
   expect ceiling(plan).is_near(binomial(999 * max_days, 0.0036)[450..].sum(), 0.03)
 }
 
-test "nor is it when the largest groups join them" {
+test "a limited stage's people and the largest groups together aren't mistaken for an endless crowd" {
   groups = List.filled(10, Group { people: 999, wait_ends: january(4), has_passed: true })
   var plan = unhindered_plan([100, 100, 100, 100, 100, 100, 1, 25], 430, 80)
   (plan.start_date, plan.stages[0].capacity) = (date_on(january(4), max_days), 999)

@@ -54,7 +54,7 @@ test "the running totals agree with following each person" (
   expect workers_from(plan, applied) == workers_one_by_one(plan, applied_on)
 }
 
-test "so they do once the stages have seen people today" (
+test "the running totals agree with following each person, once the stages have seen people today" (
   sketch: Sketch,
   days: List<samples.Day>,
   seen: List<samples.Day>,

@@ -31,7 +31,7 @@ test "when two tight stages hide each other, a roomy one isn't blamed" {
   expect holdup_of([roomy, tight, Stage { ..tight, id: 3 }]) == :full(1, 14)
 }
 
-test "nor is it blamed because bad luck there now and then leaves a place empty" {
+test "a roomy stage isn't blamed because bad luck there now and then leaves a place empty" {
   // The first stage passes about 77, and each of the others has 35 places. With an order for 30,
   // it's those places and the no-shows that keep the chance from 100%.
   roomy = Stage { ..daily_stage(1), capacity: 20, pass_rate: 55 }
@@ -74,7 +74,7 @@ test "an empty stage isn't blamed when no one limit makes a difference" {
   expect holdup_of(stages, workers: 3) == :full(1, 3)
 }
 
-test "nor is it when the stage with the line has used today's places" {
+test "an empty stage isn't blamed when the stage with the line has used today's places" {
   // Lifting both of the later limits would let the three in line through, and lifting one wouldn't.
   empty = Stage { ..daily_stage(1), capacity: 5, wait: 9 }
   busy = Stage { ..daily_stage(2), capacity: 4, weekdays: [:monday] }

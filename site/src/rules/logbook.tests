@@ -38,7 +38,7 @@ test "the first day that isn't logged has a stage open, and not even a 0" {
   expect first_unlogged(small_plan_after_february(), march(4)) == march(1)
 }
 
-test "none before the first entry is named while anyone is typed in by hand" {
+test "no day before the first entry is named while anyone is typed in by hand" {
   var plan = small_plan()
   match each(0..3) {
     0 => plan.hired = 1

@@ -162,7 +162,7 @@ test "whatever the plan, its answer or each remedy holds up when it's tried" (sk
   expect_its_advice_holds_up(sketch.plan())
 }
 
-test "so it does for plans of a real size" {
+test "on plans of a real size, the answer or each remedy holds up when it's tried" {
   set_time_limit(2m)
   expect_its_advice_holds_up(large_plans(each(0..30))[each(0, 1)])
 }
@@ -180,7 +180,7 @@ fn advice(outlook: Outlook) -> Text {
   }
 }
 
-test "so are the answer, the fixes and the calendar, for plans of a real size" {
+test "while today is blank, a log gets the answer, fixes and calendar of its people typed by hand" {
   set_time_limit(2m)
   seed = each(0..15)
   plan = with_today_blank(with_log(large_plan(seed), seed))
@@ -235,7 +235,7 @@ test "the largest plan that the fields allow can be worked out" {
   expect Preview.of(plan, on_monday(plan), flood).schedule.workers == 20_000 + 9 * 999
 }
 
-test "so can the most groups, at their largest" {
+test "a plan with the most groups, at their largest, can be worked out" {
   set_time_limit(2m)
   groups = List.filled_by(10, at => Group { people: 999, wait_ends: january(3 * at + 1) })
   stages = List.filled_by(8, id => Stage { ..daily_stage(id), waiting: 999, groups })

@@ -19,7 +19,7 @@ test "the calendar ends with a turnout that most rehearsals come near" (sketch: 
   expect_a_usual_turnout(sketch.plan(), steady(pace))
 }
 
-test "so it does when a handful of people go through many stages" {
+test "the calendar ends with a usual turnout when a handful of people go through many stages" {
   set_time_limit(3m)
   var rng = random.new(each(0..150))
   stages = List.filled_by(rng.between(3, max_stages), id => {

@@ -33,7 +33,7 @@ test "a curve that only the page's limit levels off doesn't say that more wouldn
   expect tab.has_text(css(".charts"), limit_note)
 }
 
-test "it says so just when more applicants would do better, whether or not the order is in reach" {
+test "the curve says that more would help just when they would, in reach or not" {
   set_time_limit(2m)
   cases: List<(Workers, Capacity?, Bool)> = [
     (178, none, true), (251, 167, true), (500, none, true), (100, none, false), (205, 5, false),

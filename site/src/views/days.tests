@@ -124,7 +124,7 @@ test "a click on Download that ends a change gives one file, with that change in
   expect lines[lines.size - 1].ends_with(",48 of 56 show up")
 }
 
-test "there's no file if that change leaves no answer, then or after Undo" {
+test "a click on Download gives no file if the change that it ends leaves no answer, even after Undo" {
   set_time_limit(3m)
   tab = open_table_for_30_workers()
   tab.type("Start date", "2027-03-01")

@@ -115,14 +115,14 @@ test "after the last day to apply, the stage with the line is named, and not an 
     == ["Raise Orientation to 58 a day", "Start on Wed, Mar 24", "Promise 20 workers"]
 }
 
-test "so it is when a slower stage comes after it" {
+test "the stage with the line is named, though a slower stage comes after it" {
   set_time_limit(2m)
   var plan = Plan { ..warehouse(march(1)), hired: 28 }
   plan.stages[1].waiting = 100
   expect_full(open_plan(plan, day: 9), "Interview", 40, "64%")
 }
 
-test "so it is when the people come from the log" {
+test "the stage with the line is named when its people come from the log" {
   set_time_limit(2m)
   tab = open_plan(Plan { ..small_plan_checked(), workers: 11 }, day: 4)
   expect_full(tab, "Orientation", 8, "<1%")

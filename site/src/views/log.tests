@@ -273,7 +273,7 @@ test "a log that's begun partway doesn't ask for the days before it, and says wh
   expect unlogged(tab) == ["Tue, Mar 2 isn’t logged."]
 }
 
-test "the days after its first entry are named, and so are those before once nobody is typed in" {
+test "a day after the log's first entry is named, and one before it once nobody is typed in" {
   set_time_limit(3m)
   start_the_log_partway().close()
   wait(24h * 4)

@@ -32,7 +32,7 @@ test "the ribbon from Orientation doesn't spill below the turnout on a five-day 
   expect_the_ribbon_stays_above_the_turnouts_foot(tab)
 }
 
-test "nor does the widest ribbon, whatever the calendar's length and the window's width" {
+test "the widest ribbon doesn't spill below the turnout, on any calendar or in any window" {
   set_time_limit(3m)
 
   // Everyone is in one ribbon, from the first day to the last.
