@@ -1,3 +1,6 @@
+import ./course { max_days }
+import ./plan { max_capacity, max_stages, max_waiting }
+
 fn passes_in_each_rehearsal(deck: Deck, people: Int) -> List<F64> {
   List.filled_by(rehearsals, rehearsal => F64(deck.passes(rehearsal, people)))
 }
@@ -11,8 +14,12 @@ fn expect_independent_people(people: Int, spread_within: F64) {
   expect spread.is_near(true_spread, true_spread * spread_within)
 }
 
+// The most that a stage with a limit can see, with every line and the hires. Only groups and a log
+// make a larger crowd.
+const most_without_groups = max_days * max_capacity + max_stages * max_waiting + max_waiting
+
 test "passes have the mean and the spread of independent people" {
-  expect_independent_people(each(10, 300, 5000, 20_000, 30_000, 128_871), 0.05)
+  expect_independent_people(each(10, 300, 5000, 20_000, 30_000, most_without_groups), 0.05)
 }
 
 // Ten rehearsals share each of these cards, so it's like measuring the spread of only 200.

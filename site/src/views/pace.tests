@@ -33,17 +33,12 @@ test "once more applicants can't raise the chance, the stage is named" {
   expect tab.texts(css(".stage-row:nth-of-type(2) .count")).all(count => count == "40")
 }
 
-test "a pace of over 20,000 is refused" {
-  tab = open_plan(sure_plan())
-  enter(tab, "Try applicants a day", "20001")
-  expect tab.texts(css(".pace-result")) == ["With 11 applicants, the chance is >99%."]
-}
-
 test "a pace that's turned down gets a message with the limit, which takes in today's applicants" {
   set_time_limit(3m)
   tab = open_example()
   enter(tab, "Try applicants a day", "20001")
   expect messages(tab).contains("from 0 to 20,000.") and row(tab, 0).starts_with("34 34 ")
+  expect tab.texts(css(".pace-result")) == ["With 204 applicants, the chance is 90%."]
 
   click(tab, css(".toast button"))
   click(tab, "Log")
