@@ -1,6 +1,8 @@
 import test_tabs { css }
-import ../page_helpers { click, figures, open_example, open_plan, row, sure_plan }
-import ../rules/cases { march }
+import ../page_helpers {
+  click, enter, figures, headline, open_example, open_plan, row, stage_counts, sure_plan,
+}
+import ../rules/cases { march, passed, small_plan }
 import ../rules/course { date_on }
 import ../rules/examples
 import ../rules/plan { Group, Plan, Stage }
@@ -81,6 +83,28 @@ test "a group is drawn on the day that its wait ends, and only counted if that's
   expect row(tab, 1) == ". . . . . . . ." and row(tab, 2) == ". . . 5 . . . ."
   expect tab.texts(css(".labels small"))
     == ["0 in all", "5 of 8 pass", "8 seen earlier", "5 of 5 pass", "5 of 5 show up"]
+}
+
+test "a group whose wait is over is drawn until an entry counts, and counted as in line throughout" {
+  set_time_limit(2m)
+  var plan = Plan { ..small_plan(), workers: 8, start_date: march(15) }
+  plan.stages[0].groups = [passed(3, march(2))]
+  tab = open_plan(plan, day: 4)
+  expect headline(tab) == "You need 5 applicants by Monday, Mar 8"
+  expect tab.texts(css(".cells:nth-of-type(2) .released")) == ["3"]
+  expect tab.texts(css(".labels > :nth-child(2) small")) == ["8 of 8 pass", "3 seen earlier"]
+  expect row(tab, 2) == "3 . . . 4 . . 1 . . . ."
+
+  click(tab, "Log")
+  expect stage_counts(tab) == ["Check|0|0|0", "Orientation|3|0|0"]
+  enter(tab, "Thu, Mar 4: applicants", "0")
+  expect headline(tab) == "You need 5 more applicants by Monday, Mar 8"
+  expect stage_counts(tab) == ["Check|0|0|0", "Orientation|3|0|0"]
+
+  click(tab, "Calendar")
+  expect tab.count(css(".released")) == 0
+  expect tab.texts(css(".labels > :nth-child(2) small")) == ["5 of 5 pass"]
+  expect row(tab, 2) == "3 . . . 4 . . 1 . . . ."
 }
 
 test "a group at the last stage has a ribbon to the first day, though nobody is seen" {

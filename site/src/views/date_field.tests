@@ -5,7 +5,7 @@ import ../page_helpers {
   click, headline, leave_the_field, messages, open_example, open_plan, press_and_release, settle,
   type_date,
 }
-import ../rules/cases { march, small_plan }
+import ../rules/cases { march, passed, small_plan }
 import ../rules/course { date_on }
 import ../rules/plan { Group, Plan }
 
@@ -51,6 +51,18 @@ test "a slip in a group's date doesn't make late people count" {
   leave_the_field(tab)
   expect tab.value("Check, group 1: wait ends") == "2027-04-24" and messages(tab).contains(refusal)
   expect tab.count(css(".too-late")) == 1 and headline(tab).starts_with("You need 8 applicants")
+}
+
+test "a date that's being typed when its group is removed doesn't go to the next group" {
+  set_time_limit(3m)
+  var plan = Plan { ..small_plan(), workers: 8, start_date: march(15) }
+  plan.stages[0].groups = [passed(5, march(3)), passed(7, march(4))]
+  tab = open_plan(plan)
+  type_date(tab, "Check, group 1: wait ends", "03102027")
+  press_and_release(tab, "Remove Check, group 1")
+  leave_the_field(tab)
+  expect tab.count(css(".groups > div")) == 1 and tab.value("Check, group 1: people") == "7"
+  expect tab.value("Check, group 1: wait ends") == "2027-03-04"
 }
 
 test "whatever keys are pressed in a date, only what it shows at the end is saved, if it's whole" {

@@ -1,9 +1,9 @@
 import test_tabs { BrowserTab, css }
 import ../page_helpers {
   click, download_spreadsheet, enter, headline, open_example, open_plan, press_and_release, settle,
-  spreadsheets, sure_plan, table_rows,
+  spreadsheets, stage_counts, sure_plan, table_rows,
 }
-import ../rules/cases { log_day, march, small_plan_begun, small_plan_oriented }
+import ../rules/cases { log_day, march, small_plan, small_plan_begun, small_plan_oriented }
 import ../rules/plan { Group }
 
 with test_tabs
@@ -66,6 +66,49 @@ test "the table and the spreadsheet say when each group's wait ends" {
     "2027-03-06,0,0,0,0,The wait after Call ends for 9, too late to count",
     "2027-03-08,0,0,0,0,The wait after Interview ends for 4; 11 of 11 show up",
   ]
+}
+
+test "the table and the spreadsheet note a line while it's in time, and then that it's too late" {
+  var plan = Plan { ..small_plan(), workers: 8 }
+  (plan.stages[1].wait, plan.stages[1].waiting) = (5, 18)
+  tab = open_plan(plan)
+  click(tab, "Table")
+  expect table_rows(tab) == [
+    "Mon, Mar 1|–|0|–|4|14 left in line for Orientation",
+    "Tue, Mar 2|–|0|–|4|10 left in line for Orientation",
+    "Wed, Mar 3|–|0|–|4|6 left in line for Orientation",
+    "Thu, Mar 4|–|0|–|4|Orientation is too late to count",
+    "Fri, Mar 5|–|0|–|2|Orientation is too late to count",
+    "Mon, Mar 8|–|0|–|–|12 of 12 show up",
+  ]
+
+  expect download_spreadsheet(tab)[1..] == [
+    "2027-03-01,0,0,0,4,14 left in line for Orientation",
+    "2027-03-02,0,0,0,4,10 left in line for Orientation",
+    "2027-03-03,0,0,0,4,6 left in line for Orientation",
+    "2027-03-04,0,0,0,4,Orientation is too late to count",
+    "2027-03-05,0,0,0,2,Orientation is too late to count",
+    "2027-03-08,0,0,0,0,12 of 12 show up",
+  ]
+}
+
+test "a stage that's named with a number, or not at all, keeps its own column" {
+  set_time_limit(2m)
+  tab = open_plan(small_plan())
+  enter(tab, "Name of stage 1", "1")
+  enter(tab, "Name of stage 2", "")
+  expect tab.is_visible("Stage 2 is holding things up")
+
+  click(tab, "Table")
+  expect tab.texts(css("thead th")) == ["Date", "Applicants", "So far", "1", "Stage 2", "Notes"]
+  expect table_rows(tab)[0] == "Mon, Mar 1|4|4|4|–|"
+  expect download_spreadsheet(tab)[..2]
+    == ["Date,Applicants,So far,1,Stage 2,Notes", "2027-03-01,4,4,4,0,"]
+
+  click(tab, "Log")
+  enter(tab, "Mon, Mar 1: applicants", "5")
+  enter(tab, "Mon, Mar 1, 1: passed", "5")
+  expect stage_counts(tab) == ["1|0|5|0", "Stage 2|0|0|0"]
 }
 
 test "the table and the spreadsheet list the logged days first" {

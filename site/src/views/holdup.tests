@@ -33,6 +33,31 @@ test "each remedy does what it says, and brings the order within reach" {
   expect tab.count(css(".remedies")) == 0
 }
 
+test "the notice is above the tabs, or under the log's rows, where its fixes work too" {
+  set_time_limit(2m)
+  tab = open_plan(small_plan())
+  expect tab.texts(css(".holdup h2")) == ["Orientation is holding things up"]
+  expect tab.bounding_box(css(".holdup")).y < tab.bounding_box("Log").y
+
+  click(tab, "Log")
+  expect tab.texts(css(".holdup h2")) == ["Orientation is holding things up"]
+  expect tab.bounding_box(css(".holdup")).y > tab.bounding_box(css(".log-table")).y
+
+  click(tab, "Raise Orientation to 5 a day")
+  expect tab.count(css(".holdup")) == 0 and tab.is_visible(css(".log-table"))
+  expect headline(tab) == "You need 10 applicants by Tuesday, Mar 2"
+}
+
+test "of two stages that are alike, the earlier is named" {
+  var plan = Plan { ..small_plan(), workers: 11 }
+  for edit stage in plan.stages { (stage.capacity, stage.wait) = (2, 0) }
+
+  tab = open_plan(plan)
+  expect_full(tab, "Check", 10, "<1%")
+  expect tab.texts(css(".remedies button"))
+    == ["Raise Check to 3 and Orientation to 3 a day", "Start on Tue, Mar 9", "Promise 10 workers"]
+}
+
 test "a stage that would have to see over 999 a day is offered no limit" {
   // It takes about 4,000 calls in three days to find 35 people, and 12 interviews a day to see
   // them.

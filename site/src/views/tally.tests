@@ -1,7 +1,8 @@
 import test_tabs { BrowserTab, css }
 import ../page_helpers { click, enter, headline, open_log, stage_counts }
 import ../rules/cases {
-  log_day, march, small_plan, small_plan_after_february, small_plan_checked, small_plan_oriented,
+  log_day, march, small_plan, small_plan_after_february, small_plan_begun, small_plan_checked,
+  small_plan_oriented,
 }
 import ../rules/log { Results }
 import ../rules/plan { Group, Plan }
@@ -23,6 +24,23 @@ test "the tab counts each line and wait, and those who failed, are hired or coul
   enter(tab, "Mon, Mar 1: applicants", "0")
   expect totals(tab).is_empty()
   expect tab.is_visible("They’re counted once the marked entry is put right.")
+}
+
+test "a longer wait takes back those whom the log had hired" {
+  set_time_limit(2m)
+  var plan = small_plan_begun(8, passed: 8)
+  for day in [3, 4] {
+    log_day(edit plan, march(day), none, [Results {}, Results { passed: 4 }])
+  }
+
+  tab = open_log(plan, day: 5)
+  expect totals(tab) == ["8", "0", "8", "0"]
+  expect headline(tab) == "The people you already have are enough"
+
+  enter(tab, "Orientation: wait, days", "5")
+  expect totals(tab) == ["8", "0", "0", "4"]
+  expect stage_counts(tab) == ["Check|0|0|0", "Orientation|0|8|4"]
+  expect headline(tab) == "No number of applicants is enough"
 }
 
 test "the people who couldn't finish aren't in the fixes" {
