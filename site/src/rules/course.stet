@@ -1,5 +1,5 @@
-// A plan laid out on the calendar. From here on a day is a number: 0 is the first day of
-// recruiting, and the last is the start date.
+// A plan laid out on the calendar. From here on a day is a number: 0 is the first day of planning,
+// and the last is the start date.
 import time { Date }
 import ./log { Count }
 import ./outset { Crowd, Outset, max_people }

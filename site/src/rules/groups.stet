@@ -26,7 +26,7 @@ pub fn cannot_finish(plan: Plan, at: Size, ready_on: Date, today: Date) -> Bool 
     == (begins > plan.start_date
       or not Course.of(plan, Outset.as_typed(plan, begins)).can_finish(at, released))
 
-  first_date = max(plan.recruit_from, today)
+  first_date = plan.planning_begins(today)
   start_day = time.days_between(first_date, plan.start_date)
   var day = max(time.days_between(first_date, ready_on), 0)
   for later in at..plan.stages.size {

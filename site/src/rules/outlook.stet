@@ -73,9 +73,7 @@ pub fn look_ahead(plan: Plan, today: Date) -> Reading {
     }
   }
 
-  days = time.days_between(max(plan.recruit_from, today), plan.start_date)
-  if days < 1 { return :start_too_soon }
-  if days > max_days { return :start_too_far }
+  if trouble_with_dates(plan, today) is some(reading) { return reading }
   match set_out(plan, today) {
     :known(outset) => :ready(Outlook.of(plan, counted(plan, today), outset))
     :mistaken(mistake) => :mistaken(plan, mistake)
@@ -84,8 +82,14 @@ pub fn look_ahead(plan: Plan, today: Date) -> Reading {
 
 // This is quick, since it rehearses nothing.
 pub fn has_answer(plan: Plan, today: Date) -> Bool {
-  1 <= time.days_between(max(plan.recruit_from, today), plan.start_date) <= max_days
-    and set_out(plan, today) is :known(_)
+  trouble_with_dates(plan, today) is none and set_out(plan, today) is :known(_)
+}
+
+fn trouble_with_dates(plan: Plan, today: Date) -> Reading? {
+  days = time.days_between(plan.planning_begins(today), plan.start_date)
+  if days < 1 { return :start_too_soon }
+  if days > max_days { return :start_too_far }
+  none
 }
 
 fn Outlook.of(plan: Plan, logged: [Entry], outset: Outset) -> Outlook {

@@ -85,6 +85,9 @@ fn have_distinct_ids(stages: [Stage]) -> Bool {
   stages.all(stage => stages.count(other => other.id == stage.id) == 1)
 }
 
+// The first day of planning. Days of recruiting that have gone by aren't planned for.
+pub fn Plan.planning_begins(self, today: Date) -> Date { max(@recruit_from, today) }
+
 pub fn Plan.is_open(self, stage: Stage, date: Date) -> Bool {
   stage.weekdays.has(weekday_of(date)) and not @days_off.has(date)
 }

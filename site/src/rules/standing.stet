@@ -201,7 +201,7 @@ pub fn follow_log(plan: Plan, today: Date) -> Standing {
   entries = counted(plan, today)
   if first_mistake(plan, entries) is some(mistake) { return :mistaken(mistake) }
 
-  date = max(plan.recruit_from, today)
+  date = plan.planning_begins(today)
   so_far = plan.log.filter(entry => entry.date == today and today == date)
   var stages = List<AtStage>(), line = queue_for(plan, entries, 0).as_of(today).line
   for at in 0..plan.stages.size {
@@ -246,7 +246,7 @@ pub fn set_out(plan: Plan, today: Date) -> Standing {
     }
 
   if not counted(plan, today).is_empty() { return follow_log(plan, today) }
-  :known(Outset.as_typed(plan, max(plan.recruit_from, today)))
+  :known(Outset.as_typed(plan, plan.planning_begins(today)))
 }
 
 // Whether the next stage has yet to see any of a typed group. That isn't known while the log has a
