@@ -14,7 +14,7 @@ import ./rules/logbook { entry_on }
 import ./rules/outlook { Outlook, Reading, has_answer, look_ahead }
 import ./rules/plan { Plan, Stage }
 import ./rules/preview { Preview }
-import ./rules/standing { follow_log }
+import ./rules/standing { set_out }
 import ./rules/worksheet { spreadsheet }
 
 fn local_today() -> Date { locale.local_date(Clock.now()) else time.date(Clock.now()) }
@@ -30,7 +30,7 @@ live saved = storage.slot("plan", examples.warehouse(@today), on.outside_change:
 pub live plan = @saved.value
 live has_own_plan = Example.all.all(example => example.plan(@today) != @plan)
 
-pub live standing = follow_log(@plan, @today)
+pub live standing = set_out(@plan, @today)
 
 // This is about the plan as it was a moment ago, until the worker has caught up.
 pub var reading: Reading? = none

@@ -37,3 +37,31 @@ pub fn Outset.as_typed(plan: Plan, date: Date) -> Outset {
   stages = plan.stages.map(stage => AtStage { waiting: stage.waiting, groups: stage.groups })
   Outset { date, stages, hired: plan.hired }
 }
+
+// Everyone in a line, in a wait or hired.
+pub spec fn Outset.people(self) -> Int {
+  @stages.sum(stage => stage.waiting + headcount(stage.groups)) + @hired
+}
+
+// Those who have passed a stage, and whose wait is over by `today`, join the next line or are
+// hired.
+pub fn Outset.with_waits_ended(self, today: Date) -> Outset {
+  claim result.people() == @people()
+  claim result.date == @date and result.applied_today == @applied_today
+  claim result.stages.size == @stages.size
+  claim every at, stage in result.stages { stage.seen_today == @stages[at].seen_today }
+
+  var stages = List<AtStage>(), moving_on = 0
+  for at, stage in @stages {
+    invariant stages.size == at
+    invariant every earlier, it in stages { it.seen_today == @stages[earlier].seen_today }
+    invariant stages.sum(it => it.waiting + headcount(it.groups)) + moving_on
+      == @stages[..at].sum(it => it.waiting + headcount(it.groups))
+
+    staying = stage.groups.filter(group => not group.has_passed or group.wait_ends > today)
+    stages.push(AtStage { ..stage, waiting: stage.waiting + moving_on, groups: staying })
+    moving_on = headcount(stage.groups) - headcount(staying)
+  }
+
+  Outset { ..self, stages, hired: @hired + moving_on }
+}

@@ -1,5 +1,5 @@
-// Where the log leaves everyone. A stage's position `at` can be one past the last, for the job
-// itself, whose line is the people who are hired.
+// Where the log leaves everyone, which `set_out` gives. A stage's position `at` can be one past the
+// last, for the job itself, whose line is the people who are hired.
 import time { Date }
 import ./log { Entry, applicants_in }
 import ./outset { AtStage, Outset, headcount }
@@ -139,16 +139,6 @@ fn queue_for(plan: Plan, entries: [Entry], at: Size) -> Queue {
   Queue { line, passed }
 }
 
-// Those whose wait is over have joined the line.
-fn Queue.as_of(self, today: Date) -> Queue {
-  claim result.line + headcount(result.passed) == @line + headcount(@passed)
-
-  Queue {
-    line: @line + headcount(@passed.filter(group => group.wait_ends <= today)),
-    passed: @passed.filter(group => group.wait_ends > today),
-  }
-}
-
 // Nothing moves these on, even when their wait is over, until their result is entered.
 fn awaiting_results(plan: Plan, entries: [Entry], at: Size) -> List<Group> {
   claim headcount(result)
@@ -173,7 +163,15 @@ pub spec fn everyone_entered(plan: Plan, today: Date) -> Int {
     + plan.log.filter(entry => entry.date <= today).sum(entry => entry.applicants else 0)
 }
 
-pub fn follow_log(plan: Plan, today: Date) -> Standing {
+// The log never makes up, loses or doubles a person.
+spec fn accounts_for_everyone(outset: Outset, plan: Plan, today: Date) -> Bool {
+  past = counted(plan, today)
+  outset.people() + range_list(0, plan.stages.size).sum(at => failed_in(past, at))
+    == everyone_entered(plan, today)
+}
+
+// Where planning begins, for the answer and the tally alike.
+pub fn set_out(plan: Plan, today: Date) -> Standing {
   spec past = counted(plan, today)
   claim (result is :known(_)) == is_sound(plan, past, past.size)
   claim if result is :mistaken(mistake) { mistake.is_first_in(plan, past) }
@@ -181,29 +179,41 @@ pub fn follow_log(plan: Plan, today: Date) -> Standing {
     outset.date == max(plan.recruit_from, today) and outset.stages.size == plan.stages.size
   }
 
+  // Until an entry counts, planning begins from just what was typed.
+  claim if plan.log.all(entry => entry.date > today) {
+    result == :known(Outset.as_typed(plan, max(plan.recruit_from, today)))
+  } else if result is :known(outset) {
+    outset == follow_log(plan, today)
+  }
+
+  claim if result is :known(outset) { accounts_for_everyone(outset, plan, today) }
+
+  // With no entry to move it on, a group stays in its stage's wait even if that's over. The next
+  // stage has it from the first day either way, but this way the calendar draws it as it was typed.
+  entries = counted(plan, today)
+  if entries.is_empty() {
+    return :known(Outset.as_typed(plan, plan.planning_begins(today)))
+  }
+
+  if first_mistake(plan, entries) is some(mistake) { return :mistaken(mistake) }
+  :known(follow_log(plan, today))
+}
+
+fn follow_log(plan: Plan, today: Date) -> Outset {
+  proved require is_sound(plan, counted(plan, today), counted(plan, today).size)
+  claim result.date == max(plan.recruit_from, today) and result.stages.size == plan.stages.size
+  claim accounts_for_everyone(result, plan, today)
+
   // What's logged for today is taken from the first day's pace and places, if today is that day.
   spec todays = plan.log.filter(entry => entry.date == today and today >= plan.recruit_from)
-  claim if result is :known(outset) {
-    outset.applied_today == todays.sum(entry => entry.applicants else 0)
-      and every at, stage in outset.stages {
-        stage.seen_today == todays.sum(entry => entry.at(at).seen())
-      }
-  }
+  claim result.applied_today == todays.sum(entry => entry.applicants else 0)
+    and every at, stage in result.stages {
+      stage.seen_today == todays.sum(entry => entry.at(at).seen())
+    }
 
-  // The log never makes up, loses or doubles a person.
-  claim if result is :known(outset) {
-    outset.stages.sum(stage => stage.waiting + headcount(stage.groups))
-        + outset.hired
-        + range_list(0, plan.stages.size).sum(at => failed_in(past, at))
-      == everyone_entered(plan, today)
-  }
-
-  entries = counted(plan, today)
-  if first_mistake(plan, entries) is some(mistake) { return :mistaken(mistake) }
-
-  date = plan.planning_begins(today)
+  (entries, date) = (counted(plan, today), plan.planning_begins(today))
   so_far = plan.log.filter(entry => entry.date == today and today == date)
-  var stages = List<AtStage>(), line = queue_for(plan, entries, 0).as_of(today).line
+  var stages = List<AtStage>(), line = queue_for(plan, entries, 0).line
   for at in 0..plan.stages.size {
     // Whoever has been entered so far is placed, or else is at this stage or has been seen by it.
     invariant stages.size == at
@@ -223,7 +233,7 @@ pub fn follow_log(plan: Plan, today: Date) -> Standing {
     prove headcount(plan.stages[at].groups)
       == headcount(typed_groups(plan, at, true)) + headcount(typed_groups(plan, at, false))
 
-    next = queue_for(plan, entries, at + 1).as_of(today)
+    next = queue_for(plan, entries, at + 1)
     stages.push(AtStage {
       waiting: line,
       groups: next.passed + awaiting_results(plan, entries, at),
@@ -233,20 +243,8 @@ pub fn follow_log(plan: Plan, today: Date) -> Standing {
     line = next.line
   }
 
-  :known(Outset { date, stages, hired: line, applied_today: applicants_in(so_far) })
-}
-
-// Until an entry counts, planning begins from just what was typed.
-pub fn set_out(plan: Plan, today: Date) -> Standing {
-  claim result
-    == if plan.log.all(entry => entry.date > today) {
-      :known(Outset.as_typed(plan, max(plan.recruit_from, today)))
-    } else {
-      follow_log(plan, today)
-    }
-
-  if not counted(plan, today).is_empty() { return follow_log(plan, today) }
-  :known(Outset.as_typed(plan, plan.planning_begins(today)))
+  as_logged = Outset { date, stages, hired: line, applied_today: applicants_in(so_far) }
+  as_logged.with_waits_ended(today)
 }
 
 // Whether the next stage has yet to see any of a typed group. That isn't known while the log has a
