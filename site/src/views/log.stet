@@ -8,6 +8,7 @@ import ../rules/outlook { Outlook }
 import ../rules/plan { Plan }
 import ../state
 import ./holdup { HoldupNotice }
+import ./layout
 import ./tally { WhereEveryoneIs }
 import ./words
 
@@ -73,8 +74,14 @@ fn columns_for(plan: Plan) -> List<data_table.Column> {
   ] + stages
 }
 
+// Opens the log at a date's applicants, or at one of its stages.
+pub fn go_to_entry(date: Date, stage: Size? = none) {
+  layout.show(:log)
+  Window.focus(field_id(date, stage))
+}
+
 // The id of a date's field for applicants, or of a stage's first field.
-pub fn field_id(date: Date, stage: Size?) -> HtmlName {
+fn field_id(date: Date, stage: Size?) -> HtmlName {
   if stage is some(at) { "log-{date}-stage-{at}" } else { "log-{date}" }
 }
 

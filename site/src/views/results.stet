@@ -4,6 +4,7 @@ import ../state
 import ./charts { ChanceChart, TurnoutChart }
 import ./days { DaysPanel }
 import ./holdup { HoldupNotice }
+import ./layout
 import ./method { Method }
 import ./verdict { LogMistake, StartTooFar, StartTooSoon, Verdict }
 
@@ -14,7 +15,7 @@ pub view Results(reading: Reading) {
     :mistaken(plan, mistake) => <LogMistake plan={plan} mistake={mistake}/>
     :ready(it) => {
       <Verdict outlook={it}/>
-      if not days.is_log_open { <HoldupNotice outlook={it}/> }
+      if not layout.is_log_open { <HoldupNotice outlook={it}/> }
     }
   }
   <DaysPanel outlook={state.outlook} preview={state.preview}/>

@@ -3,14 +3,14 @@
 import browser
 import page
 import ../state
-import ./days
+import ./layout
 
 // This makes up what a scroll can't: part of a pixel, or an answer that shrinks at the page's top.
 pub var room_above = 0.0
 
 // This starts before a change is drawn, and ends before the browser shows it.
 task hold_the_rows_still {
-  restart on state.plan, state.reading, state.today, days.is_log_open
+  restart on state.plan, state.reading, state.today, layout.is_log_open
 
   before = top_of_rows_in_use()
   await next_draw()

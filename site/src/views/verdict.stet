@@ -6,7 +6,7 @@ import ../rules/outlook { Needs, Outlook }
 import ../rules/plan { Plan }
 import ../rules/standing { Mistake }
 import ../state
-import ./days { go_to_entry }
+import ./log { go_to_entry }
 import ./words
 
 pub view Verdict(outlook: Outlook) {
