@@ -36,13 +36,14 @@ pub live standing = set_out(@plan, @today)
 pub var reading: Reading? = none
 var reading_is_for: (Plan, Date)? = none
 pub live is_working = @reading_is_for != (@plan, @today)
-pub live outlook: Outlook? = if @reading is some(:ready(it)) { it } else { none }
+live outlook: Outlook? = if @reading is some(:ready(it)) { it } else { none }
 
 // A daily number of applicants to show in place of the one that was solved for.
 pub var tried_pace: Pace? = none
 
-pub live preview = @outlook.map(it => {
-  Preview.of(it.plan, it.outset, @tried_pace.map(pace => steady(pace)) else it.suggested)
+// The outlook, if there is one, with what the pace that's shown would lead to.
+pub live answer: (Outlook, Preview)? = @outlook.map(it => {
+  (it, Preview.of(it.plan, it.outset, @tried_pace.map(pace => steady(pace)) else it.suggested))
 })
 
 pub fn try_pace(pace: Pace?) { @tried_pace = pace }
@@ -117,7 +118,7 @@ pub fn apply(worked_out_for: Plan, remedied: Plan) {
 // The file is for the plan as it stands, so it waits for the worker, unless no answer is coming.
 pub fn download_spreadsheet() {
   await until not @is_working or not has_answer(@plan, @today)
-  if not @is_working and @outlook is some(ahead) and @preview is some(run) {
+  if not @is_working and @answer is some((ahead, run)) {
     Files.download(File([spreadsheet(ahead, run)], "applicants-for-{ahead.plan.start_date}.csv"))
   }
 }

@@ -8,7 +8,7 @@ fn first_day(tab: BrowserTab) -> Text { tab.name_of(css(".date:first-child butto
 
 test "at 03:00 on Tuesday in UTC, it's still Monday in Los Angeles" {
   set_time_limit(2m)
-  (zone, begins, answer) = each(
+  (zone, begins, verdict) = each(
     ("America/Los_Angeles", "Take Monday, Mar 1 off", "You need 204 applicants by Monday, Mar 8"),
     ("Europe/London", "Take Tuesday, Mar 2 off", "No number of applicants is enough"),
   )
@@ -16,7 +16,7 @@ test "at 03:00 on Tuesday in UTC, it's still Monday in Los Angeles" {
   wait(18h)
   tab.reload()
   settle()
-  expect first_day(tab) == begins and headline(tab) == answer
+  expect first_day(tab) == begins and headline(tab) == verdict
 }
 
 test "a page that's left open loses its day at the recruiter's own midnight" {

@@ -1,16 +1,21 @@
 // The daily numbers, as a calendar or as a table, and the log of the days so far.
 import widgets/tabs
-import ../rules/outlook { Outlook }
-import ../rules/preview { Preview }
+import ../state
 import ./calendar { Calendar }
 import ./day_table { DayTable }
+import ./holdup { HoldupNotice }
 import ./layout { Layout }
 import ./log { LogTab }
-import ./pace { PaceControl, PaceResult }
+import ./pace { TriedPace }
 import ./steady
 
-// There's no outlook or preview while there's no answer.
-pub view DaysPanel(outlook: Outlook?, preview: Preview?) {
+// The tabs and the log are drawn with or without an answer, so they keep the focus as it comes and
+// goes.
+pub view DaysPanel() {
+  live to_come = if layout.is_log_open { none } else { state.answer }
+
+  // In the log the notice is under the rows, where it moves neither them nor the headline.
+  if not layout.is_log_open { <HoldupNotice/> }
   <section class="panel" style.margin-top="{steady.room_above}px">
     <header>
       <h2 class="sr-only">"Day by day"</h2>
@@ -23,19 +28,14 @@ pub view DaysPanel(outlook: Outlook?, preview: Preview?) {
       >
         view label(it) { {it.label} }
       </tabs.Tabs>
-      if not layout.is_log_open and outlook is some(ahead) and preview is some(run) {
-        <PaceControl outlook={ahead} preview={run}/>
-      }
+      if @to_come is some((outlook, preview)) { <TriedPace outlook={outlook} preview={preview}/> }
     </header>
-    if not layout.is_log_open and outlook is some(ahead) and preview is some(run) {
-      <PaceResult outlook={ahead} preview={run}/>
-    }
     <tabs.Panel id="days" class="day-by-day">
-      match (layout.current, outlook, preview) {
-        (:log, _, _) => <LogTab outlook={outlook}/>
-        (:calendar, some(ahead), some(run)) => <Calendar outlook={ahead} preview={run}/>
-        (:list, some(ahead), some(run)) => <DayTable outlook={ahead} preview={run}/>
-        else => <p class="empty">"The days to come are shown once there’s an answer."</p>
+      match (layout.current, @to_come) {
+        (:log, _) => <LogTab><HoldupNotice/></LogTab>
+        (:calendar, some((outlook, preview))) => <Calendar outlook={outlook} preview={preview}/>
+        (:list, some((outlook, preview))) => <DayTable outlook={outlook} preview={preview}/>
+        (_, none) => <p class="empty">"The days to come are shown once there’s an answer."</p>
       }
     </tabs.Panel>
   </section>

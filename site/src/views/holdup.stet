@@ -9,7 +9,9 @@ import ../rules/remedies { Remedy }
 import ../state
 import ./words
 
-pub view HoldupNotice(outlook: Outlook) {
+// This is empty unless the order is out of reach.
+pub view HoldupNotice() {
+  some(:ready(outlook)) = state.reading else return
   :out_of_reach(remedies) = outlook.answer else return
   holdup = outlook.holdup else return
 

@@ -4,16 +4,14 @@ import time { Date }
 import extra/data_table
 import ../rules/log { Count, Entry, Results }
 import ../rules/logbook
-import ../rules/outlook { Outlook }
 import ../rules/plan { Plan }
 import ../state
-import ./holdup { HoldupNotice }
 import ./layout
 import ./tally { WhereEveryoneIs }
 import ./words
 
-// The notice is under the rows here, where it can come and go without moving them or the headline.
-pub view LogTab(outlook: Outlook?) {
+// `children` are drawn just under the rows.
+pub view LogTab(children: view()) {
   live rows = logbook.rows(state.plan, state.today)
   live columns = columns_for(state.plan)
   live table = data_table.table(@rows, row => "{row.date}", @columns, query: data_table.Query {
@@ -44,7 +42,7 @@ pub view LogTab(outlook: Outlook?) {
         view cell(entry, field) { <Cell entry={entry} field={field}/> }
       </data_table.Table>
     }
-    if outlook is some(ahead) { <HoldupNotice outlook={ahead}/> }
+    children()
     <WhereEveryoneIs/>
   </div>
 }

@@ -4,6 +4,7 @@ label { display: flex; align-items: center; gap: 0.5rem; font-size: 0.88rem; whi
 input[type="number"] { width: 5rem }
 input[type="range"] { flex: 1 1 9rem; min-width: 0 }
 
+p.pace-result { flex-basis: 100%; min-width: 0; margin-top: 0.25rem }
 strong { color: var(--full); overflow-wrap: anywhere }
 
 @media print {

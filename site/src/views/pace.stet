@@ -6,7 +6,13 @@ import ../rules/preview { Preview }
 import ../state
 import ./words
 
-pub view PaceControl(outlook: Outlook, preview: Preview) {
+// The result takes a line of its own, under the tabs and the control.
+pub view TriedPace(outlook: Outlook, preview: Preview) {
+  <PaceControl outlook={outlook} preview={preview}/>
+  <PaceResult outlook={outlook} preview={preview}/>
+}
+
+view PaceControl(outlook: Outlook, preview: Preview) {
   pace = preview.intake.pace
   fastest = max_applicants + outlook.outset.applied_today
 
@@ -44,7 +50,7 @@ fn try_typed_pace(text: Str, fastest: Int) {
   )
 }
 
-pub view PaceResult(outlook: Outlook, preview: Preview) {
+view PaceResult(outlook: Outlook, preview: Preview) {
   total = preview.schedule.applied.sum()
 
   <p class="pace-result" role="status">
