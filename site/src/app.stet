@@ -4,8 +4,8 @@ import widgets/dialog
 import widgets/shortcuts
 import widgets/toasts
 import widgets/tooltips
-import ./clicks
 import ./state
+import ./typing/clicks
 import ./views/order { OrderPanel }
 import ./views/results { Results }
 import ./views/stages { StagesPanel }
@@ -32,13 +32,14 @@ view Page() {
       none => {}
     }}
   >
-    <header class="masthead">
+    // typing/steady.stet doesn't scroll the page while the toolbar or the inputs are in use.
+    <header class="masthead" data-steady="elsewhere">
       <img src="icon.svg" alt="" width="28" height="28"/>
       <h1>"Applicants Needed by Monday"</h1>
       <Toolbar/>
     </header>
     <main class="workspace">
-      <div class="inputs">
+      <div class="inputs" data-steady="elsewhere">
         if state.reading is some(:ready(outlook)) { <VerdictBar outlook={outlook}/> }
         <OrderPanel/>
         <StagesPanel/>

@@ -1,13 +1,13 @@
 // The daily numbers, as a calendar or as a table, and the log of the days so far.
 import widgets/tabs
 import ../state
+import ../typing/steady
 import ./calendar { Calendar }
 import ./day_table { DayTable }
 import ./holdup { HoldupNotice }
 import ./layout { Layout }
 import ./log { LogTab }
 import ./pace { TriedPace }
-import ./steady
 
 // The tabs and the log are drawn with or without an answer, so they keep the focus as it comes and
 // goes.
@@ -16,7 +16,7 @@ pub view DaysPanel() {
 
   // In the log the notice is under the rows, where it moves neither them nor the headline.
   if not layout.is_log_open { <HoldupNotice/> }
-  <section class="panel" style.margin-top="{steady.room_above}px">
+  <steady.Panel>
     <header>
       <h2 class="sr-only">"Day by day"</h2>
       <tabs.Tabs
@@ -38,5 +38,5 @@ pub view DaysPanel() {
         (_, none) => <p class="empty">"The days to come are shown once there’s an answer."</p>
       }
     </tabs.Panel>
-  </section>
+  </steady.Panel>
 }

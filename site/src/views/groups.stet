@@ -4,7 +4,7 @@ import ../rules/groups { is_too_late }
 import ../rules/plan { Group, Stage }
 import ../rules/standing { is_untaken }
 import ../state
-import ./date_field { DateField }
+import ../typing/date_field { DateField }
 
 pub view GroupList(stage: Stage, at: Size, name: Str) {
   <div class="groups" role="group" aria-label="People in the wait after {name}" tabindex="-1">

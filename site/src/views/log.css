@@ -25,12 +25,6 @@ input[aria-invalid="true"] { border-color: var(--deadline); box-shadow: inset 0 
 .log-table :global(tbody td) { padding-bottom: 1.1rem }
 .mistake { position: absolute; right: 0.4rem; bottom: 0.1rem; color: var(--deadline); font-size: 0.8rem; font-weight: 600; line-height: 1.2; white-space: nowrap }
 
-/* However short the page gets, it can still scroll far enough to keep the rows where they are. */
-@media screen {
-  .log > :global(.tally) { position: relative }
-  .log > :global(.tally)::before { content: ""; position: absolute; width: 1px; height: 100dvh; pointer-events: none }
-}
-
 /* The headings and the dates stay in sight of a long log, and mustn't cover the field in use. */
 @media (width > 48rem) {
   .log-table { max-height: max(16rem, 50dvh); scroll-padding: 5rem 0 0.5rem 8rem }

@@ -10,7 +10,7 @@ import ./layout
 import ./tally { WhereEveryoneIs }
 import ./words
 
-// `children` are drawn just under the rows.
+// `children` are drawn just under the rows, which typing/steady.stet finds by `data-steady`.
 pub view LogTab(children: view()) {
   live rows = logbook.rows(state.plan, state.today)
   live columns = columns_for(state.plan)
@@ -31,7 +31,12 @@ pub view LogTab(children: view()) {
     if @rows.is_empty() {
       <p class="empty">"There’s nothing to log until recruiting begins."</p>
     } else {
-      <data_table.Table table={@table} label="Daily log" class="pin-first log-table">
+      <data_table.Table
+        table={@table}
+        label="Daily log"
+        class="pin-first log-table"
+        data-steady="rows"
+      >
         view header(index, column) {
           if column.field.to_int() is not none {
             <StageHeading name={column.label}/>
@@ -43,7 +48,7 @@ pub view LogTab(children: view()) {
       </data_table.Table>
     }
     children()
-    <WhereEveryoneIs/>
+    <WhereEveryoneIs data-steady="last"/>
   </div>
 }
 

@@ -1,6 +1,6 @@
 // The fields that describe the order.
 import ../state
-import ./date_field { DateField }
+import ../typing/date_field { DateField }
 import ./words
 
 pub view OrderPanel() {

@@ -40,6 +40,9 @@ pub view StagesPanel() {
   </section>
 }
 
+// The selector for the handles that Sortable draws below, which typing/clicks.stet leaves alone.
+pub const drag_handles = ".stages > li > *"
+
 // Fixed stages only lose their handles, since another list would lose the focus with its fields.
 view SortableStages() {
   <Sortable

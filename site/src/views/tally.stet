@@ -3,8 +3,8 @@ import extra/data_table
 import ../rules/tally { StageTally, Tally }
 import ../state
 
-pub view WhereEveryoneIs() {
-  <section class="tally">
+pub view WhereEveryoneIs(...section) {
+  <section class="tally" ...>
     <h3>"Where everyone is now"</h3>
     match Tally.of(state.plan, state.today) {
       some(tally) => <Counts tally={tally}/>

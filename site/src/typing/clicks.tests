@@ -1,9 +1,9 @@
 // Leaving a field enters what's in it, so one click often does two things.
 import json
 import test_tabs { css }
-import ./page_helpers { open_log, press_and_release, settle }
-import ./rules/cases { march, small_plan }
-import ./rules/plan { Group, Plan }
+import ../page_helpers { open_log, press_and_release, settle }
+import ../rules/cases { march, small_plan }
+import ../rules/plan { Group, Plan }
 
 with test_tabs
 

@@ -3,6 +3,7 @@
 // the press, as its field does. A button leaves the focus in the field until the click, and takes
 // it just before its own handler runs.
 import browser
+import ../views/stages { drag_handles }
 
 pub fn keep_from_being_lost(page: HTMLElement) {
   page.on_mousedown(event => press(event))
@@ -27,7 +28,7 @@ fn click(event: Event) {
 fn button_away_from_field(event: Event) -> browser.Element? {
   focused = try document.active_element
   if focused.matches("input:valid") {
-    control_of(event, "button:not(.stages > li > *), summary")
+    control_of(event, "button:not({drag_handles}), summary")
   } else {
     none
   }
