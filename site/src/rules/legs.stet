@@ -4,8 +4,16 @@ import ./deck { Deck }
 import ./schedule { Schedule, StageDay }
 
 // Some people's move to the stage at `to_stage`, where one past the last stage is the job itself.
-// `applied_on` is none for people who were already in line or in a group.
-pub data Leg { to_stage: Size, from_day: Int, to_day: Int, people: Int, applied_on: Int? }
+// `applied_on` is none for people who were already in line or in a group. `is_late` says that the
+// stage sees them too late to count.
+pub data Leg {
+  to_stage: Size,
+  from_day: Int,
+  to_day: Int,
+  people: Int,
+  applied_on: Int?,
+  is_late: Bool = false,
+}
 
 // People who set off together on `day`, which is none if they were already in line. A group sets
 // off when its wait ends.
@@ -28,7 +36,8 @@ pub fn find_legs(course: Course, decks: [Deck], schedule: Schedule) -> List<Leg>
     for (party, day) in appointments(line, row.days) {
       Party { people, applied_on, .. } = party
       if party.day is some(from_day) {
-        legs.push(Leg { to_stage: at, from_day, to_day: day, people, applied_on })
+        is_late = row.days[day].is_late
+        legs.push(Leg { to_stage: at, from_day, to_day: day, people, applied_on, is_late })
       }
 
       waiters.push(Waiter { party: Party { day, people, applied_on }, until: day + lane.wait })

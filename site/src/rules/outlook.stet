@@ -255,8 +255,8 @@ fn paces_around(pace: Pace) -> List<Pace> {
   Set.of(paces).keys().sorted()
 }
 
-// Whether part of the first day of planning is already in the log.
-pub fn Outlook.is_partway(self) -> Bool { @logged.last()?.date == @outset.date }
+// Whether part of a planned date is already in the log, which can only be so of today.
+pub fn Outlook.is_rest_of_today(self, date: Date) -> Bool { @logged.last()?.date == date }
 
 pub fn Outlook.top_pace(self) -> Pace { @curve[@curve.size - 1].pace }
 

@@ -5,23 +5,32 @@ import ./funnel { hand_on, on_day, see }
 import ./intake { Intake, is_recruiting_day }
 import ./model { Run, capacity_is_respected }
 
-// `room` is the slots that were left to plan for, `line` how many are still waiting when the day
-// ends, and `released` how many in the stage's groups end their wait that day.
-pub data StageDay { seen: Int, slots: Int, room: Int, line: Int, released: Int }
+// What one day of the calendar means for one stage.
+pub data StageDay {
+  // Those whom the log says it has already seen, which is only ever today, and those to be seen.
+  logged: Int,
+  seen: Int,
+  // The whole day's slots, and those that were left to plan for.
+  slots: Int,
+  room: Int,
+  // How many are still waiting when the day ends.
+  line: Int,
+  // Whether someone who's seen on this day, or is left in line, is too late to count.
+  is_late: Bool,
+  // How many in the stage's groups end their wait on this day, and whether that's too late.
+  released: Int,
+  is_release_late: Bool,
+}
 
 // Today can be full with nobody left to see, if the log has taken all its places.
 pub fn StageDay.is_full(self) -> Bool { @slots > 0 and @seen == @room }
 
 // The totals only have those who can count: the people whom the stage sees by its deadline, and
 // those in its groups whose wait ends by the next one's. `passed` is out of both.
-pub data StageRow {
-  days: List<StageDay>,
-  deadline: Int,
-  next_deadline: Int,
-  seen: Int,
-  released: Int,
-  passed: Int,
-}
+pub data StageRow { days: List<StageDay>, seen: Int, released: Int, passed: Int }
+
+// These come first in the row, since it's too late on every day after them.
+pub fn StageRow.days_in_time(self) -> List<StageDay> { @days.filter(day => not day.is_late) }
 
 pub data Schedule {
   applied: List<Int>,
@@ -74,9 +83,9 @@ pub fn Schedule.of(course: Course, decks: [Deck], intake: Intake) -> Schedule {
 
 // The most people who apply, are seen or leave a stage's groups in time, on any day.
 pub fn Schedule.busiest_day(self) -> Int {
-  seen = @stages.flat_map(row => row.days.map(day => day.seen))
-  released = @stages.flat_map(row => row.days[..row.next_deadline + 1].map(day => day.released))
-  (@applied + seen + released).max() else 0
+  days = @stages.flat_map(row => row.days)
+  released = days.filter(day => not day.is_release_late).map(day => day.released)
+  (@applied + days.map(day => day.seen) + released).max() else 0
 }
 
 // Whether every number on the calendar is the model's.
@@ -98,19 +107,21 @@ spec fn StageRow.shows(self, run: Run, stage: Size) -> Bool {
   require run.is_whole() and stage < run.course.lanes.size
 
   lane = run.course.lanes[stage]
+  (deadline, next_deadline) = (run.course.deadline(stage), run.course.deadline(stage + 1))
   @days.size == lane.slots.size
     and (every day, it in @days {
       it.seen == run.seen(stage, day) - run.seen(stage, day - 1)
+        and it.logged == (if day == 0 { lane.seen_today } else { 0 })
         and it.slots == lane.slots[day]
         and it.room == lane.room(day)
         and it.line == lane.waiting + run.arrived(stage, day) - run.seen(stage, day)
         and it.released == lane.released_by(day) - lane.released_by(day - 1)
+        and it.is_late == not run.course.can_finish(stage, day)
+        and it.is_release_late == not run.course.can_finish(stage + 1, day)
     })
-    and @deadline == run.course.deadline(stage)
-    and @next_deadline == run.course.deadline(stage + 1)
-    and @seen == run.seen(stage, @deadline)
-    and @released == lane.released_by(@next_deadline)
-    and @passed == if @next_deadline < 0 { 0 } else { run.arrived(stage + 1, @next_deadline) }
+    and @seen == run.seen(stage, deadline)
+    and @released == lane.released_by(next_deadline)
+    and @passed == if next_deadline < 0 { 0 } else { run.arrived(stage + 1, next_deadline) }
 }
 
 spec fn StageRow.keeps_to(self, lane: Lane) -> Bool {
@@ -123,14 +134,15 @@ fn StageRow.of(course: Course, at: Size, arrived: [Int], seen: [Int], passed: [I
   (deadline, next_deadline) = (course.deadline(at), course.deadline(at + 1))
   StageRow {
     days: List.filled_by(seen.size, day => StageDay {
+      logged: if day == 0 { lane.seen_today } else { 0 },
       seen: on_day(seen, day),
       slots: lane.slots[day],
       room: lane.room(day),
       line: lane.waiting + arrived[day] - seen[day],
+      is_late: day > deadline,
       released: lane.released_by(day) - lane.released_by(day - 1),
+      is_release_late: day > next_deadline,
     }),
-    deadline,
-    next_deadline,
     seen: if deadline < 0 { 0 } else { seen[deadline] },
     released: lane.released_by(next_deadline),
     passed: if next_deadline < 0 { 0 } else { passed[next_deadline] },

@@ -19,6 +19,7 @@ test "a week of two stages, worked out by hand" {
   expect schedule.stages[1].days.map(day => day.line) == [0, 2, 4, 6, 8, 4, 0, 0]
 
   // The eight who are seen on the last two days are too late.
+  expect schedule.stages[1].days.map(day => day.is_late) == List.filled_by(8, day => day >= 5)
   expect schedule.stages.map(row => (row.seen, row.passed)) == [(48, 24), (18, 14)]
   expect (schedule.ready, schedule.workers) == (15, 12)
 }

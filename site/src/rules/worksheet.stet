@@ -21,27 +21,9 @@ pub data DayRow {
 
 pub DayRow is fields.Fields
 
-// The logged days come first. Planned days on which nothing happens are left out.
 pub fn day_rows(outlook: Outlook, preview: Preview) -> List<DayRow> {
-  schedule = preview.schedule
-  rows = List.filled_by(preview.dates.size, day => DayRow {
-    date: preview.dates[day],
-    is_logged: false,
-    applicants: schedule.applied[day],
-    so_far: applicants_in(outlook.logged) + schedule.applied[..day + 1].sum(),
-    seen: schedule.stages.map(row => row.days[day].seen),
-    note: note_for(outlook, preview, day),
-  })
-
-  var planned =
-    rows.filter(row => row.applicants > 0 or row.seen.sum() > 0 or not row.note.is_empty())
-  if outlook.is_partway()
-      and edit planned.first() is some(row)
-      and row.date == outlook.outset.date {
-    row.note = if row.note.is_empty() { "Rest of today" } else { "Rest of today; {row.note}" }
-  }
-
-  logged_rows(outlook.logged) + planned
+  planned = List.filled_by(preview.dates.size, day => planned_row(outlook, preview, day))
+  logged_rows(outlook.logged) + planned.filter_map(row => row)
 }
 
 fn logged_rows(entries: [Entry]) -> List<DayRow> {
@@ -55,17 +37,35 @@ fn logged_rows(entries: [Entry]) -> List<DayRow> {
   })
 }
 
-fn note_for(outlook: Outlook, preview: Preview, day: Int) -> Text {
+// There's none for a day on which nothing happens, even if it's the rest of today.
+fn planned_row(outlook: Outlook, preview: Preview, day: Int) -> DayRow? {
+  schedule = preview.schedule
+  (applicants, seen) = (schedule.applied[day], schedule.stages.map(row => row.days[day].seen))
+  notes = notes_for(outlook, preview, day)
+  if applicants == 0 and seen.sum() == 0 and notes.is_empty() { return none }
+
+  label: List<Text> = if outlook.is_rest_of_today(preview.dates[day]) { ["Rest of today"] } else { [] }
+  DayRow {
+    date: preview.dates[day],
+    is_logged: false,
+    applicants,
+    so_far: applicants_in(outlook.logged) + schedule.applied[..day + 1].sum(),
+    seen,
+    note: (label + notes).join("; "),
+  }
+}
+
+fn notes_for(outlook: Outlook, preview: Preview, day: Int) -> List<Text> {
   var notes = List<Text>()
   if preview.dates[day] == outlook.last_date { notes.push("Last day to apply") }
   for at, row in preview.schedule.stages {
     (name, it) = (outlook.plan.stage_name(at), row.days[day])
     if it.released > 0 {
-      lateness = if day > row.next_deadline { ", too late to count" } else { "" }
+      lateness = if it.is_release_late { ", too late to count" } else { "" }
       notes.push("The wait after {name} ends for {it.released}{lateness}")
     }
 
-    if day > row.deadline {
+    if it.is_late {
       if it.seen > 0 { notes.push("{name} is too late to count") }
     } else if it.is_full() and it.line > 0 {
       notes.push("{it.line} left in line for {name}")
@@ -76,7 +76,7 @@ fn note_for(outlook: Outlook, preview: Preview, day: Int) -> Text {
     notes.push("{preview.schedule.workers} of {preview.schedule.ready} show up")
   }
 
-  notes.join("; ")
+  notes
 }
 
 pub fn spreadsheet(outlook: Outlook, preview: Preview) -> Text {

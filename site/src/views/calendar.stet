@@ -34,7 +34,6 @@ pub view Calendar(outlook: Outlook, preview: Preview) {
               name={outlook.plan.stage_name(at)}
               stage={outlook.plan.stages[at]}
               row={row}
-              seen_today={outlook.outset.stages[at].seen_today}
               dates={preview.dates}
             />
           }
@@ -49,7 +48,9 @@ pub view Calendar(outlook: Outlook, preview: Preview) {
       "{words.short_date(preview.dates[day])}: of {words.applicants(preview.schedule.applied[day])}, about {preview.ready_from(day)} will be ready by the start date."
     } else {
       "This is a run with average luck. Point at a day’s applicants to follow them, or click a date to take it off."
-      if outlook.is_partway() { " Today’s column has just what’s still to come." }
+      if outlook.is_rest_of_today(preview.dates[0]) {
+        " Today’s column has just what’s still to come."
+      }
     }
   </p>
 }
@@ -57,7 +58,7 @@ pub view Calendar(outlook: Outlook, preview: Preview) {
 // How many digits a column has to hold. A line's type is smaller, which makes room for its plus
 // sign only if it has one or two digits.
 fn widest_number(schedule: Schedule) -> Int {
-  lines = schedule.stages.flat_map(row => row.days[..row.deadline + 1].map(day => day.line))
+  lines = schedule.stages.flat_map(row => row.days_in_time().map(day => day.line))
   longest_line = lines.max() else 0
   released = schedule.stages.flat_map(row => row.days.map(day => day.released))
   largest = max(schedule.busiest_day(), released.max() else 0)
@@ -141,29 +142,27 @@ view Applications(outlook: Outlook, preview: Preview, on.trace: Int?) {
   </div>
 }
 
-view StageCells(name: Str, stage: Stage, row: StageRow, seen_today: Int, dates: [Date]) {
-  <div class="cells stage-row" style.--days-in-time={row.deadline + 1}>
+view StageCells(name: Str, stage: Stage, row: StageRow, dates: [Date]) {
+  <div class="cells stage-row" style.--days-in-time={row.days_in_time().size}>
     for day, it in row.days key day {
-      is_late = day > row.deadline
-      logged = if day == 0 { seen_today } else { 0 }
-      <div class="cell" class.late={is_late} class.closed={it.slots == 0 and not is_late}>
-        if it.seen > 0 or (it.is_full() and not is_late) {
+      <div class="cell" class.late={it.is_late} class.closed={it.slots == 0 and not it.is_late}>
+        if it.seen > 0 or (it.is_full() and not it.is_late) {
           <span
             class="count"
             class.full={it.is_full()}
-            data-tip="{name}, {words.short_date(dates[day])}: {describe(it, stage, logged, is_late)}"
+            data-tip="{name}, {words.short_date(dates[day])}: {describe(it, stage)}"
           >
             "{it.seen}"
           </span>
-          if it.line > 0 and not is_late { <span class="line">"+{it.line}"</span> }
-        } else if it.slots > 0 and not is_late {
+          if it.line > 0 and not it.is_late { <span class="line">"+{it.line}"</span> }
+        } else if it.slots > 0 and not it.is_late {
           <span class="idle"></span>
         }
         if it.released > 0 {
           <span
             class="released"
-            class.missed={day > row.next_deadline}
-            data-tip="{name}, {words.short_date(dates[day])}: {describe_release(row, day)}"
+            class.missed={it.is_release_late}
+            data-tip="{name}, {words.short_date(dates[day])}: {describe_release(it)}"
           >
             "{it.released}"
           </span>
@@ -173,17 +172,22 @@ view StageCells(name: Str, stage: Stage, row: StageRow, seen_today: Int, dates: 
   </div>
 }
 
-fn describe(day: StageDay, stage: Stage, logged: Int, is_late: Bool) -> Text {
-  var text = if logged > 0 { "{logged} logged and {day.seen} more seen" } else { "{day.seen} seen" }
+fn describe(day: StageDay, stage: Stage) -> Text {
+  var text = if day.logged > 0 {
+    "{day.logged} logged and {day.seen} more seen"
+  } else {
+    "{day.seen} seen"
+  }
+
   if stage.capacity is some(capacity) { text.add(" of {capacity} it can take") }
   if day.line > 0 { text.add(", {day.line} left in line") }
-  if is_late { text.add(", too late to count") }
+  if day.is_late { text.add(", too late to count") }
   text
 }
 
-fn describe_release(row: StageRow, day: Int) -> Text {
-  text = "the wait ends for {row.days[day].released} seen earlier"
-  if day > row.next_deadline { "{text}, too late to count" } else { text }
+fn describe_release(day: StageDay) -> Text {
+  text = "the wait ends for {day.released} seen earlier"
+  if day.is_release_late { "{text}, too late to count" } else { text }
 }
 
 view Arrival(preview: Preview, order: Int, date: Date) {

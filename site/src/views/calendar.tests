@@ -65,6 +65,16 @@ test "people who are seen too late are shown, but aren't counted" {
   expect tab.count(css(".flag")) == 0
 }
 
+test "a ribbon is gray if its people are seen too late" {
+  // Of Monday's 18 who passed the Call, 15 are interviewed by Wednesday and 3 on Thursday.
+  var plan = sure_plan()
+  (plan.stages[0].groups, plan.stages[1].wait) = ([passed(18, march(1))], 5)
+  tab = open_plan(plan)
+  tab.type("Pace", "0")
+  expect row(tab, 2) == "5 5 5 3 . . . ." and tab.count(css("path.late")) == 1
+  expect (tab.attribute(css("path.late"), "d") else "").ends_with(" 350.0,245 v5")
+}
+
 test "a group is drawn on the day that its wait ends, and only counted if that's in time" {
   var plan = Plan { ..sure_plan(), workers: 4 }
   plan.stages[0].pass_rate = 50

@@ -18,11 +18,10 @@ pub view Ribbons(preview: Preview, traced_day: Int?) {
     class.tracing={traced_day is not none}
   >
     for at, ribbon in @ribbons key at {
-      deadline = preview.schedule.stages.get(ribbon.leg.to_stage)?.deadline
       <path
         d={curve(ribbon)}
         style.--width={ribbon.width}
-        class.late={deadline is some(day) and ribbon.leg.to_day > day}
+        class.late={ribbon.leg.is_late}
         class.traced={traced_day is some(day) and ribbon.leg.applied_on == day}
       />
     }
