@@ -144,11 +144,37 @@ fn slowest_stage(plan: Plan, outset: Outset) -> Holdup {
   :too_slow(slowest, longest)
 }
 
-// The stage whose limit costs the most workers, with no end of applicants. Two tight stages can
-// hide each other, so that lifting either one gains nothing. So a limit's cost is what lifting it
-// gains, plus what it would lose as the only limit. A wall comes before any stage that isn't one,
-// and a stage that hasn't a day's worth of people to see never wins a tie, unless it has too few of
-// today's places left for them.
+// How much a stage's limit is to blame, with no end of applicants. The fields are compared from the
+// top, and the first that differs decides. In each, more is more to blame, and true beats false.
+data Blame {
+  // Whether it would keep the order out of reach even as the only limit.
+  is_a_wall: Bool,
+  // The workers that it costs: what lifting it would gain, plus what it would lose as the only
+  // limit. Two tight stages can hide each other, so the gain alone may be nothing. This leaves out
+  // a part of the sum that's the same for every stage.
+  cost: Int,
+  // The fewer workers it would let through as the only limit, the tighter it is.
+  tightness: Int,
+  // Whether it has a day's worth of people to see, or too few places left for those that it has.
+  is_busy: Bool,
+}
+
+Blame is Ordered
+
+fn Blame.of(plan: Plan, outset: Outset, decks: [Deck], at: Size) -> Blame {
+  lifted = Forecast.of(plan.with_capacity(at, none), outset, decks)
+  alone = Forecast.of(plan.with_only_limit(at), outset, decks)
+  turnouts_alone = alone.endless_turnouts()
+  capacity = plan.stages[at].capacity else panic("only a stage with a limit is blamed for it")
+  Blame {
+    is_a_wall: percent(alone.count_filled(turnouts_alone)) < plan.confidence,
+    cost: alone.shortfall(turnouts_alone) - lifted.shortfall(lifted.endless_turnouts()),
+    tightness: -turnouts_alone.sum(),
+    is_busy: alone.course.places_in_time(at) >= capacity or alone.course.leaves_a_line(at),
+  }
+}
+
+// The stage whose limit is most to blame, or the earliest of those that tie.
 fn fullest_stage(plan: Plan, outset: Outset, decks: [Deck]) -> Size? {
   claim (result is none) == every stage in plan.stages { stage.capacity is none }
   claim if result is some(at) {
@@ -156,17 +182,5 @@ fn fullest_stage(plan: Plan, outset: Outset, decks: [Deck]) -> Size? {
   }
 
   limited = plan.positions().filter(at => plan.stages[at].capacity is not none)
-  limited.min_by(at => {
-    lifted = Forecast.of(plan.with_capacity(at, none), outset, decks)
-    alone = Forecast.of(plan.with_only_limit(at), outset, decks)
-    turnouts_alone = alone.endless_turnouts()
-    (
-      percent(alone.count_filled(turnouts_alone)) >= plan.confidence,
-      lifted.shortfall(lifted.endless_turnouts()) - alone.shortfall(turnouts_alone),
-      turnouts_alone.sum(),
-      plan.stages[at].capacity is some(capacity)
-        and alone.course.places_in_time(at) < capacity
-        and not alone.course.leaves_a_line(at),
-    )
-  })
+  limited.max_by(at => Blame.of(plan, outset, decks, at))
 }
