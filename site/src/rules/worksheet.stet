@@ -44,7 +44,12 @@ fn planned_row(outlook: Outlook, preview: Preview, day: Int) -> DayRow? {
   notes = notes_for(outlook, preview, day)
   if applicants == 0 and seen.sum() == 0 and notes.is_empty() { return none }
 
-  label: List<Text> = if outlook.is_rest_of_today(preview.dates[day]) { ["Rest of today"] } else { [] }
+  label: List<Text> = if outlook.is_rest_of_today(preview.dates[day]) {
+    ["Rest of today"]
+  } else {
+    []
+  }
+
   DayRow {
     date: preview.dates[day],
     is_logged: false,
