@@ -5,6 +5,7 @@ import ../rules/plan { Group, Stage }
 import ../rules/standing { is_untaken }
 import ../state
 import ../typing/date_field { DateField }
+import ../typing/number_field { NumberField }
 
 pub view GroupList(stage: Stage, at: Size, name: Str) {
   <div class="groups" role="group" aria-label="People in the wait after {name}" tabindex="-1">
@@ -25,17 +26,14 @@ pub view GroupList(stage: Stage, at: Size, name: Str) {
 
 view GroupFields(stage_id: Int, place: Size, group: Group, name: Str, is_late: Bool) {
   <div class="fields">
-    <label>
-      "People"
-      <input
-        type="number"
-        min="1"
-        max="999"
-        aria-label="{name}: people"
-        value={group.people}
-        on.change={state.change_stage(stage_id, it => it.groups[place].people = value)}
-      />
-    </label>
+    <NumberField
+      label="People"
+      min="1"
+      max="999"
+      aria-label="{name}: people"
+      value={group.people}
+      on.change={state.change_stage(stage_id, it => it.groups[place].people = value)}
+    />
     <DateField
       label="Wait ends"
       aria-label="{name}: wait ends"

@@ -1,32 +1,27 @@
 // The fields that describe the order.
 import ../state
 import ../typing/date_field { DateField }
+import ../typing/number_field { NumberField }
 import ./words
 
 pub view OrderPanel() {
   <section class="panel" id="order">
     <h2>"The order"</h2>
     <div class="fields">
-      <label>
-        "Workers promised"
-        <input
-          type="number"
-          min="1"
-          max="500"
-          value={state.plan.workers}
-          on.change={state.change(plan => plan.workers = value)}
-        />
-      </label>
-      <label>
-        "Confidence, %"
-        <input
-          type="number"
-          min="50"
-          max="99"
-          value={state.plan.confidence}
-          on.change={state.change(plan => plan.confidence = value)}
-        />
-      </label>
+      <NumberField
+        label="Workers promised"
+        min="1"
+        max="500"
+        value={state.plan.workers}
+        on.change={state.change(plan => plan.workers = value)}
+      />
+      <NumberField
+        label="Confidence, %"
+        min="50"
+        max="99"
+        value={state.plan.confidence}
+        on.change={state.change(plan => plan.confidence = value)}
+      />
       <DateField
         label="Recruit from"
         date={state.plan.recruit_from}
@@ -37,26 +32,20 @@ pub view OrderPanel() {
         date={state.plan.start_date}
         on.pick={state.change(plan => plan.start_date = value)}
       />
-      <label>
-        "First-day no-shows, %"
-        <input
-          type="number"
-          min="0"
-          max="99"
-          value={state.plan.no_show_rate}
-          on.change={state.change(plan => plan.no_show_rate = value)}
-        />
-      </label>
-      <label>
-        "Already hired"
-        <input
-          type="number"
-          min="0"
-          max="999"
-          value={state.plan.hired}
-          on.change={state.change(plan => plan.hired = value)}
-        />
-      </label>
+      <NumberField
+        label="First-day no-shows, %"
+        min="0"
+        max="99"
+        value={state.plan.no_show_rate}
+        on.change={state.change(plan => plan.no_show_rate = value)}
+      />
+      <NumberField
+        label="Already hired"
+        min="0"
+        max="999"
+        value={state.plan.hired}
+        on.change={state.change(plan => plan.hired = value)}
+      />
     </div>
     if state.plan.log.first() is some(first) {
       <p class="muted">

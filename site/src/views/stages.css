@@ -29,8 +29,8 @@
 }
 
 .fields { --across: 4 }
-.fields label { white-space: nowrap }
-.fields input { padding-inline: 0.5rem 0.1rem }
+.fields :global(label) { white-space: nowrap }
+.fields :global(input) { padding-inline: 0.5rem 0.1rem }
 
 .share { display: flex; align-items: center; justify-content: space-between; gap: 0.5rem; font-size: 0.85rem }
 

@@ -4,6 +4,7 @@ import extra/sortable { Sortable }
 import ../rules/logbook { Share }
 import ../rules/plan { Stage, Weekday, max_groups, max_stages }
 import ../state
+import ../typing/number_field { NumberField }
 import ./groups { GroupList }
 import ./words
 
@@ -113,61 +114,49 @@ view StageFields(stage: Stage) {
 
 view Numbers(stage: Stage, name: Str) {
   <div class="fields">
-    <label>
-      "Pass, %"
-      <input
-        type="number"
-        min="1"
-        max="100"
-        aria-label="{name}: pass, %"
-        data-tip="The share of the people it sees who go on, after rejections and dropouts"
-        value={stage.pass_rate}
-        on.change={state.change_stage(stage.id, it => it.pass_rate = value)}
-      />
-    </label>
-    <label>
-      "Per day"
-      <input
-        type="number"
-        min="1"
-        max="999"
-        placeholder="Any"
-        aria-label="{name}: per day"
-        data-tip="How many people it can see in a day. Leave it blank for no limit"
-        value={stage.capacity}
-        on.change={state.change_stage(stage.id, it => it.capacity = value)}
-      />
-    </label>
-    <label>
-      "Wait, days"
-      <input
-        type="number"
-        min="0"
-        max="60"
-        aria-label="{name}: wait, days"
-        data-tip="Calendar days from being seen here to being ready for what’s next"
-        value={stage.wait}
-        on.change={state.change_stage(stage.id, it => it.wait = value)}
-      />
-    </label>
-    <label>
-      "In line"
-      <input
-        type="number"
-        min="0"
-        max="999"
-        aria-label="{name}: in line"
-        data-tip={
-          if state.plan.log.is_empty() {
-            "People who are ready for this stage now"
-          } else {
-            "People who were ready for this stage before the log’s first entry"
-          }
+    <NumberField
+      label="Pass, %"
+      min="1"
+      max="100"
+      aria-label="{name}: pass, %"
+      data-tip="The share of the people it sees who go on, after rejections and dropouts"
+      value={stage.pass_rate}
+      on.change={state.change_stage(stage.id, it => it.pass_rate = value)}
+    />
+    <NumberField
+      label="Per day"
+      min="1"
+      max="999"
+      placeholder="Any"
+      aria-label="{name}: per day"
+      data-tip="How many people it can see in a day. Leave it blank for no limit"
+      value={stage.capacity}
+      on.change={state.change_stage(stage.id, it => it.capacity = value)}
+    />
+    <NumberField
+      label="Wait, days"
+      min="0"
+      max="60"
+      aria-label="{name}: wait, days"
+      data-tip="Calendar days from being seen here to being ready for what’s next"
+      value={stage.wait}
+      on.change={state.change_stage(stage.id, it => it.wait = value)}
+    />
+    <NumberField
+      label="In line"
+      min="0"
+      max="999"
+      aria-label="{name}: in line"
+      data-tip={
+        if state.plan.log.is_empty() {
+          "People who are ready for this stage now"
+        } else {
+          "People who were ready for this stage before the log’s first entry"
         }
-        value={stage.waiting}
-        on.change={state.change_stage(stage.id, it => it.waiting = value)}
-      />
-    </label>
+      }
+      value={stage.waiting}
+      on.change={state.change_stage(stage.id, it => it.waiting = value)}
+    />
   </div>
 }
 
