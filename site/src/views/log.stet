@@ -10,6 +10,29 @@ import ./layout
 import ./tally { WhereEveryoneIs }
 import ./words
 
+// What became of someone whom a stage saw. Each stage has a field for each.
+table Outcome | label: Str {
+  passed      | "Passed"
+  failed      | "Failed"
+  to_come     | "To come"
+}
+
+fn Outcome.count_in(self, results: Results) -> Count? {
+  match self {
+    :passed => results.passed
+    :failed => results.failed
+    :to_come => results.to_come
+  }
+}
+
+fn Outcome.set_in(self, edit results: Results, count: Count?) {
+  match self {
+    :passed => results.passed = count
+    :failed => results.failed = count
+    :to_come => results.to_come = count
+  }
+}
+
 // `children` are drawn just under the rows, which typing/steady.stet finds by `data-steady`.
 pub view LogTab(children: view()) {
   live rows = logbook.rows(state.plan, state.today)
@@ -92,7 +115,7 @@ view StageHeading(name: Str) {
   <th scope="col" class="stage-heading">
     <span>{name}</span>
     <div class="counts" aria-hidden="true">
-      <small>"Passed"</small><small>"Failed"</small><small>"To come"</small>
+      for outcome in Outcome.all { <small>{outcome.label}</small> }
     </div>
   </th>
 }
@@ -132,34 +155,18 @@ view StageCell(date: Date, at: Size, results: Results) {
 
   <span class="card-label">{state.plan.stage_name(at)}</span>
   <div class="counts">
-    <label>
-      <small>"Passed"</small>
-      <CountField
-        id={field_id(date, at)}
-        aria-label="{name}: passed"
-        aria-invalid={mistake is not none}
-        count={results.passed}
-        on.enter={state.change_entry(date, it => it.stages[at].passed = value)}
-      />
-    </label>
-    <label>
-      <small>"Failed"</small>
-      <CountField
-        aria-label="{name}: failed"
-        aria-invalid={mistake is not none}
-        count={results.failed}
-        on.enter={state.change_entry(date, it => it.stages[at].failed = value)}
-      />
-    </label>
-    <label>
-      <small>"To come"</small>
-      <CountField
-        aria-label="{name}: to come"
-        aria-invalid={mistake is not none}
-        count={results.to_come}
-        on.enter={state.change_entry(date, it => it.stages[at].to_come = value)}
-      />
-    </label>
+    for outcome in Outcome.all {
+      <label>
+        <small>{outcome.label}</small>
+        <CountField
+          id={if outcome == :passed { field_id(date, at) } else { none }}
+          aria-label="{name}: {outcome.label.lower_ascii()}"
+          aria-invalid={mistake is not none}
+          count={outcome.count_in(results)}
+          on.enter={state.change_entry(date, it => outcome.set_in(edit it.stages[at], value))}
+        />
+      </label>
+    }
   </div>
   if mistake is some(it) {
     <p class="mistake">"Saw {it.seen.with_commas()}, but had only {it.had.with_commas()}"</p>
