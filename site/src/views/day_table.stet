@@ -6,6 +6,7 @@ import ../rules/plan { Plan }
 import ../rules/preview { Preview }
 import ../rules/worksheet { DayRow, day_rows, most_rows }
 import ../state
+import ./stage_columns { stage_columns, stage_of }
 import ./words
 
 // One page that holds every day lets the columns fit their contents, which an unpaged list doesn't.
@@ -28,7 +29,6 @@ pub view DayTable(outlook: Outlook, preview: Preview) {
   </button>
 }
 
-// A stage's column is known by its position.
 fn columns_for(plan: Plan) -> List<data_table.Column> {
   var columns: List<data_table.Column> = [
     data_table.column("date", "Date", sortable: false),
@@ -36,21 +36,18 @@ fn columns_for(plan: Plan) -> List<data_table.Column> {
     data_table.column("so_far", "So far", sortable: false),
   ]
 
-  for at in plan.positions() {
-    columns.push(data_table.column("{at}", plan.stage_name(at), numeric: true, has_data: false))
-  }
-
+  columns.extend(stage_columns(plan, numeric: true))
   columns.push(data_table.column("note", "Notes", sortable: false, cell_class: "wrap"))
   columns
 }
 
 fn cell_text(row: DayRow, field: Str) -> Text {
+  if stage_of(field) is some(at) { return count_or_dash(row.seen[at]) }
   match field {
     "date" => words.short_date(row.date)
     "applicants" => count_or_dash(row.applicants)
     "so_far" => row.so_far.with_commas()
-    "note" => row.note
-    else => count_or_dash(row.seen.get(field.to_int() else -1) else 0)
+    else => row.note
   }
 }
 

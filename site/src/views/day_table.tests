@@ -27,6 +27,17 @@ test "the table has a row for each day on which something happens" {
   expect tab.texts(css("thead th")) == ["Date", "Applicants", "So far", "Interview", "Notes"]
 }
 
+test "the columns follow the stages as they come and go" {
+  set_time_limit(2m)
+  tab = open_plan(sure_plan())
+  click(tab, "Table")
+  click(tab, "Add a stage")
+  expect table_rows(tab)[0] == "Mon, Mar 1|5|5|5|–|–|"
+  for stage in ["Stage 3", "Interview"] { click(tab, "Remove {stage}") }
+  expect table_rows(tab)[0] == "Mon, Mar 1|3|3|3|"
+  expect tab.browser_messages().is_empty() and tab.count(css("#notices *")) == 0
+}
+
 test "the spreadsheet has the same rows, and a stage's name can't run as a formula" {
   tab = open_plan(sure_plan())
   enter(tab, "Name of stage 1", "=1+1")

@@ -7,6 +7,7 @@ import ../rules/logbook
 import ../rules/plan { Plan }
 import ../state
 import ./layout
+import ./stage_columns { stage_columns, stage_of }
 import ./tally { WhereEveryoneIs }
 import ./words
 
@@ -61,7 +62,7 @@ pub view LogTab(children: view()) {
         data-steady="rows"
       >
         view header(index, column) {
-          if column.field.to_int() is not none {
+          if stage_of(column.field) is not none {
             <StageHeading name={column.label}/>
           } else {
             <data_table.Header table={@table} index={index} column={column}/>
@@ -90,14 +91,11 @@ fn clear() {
   Window.focus("log")
 }
 
-// A stage's column is known by its position.
 fn columns_for(plan: Plan) -> List<data_table.Column> {
-  stages =
-    plan.positions().map(at => data_table.column("{at}", plan.stage_name(at), has_data: false))
   [
     data_table.column("date", "Date", sortable: false),
     data_table.column("applicants", "Applicants", sortable: false),
-  ] + stages
+  ] + stage_columns(plan)
 }
 
 // Opens the log at a date's applicants, or at one of its stages.
@@ -131,7 +129,7 @@ view Cell(entry: Entry, field: Str) {
     } else if date > state.today {
       <small class="muted note">"Counts from that day"</small>
     }
-  } else if field.to_int() is some(at) {
+  } else if stage_of(field) is some(at) {
     results = entry.stages.get(at) else return
     <StageCell date={date} at={at} results={results}/>
   } else {
