@@ -1,6 +1,7 @@
 import test_tabs { css, wait }
 import ./page_helpers {
-  click, enter, figures, headline, leave_the_field, open_example, open_plan, settle, sure_plan,
+  click, download_spreadsheet, enter, figures, headline, leave_the_field, open_example, open_plan,
+  settle, sure_plan,
 }
 import ./rules/cases { log_day, march, small_plan }
 import ./rules/log
@@ -13,6 +14,28 @@ test "the page opens on the warehouse's order, solved" {
   expect tab.is_visible("To start 40 workers on Monday, Mar 22")
   expect headline(tab) == "You need 204 applicants by Monday, Mar 8"
   expect figures(tab) == ["34", "90%", "97%", "Mon, Mar 8"]
+}
+
+test "the example in README.md runs as it's shown, on every day of the week" {
+  set_time_limit(5m)
+  day = each(2..=8)
+  tab = open_plan(sure_plan(), day: day)
+  tab.click("Examples")
+  click(tab, "Warehouse: 40 pickers in three weeks")
+  click(tab, "Open it")
+  expect tab.value("Recruit from") == "2027-03-08"
+  expect headline(tab) == "You need 204 applicants by Monday, Mar 15"
+  expect figures(tab) == ["34", "90%", "97%", "Mon, Mar 15"]
+  expect tab.is_visible("48 workers for 40 places")
+
+  enter(tab, "Workers promised", "45")
+  expect headline(tab) == "No number of applicants is enough"
+  expect tab.is_visible("Interview is holding things up")
+  click(tab, "Raise Interview to 21 a day")
+  expect headline(tab) == "You need 232 applicants by Monday, Mar 15" and figures(tab)[0] == "39"
+
+  click(tab, "Table")
+  expect download_spreadsheet(tab)[1].starts_with("2027-03-08,39,39,")
 }
 
 test "the answer follows the order" {
