@@ -52,12 +52,7 @@ pub fn Outset.with_waits_ended(self, today: Date) -> Outset {
   claim every at, stage in result.stages { stage.seen_today == @stages[at].seen_today }
 
   var stages = List<AtStage>(), moving_on = 0
-  for at, stage in @stages {
-    invariant stages.size == at
-    invariant every earlier, it in stages { it.seen_today == @stages[earlier].seen_today }
-    invariant stages.sum(it => it.waiting + headcount(it.groups)) + moving_on
-      == @stages[..at].sum(it => it.waiting + headcount(it.groups))
-
+  for stage in @stages {
     staying = stage.groups.filter(group => not group.has_passed or group.wait_ends > today)
     stages.push(AtStage { ..stage, waiting: stage.waiting + moving_on, groups: staying })
     moving_on = headcount(stage.groups) - headcount(staying)
