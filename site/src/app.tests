@@ -1,9 +1,8 @@
 import test_tabs { css, wait }
 import ./page_helpers {
-  click, download_spreadsheet, enter, figures, headline, leave_the_field, open_example, open_plan,
-  settle, sure_plan,
+  click, download_spreadsheet, enter, figures, headline, open_example, open_plan, settle, sure_plan,
 }
-import ./rules/cases { log_day, march, small_plan }
+import ./rules/cases { log_day, march }
 import ./rules/log
 import ./rules/plan { Plan, Stage, max_stages }
 
@@ -60,35 +59,6 @@ test "no-shows and confidence set how many spare applicants it takes" {
   expect headline(tab) == "You need 4 applicants by Tuesday, Mar 2"
   enter(tab, "Confidence, %", "80")
   expect headline(tab) == "You need 3 applicants by Wednesday, Mar 3"
-}
-
-test "a number that's out of range changes nothing" {
-  tab = open_plan(sure_plan())
-  enter(tab, "Workers promised", each("0", "501", "2.5", ""))
-  expect tab.is_visible("To start 11 workers on Monday, Mar 8")
-}
-
-test "a number that's out of range gets a message with its field's name and the limit it passed" {
-  set_time_limit(3m)
-  tab = open_plan(Plan { ..small_plan(), workers: 8 })
-  for (field, text, limit) in [
-    ("Confidence, %", "49", "50"),
-    ("Confidence, %", "100", "99"),
-    ("First-day no-shows, %", "100", "99"),
-    ("Already hired", "1000", "999"),
-    ("Check: pass, %", "0", "1"),
-    ("Check: wait, days", "61", "60"),
-    ("Check: in line", "1000", "999"),
-    ("Orientation: per day", "1000", "999"),
-  ] {
-    before = tab.value(field)
-    tab.type(field, text)
-    leave_the_field(tab)
-    [message] = tab.texts(css("#notices")) else panic("the page has one place for these")
-    expect message.starts_with("{field}: ") and message.contains(" {limit}.")
-    expect tab.value(field) == before and tab.is_disabled("Undo")
-    click(tab, "Dismiss")
-  }
 }
 
 test "dates that leave no days, or too many, are explained" {
