@@ -1,4 +1,4 @@
-import test_tabs { css, wait }
+import test_tabs { css }
 import ../page_helpers { click, enter, leave_the_field, open_plan, sure_plan }
 import ../rules/cases { small_plan }
 import ../rules/plan { Plan }
